@@ -1,0 +1,121 @@
+// Cuts the printer's bytes into sheets of paper, and takes out the printer's commands, which are
+// those of Epson's ESC/P. The bytes may arrive in pieces of any size.
+
+// `strokes` has the printable bytes, and the controls that move the head: LF, CR, tab and
+// backspace. `was_fed` is true if a page break ended the sheet, so that nothing is missing from it.
+pub data Sheet { strokes: List<u8>, was_fed: Bool }
+
+pub type FormLines = Int where it >= 1
+
+const backspace: u8 = 0x08
+const form_feed: u8 = 0x0c
+const escape: u8 = 0x1b
+const delete: u8 = 0x7f
+
+// A stream with no page breaks is cut at the first line end after this many bytes, or at twice as
+// many, so that the sheet in progress stays small enough to save.
+const long_sheet_bytes = 1 << 20
+
+// The widest carriage is 13.6 inches, at 360 dots to the inch. A wider picture is line noise, and
+// skipping its supposed data would swallow real pages.
+const max_picture_columns = 4896
+const max_tab_stops = 32
+
+// How far the cutter is into a printer command.
+type Command =
+  | outside
+  | after_escape
+  | skipping(bytes: Int)
+  | form_length
+  | tab_stops(seen: Int)
+  | picture_density
+  | extended
+  | width_low(column_bytes: Int)
+  | width_high(column_bytes: Int, low: Int)
+
+pub type Cutter { strokes: List<u8> = [], lines: Int = 0, command: Command = :outside }
+
+pub fn Cutter.new() -> Cutter { Cutter {} }
+
+// Returns the sheets that `bytes` finish. With `form_lines`, that many lines make a page break too.
+pub fn Cutter.feed(edit self, bytes: [u8], form_lines: FormLines?) -> List<Sheet> {
+  var finished = List<Sheet>()
+  for byte in bytes {
+    if @command is :after_escape and byte == '@' { @reset() }
+    if @command is not :outside or byte == escape {
+      @command = after_byte(@command, byte)
+      continue
+    }
+
+    if is_stroke(byte) { @strokes.push(byte) }
+    if byte == '\n' { @lines += 1 }
+    if byte == form_feed or (form_lines is some(length) and @lines >= length) {
+      finished.push(@eject(true))
+    } else if @strokes.size >= long_sheet_bytes * (if byte == '\n' { 1 } else { 2 }) {
+      finished.push(@eject(false))
+    }
+  }
+
+  finished
+}
+
+// Returns what has been printed so far on the sheet that's still in the printer.
+pub fn Cutter.in_progress(self) -> Sheet { Sheet { strokes: @strokes, was_fed: false } }
+
+// Takes the sheet out of the printer, for when what comes next may not be the rest of it.
+pub fn Cutter.tear_off(edit self) -> Sheet { @eject(false) }
+
+fn Cutter.eject(edit self, was_fed: Bool) -> Sheet {
+  sheet = Sheet { strokes: replace(edit @strokes, []), was_fed }
+  self = Cutter {}
+  sheet
+}
+
+// A job begins with a reset, which mustn't land on a line that an abandoned job left unfinished.
+fn Cutter.reset(edit self) {
+  if @strokes.last() is some(last) and last != '\n' { @strokes.push('\n') }
+  @lines = 0
+}
+
+fn is_stroke(byte: u8) -> Bool {
+  (byte >= ' ' and byte != delete) or byte is '\n' | '\r' | '\t' or byte == backspace
+}
+
+fn after_byte(command: Command, byte: u8) -> Command {
+  match command {
+    :outside => :after_escape
+    :after_escape => command_named(byte)
+    :skipping(bytes) => skip(bytes - 1)
+    :form_length => skip(if byte == 0 { 1 } else { 0 })  // A zero means that inches follow.
+    :tab_stops(seen) => if byte == 0 or seen >= max_tab_stops {
+      :outside
+    } else {
+      :tab_stops(seen + 1)
+    }
+    :picture_density => :width_low(if byte >= 32 { 3 } else { 1 })
+    :extended => :width_low(1)  // A letter, and then data with its length, as in a picture.
+    :width_low(column_bytes) => :width_high(column_bytes, Int(byte))
+    :width_high(column_bytes, low) => {
+      columns = low + 256 * Int(byte)
+      if columns > max_picture_columns { :outside } else { skip(columns * column_bytes) }
+    }
+  }
+}
+
+fn skip(bytes: Int) -> Command {
+  if bytes > 0 { :skipping(bytes) } else { :outside }
+}
+
+fn command_named(letter: u8) -> Command {
+  match letter {
+    'C' => :form_length
+    'B' | 'D' => :tab_stops(0)
+    '*' => :picture_density
+    'K' | 'L' | 'Y' | 'Z' => :width_low(1)
+    '(' => :extended
+    else => {
+      if " !%+-/3AIJNQRSUWajklpqrstwx".has(letter) { return skip(1) }
+      if `$\?cef`.has(letter) { skip(2) } else if letter == 'X' { skip(3) } else { :outside }
+    }
+  }
+}
