@@ -1,9 +1,10 @@
 // print-follower PRINT_FILE
 import cli
 import io
+import ./overprint
 import ./sheets { Cutter, FormLines }
 
-// Counts the sheets in a print file.
+// Shows the sheets in a print file.
 data Options {
   print_file: cli.File,
   form_lines: FormLines?,  // also break the page after every N lines
@@ -14,6 +15,9 @@ Options is cli.Cli { print_file as "PRINT_FILE", form_lines as "--form-lines N" 
 fn main() -> u8 {
   options = cli.read<Options>("print-follower") catch e { return cli.report(e) }
   var cutter = Cutter.new()
-  Console.print("{cutter.feed(io.read(options.print_file.path()), options.form_lines).size}")
+  for sheet in cutter.feed(io.read(options.print_file.path()), options.form_lines) {
+    Console.print(overprint.lines(sheet.strokes).join("\n"))
+  }
+
   0
 }
