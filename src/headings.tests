@@ -1,0 +1,61 @@
+fn heading_of(text: Str) -> Heading {
+  read(text.split('\n').map(line => copy line), :month_first).0
+}
+
+fn size_of(text: Str) -> Int {
+  read(text.split('\n').map(line => copy line), :month_first).1
+}
+
+const usual = """
+  SUNRISE INN                 PRINTED 01/09/27 02:14
+  GUEST LEDGER                PAGE 2 OF 3
+  BUSINESS DATE 01/08/27
+  """
+
+test "the fields may be laid out in many ways" {
+  layout = each(
+    usual,
+    usual.replace("GUEST LEDGER  ", "*** Guest Ledger (continued) ***  "),
+    usual.replace("GUEST LEDGER  ", "GUEST  LEDGER  "),
+    "SUNRISE INN  GUEST LEDGER  BUSINESS DATE 01/08/27  RUN 01/09/27 02:14  PAGE 2/3",
+    "01/09/27   SUNRISE INN   PAGE 2 OF 3\n02:14  AUDIT DATE: 01/08/27\n      GUEST LEDGER",
+    "SUNRISE INN   USER: JB\n\nGUEST LEDGER\nBUS DATE 01/08/27 PAGE 2 OF 3\nDATE 01/09/27 TIME 02:14",
+    "Report: Guest Ledger   Page 2 of 3\nHotel: SUNRISE INN  Printed: 01/09/27 02:14\nBusiness date: 1/8/27",
+  )
+  page = "{layout}\nROOM  GUEST\n104   SMITH"
+  expect size_of(page) == layout.lines().size
+  expect heading_of(page) == Heading {
+    hotel: "SUNRISE INN",
+    title: "GUEST LEDGER",
+    night: time.Date { year: 2027, month: 1, day: 8 },
+    number: 2,
+    total: 3,
+    printed_at: "01/09/27 02:14",
+  }
+}
+
+test "a hotel's number is part of its name" {
+  expect heading_of(usual.replace("INN     ", "INN  #12")).hotel == "SUNRISE INN #12"
+}
+
+test "a row that begins with a time isn't part of the heading" {
+  expect size_of("{usual}\n06:30   104") == 3
+}
+
+test "a page that can't be placed says why" {
+  expect heading_of("") fails :no_heading
+  expect heading_of("Dear guest,\nwelcome") fails :no_heading
+  expect heading_of(
+    each("104   SMITH", "TAX   4.50", "END OF REPORT") + "\n{usual}"
+  ) fails :no_heading
+  expect heading_of(usual.replace("PAGE 2 OF 3", "")) fails :no_page_number
+  expect heading_of(usual.replace("01/08/27", "01/32/27")) fails :no_night
+  expect heading_of(usual.replace("GUEST LEDGER", "") + "\n\nROOM  GUEST") fails :no_names
+  expect heading_of(usual.replace("PAGE 2", each("PAGE 0", "PAGE 4"))) fails :impossible_number
+  expect heading_of(usual[..each(55, 80, 95)] + usual) fails :garbled
+}
+
+test "the end of a report is a line of its own" {
+  expect is_end_mark(each("END OF REPORT", "  *** End of Report - 12 rooms ***"))
+  expect not is_end_mark("104  SEE END OF REPORT")
+}
