@@ -1,0 +1,106 @@
+import ./samples { capture, page, printed }
+
+fn outline(stream: Str) -> List<Text> {
+  capture(stream).map(captured => match captured {
+    :page(found) => "{found.heading.hotel}, {found.heading.title} {found.heading.number}"
+      + if found.is_whole() { "" } else { " cut" }
+    :leftover(leftover) => "{leftover.fault.name}"
+  })
+}
+
+fn content_of(stream: Str) -> Text {
+  [:page(found)] = capture(stream) else panic("expected one page")
+  found.content
+}
+
+const first = "SUNRISE INN, GUEST LEDGER 1"
+
+test "blank paper isn't a page, but anything else is" {
+  stream = "\x0c \r\n\x0c\r\n=====\r\n" + page("1", "a") + "Dear guest\x0c---\x0c"
+  expect outline(stream) == [first, "no_heading", "no_heading"]
+  expect capture(stream).map(captured => captured.serial()) == [1, 2, 3]
+}
+
+test "a page with no page break is whole only if it ends its report" {
+  expect outline(printed("1 OF 1", "a")) == ["{first} cut"]
+  expect outline(printed("1", "a\r\n** END OF REPORT **").trim_suffix(each("", "\r\n"))) == [first]
+  expect outline(printed("1 OF 2", "END OF REPORT")) == ["{first} cut"]
+}
+
+test "a heading that stops in its page number isn't believed" {
+  expect outline("SUNRISE INN  ARRIVALS  BUSINESS DATE 01/08/27\r\nPAGE 1") == ["no_page_number"]
+}
+
+test "wherever a job is abandoned, the next job's page is found" {
+  abandoned = printed("1", "104  SMITH  59.00\r\n105  JONES  61.00")
+  start = each("", "\r", "\r\n", "\x1b@")
+  next = page("1", "a", title: "ARRIVALS")
+
+  // With less than the hotel's name, the first letters can't be told from a longer name.
+  before = abandoned[..each(13..abandoned.size + 1)] + start
+  captured = capture(before + next)
+  expect captured.last() is some(:page(found)) and found.content == content_of(next)
+
+  // A first line that's printed over again is only bold.
+  is_overprinted = before.ends_with("\r") and not before.has('\n')
+  expect captured.size == if is_overprinted { 1 } else { 2 }
+  expect captured.count(each => each is :page(one) and one.is_whole()) == 1
+}
+
+test "so is another hotel's" {
+  other = page("1", "a").replace("SUNRISE INN", "MOTEL 9")
+  expect outline(printed("1", "SMITH  JOHN") + other) == ["{first} cut", "MOTEL 9, GUEST LEDGER 1"]
+}
+
+test "the tail of a page isn't taken for the top of the next heading" {
+  tail = each("ROOM CHARGE  59.00\r\n", "END OF REPORT\r\n", "SMITH  JOHN\r\n".repeat(9))
+  expect outline(tail + page("1", "a")) == ["no_heading", first]
+}
+
+test "a footer or a row that looks like a heading doesn't start a page" {
+  body = each(
+    "TOTAL  DUE\r\nBUSINESS DATE 01/08/27   PAGE 1",
+    "a\r\nSUNRISE INN  GUEST LEDGER  BUSINESS DATE 01/08/27   PAGE 1",
+    "SUNRISE INN  SHUTTLE\r\nSEE PAGE 2\r\na",
+  )
+  expect outline(page("1", body)) == [first]
+}
+
+test "the printing time is no part of a page's content, and nor is bold type" {
+  early = page("1", "a\r\n  Printed 9:59 AM   Thank you", "9:59")
+  late = page("1", "a\ra\r\n Printed 10:01 AM   Thank you", "10:01").replace("01/09", "01/10")
+  expect content_of(early) == content_of(late)
+}
+
+test "any other time is, and so is the column that a figure is in" {
+  (before, after) = each(
+    ("104  WAKE UP  06:30", "104  WAKE UP  06:45"),
+    ("AIRPORT RUN 06:30", "AIRPORT RUN 06:45"),
+    ("PRINTED 02:14  59.00", "PRINTED 02:14  61.00"),
+    ("PRINTING  59.00", "PRINTING         59.00"),
+    ("104  59.00", "104  59.00\r----------"),
+  )
+  expect content_of(page("1", before)) != content_of(page("1", after))
+}
+
+table Piece | text: Str {
+  hotel     | "SUNRISE INN"
+  title     | "  CAFÉ SALES  "
+  number    | " PAGE 1 "
+  night     | " BUSINESS DATE 01/08/27 "
+  heading   | "SUNRISE INN  A  PAGE 2  AUDIT DATE 01/08/27\n"
+  end_mark  | "END OF REPORT"
+  rule      | "=="
+  line      | "\n"
+  feed      | "\x0c"
+}
+
+test "every character that was printed is on exactly one page" (pieces: List<Piece>) {
+  stream = pieces.map(piece => piece.text).join("")
+  texts = capture(stream).map(captured => match captured {
+    :page(found) => found.text
+    :leftover(leftover) => leftover.text
+  })
+
+  expect texts.join("").bytes.filter(byte => byte > ' ') == stream.bytes.filter(byte => byte > ' ')
+}
