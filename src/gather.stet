@@ -3,7 +3,11 @@ import ./pages { Page }
 import ./report { Report }
 
 // Takes the pages in the order they were captured, and returns the reports in the order they began.
-pub fn gather(night: [Page]) -> List<Report> { into_jobs(night) }
+pub fn gather(night: [Page]) -> List<Report> {
+  var reports = List<Report>()
+  for printing in join_resumed(into_jobs(night)) { place(edit reports, printing) }
+  reports
+}
 
 // A job lasts while its page numbers rise and its printing time stays the same.
 fn into_jobs(night: [Page]) -> List<Report> {
@@ -19,4 +23,63 @@ fn into_jobs(night: [Page]) -> List<Report> {
   }
 
   jobs
+}
+
+// Joins each job that picks up after page 1 to the unfinished one before it. That comes before any
+// comparing with older reports, since a revision may only differ from them after its jam.
+fn join_resumed(jobs: [Report]) -> List<Report> {
+  var printings = List<Report>()
+  for job in jobs {
+    if not job.pages.has(1)
+        and printings.find_last_where(each => each.title == job.title) is some(at)
+        and not printings[at].is_complete()
+        and printings[at].agrees_with(job) {
+      if printings[at].holds(job) {
+        printings[at].add_duplicate(job)
+      } else {
+        printings[at].add_continuation(job)
+      }
+    } else {
+      printings.push(job)
+    }
+  }
+
+  printings
+}
+
+// What a printing is to the reports before it. The numbers are their positions.
+type Verdict = original | revision | duplicate(of: Int) | continuation(of: Int)
+
+fn judge(reports: [Report], printing: Report) -> Verdict {
+  latest = find_newest(reports, each => each.title == printing.title) else return :original
+  if find_newest(reports, each => each.holds(printing)) is some(at) { return :duplicate(at) }
+  if reports[latest].agrees_with(printing) { return :continuation(latest) }
+
+  // The figures have changed since any older report, so none of its pages may be borrowed.
+  restarted = find_newest(reports, each => printing.holds(each) and each.agrees_with(printing))
+  if restarted is some(at) { :continuation(at) } else { :revision }
+}
+
+// Returns the position of the report that was printed last, of those that pass the test.
+fn find_newest(reports: [Report], passes: fn(Report) -> Bool) -> Int? {
+  var found: Int? = none
+  for at, each in reports {
+    if passes(each) and not (found is some(best) and reports[best].newest > each.newest) {
+      found = at
+    }
+  }
+
+  found
+}
+
+fn place(edit reports: List<Report>, take printing: Report) {
+  match judge(reports, printing) {
+    :duplicate(at) => reports[at].add_duplicate(printing)
+    :continuation(at) => reports[at].add_continuation(printing)
+    :original => reports.push(printing)
+    :revision => {
+      printing.mark_as_revision()
+      reports.push(printing)
+    }
+  }
 }

@@ -65,3 +65,120 @@ test "pages that disagree about where the report ends aren't one report" {
   expect outline(job("a _") + job("_ b c")) == ["a?", "_ b c?"]
   expect outline(page("1", "END OF REPORT") + page("2", "b")) == ["END OF REPORT", "_ b?"]
 }
+
+// Prints each job a minute after the one before.
+fn jobs(each_job: [Str]) -> Text {
+  List.filled_by(each_job.size, index => job(each_job[index], "03:{index.zero_pad(2)}")).join("")
+}
+
+fn roles(stream: Str) -> List<Text> {
+  reports_of(stream).map(report => report.jobs.map(one => one.role.name).join(" "))
+}
+
+test "a reprint of all or part of a report is a duplicate" {
+  stream = jobs(["a b c", each("a b c", "a b _", "_ b _", "_ _ c", "a _ c")])
+  expect outline(stream) == ["a b c"] and roles(stream) == ["original duplicate"]
+}
+
+test "a job that's resumed or restarted after a jam completes its report" {
+  stream = jobs(["a b _", each("_ _ c", "_ b c", "a b c")])
+  expect outline(stream) == ["a b c"] and roles(stream) == ["original continuation"]
+}
+
+test "reprinting a lost page fills its gap" {
+  expect outline(jobs(["a _ c", "_ b _"])) == ["a b c"]
+  expect outline(jobs(["_ b c", "a _ _"])) == ["a b c"]
+}
+
+test "a page that jammed halfway gives way to its reprint, even if it was ejected" {
+  jammed = job("a _ _") + printed("2 OF 3", "b1\r\nb").trim_suffix("\r\n") + each("", "\x0c")
+  whole = job(each("a b1/b2 c", "_ b1/b2 c"), "02:30")
+  expect outline(jammed + whole) == ["a b1/b2 c"]
+  expect roles(job("a b1/b2 c", "01:00") + jammed) == ["original duplicate"]
+}
+
+test "a change on any page makes a revision, even a row more or less at the foot of one" {
+  changed = each("x b c", "a b x", "a b/x c", "a b c/x", "a b c d", "a b")
+  expect outline(jobs(["a b c", changed])) == ["a b c", changed]
+  expect outline(jobs([changed, "a b c"])) == [changed, "a b c"]
+  expect roles(jobs(["a b c", changed])) == ["original", "revision"]
+}
+
+test "so does a row more or less in a report that never says where it ends" {
+  expect outline(page("1", "a\r\nb") + page("1", "a")) == ["a/b?", "a?"]
+  expect outline(page("1", "a") + page("1", "a\r\nb")) == ["a?", "a/b?"]
+}
+
+test "going back to earlier figures is a duplicate of that revision" {
+  expect roles(jobs(["a", "b", "a"])) == ["original duplicate", "revision"]
+}
+
+test "a revision that jams before its first change is still put together" {
+  expect outline(jobs(["a b c", "a b _", each("_ b x", "_ _ x")])) == ["a b c", "a b x"]
+}
+
+test "a revision doesn't borrow pages from an older one" {
+  expect outline(jobs(["a b c", "_ x _"])) == ["a b c", "_ x?"]
+  expect outline(jobs(["a b _", "x b y", "_ b z"])) == ["a b?", "x b y", "_ b z?"]
+  expect outline(jobs(["a b _", "x b y", "a b z"])) == ["a b z", "x b y"]
+}
+
+test "a clock that ticks between pages doesn't split a report" {
+  expect outline(jobs(["a _ _", "_ b _", "_ _ c", "a _ _", "_ x c"])) == ["a b c", "a x c"]
+}
+
+// A job that prints some of a report's four pages, and may stop partway down the last of them.
+data Attempt { wanted: [Bool; 4], stop: Stop }
+
+type Stop = at_page_break | mid_page | mid_page_and_ejected
+
+fn attempt(one: Attempt, rows: [Text], minute: Int) -> Text {
+  var stream = ""
+  for index, is_wanted in one.wanted {
+    if not is_wanted { continue }
+    (number, at) = ("{index + 1} OF 4", "03:{(minute % 60).zero_pad(2)}")
+    is_last = not one.wanted[index + 1..].has(true)
+    stream.add(match one.stop {
+      :mid_page if is_last => printed(number, "top", at)
+      :mid_page_and_ejected if is_last and index < 3 => page(number, "top", at)
+      else => page(number, "top\r\n{rows[index]}", at)
+    })
+  }
+
+  stream
+}
+
+test "however a report's printing goes wrong, a whole printing of it is complete" (
+  attempts: List<Attempt>,
+) {
+  rows: List<Text> = ["a", "b", "c", "d"]
+  tries = attempts + [Attempt { wanted: [true; 4], stop: :at_page_break }]
+  stream = List.filled_by(tries.size, index => attempt(tries[index], rows, index)).join("")
+  expect outline(stream).count(shown => shown == "top/a top/b top/c top/d") == 1
+
+  // An ejected page that's never printed again can't be told from a whole one.
+  if attempts.all(one => one.stop is not :mid_page_and_ejected) { expect outline(stream).size == 1 }
+}
+
+test "whole printings make one revision for each set of figures" (versions: List<[Bool; 3]>) {
+  texts = versions.first_items(60)
+    .map(version => version.map(is_changed => if is_changed { "x" } else { "a" }).join(" "))
+  expect outline(jobs(texts.map(text => text[..]))) == Set.of(texts).keys()
+}
+
+test "each page is in one job, and a gap is never complete" (attempts: List<(Attempt, [Bool; 4])>) {
+  stream = List
+    .filled_by(attempts.size, index => {
+      attempt(attempts[index].0, attempts[index].1.map(figure => "{figure}"), index)
+    })
+    .join("")
+  reports = reports_of(stream)
+  serials = reports
+    .flat_map(report => report.jobs)
+    .flat_map(one => one.members)
+    .map(member => member.serial)
+  expect serials.sorted() == capture(stream).map(captured => captured.serial())
+  expect reports.all(report => {
+    report.is_complete() == (report.gaps().is_empty() and report.pages.all((_, one) => one.was_fed))
+  })
+}

@@ -69,6 +69,47 @@ fn Report.has_room_for(self, other: Report) -> Bool {
   other.last <= end and (other.ends_at else end) == end
 }
 
+// Whether the other report adds nothing to this one.
+pub fn Report.holds(self, other: Report) -> Bool {
+  @title == other.title and other.pages.all((number, _) => @holds_page(other, number))
+}
+
+// Whether the two could be parts of the same printout.
+pub fn Report.agrees_with(self, other: Report) -> Bool {
+  @title == other.title and @has_room_for(other) and other.has_room_for(self)
+    and other.pages.all((number, _) => {
+      not @pages.has(number) or @holds_page(other, number) or other.holds_page(self, number)
+    })
+}
+
+// Whether this report's page of that number is at least as good as the other's.
+fn Report.holds_page(self, other: Report, number: Int) -> Bool {
+  mine = @pages.get(number) else return false
+  theirs = other.pages.get(number) else return true
+  if mine.content == theirs.content { return mine.is_whole() or not theirs.is_whole() }
+
+  // A jammed page may have been ejected, so a page break doesn't show that all of it was printed.
+  // But in a report that never says where it ends, a shorter last page is just a shorter report.
+  goes_on = other.ends_at is not none or @last > number or mine.is_final()
+  has_jammed = number == other.last and not theirs.is_final() and goes_on
+  (has_jammed or not theirs.was_fed) and mine.content.starts_with(theirs.content)
+}
+
+// Records a later printing, which this report holds already.
+pub fn Report.add_duplicate(edit self, take later: Report) {
+  @newest = max(@newest, later.newest)
+  for job in later.jobs { @jobs.push(Job { ..job, role: :duplicate }) }
+}
+
+// Takes in a later printing, which agrees with this report.
+pub fn Report.add_continuation(edit self, take later: Report) {
+  @take_pages(later)
+  later.jobs[0].role = :continuation
+  @jobs.append(later.jobs)
+}
+
+pub fn Report.mark_as_revision(edit self) { @jobs[0].role = :revision }
+
 // Adds the pages of `next` to the latest job.
 pub fn Report.extend(edit self, take next: Report) {
   edit members = @jobs[@jobs.size - 1].members
@@ -76,8 +117,12 @@ pub fn Report.extend(edit self, take next: Report) {
   @take_pages(next)
 }
 
+// Of two good copies the later is kept, so a report that was restarted comes from one printing.
 fn Report.take_pages(edit self, other: Report) {
-  for number, page in other.pages { @pages[number] = page }
+  for number, page in other.pages {
+    if other.holds_page(self, number) { @pages[number] = page }
+  }
+
   @last = max(@last, other.last)
   @ends_at = @ends_at else other.ends_at
   @newest = max(@newest, other.newest)
