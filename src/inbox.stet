@@ -1,0 +1,56 @@
+// Printing that has been captured and not yet filed. The print file may be emptied at any moment,
+// so new bytes are saved here as they are, before any work is done on them.
+import bytes { Bytes }
+import io
+import time
+import ./records
+import ./tail { Addition, Cursor, Tail }
+
+// Chunks are numbered from 1. Each has the cursor that goes with its bytes, so one save keeps both.
+pub data Chunk { addition: Addition, captured_on: time.Date }
+
+pub Chunk is Bytes { is_saved = true }
+
+fn name_of(number: Int) -> Text { "inbox/{number}" }
+
+// Returns the numbers of the chunks that are there, lowest first.
+pub fn numbers(folder: io.Folder) -> List<Int> {
+  folder.list_names("inbox").filter_map(name => name.to_int()).sorted()
+}
+
+pub fn load(folder: io.Folder, number: Int) -> Chunk {
+  name = name_of(number)
+  records.load<Chunk>(folder, name) else fail folder.error(name, :missing)
+}
+
+// Removes the chunks before this one. The newest always has to stay, for its cursor.
+pub fn remove_before(folder: io.Folder, kept: Int) {
+  for number in numbers(folder) {
+    if number < kept { folder.remove(name_of(number), durable: false) }
+  }
+}
+
+pub type Capturer { tail: Tail, next_number: Int, unsaved: Chunk? = none }
+
+// Carries on from where the last run stopped.
+pub fn Capturer.resume(folder: io.Folder, print_file: Path) -> Capturer {
+  newest = numbers(folder).last() else 0
+  cursor = if newest == 0 { Cursor {} } else { load(folder, newest).addition.cursor }
+  Capturer { tail: Tail.new(print_file, cursor), next_number: newest + 1 }
+}
+
+// Saves all that's new in the print file.
+pub fn Capturer.catch_up(edit self, folder: io.Folder) {
+  loop {
+    // A save that failed may have been seen and filed, so it's tried again with the same bytes.
+    if @unsaved is some(chunk) {
+      folder.save(name_of(@next_number), bytes.encode(chunk))
+      @next_number += 1
+      @unsaved = none
+    }
+
+    addition = @tail.next() else return
+    if addition.is_restart { Log.line("the print file was emptied or replaced") }
+    @unsaved = Chunk { addition, captured_on: time.date(Clock.now()) }
+  }
+}
