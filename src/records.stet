@@ -24,3 +24,6 @@ pub fn load<T: Bytes<bytes.Anywhere> + Owned>(records: io.Folder, name: Str) -> 
   saved = records.read(name) catch io.Error { reason: :missing, .. } { return none }
   some(bytes.try_decode<T>(saved) else fail Damaged { file: records.name_of(name) })
 }
+
+// Returns the name of the record in `part` for one of the managers' folders.
+pub fn name_for(part: Str, path: Str) -> Text { "{part}/{path.replace("/", "_")}" }

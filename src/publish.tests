@@ -1,0 +1,49 @@
+import file_details
+import system { FakeDisk }
+
+with Fs, Disk, FileInfo, FileControl = FakeDisk.new()
+
+// Each file's text is its name.
+fn show(names: [Str]) {
+  top = io.Folder.open_or_create("out")
+  update(top, records.open(top), "inn/night", names.map(name => Document { name, text: name }))
+}
+
+test "a file that's no longer wanted goes, and a manager's stays" {
+  show(["a", "b"])
+  io.save("out/inn/night/notes", "mine")
+  show(["b", "c"])
+  expect io.list_names("out/inn/night") == ["b", "c", "notes"]
+  io.save("out/inn/night/a", "mine too")
+  show([])
+  expect io.list_names("out/inn/night") == ["a", "notes"]
+}
+
+test "a manager's file isn't written over" {
+  show(["a"])
+  io.save("out/inn/night/b", "mine")
+  expect show(["b"]) fails io.Error { reason: :exists, .. }
+  expect io.read_text("out/inn/night/b") == "mine"
+}
+
+test "a folder with nothing left in it goes" {
+  show(["a"])
+  show([])
+  expect io.list_names("out") == [".follower"]
+}
+
+test "a file is only written if it isn't right" {
+  show(["a", "b"])
+  io.save("out/inn/night/b", "spoiled")
+  inode = file_details.metadata("out/inn/night/a", false)?.inode
+  show(["a", "b"])
+  expect file_details.metadata("out/inn/night/a", false)?.inode == inode
+  expect io.read_text("out/inn/night/b") == "b"
+}
+
+test "a link in place of a hotel's folder isn't followed" {
+  io.make_folders("out/elsewhere")
+  file_details.make_symlink("elsewhere", "out/inn")
+  expect show(["a"]) fails io.Error { .. }
+  expect io.list_names("out/elsewhere").is_empty()
+}
