@@ -1,29 +1,49 @@
-// print-follower PRINT_FILE
+// print-follower PRINT_FILE FOLDER [--day-first] [--form-lines N]
 import cli
 import io
-import time
-import ./pages
-import ./sheets { Cutter, FormLines }
+import ./filing { Layout, Progress }
+import ./inbox { Capturer }
+import ./records
+import ./sheets { FormLines }
 
-// Lists the pages in a print file.
+// Cuts a hotel system's print file into reports, in a folder for each hotel and business night.
 data Options {
-  print_file: cli.File,
+  print_file: cli.File,    // the file that the system prints to
+  folder: cli.File,        // where to put the reports
+  day_first: Bool,         // read 08/01/27 as 8 January
   form_lines: FormLines?,  // also break the page after every N lines
 }
 
-Options is cli.Cli { print_file as "PRINT_FILE", form_lines as "--form-lines N" }
+Options is cli.Cli {
+  print_file as "PRINT_FILE"
+  folder as "FOLDER"
+  form_lines as "--form-lines N"
+}
+
+fn run(options: Options) -> u8 {
+  top = io.Folder.open_or_create(options.folder.path())
+  own = records.open(top)
+
+  // The system releases the lock however this process ends.
+  _lock = own.lock(0s) catch io.Error { reason: :busy, .. } {
+    return io.report(1, "print-follower: another follower is using {options.folder}")
+  }
+
+  layout = Layout {
+    date_order: if options.day_first { :day_first } else { :month_first },
+    form_lines: options.form_lines,
+  }
+
+  var capturer = Capturer.resume(own, options.print_file.path()), progress = Progress.resume(own)
+
+  // What was captured earlier is filed even if the print file can't be read now.
+  var exit_code: u8 = 0
+  capturer.catch_up(own) catch e { exit_code = io.report(1, "print-follower: {e}") }
+  progress.catch_up(top, own, layout)
+  exit_code
+}
 
 fn main() -> u8 {
   options = cli.read<Options>("print-follower") catch e { return cli.report(e) }
-  var cutter = Cutter.new()
-  for sheet in cutter.feed(io.read(options.print_file.path()), options.form_lines) {
-    for captured in pages.read_sheet(sheet, 1, time.date(Clock.now()), :month_first) {
-      Console.print(match captured {
-        :page(page) => "{page.heading.title}, page {page.heading.number}"
-        :leftover(leftover) => "left over, since {leftover.fault.reason}"
-      })
-    }
-  }
-
-  0
+  run(options) catch e { io.report(1, "print-follower: {e}") }
 }

@@ -59,11 +59,14 @@ pub fn Report.gaps(self) -> List<(Int, Int)> {
 
 // Whether `next` carries on from this report's latest job, without a break in the printing.
 pub fn Report.runs_into(self, next: Report) -> Bool {
-  next.last > @last and @jobs.last()?.printed_at == next.jobs.first()?.printed_at
-    and @has_room_for(next) and next.has_room_for(self)
+  next.last > @last
+    and @jobs.last()?.printed_at == next.jobs.first()?.printed_at
+    and @has_room_for(next)
+    and next.has_room_for(self)
 }
 
-// Whether the other report's pages fit before this one's end, and give the same end if they give one.
+// Whether the other report's pages fit before this one's end, and give the same end if they give
+// one.
 fn Report.has_room_for(self, other: Report) -> Bool {
   end = @ends_at else return true
   other.last <= end and (other.ends_at else end) == end
@@ -76,7 +79,9 @@ pub fn Report.holds(self, other: Report) -> Bool {
 
 // Whether the two could be parts of the same printout.
 pub fn Report.agrees_with(self, other: Report) -> Bool {
-  @title == other.title and @has_room_for(other) and other.has_room_for(self)
+  @title == other.title
+    and @has_room_for(other)
+    and other.has_room_for(self)
     and other.pages.all((number, _) => {
       not @pages.has(number) or @holds_page(other, number) or other.holds_page(self, number)
     })

@@ -1,5 +1,6 @@
 // Cuts the printer's bytes into sheets of paper, and takes out the printer's commands, which are
 // those of Epson's ESC/P. The bytes may arrive in pieces of any size.
+import bytes { Bytes }
 
 // `strokes` has the printable bytes, and the controls that move the head: LF, CR, tab and
 // backspace. `was_fed` is true if a page break ended the sheet, so that nothing is missing from it.
@@ -25,7 +26,7 @@ const max_tab_stops = 32
 type Command =
   | outside
   | after_escape
-  | skipping(bytes: Int)
+  | skipping(left: Int)
   | form_length
   | tab_stops(seen: Int)
   | picture_density
@@ -35,12 +36,15 @@ type Command =
 
 pub type Cutter { strokes: List<u8> = [], lines: Int = 0, command: Command = :outside }
 
+pub Cutter is Bytes
+
 pub fn Cutter.new() -> Cutter { Cutter {} }
 
-// Returns the sheets that `bytes` finish. With `form_lines`, that many lines make a page break too.
-pub fn Cutter.feed(edit self, bytes: [u8], form_lines: FormLines?) -> List<Sheet> {
+// Returns the sheets that `printed` finishes. With `form_lines`, that many lines make a page break
+// too.
+pub fn Cutter.feed(edit self, printed: [u8], form_lines: FormLines?) -> List<Sheet> {
   var finished = List<Sheet>()
-  for byte in bytes {
+  for byte in printed {
     if @command is :after_escape and byte == '@' { @reset() }
     if @command is not :outside or byte == escape {
       @command = after_byte(@command, byte)
@@ -85,7 +89,7 @@ fn after_byte(command: Command, byte: u8) -> Command {
   match command {
     :outside => :after_escape
     :after_escape => command_named(byte)
-    :skipping(bytes) => skip(bytes - 1)
+    :skipping(left) => skip(left - 1)
     :form_length => skip(if byte == 0 { 1 } else { 0 })  // A zero means that inches follow.
     :tab_stops(seen) => if byte == 0 or seen >= max_tab_stops {
       :outside

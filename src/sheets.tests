@@ -1,7 +1,7 @@
 // Shows each finished sheet, and then the one in progress, with bars between them.
-fn cut(bytes: [u8], form_lines: FormLines? = none) -> Text {
+fn cut(stream: [u8], form_lines: FormLines? = none) -> Text {
   var cutter = Cutter.new()
-  finished = cutter.feed(bytes, form_lines)
+  finished = cutter.feed(stream, form_lines)
   (finished + [cutter.in_progress()]).map(sheet => sheet.strokes.utf8_lossy()).join("|")
 }
 

@@ -1,0 +1,131 @@
+// Takes chunks from the inbox, adds their pages to each folder's record, and then rewrites those
+// folders from their records. Saving the progress is what makes a batch count, and everything
+// before that can safely be done again.
+import bytes { Bytes }
+import io
+import tasks
+import ./fields { DateOrder }
+import ./folders
+import ./inbox { Chunk }
+import ./pages { Captured }
+import ./publish
+import ./records
+import ./sheets { Cutter, FormLines, Sheet }
+
+// A backlog is filed in batches of about this size, to keep it out of memory.
+const batch_bytes = 16 << 20
+
+pub data Layout { date_order: DateOrder, form_lines: FormLines? }
+
+// - `unfinished` has the pages of the sheet that's still in the printer. They're shown, since no
+//   page break may ever come, and are read again when there's more.
+// - `latest_folder` has the last finished page, so a report there may say that it's still printing.
+// - `stale` lists the folders that don't yet show what their records hold.
+pub type Progress {
+  next_chunk: Int = 1,
+  next_serial: Int = 1,
+  cutter: Cutter = Cutter.new(),
+  unfinished: List<Captured> = [],
+  latest_folder: Text? = none,
+  stale: Set<Text> = Set(),
+}
+
+Progress is Bytes { is_saved = true }
+
+// The finished pages of one folder, in the order they were captured.
+data Shelf { captured: List<Captured> }
+
+Shelf is Bytes { is_saved = true }
+
+pub fn Progress.resume(own: io.Folder) -> Progress {
+  records.load<Progress>(own, "progress") else Progress {}
+}
+
+fn Progress.save(self, own: io.Folder) { own.save("progress", bytes.encode(self)) }
+
+// Files all that's in the inbox. A folder that can't be written doesn't hold up the others.
+pub fn Progress.catch_up(edit self, top: io.Folder, own: io.Folder, layout: Layout) {
+  while inbox.numbers(own).last() is some(newest) and newest >= @next_chunk {
+    self = @file_batch(own, newest, layout)
+  }
+
+  if @stale.is_empty() { return }
+  var failures = List<io.Error>(), still_stale = Set<Text>()
+  for path in @stale {
+    @show_folder(top, own, path) catch io.Error(failure) {
+      failures.push(failure)
+      still_stale.add(path)
+    }
+  }
+
+  if still_stale != @stale {
+    next = Progress { ..self, stale: still_stale }
+    next.save(own)
+    self = next
+  }
+
+  if failures.first() is some(failure) { fail failure }
+}
+
+// Returns the progress after some or all of the chunks up to `newest`.
+fn Progress.file_batch(self, own: io.Folder, newest: Int, layout: Layout) -> Progress {
+  // If a power cut took back a chunk that had been filed, its number would be used again.
+  own.sync("inbox")
+
+  // This is a copy, so that a batch that fails leaves the progress as it was.
+  var next = copy self, finished = List<Captured>(), size = 0
+  while next.next_chunk <= newest and size < batch_bytes {
+    chunk = inbox.load(own, next.next_chunk)
+    size += chunk.addition.bytes.size
+    finished.append(next.read(chunk, layout))
+    _ = tasks.yield_now()  // Capturing mustn't have to wait for a backlog.
+  }
+
+  for path, added in finished.group_by(one => folders.folder_of(one)) {
+    shelf = Shelf { captured: @finished_pages(own, path) + added }
+    own.save(records.name_for("pages", path), bytes.encode(shelf))
+  }
+
+  next.save(own)
+  inbox.remove_before(own, next.next_chunk - 1)
+  next
+}
+
+// Returns the pages that the chunk finishes.
+fn Progress.read(edit self, chunk: Chunk, layout: Layout) -> List<Captured> {
+  var done = List<Sheet>()
+
+  // Bytes may have been lost in the emptying, so what follows can't be joined to the same page.
+  if chunk.addition.is_restart { done.push(@cutter.tear_off()) }
+  done.append(@cutter.feed(chunk.addition.bytes, layout.form_lines))
+  var finished = List<Captured>()
+  for sheet in done {
+    found = pages.read_sheet(sheet, @next_serial, chunk.captured_on, layout.date_order)
+    @next_serial += found.size
+    finished.append(found)
+  }
+
+  unfinished =
+    pages.read_sheet(@cutter.in_progress(), @next_serial, chunk.captured_on, layout.date_order)
+  for changed in [@unfinished[..], finished[..], unfinished[..]] {
+    @stale.extend(changed.map(one => folders.folder_of(one)))
+  }
+
+  if @latest_folder is some(path) { @stale.add(path) }
+  if finished.last() is some(last) { @latest_folder = folders.folder_of(last) }
+  @unfinished = unfinished
+  @next_chunk += 1
+  finished
+}
+
+// A record may also have pages from a batch that was cut short. Those will be read again.
+fn Progress.finished_pages(self, own: io.Folder, path: Str) -> List<Captured> {
+  shelf = records.load<Shelf>(own, records.name_for("pages", path)) else return []
+  shelf.captured.filter(one => one.serial() < @next_serial)
+}
+
+fn Progress.show_folder(self, top: io.Folder, own: io.Folder, path: Str) {
+  captured = @finished_pages(own, path) + @unfinished.filter(one => folders.folder_of(one) == path)
+  newest = @next_serial + @unfinished.size - 1
+  publish.update(top, own, path, folders.documents(captured, newest))
+}

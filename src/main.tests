@@ -1,0 +1,144 @@
+// These tests run the real main on a simulated machine.
+import server/scenarios { CommandResult, read_file, remove_file, run_command, write_file }
+import server/scenarios { main_host }
+import ./samples { page, printed }
+
+with scenarios
+
+const night = "sunrise-inn/2027-01-08"
+
+fn with_tool(scene: fn()) {
+  scenarios.run(main, autostart: false, files: [("print", "")], scene)
+}
+
+// These two change the file in place, as the front desk does.
+fn print(bytes: [u8]) {
+  main_host().run_function(() => add_to("print", bytes) catch e { panic("{e}") })
+}
+
+fn add_to(path: Path, bytes: [u8]) { io.open_to_write(path).add(bytes) }
+
+fn empty_print_file() {
+  main_host().run_function(() => io.open_to_write("print").resize(0) catch e { panic("{e}") })
+}
+
+fn file_into(folder: Str = "out") { expect run_command("print {folder}").exit_code == 0 }
+
+// Returns the path and the text of each file that the managers see.
+fn visible(folder: Str = "out") -> List<(Text, Text)> {
+  paths = main_host().edit_disk(disk => disk.files.keys()).sorted()
+  paths.filter_map(path => {
+    below = try path.strip_prefix("{folder}/")
+    if below.starts_with(".follower/") { none } else { some((copy below, try read_file(path))) }
+  })
+}
+
+fn names() -> List<Text> { visible().map(file => file.0.trim_prefix("{night}/")) }
+
+fn index() -> Text { read_file("out/{night}/index.txt") else "" }
+
+test "each hotel and night gets its own folder" {
+  with_tool(() => {
+    one = page("1 OF 1", "a")
+    print(one + one.replace("01/08/27", "01/07/27") + one.replace("SUNRISE", "HARBOR") + "Hi\x0c")
+    expect run_command("print out") == CommandResult {}
+    expect visible().map(file => file.0) == [
+      "_leftovers/2027-03-01/index.txt",
+      "_leftovers/2027-03-01/pages.txt",
+      "harbor-inn/2027-01-08/01-guest-ledger.rev1.txt",
+      "harbor-inn/2027-01-08/index.txt",
+      "sunrise-inn/2027-01-07/01-guest-ledger.rev1.txt",
+      "sunrise-inn/2027-01-07/index.txt",
+      "sunrise-inn/2027-01-08/01-guest-ledger.rev1.txt",
+      "sunrise-inn/2027-01-08/index.txt",
+    ]
+  })
+}
+
+test "a report is finished by a later run, after the print file was emptied" {
+  with_tool(() => {
+    print(page("1 OF 2", "a"))
+    file_into()
+    expect names() == ["01-guest-ledger.rev1.INCOMPLETE.txt", "index.txt"]
+    empty_print_file()
+    print(page("2 OF 2", "b"))
+    file_into()
+    expect names() == ["01-guest-ledger.rev1.txt", "index.txt"]
+  })
+}
+
+test "the halves of a page aren't joined across an emptying" {
+  with_tool(() => {
+    print(printed("1 OF 1", "a"))
+    file_into()
+    empty_print_file()
+    print("c\r\n\x0c")
+    file_into()
+    expect index().contains("INCOMPLETE, abandoned, page 1 cut short")
+    expect read_file("out/_leftovers/2027-03-01/pages.txt") == "c\n\x0c"
+  })
+}
+
+test "a report is called abandoned once another hotel prints" {
+  with_tool(() => {
+    print(page("1 OF 2", "a"))
+    file_into()
+    expect index().contains("INCOMPLETE, still printing or abandoned, missing page 2")
+    print(page("1 OF 1", "a").replace("SUNRISE", "HARBOR"))
+    file_into()
+    expect index().contains("INCOMPLETE, abandoned, missing page 2")
+  })
+}
+
+const busy_night: Text = page("1 OF 2", "a")
+  + printed("2 OF 2", "b")
+  + "\x1b@"
+  + page("2 OF 2", "b\r\nc", "02:30")
+  + "Dear guest\x0c"
+  + page("1 OF 2", "x", "03:00")
+  + printed("1", "END OF REPORT").replace("SUNRISE", "HARBOR")
+
+test "the folders are the same however the printing is split between runs" (cuts: [u16; 3]) {
+  with_tool(() => {
+    var done = 0
+    for cut in cuts.map(each => Int(each) % busy_night.size).sorted() + [busy_night.size] {
+      print(busy_night.bytes[done..cut])
+      done = cut
+      file_into()
+    }
+
+    file_into("at-once")
+    expect visible() == visible("at-once") and visible().size == 7
+  })
+}
+
+test "the options for dates and for paper without form feeds" {
+  with_tool(() => {
+    print(printed("1 OF 2", "a") + printed("2 OF 2", "b"))
+    expect run_command("print out --day-first --form-lines 5") == CommandResult {}
+    expect names()[0] == "sunrise-inn/2027-08-01/01-guest-ledger.rev1.txt"
+    expect run_command("print out --form-lines 0").exit_code == 2
+  })
+}
+
+test "a folder that can't be written is reported, holds up no other, and is written later" {
+  with_tool(() => {
+    write_file("out/{night}/index.txt", "mine")
+    print(page("1 OF 1", "a") + "Hi\x0c")
+    failed = run_command("print out")
+    expect failed.exit_code == 1 and failed.stderr.contains("{night}/index.txt")
+    expect index() == "mine" and names().size == 3
+    remove_file("out/{night}/index.txt")
+    file_into()
+    expect index().contains("complete, 1 page")
+  })
+}
+
+test "a missing print file is reported" {
+  with_tool(() => {
+    expect run_command("nothing out") == CommandResult {
+      exit_code: 1,
+      stderr: "print-follower: \"./nothing\": no such file or folder\n",
+    }
+  })
+}
