@@ -1,8 +1,9 @@
-// print-follower PRINT_FILE FOLDER [--day-first] [--form-lines N]
+// print-follower PRINT_FILE FOLDER [--once] [--day-first] [--form-lines N]
 import cli
 import io
-import ./filing { Layout, Progress }
-import ./inbox { Capturer }
+import sockets
+import ./filing { Layout }
+import ./follow
 import ./records
 import ./sheets { FormLines }
 
@@ -10,6 +11,7 @@ import ./sheets { FormLines }
 data Options {
   print_file: cli.File,    // the file that the system prints to
   folder: cli.File,        // where to put the reports
+  once: Bool,              // file what's there now, and exit
   day_first: Bool,         // read 08/01/27 as 8 January
   form_lines: FormLines?,  // also break the page after every N lines
 }
@@ -34,13 +36,16 @@ fn run(options: Options) -> u8 {
     form_lines: options.form_lines,
   }
 
-  var capturer = Capturer.resume(own, options.print_file.path()), progress = Progress.resume(own)
+  print_file = options.print_file.path()
+  if options.once {
+    follow.run_once(print_file, top, own, layout)
+  } else {
+    _ = sockets.until_signal([:int, :term, :hup], follow.last_round + 5s, () => {
+      follow.run(print_file, top, own, layout)
+    })
+  }
 
-  // What was captured earlier is filed even if the print file can't be read now.
-  var exit_code: u8 = 0
-  capturer.catch_up(own) catch e { exit_code = io.report(1, "print-follower: {e}") }
-  progress.catch_up(top, own, layout)
-  exit_code
+  0
 }
 
 fn main() -> u8 {

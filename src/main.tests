@@ -1,5 +1,7 @@
 // These tests run the real main on a simulated machine.
-import server/scenarios { CommandResult, read_file, remove_file, run_command, write_file }
+import server/scenarios {
+  CommandResult, becomes_true, read_file, remove_file, run_command, start_command, wait, write_file,
+}
 import server/scenarios { main_host }
 import ./samples { page, printed }
 
@@ -22,7 +24,7 @@ fn empty_print_file() {
   main_host().run_function(() => io.open_to_write("print").resize(0) catch e { panic("{e}") })
 }
 
-fn file_into(folder: Str = "out") { expect run_command("print {folder}").exit_code == 0 }
+fn file_into(folder: Str = "out") { expect run_command("print {folder} --once").exit_code == 0 }
 
 // Returns the path and the text of each file that the managers see.
 fn visible(folder: Str = "out") -> List<(Text, Text)> {
@@ -41,7 +43,7 @@ test "each hotel and night gets its own folder" {
   with_tool(() => {
     one = page("1 OF 1", "a")
     print(one + one.replace("01/08/27", "01/07/27") + one.replace("SUNRISE", "HARBOR") + "Hi\x0c")
-    expect run_command("print out") == CommandResult {}
+    expect run_command("print out --once") == CommandResult {}
     expect visible().map(file => file.0) == [
       "_leftovers/2027-03-01/index.txt",
       "_leftovers/2027-03-01/pages.txt",
@@ -115,9 +117,9 @@ test "the folders are the same however the printing is split between runs" (cuts
 test "the options for dates and for paper without form feeds" {
   with_tool(() => {
     print(printed("1 OF 2", "a") + printed("2 OF 2", "b"))
-    expect run_command("print out --day-first --form-lines 5") == CommandResult {}
+    expect run_command("print out --once --day-first --form-lines 5") == CommandResult {}
     expect names()[0] == "sunrise-inn/2027-08-01/01-guest-ledger.rev1.txt"
-    expect run_command("print out --form-lines 0").exit_code == 2
+    expect run_command("print out --once --form-lines 0").exit_code == 2
   })
 }
 
@@ -125,7 +127,7 @@ test "a folder that can't be written is reported, holds up no other, and is writ
   with_tool(() => {
     write_file("out/{night}/index.txt", "mine")
     print(page("1 OF 1", "a") + "Hi\x0c")
-    failed = run_command("print out")
+    failed = run_command("print out --once")
     expect failed.exit_code == 1 and failed.stderr.contains("{night}/index.txt")
     expect index() == "mine" and names().size == 3
     remove_file("out/{night}/index.txt")
@@ -136,9 +138,75 @@ test "a folder that can't be written is reported, holds up no other, and is writ
 
 test "a missing print file is reported" {
   with_tool(() => {
-    expect run_command("nothing out") == CommandResult {
+    expect run_command("nothing out --once") == CommandResult {
       exit_code: 1,
       stderr: "print-follower: \"./nothing\": no such file or folder\n",
     }
+  })
+}
+
+fn has_job(description: Str) -> Bool { becomes_true(3s, () => index().contains(description)) }
+
+test "a page is captured at once, so an emptying just after it loses nothing" {
+  with_tool(() => {
+    follower = start_command("print out")
+    wait(1s)
+    for number in 1..=3 {
+      print(page("{number} OF 3", "a"))
+      wait(50ms)
+      empty_print_file()
+      wait(50ms)
+    }
+
+    expect has_job("complete, 3 pages")
+    expect follower.stderr() == "the print file was emptied or replaced\n".repeat(3)
+  })
+}
+
+test "a signal ends the follower once it has filed the last page" {
+  with_tool(() => {
+    follower = start_command("print out")
+    wait(1s)
+    print(page("1 OF 1", "a"))
+    follower.signal(each(:term, :int, :hup))
+    expect follower.wait_for_exit(1s) == 0 and index().contains("complete, 1 page")
+  })
+}
+
+test "the follower waits for a print file, and follows its name" {
+  with_tool(() => {
+    remove_file("print")
+    follower = start_command("print out")
+    wait(5s)
+    print(page("1 OF 2", "a"))
+    expect has_job("original: page 1")
+    expect follower.stderr().count("capturing failed") == 1
+    remove_file("print")
+    print(page("2 OF 2", "b"))
+    expect has_job("original: pages 1-2")
+  })
+}
+
+test "capturing goes on while a folder can't be written" {
+  with_tool(() => {
+    write_file("out/{night}/index.txt", "mine")
+    follower = start_command("print out")
+    for number in 1..=2 {
+      print(page("{number} OF 2", "a"))
+      wait(3s)
+      empty_print_file()
+    }
+
+    remove_file("out/{night}/index.txt")
+    expect has_job("complete, 2 pages") and follower.stderr().contains("filing works again")
+  })
+}
+
+test "a second follower is refused" {
+  with_tool(() => {
+    _ = start_command("print out")
+    wait(1s)
+    second = run_command(each("print out", "print out --once"))
+    expect second.exit_code == 1 and second.stderr.contains("another follower is using")
   })
 }
