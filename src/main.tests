@@ -1,6 +1,7 @@
 // These tests run the real main on a simulated machine.
 import server/scenarios {
-  CommandResult, becomes_true, read_file, remove_file, run_command, start_command, wait, write_file,
+  CommandResult, becomes_true, power_loss, read_file, remove_file, run_command, start_command, wait,
+  write_file,
 }
 import server/scenarios { main_host }
 import ./samples { page, printed }
@@ -208,5 +209,69 @@ test "a second follower is refused" {
     wait(1s)
     second = run_command(each("print out", "print out --once"))
     expect second.exit_code == 1 and second.stderr.contains("another follower is using")
+  })
+}
+
+// What a run with no faults makes of all of `stream`.
+fn undisturbed(stream: Str) -> List<(Text, Text)> {
+  write_file("whole", stream)
+  expect run_command("whole undisturbed --once") == CommandResult {}
+  visible("undisturbed")
+}
+
+// This stops in a heading, so a leftover is shown that has to be taken back.
+const first_part: Text = page("1 OF 2", "a") + "SUNRISE INN"
+const both_parts: Text = page("1 OF 2", "a") + page("2 OF 2", "b") + "Hi\x0c"
+
+test "whatever fails during a run, the next one files each page once" {
+  with_tool(() => {
+    write_file("print", first_part)
+    file_into()
+    write_file("print", both_parts)
+    simulate(() => { _ = run_command("print out --once") })
+    file_into()
+    power_loss()
+    expect visible() == undisturbed(both_parts)
+  })
+}
+
+test "whatever fails during the very first run, the next one recovers" {
+  with_tool(() => {
+    write_file("print", page("1 OF 1", "a"))
+    simulate(() => { _ = run_command("print out --once") })
+    file_into()
+    power_loss()
+    expect visible() == undisturbed(page("1 OF 1", "a"))
+  })
+}
+
+test "whatever fails while capturing and filing run side by side, each page is filed once" {
+  with_tool(() => {
+    write_file("print", first_part)
+    follower = start_command("print out")
+    wait(900ms)
+    simulate(() => {
+      wait(110ms)  // The filing has just begun.
+      write_file("print", both_parts)
+      wait(2s)
+    })
+
+    follower.signal(:kill)
+    _ = follower.wait_for_exit(1m)
+    file_into()
+    expect visible() == undisturbed(both_parts)
+  })
+}
+
+test "a captured page outlasts an emptying and a power cut, before it's filed" {
+  with_tool(() => {
+    _ = start_command("print out")
+    print(page("1 OF 1", "a"))
+    wait(500ms)
+    write_file("print", "")
+    power_loss()
+    expect names().is_empty()
+    file_into()
+    expect index().contains("complete, 1 page")
   })
 }
