@@ -54,6 +54,9 @@ fn judge(reports: [Report], printing: Report) -> Verdict {
   latest = find_newest(reports, each => each.title == printing.title) else return :original
   if find_newest(reports, each => each.holds(printing)) is some(at) { return :duplicate(at) }
   if reports[latest].agrees_with(printing) { return :continuation(latest) }
+  if find_newest(reports, each => each.has_words_of(printing)) is some(at) {
+    return :continuation(at)
+  }
 
   // The figures have changed since any older report, so none of its pages may be borrowed.
   restarted = find_newest(reports, each => printing.holds(each) and each.agrees_with(printing))

@@ -182,3 +182,8 @@ test "each page is in one job, and a gap is never complete" (attempts: List<(Att
     report.is_complete() == (report.gaps().is_empty() and report.pages.all((_, one) => one.was_fed))
   })
 }
+
+test "a whole copy of an older revision's cut page isn't a new revision" {
+  cut = printed("1 OF 2", "a") + job("_ b")
+  expect outline(cut + jobs(["x y", "a _"])) == ["a b", "x y"]
+}

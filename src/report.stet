@@ -77,6 +77,15 @@ pub fn Report.holds(self, other: Report) -> Bool {
   @title == other.title and other.pages.all((number, _) => @holds_page(other, number))
 }
 
+// Whether this report has the words of each of the other's pages, though it may not know that a
+// page ends there.
+pub fn Report.has_words_of(self, other: Report) -> Bool {
+  @title == other.title
+    and other.pages.all(
+      (number, page) => @pages.get(number) is some(mine) and mine.content == page.content
+    )
+}
+
 // Whether the two could be parts of the same printout.
 pub fn Report.agrees_with(self, other: Report) -> Bool {
   @title == other.title
