@@ -69,6 +69,9 @@ pub fn Progress.catch_up(edit self, top: io.Folder, own: io.Folder, layout: Layo
 
 // Returns the progress after some or all of the chunks up to `newest`.
 fn Progress.file_batch(self, own: io.Folder, newest: Int, layout: Layout) -> Progress {
+  // No chunk is removed until the progress past it has been saved.
+  claim before inbox.remove_before(_, _) { Progress.save returned _ }
+
   // If a power cut took back a chunk that had been filed, its number would be used again.
   own.sync("inbox")
 

@@ -2,15 +2,36 @@
 import ./pages { Page }
 import ./report { Report }
 
+spec fn listings(reports: [Report], serial: Int) -> Int {
+  reports.sum(each => each.listings(serial))
+}
+
 // Takes the pages in the order they were captured, and returns the reports in the order they began.
 pub fn gather(night: [Page]) -> List<Report> {
+  // Every page is in one report, once, and no report lists a page that wasn't captured.
+  claim every serial: Int {
+    listings(result, serial) == night.count(page => page.serial == serial)
+  }
+
   var reports = List<Report>()
-  for printing in join_resumed(into_jobs(night)) { place(edit reports, printing) }
+  printings = join_resumed(into_jobs(night))
+  for done, printing in printings {
+    invariant every serial: Int {
+      listings(reports, serial) == listings(printings[..done], serial)
+    }
+
+    place(edit reports, printing)
+  }
+
   reports
 }
 
 // A job lasts while its page numbers rise and its printing time stays the same.
 fn into_jobs(night: [Page]) -> List<Report> {
+  claim every serial: Int {
+    listings(result, serial) == night.count(page => page.serial == serial)
+  }
+
   var jobs = List<Report>()
   for page in night {
     next = Report.new(page)
@@ -28,6 +49,8 @@ fn into_jobs(night: [Page]) -> List<Report> {
 // Joins each job that picks up after page 1 to the unfinished one before it. That comes before any
 // comparing with older reports, since a revision may only differ from them after its jam.
 fn join_resumed(jobs: [Report]) -> List<Report> {
+  claim every serial: Int { listings(result, serial) == listings(jobs, serial) }
+
   var printings = List<Report>()
   for job in jobs {
     if not job.pages.has(1)
@@ -65,6 +88,12 @@ fn judge(reports: [Report], printing: Report) -> Verdict {
 
 // Returns the position of the report that was printed last, of those that pass the test.
 fn find_newest(reports: [Report], passes: fn(Report) -> Bool) -> Int? {
+  claim if result is some(at) {
+    0 <= at < reports.size and passes(reports[at])
+  } else {
+    not reports.any(passes)
+  }
+
   var found: Int? = none
   for at, each in reports {
     if passes(each) and not (found is some(best) and reports[best].newest > each.newest) {
@@ -75,7 +104,23 @@ fn find_newest(reports: [Report], passes: fn(Report) -> Bool) -> Int? {
   found
 }
 
+// Whether every page of the printing is in the report already, apart from its printing time.
+spec fn is_reprint(printing: Report, of: Report) -> Bool {
+  printing.title == of.title and every number, page in printing.pages {
+    of.pages.get(number) is some(earlier) and earlier.content == page.content
+  }
+}
+
 fn place(edit reports: List<Report>, take printing: Report) {
+  // A reprint never becomes a new revision.
+  claim if old (any each in reports { is_reprint(printing, each) }) {
+    reports.size == old reports.size
+  }
+
+  claim every serial: Int {
+    listings(reports, serial) == old (listings(reports, serial) + printing.listings(serial))
+  }
+
   match judge(reports, printing) {
     :duplicate(at) => reports[at].add_duplicate(printing)
     :continuation(at) => reports[at].add_continuation(printing)

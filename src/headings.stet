@@ -6,12 +6,14 @@ import ./fields { DateOrder, Field, PageNumber }
 // The most lines that a heading may take up, counting blank ones.
 pub const max_lines = 8
 
+pub type Positive = Int where it >= 1
+
 // `title` is in capitals. `printed_at` is as it was printed, and empty if it wasn't.
 pub data Heading {
   hotel: Text,
   title: Text,
   night: time.Date,
-  number: Int,
+  number: Positive,
   total: Int?,
   printed_at: Text,
 }

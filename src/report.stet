@@ -19,8 +19,19 @@ pub type Report {
   pub readonly newest: Int,
   pub readonly jobs: List<Job>,
 }
+  claim @pages.has(@last) and @jobs.size > 0
+  claim every number, page in @pages { page.heading.number == number and 1 <= number <= @last }
+
+// How many times the report lists the captured page.
+pub spec fn Report.listings(self, serial: Int) -> Int {
+  @jobs.sum(job => job.members.count(member => member.serial == serial))
+}
 
 pub fn Report.new(page: Page) -> Report {
+  claim every serial: Int {
+    result.listings(serial) == if serial == page.serial { 1 } else { 0 }
+  }
+
   heading = page.heading
   members: List<Member> = [Member { serial: page.serial, number: heading.number }]
   Report {
@@ -34,6 +45,24 @@ pub fn Report.new(page: Page) -> Report {
 }
 
 pub fn Report.is_complete(self) -> Bool {
+  claim result
+    == (@pages[@last].is_final() and every number in 1..=@last {
+      @pages.get(number) is some(page)
+        and page.is_whole()
+        and (page.heading.total else @last) == @last
+    })
+
+  // A complete report has no gap below any of its pages, nor below any count that they give.
+  claim if result {
+    every _, page in @pages {
+      every number in 1..=max(page.heading.number, page.heading.total else 0) {
+        @pages.get(number) is some(found)
+          and found.heading.number == number
+          and (found.was_fed or found.says_end)
+      }
+    }
+  }
+
   for number in 1..=@last {
     page = @pages.get(number) else return false
     if not page.is_whole() or (page.heading.total else @last) != @last { return false }
@@ -72,8 +101,21 @@ fn Report.has_room_for(self, other: Report) -> Bool {
   other.last <= end and (other.ends_at else end) == end
 }
 
+// Whether a reader of this report misses nothing by not seeing the other. Only a page where the
+// printing broke off may be shorter there than here.
+pub spec fn Report.shows_all_of(self, other: Report) -> Bool {
+  @title == other.title and every number, page in other.pages {
+    @pages.get(number) is some(mine)
+      and (mine.content == page.content
+        or (mine.content.starts_with(page.content)
+          and (not page.was_fed or (number == other.last and not page.is_final()))))
+  }
+}
+
 // Whether the other report adds nothing to this one.
 pub fn Report.holds(self, other: Report) -> Bool {
+  claim if result { @shows_all_of(other) }
+
   @title == other.title and other.pages.all((number, _) => @holds_page(other, number))
 }
 
@@ -111,21 +153,39 @@ fn Report.holds_page(self, other: Report, number: Int) -> Bool {
 
 // Records a later printing, which this report holds already.
 pub fn Report.add_duplicate(edit self, take later: Report) {
+  proved require @shows_all_of(later)
+  claim identical(@pages, old @pages)
+  claim every serial: Int {
+    @listings(serial) == old (@listings(serial) + later.listings(serial))
+  }
+
   @newest = max(@newest, later.newest)
   for job in later.jobs { @jobs.push(Job { ..job, role: :duplicate }) }
 }
 
 // Takes in a later printing, which agrees with this report.
 pub fn Report.add_continuation(edit self, take later: Report) {
+  claim every serial: Int {
+    @listings(serial) == old (@listings(serial) + later.listings(serial))
+  }
+
   @take_pages(later)
   later.jobs[0].role = :continuation
   @jobs.append(later.jobs)
 }
 
-pub fn Report.mark_as_revision(edit self) { @jobs[0].role = :revision }
+pub fn Report.mark_as_revision(edit self) {
+  claim every serial: Int { @listings(serial) == old @listings(serial) }
+
+  @jobs[0].role = :revision
+}
 
 // Adds the pages of `next` to the latest job.
 pub fn Report.extend(edit self, take next: Report) {
+  claim every serial: Int {
+    @listings(serial) == old (@listings(serial) + next.listings(serial))
+  }
+
   edit members = @jobs[@jobs.size - 1].members
   for job in next.jobs { members.extend(job.members) }
   @take_pages(next)
@@ -133,10 +193,8 @@ pub fn Report.extend(edit self, take next: Report) {
 
 // Of two good copies the later is kept, so a report that was restarted comes from one printing.
 fn Report.take_pages(edit self, other: Report) {
-  for number, page in other.pages {
-    if other.holds_page(self, number) { @pages[number] = page }
-  }
-
+  better = other.pages.keys().filter(number => other.holds_page(self, number))
+  for number in better { @pages[number] = other.pages[number] }
   @last = max(@last, other.last)
   @ends_at = @ends_at else other.ends_at
   @newest = max(@newest, other.newest)
