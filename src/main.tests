@@ -275,3 +275,66 @@ test "a captured page outlasts an emptying and a power cut, before it's filed" {
     expect index().contains("complete, 1 page")
   })
 }
+
+// A page whose printing time is written as `stamp`.
+fn stamped(stamp: Str, title: Str = "GUEST LEDGER", row: Str = "SMITH  59.00") -> Text {
+  "SUNRISE INN    {stamp}\n{title}   PAGE 1 OF 1\nBUSINESS DATE 01/08/27\n\n{row}\n\x0c"
+}
+
+test "a reprint is a duplicate, in each way of writing its printing time" {
+  (first, second) = each(
+    ("PRINTED 01/09/27 - 02:14", "PRINTED 01/09/27 - 03:14"),
+    ("PRINTED 01/09/27 @ 02:14", "PRINTED 01/09/27 @ 03:14"),
+    ("DATE/TIME: 01/09/27 02:14", "DATE/TIME: 01/09/27 03:14"),
+    ("PRINTED 01/09/27 0214", "PRINTED 01/09/27 0314"),
+    ("PRINTED 09.01.27 02.14", "PRINTED 09.01.27 03.14"),
+    ("PRINTED 09JAN27 02:14", "PRINTED 09JAN27 03:14"),
+    ("PRINTED 2027-01-09T02:14:00", "PRINTED 2027-01-09T03:14:00"),
+    ("TIME 0214", "TIME 0314"),
+    ("SAT 01/09/27 02:14", "SUN 01/10/27 03:14"),
+    ("JAN 9, 2027 02:14", "JAN 10, 2027 03:14"),
+  )
+  with_tool(() => {
+    print(stamped(first) + stamped(second))
+    file_into()
+    expect names() == ["01-guest-ledger.rev1.txt", "index.txt"]
+    expect index().contains("revision 1: complete, 1 page")
+    expect index().contains("- original: page 1") and index().contains("- duplicate: page 1")
+  })
+}
+
+test "a printing time's label isn't a report's title" {
+  label = each("DATE PRINTED: 01/09/27", "TIME PRINTED:")
+  with_tool(() => {
+    print(stamped("{label} 02:14") + stamped("{label} 03:14", "ARRIVALS"))
+    file_into()
+    expect names() == ["01-guest-ledger.rev1.txt", "02-arrivals.rev1.txt", "index.txt"]
+  })
+}
+
+test "a change after the printing time, or below the heading, makes a revision" {
+  (early, late) = ("PRINTED 01/09/27 - 02:14", "PRINTED 01/09/27 - 03:14")
+  stream = each(
+    stamped(early) + stamped(late, row: "SMITH  61.00"),
+    stamped("{early} SHIFT 1") + stamped("{late} SHIFT 2"),
+    stamped("PRINTED 02:14", row: "FOLIOS PRINTED 12")
+      + stamped("PRINTED 03:14", row: "FOLIOS PRINTED 13"),
+    stamped("PRINTED 02:14", row: "CHECK PRINTED 01/09/27 59.00")
+      + stamped("PRINTED 03:14", row: "CHECK PRINTED 01/09/27 61.00"),
+  )
+  with_tool(() => {
+    print(stream)
+    file_into()
+    expect names() == ["01-guest-ledger.rev1.txt", "01-guest-ledger.rev2.txt", "index.txt"]
+  })
+}
+
+test "a time in a title is part of the title" {
+  with_tool(() => {
+    print(stamped("PRINTED 02:14", "CHECKOUTS AFTER 11:00"))
+    print(stamped("PRINTED 03:14", "CHECKOUTS AFTER 14:00"))
+    file_into()
+    expect names()
+      == ["01-checkouts-after-11-00.rev1.txt", "02-checkouts-after-14-00.rev1.txt", "index.txt"]
+  })
+}
