@@ -6,6 +6,10 @@ import unicode
 // How to read a date such as 01/08/27.
 pub type DateOrder = month_first | day_first
 
+// A heading's printing time may be written in many ways. In the body those could be figures, so it
+// has to have a date or a clock that can be read.
+pub type Section = heading | body
+
 pub data PageNumber { number: Int, total: Int? }
 
 pub type Kind =
@@ -19,13 +23,22 @@ pub type Kind =
   | figure  // Digits with no label.
   | other
 
-// `value` is the field without its label.
-pub data Field { kind: Kind, value: Text }
+// How much of the date and the time of day a field gives. PRINTED 0214 could be either.
+pub type Extent = date | clock | either | both
+
+// `value` is the field without its label. Only a time has an `extent`.
+pub data Field { kind: Kind, value: Text, extent: Extent? = none }
 
 const night_labels: List<Text> = ["BUSINESS DATE", "BUSINESS NIGHT", "BUS DATE", "AUDIT DATE"]
 
 const printing_labels: List<Text> = [
   "PRINTED", "REPORT PRINTED", "PRINT DATE", "PRINT TIME", "RUN DATE", "RUN TIME",
+]
+
+// These are printing labels too, but only in a heading, and only within one column.
+const heading_labels: List<Text> = [
+  "DATE PRINTED", "TIME PRINTED", "DATE/TIME", "DATE/TIME PRINTED", "PRINT DATE/TIME",
+  "RUN DATE/TIME",
 ]
 
 const time_labels: List<Text> = ["DATE", "TIME", "RUN"]
@@ -39,17 +52,19 @@ const max_time_words = 9  // As in ON SAT JAN 9, 2027 AT 2:14 AM EST.
 const digits = ascii_set("0123456789")
 const date_separators = ascii_set("/-.")
 const punctuation = ascii_set(":.,#")
+const ordinal_letters = ascii_set("STNDRH")
 
-// `key` is the word in capitals, without punctuation at its ends.
-data Word { text: Text, key: Text, starts_column: Bool }
+// `key` is the word in capitals, without punctuation at its ends. `is_attached` is true if it was
+// cut from the word before it.
+data Word { text: Text, key: Text, starts_column: Bool, is_attached: Bool }
 
-pub fn scan(line: Str, order: DateOrder) -> List<Field> {
+pub fn scan(line: Str, order: DateOrder, section: Section) -> List<Field> {
   words = words_of(line)
   var fields = List<Field>(), at = 0
   while at < words.size {
     (field, size) = numbered_field(words[at..], order)
-      else time_field(words[at..])
-      else plain_field(words[at..], order)
+      else time_field(words[at..], section)
+      else plain_field(words[at..], order, section)
     fields.push(field)
     at += size
   }
@@ -65,10 +80,15 @@ fn words_of(line: Str) -> List<Word> {
   var words = List<Word>(), starts_column = true
   for spaced in line.split(' ') {
     if spaced.is_empty() { starts_column = true }
-    for text in apart_from_label(spaced) {
+    for index, text in apart_from_label(spaced) {
       follows_label = words.last() is some(last) and last.text.ends_with(":")
       key = text.upper_ascii().trim_chars(punctuation)
-      words.push(Word { text, key, starts_column: starts_column and not follows_label })
+      words.push(Word {
+        text,
+        key,
+        starts_column: starts_column and not follows_label,
+        is_attached: index > 0,
+      })
 
       // Decoration, as in *** ARRIVALS ***, doesn't count as the start of its column.
       starts_column = starts_column and not has_text(text)
@@ -90,10 +110,21 @@ fn apart_from_label(word: Str) -> List<Text> {
 
 fn joined(words: [Word]) -> Text { words.map(word => word.text).join(" ") }
 
+// Leaves 2027-01-09T02:14 in one piece, though it was cut as if it had a label.
+fn as_printed(words: [Word]) -> Text {
+  words.map(word => if word.is_attached { word.text } else { " {word.text}" }).join("").trim_start()
+}
+
 // Returns the number of words in the label that `words` begin with.
 fn label_size(words: [Word], labels: [Text]) -> Int? {
-  if labels.has(words[0].key) { return 1 }
-  if words.size >= 2 and labels.has("{words[0].key} {words[1].key}") { 2 } else { none }
+  if words.size >= 2 and labels.has("{words[0].key} {words[1].key}") { return 2 }
+  if labels.has(words[0].key) { 1 } else { none }
+}
+
+fn printing_label_size(words: [Word], section: Section) -> Int? {
+  if section is :body { return label_size(words, printing_labels) }
+  column = if words.size >= 2 and words[1].starts_column { words[..1] } else { words }
+  label_size(column, heading_labels) else label_size(words, printing_labels)
 }
 
 // This function and the next two return a field, and how many words it takes up.
@@ -112,28 +143,30 @@ fn numbered_field(words: [Word], order: DateOrder) -> (Field, Int)? {
   (Field { kind: :page(PageNumber { number, total }), value: joined(words[1..size]) }, size)
 }
 
-fn time_field(words: [Word]) -> (Field, Int)? {
-  labeled = label_size(words, printing_labels)
+fn time_field(words: [Word], section: Section) -> (Field, Int)? {
+  labeled = printing_label_size(words, section)
   start = labeled else label_size(words, time_labels) else 0
-  if start == 0 and not is_date_or_clock(words[0].key) { return none }
-  var end = start
-  while end < min(words.size, start + max_time_words)
-      and continues_time(words[start..end], words[end]) {
-    end += 1
+  size = try if start > 0 and section is :heading {
+    free_time_size(words[start..])
+  } else if start > 0 or is_date_or_clock(words[0].key) {
+    strict_time_size(words[start..])
+  } else if section is :heading {
+    named_time_size(words)
+  } else {
+    none
   }
 
-  value = words[start..end]
-  if not value.any(word => is_date_or_clock(word.key)) { return none }
+  end = start + size
   kind: Kind = if labeled is none { :some_time } else { :printing_time(joined(words[..start])) }
-  (Field { kind, value: joined(value) }, end)
+  (Field { kind, value: as_printed(words[start..end]), extent: extent_of(words[..end]) }, end)
 }
 
-fn plain_field(words: [Word], order: DateOrder) -> (Field, Int) {
+fn plain_field(words: [Word], order: DateOrder, section: Section) -> (Field, Int) {
   var size = 1
   while size < words.size and not words[size].starts_column {
     if numbered_field(words[size..], order) is not none { break }
-    if label_size(words[size..], printing_labels) is not none
-        and time_field(words[size..]) is not none {
+    if printing_label_size(words[size..], section) is not none
+        and time_field(words[size..], section) is not none {
       break
     }
 
@@ -152,6 +185,96 @@ fn plain_field(words: [Word], order: DateOrder) -> (Field, Int) {
   (Field { kind, value: if kind is :hotel | :title { joined(words[1..size]) } else { text } }, size)
 }
 
+// This function and the next three return the number of words in the time that `words` begin with.
+// This one needs a date or a clock that it can read.
+fn strict_time_size(words: [Word]) -> Int? {
+  var size = 0
+  while size < min(words.size, max_time_words) and continues_time(words[..size], words[size]) {
+    size += 1
+  }
+
+  if words[..size].any(word => is_date_or_clock(word.key)) { size } else { none }
+}
+
+// After a label in a heading, any word that begins with a digit will do, as in 09JAN27 - 0214.
+fn free_time_size(words: [Word]) -> Int? {
+  var size = 0, has_digit = false
+  for at, word in words {
+    is_in_reach = not word.starts_column or size == 0 or (not has_digit and is_month(words[at - 1]))
+
+    // A dash is only part of the time if more of the time follows it.
+    if is_in_reach and word.text is "-" | "@" { continue }
+
+    // A figure such as #12 or .50 has the key of a day or a year.
+    if has_digit and is_number(word) and not begins_with_digit(word) { break }
+
+    is_digits = is_in_reach and begins_with_digit(word)
+    if not is_digits and not continues_time(words[..at].last_items(max_time_words), word) { break }
+    has_digit = has_digit or is_digits or is_date_or_clock(word.key)
+    size = at + 1
+  }
+
+  if has_digit { size } else { none }
+}
+
+// With no label, it may begin with a weekday or a month, as in SAT 01/09/27 or JAN 9, 2027 02:14.
+fn named_time_size(words: [Word]) -> Int? {
+  [first, second, ..] = words else return none
+  if not is_weekday(first) and not is_month(first) { return none }
+  if is_date_or_clock(second.key) and (is_weekday(first) or not second.starts_column) {
+    return 1 + (try strict_time_size(words[1..]))
+  }
+
+  if is_weekday(first) { return 1 + (try month_and_day_size(words[1..])) }
+  size = try month_and_day_size(words)
+
+  // MARCH 15 ARRIVALS is a name.
+  is_name =
+    size == 2 and words.get(2) is some(next) and not next.starts_column and has_letter(next.text)
+  if is_name { none } else { size }
+}
+
+// This one begins with JAN 9 or 9 JAN.
+fn month_and_day_size(words: [Word]) -> Int? {
+  if not has_month(words.first_items(2)) or not words.first_items(2).any(word => is_day(word)) {
+    return none
+  }
+
+  var size = 2
+  while size < min(words.size, max_time_words) {
+    (so_far, word) = (words[..size], words[size])
+    goes_on = if is_number(word) { is_year_of(so_far, word) } else { continues_time(so_far, word) }
+    if not goes_on { break }
+    size += 1
+  }
+
+  size
+}
+
+fn is_day(word: Word) -> Bool {
+  begins_with_digit(word)
+    and whole_number(word.key.trim_chars(ordinal_letters)) is some(day)
+    and 1 <= day <= 31
+}
+
+// The year comes right after the month and the day, or in full after the clock.
+fn is_year_of(so_far: [Word], word: Word) -> Bool {
+  year = whole_number(word.text.trim_suffix(",")) else return false
+  if word.starts_column { return false }
+  if so_far.size == 2 and word.key.size == 2 { return true }
+  1970 <= year <= 2069 and not so_far[2..].any(seen => is_number(seen))
+}
+
+// Takes the words of a time, with its label.
+fn extent_of(words: [Word]) -> Extent {
+  is_named = has_month(words)
+  has_date = is_named or words.any(word => word.key.contains("DATE") or is_date(word.key))
+  has_clock = words.any(word => word.key.contains("TIME") or is_clock(word.key))
+  numbers = words.count(word => begins_with_digit(word))
+  if (has_date and has_clock) or numbers > (if is_named { 2 } else { 1 }) { return :both }
+  if has_date { :date } else if has_clock { :clock } else { :either }
+}
+
 fn continues_time(so_far: [Word], word: Word) -> Bool {
   key = word.key
   if is_date_or_clock(key) { return true }
@@ -160,17 +283,21 @@ fn continues_time(so_far: [Word], word: Word) -> Bool {
   }
 
   is_zone = key.size == 3 and (key.ends_with("ST") or key.ends_with("DT"))
-  is_day_or_year = whole_number(key) is not none
+  is_day_or_year = is_number(word)
     and key.size <= 4
     and (has_month(so_far.last_items(2)) or not so_far.any(seen => is_date_or_clock(seen.key)))
-  time_words.has(key)
-    or is_zone
-    or is_day_or_year
-    or month_named(key) is not none
-    or day_names.any(day => is_short_for(key, day))
+  time_words.has(key) or is_zone or is_day_or_year or is_month(word) or is_weekday(word)
 }
 
-fn has_month(words: [Word]) -> Bool { words.any(word => month_named(word.key) is not none) }
+fn begins_with_digit(word: Word) -> Bool { word.text[0].is_digit() }
+
+fn is_number(word: Word) -> Bool { whole_number(word.key) is not none }
+
+fn is_weekday(word: Word) -> Bool { day_names.any(day => is_short_for(word.key, day)) }
+
+fn is_month(word: Word) -> Bool { month_named(word.key) is not none }
+
+fn has_month(words: [Word]) -> Bool { words.any(word => is_month(word)) }
 
 fn is_short_for(key: Str, name: Str) -> Bool { key.size >= 3 and name.starts_with(key) }
 
@@ -178,11 +305,15 @@ fn month_named(key: Str) -> Int? {
   (try time.month_names.find_where(name => is_short_for(key, name.upper_ascii()))) + 1
 }
 
-fn is_date_or_clock(key: Str) -> Bool {
+fn is_date_or_clock(key: Str) -> Bool { is_clock(key) or is_date(key) }
+
+fn is_date(key: Str) -> Bool {
+  DateOrder.all.any(order => parse_date(key, order) is not none)
+}
+
+fn is_clock(key: Str) -> Bool {
   parts = key.trim_suffix("M").trim_suffix("A").trim_suffix("P").split(':').list()
-  is_clock =
-    2 <= parts.size <= 3 and parts.all(part => part.size <= 2 and whole_number(part) is not none)
-  is_clock or DateOrder.all.any(order => parse_date(key, order) is not none)
+  2 <= parts.size <= 3 and parts.all(part => part.size <= 2 and whole_number(part) is not none)
 }
 
 fn whole_number(text: Str) -> Int? {

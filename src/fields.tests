@@ -1,6 +1,10 @@
-fn kinds(line: Str) -> List<Kind> { scan(line, :month_first).map(field => field.kind) }
+fn kinds(line: Str, section: Section = :heading) -> List<Kind> {
+  scan(line, :month_first, section).map(field => field.kind)
+}
 
-fn values(line: Str) -> List<Text> { scan(line, :month_first).map(field => field.value) }
+fn values(line: Str, section: Section = :heading) -> List<Text> {
+  scan(line, :month_first, section).map(field => field.value)
+}
 
 const night = time.Date { year: 2027, month: 1, day: 8 }
 
@@ -23,7 +27,7 @@ test "business dates" {
 }
 
 test "the day may come first, and a date has to exist" {
-  expect scan("BUSINESS DATE 08.01.27", :day_first)[0].kind == :night(night)
+  expect scan("BUSINESS DATE 08.01.27", :day_first, :heading)[0].kind == :night(night)
   line = "BUSINESS DATE " + each("02/29/27", "13/01/27", "01/08/202", "01/08", "99999-01-08")
   expect not kinds(line).any(kind => kind is :night(_))
 }
@@ -37,13 +41,16 @@ test "a printing time is taken whole, and no more than that" {
     "Sat Jan 9, 2027 2:14 a.m.",
     "9 JANUARY 2027 02:14",
   )
-  expect values("SUN INN PRINTED {printed}   104   59.00") == ["SUN INN", printed, "104", "59.00"]
-  expect kinds("PRINTED {printed} 104") == [:printing_time("PRINTED"), :other]
+  expect values("SUN INN PRINTED {printed}   104   59.00", each(Section.all))
+    == ["SUN INN", printed, "104", "59.00"]
+  expect kinds("PRINTED {printed} 104", :body) == [:printing_time("PRINTED"), :other]
 }
 
 test "other dates and times aren't taken for the printing time" {
-  expect kinds("ARRIVAL DATE 01/10/27   KEYS PRINTED   12") == [:name, :name, :figure]
-  expect kinds("01/09/27   SUN INN   TIME: 02:14") == [:some_time, :name, :some_time]
+  expect kinds("ARRIVAL DATE 01/10/27   KEYS PRINTED   12", :body) == [:name, :name, :figure]
+  expect kinds("ARRIVAL DATE 01/10/27") == [:name]
+  expect kinds("01/09/27   SUN INN   TIME: 02:14", each(Section.all))
+    == [:some_time, :name, :some_time]
 }
 
 test "names, with or without a label" {
@@ -52,6 +59,30 @@ test "names, with or without a label" {
   expect kinds("*** ARRIVALS ***") == [:other, :name]
 }
 
-test "any line can be scanned" (line: Text, order: DateOrder) {
-  expect scan(line, order).is_empty() == line.bytes.all(byte => byte == ' ')
+test "any line can be scanned" (line: Text, order: DateOrder, section: Section) {
+  expect scan(line, order, section).is_empty() == line.bytes.all(byte => byte == ' ')
+}
+
+test "in a heading, a labeled time ends at another word or a new column" {
+  printed = each("01/09/27 - 0214", "0th,", "@ 2.14 PM", "JAN  9TH", "1 2 3 4 5 6 7 8 9 10 11")
+  after = each(" SHIFT 1", " - SHIFT 1", " #12", " -5", "   104")
+  expect values("PRINTED{each(" ", "   ", ":")}{printed}{after}")
+    == [printed.replace("  ", " "), after.trim()]
+}
+
+test "a label needs a digit, and doesn't reach into the column before it" {
+  expect kinds(each("PRINTED MONDAY", "TIME - PM", "RUN #12", "DATE PRINTED")) == [:name]
+  expect values("ARRIVALS BY DATE   PRINTED 02:14") == ["ARRIVALS BY DATE", "02:14"]
+  expect values("SUN INN {each(heading_labels)} 0214") == ["SUN INN", "0214"]
+}
+
+test "a name may begin with a weekday or a month" {
+  name = each("SUN INN", "SUN 7", "MAY 5 INN", "AUGUST", "MAY 2027", "MARCH 15 ARRIVALS")
+  expect values("{name}   01/09/27 02:14") == [name, "01/09/27 02:14"]
+}
+
+test "a time with no label takes in a year, but no other number" {
+  printed = each("JAN 9, 2027", "SAT 9 JAN 27", "SAT 02:14 JAN 9, 2027", "JAN 9 02:14", "JAN 02:14")
+  figure = each("12", "120", "59.00")
+  expect values("{printed} {figure}") == [printed, figure]
 }

@@ -1,7 +1,7 @@
 // Reads the heading that a page begins with.
 import time
 import unicode
-import ./fields { DateOrder, Field, PageNumber }
+import ./fields { DateOrder, Extent, Field, PageNumber }
 
 // The most lines that a heading may take up, counting blank ones.
 pub const max_lines = 8
@@ -38,15 +38,16 @@ data Parts {
   night: time.Date? = none,
   page: PageNumber? = none,
   times: List<Text> = [],
+  extents: List<Extent> = [],
   time_labels: List<Text> = [],
 }
 
-// Returns the heading that `lines` begin with, and how many of them it takes up.
-pub fn read(lines: [Text], order: DateOrder) -> (Heading, Int) {
-  var parts = Parts {}, size = 0
+// Returns the heading that `lines` begin with, and the fields of each line that it takes up.
+pub fn read(lines: [Text], order: DateOrder) -> (Heading, List<List<Field>>) {
+  var parts = Parts {}, taken = List<List<Field>>()
   for index, line in lines.first_items(max_lines) {
-    found = fields.scan(line, order)
-    if parts.night is not none and parts.page is not none {
+    found = parts.scan_next(line, order)
+    if parts.is_numbered() {
       // What follows a blank line or a rule is the body, so it mustn't supply a missing title.
       if not fields.has_text(line) { break }
       if parts.has_names() and not found.all(field => is_aside(field)) { break }
@@ -57,10 +58,38 @@ pub fn read(lines: [Text], order: DateOrder) -> (Heading, Int) {
     if starts_with_figure or found.any(field => is_amount(field)) or is_end_mark(line) { break }
 
     parts.add(found)
-    size = index + 1
+    taken.push(found)
   }
 
-  (parts.heading(), size)
+  (parts.heading(), taken)
+}
+
+// A row such as TIME 12, or a title such as RUN 2 SUMMARY, could pass for a printing time. So once
+// the heading has one, a doubtful line is read as the body would be.
+fn Parts.scan_next(self, line: Str, order: DateOrder) -> List<Field> {
+  found = fields.scan(line, order, :heading)
+  extents = found.filter_map(field => field.extent)
+  if @times.is_empty() or extents.is_empty() { return found }
+
+  as_body = fields.scan(line, order, :body)
+  is_lacking = extents.any(next => @extents.all(earlier => leaves_room(earlier, next)))
+  splits_name = found.size > as_body.size
+  may_be_row = @is_numbered() and @has_names()
+  is_doubtful = if may_be_row {
+    splits_name or not is_lacking
+  } else {
+    splits_name and not is_lacking
+  }
+
+  if is_doubtful { as_body } else { found }
+}
+
+// Whether the two can be the halves of one printing time.
+table leaves_room(earlier: Extent, next: Extent) -> Bool {
+  :date   | :clock or :either or :both => true
+  :clock  | :date                      => true
+  :either | :date or :clock            => true
+  _       | _                          => false
 }
 
 // Whether a line of such fields, below the rest of a heading, is still part of it.
@@ -73,6 +102,8 @@ const decoration = ascii_set(" *-=#<>[]~.")
 pub fn is_end_mark(line: Str) -> Bool {
   line.trim_chars(decoration).first_bytes(13).equals_no_case_ascii("END OF REPORT")
 }
+
+fn Parts.is_numbered(self) -> Bool { @night is not none and @page is not none }
 
 fn Parts.has_names(self) -> Bool {
   @names.size + [@hotel, @title].count(labeled => labeled is not none) >= 2
@@ -101,6 +132,7 @@ fn Parts.add(edit self, line: [Field]) {
       :figure | :other => {}
     }
 
+    if field.extent is some(extent) { @extents.push(extent) }
     follows_name = field.kind is :name
   }
 }

@@ -3,7 +3,7 @@ fn heading_of(text: Str) -> Heading {
 }
 
 fn size_of(text: Str) -> Int {
-  read(text.split('\n').map(line => copy line), :month_first).1
+  read(text.split('\n').map(line => copy line), :month_first).1.size
 }
 
 const usual = """
@@ -40,6 +40,36 @@ test "a hotel's number is part of its name" {
 
 test "a row that begins with a time isn't part of the heading" {
   expect size_of("{usual}\n06:30   104") == 3
+}
+
+test "nor is a row that looks like a printing time, once the heading has one" {
+  printed = each("01/09/27 02:14", "02:14", "09JAN27 0214", "09.01.27 02.14")
+  row = each("PRINTED 12", "TIME 1.50", "RUN 12", "SAT 06:30", "JAN 9 120", "RUN 09JAN27 59.00")
+  page = usual.replace("01/09/27 02:14", printed) + "\n{row}"
+  expect size_of(page) == 3 and heading_of(page).printed_at == printed
+}
+
+test "but the other half of its printing time is" {
+  (first, second, both) = each(
+    ("DATE 01/09/27", "TIME 0214", "01/09/27 0214"),
+    ("DATE PRINTED: 01/09/27", "TIME PRINTED: 02:14", "01/09/27 02:14"),
+    ("PRINTED 09JAN27", "TIME 0214", "09JAN27 0214"),
+    ("JAN 9, 2027", "PRINTED 0214", "JAN 9, 2027 0214"),
+    ("PRINTED 02:14", "SAT 01/09/27", "02:14 SAT 01/09/27"),
+  )
+  page = usual.replace("PRINTED 01/09/27 02:14", first) + "\n{second}"
+  expect size_of(page) == 4 and heading_of(page).printed_at == both
+}
+
+test "a second printing time isn't cut out of a title" {
+  title = each("RUN 2 SUMMARY", "FOLIOS PRINTED 12", "SUNDAY 11:00 CHECKOUTS")
+  page = usual.replace(each("01/09/27 ", "nothing"), "").replace("GUEST LEDGER", title)
+  expect heading_of(page).title == title
+}
+
+test "headings that ran together are garbled, however their times are written" {
+  free = usual.replace("01/09/27 02:14", "09JAN27 0214")
+  expect heading_of(free[..55] + free) fails :garbled
 }
 
 test "a page that can't be placed says why" {

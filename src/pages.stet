@@ -1,7 +1,7 @@
 // Turns a sheet into pages. A sheet is usually one page, but a job that's abandoned sends no page
 // break, so the next job's heading lands further down the same sheet.
 import time
-import ./fields { DateOrder }
+import ./fields { DateOrder, Field }
 import ./headings { Fault, Heading }
 import ./overprint
 import ./sheets { Sheet }
@@ -61,10 +61,15 @@ fn read_page(lines: [Text], serial: Int, text: Str, was_fed: Bool, order: DateOr
   // The line that the printing stopped in can't be trusted, since PAGE 1 may have been PAGE 12.
   is_finished = was_fed or lines.last() is some(last) and headings.is_end_mark(last)
   sure = between_decorations(if is_finished { lines } else { lines[..lines.size - 1] }, was_fed)
-  (heading, size) = headings.read(sure, order)
+  (heading, taken) = headings.read(sure, order)
   var content = List<Text>()
   for index, line in sure {
-    kept = without_printing_time(line, index < size, order)
+    kept = if index < taken.size {
+      heading_content(taken[index])
+    } else {
+      body_content(line, order)
+    }
+
     if not kept.is_empty() { content.push(kept) }
   }
 
@@ -79,20 +84,21 @@ fn between_decorations(lines: [Text], was_fed: Bool) -> [Text] {
   if was_fed { lines[first..] } else { lines[first..last + 1] }
 }
 
+// This function and the next return a line without its printing time.
+fn heading_content(line: [Field]) -> Text {
+  values(line.filter(field => field.kind is not :printing_time(_) | :some_time))
+}
+
 // A wider time may move the rest of its line, so such a line loses its spacing too. Other lines
 // keep theirs, since a figure means something else in another column.
-fn without_printing_time(line: Str, is_heading: Bool, order: DateOrder) -> Text {
-  if not is_heading and not mentions(line, "PRINT") and not mentions(line, "RUN") { return line }
-  found = fields.scan(line, order)
-  kept = found.filter(field => match field.kind {
-    :printing_time(_) => false
-    :some_time => not is_heading
-    else => true
-  })
-
-  if not is_heading and kept.size == found.size { return line }
-  kept.map(field => field.value).join(" ")
+fn body_content(line: Str, order: DateOrder) -> Text {
+  if not mentions(line, "PRINT") and not mentions(line, "RUN") { return line }
+  found = fields.scan(line, order, :body)
+  kept = found.filter(field => field.kind is not :printing_time(_))
+  if kept.size == found.size { line } else { values(kept) }
 }
+
+fn values(line: [Field]) -> Text { line.map(field => field.value).join(" ") }
 
 fn mentions(line: Str, word: Str) -> Bool { line.upper_ascii().contains(word) }
 
@@ -115,8 +121,8 @@ fn next_heading(lines: [Text], order: DateOrder) -> (Int, Int)? {
   top = try lines.find_where(line => fields.has_text(line))
   var own: Heading? = none, body = top + 1, has_hotel = true
   {
-    (heading, size) = headings.read(lines[top..], order)
-    (own, body) = (heading, top + size)
+    (heading, taken) = headings.read(lines[top..], order)
+    (own, body) = (heading, top + taken.size)
   } catch fault {
     has_hotel = fault is :garbled
   }
@@ -147,7 +153,7 @@ fn next_heading(lines: [Text], order: DateOrder) -> (Int, Int)? {
 }
 
 fn first_name(line: Str, order: DateOrder) -> Text? {
-  (try fields.scan(line, order).first_where(field => field.kind is :name | :hotel)).value
+  (try fields.scan(line, order, :heading).first_where(field => field.kind is :name | :hotel)).value
 }
 
 // Returns where `line` would have to start for `name` to be in the same place as in `model`.
@@ -159,11 +165,11 @@ fn column_of_repeat(line: Str, model: Str, name: Str) -> Int? {
 }
 
 fn has_page_number(line: Str, order: DateOrder) -> Bool {
-  mentions(line, "PAGE") and fields.scan(line, order).any(field => field.kind is :page(_))
+  mentions(line, "PAGE") and fields.scan(line, order, :heading).any(field => field.kind is :page(_))
 }
 
 // A footer may repeat the page's own heading, but it has nothing below it.
 fn starts_page(lines: [Text], own: Heading?, order: DateOrder) -> Bool {
-  (heading, size) = headings.read(lines, order) catch _ { return false }
-  own?.number != heading.number or lines[size..].any(line => fields.has_text(line))
+  (heading, taken) = headings.read(lines, order) catch _ { return false }
+  own?.number != heading.number or lines[taken.size..].any(line => fields.has_text(line))
 }
