@@ -1,30 +1,17 @@
 # Notes
 
 ## Open questions
-SPEC.md has no sample of the print file, so these are guesses. A real file would settle them.
-
-- **What does a heading look like?** We take the first lines of a page, with a hotel, a title, a
-  business date and a page number. A page number that's only at the foot of the page isn't found.
-- **How does a report say that it has ended?** We take `PAGE 3 OF 3`, or a line `END OF REPORT`. A
-  report that has neither is never labeled complete.
-- **Which printer does the system think it has?** We take one that speaks Epson's ESC/P.
-- **Do different documents share a title,** as guests' folios might? If so they are all kept, but as
-  revisions of one report.
-- **May pages of two printings make one complete report, when no page was printed in both?** Nothing
-  then shows whether the figures changed in between. We say yes, since that's how a job is resumed
-  after a jam, and the report says that it was put together.
-- **Can a jammed page be told from a short one, once it has been ejected?** We can only tell when the
-  page is printed again. If it never is, and the job resumes at the next page or that was its last,
-  the report counts as complete.
+None.
 
 ## Rules that must always hold
 1. Every captured page belongs to exactly one report, or to the leftovers.
 2. A report with a gap in its page numbers, or a page known to be cut short, is never labeled complete.
-3. A reprint that differs only in its printing time doesn't become a new revision.
-4. A reprint whose figures differ is never passed off as a duplicate.
-5. What has been captured is filed once, even if the print file is emptied, the follower is killed or
+3. A reprint that differs only in a printing time of README.md's forms is a duplicate.
+4. Such a printing time never becomes a hotel's name or a report's title.
+5. A reprint whose figures differ is never passed off as a duplicate.
+6. What has been captured is filed once, even if the print file is emptied, the follower is killed or
    the power fails.
-6. The follower never changes the print file, and never removes or replaces a manager's own file.
+7. The follower never changes the print file, and never removes or replaces a manager's own file.
 
 ## Other rules
 Pages
@@ -37,11 +24,21 @@ Pages
 - A line that isn't UTF-8 is read as code page 437. A two-digit year is from 1970 to 2069.
 - A page numbered 0, or above its own count, is a leftover. Leftovers go by the UTC day of capture.
 
+Printing times
+- In a heading, `DATE`, `TIME` and `RUN` are labels only at the start of a column or after another
+  field, so `ARRIVAL DATE 01/10/27` is a name. So is a name with a bare time, as in `OUT BY 11:00`.
+- With no label, a month needs a day, and then a year, a clock or no more words. `MAY 2027` and
+  `MARCH 15 ARRIVALS` are names.
+- Once a heading has a printing time, a later title such as `RUN 2 SUMMARY` stays whole, and a row
+  right under the heading, such as `TIME 12`, stays a row. But either line may supply the date or
+  the time of day, if the heading has only the other.
+- Below the heading, only a date or clock with a label such as `PRINTED` or `RUN TIME` is taken for
+  the printing time. A number after it counts.
+
 Reports
 - Hotels are the same if their names differ only in case or punctuation. Titles may differ only in
   case, spacing, decoration or `(CONTINUED)`.
-- In comparing pages, blank lines and a heading's spacing don't count. Below the heading, only a time
-  with a label such as `PRINTED` or `RUN TIME` is taken for the printing time.
+- In comparing pages, blank lines and a heading's spacing don't count.
 - A repeat that adds nothing to some revision, even an older one, is a duplicate of it.
 - A repeat that adds to the revision printed last, and contradicts none of it, is a continuation. An
   older revision is only continued by a printing that has all its pages, or the same words.

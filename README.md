@@ -49,9 +49,41 @@ In any layout, within the first eight lines of a page:
 | The hotel, and then the title | The first two names, at least two spaces apart, or `HOTEL:` and `REPORT:` |
 | The night | `BUSINESS DATE 01/08/27`, `AUDIT DATE: 2027-01-08` or `BUS DATE 08-JAN-27` |
 | The page number | `PAGE 2`, `PAGE 2 OF 3` or `PAGE 2/3`. With no count, an `END OF REPORT` line ends the report |
-| The printing time, if any | `PRINTED 01/09/27 02:14`, `RUN DATE …`, `TIME …`, or a date or time on its own |
+| The printing time, if any | `PRINTED 01/09/27 - 02:14`, `TIME 0214` or `SAT 01/09/27 02:14` |
 
 The labels are listed at the top of src/fields.stet. NOTES.md has the finer rules.
+
+### The printing time
+- Its labels are `PRINTED`, `REPORT PRINTED`, `DATE`, `TIME`, `DATE/TIME` and `RUN`. `DATE`, `TIME` and
+  `DATE/TIME` may also have `PRINT` or `RUN` before them, or `PRINTED` after them.
+- After a label, it takes in each word that begins with a digit, whatever its form, and needs one.
+  Weekdays, month names, `AM`, `PM`, `ON`, `AT`, zones such as `EST`, and a lone `-` or `@` may come
+  among them. It ends at any other word. It also ends at a gap of two spaces, unless a date such as
+  `01/09/27` or a clock such as `02:14` comes next, or the gap is between a month and its day or year.
+- With no label, it's such a date or clock, and may begin with a weekday or a month name, as in
+  `JAN 9, 2027 02:14`.
+- Whatever follows it, such as `SHIFT 1`, still counts in comparing pages.
+
+## Limits
+- **Other forms of printing time aren't recognized.** A reprint then becomes a revision, or a report
+  named after its time. The rule above is only for headings, so a footer needs a form such as
+  `PRINTED 01/09/27 02:14`.
+- **What fits that rule is taken for the printing time,** even if it meant something else, as the 12
+  in a heading's `PRINTED 02:14 12` or `RUN 12` might. A title such as `RUN 2 SUMMARY` that comes before
+  the printing time is lost, which can make its page a leftover.
+- **Pages that are already filed aren't read again.** If one's printing time wasn't recognized by the
+  version that filed it, its next reprint is filed beside it, as a revision or a new report.
+- **Headings** are only looked for at the top of a page. A page number that's only at the foot isn't
+  found, and the page is a leftover.
+- **A report has to say where it ends,** by `PAGE 3 OF 3` or a line `END OF REPORT`. One that has
+  neither is never labeled complete.
+- **Printer commands** are read as Epson's ESC/P. Another printer's may be left in the text.
+- **Documents that share a title,** as guests' folios might, are all kept, but as revisions of one
+  report.
+- **A resumed job** completes its report even if no page was printed both times, so nothing shows
+  whether the figures changed in between. The report says that it was put together.
+- **A jammed page that was ejected** can only be told from a short one when it's printed again. If it
+  never is, and the job resumes at the next page or that was its last, the report counts as complete.
 
 ## What's proved
 - Each of a night's pages that has a heading is listed in exactly one report, once.
