@@ -338,3 +338,95 @@ test "a time in a title is part of the title" {
       == ["01-checkouts-after-11-00.rev1.txt", "02-checkouts-after-14-00.rev1.txt", "index.txt"]
   })
 }
+
+const night_line = "BUSINESS DATE 01/08/27\n"
+
+// A page with `line` between its hotel and its night.
+fn titled(line: Str, number: Str = "1 OF 1") -> Text {
+  "SUNRISE INN    PAGE {number}\n{line}\n{night_line}\nSMITH  59.00\n\x0c"
+}
+
+fn without_night(line: Str) -> Text { titled(line).replace("\n{night_line}\n", "\n\n") }
+
+test "a date beside the title isn't the business date" {
+  line = "NIGHT AUDIT    DATE: 01/09/27"
+  stream = each(titled(line), without_night(night_line + line))
+  with_tool(() => {
+    print(stream)
+    file_into()
+    expect names() == ["01-night-audit.rev1.txt", "index.txt"]
+    expect index().contains("NIGHT AUDIT, revision 1: complete, 1 page")
+  })
+}
+
+test "so a heading with no other date makes a leftover" {
+  with_tool(() => {
+    print(without_night("NIGHT AUDIT    DATE: 01/09/27"))
+    file_into()
+    expect names() == ["_leftovers/2027-03-01/index.txt", "_leftovers/2027-03-01/pages.txt"]
+    expect visible()[0].1.contains("its heading has no business date")
+  })
+}
+
+test "a reprint is a duplicate when its printing time is beside its title" {
+  with_tool(() => {
+    for at in ["02:14", "03:14"] { print(titled("MANAGER'S REPORT    PRINTED {at}")) }
+    file_into()
+    expect names() == ["01-managers-report.rev1.txt", "index.txt"]
+    expect index().contains("- original: page 1") and index().contains("- duplicate: page 1")
+  })
+}
+
+test "a page that adds (CONTINUED) to such a title is in the same report" {
+  with_tool(() => {
+    print(titled("SHIFT REPORT    PRINTED 02:14", "1 OF 2"))
+    print(titled("SHIFT REPORT (CONTINUED)    PRINTED 02:14", "2 OF 2"))
+    file_into()
+    expect names() == ["01-shift-report.rev1.txt", "index.txt"]
+    expect index().contains("revision 1: complete, 2 pages")
+  })
+}
+
+test "titles that differ only in their last word are different reports" {
+  with_tool(() => {
+    print(titled("SHIFT REPORT    PRINTED 02:14"))
+    print(titled("SHIFT AUDIT    DATE 01/08/27").replace("SMITH", "TOTAL"))
+    file_into()
+    expect names() == ["01-shift-report.rev1.txt", "02-shift-audit.rev1.txt", "index.txt"]
+  })
+}
+
+test "a title keeps a last word that could start a label" {
+  with_tool(() => {
+    print(titled("SOURCE OF BUSINESS  DATE 01/09/27"))
+    print(titled("CHECK RUN  TIME 0214"))
+    print(titled("REPORT: NIGHT AUDIT  DATE: 01/09/27"))
+    file_into()
+    expect names() == [
+      "01-source-of-business.rev1.txt",
+      "02-check-run.rev1.txt",
+      "03-night-audit.rev1.txt",
+      "index.txt",
+    ]
+  })
+}
+
+test "words one space apart make a label beside a title" {
+  with_tool(() => {
+    print(without_night("NIGHT AUDIT    AUDIT DATE: 01/08/27"))
+    print(titled("GUEST LEDGER    REPORT PRINTED 02:14"))
+    print(without_night("ARRIVALS BUSINESS DATE 01/08/27"))
+    file_into()
+    expect names() == [
+      "01-night-audit.rev1.txt", "02-guest-ledger.rev1.txt", "03-arrivals.rev1.txt", "index.txt",
+    ]
+  })
+}
+
+test "so does a first word that stands alone in its column" {
+  with_tool(() => {
+    print(titled("GUEST LEDGER    RUN  DATE 01/09/27").replace("BUSINESS DATE", "BUSINESS  DATE"))
+    file_into()
+    expect names() == ["01-guest-ledger.rev1.txt", "index.txt"]
+  })
+}
