@@ -86,3 +86,32 @@ test "a time with no label takes in a year, but no other number" {
   figure = each("12", "120", "59.00")
   expect values("{printed} {figure}") == [printed, figure]
 }
+
+// These come from the lists, so a label that's added later is tried too.
+const two_word_labels: List<Text> =
+  (night_labels + printing_labels + heading_labels).filter(label => label.has(' '))
+
+test "no label takes a name's last word from across a gap" {
+  [first, second] = each(two_word_labels).words().list() else panic("it has two words")
+  name = "{each("", "HOTEL: ", "REPORT:  ")}OUR {first}{each("", ":")}"
+  next = "{second} {each("01/09/27", "09JAN27 0214", "UNKNOWN")}"
+  expect kinds("{name}  {next}") == kinds(name) + kinds(next)
+  expect values("{name}  {next}") == values(name) + values(next)
+}
+
+test "a label may have a gap in it, unless it's at the end of a name" {
+  label = each(night_labels + printing_labels)
+  before = each("", "SUN INN  ", "*** ", "TITLE: ", "TITLE: - ", "PAGE 1 ", "USER: JB ", "02:14 A ")
+  expect kinds("{before}{label.replace(" ", "  ")} 01/08/27")
+    == kinds(before) + kinds("{label} 01/08/27")
+}
+
+test "a label after a name may have a gap before its value" {
+  label = each(night_labels + printing_labels + heading_labels)
+  expect values("SUN INN {label}{each("", ":")}   01/08/27") == ["SUN INN", "01/08/27"]
+}
+
+test "below the heading, a printing label does reach across a gap" {
+  expect values(each("SHIFT REPORT   PRINTED 02:14", "SHIFT RUN  TIME 02:14"), :body)
+    == ["SHIFT", "02:14"]
+}
