@@ -7,8 +7,9 @@ import unicode
 pub type DateOrder = month_first | day_first
 
 // A heading's printing time may be written in many ways. In the body those could be figures, so it
-// has to have a date or a clock that can be read.
-pub type Section = heading | body
+// has to have a date or a clock that can be read. A `strict_heading` has a heading's names, but
+// only the body's times.
+pub type Section = heading | strict_heading | body
 
 pub data PageNumber { number: Int, total: Int? }
 
@@ -26,8 +27,9 @@ pub type Kind =
 // How much of the date and the time of day a field gives. PRINTED 0214 could be either.
 pub type Extent = date | clock | either | both
 
-// `value` is the field without its label. Only a time has an `extent`.
-pub data Field { kind: Kind, value: Text, extent: Extent? = none }
+// `value` is the field without its label. Only a time has an `extent`. `ends_like_label` marks a
+// name whose last word would spell a label with the next column's first.
+pub data Field { kind: Kind, value: Text, extent: Extent? = none, ends_like_label: Bool = false }
 
 const night_labels: List<Text> = ["BUSINESS DATE", "BUSINESS NIGHT", "BUS DATE", "AUDIT DATE"]
 
@@ -41,6 +43,7 @@ const heading_labels: List<Text> = [
   "RUN DATE/TIME",
 ]
 
+const all_labels: List<Text> = night_labels + printing_labels + heading_labels
 const time_labels: List<Text> = ["DATE", "TIME", "RUN"]
 const time_words: List<Text> = ["ON", "AT", "AM", "PM", "A.M", "P.M", "UTC", "GMT"]
 
@@ -55,16 +58,15 @@ const punctuation = ascii_set(":.,#")
 const ordinal_letters = ascii_set("STNDRH")
 
 // `key` is the word in capitals, without punctuation at its ends. `is_attached` is true if it was
-// cut from the word before it.
-data Word { text: Text, key: Text, starts_column: Bool, is_attached: Bool }
+// cut from the word before it. A word after a colon may follow a gap, and yet not start a column.
+data Word { text: Text, key: Text, follows_gap: Bool, starts_column: Bool, is_attached: Bool }
 
 pub fn scan(line: Str, order: DateOrder, section: Section) -> List<Field> {
-  words = words_of(line)
-  var fields = List<Field>(), at = 0
+  var words = words_of(line), fields = List<Field>(), at = 0
   while at < words.size {
     (field, size) = numbered_field(words[at..], order)
       else time_field(words[at..], section)
-      else plain_field(words[at..], order, section)
+      else plain_field(edit words[at..], order, section)
     fields.push(field)
     at += size
   }
@@ -77,21 +79,23 @@ pub fn has_text(line: Str) -> Bool { has_letter(line) or line.find_in(digits) is
 fn has_letter(text: Str) -> Bool { text.char_list().any(mark => unicode.is_letter(mark)) }
 
 fn words_of(line: Str) -> List<Word> {
-  var words = List<Word>(), starts_column = true
+  var words = List<Word>(), follows_gap = false, starts_column = true
   for spaced in line.split(' ') {
-    if spaced.is_empty() { starts_column = true }
+    if spaced.is_empty() { (follows_gap, starts_column) = (true, true) }
     for index, text in apart_from_label(spaced) {
       follows_label = words.last() is some(last) and last.text.ends_with(":")
       key = text.upper_ascii().trim_chars(punctuation)
       words.push(Word {
         text,
         key,
+        follows_gap,
         starts_column: starts_column and not follows_label,
         is_attached: index > 0,
       })
 
       // Decoration, as in *** ARRIVALS ***, doesn't count as the start of its column.
       starts_column = starts_column and not has_text(text)
+      follows_gap = false
     }
   }
 
@@ -122,7 +126,7 @@ fn label_size(words: [Word], labels: [Text]) -> Int? {
 }
 
 fn printing_label_size(words: [Word], section: Section) -> Int? {
-  if section is :body { return label_size(words, printing_labels) }
+  if section is not :heading { return label_size(words, printing_labels) }
   column = if words.size >= 2 and words[1].starts_column { words[..1] } else { words }
   label_size(column, heading_labels) else label_size(words, printing_labels)
 }
@@ -161,9 +165,18 @@ fn time_field(words: [Word], section: Section) -> (Field, Int)? {
   (Field { kind, value: as_printed(words[start..end]), extent: extent_of(words[..end]) }, end)
 }
 
-fn plain_field(words: [Word], order: DateOrder, section: Section) -> (Field, Int) {
-  var size = 1
+fn plain_field(edit words: [Word], order: DateOrder, section: Section) -> (Field, Int) {
+  var size = 1, ends_like_label = false
   while size < words.size and not words[size].starts_column {
+    if section is not :body
+        and spells_label_over_gap(words[size..])
+        and is_long_name(words[..size + 1]) {
+      ends_like_label = true
+      size += 1
+      words[size].starts_column = true  // The next column is read by itself, even after a colon.
+      break
+    }
+
     if numbered_field(words[size..], order) is not none { break }
     if printing_label_size(words[size..], section) is not none
         and time_field(words[size..], section) is not none {
@@ -173,16 +186,35 @@ fn plain_field(words: [Word], order: DateOrder, section: Section) -> (Field, Int
     size += 1
   }
 
-  text = joined(words[..size])
+  kind = plain_kind(words[..size])
+  start = if kind is :hotel | :title { 1 } else { 0 }
+  (Field { kind, value: joined(words[start..size]), ends_like_label }, size)
+}
+
+fn plain_kind(words: [Word]) -> Kind {
+  text = joined(words)
   is_labeled = words[0].text.ends_with(":")
-  kind: Kind = match words[0].key {
+  match words[0].key {
     "HOTEL" | "PROPERTY" if is_labeled => :hotel
     "REPORT" | "TITLE" if is_labeled => :title
     _ if is_labeled or not words[0].starts_column or not has_text(text) => :other
     else => if has_letter(text) { :name } else { :figure }
   }
+}
 
-  (Field { kind, value: if kind is :hotel | :title { joined(words[1..size]) } else { text } }, size)
+fn spells_label_over_gap(words: [Word]) -> Bool {
+  words.get(1) is some(next) and next.follows_gap and label_size(words, all_labels) == 2
+}
+
+// Whether the words are a name of two words or more, not counting its label or any decoration.
+fn is_long_name(words: [Word]) -> Bool {
+  name = match plain_kind(words) {
+    :name => words
+    :hotel | :title => words[1..]
+    else => return false
+  }
+
+  name.count(word => has_text(word.text)) >= 2
 }
 
 // This function and the next three return the number of words in the time that `words` begin with.

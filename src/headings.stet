@@ -65,23 +65,26 @@ pub fn read(lines: [Text], order: DateOrder) -> (Heading, List<List<Field>>) {
 }
 
 // A row such as TIME 12, or a title such as RUN 2 SUMMARY, could pass for a printing time. So once
-// the heading has one, a doubtful line is read as the body would be.
+// the heading has one, a doubtful line's times are read as the body's would be.
 fn Parts.scan_next(self, line: Str, order: DateOrder) -> List<Field> {
   found = fields.scan(line, order, :heading)
   extents = found.filter_map(field => field.extent)
   if @times.is_empty() or extents.is_empty() { return found }
 
-  as_body = fields.scan(line, order, :body)
-  is_lacking = extents.any(next => @extents.all(earlier => leaves_room(earlier, next)))
-  splits_name = found.size > as_body.size
   may_be_row = @is_numbered() and @has_names()
+  strict = fields.scan(line, order, if may_be_row { :body } else { :strict_heading })
+  is_lacking = extents.any(next => @extents.all(earlier => leaves_room(earlier, next)))
+
+  // RUN 2 AUDIT  DATE 01/09/27 has two fields either way, but only one way has the name.
+  splits_name =
+    found.size > strict.size or strict.any(field => field.ends_like_label and not found.has(field))
   is_doubtful = if may_be_row {
     splits_name or not is_lacking
   } else {
     splits_name and not is_lacking
   }
 
-  if is_doubtful { as_body } else { found }
+  if is_doubtful { strict } else { found }
 }
 
 // Whether the two can be the halves of one printing time.
