@@ -191,14 +191,15 @@ fn plain_field(edit words: [Word], order: DateOrder, section: Section) -> (Field
   (Field { kind, value: joined(words[start..size]), ends_like_label }, size)
 }
 
+// This may be asked at each gap in a long line, so it reads no more words than it has to.
 fn plain_kind(words: [Word]) -> Kind {
-  text = joined(words)
   is_labeled = words[0].text.ends_with(":")
   match words[0].key {
     "HOTEL" | "PROPERTY" if is_labeled => :hotel
     "REPORT" | "TITLE" if is_labeled => :title
-    _ if is_labeled or not words[0].starts_column or not has_text(text) => :other
-    else => if has_letter(text) { :name } else { :figure }
+    _ if is_labeled or not words[0].starts_column or not words.any(word => has_text(word.text)) =>
+      :other
+    else => if words.any(word => has_letter(word.text)) { :name } else { :figure }
   }
 }
 

@@ -115,3 +115,7 @@ test "below the heading, a printing label does reach across a gap" {
   expect values(each("SHIFT REPORT   PRINTED 02:14", "SHIFT RUN  TIME 02:14"), :body)
     == ["SHIFT", "02:14"]
 }
+
+test "a long line of labels' words is scanned in time" {
+  expect kinds("USER: " + "AUDIT:  DATE ".repeat(80_000)) == [:other]
+}
