@@ -12,6 +12,9 @@ None.
 6. What has been captured is filed once, even if the print file is emptied, the follower is killed or
    the power fails.
 7. The follower never changes the print file, and never removes or replaces a manager's own file.
+8. A page is filed under the business date in its heading, whatever its title of two words or more
+   ends with.
+9. Such a title is kept whole, whichever label is in the next column.
 
 ## Other rules
 Pages
@@ -23,6 +26,17 @@ Pages
 - Bold and underlining are dropped. Overprinting that would hide other text gets a line of its own.
 - A line that isn't UTF-8 is read as code page 437. A two-digit year is from 1970 to 2069.
 - A page numbered 0, or above its own count, is a leftover. Leftovers go by the UTC day of capture.
+
+Names beside labels
+- Decoration and a label such as `REPORT:` don't count among a name's words, so `*** AUDIT` and
+  `REPORT: AUDIT` have one. A number counts.
+- Text that isn't a name, such as `USER: JB` or what follows `PAGE 1` in its column, keeps no word from
+  a label.
+- The next column after a colon is read as if it were one space away, so `ARRIVALS LIST:  TIME 0214` is
+  one name. But a name's last word is still kept from a label, so `NIGHT AUDIT:  DATE 01/09/27` is a
+  name and a printing time.
+- A heading that has the same label twice, such as `PRINTED`, is taken for two that ran together, and
+  its page is a leftover. `SHIFT REPORT  PRINTED 02:14` counts as one `PRINTED`.
 
 Printing times
 - In a heading, `DATE`, `TIME` and `RUN` are labels only at the start of a column or after another

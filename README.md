@@ -53,6 +53,15 @@ In any layout, within the first eight lines of a page:
 
 The labels are listed at the top of src/fields.stet. NOTES.md has the finer rules.
 
+### A name beside a label
+- A name of two words or more keeps its last word when two or more spaces follow it, even if that word
+  and the next column's first would spell a label. The next column is then read by itself. So
+  `NIGHT AUDIT    DATE: 01/09/27` is a title and a printing time, and the heading still needs a business
+  date, or its page is a leftover. The same goes for a name after `HOTEL:` or `REPORT:`.
+- Any other two words can make a label. They may be one space apart, as in
+  `ARRIVALS BUSINESS DATE 01/08/27`, or the first may stand alone in its column, as in
+  `BUSINESS  DATE 01/08/27`.
+
 ### The printing time
 - Its labels are `PRINTED`, `REPORT PRINTED`, `DATE`, `TIME`, `DATE/TIME` and `RUN`. `DATE`, `TIME` and
   `DATE/TIME` may also have `PRINT` or `RUN` before them, or `PRINTED` after them.
@@ -67,12 +76,18 @@ The labels are listed at the top of src/fields.stet. NOTES.md has the finer rule
 ## Limits
 - **Other forms of printing time aren't recognized.** A reprint then becomes a revision, or a report
   named after its time. The rule above is only for headings, so a footer needs a form such as
-  `PRINTED 01/09/27 02:14`.
+  `PRINTED 01/09/27 02:14`. So does a heading's second printing time, if it's on a line with a title
+  such as `RUN 2 SUMMARY`.
 - **What fits that rule is taken for the printing time,** even if it meant something else, as the 12
   in a heading's `PRINTED 02:14 12` or `RUN 12` might. A title such as `RUN 2 SUMMARY` that comes before
   the printing time is lost, which can make its page a leftover.
-- **Pages that are already filed aren't read again.** If one's printing time wasn't recognized by the
-  version that filed it, its next reprint is filed beside it, as a revision or a new report.
+- **A title of one word can be taken for the start of a label.** `AUDIT    DATE: 01/09/27` is read as a
+  business date, so its page is a leftover, or is filed under that night by another name in its
+  heading. So can the last word of a title that's lost as above, such as `RUN 2 AUDIT`.
+- **Pages that are already filed aren't read again.** An existing folder still opens, and they stay
+  where they are, under their old titles and nights, or in the leftovers. If the version that filed one
+  missed its printing time or cut its title short, its next reprint is filed as a revision or a new
+  report.
 - **Headings** are only looked for at the top of a page. A page number that's only at the foot isn't
   found, and the page is a leftover.
 - **A report has to say where it ends,** by `PAGE 3 OF 3` or a line `END OF REPORT`. One that has
