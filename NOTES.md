@@ -13,7 +13,7 @@ None.
    the power fails.
 7. The follower never changes the print file, and never removes or replaces a manager's own file.
 8. A page is filed under the business date in its heading, whatever its title of two words or more
-   ends with.
+   ends with. README.md's limits give the titles that are taken for a time.
 9. Such a title is kept whole, whichever label is in the next column.
 
 ## Other rules
@@ -35,8 +35,8 @@ Names beside labels
 - The next column after a colon is read as if it were one space away, so `ARRIVALS LIST:  TIME 0214` is
   one name. But a name's last word is still kept from a label, so `NIGHT AUDIT:  DATE 01/09/27` is a
   name and a printing time.
-- A heading that has the same label twice, such as `PRINTED`, is taken for two that ran together, and
-  its page is a leftover. `SHIFT REPORT  PRINTED 02:14` counts as one `PRINTED`.
+- A heading with two times labeled `PRINTED` is taken for two headings that ran together, and its page
+  is a leftover. The time in `SHIFT REPORT  PRINTED 02:14` counts as one of them.
 
 Printing times
 - In a heading, `DATE`, `TIME` and `RUN` are labels only at the start of a column or after another
