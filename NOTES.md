@@ -63,5 +63,7 @@ Files
 - A print file that's been replaced or cut is read again from its start, unless it still has the first
   and the last 4 KB that were read. Pages that are read twice show as duplicates.
 - The follower's files are rewritten or renamed as pages arrive, so notes belong in other files.
+- Whatever is saved over one of those files is still the follower's. After a crash or a failure, so is
+  an exact copy of a file that it was making or removing, under the same name.
 - If a manager's file has a name that the follower needs, that folder waits until the file is moved.
 - A failure to capture or file is logged once and retried. Only one follower may use a FOLDER.

@@ -47,3 +47,19 @@ test "a link in place of a hotel's folder isn't followed" {
   expect show(["a"]) fails io.Error { .. }
   expect io.list_names("out/elsewhere").is_empty()
 }
+
+test "a link or a folder in place of the follower's file is a manager's" {
+  show(["a", "b"])
+  for name in ["a", "b"] { io.remove("out/inn/night/{name}") }
+  file_details.make_symlink("elsewhere", "out/inn/night/a")
+  io.make_folders("out/inn/night/b")
+  show([])
+  expect io.list_names("out/inn/night") == ["a", "b"]
+}
+
+test "a file that a manager has removed is made again" {
+  show(["a"])
+  io.remove("out/inn/night/a")
+  show(["a"])
+  expect io.read_text("out/inn/night/a") == "a"
+}
