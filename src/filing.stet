@@ -9,7 +9,7 @@ import ./folders
 import ./inbox { Chunk }
 import ./pages { Captured }
 import ./publish
-import ./records
+import ./records { Records }
 import ./sheets { Cutter, FormLines, Sheet }
 
 // A backlog is filed in batches of about this size, to keep it out of memory.
@@ -37,14 +37,12 @@ data Shelf { captured: List<Captured> }
 
 Shelf is Bytes { is_saved = true }
 
-pub fn Progress.resume(own: io.Folder) -> Progress {
-  records.load<Progress>(own, "progress") else Progress {}
-}
+pub fn Progress.resume(own: Records) -> Progress { own.load<Progress>("progress") else Progress {} }
 
-fn Progress.save(self, own: io.Folder) { own.save("progress", bytes.encode(self)) }
+fn Progress.save(self, own: Records) { own.save("progress", bytes.encode(self)) }
 
 // Files all that's in the inbox. A folder that can't be written doesn't hold up the others.
-pub fn Progress.catch_up(edit self, top: io.Folder, own: io.Folder, layout: Layout) {
+pub fn Progress.catch_up(edit self, top: io.Folder, own: Records, layout: Layout) {
   while inbox.numbers(own).last() is some(newest) and newest >= @next_chunk {
     self = @file_batch(own, newest, layout)
   }
@@ -68,7 +66,7 @@ pub fn Progress.catch_up(edit self, top: io.Folder, own: io.Folder, layout: Layo
 }
 
 // Returns the progress after some or all of the chunks up to `newest`.
-fn Progress.file_batch(self, own: io.Folder, newest: Int, layout: Layout) -> Progress {
+fn Progress.file_batch(self, own: Records, newest: Int, layout: Layout) -> Progress {
   // No chunk is removed until the progress past it has been saved.
   claim before inbox.remove_before(_, _) { Progress.save returned _ }
 
@@ -122,12 +120,12 @@ fn Progress.read(edit self, chunk: Chunk, layout: Layout) -> List<Captured> {
 }
 
 // A record may also have pages from a batch that was cut short. Those will be read again.
-fn Progress.finished_pages(self, own: io.Folder, path: Str) -> List<Captured> {
-  shelf = records.load<Shelf>(own, records.name_for("pages", path)) else return []
+fn Progress.finished_pages(self, own: Records, path: Str) -> List<Captured> {
+  shelf = own.load<Shelf>(records.name_for("pages", path)) else return []
   shelf.captured.filter(one => one.serial() < @next_serial)
 }
 
-fn Progress.show_folder(self, top: io.Folder, own: io.Folder, path: Str) {
+fn Progress.show_folder(self, top: io.Folder, own: Records, path: Str) {
   captured = @finished_pages(own, path) + @unfinished.filter(one => folders.folder_of(one) == path)
   newest = @next_serial + @unfinished.size - 1
   publish.update(top, own, path, folders.documents(captured, newest))

@@ -5,6 +5,7 @@ import tasks
 import unix { Watch, Watcher }
 import ./filing { Layout, Progress }
 import ./inbox { Capturer }
+import ./records { Records }
 
 // inotify says nothing of a file that doesn't exist yet, or that another machine writes to.
 const poll_interval = 250ms
@@ -13,7 +14,7 @@ const filing_interval = 1s
 // How long the last capture and filing may take, after a signal.
 pub const last_round = 10s
 
-pub fn run(print_file: Path, top: io.Folder, own: io.Folder, layout: Layout) {
+pub fn run(print_file: Path, top: io.Folder, own: Records, layout: Layout) {
   var capturer = Capturer.resume(own, print_file)
   _ = tasks.all(
     () => keep_capturing(edit capturer, print_file, own),
@@ -24,13 +25,13 @@ pub fn run(print_file: Path, top: io.Folder, own: io.Folder, layout: Layout) {
 }
 
 // Captures and files what's there now.
-pub fn run_once(print_file: Path, top: io.Folder, own: io.Folder, layout: Layout) {
+pub fn run_once(print_file: Path, top: io.Folder, own: Records, layout: Layout) {
   var capturer = Capturer.resume(own, print_file)
   finish(edit capturer, top, own, layout)
 }
 
 // What was captured earlier is filed even if the print file can't be read now.
-fn finish(edit capturer: Capturer, top: io.Folder, own: io.Folder, layout: Layout) {
+fn finish(edit capturer: Capturer, top: io.Folder, own: Records, layout: Layout) {
   var failure: io.Error? = none
   capturer.catch_up(own) catch e { failure = e }
   var progress = Progress.resume(own)
@@ -38,7 +39,7 @@ fn finish(edit capturer: Capturer, top: io.Folder, own: io.Folder, layout: Layou
   if failure is some(e) { fail e }
 }
 
-fn keep_capturing(edit capturer: Capturer, print_file: Path, own: io.Folder) {
+fn keep_capturing(edit capturer: Capturer, print_file: Path, own: Records) {
   var alarm = Alarm.new(), trouble = Trouble { job: "capturing" }
   while not tasks.is_canceled() {
     // The watch is set before the read, so that nothing can be printed unseen between the two.
@@ -48,7 +49,7 @@ fn keep_capturing(edit capturer: Capturer, print_file: Path, own: io.Folder) {
   }
 }
 
-fn keep_filing(top: io.Folder, own: io.Folder, layout: Layout) {
+fn keep_filing(top: io.Folder, own: Records, layout: Layout) {
   var progress = Progress.resume(own), trouble = Trouble { job: "filing" }
   while tasks.sleep(filing_interval) is :woke {
     trouble.attempt(() => progress.catch_up(top, own, layout))

@@ -3,7 +3,7 @@
 import bytes { Bytes }
 import io
 import time
-import ./records
+import ./records { Records }
 import ./tail { Addition, Cursor, Tail }
 
 // Chunks are numbered from 1. Each has the cursor that goes with its bytes, so one save keeps both.
@@ -14,37 +14,37 @@ pub Chunk is Bytes { is_saved = true }
 fn name_of(number: Int) -> Text { "inbox/{number}" }
 
 // Returns the numbers of the chunks that are there, lowest first.
-pub fn numbers(folder: io.Folder) -> List<Int> {
-  folder.list_names("inbox").filter_map(name => name.to_int()).sorted()
+pub fn numbers(own: Records) -> List<Int> {
+  own.list_names("inbox").filter_map(name => name.to_int()).sorted()
 }
 
-pub fn load(folder: io.Folder, number: Int) -> Chunk {
+pub fn load(own: Records, number: Int) -> Chunk {
   name = name_of(number)
-  records.load<Chunk>(folder, name) else fail folder.error(name, :missing)
+  own.load<Chunk>(name) else fail own.missing(name)
 }
 
 // Removes the chunks before this one. The newest always has to stay, for its cursor.
-pub fn remove_before(folder: io.Folder, kept: Int) {
-  for number in numbers(folder) {
-    if number < kept { folder.remove(name_of(number), durable: false) }
+pub fn remove_before(own: Records, kept: Int) {
+  for number in numbers(own) {
+    if number < kept { own.remove(name_of(number)) }
   }
 }
 
 pub type Capturer { tail: Tail, next_number: Int, unsaved: Chunk? = none }
 
 // Carries on from where the last run stopped.
-pub fn Capturer.resume(folder: io.Folder, print_file: Path) -> Capturer {
-  newest = numbers(folder).last() else 0
-  cursor = if newest == 0 { Cursor {} } else { load(folder, newest).addition.cursor }
+pub fn Capturer.resume(own: Records, print_file: Path) -> Capturer {
+  newest = numbers(own).last() else 0
+  cursor = if newest == 0 { Cursor {} } else { load(own, newest).addition.cursor }
   Capturer { tail: Tail.new(print_file, cursor), next_number: newest + 1 }
 }
 
 // Saves all that's new in the print file.
-pub fn Capturer.catch_up(edit self, folder: io.Folder) {
+pub fn Capturer.catch_up(edit self, own: Records) {
   loop {
     // A save that failed may have been seen and filed, so it's tried again with the same bytes.
     if @unsaved is some(chunk) {
-      folder.save(name_of(@next_number), bytes.encode(chunk))
+      own.save(name_of(@next_number), bytes.encode(chunk))
       @next_number += 1
       @unsaved = none
     }

@@ -4,8 +4,21 @@ import io
 import sockets
 import ./filing { Layout }
 import ./follow
-import ./records
+import ./publish
+import ./records { Records }
 import ./sheets { FormLines }
+
+// Outside its own records, the follower only changes files by `publish.update`.
+claim never uses files except [
+  files.read,
+  io.Folder.open_or_create,
+  records.open,
+  Records.lock,
+  Records.save,
+  Records.remove,
+  Records.sync,
+  publish.update,
+]
 
 // Cuts a hotel system's print file into reports, in a folder for each hotel and business night.
 data Options {
@@ -27,7 +40,7 @@ fn run(options: Options) -> u8 {
   own = records.open(top)
 
   // The system releases the lock however this process ends.
-  _lock = own.lock(0s) catch io.Error { reason: :busy, .. } {
+  _lock = own.lock() catch io.Error { reason: :busy, .. } {
     return io.report(1, "print-follower: another follower is using {options.folder}")
   }
 

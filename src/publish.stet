@@ -4,7 +4,7 @@ import bytes { Bytes }
 import io
 import sha256
 import ./folders { Document }
-import ./records
+import ./records { Records }
 
 // A file that's about to be made or removed. If the run is cut short, its name may be free, and a
 // manager may take it. So a file of that name is only the follower's if it has these contents.
@@ -14,11 +14,52 @@ data Names { written: List<Text> = [], pending: List<Pending> = [] }
 
 Names is Bytes { is_saved = true }
 
+fn Names.save(self, own: Records, list: Str) { own.save(list, bytes.encode(self)) }
+
+spec fn was_found(name: Str) -> Bool {
+  any Names.found_in(_, _) returned owned { owned.has(name) }
+}
+
+spec fn was_made(name: Str) -> Bool {
+  any io.Folder.save_new(_, made, _, _, _) returned _ { made == name }
+}
+
+spec fn was_read_as(file: Pending) -> Bool {
+  any io.Folder.read(_, name, _) returned contents {
+    name == file.name and sha256.sha256(contents) == file.digest
+  }
+}
+
 // Makes `documents` the follower's only files in the folder at `path`. If this fails or is cut
 // short, calling it again finishes the job.
-pub fn update(top: io.Folder, own: io.Folder, path: Str, documents: [Document]) {
+pub fn update(top: io.Folder, own: Records, path: Str, documents: [Document]) {
+  // Only a file that was found to be the follower's is replaced or removed. Any other is made by
+  // `save_new`, which fails if its name is taken.
+  claim before rewrite(_, document) { was_found(document.name) }
+  claim before io.Folder.remove(_, name, _) { was_found(name) }
+  claim never uses files except [
+    files.read,
+    rewrite,
+    io.Folder.remove,
+    io.Folder.save_new,
+    io.Folder.make_folders,
+    io.Folder.sync,
+    io.Folder.remove_folder_if_empty,
+    Names.save,
+  ]
+
+  // A name is listed as written only after its file is made, and until just before it's removed. So
+  // no crash leaves it both listed and free.
+  claim before Names.save(names, _, _) {
+    every name in names.written { was_found(name) or was_made(name) }
+  }
+
+  claim before io.Folder.remove(_, name, _) {
+    last Names.save(names, _, _) returned _ and not names.written.has(name)
+  }
+
   list = records.name_for("names", path)
-  listed = records.load<Names>(own, list) else Names {}
+  listed = own.load<Names>(list) else Names {}
   top.make_folders(path)
   folder = top.subfolder(path)
 
@@ -35,13 +76,14 @@ pub fn update(top: io.Folder, own: io.Folder, path: Str, documents: [Document]) 
     pending.push(Pending { name: document.name, digest: sha256.sha256(document.text) })
   }
 
-  own.save(list, bytes.encode(Names { written: owned.intersection(wanted).keys(), pending }))
-  for document in documents {
-    if not owned.has(document.name) {
+  Names { written: owned.intersection(wanted).keys(), pending }.save(own, list)
+  for at, document in documents {
+    invariant every done in documents[..at] { owned.has(done.name) or was_made(done.name) }
+
+    if owned.has(document.name) {
+      rewrite(folder, document)
+    } else {
       folder.save_new(document.name, document.text)
-    } else if folder.read(document.name) != document.text.bytes {
-      // A file that's right is left alone, so its time says when its report last changed.
-      folder.save(document.name, document.text)
     }
   }
 
@@ -53,13 +95,25 @@ pub fn update(top: io.Folder, own: io.Folder, path: Str, documents: [Document]) 
     _ = top.remove_folder_if_empty(path.cut('/').0)
   }
 
-  if not pending.is_empty() {
-    own.save(list, bytes.encode(Names { written: wanted.keys() }))
-  }
+  if not pending.is_empty() { Names { written: wanted.keys() }.save(own, list) }
+}
+
+// A file that's right is left alone, so its time says when its report last changed.
+fn rewrite(folder: io.Folder, document: Document) {
+  claim before io.Folder.save(_, name, _, _, _) { name == document.name }
+  claim never uses files except [files.read, io.Folder.save]
+
+  if folder.read(document.name) != document.text.bytes { folder.save(document.name, document.text) }
 }
 
 // Returns the names of the files in the folder that are the follower's.
 fn Names.found_in(self, folder: io.Folder) -> Set<Text> {
+  claim if succeeds {
+    every name in result {
+      @written.has(name) or any file in @pending { file.name == name and was_read_as(file) }
+    }
+  }
+
   var found = Set.of(@written.filter(name => is_file(folder, name)))
   for file in @pending {
     if is_file(folder, file.name) and sha256.sha256(folder.read(file.name)) == file.digest {

@@ -5,13 +5,21 @@ import io
 
 pub const folder_name = ".follower"
 
+// The folder is private, so what's done through this type can't reach a manager's files.
+pub type Records { folder: io.Folder }
+
 // Opens the folder, and makes it if this is the first run. Take its lock before you use it.
-pub fn open(top: io.Folder) -> io.Folder {
+pub fn open(top: io.Folder) -> Records {
+  claim never uses files except [files.read, io.Folder.make_folders]
+
   top.make_folders(folder_name, 0o700)
-  records = top.subfolder(folder_name)
-  for part in ["inbox", "pages", "names"] { records.make_folders(part) }
-  records
+  folder = top.subfolder(folder_name)
+  for part in ["inbox", "pages", "names"] { folder.make_folders(part) }
+  Records { folder }
 }
+
+// Fails with :busy if another process has the lock.
+pub fn Records.lock(self) -> io.Lock { @folder.lock(0s) }
 
 pub data Damaged { file: Text }
 
@@ -20,10 +28,21 @@ pub Damaged is Shown {
 }
 
 // Returns none if the file was never saved.
-pub fn load<T: Bytes<bytes.Anywhere> + Owned>(records: io.Folder, name: Str) -> T? {
-  saved = records.read(name) catch io.Error { reason: :missing, .. } { return none }
-  some(bytes.try_decode<T>(saved) else fail Damaged { file: records.name_of(name) })
+pub fn Records.load<T: Bytes<bytes.Anywhere> + Owned>(self, name: Str) -> T? {
+  saved = @folder.read(name) catch io.Error { reason: :missing, .. } { return none }
+  some(bytes.try_decode<T>(saved) else fail Damaged { file: @folder.name_of(name) })
 }
+
+pub fn Records.missing(self, name: Str) -> io.Error { @folder.error(name, :missing) }
+
+pub fn Records.save(self, name: Str, encoded: [u8]) { @folder.save(name, encoded) }
+
+// A power cut may bring the file back.
+pub fn Records.remove(self, name: Str) { @folder.remove(name, durable: false) }
+
+pub fn Records.list_names(self, part: Str) -> List<Text> { @folder.list_names(part) }
+
+pub fn Records.sync(self, part: Str) { @folder.sync(part) }
 
 // Returns the name of the record in `part` for one of the managers' folders.
 pub fn name_for(part: Str, path: Str) -> Text { "{part}/{path.replace("/", "_")}" }
