@@ -44,7 +44,7 @@ fn Progress.save(self, own: Records) { own.save("progress", bytes.encode(self)) 
 // Files all that's in the inbox. A folder that can't be written doesn't hold up the others.
 pub fn Progress.catch_up(edit self, top: io.Folder, own: Records, layout: Layout) {
   while inbox.numbers(own).last() is some(newest) and newest >= @next_chunk {
-    self = @file_batch(own, newest, layout)
+    @file_batch(own, newest, layout)
   }
 
   if @stale.is_empty() { return }
@@ -65,10 +65,16 @@ pub fn Progress.catch_up(edit self, top: io.Folder, own: Records, layout: Layout
   if failures.first() is some(failure) { fail failure }
 }
 
-// Returns the progress after some or all of the chunks up to `newest`.
-fn Progress.file_batch(self, own: Records, newest: Int, layout: Layout) -> Progress {
+// Files some or all of the chunks up to `newest`.
+fn Progress.file_batch(edit self, own: Records, newest: Int, layout: Layout) {
   // No chunk is removed until the progress past it has been saved.
-  claim before inbox.remove_before(_, _) { Progress.save returned _ }
+  claim before inbox.remove_before(_, kept) {
+    last Progress.save(saved, _) returned _ and kept < saved.next_chunk
+  }
+
+  // Even after a failure, the next try doesn't need a chunk that has been removed.
+  claim every inbox.remove_before(_, kept) returned _ { kept < @next_chunk }
+  claim every inbox.remove_before(_, kept) failed _ { kept < @next_chunk }
 
   // If a power cut took back a chunk that had been filed, its number would be used again.
   own.sync("inbox")
@@ -88,8 +94,8 @@ fn Progress.file_batch(self, own: Records, newest: Int, layout: Layout) -> Progr
   }
 
   next.save(own)
-  inbox.remove_before(own, next.next_chunk - 1)
-  next
+  self = next
+  inbox.remove_before(own, @next_chunk - 1)
 }
 
 // Returns the pages that the chunk finishes.

@@ -264,6 +264,22 @@ test "whatever fails while capturing and filing run side by side, each page is f
   })
 }
 
+test "a running follower gets over a failing disk without being started again" {
+  parts = List.filled_by(4, at => page("{at + 1} OF 4", "a"))
+  with_tool(() => {
+    _ = start_command("print out")
+    for part in parts {
+      wait(200ms)  // Each part is a chunk of its own, and they're all filed in one batch.
+      print(part)
+    }
+
+    wait(150ms)
+    simulate(only: [:error], () => wait(1s))
+    wait(5s)
+    expect index().contains("complete, 4 pages")
+  })
+}
+
 test "a captured page outlasts an emptying and a power cut, before it's filed" {
   with_tool(() => {
     _ = start_command("print out")
