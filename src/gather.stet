@@ -1,9 +1,13 @@
 // Gathers the pages of one hotel's night into reports. Pages of other reports may come in between.
 import ./pages { Page }
-import ./report { Report }
+import ./report { Report, lists, shows }
 
 spec fn listings(reports: [Report], serial: Int) -> Int {
   reports.sum(each => each.listings(serial))
+}
+
+spec fn is_listed(reports: [Report], page: Page) -> Bool {
+  any each in reports { lists(each.jobs, page) }
 }
 
 // Takes the pages in the order they were captured, and returns the reports in the order they began.
@@ -13,11 +17,26 @@ pub fn gather(night: [Page]) -> List<Report> {
     listings(result, serial) == night.count(page => page.serial == serial)
   }
 
+  claim every page: Page { is_listed(result, page) == night.has(page) }
+
+  // The report that lists a page has its title, and its words under its number.
+  claim every page in night {
+    any each in result {
+      lists(each.jobs, page)
+        and each.title == page.heading.title
+        and shows(each.pages, each.jobs, page)
+    }
+  }
+
   var reports = List<Report>()
   printings = join_resumed(into_jobs(night))
   for done, printing in printings {
     invariant every serial: Int {
       listings(reports, serial) == listings(printings[..done], serial)
+    }
+
+    invariant every page: Page {
+      is_listed(reports, page) == is_listed(printings[..done], page)
     }
 
     place(edit reports, printing)
@@ -32,12 +51,17 @@ fn into_jobs(night: [Page]) -> List<Report> {
     listings(result, serial) == night.count(page => page.serial == serial)
   }
 
+  claim every page: Page { is_listed(result, page) == night.has(page) }
+
   var jobs = List<Report>()
-  for page in night {
+  for done, page in night {
+    invariant every one: Page { is_listed(jobs, one) == night[..done].has(one) }
+    invariant every job in jobs { job.is_one_job() }
+
     next = Report.new(page)
     if jobs.find_last_where(job => job.title == next.title) is some(at)
         and jobs[at].runs_into(next) {
-      jobs[at].extend(next)
+      jobs[at].extend(page)
     } else {
       jobs.push(next)
     }
@@ -50,9 +74,12 @@ fn into_jobs(night: [Page]) -> List<Report> {
 // comparing with older reports, since a revision may only differ from them after its jam.
 fn join_resumed(jobs: [Report]) -> List<Report> {
   claim every serial: Int { listings(result, serial) == listings(jobs, serial) }
+  claim every page: Page { is_listed(result, page) == is_listed(jobs, page) }
 
   var printings = List<Report>()
-  for job in jobs {
+  for done, job in jobs {
+    invariant every page: Page { is_listed(printings, page) == is_listed(jobs[..done], page) }
+
     if not job.pages.has(1)
         and printings.find_last_where(each => each.title == job.title) is some(at)
         and not printings[at].is_complete()
@@ -119,6 +146,10 @@ fn place(edit reports: List<Report>, take printing: Report) {
 
   claim every serial: Int {
     listings(reports, serial) == old (listings(reports, serial) + printing.listings(serial))
+  }
+
+  claim every page: Page {
+    is_listed(reports, page) == old (is_listed(reports, page) or lists(printing.jobs, page))
   }
 
   match judge(reports, printing) {

@@ -33,6 +33,11 @@ pub fn Page.is_final(self) -> Bool {
   if @heading.total is some(total) { @heading.number == total } else { @says_end }
 }
 
+// The number that the report should go up to, if the page says.
+pub fn Page.report_end(self) -> Int? {
+  if @is_final() { @heading.number } else { @heading.total }
+}
+
 pub fn Page.is_whole(self) -> Bool { @was_fed or (@says_end and @is_final()) }
 
 // Returns the pages on a sheet, numbered from `first_serial`. Blank paper isn't a page.

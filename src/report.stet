@@ -1,10 +1,17 @@
 // One version of a report: its best copy of each page, and every print job that went into it.
+part proofs/report
+
 import ./pages { Page }
 
 pub type Role = original | revision | continuation | duplicate
 
 // A captured page, and the page number that was printed on it.
-pub data Member { serial: Int, number: Int }
+pub type Member { pub readonly serial: Int, pub readonly number: Int, page: ProofOnly<Page> }
+  claim @serial == @page.serial and @number == @page.heading.number
+
+fn Member.of(page: Page) -> Member {
+  Member { serial: page.serial, number: page.heading.number, page: proof_only(page) }
+}
 
 // Pages that were printed in one go.
 pub data Job { role: Role, printed_at: Text, members: List<Member> }
@@ -21,6 +28,60 @@ pub type Report {
 }
   claim @pages.has(@last) and @jobs.size > 0
   claim every number, page in @pages { page.heading.number == number and 1 <= number <= @last }
+  // It shows each page that it lists, so no page is listed whose words are lost or contradicted.
+  claim every page: Page {
+    if lists(@jobs, page) { page.heading.title == @title and shows(@pages, @jobs, page) }
+  }
+  // And it shows no page that it doesn't list.
+  claim every _, page in @pages { lists(@jobs, page) }
+  // No page follows one that ends the report.
+  claim if ends_go_by_words(@jobs) {
+    every number, page in @pages {
+      if page.is_final() { @last == number and @ends_at == number }
+    }
+  }
+
+// Whether pages with the same words agree on whether they end their report, as pages that were read
+// from print do.
+pub spec fn ends_go_by_words(jobs: [Job]) -> Bool {
+  every one: Page {
+    every other: Page {
+      if lists(jobs, one) and lists(jobs, other) and one.content == other.content {
+        one.is_final() == other.is_final()
+      }
+    }
+  }
+}
+
+pub spec fn lists(jobs: [Job], page: Page) -> Bool {
+  opaque
+  any job in jobs {
+    any member in job.members { member.page == page }
+  }
+}
+
+// Whether the copy that's kept has the page's words. It may only have more if a printing broke off
+// after just those.
+pub spec fn shows(pages: Map<Int, Page>, jobs: [Job], page: Page) -> Bool {
+  pages.get(page.heading.number) is some(kept)
+    and kept.content.starts_with(page.content)
+    and (kept.content == page.content or any cut: Page {
+      breaks_off(jobs, cut)
+        and cut.heading.number == page.heading.number
+        and cut.content == page.content
+    })
+}
+
+// Whether a job has the page, and it has no page break, or the job stopped there before the end.
+pub spec fn breaks_off(jobs: [Job], page: Page) -> Bool {
+  opaque
+  any job in jobs {
+    (any member in job.members { member.page == page })
+      and (not page.was_fed
+        or (not page.is_final()
+          and every other in job.members { other.number <= page.heading.number }))
+  }
+}
 
 // How many times the report lists the captured page.
 pub spec fn Report.listings(self, serial: Int) -> Int {
@@ -28,17 +89,19 @@ pub spec fn Report.listings(self, serial: Int) -> Int {
 }
 
 pub fn Report.new(page: Page) -> Report {
+  claim result.is_one_job()
+  claim every other: Page { lists(result.jobs, other) == (other == page) }
   claim every serial: Int {
     result.listings(serial) == if serial == page.serial { 1 } else { 0 }
   }
 
   heading = page.heading
-  members: List<Member> = [Member { serial: page.serial, number: heading.number }]
+  members: List<Member> = [Member.of(page)]
   Report {
     title: heading.title,
     pages: Map.of_pairs([(heading.number, page)]),
     last: heading.number,
-    ends_at: if page.is_final() { heading.number } else { heading.total },
+    ends_at: page.report_end(),
     newest: page.serial,
     jobs: [Job { role: :original, printed_at: heading.printed_at, members }],
   }
@@ -154,48 +217,91 @@ fn Report.holds_page(self, other: Report, number: Int) -> Bool {
 // Records a later printing, which this report holds already.
 pub fn Report.add_duplicate(edit self, take later: Report) {
   proved require @shows_all_of(later)
+  claim every page: Page {
+    lists(@jobs, page) == old (lists(@jobs, page) or lists(later.jobs, page))
+  }
+
   claim identical(@pages, old @pages)
   claim every serial: Int {
     @listings(serial) == old (@listings(serial) + later.listings(serial))
   }
 
+  spec before = self
   @newest = max(@newest, later.newest)
-  for job in later.jobs { @jobs.push(Job { ..job, role: :duplicate }) }
+  @jobs.append(later.jobs.map(job => Job { ..job, role: :duplicate }))
+  proof joined_jobs(@jobs, before.jobs, later.jobs)
+  proof joined_pages(@pages, @jobs, before, later)
 }
 
 // Takes in a later printing, which agrees with this report.
 pub fn Report.add_continuation(edit self, take later: Report) {
+  proved require @agrees_with(later) or @has_words_of(later)
+  claim every page: Page {
+    lists(@jobs, page) == old (lists(@jobs, page) or lists(later.jobs, page))
+  }
+
   claim every serial: Int {
     @listings(serial) == old (@listings(serial) + later.listings(serial))
   }
 
-  @take_pages(later)
+  spec before = self
+
+  // Of two good copies the later is kept, so a report that was restarted comes from one printing.
+  better = later.pages.keys().filter(number => later.holds_page(self, number))
+  copy_pages(edit @pages, later.pages, better)
+  @last = max(@last, later.last)
+  @ends_at = @ends_at else later.ends_at
+  @newest = max(@newest, later.newest)
   later.jobs[0].role = :continuation
   @jobs.append(later.jobs)
+  proof joined_jobs(@jobs, before.jobs, (old later).jobs)
+  proof joined_pages(@pages, @jobs, before, old later)
+}
+
+fn copy_pages(edit pages: Map<Int, Page>, from: Map<Int, Page>, numbers: [Int]) {
+  claim every number: Int {
+    pages.get(number)
+      == if numbers.has(number) { from.get(number) } else { (old pages).get(number) }
+  }
+
+  for number in numbers { pages[number] = from[number] }
 }
 
 pub fn Report.mark_as_revision(edit self) {
+  claim every page: Page { lists(@jobs, page) == old lists(@jobs, page) }
   claim every serial: Int { @listings(serial) == old @listings(serial) }
 
   @jobs[0].role = :revision
+  proof joined_jobs(@jobs, old @jobs, [])
 }
 
-// Adds the pages of `next` to the latest job.
-pub fn Report.extend(edit self, take next: Report) {
-  claim every serial: Int {
-    @listings(serial) == old (@listings(serial) + next.listings(serial))
+// Adds the next page of this report's only job.
+pub fn Report.extend(edit self, page: Page) {
+  proved require @is_one_job() and page.heading.title == @title and page.heading.number > @last
+  proved require if @ends_at is some(end) {
+    page.heading.number <= end and (page.report_end() else end) == end
   }
 
-  edit members = @jobs[@jobs.size - 1].members
-  for job in next.jobs { members.extend(job.members) }
-  @take_pages(next)
+  claim @is_one_job()
+  claim every other: Page {
+    lists(@jobs, other) == (other == page or old lists(@jobs, other))
+  }
+
+  claim every serial: Int {
+    @listings(serial) == old @listings(serial) + if serial == page.serial { 1 } else { 0 }
+  }
+
+  @jobs[0].members.push(Member.of(page))
+  proof one_more_member(@jobs, old @jobs, page)
+  @pages[page.heading.number] = page
+  @last = page.heading.number
+  @ends_at = @ends_at else page.report_end()
+  @newest = max(@newest, page.serial)
 }
 
-// Of two good copies the later is kept, so a report that was restarted comes from one printing.
-fn Report.take_pages(edit self, other: Report) {
-  better = other.pages.keys().filter(number => other.holds_page(self, number))
-  for number in better { @pages[number] = other.pages[number] }
-  @last = max(@last, other.last)
-  @ends_at = @ends_at else other.ends_at
-  @newest = max(@newest, other.newest)
+// Whether the report was printed in one go, so that it has only one copy of each page.
+pub spec fn Report.is_one_job(self) -> Bool {
+  @jobs.size == 1 and every page: Page {
+    if lists(@jobs, page) { @pages.get(page.heading.number) == page }
+  }
 }
