@@ -1,7 +1,10 @@
 # Notes
 
 ## Open questions
-None.
+- **Should two partial reprints of different revisions make a new one?** If page 1 of revision 1 is
+  reprinted, and then the rest of revision 2, each repeats an earlier page. But one printing of new
+  figures looks just the same, if it jams or its clock ticks after page 1. Rules 3 and 5 can't both be
+  kept then. The follower hides no figures, so it files a revision that's "put together".
 
 ## Rules that must always hold
 1. Every captured page belongs to exactly one report, or to the leftovers.
@@ -53,6 +56,8 @@ Reports
 - Hotels are the same if their names differ only in case or punctuation. Titles may differ only in
   case, spacing, decoration or `(CONTINUED)`.
 - In comparing pages, blank lines and a heading's spacing don't count.
+- A job that picks up after page 1 is first joined to the unfinished printing before it, if they agree.
+  The two are then one repeat.
 - A repeat that adds nothing to some revision, even an older one, is a duplicate of it.
 - A repeat that adds to the revision printed last, and contradicts none of it, is a continuation. An
   older revision is only continued by a printing that has all its pages, or the same words.

@@ -1,4 +1,6 @@
 // Gathers the pages of one hotel's night into reports. Pages of other reports may come in between.
+part proofs/gather
+
 import ./pages { Page }
 import ./report { Report, lists, shows }
 
@@ -28,21 +30,33 @@ pub fn gather(night: [Page]) -> List<Report> {
     }
   }
 
-  var reports = List<Report>()
-  printings = join_resumed(into_jobs(night))
-  for done, printing in printings {
-    invariant every serial: Int {
-      listings(reports, serial) == listings(printings[..done], serial)
-    }
+  place_all(join_resumed(into_jobs(night)))
+}
 
-    invariant every page: Page {
-      is_listed(reports, page) == is_listed(printings[..done], page)
-    }
-
-    place(edit reports, printing)
+// A reprint never becomes a new revision. It may be any of a report's pages, in any order and with
+// any printing times, if it begins with page 1. A job that doesn't may be the rest of another.
+pub proof fn reprint_adds_no_report(night: [Page], start: Int, of: Report) {
+  require 0 <= start < night.size and night[start].heading.number == 1
+  require every page in night[start..] { is_in(page, of) }
+  claim if gather(night[..start]) returns before and gather(night) returns after {
+    if any each in before { identical(each, of) } { after.size == before.size }
   }
 
-  reports
+  if gather(night[..start]) returns before
+      and gather(night) returns _
+      and any each in before { identical(each, of) } {
+    (earlier, jobs) = (into_jobs(night[..start]), into_jobs(night))
+    jobs_end_in_reprint(night, start, of)
+    printings_end_in_reprint(earlier, jobs, of)
+    reprints_are_absorbed(join_resumed(earlier), join_resumed(jobs), of)
+  }
+}
+
+// Whether the report has the page already, apart from its printing time.
+spec fn is_in(page: Page, report: Report) -> Bool {
+  page.heading.title == report.title
+    and report.pages.get(page.heading.number) is some(earlier)
+    and earlier.content == page.content
 }
 
 // A job lasts while its page numbers rise and its printing time stays the same.
@@ -56,18 +70,20 @@ fn into_jobs(night: [Page]) -> List<Report> {
   var jobs = List<Report>()
   for done, page in night {
     invariant every one: Page { is_listed(jobs, one) == night[..done].has(one) }
-    invariant every job in jobs { job.is_one_job() }
 
-    next = Report.new(page)
-    if jobs.find_last_where(job => job.title == next.title) is some(at)
-        and jobs[at].runs_into(next) {
-      jobs[at].extend(page)
-    } else {
-      jobs.push(next)
-    }
+    add_page(edit jobs, page)
   }
 
   jobs
+}
+
+fn add_page(edit jobs: List<Report>, page: Page) {
+  next = Report.new(page)
+  if jobs.find_last_where(job => job.title == next.title) is some(at) and jobs[at].runs_into(next) {
+    jobs[at].extend(page)
+  } else {
+    jobs.push(next)
+  }
 }
 
 // Joins each job that picks up after page 1 to the unfinished one before it. That comes before any
@@ -80,21 +96,45 @@ fn join_resumed(jobs: [Report]) -> List<Report> {
   for done, job in jobs {
     invariant every page: Page { is_listed(printings, page) == is_listed(jobs[..done], page) }
 
-    if not job.pages.has(1)
-        and printings.find_last_where(each => each.title == job.title) is some(at)
-        and not printings[at].is_complete()
-        and printings[at].agrees_with(job) {
-      if printings[at].holds(job) {
-        printings[at].add_duplicate(job)
-      } else {
-        printings[at].add_continuation(job)
-      }
-    } else {
-      printings.push(job)
-    }
+    add_job(edit printings, job)
   }
 
   printings
+}
+
+fn add_job(edit printings: List<Report>, job: Report) {
+  if not job.pages.has(1)
+      and printings.find_last_where(each => each.title == job.title) is some(at)
+      and not printings[at].is_complete()
+      and printings[at].agrees_with(job) {
+    if printings[at].holds(job) {
+      printings[at].add_duplicate(job)
+    } else {
+      printings[at].add_continuation(job)
+    }
+  } else {
+    printings.push(job)
+  }
+}
+
+fn place_all(printings: [Report]) -> List<Report> {
+  claim every serial: Int { listings(result, serial) == listings(printings, serial) }
+  claim every page: Page { is_listed(result, page) == is_listed(printings, page) }
+
+  var reports = List<Report>()
+  for done, printing in printings {
+    invariant every serial: Int {
+      listings(reports, serial) == listings(printings[..done], serial)
+    }
+
+    invariant every page: Page {
+      is_listed(reports, page) == is_listed(printings[..done], page)
+    }
+
+    place(edit reports, printing)
+  }
+
+  reports
 }
 
 // What a printing is to the reports before it. The numbers are their positions.
@@ -142,6 +182,13 @@ fn place(edit reports: List<Report>, take printing: Report) {
   // A reprint never becomes a new revision.
   claim if old (any each in reports { is_reprint(printing, each) }) {
     reports.size == old reports.size
+  }
+
+  // Nor does it take any words from the report that it repeats.
+  claim every of: Report {
+    if old (is_reprint(printing, of) and any each in reports { is_reprint(of, each) }) {
+      any each in reports { is_reprint(of, each) }
+    }
   }
 
   claim every serial: Int {

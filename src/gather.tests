@@ -1,3 +1,4 @@
+import arrays
 import ./samples { capture, page, printed }
 
 fn reports_of(stream: Str) -> List<Report> {
@@ -186,4 +187,43 @@ test "each page is in one job, and a gap is never complete" (attempts: List<(Att
 test "a whole copy of an older revision's cut page isn't a new revision" {
   cut = printed("1 OF 2", "a") + job("_ b")
   expect outline(cut + jobs(["x y", "a _"])) == ["a b", "x y"]
+}
+
+type Row = absent | a | x
+type Print = [Row; 3]
+type Prints = List<Print> where it.size <= 8
+
+fn print_all(prints: [Print]) -> Text {
+  texts = prints.map(rows => rows.map(row => if row is :absent { "_" } else { row.name }).join(" "))
+  jobs(texts.map(text => text[..]))
+}
+
+test "whatever came before a whole printing, any reprints of its pages are duplicates" (
+  earlier: Prints,
+  is_changed: [Bool; 3],
+  reprints: List<[Bool; 3]>,
+) {
+  whole = arrays.map(is_changed, is_x => if is_x { Row.x } else { Row.a })
+  before = earlier + [whole]
+  var after = copy before
+  for is_wanted in reprints.first_items(4) {
+    after.push(arrays.map([0, 1, 2], at => if is_wanted[at] { whole[at] } else { Row.absent }))
+  }
+
+  expect outline(print_all(after)) == outline(print_all(before))
+  first_reprint = capture(print_all(before)).size + 1
+  for one in reports_of(print_all(after)).flat_map(report => report.jobs) {
+    if one.members.any(member => member.serial >= first_reprint) { expect one.role is :duplicate }
+  }
+}
+
+test "no two revisions are the same" (prints: Prints) {
+  shown = outline(print_all(prints))
+  expect Set.of(shown).size == shown.size
+}
+
+// This can't be told from one printing of "a y z" whose clock ticked, and no figure may be hidden.
+test "a job that picks up after page 1 is judged together with the unfinished one before it" {
+  expect outline(jobs(["a b c", "x y z", "a _ _", "_ y z"])) == ["a b c", "x y z", "a y z"]
+  expect outline(jobs(["a b c", "x y z", "a b c", "_ y z"])) == ["a b c", "x y z"]
 }

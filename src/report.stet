@@ -34,6 +34,10 @@ pub type Report {
   }
   // And it shows no page that it doesn't list.
   claim every _, page in @pages { lists(@jobs, page) }
+  // One job has only one copy of each page.
+  claim every page: Page {
+    if @jobs.size == 1 and lists(@jobs, page) { @pages.get(page.heading.number) == page }
+  }
   // No page follows one that ends the report.
   claim if ends_go_by_words(@jobs) {
     every number, page in @pages {
@@ -89,7 +93,6 @@ pub spec fn Report.listings(self, serial: Int) -> Int {
 }
 
 pub fn Report.new(page: Page) -> Report {
-  claim result.is_one_job()
   claim every other: Page { lists(result.jobs, other) == (other == page) }
   claim every serial: Int {
     result.listings(serial) == if serial == page.serial { 1 } else { 0 }
@@ -149,9 +152,10 @@ pub fn Report.gaps(self) -> List<(Int, Int)> {
   gaps
 }
 
-// Whether `next` carries on from this report's latest job, without a break in the printing.
+// Whether `next` carries on from this report's only job, without a break in the printing.
 pub fn Report.runs_into(self, next: Report) -> Bool {
-  next.last > @last
+  @jobs.size == 1
+    and next.last > @last
     and @jobs.last()?.printed_at == next.jobs.first()?.printed_at
     and @has_room_for(next)
     and next.has_room_for(self)
@@ -236,6 +240,12 @@ pub fn Report.add_duplicate(edit self, take later: Report) {
 // Takes in a later printing, which agrees with this report.
 pub fn Report.add_continuation(edit self, take later: Report) {
   proved require @agrees_with(later) or @has_words_of(later)
+  claim @title == old @title
+  claim every number, _ in old @pages { @pages.has(number) }
+  claim every number, page in @pages {
+    (old @pages).get(number) == page or (old later.pages).get(number) == page
+  }
+
   claim every page: Page {
     lists(@jobs, page) == old (lists(@jobs, page) or lists(later.jobs, page))
   }
@@ -256,6 +266,7 @@ pub fn Report.add_continuation(edit self, take later: Report) {
   @jobs.append(later.jobs)
   proof joined_jobs(@jobs, before.jobs, (old later).jobs)
   proof joined_pages(@pages, @jobs, before, old later)
+  proof joined_ends(@jobs, before, old later)
 }
 
 fn copy_pages(edit pages: Map<Int, Page>, from: Map<Int, Page>, numbers: [Int]) {
@@ -277,12 +288,11 @@ pub fn Report.mark_as_revision(edit self) {
 
 // Adds the next page of this report's only job.
 pub fn Report.extend(edit self, page: Page) {
-  proved require @is_one_job() and page.heading.title == @title and page.heading.number > @last
+  proved require @jobs.size == 1 and page.heading.title == @title and page.heading.number > @last
   proved require if @ends_at is some(end) {
     page.heading.number <= end and (page.report_end() else end) == end
   }
 
-  claim @is_one_job()
   claim every other: Page {
     lists(@jobs, other) == (other == page or old lists(@jobs, other))
   }
@@ -297,11 +307,4 @@ pub fn Report.extend(edit self, page: Page) {
   @last = page.heading.number
   @ends_at = @ends_at else page.report_end()
   @newest = max(@newest, page.serial)
-}
-
-// Whether the report was printed in one go, so that it has only one copy of each page.
-pub spec fn Report.is_one_job(self) -> Bool {
-  @jobs.size == 1 and every page: Page {
-    if lists(@jobs, page) { @pages.get(page.heading.number) == page }
-  }
 }

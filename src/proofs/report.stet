@@ -92,3 +92,31 @@ proof fn joined_pages(pages: Map<Int, Page>, jobs: [Job], first: Report, second:
     }
   }
 }
+
+proof fn joined_ends(jobs: [Job], first: Report, second: Report) {
+  require is_union(jobs, first.jobs, second.jobs)
+  require first.agrees_with(second) or first.has_words_of(second)
+  claim if ends_go_by_words(jobs) {
+    every number: Int {
+      if ends_on(first, number) or ends_on(second, number) {
+        max(first.last, second.last) == number and (first.ends_at else second.ends_at) == number
+      }
+    }
+  }
+
+  if ends_go_by_words(jobs) {
+    prove ends_go_by_words(first.jobs) and ends_go_by_words(second.jobs)
+    if first.has_words_of(second) {
+      prove second.last <= first.last
+      prove every number, page in second.pages {
+        lists(jobs, page)
+          and lists(jobs, first.pages[number])
+          and first.pages[number].is_final() == page.is_final()
+      }
+    }
+  }
+}
+
+spec fn ends_on(report: Report, number: Int) -> Bool {
+  report.pages.get(number) is some(page) and page.is_final()
+}
