@@ -80,3 +80,55 @@ test "a report is labeled complete just when it has every page" (is_printed: [Bo
       == if is_printed.has(false) { 2 } else { 0 }
   }
 }
+
+type Third = Int where 1 <= it <= 3
+
+// A page of one of two reports, whose titles give the same slug.
+data Drawn { number: Third, is_other: Bool, is_changed: Bool, is_late: Bool, is_cut: Bool }
+
+fn Drawn.text(self) -> Text {
+  printed(
+    "{@number} OF 3",
+    if @is_changed { "SMITH  61.00" } else { "SMITH  59.00" },
+    if @is_late { "03:00" } else { "02:14" },
+    if @is_other { "A-R AGING" } else { "A/R AGING" },
+  )
+}
+
+// Reads the serials in a line of the index, such as "- original: pages 1-3 (#1-2 and 4)".
+fn serials_in(line: Str) -> List<Int> {
+  (line.cut('#').1 else "").trim_suffix(")").split_text(" and ").list().flat_map(span => {
+    (first, last) = span.cut('-')
+    (from, to) = (first.to_int() else return [], (last else first).to_int() else return [])
+    List.filled_by(to - from + 1, at => from + at)
+  })
+}
+
+test "the index leads from each page to a file that has it in its place" (drawn: List<Drawn>) {
+  stream = drawn.map(one => one.text() + if one.is_cut { "" } else { "\x0c" }).join("")
+  files = documents_of(stream)
+  index = files.last() else return
+  entries =
+    index.text.split_text("\n\n").list()[1..].map(entry => entry.lines().map(line => copy line))
+  expect entries.map(lines => copy lines[0].cut(' ').0) + ["index.txt"]
+    == files.map(file => file.name)
+  expect entries.flat_map(lines => lines.flat_map(line => serials_in(line))).sorted()
+    == List.filled_by(drawn.size, at => at + 1)
+
+  for at, lines in entries {
+    (label, text) = files[at].text.cut_text("\n\n")
+    expect label == "[{lines[1].trim()}]"
+    sheets = (text else "").split('\x0c').list()
+    is_sound = sheets.size == 4 and not sheets.any(sheet => sheet.contains("["))
+    expect label.contains(": complete, 3 pages") == is_sound
+    expect files[at].name.contains("INCOMPLETE") == not is_sound
+
+    // The file may have another printing of the page, so the times are made the same.
+    for serial in lines.flat_map(line => serials_in(line)) {
+      one = drawn[serial - 1]
+      wanted = Drawn { ..one, is_late: false }.text().replace("\r", "")
+      place = sheets.find_where(sheet => sheet.replace("03:00", "02:14").starts_with(wanted))
+      expect place is not none and (not is_sound or place == one.number - 1)
+    }
+  }
+}

@@ -1,0 +1,64 @@
+// Lemmas for the rules about what a folder's files say.
+part of folders
+
+proof fn inside(before: [u8], text: [u8], after: [u8], part: [u8]) {
+  require text.contains(part)
+  claim (before + text + after).contains(part)
+}
+
+proof fn added_to(text: [u8], part: [u8], after: [u8]) {
+  claim (text + part + after).contains(part)
+  claim every earlier: Text {
+    if text.contains(earlier) { (text + part + after).contains(earlier) }
+  } by {
+    inside("", text, part + after, earlier)
+  }
+
+  prove appears_at(text + part + after, part, text.size)
+}
+
+proof fn joined_has(texts: [Text], part: [u8]) {
+  require any text in texts { text.starts_with(part) }
+  claim texts.join("").contains(part)
+
+  (before, last) = (texts[..texts.size - 1], texts[texts.size - 1])
+  prove texts.join("") == before.join("") + last
+  if last.starts_with(part) {
+    prove appears_at(texts.join(""), part, before.join("").size)
+  } else {
+    joined_has(before, part)
+    inside("", before.join(""), last, part)
+  }
+}
+
+// This function and the next read the numbers back from a name such as 01-arrivals.rev2.txt.
+spec fn position_in(name: [u8]) -> Int { parsed_int(name.cut('-').0) else 0 }
+
+spec fn revision_in(name: [u8]) -> Int {
+  v = name.find_last_where(byte => byte == 'v') else return 0
+  parsed_int(name[v + 1..].cut('.').0) else 0
+}
+
+proof fn name_reads_back(position: Int, title: [u8], revision: Int, ending: [u8]) {
+  claim if 0 < position <= Int.max_value()
+      and 0 < revision <= Int.max_value()
+      and not ending.has('v') {
+    position_in(spelled(position, title, revision, ending)) == position
+      and revision_in(spelled(position, title, revision, ending)) == revision
+  }
+
+  if 0 < position <= Int.max_value() and 0 < revision <= Int.max_value() and not ending.has('v') {
+    name = spelled(position, title, revision, ending)
+    cut_join(zero_padded(position, 2), '-', title + ".rev" + decimal(revision) + "." + ending)
+    prove name.cut('-').0 == zero_padded(position, 2)
+    rest = decimal(revision) + "." + ending
+    v = name.size - rest.size - 1
+    prove name[v] == 'v' and name[v + 1..] == rest and not rest.has('v')
+    prove name.find_last_where(byte => byte == 'v') == some(v)
+    cut_join(decimal(revision), '.', ending)
+  }
+}
+
+spec fn spelled(position: Int, title: [u8], revision: Int, ending: [u8]) -> [u8] {
+  zero_padded(position, 2) + "-" + title + ".rev" + decimal(revision) + "." + ending
+}
