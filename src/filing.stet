@@ -7,7 +7,7 @@ import tasks
 import ./fields { DateOrder }
 import ./folders
 import ./inbox { Chunk }
-import ./pages { Captured }
+import ./pages { Captured, are_numbered_from }
 import ./publish
 import ./records { Records }
 import ./sheets { Cutter, FormLines, Sheet }
@@ -37,6 +37,10 @@ data Shelf { captured: List<Captured> }
 
 Shelf is Bytes { is_saved = true }
 
+fn Shelf.save(self, own: Records, path: Str) {
+  own.save(records.name_for("pages", path), bytes.encode(self))
+}
+
 pub fn Progress.resume(own: Records) -> Progress { own.load<Progress>("progress") else Progress {} }
 
 fn Progress.save(self, own: Records) { own.save("progress", bytes.encode(self)) }
@@ -46,6 +50,18 @@ pub fn Progress.catch_up(edit self, top: io.Folder, own: Records, layout: Layout
   while inbox.numbers(own).last() is some(newest) and newest >= @next_chunk {
     @file_batch(own, newest, layout)
   }
+
+  @show_stale(top, own)
+}
+
+fn Progress.show_stale(edit self, top: io.Folder, own: Records) {
+  // A folder stays stale until it has been shown.
+  claim every path in old @stale { @stale.has(path) or was_shown(path) }
+  claim before Progress.save(saved, _) {
+    every path in old @stale { saved.stale.has(path) or was_shown(path) }
+  }
+
+  claim if succeeds { @stale.is_empty() }
 
   if @stale.is_empty() { return }
   var failures = List<io.Error>(), still_stale = Set<Text>()
@@ -65,6 +81,10 @@ pub fn Progress.catch_up(edit self, top: io.Folder, own: Records, layout: Layout
   if failures.first() is some(failure) { fail failure }
 }
 
+spec fn was_shown(path: Str) -> Bool {
+  any Progress.show_folder(_, _, _, shown) returned _ { shown == path }
+}
+
 // Files some or all of the chunks up to `newest`.
 fn Progress.file_batch(edit self, own: Records, newest: Int, layout: Layout) {
   // No chunk is removed until the progress past it has been saved.
@@ -76,30 +96,74 @@ fn Progress.file_batch(edit self, own: Records, newest: Int, layout: Layout) {
   claim every inbox.remove_before(_, kept) returned _ { kept < @next_chunk }
   claim every inbox.remove_before(_, kept) failed _ { kept < @next_chunk }
 
+  // Nor is the progress saved until each page that it counts is on a shelf, and due to be shown.
+  claim before Progress.save(saved, _) {
+    last Progress.shelve(_, _, shelved) returned _ and saved.is_after(old self, shelved)
+  }
+
   // If a power cut took back a chunk that had been filed, its number would be used again.
   own.sync("inbox")
 
   // This is a copy, so that a batch that fails leaves the progress as it was.
   var next = copy self, finished = List<Captured>(), size = 0
   while next.next_chunk <= newest and size < batch_bytes {
+    invariant next.is_after(self, finished)
+
     chunk = inbox.load(own, next.next_chunk)
     size += chunk.addition.bytes.size
     finished.append(next.read(chunk, layout))
     _ = tasks.yield_now()  // Capturing mustn't have to wait for a backlog.
   }
 
-  for path, added in finished.group_by(one => folders.folder_of(one)) {
-    shelf = Shelf { captured: @finished_pages(own, path) + added }
-    own.save(records.name_for("pages", path), bytes.encode(shelf))
-  }
-
+  @shelve(own, finished)
   next.save(own)
   self = next
   inbox.remove_before(own, @next_chunk - 1)
 }
 
+// Whether `finished` has one page for each serial that was used since `before`, and their folders
+// are stale.
+spec fn Progress.is_after(self, before: Progress, finished: [Captured]) -> Bool {
+  are_numbered_from(finished, before.next_serial)
+    and @next_serial == before.next_serial + finished.size
+    and @stale.has_all(before.stale)
+    and every one in finished { @stale.has(folders.folder_of(one)) }
+}
+
+spec fn was_shelved(path: Str) -> Bool {
+  any Shelf.save(_, _, saved) returned _ { saved == path }
+}
+
+fn Progress.shelve(self, own: Records, finished: [Captured]) {
+  // A shelf keeps what it had, and gains just the pages of its own folder, once each.
+  claim before Shelf.save(shelf, _, path) {
+    last Progress.finished_pages(_, _, from) returned earlier
+      and from == path
+      and shelf.captured == earlier + finished.filter(one => folders.folder_of(one) == path)
+  }
+
+  // No page is left off its shelf.
+  claim if succeeds {
+    every one in finished { was_shelved(folders.folder_of(one)) }
+  }
+
+  by_folder = finished.group_by(one => folders.folder_of(one))
+  for path, added in by_folder {
+    invariant every done, _ in by_folder { _rest.has(done) or was_shelved(done) }
+
+    Shelf { captured: @finished_pages(own, path) + added }.save(own, path)
+  }
+}
+
 // Returns the pages that the chunk finishes.
 fn Progress.read(edit self, chunk: Chunk, layout: Layout) -> List<Captured> {
+  claim @is_after(old self, result)
+  claim are_numbered_from(@unfinished, @next_serial)
+
+  // A page that's still in the printer is shown, and taken back if it turns out to belong
+  // elsewhere.
+  claim every one in old @unfinished + @unfinished { @stale.has(folders.folder_of(one)) }
+
   var done = List<Sheet>()
 
   // Bytes may have been lost in the emptying, so what follows can't be joined to the same page.
@@ -114,15 +178,20 @@ fn Progress.read(edit self, chunk: Chunk, layout: Layout) -> List<Captured> {
 
   unfinished =
     pages.read_sheet(@cutter.in_progress(), @next_serial, chunk.captured_on, layout.date_order)
-  for changed in [@unfinished[..], finished[..], unfinished[..]] {
-    @stale.extend(changed.map(one => folders.folder_of(one)))
-  }
-
+  mark_folders(edit @stale, @unfinished)
+  mark_folders(edit @stale, finished)
+  mark_folders(edit @stale, unfinished)
   if @latest_folder is some(path) { @stale.add(path) }
   if finished.last() is some(last) { @latest_folder = folders.folder_of(last) }
   @unfinished = unfinished
   @next_chunk += 1
   finished
+}
+
+fn mark_folders(edit stale: Set<Text>, changed: [Captured]) {
+  claim stale.has_all(old stale) and every one in changed { stale.has(folders.folder_of(one)) }
+
+  for one in changed { stale.add(folders.folder_of(one)) }
 }
 
 // A record may also have pages from a batch that was cut short. Those will be read again.
@@ -132,6 +201,17 @@ fn Progress.finished_pages(self, own: Records, path: Str) -> List<Captured> {
 }
 
 fn Progress.show_folder(self, top: io.Folder, own: Records, path: Str) {
+  claim if succeeds { publish.update returned _ }
+  claim before publish.update(_, _, to, files) {
+    to == path
+      and last Progress.finished_pages(_, _, from) returned shelved
+      and from == path
+      and any folders.documents(given, _) returned made {
+        made == files
+          and given == shelved + @unfinished.filter(one => folders.folder_of(one) == path)
+      }
+  }
+
   captured = @finished_pages(own, path) + @unfinished.filter(one => folders.folder_of(one) == path)
   newest = @next_serial + @unfinished.size - 1
   publish.update(top, own, path, folders.documents(captured, newest))

@@ -15,6 +15,9 @@ const max_slug_bytes = 120
 
 // Returns a path such as sunrise-inn/2027-01-08. No hotel's name gives an underscore.
 pub fn folder_of(captured: Captured) -> Text {
+  claim if captured is :leftover(_) { result.starts_with("_leftovers/") }
+  claim if captured is :page(page) { result.ends_with("/{page.heading.night}") }
+
   match captured {
     :page(page) => "{slug(page.heading.hotel)}/{page.heading.night}"
     :leftover(leftover) => "_leftovers/{leftover.captured_on}"

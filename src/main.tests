@@ -59,6 +59,42 @@ test "each hotel and night gets its own folder" {
   })
 }
 
+table Sent    | printed: Str | folder: Str {
+  tonight     | "SUNRISE INN  ARRIVALS  PAGE 1 OF 1  BUSINESS DATE 01/08/27" | "sunrise-inn/2027-01-08"
+  last_night  | "SUNRISE INN  ARRIVALS  PAGE 1 OF 1  BUSINESS DATE 01/07/27" | "sunrise-inn/2027-01-07"
+  other_hotel | "LEFTOVERS  ARRIVALS  PAGE 1 OF 1  BUSINESS DATE 01/08/27" | "leftovers/2027-01-08"
+  letter      | "Dear guest" | "_leftovers/2027-03-01"
+}
+
+type Pause = no_pause | run_mid_page | run | run_and_empty
+type Sending = List<(Sent, Pause)> where it.size <= 6
+
+test "each page is in one file and one index, in its own folder" (sending: Sending) {
+  with_tool(() => {
+    for at, (sent, pause) in sending {
+      print(sent.printed[..5])
+      if pause is :run_mid_page { file_into() }
+      print("{sent.printed[5..]}\n\nROW <{at}>\n\x0c")
+      if pause is :run | :run_and_empty { file_into() }
+      if pause is :run_and_empty {
+        empty_print_file()
+        file_into()
+      }
+    }
+
+    file_into()
+    files = visible()
+    for at, (sent, _) in sending {
+      for mark in ["ROW <{at}>", "(#{at + 1})"] {
+        expect files.sum(file => file.1.count(mark)) == 1
+        expect files.any(file => file.0.starts_with("{sent.folder}/") and file.1.contains(mark))
+      }
+    }
+
+    expect files.all(file => sending.any(one => file.0.starts_with("{one.0.folder}/")))
+  })
+}
+
 test "a report is finished by a later run, after the print file was emptied" {
   with_tool(() => {
     print(page("1 OF 2", "a"))

@@ -40,6 +40,10 @@ pub fn Page.report_end(self) -> Int? {
 
 pub fn Page.is_whole(self) -> Bool { @was_fed or (@says_end and @is_final()) }
 
+pub spec fn are_numbered_from(captured: [Captured], first: Int) -> Bool {
+  every at, one in captured { one.serial() == first + at }
+}
+
 // Returns the pages on a sheet, numbered from `first_serial`. Blank paper isn't a page.
 pub fn read_sheet(
   sheet: Sheet,
@@ -47,6 +51,8 @@ pub fn read_sheet(
   captured_on: time.Date,
   order: DateOrder,
 ) -> List<Captured> {
+  claim are_numbered_from(result, first_serial)
+
   var captured = List<Captured>()
   pieces = split_at_headings(overprint.lines(sheet.strokes), order)
   for index, lines in pieces {
@@ -63,6 +69,10 @@ pub fn read_sheet(
 }
 
 fn read_page(lines: [Text], serial: Int, text: Str, was_fed: Bool, order: DateOrder) -> Captured {
+  claim if succeeds {
+    result is :page(page) and page.serial == serial and page.text == text
+  }
+
   // The line that the printing stopped in can't be trusted, since PAGE 1 may have been PAGE 12.
   is_finished = was_fed or lines.last() is some(last) and headings.is_end_mark(last)
   sure = between_decorations(if is_finished { lines } else { lines[..lines.size - 1] }, was_fed)

@@ -58,6 +58,16 @@ pub fn update(top: io.Folder, own: Records, path: Str, documents: [Document]) {
     last Names.save(names, _, _) returned _ and not names.written.has(name)
   }
 
+  // If it succeeds, each document has been written.
+  claim if succeeds {
+    every document in documents {
+      (any rewrite(_, done) returned _ { done == document })
+        or any io.Folder.save_new(_, name, text, _, _) returned _ {
+          name == document.name and text == document.text.bytes
+        }
+    }
+  }
+
   list = records.name_for("names", path)
   listed = own.load<Names>(list) else Names {}
   top.make_folders(path)
@@ -102,6 +112,11 @@ pub fn update(top: io.Folder, own: Records, path: Str, documents: [Document]) {
 fn rewrite(folder: io.Folder, document: Document) {
   claim before io.Folder.save(_, name, _, _, _) { name == document.name }
   claim never uses files except [files.read, io.Folder.save]
+  claim if succeeds {
+    (any io.Folder.read(_, name, _) returned text {
+      name == document.name and text == document.text.bytes
+    }) or any io.Folder.save(_, _, text, _, _) returned _ { text == document.text.bytes }
+  }
 
   if folder.read(document.name) != document.text.bytes { folder.save(document.name, document.text) }
 }
