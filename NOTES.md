@@ -47,10 +47,11 @@ Printing times
 - With no label, a month needs a day, and then a year, a clock or no more words. `MAY 2027` and
   `MARCH 15 ARRIVALS` are names.
 - Once a heading has a printing time, a later title such as `RUN 2 SUMMARY` stays whole, and a row
-  right under the heading, such as `TIME 12`, stays a row. But either line may supply the date or
-  the time of day, if the heading has only the other.
+  right under the heading, such as `TIME 12` or `ROOM: 104  06:30`, stays a row. But either line may
+  supply the date or the time of day, if the heading has only the other.
 - Below the heading, only a date or clock with a label such as `PRINTED` or `RUN TIME` is taken for
-  the printing time. A number after it counts.
+  the printing time. It has at most one of each, and any other number beside it counts, as the 12 in
+  `FOLIOS PRINTED 12  02:14` does. The spacing of such a line doesn't count.
 
 Reports
 - Hotels are the same if their names differ only in case or punctuation. Titles may differ only in

@@ -8,7 +8,7 @@ pub type DateOrder = month_first | day_first
 
 // A heading's printing time may be written in many ways. In the body those could be figures, so it
 // has to have a date or a clock that can be read. A `strict_heading` has a heading's names, but
-// only the body's times.
+// its times need a date or a clock too.
 pub type Section = heading | strict_heading | body
 
 pub data PageNumber { number: Int, total: Int? }
@@ -74,7 +74,9 @@ pub fn scan(line: Str, order: DateOrder, section: Section) -> List<Field> {
   fields
 }
 
-pub fn has_text(line: Str) -> Bool { has_letter(line) or line.find_in(digits) is not none }
+pub fn has_text(line: Str) -> Bool { has_letter(line) or has_digit(line) }
+
+fn has_digit(text: Str) -> Bool { text.find_in(digits) is not none }
 
 fn has_letter(text: Str) -> Bool { text.char_list().any(mark => unicode.is_letter(mark)) }
 
@@ -152,6 +154,8 @@ fn time_field(words: [Word], section: Section) -> (Field, Int)? {
   start = labeled else label_size(words, time_labels) else 0
   size = try if start > 0 and section is :heading {
     free_time_size(words[start..])
+  } else if section is :body and (start > 0 or is_date_or_clock(words[0].key)) {
+    body_time_size(words[start..])
   } else if start > 0 or is_date_or_clock(words[0].key) {
     strict_time_size(words[start..])
   } else if section is :heading {
@@ -218,7 +222,7 @@ fn is_long_name(words: [Word]) -> Bool {
   name.count(word => has_text(word.text)) >= 2
 }
 
-// This function and the next three return the number of words in the time that `words` begin with.
+// This function and the next four return the number of words in the time that `words` begin with.
 // This one needs a date or a clock that it can read.
 fn strict_time_size(words: [Word]) -> Int? {
   var size = 0
@@ -229,25 +233,53 @@ fn strict_time_size(words: [Word]) -> Int? {
   if words[..size].any(word => is_date_or_clock(word.key)) { size } else { none }
 }
 
+// In the body, a figure may stand right beside it, so it has at most one date and one clock.
+fn body_time_size(words: [Word]) -> Int? {
+  time = words[..try strict_time_size(words)]
+  var size = 0
+  while size < time.size and not is_beside_time(time, size) { size += 1 }
+  if time[..size].any(word => is_date_or_clock(word.key)) { size } else { none }
+}
+
+// Whether the word at that position is a figure, and no part of the time before it.
+fn is_beside_time(time: [Word], at: Int) -> Bool {
+  (so_far, word) = (time[..at], time[at])
+  if not has_digit(word.key) { return false }
+  if is_clock(word.key) { return so_far.any(seen => is_clock(seen.key)) }
+  in_date = so_far.filter(seen => has_digit(seen.key) and not is_clock(seen.key))
+  if is_date(word.key) { return not in_date.is_empty() }
+
+  // What's left is a day beside its month, and then a year.
+  if not is_number(word) or not begins_with_digit(word) { return true }
+  match in_date {
+    [] => not is_day(word) or not has_month(time[max(at - 1, 0)..].first_items(3))
+    [day] => is_date(day.key) or not (word.key.size == 2 or is_full_year(word.key))
+    else => true
+  }
+}
+
+fn is_full_year(text: Str) -> Bool { whole_number(text) is some(year) and 1970 <= year <= 2069 }
+
 // After a label in a heading, any word that begins with a digit will do, as in 09JAN27 - 0214.
 fn free_time_size(words: [Word]) -> Int? {
-  var size = 0, has_digit = false
+  var size = 0, has_digits = false
   for at, word in words {
-    is_in_reach = not word.starts_column or size == 0 or (not has_digit and is_month(words[at - 1]))
+    is_in_reach =
+      not word.starts_column or size == 0 or (not has_digits and is_month(words[at - 1]))
 
     // A dash is only part of the time if more of the time follows it.
     if is_in_reach and word.text is "-" | "@" { continue }
 
     // A figure such as #12 or .50 has the key of a day or a year.
-    if has_digit and is_number(word) and not begins_with_digit(word) { break }
+    if has_digits and is_number(word) and not begins_with_digit(word) { break }
 
     is_digits = is_in_reach and begins_with_digit(word)
     if not is_digits and not continues_time(words[..at].last_items(max_time_words), word) { break }
-    has_digit = has_digit or is_digits or is_date_or_clock(word.key)
+    has_digits = has_digits or is_digits or is_date_or_clock(word.key)
     size = at + 1
   }
 
-  if has_digit { size } else { none }
+  if has_digits { size } else { none }
 }
 
 // With no label, it may begin with a weekday or a month, as in SAT 01/09/27 or JAN 9, 2027 02:14.
@@ -292,10 +324,10 @@ fn is_day(word: Word) -> Bool {
 
 // The year comes right after the month and the day, or in full after the clock.
 fn is_year_of(so_far: [Word], word: Word) -> Bool {
-  year = whole_number(word.text.trim_suffix(",")) else return false
-  if word.starts_column { return false }
+  year = word.text.trim_suffix(",")
+  if whole_number(year) is none or word.starts_column { return false }
   if so_far.size == 2 and word.key.size == 2 { return true }
-  1970 <= year <= 2069 and not so_far[2..].any(seen => is_number(seen))
+  is_full_year(year) and not so_far[2..].any(seen => is_number(seen))
 }
 
 // Takes the words of a time, with its label.

@@ -51,6 +51,7 @@ pub fn read(lines: [Text], order: DateOrder) -> (Heading, List<List<Field>>) {
       // What follows a blank line or a rule is the body, so it mustn't supply a missing title.
       if not fields.has_text(line) { break }
       if parts.has_names() and not found.all(field => is_aside(field)) { break }
+      if parts.has_names() and parts.is_timed_row(found) { break }
     }
 
     // These are the last lines of another page, even if a heading comes right after them.
@@ -93,6 +94,19 @@ table leaves_room(earlier: Extent, next: Extent) -> Bool {
   :clock  | :date                      => true
   :either | :date or :clock            => true
   _       | _                          => false
+}
+
+// Whether the line has a time that isn't labeled as the printing time, and the heading has no need
+// of it, as in a first row of ROOM: 104  06:30.
+fn Parts.is_timed_row(self, line: [Field]) -> Bool {
+  has_date = @extents.any(extent => extent is :date | :both)
+  has_clock = @extents.any(extent => extent is :clock | :both)
+  line.any(field => field.kind is :some_time) and line.all(field => match field.extent {
+    none => true
+    some(:date) => has_date
+    some(:clock) => has_clock
+    some(:either | :both) => has_date and has_clock
+  })
 }
 
 // Whether a line of such fields, below the rest of a heading, is still part of it.

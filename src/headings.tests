@@ -56,6 +56,7 @@ test "but the other half of its printing time is" {
     ("PRINTED 09JAN27", "TIME 0214", "09JAN27 0214"),
     ("JAN 9, 2027", "PRINTED 0214", "JAN 9, 2027 0214"),
     ("PRINTED 02:14", "SAT 01/09/27", "02:14 SAT 01/09/27"),
+    ("PRINTED 02:14", "RUN 01/09/27 02:14", "02:14 01/09/27 02:14"),
   )
   page = usual.replace("PRINTED 01/09/27 02:14", first) + "\n{second}"
   expect size_of(page) == 4 and heading_of(page).printed_at == both

@@ -83,6 +83,40 @@ test "any other time is, and so is the column that a figure is in" {
   expect content_of(page("1", before)) != content_of(page("1", after))
 }
 
+test "and so is a figure right beside a printing time below the heading" {
+  row = each(
+    "FOLIOS PRINTED 1%   02:14",
+    "KEYS PRINTED   1%   01/09/27",
+    "CHECK PRINTED 120% 01/09/27",
+    "TIP PRINTED .5% 01/09/27",
+    "FOLIO PRINTED 01/09/27 MAY 10%",
+    "FOLIO PRINTED 01/09/27 02:14   06:3%",
+    "FOLIO PRINTED 01/09/27   01/1%/27",
+    "PRINTED 02:14 JAN 9 12%",
+    "PRINTED JAN 9, 2027 1% 02:14",
+    "PRINTED 02:14 %ST",
+  )
+  expect content_of(page("1", row.replace("%", "1")))
+    != content_of(page("1", row.replace("%", "2")))
+}
+
+test "a footer's date may have the name of its month" {
+  footer = each(
+    "PRINTED JAN %, 2027 0%:14",
+    "Printed Sat % January 27 %:14 p.m.",
+    "RUN DATE: JAN  %   0%:14 EST",
+    "PRINTED 0%:14 JAN %, 202%",
+  )
+  expect content_of(page("1", footer.replace("%", "1")))
+    == content_of(page("1", footer.replace("%", "2")))
+}
+
+test "a time in the first row counts, even with no blank line above it" {
+  row = each("TIME 06:3%", "06:3%", "ROOM: 104  06:3%", "01/1%/27", "01/10/27 06:3%")
+  tight = page("1", row).replace("\r\n\r\n", "\r\n")
+  expect content_of(tight.replace("%", "1")) != content_of(tight.replace("%", "2"))
+}
+
 table Piece | text: Str {
   hotel     | "SUNRISE INN"
   title     | "  CAFÉ SALES  "

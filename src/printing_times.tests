@@ -136,3 +136,45 @@ test "so does a figure below the heading, whatever comes before it" (place: Plac
   expect page_with(place, printed, "{gap}{row} 59.00").content
     != page_with(place, printed, "{gap}{row} 61.00").content
 }
+
+// What a row is made of. A % is the digit that changes.
+table Cell | text: Str {
+  count    | "1%"
+  room     | "10%"
+  check    | "120%"
+  numbered | "#%"
+  amount   | "59.0%"
+  cents    | ".5%"
+  credit   | "-1,204.5%"
+  ordinal  | "%ST"
+  label    | "PRINTED"
+  run_time | "RUN TIME"
+  date     | "01/09/27"
+  clock    | "02:14"
+  weekday  | "SAT"
+  noon     | "PM"
+  name     | "SMITH"
+  key      | "ROOM:"
+  hotel    | "HOTEL:"
+  page     | "PAGE"
+  of       | "OF"
+  night    | "BUSINESS DATE"
+}
+
+// Returns none if the line is a whole heading and not a row. It then starts a page of its own,
+// where RUN TIME 02.14 is a printing time.
+fn content_with(row: Str) -> Text? {
+  [:page(found)] = capture(samples.page("1", row)) else return none
+  found.content
+}
+
+test "each figure in a row counts, whatever labels and times are around it" (
+  cells: List<(Cell, Bool)>,
+) {
+  row = cells.map(((cell, is_apart)) => "{if is_apart { "   " } else { " " }}{cell.text}").join("")
+  unchanged = content_with(row.replace("%", "1")) else return
+  for at, byte in row.bytes {
+    if byte != '%' { continue }
+    expect content_with("{row[..at]}2{row[at + 1..]}".replace("%", "1")) != unchanged
+  }
+}
