@@ -2,6 +2,7 @@
 // separate the line's columns.
 import time
 import unicode
+import ./proofs/texts
 
 // How to read a date such as 01/08/27.
 pub type DateOrder = month_first | day_first
@@ -61,9 +62,49 @@ const ordinal_letters = ascii_set("STNDRH")
 // cut from the word before it. A word after a colon may follow a gap, and yet not start a column.
 data Word { text: Text, key: Text, follows_gap: Bool, starts_column: Bool, is_attached: Bool }
 
+// Whether a word has a digit, and isn't shaped like a clock or a date. A whole number may be a day
+// or a year, but only on a line that names a month.
+spec fn is_figure(key: Str, names_month: Bool) -> Bool {
+  (any byte in key.bytes { '0' <= byte <= '9' })
+    and not key.has(':')
+    and key.bytes.count(byte => byte is '/' | '-' | '.') < 2
+    and not (names_month and every byte in key.bytes { '0' <= byte <= '9' })
+}
+
+// Whether the text has each figure of the line.
+pub spec fn has_figures(text: Str, line: Str) -> Bool {
+  every word in words_of(line) {
+    if is_figure(word.key, has_month(words_of(line))) { text.contains(word.text) }
+  }
+}
+
+// Whether each figure among the words is in a field that isn't the printing time.
+spec fn keeps_figures(fields: [Field], words: [Word], names_month: Bool) -> Bool {
+  every word in words {
+    if is_figure(word.key, names_month) {
+      any field in fields { keeps(field, word) }
+    }
+  }
+}
+
+spec fn keeps(field: Field, word: Word) -> Bool {
+  field.kind is not :printing_time(_) and field.value.contains(word.text)
+}
+
 pub fn scan(line: Str, order: DateOrder, section: Section) -> List<Field> {
+  // Below the heading, no figure is taken for the printing time, or for a label.
+  claim if section is :body {
+    keeps_figures(result, words_of(line), has_month(words_of(line)))
+  }
+
   var words = words_of(line), fields = List<Field>(), at = 0
   while at < words.size {
+    invariant if section is :body {
+      words == words_of(line)
+        and 0 <= at <= words.size
+        and keeps_figures(fields, words[..at], has_month(words))
+    }
+
     (field, size) = numbered_field(words[at..], order)
       else time_field(words[at..], section)
       else plain_field(edit words[at..], order, section)
@@ -76,7 +117,11 @@ pub fn scan(line: Str, order: DateOrder, section: Section) -> List<Field> {
 
 pub fn has_text(line: Str) -> Bool { has_letter(line) or has_digit(line) }
 
-fn has_digit(text: Str) -> Bool { text.find_in(digits) is not none }
+fn has_digit(text: Str) -> Bool {
+  claim result == any byte in text.bytes { '0' <= byte <= '9' }
+
+  text.find_in(digits) is not none
+}
 
 fn has_letter(text: Str) -> Bool { text.char_list().any(mark => unicode.is_letter(mark)) }
 
@@ -114,7 +159,14 @@ fn apart_from_label(word: Str) -> List<Text> {
   [word]
 }
 
-fn joined(words: [Word]) -> Text { words.map(word => word.text).join(" ") }
+fn joined(words: [Word]) -> Text {
+  claim every word in words { result.contains(word.text) } by {
+    texts.at_start(word.text, word.text)
+    texts.joined_has(words.map(each => each.text), " ", word.text)
+  }
+
+  words.map(word => word.text).join(" ")
+}
 
 // Leaves 2027-01-09T02:14 in one piece, though it was cut as if it had a label.
 fn as_printed(words: [Word]) -> Text {
@@ -123,6 +175,10 @@ fn as_printed(words: [Word]) -> Text {
 
 // Returns the number of words in the label that `words` begin with.
 fn label_size(words: [Word], labels: [Text]) -> Int? {
+  claim if result is some(size) and every label in labels { not has_digit(label) } {
+    1 <= size <= words.size and every word in words[..size] { not has_digit(word.key) }
+  }
+
   if words.size >= 2 and labels.has("{words[0].key} {words[1].key}") { return 2 }
   if labels.has(words[0].key) { 1 } else { none }
 }
@@ -135,6 +191,11 @@ fn printing_label_size(words: [Word], section: Section) -> Int? {
 
 // This function and the next two return a field, and how many words it takes up.
 fn numbered_field(words: [Word], order: DateOrder) -> (Field, Int)? {
+  claim if result is some((field, size)) {
+    0 <= size <= words.size
+      and every word in words[..size] { not has_digit(word.key) or keeps(field, word) }
+  }
+
   if label_size(words, night_labels) is some(size) {
     date = try parse_date((try words.get(size)).key, order)
     return (Field { kind: :night(date), value: words[size].text }, size + 1)
@@ -150,6 +211,11 @@ fn numbered_field(words: [Word], order: DateOrder) -> (Field, Int)? {
 }
 
 fn time_field(words: [Word], section: Section) -> (Field, Int)? {
+  claim if section is :body and result is some((_, size)) {
+    0 <= size <= words.size
+      and every word in words[..size] { not is_figure(word.key, has_month(words)) }
+  }
+
   labeled = printing_label_size(words, section)
   start = labeled else label_size(words, time_labels) else 0
   size = try if start > 0 and section is :heading {
@@ -170,6 +236,12 @@ fn time_field(words: [Word], section: Section) -> (Field, Int)? {
 }
 
 fn plain_field(edit words: [Word], order: DateOrder, section: Section) -> (Field, Int) {
+  claim if section is :body {
+    words == old words
+      and 0 <= result.1 <= words.size
+      and every word in words[..result.1] { not has_digit(word.key) or keeps(result.0, word) }
+  }
+
   var size = 1, ends_like_label = false
   while size < words.size and not words[size].starts_column {
     if section is not :body
@@ -235,6 +307,11 @@ fn strict_time_size(words: [Word]) -> Int? {
 
 // In the body, a figure may stand right beside it, so it has at most one date and one clock.
 fn body_time_size(words: [Word]) -> Int? {
+  claim if result is some(size) {
+    0 <= size <= words.size
+      and every word in words[..size] { not is_figure(word.key, has_month(words)) }
+  }
+
   time = words[..try strict_time_size(words)]
   var size = 0
   while size < time.size and not is_beside_time(time, size) { size += 1 }
@@ -243,6 +320,8 @@ fn body_time_size(words: [Word]) -> Int? {
 
 // Whether the word at that position is a figure, and no part of the time before it.
 fn is_beside_time(time: [Word], at: Int) -> Bool {
+  claim if is_figure(time[at].key, has_month(time)) { result }
+
   (so_far, word) = (time[..at], time[at])
   if not has_digit(word.key) { return false }
   if is_clock(word.key) { return so_far.any(seen => is_clock(seen.key)) }
@@ -253,7 +332,9 @@ fn is_beside_time(time: [Word], at: Int) -> Bool {
   if not is_number(word) or not begins_with_digit(word) { return true }
   match in_date {
     [] => not is_day(word) or not has_month(time[max(at - 1, 0)..].first_items(3))
-    [day] => is_date(day.key) or not (word.key.size == 2 or is_full_year(word.key))
+    [day] => not has_month(so_far)
+      or is_date(day.key)
+      or not (word.key.size == 2 or is_full_year(word.key))
     else => true
   }
 }
@@ -373,10 +454,14 @@ fn month_named(key: Str) -> Int? {
 fn is_date_or_clock(key: Str) -> Bool { is_clock(key) or is_date(key) }
 
 fn is_date(key: Str) -> Bool {
+  claim if result { key.bytes.count(byte => byte is '/' | '-' | '.') >= 2 }
+
   DateOrder.all.any(order => parse_date(key, order) is not none)
 }
 
 fn is_clock(key: Str) -> Bool {
+  claim if result { key.has(':') }
+
   parts = key.trim_suffix("M").trim_suffix("A").trim_suffix("P").split(':').list()
   2 <= parts.size <= 3 and parts.all(part => part.size <= 2 and whole_number(part) is not none)
 }

@@ -6,6 +6,7 @@ import sha256
 import unicode
 import ./gather
 import ./pages { Captured, Leftover, Page }
+import ./proofs/texts
 import ./report { Job, Report, lists, shows }
 
 pub data Document { name: Text, text: Text }
@@ -79,7 +80,7 @@ fn leftover_documents(leftovers: [Leftover]) -> List<Document> {
   for at, leftover in leftovers {
     invariant every done in leftovers[..at] { text.contains(done.text) }
 
-    proof added_to(text, leftover.text, "\n\x0c")
+    proof texts.added_to(text, leftover.text, "\n\x0c")
     index.add("Page {at + 1} of pages.txt (#{leftover.serial}): {leftover.fault.reason}\n")
     text.add("{leftover.text}\n\x0c")
   }
@@ -199,7 +200,7 @@ fn report_file(
   text = "[{summary}]\n\n{pages}"
   prove text.starts_with(label(one, revision))
   prove every _, page in one.pages { text.contains(page.text) } by {
-    inside("[{summary}]\n\n", pages, "", page.text)
+    texts.inside("[{summary}]\n\n", pages, "", page.text)
   }
 
   (Document { name, text }, entry)
@@ -263,7 +264,13 @@ fn body(one: Report) -> Text {
   prove every _, page in one.pages { sheets.join("").contains(page.text) } by {
     prove any part in parts { part.1.starts_with(page.text) }
     prove any sheet in sheets { sheet.starts_with(page.text) }
-    joined_has(sheets, page.text)
+    prove every sheet in sheets {
+      if sheet.starts_with(page.text) { sheet.contains(page.text) }
+    } by {
+      texts.at_start(sheet, page.text)
+    }
+
+    texts.joined_has(sheets, "", page.text)
   }
 
   sheets.join("")

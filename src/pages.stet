@@ -1,9 +1,10 @@
 // Turns a sheet into pages. A sheet is usually one page, but a job that's abandoned sends no page
 // break, so the next job's heading lands further down the same sheet.
 import time
-import ./fields { DateOrder, Field }
+import ./fields { DateOrder, Field, has_figures }
 import ./headings { Fault, Heading }
 import ./overprint
+import ./proofs/texts
 import ./sheets { Sheet }
 
 // `serial` counts all the pages that were ever captured, from 1. `content` is what has to be the
@@ -77,19 +78,27 @@ fn read_page(lines: [Text], serial: Int, text: Str, was_fed: Bool, order: DateOr
   is_finished = was_fed or lines.last() is some(last) and headings.is_end_mark(last)
   sure = between_decorations(if is_finished { lines } else { lines[..lines.size - 1] }, was_fed)
   (heading, taken) = headings.read(sure, order)
-  var content = List<Text>()
-  for index, line in sure {
-    kept = if index < taken.size {
-      heading_content(taken[index])
-    } else {
-      body_content(line, order)
-    }
+  content = compared_text(taken, sure[taken.size..], order)
+  says_end = sure.any(line => headings.is_end_mark(line))
+  :page(Page { serial, heading, text, content, was_fed, says_end })
+}
 
-    if not kept.is_empty() { content.push(kept) }
+// Returns what has to be the same in a reprint.
+fn compared_text(heading: [List<Field>], body: [Text], order: DateOrder) -> Text {
+  // Each line below the heading counts as it is, or at least with all its figures.
+  claim every line in body { result.contains(line) or has_figures(result, line) }
+
+  lines = heading.map(line => heading_content(line)) + body.map(line => body_content(line, order))
+  kept = lines.filter(line => not line.is_empty())
+  prove every at, line in body {
+    kept.join("\n").contains(line) or has_figures(kept.join("\n"), line)
+  } by {
+    part = lines[heading.size + at]
+    prove part == line or has_figures(part, line)
+    texts.joined_has_all_of(kept, "\n", part)
   }
 
-  says_end = sure.any(line => headings.is_end_mark(line))
-  :page(Page { serial, heading, text, content: content.join("\n"), was_fed, says_end })
+  kept.join("\n")
 }
 
 // Leaves out the rules above a heading. Without a page break, the next heading's may be at the end.
@@ -107,13 +116,25 @@ fn heading_content(line: [Field]) -> Text {
 // A wider time may move the rest of its line, so such a line loses its spacing too. Other lines
 // keep theirs, since a figure means something else in another column.
 fn body_content(line: Str, order: DateOrder) -> Text {
+  claim result == line or has_figures(result, line)
+
   if not mentions(line, "PRINT") and not mentions(line, "RUN") { return line }
   found = fields.scan(line, order, :body)
   kept = found.filter(field => field.kind is not :printing_time(_))
   if kept.size == found.size { line } else { values(kept) }
 }
 
-fn values(line: [Field]) -> Text { line.map(field => field.value).join(" ") }
+fn values(line: [Field]) -> Text {
+  claim every field in line {
+    every part: Text {
+      if field.value.contains(part) { result.contains(part) }
+    }
+  } by {
+    texts.joined_has_all_of(line.map(each => each.value), " ", field.value)
+  }
+
+  line.map(field => field.value).join(" ")
+}
 
 fn mentions(line: Str, word: Str) -> Bool { line.upper_ascii().contains(word) }
 

@@ -1,36 +1,6 @@
 // Lemmas for the rules about what a folder's files say.
 part of folders
 
-proof fn inside(before: [u8], text: [u8], after: [u8], part: [u8]) {
-  require text.contains(part)
-  claim (before + text + after).contains(part)
-}
-
-proof fn added_to(text: [u8], part: [u8], after: [u8]) {
-  claim (text + part + after).contains(part)
-  claim every earlier: Text {
-    if text.contains(earlier) { (text + part + after).contains(earlier) }
-  } by {
-    inside("", text, part + after, earlier)
-  }
-
-  prove appears_at(text + part + after, part, text.size)
-}
-
-proof fn joined_has(texts: [Text], part: [u8]) {
-  require any text in texts { text.starts_with(part) }
-  claim texts.join("").contains(part)
-
-  (before, last) = (texts[..texts.size - 1], texts[texts.size - 1])
-  prove texts.join("") == before.join("") + last
-  if last.starts_with(part) {
-    prove appears_at(texts.join(""), part, before.join("").size)
-  } else {
-    joined_has(before, part)
-    inside("", before.join(""), last, part)
-  }
-}
-
 // This function and the next read the numbers back from a name such as 01-arrivals.rev2.txt.
 spec fn position_in(name: [u8]) -> Int { parsed_int(name.cut('-').0) else 0 }
 
