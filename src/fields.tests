@@ -26,6 +26,12 @@ test "business dates" {
   expect kinds(label + date) == [:night(night)]
 }
 
+test "a two-digit year is from 1970 to 2069" {
+  year = each(1970, 1999, 2000, 2069)
+  expect kinds("BUSINESS DATE 01/08/{(year % 100).zero_pad(2)}")
+    == [:night(time.Date { ..night, year })]
+}
+
 test "the day may come first, and a date has to exist" {
   expect scan("BUSINESS DATE 08.01.27", :day_first, :heading)[0].kind == :night(night)
   line = "BUSINESS DATE " + each("02/29/27", "13/01/27", "01/08/202", "01/08", "99999-01-08")

@@ -174,6 +174,20 @@ test "a folder that can't be written is reported, holds up no other, and is writ
   })
 }
 
+test "a damaged record is reported, and isn't taken for an empty one" {
+  record = each("progress", "pages/sunrise-inn_2027-01-08", "names/sunrise-inn_2027-01-08")
+  with_tool(() => {
+    print(page("1 OF 2", "a"))
+    file_into()
+    before = visible()
+    write_file("out/.follower/{record}", "junk")
+    print(page("2 OF 2", "b"))
+    failed = run_command("print out --once")
+    expect failed.exit_code == 1 and failed.stderr.contains("is damaged")
+    expect visible() == before and read_file("out/.follower/{record}") == "junk"
+  })
+}
+
 test "a missing print file is reported" {
   with_tool(() => {
     expect run_command("nothing out --once") == CommandResult {
@@ -198,6 +212,18 @@ test "a page is captured at once, so an emptying just after it loses nothing" {
 
     expect has_job("complete, 3 pages")
     expect follower.stderr() == "the print file was emptied or replaced\n".repeat(3)
+  })
+}
+
+test "a print file that can't be watched is polled" {
+  with_tool(() => {
+    main_host().edit_disk(disk => { disk.max_watches = 0 })
+    _ = start_command("print out")
+    wait(1s)
+    print(page("1 OF 1", "a"))
+    wait(300ms)
+    empty_print_file()
+    expect has_job("complete, 1 page")
   })
 }
 
