@@ -162,7 +162,6 @@ fn apart_from_label(word: Str) -> List<Text> {
 fn joined(words: [Word]) -> Text {
   claim every word in words { result.contains(word.text) } by {
     texts.at_start(word.text, word.text)
-    texts.joined_has(words.map(each => each.text), " ", word.text)
   }
 
   words.map(word => word.text).join(" ")

@@ -149,8 +149,6 @@ fn Progress.shelve(self, own: Records, finished: [Captured]) {
 
   by_folder = finished.group_by(one => folders.folder_of(one))
   for path, added in by_folder {
-    invariant every done, _ in by_folder { _rest.has(done) or was_shelved(done) }
-
     Shelf { captured: @finished_pages(own, path) + added }.save(own, path)
   }
 }

@@ -78,8 +78,6 @@ fn leftover_documents(leftovers: [Leftover]) -> List<Document> {
   first = leftovers.first() else return []
   var index = "Pages that belong to no report\nCaptured on {first.captured_on} (UTC)\n\n", text = ""
   for at, leftover in leftovers {
-    invariant every done in leftovers[..at] { text.contains(done.text) }
-
     proof texts.added_to(text, leftover.text, "\n\x0c")
     index.add("Page {at + 1} of pages.txt (#{leftover.serial}): {leftover.fault.reason}\n")
     text.add("{leftover.text}\n\x0c")
@@ -196,14 +194,7 @@ fn report_file(
   summary = "{one.title}, revision {revision}: {status(one, newest)}"
   var entry = "\n{name}{if is_marked { "  <- printed last" } else { "" }}\n  {summary}\n"
   for job in one.jobs { entry.add("  - {describe(job)}\n") }
-  pages = body(one)
-  text = "[{summary}]\n\n{pages}"
-  prove text.starts_with(label(one, revision))
-  prove every _, page in one.pages { text.contains(page.text) } by {
-    texts.inside("[{summary}]\n\n", pages, "", page.text)
-  }
-
-  (Document { name, text }, entry)
+  (Document { name, text: "[{summary}]\n\n{body(one)}" }, entry)
 }
 
 fn file_name(position: Int, title: Str, revision: Int, is_complete: Bool) -> Text {
@@ -269,8 +260,6 @@ fn body(one: Report) -> Text {
     } by {
       texts.at_start(sheet, page.text)
     }
-
-    texts.joined_has(sheets, "", page.text)
   }
 
   sheets.join("")

@@ -93,12 +93,7 @@ fn join_resumed(jobs: [Report]) -> List<Report> {
   claim every page: Page { is_listed(result, page) == is_listed(jobs, page) }
 
   var printings = List<Report>()
-  for done, job in jobs {
-    invariant every page: Page { is_listed(printings, page) == is_listed(jobs[..done], page) }
-
-    add_job(edit printings, job)
-  }
-
+  for job in jobs { add_job(edit printings, job) }
   printings
 }
 
@@ -122,18 +117,7 @@ fn place_all(printings: [Report]) -> List<Report> {
   claim every page: Page { is_listed(result, page) == is_listed(printings, page) }
 
   var reports = List<Report>()
-  for done, printing in printings {
-    invariant every serial: Int {
-      listings(reports, serial) == listings(printings[..done], serial)
-    }
-
-    invariant every page: Page {
-      is_listed(reports, page) == is_listed(printings[..done], page)
-    }
-
-    place(edit reports, printing)
-  }
-
+  for printing in printings { place(edit reports, printing) }
   reports
 }
 

@@ -129,8 +129,6 @@ fn values(line: [Field]) -> Text {
     every part: Text {
       if field.value.contains(part) { result.contains(part) }
     }
-  } by {
-    texts.joined_has_all_of(line.map(each => each.value), " ", field.value)
   }
 
   line.map(field => field.value).join(" ")

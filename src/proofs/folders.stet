@@ -19,7 +19,6 @@ proof fn name_reads_back(position: Int, title: [u8], revision: Int, ending: [u8]
 
   if 0 < position <= Int.max_value() and 0 < revision <= Int.max_value() and not ending.has('v') {
     name = spelled(position, title, revision, ending)
-    cut_join(zero_padded(position, 2), '-', title + ".rev" + decimal(revision) + "." + ending)
     prove name.cut('-').0 == zero_padded(position, 2)
     rest = decimal(revision) + "." + ending
     v = name.size - rest.size - 1

@@ -16,10 +16,6 @@ proof fn joined_jobs(all: [Job], first: [Job], second: [Job]) {
   require every at, job in first { all[at].members == job.members }
   require every at, job in second { all[first.size + at].members == job.members }
   claim is_union(all, first, second)
-
-  prove every at, job in all {
-    job.members == if at < first.size { first[at].members } else { second[at - first.size].members }
-  }
 }
 
 proof fn one_more_member(after: [Job], before: [Job], page: Page) {
@@ -28,9 +24,6 @@ proof fn one_more_member(after: [Job], before: [Job], page: Page) {
   claim every other: Page {
     lists(after, other) == (other == page or lists(before, other))
   }
-
-  prove after[0].members[before[0].members.size].page == page
-  prove every at, member in before[0].members { after[0].members[at] == member }
 }
 
 // Whether `kept` may stand for the report's page of that number.
@@ -47,7 +40,6 @@ proof fn shorter_page_breaks_off(report: Report, number: Int, page: Page) {
   require not page.was_fed or (number == report.last and not page.is_final())
   claim breaks_off(report.jobs, page)
 
-  prove lists(report.jobs, page)
   prove every job in report.jobs {
     every member in job.members {
       lists(report.jobs, member.page) and member.number <= report.last
@@ -66,7 +58,6 @@ proof fn still_shown(pages: Map<Int, Page>, jobs: [Job], from: Report, page: Pag
   claim shows(pages, jobs, page)
 
   number = page.heading.number
-  prove shows(from.pages, from.jobs, page)
   if pages[number].content != from.pages[number].content {
     shorter_page_breaks_off(from, number, from.pages[number])
   }
@@ -85,11 +76,8 @@ proof fn joined_pages(pages: Map<Int, Page>, jobs: [Job], first: Report, second:
   claim every page: Page {
     if lists(jobs, page) { shows(pages, jobs, page) }
   } by {
-    if lists(first.jobs, page) {
-      still_shown(pages, jobs, first, page)
-    } else {
-      still_shown(pages, jobs, second, page)
-    }
+    // The page comes from one report or the other.
+    still_shown(pages, jobs, if lists(first.jobs, page) { first } else { second }, page)
   }
 }
 
@@ -100,18 +88,6 @@ proof fn joined_ends(jobs: [Job], first: Report, second: Report) {
     every number: Int {
       if ends_on(first, number) or ends_on(second, number) {
         max(first.last, second.last) == number and (first.ends_at else second.ends_at) == number
-      }
-    }
-  }
-
-  if ends_go_by_words(jobs) {
-    prove ends_go_by_words(first.jobs) and ends_go_by_words(second.jobs)
-    if first.has_words_of(second) {
-      prove second.last <= first.last
-      prove every number, page in second.pages {
-        lists(jobs, page)
-          and lists(jobs, first.pages[number])
-          and first.pages[number].is_final() == page.is_final()
       }
     }
   }

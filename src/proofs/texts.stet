@@ -8,19 +8,13 @@ pub proof fn inside(before: [u8], text: [u8], after: [u8], part: [u8]) {
 pub proof fn at_start(text: [u8], part: [u8]) {
   require text.starts_with(part)
   claim text.contains(part)
-
-  prove appears_at(text, part, 0)
 }
 
 pub proof fn added_to(text: [u8], part: [u8], after: [u8]) {
   claim (text + part + after).contains(part)
   claim every earlier: Text {
     if text.contains(earlier) { (text + part + after).contains(earlier) }
-  } by {
-    inside("", text, part + after, earlier)
   }
-
-  prove appears_at(text + part + after, part, text.size)
 }
 
 pub proof fn joined_has(texts: [Text], separator: Str, part: [u8]) {
@@ -29,13 +23,7 @@ pub proof fn joined_has(texts: [Text], separator: Str, part: [u8]) {
 
   if texts.size > 1 {
     (before, last) = (texts[..texts.size - 1], texts[texts.size - 1])
-    prove texts.join(separator) == before.join(separator) + separator + last
-    if last.contains(part) {
-      inside(before.join(separator).bytes + separator, last, "", part)
-    } else {
-      joined_has(before, separator, part)
-      inside("", before.join(separator), separator.bytes + last, part)
-    }
+    if not last.contains(part) { joined_has(before, separator, part) }
   }
 }
 
@@ -44,18 +32,5 @@ pub proof fn joined_has_all_of(texts: [Text], separator: Str, text: Text) {
   claim texts.join(separator).contains(text)
   claim every part: Text {
     if text.contains(part) { texts.join(separator).contains(part) }
-  } by {
-    if text.is_empty() {
-      at_start(texts.join(separator), part)
-    } else {
-      joined_has(texts, separator, part)
-    }
-  }
-
-  at_start(text, text)
-  if text.is_empty() {
-    at_start(texts.join(separator), text)
-  } else {
-    joined_has(texts, separator, text)
   }
 }
