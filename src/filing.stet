@@ -98,7 +98,9 @@ fn Progress.file_batch(edit self, own: Records, newest: Int, layout: Layout) {
 
   // Nor is the progress saved until each page that it counts is on a shelf, and due to be shown.
   claim before Progress.save(saved, _) {
-    last Progress.shelve(_, _, shelved) returned _ and saved.is_after(old self, shelved)
+    last Progress.shelve(_, _, shelved) returned _
+      and saved.is_after(old self, shelved)
+      and has_all_read(shelved)
   }
 
   // If a power cut took back a chunk that had been filed, its number would be used again.
@@ -107,7 +109,7 @@ fn Progress.file_batch(edit self, own: Records, newest: Int, layout: Layout) {
   // This is a copy, so that a batch that fails leaves the progress as it was.
   var next = copy self, finished = List<Captured>(), size = 0
   while next.next_chunk <= newest and size < batch_bytes {
-    invariant next.is_after(self, finished)
+    invariant next.is_after(self, finished) and has_all_read(finished)
 
     chunk = inbox.load(own, next.next_chunk)
     size += chunk.addition.bytes.size
@@ -128,6 +130,12 @@ spec fn Progress.is_after(self, before: Progress, finished: [Captured]) -> Bool 
     and @next_serial == before.next_serial + finished.size
     and @stale.has_all(before.stale)
     and every one in finished { @stale.has(folders.folder_of(one)) }
+}
+
+spec fn has_all_read(finished: [Captured]) -> Bool {
+  every Progress.read(_, _, _) returned found {
+    every one in found { finished.has(one) }
+  }
 }
 
 spec fn was_shelved(path: Str) -> Bool {
@@ -158,6 +166,11 @@ fn Progress.read(edit self, chunk: Chunk, layout: Layout) -> List<Captured> {
   claim @is_after(old self, result)
   claim are_numbered_from(@unfinished, @next_serial)
 
+  // No page that's read from a sheet is dropped.
+  claim every pages.read_sheet(_, _, _, _) returned found {
+    every one in found { result.has(one) or @unfinished.has(one) }
+  }
+
   // A page that's still in the printer is shown, and taken back if it turns out to belong
   // elsewhere.
   claim every one in old @unfinished + @unfinished { @stale.has(folders.folder_of(one)) }
@@ -169,6 +182,10 @@ fn Progress.read(edit self, chunk: Chunk, layout: Layout) -> List<Captured> {
   done.append(@cutter.feed(chunk.addition.bytes, layout.form_lines))
   var finished = List<Captured>()
   for sheet in done {
+    invariant every pages.read_sheet(_, _, _, _) returned earlier {
+      every one in earlier { finished.has(one) }
+    }
+
     found = pages.read_sheet(sheet, @next_serial, chunk.captured_on, layout.date_order)
     @next_serial += found.size
     finished.append(found)
