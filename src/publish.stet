@@ -16,8 +16,10 @@ Names is Bytes { is_saved = true }
 
 fn Names.save(self, own: Records, list: Str) { own.save(list, bytes.encode(self)) }
 
-spec fn was_found(name: Str) -> Bool {
-  any Names.found_in(_, _) returned owned { owned.has(name) }
+spec fn was_found(folder: io.Folder, name: Str) -> Bool {
+  any Names.found_in(_, searched) returned owned {
+    searched.name == folder.name and owned.has(name)
+  }
 }
 
 spec fn was_made(name: Str) -> Bool {
@@ -35,8 +37,8 @@ spec fn was_read_as(file: Pending) -> Bool {
 pub fn update(top: io.Folder, own: Records, path: Str, documents: [Document]) {
   // Only a file that was found to be the follower's is replaced or removed. Any other is made by
   // `save_new`, which fails if its name is taken.
-  claim before rewrite(_, document) { was_found(document.name) }
-  claim before io.Folder.remove(_, name, _) { was_found(name) }
+  claim before rewrite(within, document) { was_found(within, document.name) }
+  claim before io.Folder.remove(within, name, _) { was_found(within, name) }
   claim never uses files except [
     files.read,
     rewrite,
@@ -51,7 +53,9 @@ pub fn update(top: io.Folder, own: Records, path: Str, documents: [Document]) {
   // A name is listed as written only after its file is made, and until just before it's removed. So
   // no crash leaves it both listed and free.
   claim before Names.save(names, _, _) {
-    every name in names.written { was_found(name) or was_made(name) }
+    every name in names.written {
+      was_made(name) or any Names.found_in(_, _) returned owned { owned.has(name) }
+    }
   }
 
   claim before io.Folder.remove(_, name, _) {
@@ -110,7 +114,10 @@ pub fn update(top: io.Folder, own: Records, path: Str, documents: [Document]) {
 
 // A file that's right is left alone, so its time says when its report last changed.
 fn rewrite(folder: io.Folder, document: Document) {
-  claim before io.Folder.save(_, name, _, _, _) { name == document.name }
+  claim before io.Folder.save(within, name, _, _, _) {
+    within.name == folder.name and name == document.name
+  }
+
   claim never uses files except [files.read, io.Folder.save]
   claim if succeeds {
     (any io.Folder.read(_, name, _) returned text {
