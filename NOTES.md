@@ -5,6 +5,9 @@
   reprinted, and then the rest of revision 2, each repeats an earlier page. But one printing of new
   figures looks just the same, if it jams or its clock ticks after page 1. Rules 3 and 5 can't both be
   kept then. The follower hides no figures, so it files a revision that's "put together".
+- **Should a row that the printing stopped in count as a changed figure?** `SOLD 1` at the foot of a
+  jammed page may be a different figure from `SOLD 12`, or the start of it. It's taken for the start,
+  since otherwise most jams would make a revision. README.md gives this as a limit.
 
 ## Rules that must always hold
 1. Every captured page belongs to exactly one report, or to the leftovers.

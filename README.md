@@ -79,15 +79,16 @@ The labels are listed at the top of src/fields.stet. NOTES.md has the finer rule
   `PRINTED 01/09/27 02:14`. So does a heading's second printing time, if it's on a line with a title
   such as `RUN 2 SUMMARY`.
 - **What fits that rule is taken for the printing time,** even if it meant something else, as the 12
-  in a heading's `PRINTED 02:14 12` or `RUN 12` might. A title such as `RUN 2 SUMMARY` that comes before
-  the printing time is lost, which can make its page a leftover.
+  in a heading's `PRINTED 02:14 12` or `RUN 12` might, or the clock in a row's `KEY PRINTED 06:30`. A
+  title such as `RUN 2 SUMMARY` that comes before the printing time is lost, which can make its page a
+  leftover.
 - **A title of one word can be taken for the start of a label.** `AUDIT    DATE: 01/09/27` is read as a
   business date, so its page is a leftover, or is filed under that night by another name in its
   heading. So can the last word of a title that's lost as above, such as `RUN 2 AUDIT`.
 - **Pages that are already filed aren't read again.** An existing folder still opens, and they stay
   where they are, under their old titles and nights, or in the leftovers. If the version that filed one
-  missed its printing time or cut its title short, its next reprint is filed as a revision or a new
-  report.
+  missed its printing time, took a figure for it or cut its title short, its next reprint is filed as a
+  revision or a new report.
 - **Headings** are only looked for at the top of a page. A page number that's only at the foot isn't
   found, and the page is a leftover.
 - **A report has to say where it ends,** by `PAGE 3 OF 3` or a line `END OF REPORT`. One that has
@@ -99,21 +100,54 @@ The labels are listed at the top of src/fields.stet. NOTES.md has the finer rule
   whether the figures changed in between. The report says that it was put together.
 - **A jammed page that was ejected** can only be told from a short one when it's printed again. If it
   never is, and the job resumes at the next page or that was its last, the report counts as complete.
+- **A page where the printing broke off** is compared only as far as it got. A last row of `SOLD 1` may
+  be the start of `SOLD 12`, and on a page with no page break, an unfinished last line isn't compared.
+  If the report has a fuller copy, that's the one in its file.
+- **Parts of two revisions,** reprinted one after the other, can look like one resumed job. They then
+  make a new revision, which says that it was put together.
 
 ## What's proved
+A page's *words* are what's compared: its text, without the printing time.
+
+Reports
 - Each of a night's pages that has a heading is listed in exactly one report, once.
-- A report counts as complete exactly when it has every page from 1 to its final one, none is known
-  to be cut short, and no page gives another count.
-- A printing whose pages are all in one report already, once the printing time is taken out, never
-  becomes a new revision.
-- A printing is only recorded as a duplicate of a report that has all its words. Only a page where
-  the printing broke off may be shorter than the report's.
+- That report has the page's title, and its words under its number. It only has more words there if a
+  printing broke off after just those. So copies of a page that contradict each other are never in one
+  report. Deciding where one print job stops and the next starts is only tested.
+- A report counts as complete exactly when it has every page from 1 to its final one, none is known to
+  be cut short, and no page gives another count.
+- No page follows the one that ends its report. This assumes that two pages with the same words agree on
+  whether they end it.
+- Printing any of a report's pages again, beginning with page 1, adds no revision, whatever was printed
+  before. Nor does any printing whose pages are all in one report already. But a reprint that begins on
+  a later page may first be joined to the unfinished printing before it, and that choice is only tested.
+- A printing is only recorded as a duplicate of a report that has all its words. Only a page where the
+  printing broke off may be shorter than the report's.
+- Below a heading, no figure is left out of a page's words. That covers each word with a digit, except
+  one with a colon or two of `/-.` inside it, and a whole number on a line that names a month. Those are
+  only tested, and so are figures in a heading, finding where it ends, and cutting a line into words. A
+  line that the printing stopped in is left out whole, as the limits say.
+
+Folders and files
+- Each page that's read from a finished sheet gets the next serial, and is added once to the record of
+  one folder, before the progress is saved. That folder is named for the page's business date, or is in
+  `_leftovers`. It stays marked for rewriting until its files have been written.
+- A night's files are one for each report, and the index, all with different names. A report's file has
+  the text of each page that the report keeps. Its name has `.INCOMPLETE`, and its first line says
+  `INCOMPLETE` or `complete`, exactly as the report counts. A leftover's text is in `pages.txt`. The
+  order of the pages, the notes on what's missing, the index and a hotel's folder name are only tested.
+- Outside `.follower`, a file is only replaced or removed if the follower has listed it as written, or
+  has noted its exact contents. A name is only listed as written once its file has been made or found,
+  and is taken off the list before the file is removed.
 - Captured printing is only removed from the follower's inbox after the progress has been saved.
 
-The rest is only tested: cutting the file into pages, reading headings, taking out the printing time,
-deciding which pages make one printing or a continuation, sending each page to its night or to the
-leftovers, and writing the labels and files. So is filing each page once through emptyings, kills,
-power cuts and a failing disk. At run time, the program is denied any write outside FOLDER.
+The proofs are about the calls that the follower makes, and not about what a disk keeps. So it's only
+tested that each page is filed once through emptyings, kills, power cuts and a failing disk, and that a
+manager's files outlast those, even one that's saved in the middle of a run. So are reading the records
+back, cutting the file into pages, reading headings, taking the printing time out of a reprint, and
+choosing between a continuation and a revision.
+
+At run time, the program is denied any write outside FOLDER.
 
 No follower can capture what's printed and emptied again before it can look, as while it's stopped.
 If some of a report's pages go that way, they show as missing.
