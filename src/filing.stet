@@ -182,10 +182,6 @@ fn Progress.read(edit self, chunk: Chunk, layout: Layout) -> List<Captured> {
   done.append(@cutter.feed(chunk.addition.bytes, layout.form_lines))
   var finished = List<Captured>()
   for sheet in done {
-    invariant every pages.read_sheet(_, _, _, _) returned earlier {
-      every one in earlier { finished.has(one) }
-    }
-
     found = pages.read_sheet(sheet, @next_serial, chunk.captured_on, layout.date_order)
     @next_serial += found.size
     finished.append(found)

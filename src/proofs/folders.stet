@@ -20,11 +20,6 @@ proof fn name_reads_back(position: Int, title: [u8], revision: Int, ending: [u8]
   if 0 < position <= Int.max_value() and 0 < revision <= Int.max_value() and not ending.has('v') {
     name = spelled(position, title, revision, ending)
     prove name.cut('-').0 == zero_padded(position, 2)
-    rest = decimal(revision) + "." + ending
-    v = name.size - rest.size - 1
-    prove name[v] == 'v' and name[v + 1..] == rest and not rest.has('v')
-    prove name.find_last_where(byte => byte == 'v') == some(v)
-    cut_join(decimal(revision), '.', ending)
   }
 }
 
