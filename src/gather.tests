@@ -1,4 +1,3 @@
-import arrays
 import ./samples { capture, page, printed }
 
 fn reports_of(stream: Str) -> List<Report> {
@@ -203,11 +202,20 @@ test "whatever came before a whole printing, any reprints of its pages are dupli
   is_changed: [Bool; 3],
   reprints: List<[Bool; 3]>,
 ) {
-  whole = arrays.map(is_changed, is_x => if is_x { Row.x } else { Row.a })
+  var whole: Print = [Row.a; 3]
+  for at, is_x in is_changed {
+    if is_x { whole[at] = :x }
+  }
+
   before = earlier + [whole]
   var after = copy before
   for is_wanted in reprints.first_items(4) {
-    after.push(arrays.map([0, 1, 2], at => if is_wanted[at] { whole[at] } else { Row.absent }))
+    var part = whole
+    for at in 0..3 {
+      if not is_wanted[at] { part[at] = :absent }
+    }
+
+    after.push(part)
   }
 
   expect outline(print_all(after)) == outline(print_all(before))
