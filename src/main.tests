@@ -161,6 +161,34 @@ test "the options for dates and for paper without form feeds" {
   })
 }
 
+// A page on paper of 20 lines with no form feeds, as a list of its lines.
+fn form(title: Str, rows: Int, margin: Int = 0) -> List<Text> {
+  body = List.filled_by(rows, row => "{title} ROW <{row}>").join("\r\n")
+  text = "\r\n".repeat(margin) + printed("1 OF 1", body, title: title)
+  lines = text.split('\n').map(line => "{line}\n")
+  List.filled_by(20, at => if at < lines.size - 1 { lines[at] } else { "\r\n" })
+}
+
+fn file_forms() {
+  expect run_command("print out --once --form-lines 20").exit_code == 0
+}
+
+test "the pages after a job that stopped in the middle of a form keep their last rows" {
+  with_tool(() => {
+    stopped = form("LEDGER", 14)
+    print(stopped[..8].join(""))
+    if each(false, true) {
+      file_forms()
+      empty_print_file()
+      print(stopped[8..].join(""))
+    }
+
+    print(form("ARRIVALS", 14).join(""))
+    file_forms()
+    expect (read_file("out/{night}/02-arrivals.rev1.txt") else "").contains("ARRIVALS ROW <13>")
+  })
+}
+
 test "a folder that can't be written is reported, holds up no other, and is written later" {
   with_tool(() => {
     write_file("out/{night}/index.txt", "mine")
