@@ -189,6 +189,54 @@ test "the pages after a job that stopped in the middle of a form keep their last
   })
 }
 
+type Mishap =
+  | no_mishap
+  | abandoned
+  | abandoned_mid_line
+  | abandoned_and_reset
+  | abandoned_and_emptied
+  | emptied
+
+type Margin = Int where 0 <= it <= 2
+type Forms = List<(Mishap, u8, u8)> where it.size <= 5
+
+test "without form feeds, a page is complete just when it has all its rows, whatever came before" (
+  margin: Margin,
+  forms: Forms,
+) {
+  with_tool(() => {
+    var expected = List<(Mishap, Int)>()
+    for at, (mishap, size, stop) in forms + [(Mishap.no_mishap, u8(0), u8(0))] {
+      rows = 16 - 2 * margin - Int(size) % 12  // The paper has a margin at its foot too.
+      lines = form("R{at}", rows, margin)
+      expected.push((mishap, rows))
+
+      // A job is abandoned below its heading, and the file may be emptied anywhere after that.
+      cut = margin + 3 + Int(stop) % (if mishap is :emptied { 17 - margin } else { rows + 1 })
+      print(lines[..cut].join(""))
+      if mishap is :emptied | :abandoned_and_emptied {
+        file_forms()
+        empty_print_file()
+        file_forms()
+      }
+
+      print(match mishap {
+        :no_mishap | :emptied => lines[cut..].join("")
+        :abandoned | :abandoned_and_emptied => ""
+        :abandoned_mid_line => "104  SMI"
+        :abandoned_and_reset => "104  SMI\x1b@"
+      })
+    }
+
+    file_forms()
+    for at, (mishap, rows) in expected {
+      complete = read_file("out/{night}/{(at + 1).zero_pad(2)}-r{at}.rev1.txt")
+      expect complete.map(text => text.count(" ROW <"))
+        == if mishap is :no_mishap { some(rows) } else { none }
+    }
+  })
+}
+
 test "a folder that can't be written is reported, holds up no other, and is written later" {
   with_tool(() => {
     write_file("out/{night}/index.txt", "mine")
