@@ -490,3 +490,5 @@ fn parse_date(key: Str, order: DateOrder) -> time.Date? {
   (a, b) = (try whole_number(first), try whole_number(second))
   if order is :day_first { time.Date.of(year, b, a) } else { time.Date.of(year, a, b) }
 }
+
+pub fn mentions(line: Str, word: Str) -> Bool { line.upper_ascii().contains(word) }

@@ -6,6 +6,7 @@ import ./headings { Fault, Heading }
 import ./overprint
 import ./proofs/texts
 import ./sheets { Sheet }
+import ./splitting
 
 // `serial` counts all the pages that were ever captured, from 1. `content` is what has to be the
 // same in a reprint. `was_fed` is true if a page break ended the page.
@@ -55,7 +56,7 @@ pub fn read_sheet(
   claim are_numbered_from(result, first_serial)
 
   var captured = List<Captured>()
-  pieces = split_at_headings(overprint.lines(sheet.strokes), order)
+  pieces = splitting.split_at_headings(overprint.lines(sheet.strokes), order)
   for index, lines in pieces {
     first = lines.find_where(line => not line.is_empty()) else continue
     text = lines[first..].join("\n").trim_end()
@@ -118,7 +119,7 @@ fn heading_content(line: [Field]) -> Text {
 fn body_content(line: Str, order: DateOrder) -> Text {
   claim result == line or has_figures(result, line)
 
-  if not mentions(line, "PRINT") and not mentions(line, "RUN") { return line }
+  if not fields.mentions(line, "PRINT") and not fields.mentions(line, "RUN") { return line }
   found = fields.scan(line, order, :body)
   kept = found.filter(field => field.kind is not :printing_time(_))
   if kept.size == found.size { line } else { values(kept) }
@@ -132,78 +133,4 @@ fn values(line: [Field]) -> Text {
   }
 
   line.map(field => field.value).join(" ")
-}
-
-fn mentions(line: Str, word: Str) -> Bool { line.upper_ascii().contains(word) }
-
-// The last line of each piece is the one that its printing stopped in, and may be empty.
-fn split_at_headings(take sheet: List<Text>, order: DateOrder) -> List<List<Text>> {
-  var lines = sheet, pieces = List<List<Text>>(), start = 0
-  while next_heading(lines[start..], order) is some((offset, column)) {
-    at = start + offset
-    pieces.push(lines[start..at] + [copy lines[at][..column]])
-    lines[at] = copy lines[at][column..]
-    start = at
-  }
-
-  pieces.push(copy lines[start..])
-  pieces
-}
-
-// Returns the line and the column of the first heading that isn't at the top of `lines`.
-fn next_heading(lines: [Text], order: DateOrder) -> (Int, Int)? {
-  top = try lines.find_where(line => fields.has_text(line))
-  var own: Heading? = none, body = top + 1, has_hotel = true
-  {
-    (heading, taken) = headings.read(lines[top..], order)
-    (own, body) = (heading, top + taken.size)
-  } catch fault {
-    has_hotel = fault is :garbled
-  }
-
-  hotel = if has_hotel { first_name(lines[top], order) } else { none }
-  for at in top..lines.size {
-    // The same hotel's name shows where a heading starts, even in the middle of a line.
-    if hotel is some(name) and column_of_repeat(lines[at], lines[top], name) is some(column) {
-      rest = [copy lines[at][column..]] + lines[at + 1..].first_items(headings.max_lines + 1)
-      if (at > top or column > 0)
-          and first_name(rest[0], order) == name
-          and starts_page(rest, own, order) {
-        return (at, column)
-      }
-    }
-
-    // Any other heading is taken to start as close to its page number as it can.
-    if at >= body and has_page_number(lines[at], order) {
-      for start in reverse max(body, at + 1 - headings.max_lines)..at + 1 {
-        if fields.has_text(lines[start]) and starts_page(lines[start..], own, order) {
-          return (start, 0)
-        }
-      }
-    }
-  }
-
-  none
-}
-
-fn first_name(line: Str, order: DateOrder) -> Text? {
-  (try fields.scan(line, order, :heading).first_where(field => field.kind is :name | :hotel)).value
-}
-
-// Returns where `line` would have to start for `name` to be in the same place as in `model`.
-fn column_of_repeat(line: Str, model: Str, name: Str) -> Int? {
-  var at = try line.find_bytes(name)
-  if line[at + name.size..].find_bytes(name) is some(further) { at += name.size + further }
-  column = at - (try model.find_bytes(name))
-  if column > 0 and line.slice(column, line.size) is not none { column } else { 0 }
-}
-
-fn has_page_number(line: Str, order: DateOrder) -> Bool {
-  mentions(line, "PAGE") and fields.scan(line, order, :heading).any(field => field.kind is :page(_))
-}
-
-// A footer may repeat the page's own heading, but it has nothing below it.
-fn starts_page(lines: [Text], own: Heading?, order: DateOrder) -> Bool {
-  (heading, taken) = headings.read(lines, order) catch _ { return false }
-  own?.number != heading.number or lines[taken.size..].any(line => fields.has_text(line))
 }
