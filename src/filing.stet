@@ -6,18 +6,19 @@ import io
 import tasks
 import ./fields { DateOrder }
 import ./folders
+import ./forms { Form, FormLines }
 import ./inbox { Chunk }
 import ./pages { Captured, are_numbered_from }
 import ./publish
 import ./records { Records }
-import ./sheets { Cutter, FormLines, Sheet }
+import ./sheets { Cutter, Sheet }
 
 // A backlog is filed in batches of about this size, to keep it out of memory.
 const batch_bytes = 16 << 20
 
 pub data Layout { date_order: DateOrder, form_lines: FormLines? }
 
-// - `unfinished` has the pages of the sheet that's still in the printer. They're shown, since no
+// - `unfinished` has the pages of the paper that's still in the printer. They're shown, since no
 //   page break may ever come, and are read again when there's more.
 // - `latest_folder` has the last finished page, so a report there may say that it's still printing.
 // - `stale` lists the folders that don't yet show what their records hold.
@@ -167,7 +168,7 @@ fn Progress.read(edit self, chunk: Chunk, layout: Layout) -> List<Captured> {
   claim are_numbered_from(@unfinished, @next_serial)
 
   // No page that's read from a sheet is dropped.
-  claim every pages.read_sheet(_, _, _, _) returned found {
+  claim every pages.read_sheets(_, _, _, _) returned found {
     every one in found { result.has(one) or @unfinished.has(one) }
   }
 
@@ -175,20 +176,16 @@ fn Progress.read(edit self, chunk: Chunk, layout: Layout) -> List<Captured> {
   // elsewhere.
   claim every one in old @unfinished + @unfinished { @stale.has(folders.folder_of(one)) }
 
+  form = layout.form_lines.map(lines => Form { lines, order: layout.date_order })
   var done = List<Sheet>()
 
   // Bytes may have been lost in the emptying, so what follows can't be joined to the same page.
-  if chunk.addition.is_restart { done.push(@cutter.tear_off()) }
-  done.append(@cutter.feed(chunk.addition.bytes, layout.form_lines))
-  var finished = List<Captured>()
-  for sheet in done {
-    found = pages.read_sheet(sheet, @next_serial, chunk.captured_on, layout.date_order)
-    @next_serial += found.size
-    finished.append(found)
-  }
-
+  if chunk.addition.is_restart { done.append(@cutter.tear_off(form)) }
+  done.append(@cutter.feed(chunk.addition.bytes, form))
+  finished = pages.read_sheets(done, @next_serial, chunk.captured_on, layout.date_order)
+  @next_serial += finished.size
   unfinished =
-    pages.read_sheet(@cutter.in_progress(), @next_serial, chunk.captured_on, layout.date_order)
+    pages.read_sheets(@cutter.in_progress(form), @next_serial, chunk.captured_on, layout.date_order)
   mark_folders(edit @stale, @unfinished)
   mark_folders(edit @stale, finished)
   mark_folders(edit @stale, unfinished)

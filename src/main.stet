@@ -4,9 +4,9 @@ import io
 import sockets
 import ./filing { Layout }
 import ./follow
+import ./forms { FormLines }
 import ./publish
 import ./records { Records }
-import ./sheets { FormLines }
 
 // Outside its own records, the follower only changes files by `publish.update`.
 claim never uses files except [

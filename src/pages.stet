@@ -46,8 +46,27 @@ pub spec fn are_numbered_from(captured: [Captured], first: Int) -> Bool {
   every at, one in captured { one.serial() == first + at }
 }
 
-// Returns the pages on a sheet, numbered from `first_serial`. Blank paper isn't a page.
-pub fn read_sheet(
+// Returns the pages on the sheets, numbered from `first_serial`. Blank paper isn't a page.
+pub fn read_sheets(
+  sheets: [Sheet],
+  first_serial: Int,
+  captured_on: time.Date,
+  order: DateOrder,
+) -> List<Captured> {
+  claim are_numbered_from(result, first_serial)
+  claim every read_sheet(_, _, _, _) returned found {
+    every one in found { result.has(one) }
+  }
+
+  var captured = List<Captured>()
+  for sheet in sheets {
+    captured.append(read_sheet(sheet, first_serial + captured.size, captured_on, order))
+  }
+
+  captured
+}
+
+fn read_sheet(
   sheet: Sheet,
   first_serial: Int,
   captured_on: time.Date,

@@ -1,7 +1,8 @@
+import ./forms { FormLines }
 import ./samples { capture, page, printed }
 
-fn outline(stream: Str) -> List<Text> {
-  capture(stream).map(captured => match captured {
+fn outline(stream: Str, form_lines: FormLines? = none) -> List<Text> {
+  capture(stream, form_lines).map(captured => match captured {
     :page(found) => "{found.heading.hotel}, {found.heading.title} {found.heading.number}"
       + if found.is_whole() { "" } else { " cut" }
     :leftover(leftover) => "{leftover.fault.name}"
@@ -64,6 +65,19 @@ test "a footer or a row that looks like a heading doesn't start a page" {
     "SUNRISE INN  SHUTTLE\r\nSEE PAGE 2\r\na",
   )
   expect outline(page("1", body)) == [first]
+}
+
+test "nor does a footer on paper without form feeds, with the next page right below it" {
+  form = printed("%", "a\r\nSUNRISE INN  GUEST LEDGER  BUSINESS DATE 01/08/27   PAGE %")
+  expect outline(form.replace("%", "1") + form.replace("%", "2"), 6)
+    == [first, "SUNRISE INN, GUEST LEDGER 2"]
+}
+
+test "a heading that runs over the end of a form begins the next one" {
+  form = printed("1", "a\r\n".repeat(7) + "b")
+  abandoned = printed("1", "a\r\n".repeat(each(3..=6)) + "a", title: "ARRIVALS")
+  expect outline(abandoned + form.repeat(4), 12)
+    == ["SUNRISE INN, ARRIVALS 1 cut", first, first, first, first]
 }
 
 test "the printing time is no part of a page's content, and nor is bold type" {
@@ -129,9 +143,12 @@ table Piece | text: Str {
   feed      | "\x0c"
 }
 
-test "every character that was printed is on exactly one page" (pieces: List<Piece>) {
+test "every character that was printed is on exactly one page" (
+  pieces: List<Piece>,
+  form_lines: FormLines?,
+) {
   stream = pieces.map(piece => piece.text).join("")
-  texts = capture(stream).map(captured => match captured {
+  texts = capture(stream, form_lines.map(lines => lines % 9 + 1)).map(captured => match captured {
     :page(found) => found.text
     :leftover(leftover) => leftover.text
   })

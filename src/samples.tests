@@ -1,5 +1,6 @@
 // Made-up printing, for the tests of every module.
 import time
+import ./forms { Form, FormLines }
 import ./pages { Captured }
 import ./sheets { Cutter }
 
@@ -16,12 +17,13 @@ pub fn page(number: Str, body: Str, at: Str = "02:14", title: Str = "GUEST LEDGE
   printed(number, body, at, title) + "\x0c"
 }
 
-pub fn capture(stream: [u8]) -> List<Captured> {
-  var cutter = Cutter.new(), captured = List<Captured>()
-  finished = cutter.feed(stream, none)
-  for sheet in finished + [cutter.in_progress()] {
-    captured.append(pages.read_sheet(sheet, captured.size + 1, today, :month_first))
-  }
+pub fn form_of(length: FormLines?) -> Form? {
+  length.map(lines => Form { lines, order: :month_first })
+}
 
-  captured
+pub fn capture(stream: [u8], form_lines: FormLines? = none) -> List<Captured> {
+  form = form_of(form_lines)
+  var cutter = Cutter.new()
+  finished = cutter.feed(stream, form)
+  pages.read_sheets(finished + cutter.in_progress(form), 1, today, :month_first)
 }

@@ -1,12 +1,11 @@
 // Cuts the printer's bytes into sheets of paper, and takes out the printer's commands, which are
 // those of Epson's ESC/P. The bytes may arrive in pieces of any size.
 import bytes { Bytes }
+import ./forms { Form }
 
 // `strokes` has the printable bytes, and the controls that move the head: LF, CR, tab and
 // backspace. `was_fed` is true if a page break ended the sheet, so that nothing is missing from it.
 pub data Sheet { strokes: List<u8>, was_fed: Bool }
-
-pub type FormLines = Int where it >= 1
 
 const backspace: u8 = 0x08
 const form_feed: u8 = 0x0c
@@ -34,51 +33,119 @@ type Command =
   | width_low(column_bytes: Int)
   | width_high(column_bytes: Int, low: Int)
 
-pub type Cutter { strokes: List<u8> = [], lines: Int = 0, command: Command = :outside }
+// - `lines` counts from the top of the form.
+// - `margin` is how far down its form the last heading was.
+// - `is_adrift` is true from an emptying in the middle of a form until the next heading.
+pub type Cutter {
+  strokes: List<u8> = [],
+  lines: Int = 0,
+  command: Command = :outside,
+  margin: Int = 0,
+  is_adrift: Bool = false,
+}
 
 pub Cutter is Bytes
 
 pub fn Cutter.new() -> Cutter { Cutter {} }
 
-// Returns the sheets that `printed` finishes. With `form_lines`, that many lines make a page break
-// too.
-pub fn Cutter.feed(edit self, printed: [u8], form_lines: FormLines?) -> List<Sheet> {
+// Returns the sheets that `printed` finishes. With a `form`, its last line makes a page break too.
+pub fn Cutter.feed(edit self, printed: [u8], form: Form?) -> List<Sheet> {
   var finished = List<Sheet>()
   for byte in printed {
-    if @command is :after_escape and byte == '@' { @reset() }
+    if @command is :after_escape and byte == '@' {
+      finished.append(@end_forms(form))
+      @reset()
+    }
+
     if @command is not :outside or byte == escape {
       @command = after_byte(@command, byte)
       continue
     }
 
     if is_stroke(byte) { @strokes.push(byte) }
-    if byte == '\n' { @lines += 1 }
-    if byte == form_feed or (form_lines is some(length) and @lines >= length) {
-      finished.push(@eject(true))
-    } else if @strokes.size >= long_sheet_bytes * (if byte == '\n' { 1 } else { 2 }) {
-      finished.push(@eject(false))
+    if byte == '\n' {
+      @lines += 1
+      finished.append(@end_forms(form, forms.lines_ahead))
+    }
+
+    longest = long_sheet_bytes * (if byte == '\n' { 1 } else { 2 })
+    if byte == form_feed or @strokes.size >= longest {
+      finished.append(@end_forms(form))
+      finished.push(@eject(byte == form_feed))
     }
   }
 
   finished
 }
 
-// Returns what has been printed so far on the sheet that's still in the printer.
-pub fn Cutter.in_progress(self) -> Sheet { Sheet { strokes: @strokes, was_fed: false } }
+// Returns what has been printed so far on the paper that's still in the printer.
+pub fn Cutter.in_progress(self, form: Form?) -> List<Sheet> {
+  var rest = copy self
+  rest.tear_off(form)
+}
 
-// Takes the sheet out of the printer, for when what comes next may not be the rest of it.
-pub fn Cutter.tear_off(edit self) -> Sheet { @eject(false) }
+// Takes the paper out of the printer, for when what comes next may not be the rest of it.
+pub fn Cutter.tear_off(edit self, form: Form?) -> List<Sheet> {
+  var torn = @end_forms(form)
+  paper = form else return [@eject(false)]
+  while @realign(paper, edit torn) {}
+  lines = @lines
+  torn.push(@eject(false))
+
+  // The printing may go on from the same place in the form.
+  (@strokes, @lines, @is_adrift) = (List.filled(lines, u8('\n')), lines, lines > 0)
+  torn
+}
+
+// Cuts off each form that has at least `ahead` more lines below it.
+fn Cutter.end_forms(edit self, form: Form?, ahead: Int = 0) -> List<Sheet> {
+  paper = form else return []
+  var finished = List<Sheet>()
+  while @lines - ahead >= paper.lines {
+    if @realign(paper, edit finished) { continue }
+    @lines -= paper.lines
+    finished.push(@cut_above_form(true))
+  }
+
+  finished
+}
+
+// Moves the top of the form down to a heading that's out of its place. Returns false if none is.
+fn Cutter.realign(edit self, form: Form, edit finished: List<Sheet>) -> Bool {
+  paper = @strokes.split('\n').list()
+  top = paper.size - 1 - @lines
+  for start in form.starts(paper, top) {
+    blank_from = start.line - start.gap
+    if blank_from <= top and not start.is_mid_line and not @is_adrift { @margin = start.line - top }
+    @is_adrift = false
+
+    // The first line of the margin may have ended a row that the last job left unfinished.
+    new_top = max(start.line - @margin, blank_from - 1)
+    if new_top <= top { continue }
+    @lines -= new_top - top
+    if new_top >= blank_from and not start.is_mid_line { finished.push(@cut_above_form(false)) }
+    return true
+  }
+
+  false
+}
+
+fn Cutter.cut_above_form(edit self, was_fed: Bool) -> Sheet {
+  form_bytes = @strokes.split('\n').list().last_items(@lines + 1).sum(line => line.size) + @lines
+  form = @strokes.split_off(@strokes.size - form_bytes)
+  Sheet { strokes: replace(edit @strokes, form), was_fed }
+}
 
 fn Cutter.eject(edit self, was_fed: Bool) -> Sheet {
   sheet = Sheet { strokes: replace(edit @strokes, []), was_fed }
-  self = Cutter {}
+  self = Cutter { margin: @margin, is_adrift: false }
   sheet
 }
 
 // A job begins with a reset, which mustn't land on a line that an abandoned job left unfinished.
 fn Cutter.reset(edit self) {
   if @strokes.last() is some(last) and last != '\n' { @strokes.push('\n') }
-  @lines = 0
+  (@lines, @is_adrift) = (0, false)
 }
 
 fn is_stroke(byte: u8) -> Bool {

@@ -1,8 +1,13 @@
+import ./forms { FormLines }
+import ./samples { form_of }
+
 // Shows each finished sheet, and then the one in progress, with bars between them.
 fn cut(stream: [u8], form_lines: FormLines? = none) -> Text {
   var cutter = Cutter.new()
-  finished = cutter.feed(stream, form_lines)
-  (finished + [cutter.in_progress()]).map(sheet => sheet.strokes.utf8_lossy()).join("|")
+  finished = cutter.feed(stream, form_of(form_lines))
+  (finished + cutter.in_progress(form_of(form_lines)))
+    .map(sheet => sheet.strokes.utf8_lossy())
+    .join("|")
 }
 
 test "a form feed ends a sheet" { expect cut("a\r\nb\x0cc\x0cd") == "a\r\nb|c|d" }
@@ -40,7 +45,7 @@ test "a reset starts a new line and a new form, but not a new sheet" {
 test "a sheet that's torn off isn't fed, and takes half a command with it" {
   var cutter = Cutter.new()
   _ = cutter.feed("a\x1b", none)
-  expect cutter.tear_off() == Sheet { strokes: "a".bytes, was_fed: false }
+  expect cutter.tear_off(none) == [Sheet { strokes: "a".bytes, was_fed: false }]
   expect cutter.feed("b\x0c", none) == [Sheet { strokes: "b".bytes, was_fed: true }]
 }
 
@@ -64,6 +69,9 @@ table Piece | bytes: Str {
 test "it makes no difference how the bytes arrive" (pieces: List<Piece>, form_lines: FormLines?) {
   stream = pieces.map(piece => piece.bytes).join("")
   var at_once = Cutter.new(), one_by_one = Cutter.new(), finished = List<Sheet>()
-  for byte in stream.bytes { finished.append(one_by_one.feed([byte], form_lines)) }
-  expect finished == at_once.feed(stream, form_lines) and one_by_one == at_once
+  for byte in stream.bytes {
+    finished.append(one_by_one.feed([byte], form_of(form_lines)))
+  }
+
+  expect finished == at_once.feed(stream, form_of(form_lines)) and one_by_one == at_once
 }

@@ -16,6 +16,26 @@ pub fn split_at_headings(take sheet: List<Text>, order: DateOrder) -> List<List<
   pieces
 }
 
+// Returns the line that each heading starts on, and whether that's in the middle of the line.
+pub fn heading_starts(lines: [Text], order: DateOrder) -> List<(Int, Bool)> {
+  pieces = split_at_headings(copy lines, order)
+  var starts = List<(Int, Bool)>(), at = 0
+  if top_heading(pieces[0], order) is some(top) { starts.push((top, false)) }
+  for piece in pieces[..pieces.size - 1] {
+    at += piece.size - 1
+    starts.push((at, fields.has_text(piece[piece.size - 1])))
+  }
+
+  starts
+}
+
+// Returns the first line that has text, if a heading starts there.
+pub fn top_heading(lines: [Text], order: DateOrder) -> Int? {
+  top = try lines.find_where(line => fields.has_text(line))
+  _ = headings.read(lines[top..], order) catch _ { return none }
+  top
+}
+
 // Returns the line and the column of the first heading that isn't at the top of `lines`.
 fn next_heading(lines: [Text], order: DateOrder) -> (Int, Int)? {
   top = try lines.find_where(line => fields.has_text(line))

@@ -1,0 +1,39 @@
+// Paper that has no form feeds is cut by counting its lines. A job that stops in the middle of a
+// form would put every later break in the wrong place, so the count follows the headings.
+import ./fields { DateOrder, has_text }
+import ./headings
+import ./overprint
+import ./splitting
+
+pub type FormLines = Int where it >= 1
+
+// The length of a form, and how to read the dates in its heading.
+pub data Form { lines: FormLines, order: DateOrder }
+
+// A break may fall in a heading, so it isn't settled until this many more lines have been printed.
+pub const lines_ahead = 2 * headings.max_lines
+
+// A heading that starts on `line`, below a `gap` of lines that have no text.
+pub data Start { line: Int, gap: Int, is_mid_line: Bool }
+
+// Returns the headings that start on the form whose first line is `top`. `paper` has the strokes of
+// each line that the head has been on.
+pub fn Form.starts(self, paper: [[u8]], top: Int) -> List<Start> {
+  end = top + min(@lines, paper.size - top)
+  var shown = List<Text>(), sources = List<Int>()
+  for at, strokes in paper.first_items(end + lines_ahead) {
+    shown.append(overprint.lines(strokes))
+    sources.grow_to(shown.size, at)
+  }
+
+  // With the next page below it, a footer would pass for a heading.
+  on_form = sources.partition_point(at => at < end)
+  if splitting.top_heading(shown[on_form..], @order) is not none { shown.truncate(on_form) }
+
+  splitting.heading_starts(shown, @order).filter_map(((at, is_mid_line)) => {
+    above = shown[..at].find_last_where(line => has_text(line)).map(found => sources[found]) else -1
+    line = sources[at]
+    gap = if is_mid_line { 0 } else { max(line - above - 1, 0) }
+    if top <= line < end { some(Start { line, gap, is_mid_line }) } else { none }
+  })
+}
