@@ -67,7 +67,29 @@ test "a footer or a row that looks like a heading doesn't start a page" {
   expect outline(page("1", body)) == [first]
 }
 
-test "nor does a footer on paper without form feeds, with the next page right below it" {
+test "nor does a footer that has END OF REPORT below it" {
+  footer = "SUNRISE INN  GUEST LEDGER  BUSINESS DATE 01/08/27   PAGE 1"
+  expect outline(page("1", "a\r\n{footer}\r\nEND OF REPORT")) == [first]
+}
+
+test "a report with no rows isn't the footer of an abandoned page" {
+  expect outline(printed("1 OF 1", "a") + page("1 OF 1", "", title: "NO SHOWS"))
+    == ["{first} cut", "SUNRISE INN, NO SHOWS 1"]
+}
+
+test "another hotel's heading keeps its first line, even with the column names right below it" {
+  other =
+    page("1", "ROOM   GUEST\r\n104    LEE").replace("SUNRISE", "HARBOR").replace("\r\n\r\n", "\r\n")
+  expect outline(printed("1", "a") + other) == ["{first} cut", "HARBOR INN, GUEST LEDGER 1"]
+}
+
+test "a wider report's heading keeps the start of its first line" {
+  narrow = "USER: JB  02:14   SUNRISE INN\r\nLEDGER  PAGE 1\r\nBUS DATE 01/08/27\r\n\r\na\r\n"
+  wide = narrow.replace("   SUNRISE", " ".repeat(20) + "SUNRISE").replace("LEDGER", "ARRIVALS")
+  expect capture(narrow + wide).last() is some(:page(found)) and found.content == content_of(wide)
+}
+
+test "on paper without form feeds, a footer isn't a heading with the next page below it" {
   form = printed("%", "a\r\nSUNRISE INN  GUEST LEDGER  BUSINESS DATE 01/08/27   PAGE %")
   expect outline(form.replace("%", "1") + form.replace("%", "2"), 6)
     == [first, "SUNRISE INN, GUEST LEDGER 2"]
