@@ -1,6 +1,27 @@
 // Finds the headings that come further down a sheet, after a job that sent no page break.
-import ./fields { DateOrder }
+import ./fields { DateOrder, Field }
 import ./headings { Heading }
+
+type Slot = name | page | night | time
+
+// A heading, and what each of its lines has on it. One system's headings are usually laid out
+// alike.
+data Found { heading: Heading, layout: List<List<Slot>> }
+
+fn read(lines: [Text], order: DateOrder) -> Found {
+  (heading, taken) = headings.read(lines, order)
+  Found { heading, layout: taken.map(line => line.filter_map(field => slot_of(field))) }
+}
+
+fn slot_of(field: Field) -> Slot? {
+  match field.kind {
+    :name | :hotel | :title => :name
+    :page(_) => :page
+    :night(_) => :night
+    :printing_time(_) | :some_time => :time
+    :figure | :other => none
+  }
+}
 
 // The last line of each piece is the one that its printing stopped in, and may be empty.
 pub fn split_at_headings(take sheet: List<Text>, order: DateOrder) -> List<List<Text>> {
@@ -32,17 +53,17 @@ pub fn heading_starts(lines: [Text], order: DateOrder) -> List<(Int, Bool)> {
 // Returns the first line that has text, if a heading starts there.
 pub fn top_heading(lines: [Text], order: DateOrder) -> Int? {
   top = try lines.find_where(line => fields.has_text(line))
-  _ = headings.read(lines[top..], order) catch _ { return none }
+  _ = read(lines[top..], order) catch _ { return none }
   top
 }
 
 // Returns the line and the column of the first heading that isn't at the top of `lines`.
 fn next_heading(lines: [Text], order: DateOrder) -> (Int, Int)? {
   top = try lines.find_where(line => fields.has_text(line))
-  var own: Heading? = none, body = top + 1, has_hotel = true
+  var own: Found? = none, body = top + 1, has_hotel = true
   {
-    (heading, taken) = headings.read(lines[top..], order)
-    (own, body) = (heading, top + taken.size)
+    found = read(lines[top..], order)
+    (own, body) = (found, top + found.layout.size)
   } catch fault {
     has_hotel = fault is :garbled
   }
@@ -59,17 +80,33 @@ fn next_heading(lines: [Text], order: DateOrder) -> (Int, Int)? {
       }
     }
 
-    // Any other heading is taken to start as close to its page number as it can.
     if at >= body and has_page_number(lines[at], order) {
-      for start in reverse max(body, at + 1 - headings.max_lines)..at + 1 {
-        if fields.has_text(lines[start]) and starts_page(lines[start..], own, order) {
-          return (start, 0)
-        }
+      from = max(body, at + 1 - headings.max_lines)
+      if start_above(lines[from..], at - from, own, order) is some(start) {
+        return (from + start, 0)
       }
     }
   }
 
   none
+}
+
+// Returns where the heading starts whose page number is on line `at`. It's taken to be laid out
+// like the page's own, or else to start as close to that line as it can.
+fn start_above(lines: [Text], at: Int, own: Found?, order: DateOrder) -> Int? {
+  var closest: Int? = none
+  for start in reverse 0..at + 1 {
+    if not fields.has_text(lines[start]) { continue }
+    found = read(lines[start..], order) catch _ { continue }
+    if not found.is_footer(own, lines[start..]) {
+      if found.layout == own?.layout { return start }
+      closest = closest else start
+    } else if found.repeats(own) {
+      break  // The rows above a footer mustn't make a heading of it.
+    }
+  }
+
+  closest
 }
 
 fn first_name(line: Str, order: DateOrder) -> Text? {
@@ -81,7 +118,15 @@ fn column_of_repeat(line: Str, model: Str, name: Str) -> Int? {
   var at = try line.find_bytes(name)
   if line[at + name.size..].find_bytes(name) is some(further) { at += name.size + further }
   column = at - (try model.find_bytes(name))
-  if column > 0 and line.slice(column, line.size) is not none { column } else { 0 }
+  rest = line.slice(column, line.size) else return 0
+
+  // A wider report may have the name further along, with no other job's text before its heading.
+  if opening(line) == opening(model) and opening(rest) != opening(model) { 0 } else { column }
+}
+
+// Returns the first word of a line, with all its digits made the same.
+fn opening(line: Str) -> List<u8> {
+  (line.words().first() else "").bytes.map(byte => if byte.is_digit() { '0' } else { byte })
 }
 
 fn has_page_number(line: Str, order: DateOrder) -> Bool {
@@ -89,8 +134,22 @@ fn has_page_number(line: Str, order: DateOrder) -> Bool {
     and fields.scan(line, order, :heading).any(field => field.kind is :page(_))
 }
 
-// A footer may repeat the page's own heading, but it has nothing below it.
-fn starts_page(lines: [Text], own: Heading?, order: DateOrder) -> Bool {
-  (heading, taken) = headings.read(lines, order) catch _ { return false }
-  own?.number != heading.number or lines[taken.size..].any(line => fields.has_text(line))
+fn starts_page(lines: [Text], own: Found?, order: DateOrder) -> Bool {
+  found = read(lines, order) catch _ { return false }
+  not found.is_footer(own, lines)
+}
+
+// A footer has the page's own number, and nothing below it but perhaps END OF REPORT. So may a
+// report with no rows, but that's laid out as a heading. `lines` begin with this one.
+fn Found.is_footer(self, own: Found?, lines: [Text]) -> Bool {
+  if own?.heading.number != @heading.number { return false }
+  is_alike = own?.layout == @layout
+  below = lines[@layout.size..].first_where(line => fields.has_text(line))
+    else return @repeats(own) or not is_alike
+  @repeats(own) and not is_alike and headings.is_end_mark(below)
+}
+
+fn Found.repeats(self, own: Found?) -> Bool {
+  other = own?.heading else return false
+  @heading.hotel == other.hotel and @heading.title == other.title and @heading.night == other.night
 }

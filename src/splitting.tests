@@ -1,5 +1,4 @@
 // Draws two pages in one layout, and prints the second right below the first.
-import ./pages { Page }
 import ./samples { capture }
 
 // H is the hotel, T the title, N the night and P the page number. A wider report has more spaces
