@@ -39,6 +39,12 @@ test "a report is complete if it has every page up to its count or its end mark"
   expect outline(page("1 OF 2", "END OF REPORT")) == ["END OF REPORT?"]
 }
 
+test "a row that only begins like the end mark doesn't end a report" {
+  row = "END OF REPORTING PERIOD 01/31/27"
+  expect outline(page("1", row)) == ["{row}?"]
+  expect outline(page("1", row) + page("2", "END OF REPORT")) == ["{row} END OF REPORT"]
+}
+
 test "missing pages are found at the start, in the middle and at the end" {
   [report] = reports_of(job("_ b _ _ e _")) else panic("expected one report")
   expect report.gaps() == [(1, 1), (3, 4), (6, 6)]
