@@ -90,3 +90,13 @@ test "the end of a report is a line of its own" {
   expect is_end_mark(each("END OF REPORT", "  *** End of Report - 12 rooms ***"))
   expect not is_end_mark("104  SEE END OF REPORT")
 }
+
+type Letter = u8 where 'A' <= it <= 'Z'
+
+test "the end mark is made of whole words" (first: Letter, rest: List<Letter>) {
+  word = ([first] + rest).map(letter => "{Char(letter)}").join("")
+  line = "END OF REPORT{word}"
+  expect not is_end_mark("{each("", "*** ")}{line}{each("", "  59.00", " ***")}")
+  expect heading_of(usual.replace("GUEST LEDGER", line)).title == line
+  expect is_end_mark("END OF REPORT{each(" ", " - ", " *** ", ": ")}{word}")
+}
