@@ -117,7 +117,8 @@ fn is_amount(field: Field) -> Bool { field.kind is :figure and field.value.has('
 const decoration = ascii_set(" *-=#<>[]~.")
 
 pub fn is_end_mark(line: Str) -> Bool {
-  line.trim_chars(decoration).first_bytes(13).equals_no_case_ascii("END OF REPORT")
+  rest = line.trim_chars(decoration).upper_ascii().strip_prefix("END OF REPORT") else return false
+  not (rest.get(0) is some(next) and next.is_letter())
 }
 
 fn Parts.is_numbered(self) -> Bool { @night is not none and @page is not none }
