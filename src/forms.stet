@@ -3,7 +3,7 @@
 import ./fields { DateOrder, has_text }
 import ./headings
 import ./overprint
-import ./splitting
+import ./splitting { Place }
 
 pub type FormLines = Int where it >= 1
 
@@ -26,14 +26,28 @@ pub fn Form.starts(self, paper: [[u8]], top: Int) -> List<Start> {
     sources.grow_to(shown.size, at)
   }
 
-  // With the next page below it, a footer would pass for a heading.
+  // With the next page below it, a footer would pass for a heading. So that page is left out.
   on_form = sources.partition_point(at => at < end)
-  if splitting.top_heading(shown[on_form..], @order) is not none { shown.truncate(on_form) }
+  var places = splitting.find_headings(shown, @order)
+  if splitting.top_heading(shown, on_form, @order) is some(next)
+      and not places.any(place => is_better_reading(place, next, shown)) {
+    places = splitting.find_headings(shown[..on_form], @order)
+  }
 
-  splitting.heading_starts(shown, @order).filter_map(((at, is_mid_line)) => {
+  places.filter_map(place => {
+    (at, is_mid_line) = (place.line, place.is_mid_line)
     above = shown[..at].find_last_where(line => has_text(line)).map(found => sources[found]) else -1
     line = sources[at]
     gap = if is_mid_line { 0 } else { max(line - above - 1, 0) }
     if top <= line < end { some(Start { line, gap, is_mid_line }) } else { none }
   })
+}
+
+// Whether the heading that seems to begin the next form really starts at `place`. The first text on
+// the paper may be the last rows of a page that was torn off, so it only counts if `next` had to
+// take a name from below its other fields.
+fn is_better_reading(place: Place, next: Place, shown: [Text]) -> Bool {
+  place.numbered == next.numbered
+    and place.line != next.line
+    and (next.ends_in_name or shown[..place.line].any(line => has_text(line)))
 }

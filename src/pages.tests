@@ -102,6 +102,15 @@ test "a heading that runs over the end of a form begins the next one" {
     == ["SUNRISE INN, ARRIVALS 1 cut", first, first, first, first]
 }
 
+test "even if the rest of it could be read as a heading with what follows" {
+  upper = printed("1", "a\r\n".repeat(each(5, 6)) + "a", title: "ARRIVALS")
+  middle = printed("1", each("", "ROOM   GUEST\r\n104    LEE"), title: "NO SHOWS")
+  expect outline(
+    upper + middle.replace("\r\n\r\n", "\r\n") + printed("1", "a\r\n".repeat(7) + "b"),
+    12,
+  ) == ["SUNRISE INN, ARRIVALS 1 cut", "SUNRISE INN, NO SHOWS 1 cut", first]
+}
+
 test "the printing time is no part of a page's content, and nor is bold type" {
   early = page("1", "a\r\n  Printed 9:59 AM   Thank you", "9:59")
   late = page("1", "a\ra\r\n Printed 10:01 AM   Thank you", "10:01").replace("01/09", "01/10")

@@ -37,24 +37,30 @@ pub fn split_at_headings(take sheet: List<Text>, order: DateOrder) -> List<List<
   pieces
 }
 
-// Returns the line that each heading starts on, and whether that's in the middle of the line.
-pub fn heading_starts(lines: [Text], order: DateOrder) -> List<(Int, Bool)> {
-  pieces = split_at_headings(copy lines, order)
-  var starts = List<(Int, Bool)>(), at = 0
-  if top_heading(pieces[0], order) is some(top) { starts.push((top, false)) }
-  for piece in pieces[..pieces.size - 1] {
+// Where a heading is. It starts on `line`, and has its page number on the line `numbered`.
+pub data Place { line: Int, numbered: Int, ends_in_name: Bool, is_mid_line: Bool = false }
+
+pub fn find_headings(lines: [Text], order: DateOrder) -> List<Place> {
+  var places = List<Place>(), at = 0, is_mid_line = false
+  for piece in split_at_headings(copy lines, order) {
+    if top_heading(piece, 0, order) is some(top) {
+      places.push(Place { ..top, line: at + top.line, numbered: at + top.numbered, is_mid_line })
+    }
+
     at += piece.size - 1
-    starts.push((at, fields.has_text(piece[piece.size - 1])))
+    is_mid_line = fields.has_text(piece[piece.size - 1])
   }
 
-  starts
+  places
 }
 
-// Returns the first line that has text, if a heading starts there.
-pub fn top_heading(lines: [Text], order: DateOrder) -> Int? {
-  top = try lines.find_where(line => fields.has_text(line))
-  _ = read(lines[top..], order) catch _ { return none }
-  top
+// Returns the heading that the text from line `from` begins with, if it has one.
+pub fn top_heading(lines: [Text], from: Int, order: DateOrder) -> Place? {
+  line = from + (try lines[from..].find_where(each => fields.has_text(each)))
+  found = read(lines[line..], order) catch _ { return none }
+  below = found.layout.find_where(slots => slots.has(:page)) else panic("a heading has a number")
+  ends_in_name = found.layout[found.layout.size - 1].all(slot => slot is :name)
+  Place { line, numbered: line + below, ends_in_name }
 }
 
 // Returns the line and the column of the first heading that isn't at the top of `lines`.
