@@ -115,6 +115,12 @@ test "so does a row more or less in a report that never says where it ends" {
   expect outline(page("1", "a") + page("1", "a\r\nb")) == ["a?", "a/b?"]
 }
 
+test "a figure in a page's last row isn't the start of a longer one, once the row is finished" {
+  expect outline(jobs(["12 b", "1 _"])) == ["12 b", "1 _?"]
+  ended = printed("1", "END OF REPORT - ROOMS SOLD %")
+  expect outline(ended.replace("%", "12") + ended.replace("%", "1")).size == 2
+}
+
 test "going back to earlier figures is a duplicate of that revision" {
   expect roles(jobs(["a", "b", "a"])) == ["original duplicate", "revision"]
 }
