@@ -121,6 +121,35 @@ test "a figure in a page's last row isn't the start of a longer one, once the ro
   expect outline(ended.replace("%", "12") + ended.replace("%", "1")).size == 2
 }
 
+table Foot | number: Str | below: Str {
+  fed      | "1 OF 2"    | "\r\n\x0c"
+  final    | "1 OF 1"    | "\r\n\x0c"
+  ended    | "1"         | "\r\n"
+}
+
+// Returns a page whose last line is `row`, and then whatever comes `below` it.
+fn ending_in(number: Str, row: Str, below: Str) -> Text {
+  printed(number, if number == "1" { "END OF REPORT\r\n{row}" } else { row }).trim_end() + below
+}
+
+test "each finished row of a whole page is in a report, however another printing's goes on" (
+  foot: Foot,
+  figure: u16,
+  more: u8,
+) {
+  rows = each(["SOLD {figure}", "SOLD {figure}{each("", ".", ",", " ", "-")}{more}"], ["5", "5 CR"])
+  first = each(0, 1)
+  stream = [rows[first], rows[1 - first]].map(row => ending_in(foot.number, row, foot.below))
+  shown =
+    reports_of(stream[0] + stream[1]).map(report => copy report.pages[1].text.cut_last('\n').1)
+  expect shown == [some(rows[first]), some(rows[1 - first])]
+}
+
+test "a row that the printing may have stopped in is the start of the full one" {
+  jammed = ending_in("1 OF 2", "SOLD 1", each("\x0c", "\x1b@\x0c", "\x1b@", "\r\n\r\n"))
+  expect roles(jammed + ending_in("1 OF 2", "SOLD 12", "\r\n\x0c")) == ["original continuation"]
+}
+
 test "going back to earlier figures is a duplicate of that revision" {
   expect roles(jobs(["a", "b", "a"])) == ["original duplicate", "revision"]
 }
