@@ -116,7 +116,7 @@ test "so does a row more or less in a report that never says where it ends" {
 }
 
 test "a figure in a page's last row isn't the start of a longer one, once the row is finished" {
-  expect outline(jobs(["12 b", "1 _"])) == ["12 b", "1 _?"]
+  expect outline(jobs(["12 b", "1 _"])) == ["12 b", "1?"]
   ended = printed("1", "END OF REPORT - ROOMS SOLD %")
   expect outline(ended.replace("%", "12") + ended.replace("%", "1")).size == 2
 }

@@ -9,7 +9,9 @@ import ./sheets { Sheet }
 import ./splitting
 
 // `serial` counts all the pages that were ever captured, from 1. `content` is what has to be the
-// same in a reprint. `was_fed` is true if a page break ended the page.
+// same in a reprint. `was_fed` is true if a page break ended the page. `stops_mid_line` is true if
+// the last line of its content may be unfinished, as it may in any page that an earlier version
+// saved.
 pub data Page {
   serial: Int,
   heading: Heading,
@@ -17,6 +19,7 @@ pub data Page {
   content: Text,
   was_fed: Bool,
   says_end: Bool,
+  stops_mid_line: Bool = true,
 }
 
 pub data Leftover { serial: Int, captured_on: time.Date, fault: Fault, text: Text }
@@ -41,6 +44,13 @@ pub fn Page.report_end(self) -> Int? {
 }
 
 pub fn Page.is_whole(self) -> Bool { @was_fed or (@says_end and @is_final()) }
+
+// Whether this page's content could be the start of the other's. The next job's margin may have
+// ended the last line of a page that was cut short, so only a whole page's is known to be finished.
+pub fn Page.is_start_of(self, other: Page) -> Bool {
+  other.content.starts_with(@content)
+    and (@stops_mid_line or not @is_whole() or other.content.get(@content.size) == '\n')
+}
 
 pub spec fn are_numbered_from(captured: [Captured], first: Int) -> Bool {
   every at, one in captured { one.serial() == first + at }
@@ -100,7 +110,8 @@ fn read_page(lines: [Text], serial: Int, text: Str, was_fed: Bool, order: DateOr
   (heading, taken) = headings.read(sure, order)
   content = compared_text(taken, sure[taken.size..], order)
   says_end = sure.any(line => headings.is_end_mark(line))
-  :page(Page { serial, heading, text, content, was_fed, says_end })
+  stops_mid_line = is_finished and lines.last() != ""
+  :page(Page { serial, heading, text, content, was_fed, says_end, stops_mid_line })
 }
 
 // Returns what has to be the same in a reprint.

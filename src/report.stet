@@ -169,13 +169,16 @@ fn Report.has_room_for(self, other: Report) -> Bool {
 }
 
 // Whether a reader of this report misses nothing by not seeing the other. Only a page where the
-// printing broke off may be shorter there than here.
+// printing broke off may be shorter there than here, and a whole page's finished lines never are.
 pub spec fn Report.shows_all_of(self, other: Report) -> Bool {
   @title == other.title and every number, page in other.pages {
     @pages.get(number) is some(mine)
       and (mine.content == page.content
         or (mine.content.starts_with(page.content)
-          and (not page.was_fed or (number == other.last and not page.is_final()))))
+          and (not page.was_fed or (number == other.last and not page.is_final()))
+          and (page.stops_mid_line
+            or not page.is_whole()
+            or mine.content.get(page.content.size) == '\n')))
   }
 }
 
@@ -215,7 +218,7 @@ fn Report.holds_page(self, other: Report, number: Int) -> Bool {
   // But in a report that never says where it ends, a shorter last page is just a shorter report.
   goes_on = other.ends_at is not none or @last > number or mine.is_final()
   has_jammed = number == other.last and not theirs.is_final() and goes_on
-  (has_jammed or not theirs.was_fed) and mine.content.starts_with(theirs.content)
+  (has_jammed or not theirs.was_fed) and theirs.is_start_of(mine)
 }
 
 // Records a later printing, which this report holds already.

@@ -34,12 +34,14 @@ type Command =
   | width_high(column_bytes: Int, low: Int)
 
 // - `lines` counts from the top of the form.
+// - `needs_new_line` is true from a reset in the middle of a line until the next stroke.
 // - `margin` is how far down its form the last heading was.
 // - `is_adrift` is true from an emptying in the middle of a form until the next heading.
 pub type Cutter {
   strokes: List<u8> = [],
   lines: Int = 0,
   command: Command = :outside,
+  needs_new_line: Bool = false,
   margin: Int = 0,
   is_adrift: Bool = false,
 }
@@ -62,7 +64,11 @@ pub fn Cutter.feed(edit self, printed: [u8], form: Form?) -> List<Sheet> {
       continue
     }
 
-    if is_stroke(byte) { @strokes.push(byte) }
+    if is_stroke(byte) {
+      if replace(edit @needs_new_line, false) { @strokes.push('\n') }
+      @strokes.push(byte)
+    }
+
     if byte == '\n' {
       @lines += 1
       finished.append(@end_forms(form, forms.lines_ahead))
@@ -138,13 +144,14 @@ fn Cutter.cut_above_form(edit self, was_fed: Bool) -> Sheet {
 
 fn Cutter.eject(edit self, was_fed: Bool) -> Sheet {
   sheet = Sheet { strokes: replace(edit @strokes, []), was_fed }
-  self = Cutter { margin: @margin, is_adrift: false }
+  self = Cutter { needs_new_line: false, margin: @margin, is_adrift: false }
   sheet
 }
 
-// A job begins with a reset, which mustn't land on a line that an abandoned job left unfinished.
+// A job begins with a reset, which mustn't land on a line that an abandoned job left unfinished. If
+// a page break comes first, the line stays unfinished.
 fn Cutter.reset(edit self) {
-  if @strokes.last() is some(last) and last != '\n' { @strokes.push('\n') }
+  @needs_new_line = @strokes.last() is some(last) and last != '\n'
   (@lines, @is_adrift) = (0, false)
 }
 
