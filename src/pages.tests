@@ -53,6 +53,17 @@ test "so is another hotel's" {
   expect outline(printed("1", "SMITH  JOHN") + other) == ["{first} cut", "MOTEL 9, GUEST LEDGER 1"]
 }
 
+test "a job that's abandoned in the middle of its logo doesn't take the next pages with it" {
+  abandoned = printed("1", "a") + "\x1bK\x7f\x01~~~~"
+  next = page("1", "a", title: "ARRIVALS") + page("2", "b", title: "ARRIVALS")
+  expect outline(abandoned + "\x1b@" + next)
+    == ["{first} cut", "SUNRISE INN, ARRIVALS 1", "SUNRISE INN, ARRIVALS 2"]
+}
+
+test "nor does another printer's command that looks like a picture" {
+  expect outline("\x1b(8U\r\n" + page("1", "a")) == [first]
+}
+
 test "the tail of a page isn't taken for the top of the next heading" {
   tail = each("ROOM CHARGE  59.00\r\n", "END OF REPORT\r\n", "SMITH  JOHN\r\n".repeat(9))
   expect outline(tail + page("1", "a")) == ["no_heading", first]
