@@ -64,6 +64,23 @@ test "nor does another printer's command that looks like a picture" {
   expect outline("\x1b(8U\r\n" + page("1", "a")) == [first]
 }
 
+test "whichever command is left unfinished, the next page's rows aren't lost in it" (
+  letter: u8,
+  rest: List<u8>,
+  width: u8,
+) {
+  command = concat([[0x1b, each(letter, 'K', '*', '(')], rest.first_items(1), [width, width % 19]])
+  stream = concat([command, rest, " ".repeat(40), page("7", "104  SMITH  59.00")])
+  expect capture(stream).any(captured => {
+    text = match captured {
+      :page(found) => found.text
+      :leftover(leftover) => leftover.text
+    }
+
+    text.contains("104  SMITH  59.00")
+  })
+}
+
 test "the tail of a page isn't taken for the top of the next heading" {
   tail = each("ROOM CHARGE  59.00\r\n", "END OF REPORT\r\n", "SMITH  JOHN\r\n".repeat(9))
   expect outline(tail + page("1", "a")) == ["no_heading", first]
