@@ -32,8 +32,10 @@ type Command =
   | extended
   | width_low(column_bytes: Int)
   | width_high(column_bytes: Int, low: Int)
+  | in_picture(left: Int)
 
 // - `lines` counts from the top of the form.
+// - `picture` has the data of the picture that's being skipped.
 // - `needs_new_line` is true from a reset in the middle of a line until the next stroke.
 // - `margin` is how far down its form the last heading was.
 // - `is_adrift` is true from an emptying in the middle of a form until the next heading.
@@ -41,6 +43,7 @@ pub type Cutter {
   strokes: List<u8> = [],
   lines: Int = 0,
   command: Command = :outside,
+  picture: List<u8> = [],
   needs_new_line: Bool = false,
   margin: Int = 0,
   is_adrift: Bool = false,
@@ -54,6 +57,11 @@ pub fn Cutter.new() -> Cutter { Cutter {} }
 pub fn Cutter.feed(edit self, printed: [u8], form: Form?) -> List<Sheet> {
   var finished = List<Sheet>()
   for byte in printed {
+    if @command is :in_picture(_) {
+      if @skip_picture(byte) is some(swallowed) { finished.append(@feed(swallowed, form)) }
+      continue
+    }
+
     if @command is :after_escape and byte == '@' {
       finished.append(@end_forms(form))
       @reset()
@@ -103,6 +111,17 @@ pub fn Cutter.tear_off(edit self, form: Form?) -> List<Sheet> {
   torn
 }
 
+// A job may be abandoned in the middle of a picture, and no real one has the word PAGE in its data.
+// If this one does, it returns what was taken for its data, from the next job's reset on.
+fn Cutter.skip_picture(edit self, byte: u8) -> List<u8>? {
+  @picture.push(byte)
+  is_text = @picture.last_items(4).equals_no_case_ascii("PAGE")
+  @command = if is_text { :outside } else { after_byte(@command, byte) }
+  if @command is not :outside { return none }
+  var data = replace(edit @picture, [])
+  if is_text { data.split_off(data.find_bytes("\x1b@") else 0) } else { none }
+}
+
 // Cuts off each form that has at least `ahead` more lines below it.
 fn Cutter.end_forms(edit self, form: Form?, ahead: Int = 0) -> List<Sheet> {
   paper = form else return []
@@ -144,7 +163,7 @@ fn Cutter.cut_above_form(edit self, was_fed: Bool) -> Sheet {
 
 fn Cutter.eject(edit self, was_fed: Bool) -> Sheet {
   sheet = Sheet { strokes: replace(edit @strokes, []), was_fed }
-  self = Cutter { needs_new_line: false, margin: @margin, is_adrift: false }
+  self = Cutter { picture: [], needs_new_line: false, margin: @margin, is_adrift: false }
   sheet
 }
 
@@ -164,6 +183,7 @@ fn after_byte(command: Command, byte: u8) -> Command {
     :outside => :after_escape
     :after_escape => command_named(byte)
     :skipping(left) => skip(left - 1)
+    :in_picture(left) => if left > 1 { :in_picture(left - 1) } else { :outside }
     :form_length => skip(if byte == 0 { 1 } else { 0 })  // A zero means that inches follow.
     :tab_stops(seen) => if byte == 0 or seen >= max_tab_stops {
       :outside
@@ -175,7 +195,11 @@ fn after_byte(command: Command, byte: u8) -> Command {
     :width_low(column_bytes) => :width_high(column_bytes, Int(byte))
     :width_high(column_bytes, low) => {
       columns = low + 256 * Int(byte)
-      if columns > max_picture_columns { :outside } else { skip(columns * column_bytes) }
+      if 1 <= columns <= max_picture_columns {
+        :in_picture(columns * column_bytes)
+      } else {
+        :outside
+      }
     }
   }
 }

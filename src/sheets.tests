@@ -64,6 +64,8 @@ table Piece | bytes: Str {
   escape    | "\x1b"
   picture   | "K\x02\x00"
   reset     | "@"
+  wide      | "K\x20\x00"
+  page      | "PAGE"
 }
 
 test "it makes no difference how the bytes arrive" (pieces: List<Piece>, form_lines: FormLines?) {
