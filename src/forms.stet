@@ -29,8 +29,7 @@ pub fn Form.starts(self, paper: [[u8]], top: Int) -> List<Start> {
   // With the next page below it, a footer would pass for a heading. So that page is left out.
   on_form = sources.partition_point(at => at < end)
   var places = splitting.find_headings(shown, @order)
-  if splitting.top_heading(shown, on_form, @order) is some(next)
-      and not places.any(place => is_better_reading(place, next, shown)) {
+  if splitting.top_heading(shown, on_form, @order) is some(next) and not is_misread(next, places) {
     places = splitting.find_headings(shown[..on_form], @order)
   }
 
@@ -43,11 +42,15 @@ pub fn Form.starts(self, paper: [[u8]], top: Int) -> List<Start> {
   })
 }
 
-// Whether the heading that seems to begin the next form really starts at `place`. The first text on
-// the paper may be the last rows of a page that was torn off, so it only counts if `next` had to
-// take a name from below its other fields.
-fn is_better_reading(place: Place, next: Place, shown: [Text]) -> Bool {
-  place.numbered == next.numbered
-    and place.line != next.line
-    and (next.ends_in_name or shown[..place.line].any(line => has_text(line)))
+// Whether the heading that seems to begin the next form really starts somewhere else. That takes
+// one with the same page number, and a reason to prefer it: it's laid out like the first on the
+// paper, or `next` isn't, and had to take a name from below its other fields.
+fn is_misread(next: Place, places: [Place]) -> Bool {
+  first = places.first() else return false
+  ends_in_name = next.layout.last() is some(last) and last.all(slot => slot is :name)
+  next.layout != first.layout and places.any(other => {
+    other.numbered == next.numbered
+      and other.line != next.line
+      and (ends_in_name or (other.layout == first.layout and other.line > first.line))
+  })
 }

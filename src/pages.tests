@@ -118,9 +118,15 @@ test "a wider report's heading keeps the start of its first line" {
 }
 
 test "on paper without form feeds, a footer isn't a heading with the next page below it" {
-  form = printed("%", "a\r\nSUNRISE INN  GUEST LEDGER  BUSINESS DATE 01/08/27   PAGE %")
-  expect outline(form.replace("%", "1") + form.replace("%", "2"), 6)
-    == [first, "SUNRISE INN, GUEST LEDGER 2"]
+  footer = each(
+    "SUNRISE INN  GUEST LEDGER  BUSINESS DATE 01/08/27   PAGE %",
+    "BUSINESS DATE 01/08/27   PAGE %",
+    "SUNRISE INN",
+    "PAGE %",
+  )
+  (form, hotel) = (printed("%", "a\r\n{footer}"), each("SUNRISE", "HARBOR"))
+  expect outline(form.replace("%", "1") + form.replace("%", "2").replace("SUNRISE", hotel), 6)
+    == [first, "{hotel} INN, GUEST LEDGER 2"]
 }
 
 test "a heading that runs over the end of a form begins the next one" {

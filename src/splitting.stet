@@ -2,7 +2,7 @@
 import ./fields { DateOrder, Field }
 import ./headings { Heading }
 
-type Slot = name | page | night | time
+pub type Slot = name | page | night | time
 
 // A heading, and what each of its lines has on it. One system's headings are usually laid out
 // alike.
@@ -38,7 +38,7 @@ pub fn split_at_headings(take sheet: List<Text>, order: DateOrder) -> List<List<
 }
 
 // Where a heading is. It starts on `line`, and has its page number on the line `numbered`.
-pub data Place { line: Int, numbered: Int, ends_in_name: Bool, is_mid_line: Bool = false }
+pub data Place { line: Int, numbered: Int, layout: List<List<Slot>>, is_mid_line: Bool = false }
 
 pub fn find_headings(lines: [Text], order: DateOrder) -> List<Place> {
   var places = List<Place>(), at = 0, is_mid_line = false
@@ -59,8 +59,7 @@ pub fn top_heading(lines: [Text], from: Int, order: DateOrder) -> Place? {
   line = from + (try lines[from..].find_where(each => fields.has_text(each)))
   found = read(lines[line..], order) catch _ { return none }
   below = found.layout.find_where(slots => slots.has(:page)) else panic("a heading has a number")
-  ends_in_name = found.layout[found.layout.size - 1].all(slot => slot is :name)
-  Place { line, numbered: line + below, ends_in_name }
+  Place { line, numbered: line + below, layout: found.layout }
 }
 
 // Returns the line and the column of the first heading that isn't at the top of `lines`.
