@@ -42,7 +42,11 @@ fn Shelf.save(self, own: Records, path: Str) {
   own.save(records.name_for("pages", path), bytes.encode(self))
 }
 
-pub fn Progress.resume(own: Records) -> Progress { own.load<Progress>("progress") else Progress {} }
+pub fn Progress.resume(own: Records) -> Progress {
+  progress = own.load<Progress>("progress") else Progress {}
+  if not progress.cutter.is_sound() { fail own.damaged("progress") }
+  progress
+}
 
 fn Progress.save(self, own: Records) { own.save("progress", bytes.encode(self)) }
 

@@ -30,8 +30,10 @@ pub Damaged is Shown {
 // Returns none if the file was never saved.
 pub fn Records.load<T: Bytes<bytes.Anywhere> + Owned>(self, name: Str) -> T? {
   saved = @folder.read(name) catch io.Error { reason: :missing, .. } { return none }
-  some(bytes.try_decode<T>(saved) else fail Damaged { file: @folder.name_of(name) })
+  some(bytes.try_decode<T>(saved) else fail @damaged(name))
 }
+
+pub fn Records.damaged(self, name: Str) -> Damaged { Damaged { file: @folder.name_of(name) } }
 
 pub fn Records.missing(self, name: Str) -> io.Error { @folder.error(name, :missing) }
 

@@ -53,6 +53,11 @@ pub Cutter is Bytes
 
 pub fn Cutter.new() -> Cutter { Cutter {} }
 
+// Whether the counts fit the strokes, as they do unless the saved cutter was damaged.
+pub fn Cutter.is_sound(self) -> Bool {
+  0 <= @lines <= @strokes.count(byte => byte == '\n') and @margin >= 0
+}
+
 // Returns the sheets that `printed` finishes. With a `form`, its last line makes a page break too.
 pub fn Cutter.feed(edit self, printed: [u8], form: Form?) -> List<Sheet> {
   var finished = List<Sheet>()

@@ -57,6 +57,10 @@ test "a stream with no page breaks is cut up, and none of it is lost" {
   expect finished.flat_map(sheet => sheet.strokes) + cutter.strokes == stream.bytes
 }
 
+test "a cutter that counts more lines than it has is damaged" {
+  expect not Cutter { strokes: "a\n".bytes, lines: each(-1, 2) }.is_sound()
+}
+
 table Piece | bytes: Str {
   letter    | "a"
   line      | "\n"
@@ -76,4 +80,5 @@ test "it makes no difference how the bytes arrive" (pieces: List<Piece>, form_li
   }
 
   expect finished == at_once.feed(stream, form_of(form_lines)) and one_by_one == at_once
+  expect at_once.is_sound()
 }
