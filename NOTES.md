@@ -5,9 +5,21 @@
   reprinted, and then the rest of revision 2, each repeats an earlier page. But one printing of new
   figures looks just the same, if it jams or its clock ticks after page 1. Rules 3 and 5 can't both be
   kept then. The follower hides no figures, so it files a revision that's "put together".
-- **Should a row that the printing stopped in count as a changed figure?** `SOLD 1` at the foot of a
-  jammed page may be a different figure from `SOLD 12`, or the start of it. It's taken for the start,
-  since otherwise most jams would make a revision. README.md gives this as a limit.
+- **Should a page where the printing may have stopped count as changed, if it's shorter?** `SOLD 1` with
+  no line end, or on a page that's cut short, is taken for the start of `SOLD 12`. A job's last page,
+  if it isn't the report's, may also lack its last rows. Otherwise most jams would make a revision.
+- **Does a line end a report if words follow its `END OF REPORT`?** It does now, for the sake of
+  `END OF REPORT GL100`. So a row `END OF REPORT PERIOD  59.00` makes a report with no page count
+  complete too early. Refusing such lines would leave the first kind of report incomplete for good.
+- **Does the system send a reset (`ESC @`) only at the start of a job?** That isn't assumed, since a reset
+  may just change the font. So a letter that follows an abandoned page becomes the rest of that page,
+  which then counts as whole. And a short note right above a heading is taken for the hotel's name.
+- **Can a row have a label such as `RUN TIME` or `PRINTED`?** It's taken for a footer, so a reprint whose
+  only change is in `BOILER RUN TIME 1:30` is a duplicate. The alternative is to look only at a page's
+  last lines, which makes a revision of a reprint that has its time anywhere else.
+- **Do some headings have no printing time?** If so, a print file that's emptied and filled again between
+  two looks may have the same first and last 4 KB, and a change between them is then never captured. The
+  alternative is to read the whole file again at each look, or at least at each start.
 
 ## Rules that must always hold
 1. Every captured page belongs to exactly one report, or to the leftovers.
@@ -28,6 +40,13 @@ Pages
 - A page is cut short if it has no page break, unless it ends its report with `END OF REPORT`.
 - The page that's still in the printer is filed as it stands, and again when more of it arrives.
 - A new heading starts a new page, even in the middle of a sheet or a line.
+- Such a heading is first tried in the layout of the one above it. It's a footer if it has the page's own
+  number and nothing below it, unless it's in that layout and has another hotel, title or night. A repeat
+  of the page's own heading in another layout is also a footer with `END OF REPORT` below it.
+- With `--form-lines`, a heading that has text above it on its form starts a new form, at the last
+  heading's margin. So does the first heading after an emptying in the middle of a form.
+- A picture whose data has the word `PAGE` is taken to have been abandoned, and its data is read as
+  printing, from the first reset in it if there's one.
 - The halves of a page are never joined across an emptying, since bytes may be missing between them.
 - Bold and underlining are dropped. Overprinting that would hide other text gets a line of its own.
 - A line that isn't UTF-8 is read as code page 437. A two-digit year is from 1970 to 2069.

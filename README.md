@@ -90,19 +90,32 @@ The labels are listed at the top of src/fields.stet. NOTES.md has the finer rule
   missed its printing time, took a figure for it or cut its title short, its next reprint is filed as a
   revision or a new report.
 - **Headings** are only looked for at the top of a page. A page number that's only at the foot isn't
-  found, and the page is a leftover.
+  found, and the page is a leftover. Once a heading has its names, night and page number, it ends at a
+  blank line or another name. So in a later line of `TIME 02:14  CLERK JB`, the time counts as a figure.
+- **A footer that has a business date and a page number** can be taken for a heading, if there's text
+  below it or the number is another page's. Its page is then cut short, and the rows above the footer
+  may be taken for a hotel and a title.
+- **Where no page break comes between two jobs,** only a heading shows where the second starts. A job that
+  has none joins the page above it, and a few lines right above a heading can be taken for part of it. With
+  another hotel's heading in another layout, the first line can be missed.
+- **With `--form-lines`,** a job that's abandoned in a form's last few lines can't be told from one that
+  filled it. After that, or if the print file begins in the middle of a page, each job's last page may
+  count as cut short until the next job starts.
 - **A report has to say where it ends,** by `PAGE 3 OF 3` or a line `END OF REPORT`. One that has
   neither is never labeled complete.
-- **Printer commands** are read as Epson's ESC/P. Another printer's may be left in the text.
+- **Printer commands** are read as Epson's ESC/P. Another printer's may be left in the text, or take some
+  of the text with them. A command that moves the head leaves no space. A picture that's abandoned can
+  take the start of the next heading, or a job that has no page number.
 - **Documents that share a title,** as guests' folios might, are all kept, but as revisions of one
   report.
 - **A resumed job** completes its report even if no page was printed both times, so nothing shows
   whether the figures changed in between. The report says that it was put together.
-- **A jammed page that was ejected** can only be told from a short one when it's printed again. If it
-  never is, and the job resumes at the next page or that was its last, the report counts as complete.
+- **A jammed page that was ejected** is only replaced if the job resumes at or before that page. If it
+  resumes at the next page, or that was its last, the report counts as complete. A full reprint is then a
+  revision.
 - **A page where the printing broke off** is compared only as far as it got. A last row of `SOLD 1` may
-  be the start of `SOLD 12`, and on a page with no page break, an unfinished last line isn't compared.
-  If the report has a fuller copy, that's the one in its file.
+  be the start of `SOLD 12`, if it has no line end or its page is cut short. On a page with no page break,
+  an unfinished last line isn't compared. If the report has a fuller copy, that's the one in its file.
 - **Parts of two revisions,** reprinted one after the other, can look like one resumed job. They then
   make a new revision, which says that it was put together.
 
@@ -122,7 +135,8 @@ Reports
   before. Nor does any printing whose pages are all in one report already. But a reprint that begins on
   a later page may first be joined to the unfinished printing before it, and that choice is only tested.
 - A printing is only recorded as a duplicate of a report that has all its words. Only a page where the
-  printing broke off may be shorter than the report's.
+  printing broke off may be shorter than the report's. If that page is whole and its last line was
+  finished, it can only lack whole lines.
 - Below a heading, no figure is left out of a page's words. That covers each word with a digit, except
   one with a colon or two of `/-.` inside it, and a whole number on a line that names a month. Those are
   only tested, and so are figures in a heading, finding where it ends, and cutting a line into words. A
@@ -144,8 +158,8 @@ Folders and files
 The proofs are about the calls that the follower makes, and not about what a disk keeps. So it's only
 tested that each page is filed once through emptyings, kills, power cuts and a failing disk, and that a
 manager's files outlast those, even one that's saved in the middle of a run. So are reading the records
-back, cutting the file into pages, reading headings, taking the printing time out of a reprint, and
-choosing between a continuation and a revision.
+back, cutting the file into pages, telling whether a page is whole or ends its report, reading
+headings, taking the printing time out of a reprint, and choosing between a continuation and a revision.
 
 At run time, the program is denied any write outside FOLDER.
 
