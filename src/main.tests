@@ -666,3 +666,68 @@ test "so does a first word that stands alone in its column" {
     expect names() == ["01-guest-ledger.rev1.txt", "index.txt"]
   })
 }
+
+// A heading, and the blank line below it.
+const head = "SUNRISE INN    PRINTED 01/09/27 02:14\nGUEST LEDGER   PAGE 1 OF 1\n{night_line}\n"
+const smith = "SMITH  59.00\n"
+const reset = "\x1b@"
+
+const one_ledger: List<Text> = ["01-guest-ledger.rev1.txt", "index.txt"]
+
+const leftover_files: List<Text> = [
+  "_leftovers/2027-03-01/index.txt", "_leftovers/2027-03-01/pages.txt",
+]
+
+fn reprint(text: Str) -> Text { text.replace("02:14", "03:14") }
+
+fn ledger() -> Text { read_file("out/{night}/01-guest-ledger.rev1.txt") else "" }
+
+fn leftovers() -> Text? { read_file("out/_leftovers/2027-03-01/pages.txt") }
+
+test "a letter that follows a reset isn't the rest of an abandoned page" {
+  with_tool(() => {
+    print("{head}{smith}{reset}DEAR GUEST\nWELCOME\n\x0c")
+    file_into()
+    expect names() == leftover_files + ["01-guest-ledger.rev1.INCOMPLETE.txt", "index.txt"]
+    expect leftovers() == "DEAR GUEST\nWELCOME\n\x0c"
+    print("{reset}{reprint(head)}{smith}TOTAL  59.00\n\x0c")
+    file_into()
+    expect names() == leftover_files + one_ledger
+    expect ledger().ends_with("\n\n{reprint(head)}{smith}TOTAL  59.00\n\x0c")
+  })
+}
+
+test "a note above a reset isn't the next heading's hotel" {
+  with_tool(() => {
+    print("PRINTER TEST\n{reset}{head}{smith}\x0c")
+    file_into()
+    expect names() == leftover_files + one_ledger and leftovers() == "PRINTER TEST\n\x0c"
+  })
+}
+
+test "a reset at the top of a page, or just before its break, separates nothing" {
+  with_tool(() => {
+    print("{reset}{head}{smith}{reset}\x0c")
+    file_into()
+    expect names() == one_ledger
+  })
+}
+
+test "a business date that's broken off at a reset isn't believed" {
+  with_tool(() => {
+    print(head.replace("01/08/27\n\n", "01/08/20") + reset)
+    print(reprint(head).replace("01/08/27", "01/08/2027") + "{smith}\x0c")
+    file_into()
+    expect names() == leftover_files + one_ledger
+    expect leftovers() == head.replace("01/08/27\n\n", "01/08/20\n\x0c")
+  })
+}
+
+test "a footer that's broken off at a reset makes no revision" {
+  with_tool(() => {
+    print("{head}{smith}PRINTED 01/09/27 02:{reset}")
+    print("{reprint(head)}{smith}PRINTED 01/09/27 03:14\n\x0c")
+    file_into()
+    expect names() == one_ledger
+  })
+}
