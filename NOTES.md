@@ -11,9 +11,6 @@
 - **Does a line end a report if words follow its `END OF REPORT`?** It does now, for the sake of
   `END OF REPORT GL100`. So a row `END OF REPORT PERIOD  59.00` makes a report with no page count
   complete too early. Refusing such lines would leave the first kind of report incomplete for good.
-- **Does the system send a reset (`ESC @`) only at the start of a job?** That isn't assumed, since a reset
-  may just change the font. So a letter that follows an abandoned page becomes the rest of that page,
-  which then counts as whole. And a short note right above a heading is taken for the hotel's name.
 - **Can a row have a label such as `RUN TIME` or `PRINTED`?** It's taken for a footer, so a reprint whose
   only change is in `BOILER RUN TIME 1:30` is a duplicate. The alternative is to look only at a page's
   last lines, which makes a revision of a reprint that has its time anywhere else.
@@ -33,12 +30,16 @@
 8. A page is filed under the business date in its heading, whatever its title of two words or more
    ends with. README.md's limits give the titles that are taken for a time.
 9. Such a title is kept whole, whichever label is in the next column.
+10. Text that follows a reset never makes the page above it whole, and none of it is lost.
 
 ## Other rules
 Pages
 - Blank paper isn't a page.
 - A page is cut short if it has no page break, unless it ends its report with `END OF REPORT`.
 - The page that's still in the printer is filed as it stands, and again when more of it arrives.
+- A reset (`ESC @`) with letters or digits both before and after it on one page separates two jobs. The
+  first is read as if the printing had stopped there, and the second starts a new page, with any rules
+  or blank lines that follow the reset. Any other reset only starts a new line and a new form.
 - A new heading starts a new page, even in the middle of a sheet or a line.
 - Such a heading is first tried in the layout of the one above it. It's a footer if it has the page's own
   number and nothing below it, unless it's in that layout and has another hotel, title or night. A repeat

@@ -95,9 +95,12 @@ The labels are listed at the top of src/fields.stet. NOTES.md has the finer rule
 - **A footer that has a business date and a page number** can be taken for a heading, if there's text
   below it or the number is another page's. Its page is then cut short, and the rows above the footer
   may be taken for a hotel and a title.
-- **Where no page break comes between two jobs,** only a heading shows where the second starts. A job that
-  has none joins the page above it, and a few lines right above a heading can be taken for part of it. With
-  another hotel's heading in another layout, the first line can be missed.
+- **A reset (`ESC @`) in the middle of a page** is taken for the start of another job, if the page has
+  letters or digits both before and after it. So if a system resets there just to change the font, each
+  such page is cut short, the rest of it is a leftover, and its report is never complete.
+- **Where neither a page break nor a reset comes between two jobs,** only a heading shows where the second
+  starts. A job that has none joins the page above it, and a few lines right above a heading can be taken
+  for part of it. With another hotel's heading in another layout, the first line can be missed.
 - **With `--form-lines`,** a job that's abandoned in a form's last few lines can't be told from one that
   filled it. After that, or if the print file begins in the middle of a page, each job's last page may
   count as cut short until the next job starts.

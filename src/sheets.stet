@@ -1,7 +1,9 @@
 // Cuts the printer's bytes into sheets of paper, and takes out the printer's commands, which are
 // those of Epson's ESC/P. The bytes may arrive in pieces of any size.
 import bytes { Bytes }
+import ./fields { has_text }
 import ./forms { Form }
+import ./overprint
 
 // `strokes` has the printable bytes, and the controls that move the head: LF, CR, tab and
 // backspace. `was_fed` is true if a page break ended the sheet, so that nothing is missing from it.
@@ -39,6 +41,7 @@ type Command =
 // - `needs_new_line` is true from a reset in the middle of a line until the next stroke.
 // - `margin` is how far down its form the last heading was.
 // - `is_adrift` is true from an emptying in the middle of a form until the next heading.
+// - `reset_at` is how many strokes came before a reset, until text or a page break follows it.
 pub type Cutter {
   strokes: List<u8> = [],
   lines: Int = 0,
@@ -47,6 +50,7 @@ pub type Cutter {
   needs_new_line: Bool = false,
   margin: Int = 0,
   is_adrift: Bool = false,
+  reset_at: Int? = none,
 }
 
 pub Cutter is Bytes
@@ -55,7 +59,8 @@ pub fn Cutter.new() -> Cutter { Cutter {} }
 
 // Whether the counts fit the strokes, as they do unless the saved cutter was damaged.
 pub fn Cutter.is_sound(self) -> Bool {
-  0 <= @lines <= @strokes.count(byte => byte == '\n') and @margin >= 0
+  counted = @strokes.slice(@reset_at else 0, @strokes.size) else return false
+  0 <= @lines <= counted.count(byte => byte == '\n') and @margin >= 0
 }
 
 // Returns the sheets that `printed` finishes. With a `form`, its last line makes a page break too.
@@ -68,7 +73,7 @@ pub fn Cutter.feed(edit self, printed: [u8], form: Form?) -> List<Sheet> {
     }
 
     if @command is :after_escape and byte == '@' {
-      finished.append(@end_forms(form))
+      finished.append(@end_paper(form))
       @reset()
     }
 
@@ -77,6 +82,7 @@ pub fn Cutter.feed(edit self, printed: [u8], form: Form?) -> List<Sheet> {
       continue
     }
 
+    if byte == '\n' and @end_job(form) is some(sheet) { finished.push(sheet) }
     if is_stroke(byte) {
       if replace(edit @needs_new_line, false) { @strokes.push('\n') }
       @strokes.push(byte)
@@ -89,7 +95,7 @@ pub fn Cutter.feed(edit self, printed: [u8], form: Form?) -> List<Sheet> {
 
     longest = long_sheet_bytes * (if byte == '\n' { 1 } else { 2 })
     if byte == form_feed or @strokes.size >= longest {
-      finished.append(@end_forms(form))
+      finished.append(@end_paper(form))
       finished.push(@eject(byte == form_feed))
     }
   }
@@ -105,8 +111,8 @@ pub fn Cutter.in_progress(self, form: Form?) -> List<Sheet> {
 
 // Takes the paper out of the printer, for when what comes next may not be the rest of it.
 pub fn Cutter.tear_off(edit self, form: Form?) -> List<Sheet> {
-  var torn = @end_forms(form)
-  paper = form else return [@eject(false)]
+  var torn = @end_paper(form)
+  paper = form else return torn + [@eject(false)]
   while @realign(paper, edit torn) {}
   lines = @lines
   torn.push(@eject(false))
@@ -125,6 +131,31 @@ fn Cutter.skip_picture(edit self, byte: u8) -> List<u8>? {
   if @command is not :outside { return none }
   var data = replace(edit @picture, [])
   if is_text { data.split_off(data.find_bytes("\x1b@") else 0) } else { none }
+}
+
+// Cuts off all that's finished, when nothing more will be added to the line that the head is on.
+fn Cutter.end_paper(edit self, form: Form?) -> List<Sheet> {
+  if @end_job(form) is some(sheet) { [sheet] } else { @end_forms(form) }
+}
+
+// A reset separates two jobs if its page has text both before and after it. Returns the first job's
+// sheet if the head's line shows that. Only a whole line shows which of its bytes are letters.
+fn Cutter.end_job(edit self, form: Form?) -> Sheet? {
+  if form is some(paper) and @lines >= paper.lines { @reset_at = none }
+  at = try @reset_at
+
+  // A line that ended at a reset has been looked at already.
+  if @needs_new_line { return none }
+  (since, last_line) = @strokes[at..].cut_last('\n')
+  if not shows_text(last_line else since) { return none }
+  @reset_at = none
+  if not shows_text(@strokes[..at]) { return none }
+  next_job = @strokes.split_off(at)
+  Sheet { strokes: replace(edit @strokes, next_job), was_fed: false }
+}
+
+fn shows_text(strokes: [u8]) -> Bool {
+  strokes.split('\n').any(line => overprint.lines(line).any(shown => has_text(shown)))
 }
 
 // Cuts off each form that has at least `ahead` more lines below it.
@@ -168,7 +199,7 @@ fn Cutter.cut_above_form(edit self, was_fed: Bool) -> Sheet {
 
 fn Cutter.eject(edit self, was_fed: Bool) -> Sheet {
   sheet = Sheet { strokes: replace(edit @strokes, []), was_fed }
-  self = Cutter { picture: [], needs_new_line: false, margin: @margin, is_adrift: false }
+  self = Cutter { margin: @margin, reset_at: none }
   sheet
 }
 
@@ -177,6 +208,7 @@ fn Cutter.eject(edit self, was_fed: Bool) -> Sheet {
 fn Cutter.reset(edit self) {
   @needs_new_line = @strokes.last() is some(last) and last != '\n'
   (@lines, @is_adrift) = (0, false)
+  @reset_at = @reset_at else @strokes.size
 }
 
 fn is_stroke(byte: u8) -> Bool {

@@ -38,8 +38,9 @@ test "noise that looks like a huge picture doesn't swallow the next page" {
   expect cut("a\x1bKzz\x0cb") == "a|b"
 }
 
-test "a reset starts a new line and a new form, but not a new sheet" {
-  expect cut("a\nb\x1b@c\n\x1b@d\ne\nf", 2) == "a\nb\nc\nd\ne\n|f"
+test "a reset starts a new line and a new form, and a new sheet if it has text on both sides" {
+  expect cut("-\n=\x1b@~\n\x1b@d\ne\nf", 2) == "-\n=\n~\nd\ne\n|f"
+  expect cut("a\nb\x1b@c\n\x1b@d\ne\nf", 2) == "a\nb|\nc\n|d\ne\n|f"
 }
 
 test "a sheet that's torn off isn't fed, and takes half a command with it" {
@@ -59,6 +60,7 @@ test "a stream with no page breaks is cut up, and none of it is lost" {
 
 test "a cutter that counts more lines than it has is damaged" {
   expect not Cutter { strokes: "a\n".bytes, lines: each(-1, 2) }.is_sound()
+  expect not Cutter { strokes: "a\n".bytes, lines: 1, reset_at: each(-1, 2, 3) }.is_sound()
 }
 
 table Piece | bytes: Str {
