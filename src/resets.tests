@@ -61,3 +61,12 @@ test "the end of a form is a page break, even with a reset just before it" {
     printed("1 OF 1", "SMITH  59.00") + "\x1b@" + "\r\n".repeat(each(7, 8, 30)) + "DEAR GUEST"
   expect capture(stream, 7) is [:page(found), :leftover(_)] and found.is_whole()
 }
+
+const long_letter: Text = "DEAR GUEST\r\n" + "WELCOME TO THE INN\r\n".repeat(30) + "\x0c"
+
+test "a job that stops in a printer command doesn't take the next job's reset with it" {
+  first = printed("1 OF 1", "SMITH  59.00") + each("\x1b", "\x1bK\x7f\x01~~~~")
+  expect capture("{first}\x1b@{long_letter}") is [:page(found), :leftover(letter)]
+    and not found.is_whole()
+    and letter.text.starts_with("DEAR GUEST")
+}
