@@ -70,3 +70,26 @@ test "a job that stops in a printer command doesn't take the next job's reset wi
     and not found.is_whole()
     and letter.text.starts_with("DEAR GUEST")
 }
+
+// Bytes that are hard to tell from printing, though they make no line of it.
+table Dots | bytes: Str {
+  blank    | "\x00"
+  reset    | "\x1b@"
+  letters  | "\x00ppppppppp"
+  line     | "\n"
+  feed     | "\x0c"
+}
+
+test "a letter outlasts a picture that's abandoned anywhere, and a whole picture leaves nothing" (
+  dots: List<Dots>,
+  stop: u8,
+  above: Blanks,
+) {
+  data = (dots.map(one => one.bytes).join("") + "\x00".repeat(383)).first_bytes(383)
+  (page, picture) = (printed("1 OF 1", "SMITH  59.00"), "\x1bK\x7f\x01")
+  expect capture("{page}{picture}{data}\x0c") == capture("{page}\x0c")
+
+  sent = data.replace("@", "A")[..Int(stop)]
+  letter = text_of(above.filter(blank => blank is not :box)) + long_letter
+  expect capture("{page}{picture}{sent}\x1b@{letter}") == capture("{page}\x1b@{letter}")
+}
