@@ -47,7 +47,8 @@ Pages
 - With `--form-lines`, a heading that has text above it on its form starts a new form, at the last
   heading's margin. So does the first heading after an emptying in the middle of a form.
 - A picture whose data has the word `PAGE` is taken to have been abandoned, and its data is read as
-  printing, from the first reset in it if there's one.
+  printing, from the first reset in it if there's one. So is one whose first reset has only plain ASCII
+  printing after it, up to a line end, with at least eight letters.
 - The halves of a page are never joined across an emptying, since bytes may be missing between them.
 - Bold and underlining are dropped. Overprinting that would hide other text gets a line of its own.
 - A line that isn't UTF-8 is read as code page 437. A two-digit year is from 1970 to 2069.

@@ -107,8 +107,9 @@ The labels are listed at the top of src/fields.stet. NOTES.md has the finer rule
 - **A report has to say where it ends,** by `PAGE 3 OF 3` or a line `END OF REPORT`. One that has
   neither is never labeled complete.
 - **Printer commands** are read as Epson's ESC/P. Another printer's may be left in the text, or take some
-  of the text with them. A command that moves the head leaves no space. A picture that's abandoned can
-  take the start of the next heading, or a job that has no page number.
+  of the text with them. A command that moves the head leaves no space. A command that's abandoned, such as
+  a picture, can take the next job's reset and first bytes for its own. They're only recovered if what a
+  picture took has the word `PAGE`, or a reset and a line of plain words.
 - **Documents that share a title,** as guests' folios might, are all kept, but as revisions of one
   report.
 - **A resumed job** completes its report even if no page was printed both times, so nothing shows

@@ -23,10 +23,14 @@ const long_sheet_bytes = 1 << 20
 const max_picture_columns = 4896
 const max_tab_stops = 32
 
+// Fewer letters than this in a picture's data may be chance.
+const min_letters = 8
+
 // How far the cutter is into a printer command.
 type Command =
   | outside
   | after_escape
+  | after_two_escapes
   | skipping(left: Int)
   | form_length
   | tab_stops(seen: Int)
@@ -70,6 +74,11 @@ pub fn Cutter.feed(edit self, printed: [u8], form: Form?) -> List<Sheet> {
     if @command is :in_picture(_) {
       if @skip_picture(byte) is some(swallowed) { finished.append(@feed(swallowed, form)) }
       continue
+    }
+
+    // A job may be abandoned right after an ESC, and the next one still begins with its reset.
+    if @command is :after_two_escapes {
+      @command = if byte == '@' { :after_escape } else { :outside }
     }
 
     if @command is :after_escape and byte == '@' {
@@ -122,15 +131,23 @@ pub fn Cutter.tear_off(edit self, form: Form?) -> List<Sheet> {
   torn
 }
 
-// A job may be abandoned in the middle of a picture, and no real one has the word PAGE in its data.
-// If this one does, it returns what was taken for its data, from the next job's reset on.
+// A job may be abandoned in the middle of a picture, and no real one has the word PAGE in its data,
+// or a job's first line. If this one does, it returns what was taken for its data, from the next
+// job's reset on.
 fn Cutter.skip_picture(edit self, byte: u8) -> List<u8>? {
   @picture.push(byte)
   is_text = @picture.last_items(4).equals_no_case_ascii("PAGE")
+    or (byte == '\n' and has_only_words_after_reset(@picture))
   @command = if is_text { :outside } else { after_byte(@command, byte) }
   if @command is not :outside { return none }
   var data = replace(edit @picture, [])
   if is_text { data.split_off(data.find_bytes("\x1b@") else 0) } else { none }
+}
+
+fn has_only_words_after_reset(data: [u8]) -> Bool {
+  (_, some(after)) = data.cut_bytes("\x1b@") else return false
+  after.all(byte => byte < delete and (is_stroke(byte) or byte == form_feed or byte == escape))
+    and after.count(byte => byte.is_letter()) >= min_letters
 }
 
 // Cuts off all that's finished, when nothing more will be added to the line that the head is on.
@@ -217,7 +234,7 @@ fn is_stroke(byte: u8) -> Bool {
 
 fn after_byte(command: Command, byte: u8) -> Command {
   match command {
-    :outside => :after_escape
+    :outside | :after_two_escapes => :after_escape
     :after_escape => command_named(byte)
     :skipping(left) => skip(left - 1)
     :in_picture(left) => if left > 1 { :in_picture(left - 1) } else { :outside }
@@ -247,6 +264,7 @@ fn skip(bytes: Int) -> Command {
 
 fn command_named(letter: u8) -> Command {
   match letter {
+    sheets.escape => :after_two_escapes
     'C' => :form_length
     'B' | 'D' => :tab_stops(0)
     '*' => :picture_density
