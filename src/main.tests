@@ -731,3 +731,27 @@ test "a footer that's broken off at a reset makes no revision" {
     expect names() == one_ledger
   })
 }
+
+const arrivals: Text = head.replace("GUEST LEDGER", "ARRIVALS")
+
+const cut_ledger_and_arrivals: List<Text> = [
+  "01-guest-ledger.rev1.INCOMPLETE.txt", "02-arrivals.rev1.txt", "index.txt",
+]
+
+test "forms are counted from their headings when the day comes first, too" {
+  with_tool(() => {
+    print("{head}{smith}{arrivals}{smith.repeat(7)}TOTAL  413.00\n".replace("01/08/27", "25/01/27"))
+    expect run_command("print out --once --day-first --form-lines 12") == CommandResult {}
+    expect names() == cut_ledger_and_arrivals.map(name => "sunrise-inn/2027-01-25/{name}")
+    expect visible()[1].1.contains("TOTAL  413.00")
+  })
+}
+
+test "an abandoned picture doesn't swallow a page whose number is in small letters" {
+  with_tool(() => {
+    print("{head}{smith}\x1bK\x7f\x01~~~~{each(reset, "\n")}")
+    print(arrivals.replace("PAGE", each("Page", "page")) + "{smith}\x0c")
+    file_into()
+    expect names() == cut_ledger_and_arrivals
+  })
+}
