@@ -755,3 +755,23 @@ test "an abandoned picture doesn't swallow a page whose number is in small lette
     expect names() == cut_ledger_and_arrivals
   })
 }
+
+const foot = "BUSINESS DATE 01/08/27   PAGE 1 OF 1\n"
+
+test "a footer with a line below it doesn't split its page" {
+  text =
+    "{head}SMITH JOHN\nJONES MARY\n{each("", "SUNRISE INN  GUEST LEDGER  ")}{foot}CONFIDENTIAL\n"
+  with_tool(() => {
+    print("{text}\x0c")
+    file_into()
+    expect names() == one_ledger and ledger().ends_with("{text}\x0c")
+  })
+}
+
+test "the same hotel's next report isn't a footer, however short it is" {
+  with_tool(() => {
+    print("{head}{smith}SUNRISE INN  NO SHOWS  {foot}NONE\n\x0c")
+    file_into()
+    expect names() == ["01-guest-ledger.rev1.INCOMPLETE.txt", "02-no-shows.rev1.txt", "index.txt"]
+  })
+}
