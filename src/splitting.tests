@@ -48,3 +48,84 @@ test "two pages read the same on one sheet as apart" (upper: Drawn, lower: Drawn
   (first, second) = (upper.text(layout), lower.text(layout) + each("", "\x0c"))
   expect as_read(first + second) == as_read(first) + as_read(second)
 }
+
+table Footer | text: Str {
+  bare       | "BUSINESS DATE 01/08/27   PAGE 1"
+  two_lines  | "PAGE 1\nAUDIT DATE 2027-01-08"
+  titled     | "GUEST LEDGER   PAGE 1   BUS DATE 01/08/27"
+  named      | "SUNRISE INN  GUEST LEDGER  PAGE 1  BUSINESS DATE 01/08/27"
+  in_words   | "Sunrise Inn.\nGuest Ledger (continued)  Page 1  Business date 01/08/27"
+}
+
+table Row | text: Str {
+  guest   | "SMITH JOHN"
+  columns | "JONES  MARY"
+  amount  | "104  LEE  59.00"
+  rule    | "-----"
+}
+
+table Closing | text: Str {
+  notice      | "CONFIDENTIAL"
+  columns     | "DO NOT COPY   FORM 12"
+  end_mark    | "END OF REPORT"
+  time        | "PRINTED 02:14"
+}
+
+table Space | text: Str {
+  tight     | ""
+  ruled     | "=====\n"
+  wide      | "\n\n\n\n\n\n\n\n\n\n"
+}
+
+type Rows = List<Row> where it.size <= 4
+type Closings = List<(Space, Closing)> where it.size <= 2
+
+const usual = Drawn {
+  identity: Identity {
+    is_other_hotel: false,
+    is_other_title: false,
+    is_other_night: false,
+    is_second: false,
+  },
+  width: 3,
+  body: :rows,
+}
+
+test "a page is whole with up to two lines below its footer, however it's ended" (
+  layout: Layout,
+  rows: Rows,
+  footer: Footer,
+  closings: Closings,
+) {
+  text = usual.text(layout)
+    + rows.map(row => "{row.text}\n").join("")
+    + "{footer.text}\n"
+    + closings.map(((space, closing)) => "{space.text}{closing.text}\n").join("")
+  (page_break, form_lines) =
+    each(("\x0c", none), ("", some(text.count("\n"))), ("\n\n\n", some(text.count("\n") + 3)))
+  next = each("", usual.text(layout), "104  LEE  59.00\n")
+  expect capture(text + page_break + next, form_lines) is [:page(found), ..]
+    and found.was_fed
+    and found.text == text.trim_end()
+}
+
+test "any other heading in another layout starts a page" (space: Space) {
+  line = "SUNRISE INN  GUEST LEDGER  PAGE 1  BUSINESS DATE 01/08/27\n"
+  other = line.replace("SUNRISE", "HARBOR")
+  second = each(
+    "{line}A\nB\n{space.text}C\n\x0c",
+    "{other}{space.text}A\nB\nC\n\x0c",
+    "{other}{space.text}A\n",
+    other.replace("PAGE 1", "PAGE 2") + "{space.text}A\n\x0c",
+    other.replace("01/08", "01/07") + "{space.text}A\n\x0c",
+    line.replace("SUNRISE INN  GUEST LEDGER", "Sunrise Inn.  NO SHOWS") + "{space.text}A\n\x0c",
+  )
+  first = usual.text(each(Layout.all))
+  expect as_read(first + second) == as_read(first) + as_read(second)
+}
+
+test "so does a short reprint, even below a heading that lacks its last line" {
+  heading = "TIME 02:14\nSUNRISE INN\nGUEST LEDGER  PAGE 1\nBUSINESS DATE 01/08/27\n"
+  (first, second) = (heading + each("", "USER: JB\n\nA\n"), "{heading}USER: JB\n\nA\n\x0c")
+  expect as_read(first + second).map(found => found.2) == [false, true]
+}
