@@ -44,6 +44,9 @@ Pages
 - Such a heading is first tried in the layout of the one above it. It's a footer if it has the page's own
   number and nothing below it, unless it's in that layout and has another hotel, title or night. A repeat
   of the page's own heading in another layout is also a footer with `END OF REPORT` below it.
+- It's also a footer if it has the page's own night and number in another layout, with at most two lines
+  of text between the later of those and a page break, which may be a form's end. But it's a heading if it
+  names the same hotel with another title, or with the page's own layout and more lines after that.
 - With `--form-lines`, a heading that has text above it on its form starts a new form, at the last
   heading's margin. So does the first heading after an emptying in the middle of a form.
 - A picture whose data has the word `PAGE` is taken to have been abandoned, and its data is read as

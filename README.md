@@ -92,9 +92,13 @@ The labels are listed at the top of src/fields.stet. NOTES.md has the finer rule
 - **Headings** are only looked for at the top of a page. A page number that's only at the foot isn't
   found, and the page is a leftover. Once a heading has its names, night and page number, it ends at a
   blank line or another name. So in a later line of `TIME 02:14  CLERK JB`, the time counts as a figure.
-- **A footer that has a business date and a page number** can be taken for a heading, if there's text
-  below it or the number is another page's. Its page is then cut short, and the rows above the footer
-  may be taken for a hotel and a title.
+- **A footer that has a business date and a page number** can be taken for a heading if they're another
+  page's. So can one with text below it, if that's more than two lines, if no page break has come yet, if
+  it's laid out like the heading, or if it seems to name the hotel with another title. Its page is then
+  cut short, and the rows above the footer may be taken for a hotel and a title.
+- **A short page in another layout** is taken for the footer of an abandoned page above it, if no reset
+  comes between them, it has the same night and page number, and at most two lines follow those before
+  the page break. That doesn't happen to another report of the same hotel that has a row.
 - **A reset (`ESC @`) in the middle of a page** is taken for the start of another job, if the page has
   letters or digits both before and after it. So if a system resets there just to change the font, each
   such page is cut short, the rest of it is a leftover, and its report is never complete.

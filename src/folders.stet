@@ -1,18 +1,13 @@
 // Decides what the managers see: the folder that a page goes in, and the files that a folder has.
 part proofs/folders
 
-import codec
-import sha256
-import unicode
 import ./gather
 import ./pages { Captured, Leftover, Page }
 import ./proofs/texts
 import ./report { Job, Report, lists, shows }
+import ./slugs
 
 pub data Document { name: Text, text: Text }
-
-// File systems allow 255 bytes in a name.
-const max_slug_bytes = 120
 
 // Returns a path such as sunrise-inn/2027-01-08. No hotel's name gives an underscore.
 pub fn folder_of(captured: Captured) -> Text {
@@ -20,23 +15,9 @@ pub fn folder_of(captured: Captured) -> Text {
   claim if captured is :page(page) { result.ends_with("/{page.heading.night}") }
 
   match captured {
-    :page(page) => "{slug(page.heading.hotel)}/{page.heading.night}"
+    :page(page) => "{slugs.slug(page.heading.hotel)}/{page.heading.night}"
     :leftover(leftover) => "_leftovers/{leftover.captured_on}"
   }
-}
-
-// Keeps only letters and digits, so that nothing printed can name another folder.
-fn slug(name: Str) -> Text {
-  var spaced = ""
-  for mark in unicode.lower(name).chars {
-    if mark != '\'' {
-      spaced.push_char(if mark.is_digit() or unicode.is_letter(mark) { mark } else { ' ' })
-    }
-  }
-
-  full = spaced.words().list().join("-")
-  if full.size <= max_slug_bytes { return full }
-  "{full.first_bytes(max_slug_bytes)}-{codec.hex(sha256.sha256(full)[..8])}"
 }
 
 // Returns the files of the folder that has these pages, with its index last. `newest` is the serial
@@ -190,7 +171,7 @@ fn report_file(
     position_in(result.0.name) == position and revision_in(result.0.name) == revision
   }
 
-  name = file_name(position, slug(one.title), revision, one.is_complete())
+  name = file_name(position, slugs.slug(one.title), revision, one.is_complete())
   summary = "{one.title}, revision {revision}: {status(one, newest)}"
   var entry = "\n{name}{if is_marked { "  <- printed last" } else { "" }}\n  {summary}\n"
   for job in one.jobs { entry.add("  - {describe(job)}\n") }

@@ -21,11 +21,6 @@ test "no hotel's name leads out of the folder, or is too long for one" {
   expect folder_for(long + "A").size < 255 and folder_for(long + "A") != folder_for(long + "B")
 }
 
-// An underscore could make two folders share their records.
-test "nor does any name give an underscore, a slash or a dot" (name: Text) {
-  expect slug(name + each("", "_", "/", ".")).find_in(ascii_set("_/.")) is none
-}
-
 test "the index accounts for every page" {
   stream = [
     page("1 OF 2", "a"),

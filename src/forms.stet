@@ -28,9 +28,10 @@ pub fn Form.starts(self, paper: [[u8]], top: Int) -> List<Start> {
 
   // With the next page below it, a footer would pass for a heading. So that page is left out.
   on_form = sources.partition_point(at => at < end)
-  var places = splitting.find_headings(shown, @order)
+  page_break = if end < paper.size { some(on_form) } else { none }
+  var places = splitting.find_headings(shown, page_break, @order)
   if splitting.top_heading(shown, on_form, @order) is some(next) and not is_misread(next, places) {
-    places = splitting.find_headings(shown[..on_form], @order)
+    places = splitting.find_headings(shown[..on_form], page_break, @order)
   }
 
   places.filter_map(place => {

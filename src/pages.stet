@@ -85,7 +85,9 @@ fn read_sheet(
   claim are_numbered_from(result, first_serial)
 
   var captured = List<Captured>()
-  pieces = splitting.split_at_headings(overprint.lines(sheet.strokes), order)
+  shown = overprint.lines(sheet.strokes)
+  page_break = if sheet.was_fed { some(shown.size) } else { none }
+  pieces = splitting.split_at_headings(shown, page_break, order)
   for index, lines in pieces {
     first = lines.find_where(line => not line.is_empty()) else continue
     text = lines[first..].join("\n").trim_end()

@@ -1,6 +1,10 @@
 // Finds the headings that come further down a sheet, after a job that sent no page break.
 import ./fields { DateOrder, Field }
 import ./headings { Heading }
+import ./slugs
+
+// The most lines of text that may come between a footer and the page break.
+const max_lines_below_footer = 2
 
 pub type Slot = name | page | night | time
 
@@ -24,9 +28,15 @@ fn slot_of(field: Field) -> Slot? {
 }
 
 // The last line of each piece is the one that its printing stopped in, and may be empty.
-pub fn split_at_headings(take sheet: List<Text>, order: DateOrder) -> List<List<Text>> {
+// `page_break` is how many of the lines come before the page break, if there is one.
+pub fn split_at_headings(
+  take sheet: List<Text>,
+  page_break: Int?,
+  order: DateOrder,
+) -> List<List<Text>> {
   var lines = sheet, pieces = List<List<Text>>(), start = 0
-  while next_heading(lines[start..], order) is some((offset, column)) {
+  while next_heading(lines[start..], page_break.map(at => at - start), order)
+      is some((offset, column)) {
     at = start + offset
     pieces.push(lines[start..at] + [copy lines[at][..column]])
     lines[at] = copy lines[at][column..]
@@ -40,9 +50,9 @@ pub fn split_at_headings(take sheet: List<Text>, order: DateOrder) -> List<List<
 // Where a heading is. It starts on `line`, and has its page number on the line `numbered`.
 pub data Place { line: Int, numbered: Int, layout: List<List<Slot>>, is_mid_line: Bool = false }
 
-pub fn find_headings(lines: [Text], order: DateOrder) -> List<Place> {
+pub fn find_headings(lines: [Text], page_break: Int?, order: DateOrder) -> List<Place> {
   var places = List<Place>(), at = 0, is_mid_line = false
-  for piece in split_at_headings(copy lines, order) {
+  for piece in split_at_headings(copy lines, page_break, order) {
     if top_heading(piece, 0, order) is some(top) {
       places.push(Place { ..top, line: at + top.line, numbered: at + top.numbered, is_mid_line })
     }
@@ -63,7 +73,7 @@ pub fn top_heading(lines: [Text], from: Int, order: DateOrder) -> Place? {
 }
 
 // Returns the line and the column of the first heading that isn't at the top of `lines`.
-fn next_heading(lines: [Text], order: DateOrder) -> (Int, Int)? {
+fn next_heading(lines: [Text], page_break: Int?, order: DateOrder) -> (Int, Int)? {
   top = try lines.find_where(line => fields.has_text(line))
   var own: Found? = none, body = top + 1, has_hotel = true
   {
@@ -80,14 +90,15 @@ fn next_heading(lines: [Text], order: DateOrder) -> (Int, Int)? {
       rest = [copy lines[at][column..]] + lines[at + 1..].first_items(headings.max_lines + 1)
       if (at > top or column > 0)
           and first_name(rest[0], order) == name
-          and starts_page(rest, own, order) {
+          and starts_page(rest, to_break(lines, at, page_break), own, order) {
         return (at, column)
       }
     }
 
     if at >= body and has_page_number(lines[at], order) {
       from = max(body, at + 1 - headings.max_lines)
-      if start_above(lines[from..], at - from, own, order) is some(start) {
+      if start_above(lines[from..], at - from, page_break.map(end => end - from), own, order)
+          is some(start) {
         return (from + start, 0)
       }
     }
@@ -98,13 +109,14 @@ fn next_heading(lines: [Text], order: DateOrder) -> (Int, Int)? {
 
 // Returns where the heading starts whose page number is on line `at`. It's taken to be laid out
 // like the page's own, or else to start as close to that line as it can.
-fn start_above(lines: [Text], at: Int, own: Found?, order: DateOrder) -> Int? {
+fn start_above(lines: [Text], at: Int, page_break: Int?, own: Found?, order: DateOrder) -> Int? {
   var closest: Int? = none
   for start in reverse 0..at + 1 {
     if not fields.has_text(lines[start]) { continue }
     found = read(lines[start..], order) catch _ { continue }
     if not found.is_footer(own, lines[start..]) {
       if found.layout == own?.layout { return start }
+      if found.is_at_foot(own, to_break(lines, start, page_break)) { continue }
       closest = closest else start
     } else if found.repeats(own) {
       break  // The rows above a footer mustn't make a heading of it.
@@ -139,9 +151,14 @@ fn has_page_number(line: Str, order: DateOrder) -> Bool {
     and fields.scan(line, order, :heading).any(field => field.kind is :page(_))
 }
 
-fn starts_page(lines: [Text], own: Found?, order: DateOrder) -> Bool {
+// Returns the lines from `at` to the page break, or no lines if there's no break below it.
+fn to_break(lines: [Text], at: Int, page_break: Int?) -> [Text] {
+  if page_break is some(end) and at < end { lines[at..end] } else { lines[..0] }
+}
+
+fn starts_page(lines: [Text], foot: [Text], own: Found?, order: DateOrder) -> Bool {
   found = read(lines, order) catch _ { return false }
-  not found.is_footer(own, lines)
+  not found.is_footer(own, lines) and not found.is_at_foot(own, foot)
 }
 
 // A footer has the page's own number, and nothing below it but perhaps END OF REPORT. So may a
@@ -152,6 +169,35 @@ fn Found.is_footer(self, own: Found?, lines: [Text]) -> Bool {
   below = lines[@layout.size..].first_where(line => fields.has_text(line))
     else return @repeats(own) or not is_alike
   @repeats(own) and not is_alike and headings.is_end_mark(below)
+}
+
+// It's also a footer if it has the page's own night and number close above the page break, whatever
+// rows were taken for its names. `foot` has the lines from its first to the break.
+fn Found.is_at_foot(self, own: Found?, foot: [Text]) -> Bool {
+  above = own else return false
+  if (@heading.night, @heading.number) != (above.heading.night, above.heading.number) {
+    return false
+  }
+
+  if @layout == above.layout { return false }
+
+  // The same hotel may print another report, or start again below a heading that was broken off.
+  if slugs.slug(@heading.hotel) == slugs.slug(above.heading.hotel)
+      and (@heading.title != above.heading.title
+        or @layout.first_items(above.layout.size) == above.layout) {
+    return false
+  }
+
+  last = @layout.find_last_where(slots => slots.has(:night) or slots.has(:page))
+    else panic("a heading has a number")
+  if last >= foot.size { return false }
+  var below = 0
+  for line in foot[last + 1..] {
+    if fields.has_text(line) { below += 1 }
+    if below > max_lines_below_footer { return false }
+  }
+
+  true
 }
 
 fn Found.repeats(self, own: Found?) -> Bool {
