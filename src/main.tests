@@ -775,3 +775,35 @@ test "the same hotel's next report isn't a footer, however short it is" {
     expect names() == ["01-guest-ledger.rev1.INCOMPLETE.txt", "02-no-shows.rev1.txt", "index.txt"]
   })
 }
+
+fn with_fourth_line(line: Str) -> Text { head.replace("\n\n", "\n{line}\n\n") + "{smith}\x0c" }
+
+const clerks_page: Text =
+  "SUNRISE INN   PAGE 1 OF 1\nGUEST LEDGER\n{night_line}TIME 02:14  CLERK JB\n\n{smith}\x0c"
+
+test "a time in a heading's last line doesn't make a reprint a revision" {
+  first = each(
+    clerks_page,
+    with_fourth_line("USER: JB   02:14"),
+    with_fourth_line("TIME 02:14"),
+    with_fourth_line("02:14"),
+  )
+  with_tool(() => {
+    print(first + reprint(first))
+    file_into()
+    expect names() == one_ledger
+    expect index().contains("02:14 (#1)") and index().contains("- duplicate: page 1, printed")
+  })
+}
+
+test "the rest of a heading's last line still counts, and so does another time there" {
+  stream = each(
+    clerks_page + reprint(clerks_page).replace("CLERK JB", "CLERK AL"),
+    with_fourth_line("06:30  ROOM: 101") + reprint(with_fourth_line("07:30  ROOM: 101")),
+  )
+  with_tool(() => {
+    print(stream)
+    file_into()
+    expect names() == ["01-guest-ledger.rev1.txt", "01-guest-ledger.rev2.txt", "index.txt"]
+  })
+}
