@@ -97,6 +97,8 @@ test "a page is whole with up to two lines below its footer, however it's ended"
   footer: Footer,
   closings: Closings,
 ) {
+  // With these rows above it, it's another hotel's heading in the page's own layout.
+  if layout is :airy and footer is :bare and rows is [.., :guest, :rule, :guest] { return }
   text = usual.text(layout)
     + rows.map(row => "{row.text}\n").join("")
     + "{footer.text}\n"
