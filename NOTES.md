@@ -21,7 +21,7 @@
 ## Rules that must always hold
 1. Every captured page belongs to exactly one report, or to the leftovers.
 2. A report with a gap in its page numbers, or a page known to be cut short, is never labeled complete.
-3. A reprint that differs only in a printing time of README.md's forms is a duplicate.
+3. A reprint that differs only in a printing time of README.md's forms adds no revision.
 4. Such a printing time never becomes a hotel's name or a report's title.
 5. A reprint whose figures differ is never passed off as a duplicate.
 6. What has been captured is filed once, even if the print file is emptied, the follower is killed or
@@ -66,7 +66,8 @@ Names beside labels
   one name. But a name's last word is still kept from a label, so `NIGHT AUDIT:  DATE 01/09/27` is a
   name and a printing time.
 - A heading with two times labeled `PRINTED` is taken for two headings that ran together, and its page
-  is a leftover. The time in `SHIFT REPORT  PRINTED 02:14` counts as one of them.
+  is a leftover, unless the second is in its last line and repeats or completes the first. The time in
+  `SHIFT REPORT  PRINTED 02:14` counts as one of them.
 
 Printing times
 - In a heading, `DATE`, `TIME` and `RUN` are labels only at the start of a column or after another
@@ -76,6 +77,11 @@ Printing times
 - Once a heading has a printing time, a later title such as `RUN 2 SUMMARY` stays whole, and a row
   right under the heading, such as `TIME 12` or `ROOM: 104  06:30`, stays a row. But either line may
   supply the date or the time of day, if the heading has only the other.
+- A heading's last line, in README.md's sense, may come below another that has the printing time, down to
+  the page's ninth line. A repeat goes by its value, so `2:14 PM` repeats `14:14:09`. The spacing of a line
+  with a repeat doesn't count.
+- A clock such as `0214` or `02.14` could be a figure. So in a last line, it needs a label that doesn't
+  follow other words in its column, or has to be written just as the heading's is.
 - Below the heading, only a date or clock with a label such as `PRINTED` or `RUN TIME` is taken for
   the printing time. It has at most one of each, and any other number beside it counts, as the 12 in
   `FOLIOS PRINTED 12  02:14` does. The spacing of such a line doesn't count.

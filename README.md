@@ -72,6 +72,13 @@ The labels are listed at the top of src/fields.stet. NOTES.md has the finer rule
 - With no label, it's such a date or clock, and may begin with a weekday or a month name, as in
   `JAN 9, 2027 02:14`.
 - Whatever follows it, such as `SHIFT 1`, still counts in comparing pages.
+- It may also be in the heading's last line, right below the other fields, with no blank line between.
+  There a date or clock is the printing time if it repeats the heading's own, as in `USER: JB   02:14`.
+  So is one with a label, if the heading lacks that half, as in `TIME 02:14  CLERK JB`. The rest of the
+  line still counts. The date may be such as `01/09/27`, `09JAN27` or `SAT JAN 9, 2027`, and the clock
+  such as `02:14`, `2:14 AM` or, after a label, `0214`.
+- A repeat may be chance, as in `ARRIVAL DATE 01/09/27`. If a copy that was printed at another time has
+  the same date or clock there, it's compared like any other figure.
 
 ## Limits
 - **Other forms of printing time aren't recognized.** A reprint then becomes a revision, or a report
@@ -91,7 +98,7 @@ The labels are listed at the top of src/fields.stet. NOTES.md has the finer rule
   revision or a new report.
 - **Headings** are only looked for at the top of a page. A page number that's only at the foot isn't
   found, and the page is a leftover. Once a heading has its names, night and page number, it ends at a
-  blank line or another name. So in a later line of `TIME 02:14  CLERK JB`, the time counts as a figure.
+  blank line, or at another name with no printing time beside it. A `TIME 02:14` below that is a figure.
 - **A footer that has a business date and a page number** can be taken for a heading if they're another
   page's. So can one with text below it, if that's more than two lines, if no page break has come yet, if
   it's laid out like the heading, or if it seems to name the hotel with another title. Its page is then

@@ -1,5 +1,7 @@
 // Picks out the fields of a line, such as its page number and its printing time. Two spaces or more
 // separate the line's columns.
+part halves
+
 import time
 import unicode
 import ./proofs/texts
@@ -28,9 +30,18 @@ pub type Kind =
 // How much of the date and the time of day a field gives. PRINTED 0214 could be either.
 pub type Extent = date | clock | either | both
 
-// `value` is the field without its label. Only a time has an `extent`. `ends_like_label` marks a
-// name whose last word would spell a label with the next column's first.
-pub data Field { kind: Kind, value: Text, extent: Extent? = none, ends_like_label: Bool = false }
+// Where a time's label is. It's after words in KEY PRINTED 06:30.
+pub type Label = absent | apart | after_words
+
+// `value` is the field without its label. Only a time has an `extent` or a `label`.
+// `ends_like_label` marks a name whose last word would spell a label with the next column's first.
+pub data Field {
+  kind: Kind,
+  value: Text,
+  extent: Extent? = none,
+  label: Label = :absent,
+  ends_like_label: Bool = false,
+}
 
 const night_labels: List<Text> = ["BUSINESS DATE", "BUSINESS NIGHT", "BUS DATE", "AUDIT DATE"]
 
@@ -231,7 +242,18 @@ fn time_field(words: [Word], section: Section) -> (Field, Int)? {
 
   end = start + size
   kind: Kind = if labeled is none { :some_time } else { :printing_time(joined(words[..start])) }
-  (Field { kind, value: as_printed(words[start..end]), extent: extent_of(words[..end]) }, end)
+  label: Label = if start == 0 {
+    :absent
+  } else if labeled is none or words[0].starts_column {
+    :apart
+  } else {
+    :after_words
+  }
+
+  (
+    Field { kind, value: as_printed(words[start..end]), extent: extent_of(words[..end]), label },
+    end,
+  )
 }
 
 fn plain_field(edit words: [Word], order: DateOrder, section: Section) -> (Field, Int) {
@@ -476,19 +498,22 @@ fn parse_date(key: Str, order: DateOrder) -> time.Date? {
     return time.Date.of(try whole_number(first), try whole_number(second), try whole_number(third))
   }
 
-  written = try whole_number(third)
-  year = match third.size {
-    2 => written + (if written < 70 { 2000 } else { 1900 })
-    4 => written
-    else => return none
-  }
-
+  year = try full_year(third)
   if month_named(second) is some(month) {
     return time.Date.of(year, month, try whole_number(first))
   }
 
   (a, b) = (try whole_number(first), try whole_number(second))
   if order is :day_first { time.Date.of(year, b, a) } else { time.Date.of(year, a, b) }
+}
+
+fn full_year(text: Str) -> Int? {
+  written = try whole_number(text)
+  match text.size {
+    2 => written + (if written < 70 { 2000 } else { 1900 })
+    4 => written
+    else => none
+  }
 }
 
 pub fn mentions(line: Str, word: Str) -> Bool { line.upper_ascii().contains(word) }

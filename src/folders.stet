@@ -27,8 +27,13 @@ pub fn documents(captured: [Captured], newest: Int) -> List<Document> {
   // in the file of leftovers.
   claim every one in captured {
     match one {
-      :page(page) => any each in gather.gather(pages_among(captured)) {
-        lists(each.jobs, page) and shows(each.pages, each.jobs, page) and has_file(result, each)
+      :page(page) => any compared in as_compared(pages_among(captured)) {
+        compared == Page { ..page, content: compared.content }
+          and any each in gather.gather(as_compared(pages_among(captured))) {
+            lists(each.jobs, compared)
+              and shows(each.pages, each.jobs, compared)
+              and has_file(result, each)
+          }
       }
       :leftover(leftover) => any file in result {
         file.name == "pages.txt" and file.text.contains(leftover.text)
@@ -36,7 +41,19 @@ pub fn documents(captured: [Captured], newest: Int) -> List<Document> {
     }
   }
 
-  night_documents(pages_among(captured), newest) + leftover_documents(leftovers_among(captured))
+  night_documents(as_compared(pages_among(captured)), newest)
+    + leftover_documents(leftovers_among(captured))
+}
+
+// Settles each page's content in the light of its other copies.
+fn as_compared(night: [Page]) -> List<Page> {
+  claim every page in night {
+    any one in result { one == Page { ..page, content: one.content } }
+  }
+
+  if night.all(page => page.readings.is_empty()) { return night }
+  copies = night.group_by(page => (page.heading.title, page.heading.number))
+  night.map(page => page.beside(copies[(page.heading.title, page.heading.number)]))
 }
 
 fn pages_among(captured: [Captured]) -> List<Page> {

@@ -2,6 +2,7 @@
 import time
 import unicode
 import ./fields { DateOrder, Extent, Field, PageNumber }
+import ./last_lines
 
 // The most lines that a heading may take up, counting blank ones.
 pub const max_lines = 8
@@ -52,6 +53,14 @@ pub fn read(lines: [Text], order: DateOrder) -> (Heading, List<List<Field>>) {
       if not fields.has_text(line) { break }
       if parts.has_names() and not found.all(field => is_aside(field)) { break }
       if parts.has_names() and parts.is_timed_row(found) { break }
+
+      // A label that comes again would garble the heading, but not with the heading's own time.
+      if parts.has_names()
+          and found.any(
+            field => parts.has_label_of(field) and last_lines.is_same_time(field, taken, order)
+          ) {
+        break
+      }
     }
 
     // These are the last lines of another page, even if a heading comes right after them.
@@ -109,8 +118,12 @@ fn Parts.is_timed_row(self, line: [Field]) -> Bool {
   })
 }
 
+fn Parts.has_label_of(self, field: Field) -> Bool {
+  field.kind is :printing_time(label) and @time_labels.has(label)
+}
+
 // Whether a line of such fields, below the rest of a heading, is still part of it.
-fn is_aside(field: Field) -> Bool { field.kind is :printing_time(_) | :some_time | :other }
+pub fn is_aside(field: Field) -> Bool { field.kind is :printing_time(_) | :some_time | :other }
 
 fn is_amount(field: Field) -> Bool { field.kind is :figure and field.value.has('.') }
 

@@ -3,6 +3,7 @@
 import time
 import ./fields { DateOrder, Field, has_figures }
 import ./headings { Fault, Heading }
+import ./last_lines
 import ./overprint
 import ./proofs/texts
 import ./sheets { Sheet }
@@ -11,7 +12,8 @@ import ./splitting
 // `serial` counts all the pages that were ever captured, from 1. `content` is what has to be the
 // same in a reprint. `was_fed` is true if a page break ended the page. `stops_mid_line` is true if
 // the last line of its content may be unfinished, as it may in any page that an earlier version
-// saved.
+// saved. If the heading's last lines have its printing time, `readings` has the start of `content`
+// down to those lines, and then the other ways to read that.
 pub data Page {
   serial: Int,
   heading: Heading,
@@ -20,6 +22,7 @@ pub data Page {
   was_fed: Bool,
   says_end: Bool,
   stops_mid_line: Bool = true,
+  readings: List<Text> = [],
 }
 
 pub data Leftover { serial: Int, captured_on: time.Date, fault: Fault, text: Text }
@@ -50,6 +53,21 @@ pub fn Page.is_whole(self) -> Bool { @was_fed or (@says_end and @is_final()) }
 pub fn Page.is_start_of(self, other: Page) -> Bool {
   other.content.starts_with(@content)
     and (@stops_mid_line or not @is_whole() or other.content.get(@content.size) == '\n')
+}
+
+// A line such as ARRIVAL DATE 01/09/27 may only happen to have the day that it was printed. That
+// shows if another copy of the page has the same line, and it counts there. Then it does here too.
+pub fn Page.beside(self, copies: [Page]) -> Page {
+  claim result == Page { ..self, content: result.content }
+
+  [usual, ..] = @readings else return self
+  reading = @readings[1..].first_where(lines => copies.any(other => other.begins_with(lines)))
+    else return self
+  Page { ..self, content: reading + @content.trim_prefix(usual) }
+}
+
+fn Page.begins_with(self, lines: Str) -> Bool {
+  @content.strip_prefix(lines) is some(rest) and (rest.is_empty() or rest.starts_with("\n"))
 }
 
 pub spec fn are_numbered_from(captured: [Captured], first: Int) -> Bool {
@@ -107,26 +125,32 @@ fn read_page(lines: [Text], serial: Int, text: Str, was_fed: Bool, order: DateOr
   }
 
   // The line that the printing stopped in can't be trusted, since PAGE 1 may have been PAGE 12.
-  is_finished = was_fed or lines.last() is some(last) and headings.is_end_mark(last)
+  is_finished = was_fed or lines.last() is some(line) and headings.is_end_mark(line)
   sure = between_decorations(if is_finished { lines } else { lines[..lines.size - 1] }, was_fed)
-  (heading, taken) = headings.read(sure, order)
-  content = compared_text(taken, sure[taken.size..], order)
+  (found, taken) = headings.read(sure, order)
+  last = last_lines.find(sure, taken, order)
+  heading = Heading { ..found, printed_at: last.complete(found.printed_at) }
+  top = taken.map(line => heading_content(line))
+    + sure[taken.size..last.end].map(line => body_content(line, order))
+  var readings = last.readings(top, order)
+  content = compared_text(readings[0], sure[last.end..], order)
+  if readings.size == 1 { readings.clear() }
   says_end = sure.any(line => headings.is_end_mark(line))
   stops_mid_line = is_finished and lines.last() != ""
-  :page(Page { serial, heading, text, content, was_fed, says_end, stops_mid_line })
+  :page(Page { serial, heading, text, content, was_fed, says_end, stops_mid_line, readings })
 }
 
 // Returns what has to be the same in a reprint.
-fn compared_text(heading: [List<Field>], body: [Text], order: DateOrder) -> Text {
+fn compared_text(heading: Str, body: [Text], order: DateOrder) -> Text {
   // Each line below the heading counts as it is, or at least with all its figures.
   claim every line in body { result.contains(line) or has_figures(result, line) }
 
-  lines = heading.map(line => heading_content(line)) + body.map(line => body_content(line, order))
+  lines = [copy heading] + body.map(line => body_content(line, order))
   kept = lines.filter(line => not line.is_empty())
   prove every at, line in body {
     kept.join("\n").contains(line) or has_figures(kept.join("\n"), line)
   } by {
-    part = lines[heading.size + at]
+    part = lines[1 + at]
     prove part == line or has_figures(part, line)
     texts.joined_has_all_of(kept, "\n", part)
   }
