@@ -25,15 +25,16 @@ pub fn folder_of(captured: Captured) -> Text {
 pub fn documents(captured: [Captured], newest: Int) -> List<Document> {
   // Each page is shown by a report that lists it, and that report has a file. A leftover's text is
   // in the file of leftovers.
+  claim every page in as_compared(pages_among(captured)) {
+    any each in gather.gather(as_compared(pages_among(captured))) {
+      lists(each.jobs, page) and shows(each.pages, each.jobs, page) and has_file(result, each)
+    }
+  }
+
   claim every one in captured {
     match one {
-      :page(page) => any compared in as_compared(pages_among(captured)) {
-        compared == Page { ..page, content: compared.content }
-          and any each in gather.gather(as_compared(pages_among(captured))) {
-            lists(each.jobs, compared)
-              and shows(each.pages, each.jobs, compared)
-              and has_file(result, each)
-          }
+      :page(page) => any same in as_compared(pages_among(captured)) {
+        pages.is_same_but_for_content(same, page)
       }
       :leftover(leftover) => any file in result {
         file.name == "pages.txt" and file.text.contains(leftover.text)
@@ -47,9 +48,8 @@ pub fn documents(captured: [Captured], newest: Int) -> List<Document> {
 
 // Settles each page's content in the light of its other copies.
 fn as_compared(night: [Page]) -> List<Page> {
-  claim every page in night {
-    any one in result { one == Page { ..page, content: one.content } }
-  }
+  claim result.size == night.size
+    and every at, page in night { pages.is_same_but_for_content(result[at], page) }
 
   if night.all(page => page.readings.is_empty()) { return night }
   copies = night.group_by(page => (page.heading.title, page.heading.number))

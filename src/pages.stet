@@ -58,12 +58,16 @@ pub fn Page.is_start_of(self, other: Page) -> Bool {
 // A line such as ARRIVAL DATE 01/09/27 may only happen to have the day that it was printed. That
 // shows if another copy of the page has the same line, and it counts there. Then it does here too.
 pub fn Page.beside(self, copies: [Page]) -> Page {
-  claim result == Page { ..self, content: result.content }
+  claim is_same_but_for_content(result, self)
 
   [usual, ..] = @readings else return self
   reading = @readings[1..].first_where(lines => copies.any(other => other.begins_with(lines)))
     else return self
   Page { ..self, content: reading + @content.trim_prefix(usual) }
+}
+
+pub spec fn is_same_but_for_content(one: Page, other: Page) -> Bool {
+  one == Page { ..other, content: one.content }
 }
 
 fn Page.begins_with(self, lines: Str) -> Bool {
