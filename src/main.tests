@@ -1,10 +1,11 @@
 // These tests run the real main on a simulated machine.
+import file_details
 import sim
 import server/scenarios {
   CommandResult, becomes_true, power_loss, read_file, remove_file, run_command, start_command, wait,
   write_file,
 }
-import server/scenarios { main_host }
+import server/scenarios { main_host, read_file_bytes }
 import ./samples { page, printed }
 
 with scenarios
@@ -805,5 +806,53 @@ test "the rest of a heading's last line still counts, and so does another time t
     print(stream)
     file_into()
     expect names() == ["01-guest-ledger.rev1.txt", "01-guest-ledger.rev2.txt", "index.txt"]
+  })
+}
+
+fn link(target: Path, at: Path, is_hard: Bool = false) {
+  main_host()
+    .run_function(
+      () => {
+        if is_hard {
+          file_details.make_hard_link(target, at)
+        } else {
+          file_details.make_symlink(target, at)
+        }
+      } catch e {
+        panic("{e}")
+      }
+    )
+}
+
+// Returns each file in the folder, even the follower's records.
+fn all_files() -> List<(Text, List<u8>?)> {
+  paths = main_host().edit_disk(disk => disk.files.keys()).filter(path => path.starts_with("out/"))
+  paths.sorted().map(path => (path, read_file_bytes(path)))
+}
+
+fn expect_refused(print_file: Str) {
+  before = all_files()
+  expect run_command("{print_file} out{each(" --once", "")}") == CommandResult {
+    exit_code: 1,
+    stderr: "print-follower: {print_file} is one of the follower's own files\n",
+  }
+
+  expect all_files() == before
+}
+
+test "the follower refuses to read its own output" {
+  with_tool(() => {
+    write_file("out/spool/print", "{head}{smith}\x0c")
+    expect run_command("out/spool/print out --once") == CommandResult {}
+    expect names() == ["spool/print"] + one_ledger
+    link("out/sunrise-inn/2027-01-08/01-guest-ledger.rev1.txt", "link")
+    expect_refused(
+      each(
+        "out/{night}/01-guest-ledger.rev1.txt",
+        "link",
+        "out/{night}/index.txt",
+        "out/.follower/progress",
+      )
+    )
   })
 }
