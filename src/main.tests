@@ -809,19 +809,17 @@ test "the rest of a heading's last line still counts, and so does another time t
   })
 }
 
-fn link(target: Path, at: Path, is_hard: Bool = false) {
-  main_host()
-    .run_function(
-      () => {
-        if is_hard {
-          file_details.make_hard_link(target, at)
-        } else {
-          file_details.make_symlink(target, at)
-        }
-      } catch e {
-        panic("{e}")
-      }
-    )
+fn link(target: Str, at: Str, is_hard: Bool = false) {
+  main_host().run_function(() => make_link(target, at, is_hard) catch e { panic("{e}") })
+}
+
+fn make_link(target: Str, at: Str, is_hard: Bool) {
+  here = io.Folder.open_to_edit(".")
+  if is_hard {
+    file_details.make_hard_link_in(here, target, at)
+  } else {
+    file_details.make_symlink_below(here, at, target)
+  }
 }
 
 // Returns each file in the folder, even the follower's records.
@@ -845,7 +843,7 @@ test "the follower refuses to read its own output" {
     write_file("out/spool/print", "{head}{smith}\x0c")
     expect run_command("out/spool/print out --once") == CommandResult {}
     expect names() == ["spool/print"] + one_ledger
-    link("out/sunrise-inn/2027-01-08/01-guest-ledger.rev1.txt", "link")
+    link("out/{night}/01-guest-ledger.rev1.txt", "link")
     expect_refused(
       each(
         "out/{night}/01-guest-ledger.rev1.txt",
@@ -854,5 +852,69 @@ test "the follower refuses to read its own output" {
         "out/.follower/progress",
       )
     )
+  })
+}
+
+type Route = by_name | by_link | by_hard_link | by_linked_folder
+
+// Returns another name for the file at `path`, which is below out/.
+fn reach(path: Str, route: Route) -> Text {
+  match route {
+    :by_name => return path
+    :by_link | :by_hard_link => link(path, "link", route is :by_hard_link)
+    :by_linked_folder => link("out", "link")
+  }
+
+  if route is :by_linked_folder { "link/{path.trim_prefix("out/")}" } else { "link" }
+}
+
+fn file_two_hotels_and_a_letter() {
+  print(page("1 OF 2", "a") + "Hi\x0c" + page("1 OF 1", "a").replace("SUNRISE", "HARBOR"))
+  file_into()
+}
+
+test "it refuses each file that it made, by any name" (pick: u8, route: Route) {
+  with_tool(() => {
+    file_two_hotels_and_a_letter()
+    made = all_files()
+    expect_refused(reach(made[Int(pick) % made.size].0, route))
+  })
+}
+
+test "and one that's gone for now, since it would be written over" {
+  with_tool(() => {
+    file_two_hotels_and_a_letter()
+    remove_file("out/{night}/index.txt")
+    expect_refused(each("out/{night}/index.txt", "out/.follower/inbox/2"))
+  })
+}
+
+test "it reads any other file in its folder, and doesn't change it" {
+  path = each(
+    "out/print",
+    "out/.follower-print",
+    "out/sunrise-inn/index.txt",
+    "out/{night}/print",
+    "out/{night}/02-sales.rev1.txt",
+    "out/{night}/old/index.txt",
+    "out/sunrise-inn/2027-01-07/index.txt",
+  )
+  with_tool(() => {
+    file_two_hotels_and_a_letter()
+    write_file(path, page("2 OF 2", "b"))
+    write_file("out/.follower/names/harbor-inn_2027-01-07", "junk")  // It isn't needed.
+    expect run_command("{reach(path, each(Route.all))} out --once").exit_code == 0
+    expect index().contains("complete, 2 pages") and read_file(path) == page("2 OF 2", "b")
+  })
+}
+
+test "what was captured is still filed if the print file's path leads nowhere" {
+  with_tool(() => {
+    write_file("out/{night}/index.txt", "mine")
+    print(page("1 OF 1", "a"))
+    expect run_command("print out --once").exit_code == 1
+    remove_file("out/{night}/index.txt")
+    expect run_command("print/below out --once").exit_code == 1
+    expect index().contains("complete, 1 page")
   })
 }
