@@ -104,5 +104,7 @@ Files
 - The follower's files are rewritten or renamed as pages arrive, so notes belong in other files.
 - Whatever is saved over one of those files is still the follower's. After a crash or a failure, so is
   an exact copy of a file that it was making or removing, under the same name.
+- PRINT_FILE is refused if it's anything in `.follower`, a hard link to one of the follower's files, or the
+  name of one that a manager has removed, since that may be written again.
 - If a manager's file has a name that the follower needs, that folder waits until the file is moved.
 - A failure to capture or file is logged once and retried. Only one follower may use a FOLDER.

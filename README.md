@@ -11,6 +11,9 @@ It runs until SIGTERM, SIGINT or SIGHUP, and the next run carries on where it st
 what's there and exits, with 1 if anything failed. `--day-first` reads 08/01/27 as 8 January.
 `--form-lines 66` is for a system that fills each page with blank lines and sends no form feed.
 
+PRINT_FILE may be inside FOLDER. But if it's one of the follower's own files there, even through a link,
+the follower says so and exits with 1, changing no file. That's only checked at the start.
+
 ## Try it
 
     page() {

@@ -5,6 +5,7 @@ import sockets
 import ./filing { Layout }
 import ./follow
 import ./forms { FormLines }
+import ./own_files
 import ./publish
 import ./records { Records }
 
@@ -36,6 +37,10 @@ Options is cli.Cli {
 }
 
 fn run(options: Options) -> u8 {
+  // Nothing is captured or filed until the print file is known not to be the follower's own.
+  claim before follow.run(file, _, _, _) { own_files.has(file, _, _, _) returned false }
+  claim before follow.run_once(file, _, _, _) { own_files.has(file, _, _, _) returned false }
+
   top = io.Folder.open_or_create(options.folder.path())
   own = records.open(top)
 
@@ -44,12 +49,16 @@ fn run(options: Options) -> u8 {
     return io.report(1, "print-follower: another follower is using {options.folder}")
   }
 
+  print_file = options.print_file.path()
+  if own_files.has(print_file, options.folder.path(), top, own) {
+    return io.report(1, "print-follower: {options.print_file} is one of the follower's own files")
+  }
+
   layout = Layout {
     date_order: if options.day_first { :day_first } else { :month_first },
     form_lines: options.form_lines,
   }
 
-  print_file = options.print_file.path()
   if options.once {
     follow.run_once(print_file, top, own, layout)
   } else {

@@ -112,6 +112,15 @@ pub fn update(top: io.Folder, own: Records, path: Str, documents: [Document]) {
   if not pending.is_empty() { Names { written: wanted.keys() }.save(own, list) }
 }
 
+// Returns the names in the folder at `path` that `update` may write over: those of the follower's
+// files, and of any that are listed and have gone.
+pub fn names_in_use(top: io.Folder, own: Records, path: Str) -> List<Text> {
+  listed = own.load<Names>(records.name_for("names", path)) else return []
+  if not top.exists(path) { return listed.written }
+  folder = top.subfolder(path)
+  listed.found_in(folder).keys() + listed.written.filter(name => not folder.exists(name))
+}
+
 // A file that's right is left alone, so its time says when its report last changed.
 fn rewrite(folder: io.Folder, document: Document) {
   claim before io.Folder.save(within, name, _, _, _) {

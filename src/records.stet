@@ -48,3 +48,9 @@ pub fn Records.sync(self, part: Str) { @folder.sync(part) }
 
 // Returns the name of the record in `part` for one of the managers' folders.
 pub fn name_for(part: Str, path: Str) -> Text { "{part}/{path.replace("/", "_")}" }
+
+// Returns the folder that a record of that name is for.
+pub fn path_for(name: Str) -> Text {
+  (hotel, night) = name.cut_last('_')
+  "{hotel}/{night else ""}"
+}

@@ -71,3 +71,19 @@ grep -q 'LAST, revision 1: INCOMPLETE' "$index"
 # Nothing was captured twice, or left over.
 if grep duplicate "$index"; then exit 1; fi
 test "$(ls out)" = sunrise-inn
+
+# Its own files are refused, even through a link.
+ln -s "$index" link
+if "$PROGRAM" link out --once 2> refused; then exit 1; fi
+grep -q 'own files' refused
+
+# Any other file in its folder is read, even if a manager has moved a hotel's folder away.
+page OLD 1 | sed 's/SUNRISE/HARBOR/' > out/print
+page NEW 1 >> out/print
+"$PROGRAM" out/print out --once 2>> log
+mv out/harbor-inn archive
+ln -s ../archive out/harbor-inn
+page NEW 2 >> out/print
+"$PROGRAM" out/print out --once 2> moved
+test ! -s moved
+grep -q 'NEW, revision 1: complete' "$index"
