@@ -34,7 +34,7 @@ pub fn documents(captured: [Captured], newest: Int) -> List<Document> {
   claim every one in captured {
     match one {
       :page(page) => any same in as_compared(pages_among(captured)) {
-        pages.is_same_but_for_content(same, page)
+        pages.is_reading_of(same, page)
       }
       :leftover(leftover) => any file in result {
         file.name == "pages.txt" and file.text.contains(leftover.text)
@@ -49,7 +49,7 @@ pub fn documents(captured: [Captured], newest: Int) -> List<Document> {
 // Settles each page's content in the light of its other copies.
 fn as_compared(night: [Page]) -> List<Page> {
   claim result.size == night.size
-    and every at, page in night { pages.is_same_but_for_content(result[at], page) }
+    and every at, page in night { pages.is_reading_of(result[at], page) }
 
   if night.all(page => page.readings.is_empty()) { return night }
   copies = night.group_by(page => (page.heading.title, page.heading.number))

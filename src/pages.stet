@@ -58,7 +58,7 @@ pub fn Page.is_start_of(self, other: Page) -> Bool {
 // A line such as ARRIVAL DATE 01/09/27 may only happen to have the day that it was printed. That
 // shows if another copy of the page has the same line, and it counts there. Then it does here too.
 pub fn Page.beside(self, copies: [Page]) -> Page {
-  claim is_same_but_for_content(result, self)
+  claim is_reading_of(result, self)
 
   [usual, ..] = @readings else return self
   reading = @readings[1..].first_where(lines => copies.any(other => other.begins_with(lines)))
@@ -66,8 +66,12 @@ pub fn Page.beside(self, copies: [Page]) -> Page {
   Page { ..self, content: reading + @content.trim_prefix(usual) }
 }
 
-pub spec fn is_same_but_for_content(one: Page, other: Page) -> Bool {
-  one == Page { ..other, content: one.content }
+// Whether it's the same page, at most with another of its own readings at the start of its content.
+pub spec fn is_reading_of(one: Page, page: Page) -> Bool {
+  one == Page { ..page, content: one.content }
+    and (one.content == page.content or any reading in page.readings {
+      one.content == reading + page.content.trim_prefix(page.readings[0])
+    })
 }
 
 fn Page.begins_with(self, lines: Str) -> Bool {
