@@ -1,22 +1,13 @@
 # Notes
 
 ## Open questions
-- **Should two partial reprints of different revisions make a new one?** If page 1 of revision 1 is
-  reprinted, and then the rest of revision 2, each repeats an earlier page. But one printing of new
-  figures looks just the same, if it jams or its clock ticks after page 1. Rules 3 and 5 can't both be
-  kept then. The follower hides no figures, so it files a revision that's "put together".
-- **Should a page where the printing may have stopped count as changed, if it's shorter?** `SOLD 1` with
-  no line end, or on a page that's cut short, is taken for the start of `SOLD 12`. A job's last page,
-  if it isn't the report's, may also lack its last rows. Otherwise most jams would make a revision.
-- **Does a line end a report if words follow its `END OF REPORT`?** It does now, for the sake of
-  `END OF REPORT GL100`. So a row `END OF REPORT PERIOD  59.00` makes a report with no page count
-  complete too early. Refusing such lines would leave the first kind of report incomplete for good.
-- **Can a row have a label such as `RUN TIME` or `PRINTED`?** It's taken for a footer, so a reprint whose
-  only change is in `BOILER RUN TIME 1:30` is a duplicate. The alternative is to look only at a page's
-  last lines, which makes a revision of a reprint that has its time anywhere else.
-- **Do some headings have no printing time?** If so, a print file that's emptied and filled again between
-  two looks may have the same first and last 4 KB, and a change between them is then never captured. The
-  alternative is to read the whole file again at each look, or at least at each start.
+- **Can a command that's left half sent be told from a whole one?** The bytes of `ESC @` may also be a
+  command's argument or a picture's dots. They only count as a reset there after a lone `ESC`, or in a
+  picture that goes on to show text. So rule 10 can fail if a job stops just before a command's argument
+  or a picture's last few bytes. Counting them always would split any page whose logo has those two bytes.
+- **Should a footer with a line or two below it need a page break?** It does now, as its rule was given.
+  So a job that stops between `CONFIDENTIAL` and its page break is still split at its footer. Without that
+  need, another hotel's page in another layout would be taken for a footer if it stopped in its first rows.
 
 ## Rules that must always hold
 1. Every captured page belongs to exactly one report, or to the leftovers.

@@ -92,6 +92,8 @@ The labels are listed at the top of src/fields.stet. NOTES.md has the finer rule
   in a heading's `PRINTED 02:14 12` or `RUN 12` might, or the clock in a row's `KEY PRINTED 06:30`. A
   title such as `RUN 2 SUMMARY` that comes before the printing time is lost, which can make its page a
   leftover.
+- **A row's labeled time** is taken for the printing time too. So a reprint whose only change is in
+  `BOILER RUN TIME 1:30` is a duplicate.
 - **A title of one word can be taken for the start of a label.** `AUDIT    DATE: 01/09/27` is read as a
   business date, so its page is a leftover, or is filed under that night by another name in its
   heading. So can the last word of a title that's lost as above, such as `RUN 2 AUDIT`.
@@ -120,6 +122,8 @@ The labels are listed at the top of src/fields.stet. NOTES.md has the finer rule
   count as cut short until the next job starts.
 - **A report has to say where it ends,** by `PAGE 3 OF 3` or a line `END OF REPORT`. One that has
   neither is never labeled complete.
+- **Words may follow `END OF REPORT`,** as in `END OF REPORT GL100`. So a row such as
+  `END OF REPORT PERIOD  59.00` makes a report with no page count complete too early.
 - **Printer commands** are read as Epson's ESC/P. Another printer's may be left in the text, or take some
   of the text with them. A command that moves the head leaves no space. A command that's abandoned, such as
   a picture, can take the next job's reset and first bytes for its own. They're only recovered if what a
@@ -134,11 +138,17 @@ The labels are listed at the top of src/fields.stet. NOTES.md has the finer rule
 - **A page where the printing broke off** is compared only as far as it got. A last row of `SOLD 1` may
   be the start of `SOLD 12`, if it has no line end or its page is cut short. On a page with no page break,
   an unfinished last line isn't compared. If the report has a fuller copy, that's the one in its file.
+  So a shorter page is a repeat wherever the printing may have stopped. That includes a job's last page
+  that lacks its last rows, if it isn't the report's last.
 - **Parts of two revisions,** reprinted one after the other, can look like one resumed job. They then
   make a new revision, which says that it was put together.
+- **A print file that's emptied and refilled between two looks** goes unnoticed if it has the same first
+  and last 4 KB as were read, as it may if headings have no printing time. A change between those is
+  then never captured.
 
 ## What's proved
-A page's *words* are what's compared: its text, without the printing time.
+A page's *words* are what's compared: its text, without the printing time. Deciding whether a date or
+clock in a heading's last line is the printing time is only tested.
 
 Reports
 - Each of a night's pages that has a heading is listed in exactly one report, once.
@@ -157,8 +167,8 @@ Reports
   finished, it can only lack whole lines.
 - Below a heading, no figure is left out of a page's words. That covers each word with a digit, except
   one with a colon or two of `/-.` inside it, and a whole number on a line that names a month. Those are
-  only tested, and so are figures in a heading, finding where it ends, and cutting a line into words. A
-  line that the printing stopped in is left out whole, as the limits say.
+  only tested, and so are figures in a heading and its last line, finding where it ends, and cutting a line
+  into words. A line that the printing stopped in is left out whole, as the limits say.
 
 Folders and files
 - Each page that's read from a finished sheet gets the next serial, and is added once to the record of
@@ -172,12 +182,15 @@ Folders and files
   has noted its exact contents. A name is only listed as written once its file has been made or found,
   and is taken off the list before the file is removed.
 - Captured printing is only removed from the follower's inbox after the progress has been saved.
+- Nothing is captured or filed until the check for the follower's own files has passed PRINT_FILE. The
+  check itself is only tested.
 
 The proofs are about the calls that the follower makes, and not about what a disk keeps. So it's only
 tested that each page is filed once through emptyings, kills, power cuts and a failing disk, and that a
 manager's files outlast those, even one that's saved in the middle of a run. So are reading the records
-back, cutting the file into pages, telling whether a page is whole or ends its report, reading
-headings, taking the printing time out of a reprint, and choosing between a continuation and a revision.
+back, cutting the file into pages at breaks, resets and headings, telling whether a page is whole or ends
+its report, reading headings, taking the printing time out of a reprint, and choosing between a
+continuation and a revision.
 
 At run time, the program is denied any write outside FOLDER.
 

@@ -55,7 +55,7 @@ pub fn is_same_time(field: Field, heading: [List<Field>], order: DateOrder) -> B
 // They're the page's lines from `first` to just before `end`.
 pub type LastLines { first: Int, pub readonly end: Int, known: Known = Known {} }
 
-// `heading` has the fields of the first of `lines`, which end at any line with a name or a figure.
+// `heading` has the fields of each line that `headings.read` took. That stops at another name.
 pub fn find(lines: [Text], heading: [List<Field>], order: DateOrder) -> LastLines {
   last_needed = heading.find_last_where(line => not line.all(field => headings.is_aside(field)))
     else panic("a heading has names")
