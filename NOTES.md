@@ -1,13 +1,9 @@
 # Notes
 
 ## Open questions
-- **Can a command that's left half sent be told from a whole one?** The bytes of `ESC @` may also be a
-  command's argument or a picture's dots. They only count as a reset there after a lone `ESC`, or in a
-  picture that goes on to show text. So rule 10 can fail if a job stops just before a command's argument
-  or a picture's last few bytes. Counting them always would split any page whose logo has those two bytes.
-- **Should a footer with a line or two below it need a page break?** It does now, as its rule was given.
-  So a job that stops between `CONFIDENTIAL` and its page break is still split at its footer. Without that
-  need, another hotel's page in another layout would be taken for a footer if it stopped in its first rows.
+- **Does "a page that was cut short stays so" hold against an `end` rule?** It's taken to mean that a refile
+  gives no page a page break. So a last page with no break does become whole if a refile now finds its
+  `end` line, as it would have been from the start.
 
 ## Rules that must always hold
 1. Every captured page belongs to exactly one report, or to the leftovers.
@@ -21,13 +17,19 @@
 8. A page is filed under the business date in its heading, whatever its title of two words or more
    ends with. README.md's limits give the titles that are taken for a time.
 9. Such a title is kept whole, whichever label is in the next column.
-10. Text that follows a reset never makes the page above it whole, and none of it is lost.
+10. Text that follows a reset never makes the page above it whole, and none of it is lost, unless a
+    half-sent command takes the reset's bytes for its own.
+11. Every rule about a built-in label holds for one that a headings file describes.
+12. A refile loses no captured text and files none twice. After a kill or a power cut, the next run leaves
+    the old pages all as they were, or all refiled.
+13. Within README.md's limits, a refile gives the reports that its options would have given from the start.
 
 ## Other rules
 Pages
 - Blank paper isn't a page.
 - A page is cut short if it has no page break, unless it ends its report with `END OF REPORT`.
-- The page that's still in the printer is filed as it stands, and again when more of it arrives.
+- The page that's still in the printer is filed as it stands, and again when more is printed or the print
+  file is emptied. That goes by the options of the run that sees it.
 - A reset (`ESC @`) with letters or digits both before and after it on one page separates two jobs. The
   first is read as if the printing had stopped there, and the second starts a new page, with any rules
   or blank lines that follow the reset. Any other reset only starts a new line and a new form.
@@ -76,6 +78,25 @@ Printing times
 - Below the heading, only a date or clock with a label such as `PRINTED` or `RUN TIME` is taken for
   the printing time. It has at most one of each, and any other number beside it counts, as the 12 in
   `FOLIOS PRINTED 12  02:14` does. The spacing of such a line doesn't count.
+
+Headings files
+- Words match whatever `:`, `.`, `,` or `#` is at their ends, except in an `end` rule. So `page PG` and
+  `printed PG:` have the same words. An `end` rule's words may be any distance apart.
+- A `#` line may be indented. A rule that isn't UTF-8 is refused.
+- A label only counts if its value follows. So with `night DATE`, `DATE 02:14` is still a printing time.
+- A label of three words or more takes no word from a name either. With `night NIGHT AUDIT DATE`,
+  `NIGHT AUDIT    DATE 01/09/27` is still a title and a printing time.
+- A `hotel` or `skip` column may have decoration around its words. A `hotel` rule outranks `HOTEL:`.
+- A `skip` rule only takes words out of names. A night, a page number or a printing time is still read.
+- In a picture's data, a described page label has to be a whole word, with a space or punctuation after it.
+
+Refiling
+- A refile and the filing of what's new in the same run count together or not at all.
+- It writes every folder again, so a report that a manager has removed comes back.
+- An older version's leftover doesn't show whether its last line was finished. That line is compared, but
+  isn't believed as part of a heading.
+- If a refile splits a page that `--form-lines` ended, the forms were out of step from there on. Each such
+  page that's followed by text with no heading then counts as cut short.
 
 Reports
 - Hotels are the same if their names differ only in case or punctuation. Titles may differ only in
