@@ -1,13 +1,10 @@
 // Picks out the fields of a line, such as its page number and its printing time. Two spaces or more
 // separate the line's columns.
-part halves
+part halves, styles
 
 import time
 import unicode
 import ./proofs/texts
-
-// How to read a date such as 01/08/27.
-pub type DateOrder = month_first | day_first
 
 // A heading's printing time may be written in many ways. In the body those could be figures, so it
 // has to have a date or a clock that can be read. A `strict_heading` has a heading's names, but
@@ -102,7 +99,7 @@ spec fn keeps(field: Field, word: Word) -> Bool {
   field.kind is not :printing_time(_) and field.value.contains(word.text)
 }
 
-pub fn scan(line: Str, order: DateOrder, section: Section) -> List<Field> {
+pub fn scan(line: Str, style: Style, section: Section) -> List<Field> {
   // Below the heading, no figure is taken for the printing time, or for a label.
   claim if section is :body {
     keeps_figures(result, words_of(line), has_month(words_of(line)))
@@ -116,9 +113,9 @@ pub fn scan(line: Str, order: DateOrder, section: Section) -> List<Field> {
         and keeps_figures(fields, words[..at], has_month(words))
     }
 
-    (field, size) = numbered_field(words[at..], order)
+    (field, size) = numbered_field(words[at..], style.order)
       else time_field(words[at..], section)
-      else plain_field(edit words[at..], order, section)
+      else plain_field(edit words[at..], style.order, section)
     fields.push(field)
     at += size
   }

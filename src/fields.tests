@@ -1,9 +1,9 @@
 fn kinds(line: Str, section: Section = :heading) -> List<Kind> {
-  scan(line, :month_first, section).map(field => field.kind)
+  scan(line, Style.new(), section).map(field => field.kind)
 }
 
 fn values(line: Str, section: Section = :heading) -> List<Text> {
-  scan(line, :month_first, section).map(field => field.value)
+  scan(line, Style.new(), section).map(field => field.value)
 }
 
 const night = time.Date { year: 2027, month: 1, day: 8 }
@@ -33,7 +33,7 @@ test "a two-digit year is from 1970 to 2069" {
 }
 
 test "the day may come first, and a date has to exist" {
-  expect scan("BUSINESS DATE 08.01.27", :day_first, :heading)[0].kind == :night(night)
+  expect scan("BUSINESS DATE 08.01.27", Style.new(:day_first), :heading)[0].kind == :night(night)
   line = "BUSINESS DATE " + each("02/29/27", "13/01/27", "01/08/202", "01/08", "99999-01-08")
   expect not kinds(line).any(kind => kind is :night(_))
 }
@@ -66,7 +66,7 @@ test "names, with or without a label" {
 }
 
 test "any line can be scanned" (line: Text, order: DateOrder, section: Section) {
-  expect scan(line, order, section).is_empty() == line.bytes.all(byte => byte == ' ')
+  expect scan(line, Style.new(order), section).is_empty() == line.bytes.all(byte => byte == ' ')
 }
 
 test "in a heading, a labeled time ends at another word or a new column" {

@@ -4,7 +4,7 @@
 import bytes { Bytes }
 import io
 import tasks
-import ./fields { DateOrder }
+import ./fields { Style }
 import ./folders
 import ./forms { Form, FormLines }
 import ./inbox { Chunk }
@@ -16,7 +16,7 @@ import ./sheets { Cutter, Sheet }
 // A backlog is filed in batches of about this size, to keep it out of memory.
 const batch_bytes = 16 << 20
 
-pub data Layout { date_order: DateOrder, form_lines: FormLines? }
+pub data Layout { style: Style, form_lines: FormLines? }
 
 // - `unfinished` has the pages of the paper that's still in the printer. They're shown, since no
 //   page break may ever come, and are read again when there's more.
@@ -180,16 +180,16 @@ fn Progress.read(edit self, chunk: Chunk, layout: Layout) -> List<Captured> {
   // elsewhere.
   claim every one in old @unfinished + @unfinished { @stale.has(folders.folder_of(one)) }
 
-  form = layout.form_lines.map(lines => Form { lines, order: layout.date_order })
+  form = layout.form_lines.map(lines => Form { lines, style: layout.style })
   var done = List<Sheet>()
 
   // Bytes may have been lost in the emptying, so what follows can't be joined to the same page.
   if chunk.addition.is_restart { done.append(@cutter.tear_off(form)) }
   done.append(@cutter.feed(chunk.addition.bytes, form))
-  finished = pages.read_sheets(done, @next_serial, chunk.captured_on, layout.date_order)
+  finished = pages.read_sheets(done, @next_serial, chunk.captured_on, layout.style)
   @next_serial += finished.size
   unfinished =
-    pages.read_sheets(@cutter.in_progress(form), @next_serial, chunk.captured_on, layout.date_order)
+    pages.read_sheets(@cutter.in_progress(form), @next_serial, chunk.captured_on, layout.style)
   mark_folders(edit @stale, @unfinished)
   mark_folders(edit @stale, finished)
   mark_folders(edit @stale, unfinished)

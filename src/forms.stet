@@ -1,14 +1,14 @@
 // Paper that has no form feeds is cut by counting its lines. A job that stops in the middle of a
 // form would put every later break in the wrong place, so the count follows the headings.
-import ./fields { DateOrder, has_text }
+import ./fields { Style, has_text }
 import ./headings
 import ./overprint
 import ./splitting { Place }
 
 pub type FormLines = Int where it >= 1
 
-// The length of a form, and how to read the dates in its heading.
-pub data Form { lines: FormLines, order: DateOrder }
+// The length of a form, and how to read its heading.
+pub data Form { lines: FormLines, style: Style }
 
 // A break may fall in a heading, so it isn't settled until this many more lines have been printed.
 pub const lines_ahead = 2 * headings.max_lines
@@ -29,9 +29,9 @@ pub fn Form.starts(self, paper: [[u8]], top: Int) -> List<Start> {
   // With the next page below it, a footer would pass for a heading. So that page is left out.
   on_form = sources.partition_point(at => at < end)
   page_break = if end < paper.size { some(on_form) } else { none }
-  var places = splitting.find_headings(shown, page_break, @order)
-  if splitting.top_heading(shown, on_form, @order) is some(next) and not is_misread(next, places) {
-    places = splitting.find_headings(shown[..on_form], page_break, @order)
+  var places = splitting.find_headings(shown, page_break, @style)
+  if splitting.top_heading(shown, on_form, @style) is some(next) and not is_misread(next, places) {
+    places = splitting.find_headings(shown[..on_form], page_break, @style)
   }
 
   places.filter_map(place => {

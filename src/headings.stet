@@ -1,7 +1,7 @@
 // Reads the heading that a page begins with.
 import time
 import unicode
-import ./fields { DateOrder, Extent, Field, PageNumber }
+import ./fields { Extent, Field, PageNumber, Style }
 import ./last_lines
 
 // The most lines that a heading may take up, counting blank ones.
@@ -44,10 +44,10 @@ data Parts {
 }
 
 // Returns the heading that `lines` begin with, and the fields of each line that it takes up.
-pub fn read(lines: [Text], order: DateOrder) -> (Heading, List<List<Field>>) {
+pub fn read(lines: [Text], style: Style) -> (Heading, List<List<Field>>) {
   var parts = Parts {}, taken = List<List<Field>>()
   for index, line in lines.first_items(max_lines) {
-    found = parts.scan_next(line, order)
+    found = parts.scan_next(line, style)
     if parts.is_numbered() {
       // What follows a blank line or a rule is the body, so it mustn't supply a missing title.
       if not fields.has_text(line) { break }
@@ -57,7 +57,7 @@ pub fn read(lines: [Text], order: DateOrder) -> (Heading, List<List<Field>>) {
       // A label that comes again would garble the heading, but not with the heading's own time.
       if parts.has_names()
           and found.any(
-            field => parts.has_label_of(field) and last_lines.is_same_time(field, taken, order)
+            field => parts.has_label_of(field) and last_lines.is_same_time(field, taken, style)
           ) {
         break
       }
@@ -76,13 +76,13 @@ pub fn read(lines: [Text], order: DateOrder) -> (Heading, List<List<Field>>) {
 
 // A row such as TIME 12, or a title such as RUN 2 SUMMARY, could pass for a printing time. So once
 // the heading has one, a doubtful line's times are read as the body's would be.
-fn Parts.scan_next(self, line: Str, order: DateOrder) -> List<Field> {
-  found = fields.scan(line, order, :heading)
+fn Parts.scan_next(self, line: Str, style: Style) -> List<Field> {
+  found = fields.scan(line, style, :heading)
   extents = found.filter_map(field => field.extent)
   if @times.is_empty() or extents.is_empty() { return found }
 
   may_be_row = @is_numbered() and @has_names()
-  strict = fields.scan(line, order, if may_be_row { :body } else { :strict_heading })
+  strict = fields.scan(line, style, if may_be_row { :body } else { :strict_heading })
   is_lacking = extents.any(next => @extents.all(earlier => leaves_room(earlier, next)))
 
   // RUN 2 AUDIT  DATE 01/09/27 has two fields either way, but only one way has the name.

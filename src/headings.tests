@@ -1,9 +1,7 @@
-fn heading_of(text: Str) -> Heading {
-  read(text.split('\n').map(line => copy line), :month_first).0
-}
+fn heading_of(text: Str) -> Heading { read(text.split('\n').map(line => copy line), Style.new()).0 }
 
 fn size_of(text: Str) -> Int {
-  read(text.split('\n').map(line => copy line), :month_first).1.size
+  read(text.split('\n').map(line => copy line), Style.new()).1.size
 }
 
 const usual = """

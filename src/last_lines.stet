@@ -1,19 +1,19 @@
 // The lines right below a heading's names, night and page number may have its printing time, with
 // other things beside it, as in TIME 02:14  CLERK JB.
-import ./fields { DateOrder, Extent, Field, Half }
+import ./fields { Extent, Field, Half, Style }
 import ./headings
 
 // What's known of a heading's printing time. `extents` also covers the forms that can't be read as
 // halves. `supplied` has the halves that only the last lines give, as they were printed.
 type Known { halves: List<Half> = [], extents: List<Extent> = [], supplied: List<Text> = [] }
 
-fn Known.of(heading: [List<Field>], order: DateOrder) -> Known {
+fn Known.of(heading: [List<Field>], style: Style) -> Known {
   var known = Known {}
   for line in heading {
     for field in line {
       extent = field.extent else continue
       known.extents.push(extent)
-      for half in fields.halves_in(field.value, order) { known.add(half) }
+      for half in fields.halves_in(field.value, style.order) { known.add(half) }
     }
   }
 
@@ -34,10 +34,10 @@ fn Known.has_place_for(self, half: Half) -> Bool {
   @lacks(half.extent) or @halves.any(own => own.agrees_with(half))
 }
 
-fn Known.learn_from(edit self, line: Str, order: DateOrder) {
-  for field in fields.scan(line, order, :heading) {
+fn Known.learn_from(edit self, line: Str, style: Style) {
+  for field in fields.scan(line, style, :heading) {
     if field.label is :absent { continue }
-    for half in fields.halves_in(field.value, order) {
+    for half in fields.halves_in(field.value, style.order) {
       // CHECK PRINTED 1201 is a row.
       if (half.is_vague and field.label is :after_words) or not @has_place_for(half) { continue }
       if @lacks(half.extent) { @supplied.push(half.written) }
@@ -47,8 +47,8 @@ fn Known.learn_from(edit self, line: Str, order: DateOrder) {
 }
 
 // Whether the field only repeats or completes the printing time in the heading's lines so far.
-pub fn is_same_time(field: Field, heading: [List<Field>], order: DateOrder) -> Bool {
-  (known, halves) = (Known.of(heading, order), fields.halves_in(field.value, order))
+pub fn is_same_time(field: Field, heading: [List<Field>], style: Style) -> Bool {
+  (known, halves) = (Known.of(heading, style), fields.halves_in(field.value, style.order))
   not halves.is_empty() and halves.all(half => known.has_place_for(half))
 }
 
@@ -56,16 +56,16 @@ pub fn is_same_time(field: Field, heading: [List<Field>], order: DateOrder) -> B
 pub type LastLines { first: Int, pub readonly end: Int, known: Known = Known {} }
 
 // `heading` has the fields of each line that `headings.read` took. That stops at another name.
-pub fn find(lines: [Text], heading: [List<Field>], order: DateOrder) -> LastLines {
+pub fn find(lines: [Text], heading: [List<Field>], style: Style) -> LastLines {
   last_needed = heading.find_last_where(line => not line.all(field => headings.is_aside(field)))
     else panic("a heading has names")
   var found = LastLines { first: last_needed + 1, end: heading.size }
   if not (lines.get(found.first) is some(line) and fields.has_text(line)) { return found }
-  found.known = Known.of(heading, order)
-  for line in lines[found.first..heading.size] { found.known.learn_from(line, order) }
+  found.known = Known.of(heading, style)
+  for line in lines[found.first..heading.size] { found.known.learn_from(line, style) }
   for line in lines.first_items(headings.max_lines + 1)[heading.size..] {
-    found.known.learn_from(line, order)
-    if fields.without_repeats(line, found.known.halves, order) == line { break }
+    found.known.learn_from(line, style)
+    if fields.without_repeats(line, found.known.halves, style.order) == line { break }
     found.end += 1
   }
 
@@ -79,11 +79,12 @@ pub fn LastLines.complete(self, printed_at: Str) -> Text {
 
 // Takes what's compared of each line up to `end`, and joins them without the printing time. A date
 // or a clock may only be the same by chance, so any further readings keep one or both.
-pub fn LastLines.readings(self, top: [Text], order: DateOrder) -> List<Text> {
+pub fn LastLines.readings(self, top: [Text], style: Style) -> List<Text> {
   var readings = List<Text>()
   for (cuts_date, cuts_clock) in [(true, true), (false, true), (true, false), (false, false)] {
     own = @known.halves.filter(half => if half.extent is :clock { cuts_clock } else { cuts_date })
-    lines = top[..@first] + top[@first..].map(line => fields.without_repeats(line, own, order))
+    lines =
+      top[..@first] + top[@first..].map(line => fields.without_repeats(line, own, style.order))
     readings.push_unique(lines.filter(line => not line.is_empty()).join("\n"))
   }
 

@@ -2,6 +2,7 @@
 import cli
 import io
 import sockets
+import ./fields { Style }
 import ./filing { Layout }
 import ./follow
 import ./forms { FormLines }
@@ -55,7 +56,7 @@ fn run(options: Options) -> u8 {
   }
 
   layout = Layout {
-    date_order: if options.day_first { :day_first } else { :month_first },
+    style: Style.new(if options.day_first { :day_first } else { :month_first }),
     form_lines: options.form_lines,
   }
 

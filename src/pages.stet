@@ -1,7 +1,7 @@
 // Turns a sheet into pages. A sheet is usually one page, but a job that's abandoned sends no page
 // break, so the next job's heading lands further down the same sheet.
 import time
-import ./fields { DateOrder, Field, has_figures }
+import ./fields { Field, Style, has_figures }
 import ./headings { Fault, Heading }
 import ./last_lines
 import ./overprint
@@ -87,7 +87,7 @@ pub fn read_sheets(
   sheets: [Sheet],
   first_serial: Int,
   captured_on: time.Date,
-  order: DateOrder,
+  style: Style,
 ) -> List<Captured> {
   claim are_numbered_from(result, first_serial)
   claim every read_sheet(_, _, _, _) returned found {
@@ -96,7 +96,7 @@ pub fn read_sheets(
 
   var captured = List<Captured>()
   for sheet in sheets {
-    captured.append(read_sheet(sheet, first_serial + captured.size, captured_on, order))
+    captured.append(read_sheet(sheet, first_serial + captured.size, captured_on, style))
   }
 
   captured
@@ -106,20 +106,20 @@ fn read_sheet(
   sheet: Sheet,
   first_serial: Int,
   captured_on: time.Date,
-  order: DateOrder,
+  style: Style,
 ) -> List<Captured> {
   claim are_numbered_from(result, first_serial)
 
   var captured = List<Captured>()
   shown = overprint.lines(sheet.strokes)
   page_break = if sheet.was_fed { some(shown.size) } else { none }
-  pieces = splitting.split_at_headings(shown, page_break, order)
+  pieces = splitting.split_at_headings(shown, page_break, style)
   for index, lines in pieces {
     first = lines.find_where(line => not line.is_empty()) else continue
     text = lines[first..].join("\n").trim_end()
     serial = first_serial + captured.size
     was_fed = sheet.was_fed and index == pieces.size - 1
-    captured.push(read_page(lines, serial, text, was_fed, order) catch fault {
+    captured.push(read_page(lines, serial, text, was_fed, style) catch fault {
       Captured.leftover(Leftover { serial, captured_on, fault, text })
     })
   }
@@ -127,7 +127,7 @@ fn read_sheet(
   captured
 }
 
-fn read_page(lines: [Text], serial: Int, text: Str, was_fed: Bool, order: DateOrder) -> Captured {
+fn read_page(lines: [Text], serial: Int, text: Str, was_fed: Bool, style: Style) -> Captured {
   claim if succeeds {
     result is :page(page) and page.serial == serial and page.text == text
   }
@@ -135,13 +135,13 @@ fn read_page(lines: [Text], serial: Int, text: Str, was_fed: Bool, order: DateOr
   // The line that the printing stopped in can't be trusted, since PAGE 1 may have been PAGE 12.
   is_finished = was_fed or lines.last() is some(line) and headings.is_end_mark(line)
   sure = between_decorations(if is_finished { lines } else { lines[..lines.size - 1] }, was_fed)
-  (found, taken) = headings.read(sure, order)
-  last = last_lines.find(sure, taken, order)
+  (found, taken) = headings.read(sure, style)
+  last = last_lines.find(sure, taken, style)
   heading = Heading { ..found, printed_at: last.complete(found.printed_at) }
   top = taken.map(line => heading_content(line))
-    + sure[taken.size..last.end].map(line => body_content(line, order))
-  var readings = last.readings(top, order)
-  content = compared_text(readings[0], sure[last.end..], order)
+    + sure[taken.size..last.end].map(line => body_content(line, style))
+  var readings = last.readings(top, style)
+  content = compared_text(readings[0], sure[last.end..], style)
   if readings.size == 1 { readings.clear() }
   says_end = sure.any(line => headings.is_end_mark(line))
   stops_mid_line = is_finished and lines.last() != ""
@@ -149,11 +149,11 @@ fn read_page(lines: [Text], serial: Int, text: Str, was_fed: Bool, order: DateOr
 }
 
 // Returns what has to be the same in a reprint.
-fn compared_text(heading: Str, body: [Text], order: DateOrder) -> Text {
+fn compared_text(heading: Str, body: [Text], style: Style) -> Text {
   // Each line below the heading counts as it is, or at least with all its figures.
   claim every line in body { result.contains(line) or has_figures(result, line) }
 
-  lines = [copy heading] + body.map(line => body_content(line, order))
+  lines = [copy heading] + body.map(line => body_content(line, style))
   kept = lines.filter(line => not line.is_empty())
   prove every at, line in body {
     kept.join("\n").contains(line) or has_figures(kept.join("\n"), line)
@@ -180,11 +180,11 @@ fn heading_content(line: [Field]) -> Text {
 
 // A wider time may move the rest of its line, so such a line loses its spacing too. Other lines
 // keep theirs, since a figure means something else in another column.
-fn body_content(line: Str, order: DateOrder) -> Text {
+fn body_content(line: Str, style: Style) -> Text {
   claim result == line or has_figures(result, line)
 
   if not fields.mentions(line, "PRINT") and not fields.mentions(line, "RUN") { return line }
-  found = fields.scan(line, order, :body)
+  found = fields.scan(line, style, :body)
   kept = found.filter(field => field.kind is not :printing_time(_))
   if kept.size == found.size { line } else { values(kept) }
 }

@@ -1,5 +1,6 @@
 // Made-up printing, for the tests of every module.
 import time
+import ./fields { Style }
 import ./forms { Form, FormLines }
 import ./pages { Captured }
 import ./sheets { Cutter }
@@ -18,12 +19,12 @@ pub fn page(number: Str, body: Str, at: Str = "02:14", title: Str = "GUEST LEDGE
 }
 
 pub fn form_of(length: FormLines?) -> Form? {
-  length.map(lines => Form { lines, order: :month_first })
+  length.map(lines => Form { lines, style: Style.new() })
 }
 
 pub fn capture(stream: [u8], form_lines: FormLines? = none) -> List<Captured> {
   form = form_of(form_lines)
   var cutter = Cutter.new()
   finished = cutter.feed(stream, form)
-  pages.read_sheets(finished + cutter.in_progress(form), 1, today, :month_first)
+  pages.read_sheets(finished + cutter.in_progress(form), 1, today, Style.new())
 }

@@ -1,5 +1,5 @@
 // Finds the headings that come further down a sheet, after a job that sent no page break.
-import ./fields { DateOrder, Field }
+import ./fields { Field, Style }
 import ./headings { Heading }
 import ./slugs
 
@@ -12,8 +12,8 @@ pub type Slot = name | page | night | time
 // alike.
 data Found { heading: Heading, layout: List<List<Slot>> }
 
-fn read(lines: [Text], order: DateOrder) -> Found {
-  (heading, taken) = headings.read(lines, order)
+fn read(lines: [Text], style: Style) -> Found {
+  (heading, taken) = headings.read(lines, style)
   Found { heading, layout: taken.map(line => line.filter_map(field => slot_of(field))) }
 }
 
@@ -32,10 +32,10 @@ fn slot_of(field: Field) -> Slot? {
 pub fn split_at_headings(
   take sheet: List<Text>,
   page_break: Int?,
-  order: DateOrder,
+  style: Style,
 ) -> List<List<Text>> {
   var lines = sheet, pieces = List<List<Text>>(), start = 0
-  while next_heading(lines[start..], page_break.map(at => at - start), order)
+  while next_heading(lines[start..], page_break.map(at => at - start), style)
       is some((offset, column)) {
     at = start + offset
     pieces.push(lines[start..at] + [copy lines[at][..column]])
@@ -50,10 +50,10 @@ pub fn split_at_headings(
 // Where a heading is. It starts on `line`, and has its page number on the line `numbered`.
 pub data Place { line: Int, numbered: Int, layout: List<List<Slot>>, is_mid_line: Bool = false }
 
-pub fn find_headings(lines: [Text], page_break: Int?, order: DateOrder) -> List<Place> {
+pub fn find_headings(lines: [Text], page_break: Int?, style: Style) -> List<Place> {
   var places = List<Place>(), at = 0, is_mid_line = false
-  for piece in split_at_headings(copy lines, page_break, order) {
-    if top_heading(piece, 0, order) is some(top) {
+  for piece in split_at_headings(copy lines, page_break, style) {
+    if top_heading(piece, 0, style) is some(top) {
       places.push(Place { ..top, line: at + top.line, numbered: at + top.numbered, is_mid_line })
     }
 
@@ -65,39 +65,39 @@ pub fn find_headings(lines: [Text], page_break: Int?, order: DateOrder) -> List<
 }
 
 // Returns the heading that the text from line `from` begins with, if it has one.
-pub fn top_heading(lines: [Text], from: Int, order: DateOrder) -> Place? {
+pub fn top_heading(lines: [Text], from: Int, style: Style) -> Place? {
   line = from + (try lines[from..].find_where(each => fields.has_text(each)))
-  found = read(lines[line..], order) catch _ { return none }
+  found = read(lines[line..], style) catch _ { return none }
   below = found.layout.find_where(slots => slots.has(:page)) else panic("a heading has a number")
   Place { line, numbered: line + below, layout: found.layout }
 }
 
 // Returns the line and the column of the first heading that isn't at the top of `lines`.
-fn next_heading(lines: [Text], page_break: Int?, order: DateOrder) -> (Int, Int)? {
+fn next_heading(lines: [Text], page_break: Int?, style: Style) -> (Int, Int)? {
   top = try lines.find_where(line => fields.has_text(line))
   var own: Found? = none, body = top + 1, has_hotel = true
   {
-    found = read(lines[top..], order)
+    found = read(lines[top..], style)
     (own, body) = (found, top + found.layout.size)
   } catch fault {
     has_hotel = fault is :garbled
   }
 
-  hotel = if has_hotel { first_name(lines[top], order) } else { none }
+  hotel = if has_hotel { first_name(lines[top], style) } else { none }
   for at in top..lines.size {
     // The same hotel's name shows where a heading starts, even in the middle of a line.
     if hotel is some(name) and column_of_repeat(lines[at], lines[top], name) is some(column) {
       rest = [copy lines[at][column..]] + lines[at + 1..].first_items(headings.max_lines + 1)
       if (at > top or column > 0)
-          and first_name(rest[0], order) == name
-          and starts_page(rest, to_break(lines, at, page_break), own, order) {
+          and first_name(rest[0], style) == name
+          and starts_page(rest, to_break(lines, at, page_break), own, style) {
         return (at, column)
       }
     }
 
-    if at >= body and has_page_number(lines[at], order) {
+    if at >= body and has_page_number(lines[at], style) {
       from = max(body, at + 1 - headings.max_lines)
-      if start_above(lines[from..], at - from, page_break.map(end => end - from), own, order)
+      if start_above(lines[from..], at - from, page_break.map(end => end - from), own, style)
           is some(start) {
         return (from + start, 0)
       }
@@ -109,11 +109,11 @@ fn next_heading(lines: [Text], page_break: Int?, order: DateOrder) -> (Int, Int)
 
 // Returns where the heading starts whose page number is on line `at`. It's taken to be laid out
 // like the page's own, or else to start as close to that line as it can.
-fn start_above(lines: [Text], at: Int, page_break: Int?, own: Found?, order: DateOrder) -> Int? {
+fn start_above(lines: [Text], at: Int, page_break: Int?, own: Found?, style: Style) -> Int? {
   var closest: Int? = none
   for start in reverse 0..at + 1 {
     if not fields.has_text(lines[start]) { continue }
-    found = read(lines[start..], order) catch _ { continue }
+    found = read(lines[start..], style) catch _ { continue }
     if not found.is_footer(own, lines[start..]) {
       if found.layout == own?.layout { return start }
       if found.is_at_foot(own, to_break(lines, start, page_break)) { continue }
@@ -126,8 +126,8 @@ fn start_above(lines: [Text], at: Int, page_break: Int?, own: Found?, order: Dat
   closest
 }
 
-fn first_name(line: Str, order: DateOrder) -> Text? {
-  (try fields.scan(line, order, :heading).first_where(field => field.kind is :name | :hotel)).value
+fn first_name(line: Str, style: Style) -> Text? {
+  (try fields.scan(line, style, :heading).first_where(field => field.kind is :name | :hotel)).value
 }
 
 // Returns where `line` would have to start for `name` to be in the same place as in `model`.
@@ -146,9 +146,9 @@ fn opening(line: Str) -> List<u8> {
   (line.words().first() else "").bytes.map(byte => if byte.is_digit() { '0' } else { byte })
 }
 
-fn has_page_number(line: Str, order: DateOrder) -> Bool {
+fn has_page_number(line: Str, style: Style) -> Bool {
   fields.mentions(line, "PAGE")
-    and fields.scan(line, order, :heading).any(field => field.kind is :page(_))
+    and fields.scan(line, style, :heading).any(field => field.kind is :page(_))
 }
 
 // Returns the lines from `at` to the page break, or no lines if there's no break below it.
@@ -156,8 +156,8 @@ fn to_break(lines: [Text], at: Int, page_break: Int?) -> [Text] {
   if page_break is some(end) and at < end { lines[at..end] } else { lines[..0] }
 }
 
-fn starts_page(lines: [Text], foot: [Text], own: Found?, order: DateOrder) -> Bool {
-  found = read(lines, order) catch _ { return false }
+fn starts_page(lines: [Text], foot: [Text], own: Found?, style: Style) -> Bool {
+  found = read(lines, style) catch _ { return false }
   not found.is_footer(own, lines) and not found.is_at_foot(own, foot)
 }
 
