@@ -54,7 +54,7 @@ In any layout, within the first eight lines of a page:
 | The page number | `PAGE 2`, `PAGE 2 OF 3` or `PAGE 2/3`. With no count, an `END OF REPORT` line ends the report |
 | The printing time, if any | `PRINTED 01/09/27 - 02:14`, `TIME 0214` or `SAT 01/09/27 02:14` |
 
-The labels are listed at the top of src/fields.stet. NOTES.md has the finer rules.
+The labels are listed at the top of src/styles.stet. NOTES.md has the finer rules.
 
 ### A name beside a label
 - A name of two words or more keeps its last word when two or more spaces follow it, even if that word

@@ -31,29 +31,17 @@ pub type Extent = date | clock | either | both
 pub type Label = absent | apart | after_words
 
 // `value` is the field without its label. Only a time has an `extent` or a `label`.
+// `label_size` counts the words in the label of a night, a page number or a time.
 // `ends_like_label` marks a name whose last word would spell a label with the next column's first.
 pub data Field {
   kind: Kind,
   value: Text,
   extent: Extent? = none,
   label: Label = :absent,
+  label_size: Int = 0,
   ends_like_label: Bool = false,
 }
 
-const night_labels: List<Text> = ["BUSINESS DATE", "BUSINESS NIGHT", "BUS DATE", "AUDIT DATE"]
-
-const printing_labels: List<Text> = [
-  "PRINTED", "REPORT PRINTED", "PRINT DATE", "PRINT TIME", "RUN DATE", "RUN TIME",
-]
-
-// These are printing labels too, but only in a heading, and only within one column.
-const heading_labels: List<Text> = [
-  "DATE PRINTED", "TIME PRINTED", "DATE/TIME", "DATE/TIME PRINTED", "PRINT DATE/TIME",
-  "RUN DATE/TIME",
-]
-
-const all_labels: List<Text> = night_labels + printing_labels + heading_labels
-const time_labels: List<Text> = ["DATE", "TIME", "RUN"]
 const time_words: List<Text> = ["ON", "AT", "AM", "PM", "A.M", "P.M", "UTC", "GMT"]
 
 const day_names: List<Text> = [
@@ -99,6 +87,13 @@ spec fn keeps(field: Field, word: Word) -> Bool {
   field.kind is not :printing_time(_) and field.value.contains(word.text)
 }
 
+// Whether the field, which takes up `size` of the words, keeps each figure that follows its label.
+spec fn takes_no_figure(field: Field, size: Int, words: [Word]) -> Bool {
+  0 <= field.label_size <= size <= words.size and every word in words[field.label_size..size] {
+    not is_figure(word.key, has_month(words)) or keeps(field, word)
+  }
+}
+
 pub fn scan(line: Str, style: Style, section: Section) -> List<Field> {
   // Below the heading, no figure is taken for the printing time, or for a label.
   claim if section is :body {
@@ -113,9 +108,17 @@ pub fn scan(line: Str, style: Style, section: Section) -> List<Field> {
         and keeps_figures(fields, words[..at], has_month(words))
     }
 
-    (field, size) = numbered_field(words[at..], style.order)
-      else time_field(words[at..], section)
-      else plain_field(edit words[at..], style.order, section)
+    (field, size) = whole_name(edit words[at..], 0, style, section)
+      else labeled_field(words[at..], style, section)
+      else unlabeled_time(words[at..], section)
+      else plain_field(edit words[at..], style, section)
+
+    // The label is left out of its field, so one that has a figure is kept apart.
+    label = words[at..at + field.label_size]
+    if section is :body and label.any(word => has_digit(word.key)) {
+      fields.push(Field { kind: :other, value: joined(label) })
+    }
+
     fields.push(field)
     at += size
   }
@@ -180,109 +183,123 @@ fn as_printed(words: [Word]) -> Text {
   words.map(word => if word.is_attached { word.text } else { " {word.text}" }).join("").trim_start()
 }
 
-// Returns the number of words in the label that `words` begin with.
-fn label_size(words: [Word], labels: [Text]) -> Int? {
-  claim if result is some(size) and every label in labels { not has_digit(label) } {
-    1 <= size <= words.size and every word in words[..size] { not has_digit(word.key) }
+// This function and the next six return the field that `words` begin with, and how many words it
+// takes up. A label only counts if its value follows.
+fn labeled_field(
+  words: [Word],
+  style: Style,
+  section: Section,
+  is_in_name: Bool = false,
+) -> (Field, Int)? {
+  claim if section is :body and result is some((field, size)) {
+    takes_no_figure(field, size, words)
   }
 
-  if words.size >= 2 and labels.has("{words[0].key} {words[1].key}") { return 2 }
-  if labels.has(words[0].key) { 1 } else { none }
+  for label in style.labels {
+    if not label.begins(words) { continue }
+    start = label.keys.size
+    found = match label.role {
+      :night => night_field(words, start, style.order)
+      :page => page_field(words, start)
+      :heading_printing if section is not :heading or (start > 1 and words[1].starts_column) => none
+      :time if is_in_name => none
+      :printing | :heading_printing | :time => labeled_time(words, label, section)
+    }
+
+    if found is some((field, size)) { return (Field { ..field, label_size: start }, size) }
+  }
+
+  none
 }
 
-fn printing_label_size(words: [Word], section: Section) -> Int? {
-  if section is not :heading { return label_size(words, printing_labels) }
-  column = if words.size >= 2 and words[1].starts_column { words[..1] } else { words }
-  label_size(column, heading_labels) else label_size(words, printing_labels)
+fn night_field(words: [Word], start: Int, order: DateOrder) -> (Field, Int)? {
+  date = try parse_date((try words.get(start)).key, order)
+  (Field { kind: :night(date), value: words[start].text }, start + 1)
 }
 
-// This function and the next two return a field, and how many words it takes up.
-fn numbered_field(words: [Word], order: DateOrder) -> (Field, Int)? {
-  claim if result is some((field, size)) {
-    0 <= size <= words.size
-      and every word in words[..size] { not has_digit(word.key) or keeps(field, word) }
-  }
-
-  if label_size(words, night_labels) is some(size) {
-    date = try parse_date((try words.get(size)).key, order)
-    return (Field { kind: :night(date), value: words[size].text }, size + 1)
-  }
-
-  if words[0].key != "PAGE" { return none }
-  (first, rest) = (try words.get(1)).key.cut('/')
+fn page_field(words: [Word], start: Int) -> (Field, Int)? {
+  value = words[start..]
+  (first, rest) = (try value.first()).key.cut('/')
   number = try whole_number(first)
-  size = if rest is none and words.size >= 4 and words[2].key is "OF" | "/" { 4 } else { 2 }
-  last = if size == 4 { some(words[3].key[..]) } else { rest }
+  size = if rest is none and value.size >= 3 and value[1].key is "OF" | "/" { 3 } else { 1 }
+  last = if size == 3 { some(value[2].key[..]) } else { rest }
   total = if last is some(text) { some(try whole_number(text)) } else { none }
-  (Field { kind: :page(PageNumber { number, total }), value: joined(words[1..size]) }, size)
+  (Field { kind: :page(PageNumber { number, total }), value: joined(value[..size]) }, start + size)
 }
 
-fn time_field(words: [Word], section: Section) -> (Field, Int)? {
-  claim if section is :body and result is some((_, size)) {
-    0 <= size <= words.size
-      and every word in words[..size] { not is_figure(word.key, has_month(words)) }
+fn labeled_time(words: [Word], label: Phrase, section: Section) -> (Field, Int)? {
+  start = label.keys.size
+  size = try match section {
+    :heading => free_time_size(words[start..])
+    :strict_heading => strict_time_size(words[start..])
+    :body => body_time_size(words[start..])
   }
 
-  labeled = printing_label_size(words, section)
-  start = labeled else label_size(words, time_labels) else 0
-  size = try if start > 0 and section is :heading {
-    free_time_size(words[start..])
-  } else if section is :body and (start > 0 or is_date_or_clock(words[0].key)) {
-    body_time_size(words[start..])
-  } else if start > 0 or is_date_or_clock(words[0].key) {
-    strict_time_size(words[start..])
+  end = start + size
+  is_printing = label.role is not :time
+  field = Field {
+    kind: if is_printing { :printing_time(joined(words[..start])) } else { :some_time },
+    value: as_printed(words[start..end]),
+    extent: extent_of(words[..end]),
+    label: if is_printing and not words[0].starts_column { :after_words } else { :apart },
+  }
+
+  (field, end)
+}
+
+fn unlabeled_time(words: [Word], section: Section) -> (Field, Int)? {
+  claim if section is :body and result is some((field, size)) {
+    takes_no_figure(field, size, words)
+  }
+
+  size = try if is_date_or_clock(words[0].key) {
+    if section is :body { body_time_size(words) } else { strict_time_size(words) }
   } else if section is :heading {
     named_time_size(words)
   } else {
     none
   }
 
-  end = start + size
-  kind: Kind = if labeled is none { :some_time } else { :printing_time(joined(words[..start])) }
-  label: Label = if start == 0 {
-    :absent
-  } else if labeled is none or words[0].starts_column {
-    :apart
-  } else {
-    :after_words
-  }
-
-  (
-    Field { kind, value: as_printed(words[start..end]), extent: extent_of(words[..end]), label },
-    end,
-  )
+  time = words[..size]
+  (Field { kind: :some_time, value: as_printed(time), extent: extent_of(time) }, size)
 }
 
-fn plain_field(edit words: [Word], order: DateOrder, section: Section) -> (Field, Int) {
+fn plain_field(edit words: [Word], style: Style, section: Section) -> (Field, Int) {
   claim if section is :body {
-    words == old words
-      and 0 <= result.1 <= words.size
-      and every word in words[..result.1] { not has_digit(word.key) or keeps(result.0, word) }
+    words == old words and takes_no_figure(result.0, result.1, words)
   }
 
-  var size = 1, ends_like_label = false
+  var size = 1
   while size < words.size and not words[size].starts_column {
-    if section is not :body
-        and spells_label_over_gap(words[size..])
-        and is_long_name(words[..size + 1]) {
-      ends_like_label = true
-      size += 1
-      words[size].starts_column = true  // The next column is read by itself, even after a colon.
-      break
-    }
-
-    if numbered_field(words[size..], order) is not none { break }
-    if printing_label_size(words[size..], section) is not none
-        and time_field(words[size..], section) is not none {
-      break
-    }
-
+    if whole_name(edit words, size, style, section) is some(found) { return found }
+    if labeled_field(words[size..], style, section, is_in_name: true) is not none { break }
     size += 1
   }
 
-  kind = plain_kind(words[..size])
+  (field_of(words[..size]), size)
+}
+
+// A name of two words or more keeps its last words, if they'd only spell a label with the next
+// column's first. That label would begin at `from`.
+fn whole_name(edit words: [Word], from: Int, style: Style, section: Section) -> (Field, Int)? {
+  if section is :body { return none }
+  for label in style.labels {
+    if not label.begins(words[from..]) { continue }
+    gap = words[from + 1..from + label.keys.size].find_where(word => word.follows_gap) else continue
+    size = from + 1 + gap
+    if is_long_name(words[..size]) {
+      words[size].starts_column = true  // The next column is read by itself, even after a colon.
+      return (Field { ..field_of(words[..size]), ends_like_label: true }, size)
+    }
+  }
+
+  none
+}
+
+fn field_of(words: [Word]) -> Field {
+  kind = plain_kind(words)
   start = if kind is :hotel | :title { 1 } else { 0 }
-  (Field { kind, value: joined(words[start..size]), ends_like_label }, size)
+  Field { kind, value: joined(words[start..]) }
 }
 
 // This may be asked at each gap in a long line, so it reads no more words than it has to.
@@ -295,10 +312,6 @@ fn plain_kind(words: [Word]) -> Kind {
       :other
     else => if words.any(word => has_letter(word.text)) { :name } else { :figure }
   }
-}
-
-fn spells_label_over_gap(words: [Word]) -> Bool {
-  words.get(1) is some(next) and next.follows_gap and label_size(words, all_labels) == 2
 }
 
 // Whether the words are a name of two words or more, not counting its label or any decoration.
