@@ -110,7 +110,7 @@ pub fn scan(line: Str, style: Style, section: Section) -> List<Field> {
 
     (field, size) = whole_name(edit words[at..], 0, style, section)
       else labeled_field(words[at..], style, section)
-      else unlabeled_time(words[at..], section)
+      else unlabeled_time(words[at..], style, section)
       else plain_field(edit words[at..], style, section)
 
     // The label is left out of its field, so one that has a figure is kept apart.
@@ -142,10 +142,9 @@ fn words_of(line: Str) -> List<Word> {
     if spaced.is_empty() { (follows_gap, starts_column) = (true, true) }
     for index, text in apart_from_label(spaced) {
       follows_label = words.last() is some(last) and last.text.ends_with(":")
-      key = text.upper_ascii().trim_chars(punctuation)
       words.push(Word {
         text,
-        key,
+        key: key_of(text),
         follows_gap,
         starts_column: starts_column and not follows_label,
         is_attached: index > 0,
@@ -158,6 +157,15 @@ fn words_of(line: Str) -> List<Word> {
   }
 
   words
+}
+
+fn key_of(word: Str) -> Text {
+  bare = word.trim_chars(punctuation)
+  capitals(if bare.is_empty() { word } else { bare })
+}
+
+fn capitals(text: Str) -> Text {
+  if text.is_ascii() { text.upper_ascii() } else { unicode.upper(text) }
 }
 
 // Makes two words of PAGE:1.
@@ -183,7 +191,7 @@ fn as_printed(words: [Word]) -> Text {
   words.map(word => if word.is_attached { word.text } else { " {word.text}" }).join("").trim_start()
 }
 
-// This function and the next six return the field that `words` begin with, and how many words it
+// This function and the next seven return the field that `words` begin with, and how many words it
 // takes up. A label only counts if its value follows.
 fn labeled_field(
   words: [Word],
@@ -199,17 +207,24 @@ fn labeled_field(
     if not label.begins(words) { continue }
     start = label.keys.size
     found = match label.role {
-      :night => night_field(words, start, style.order)
-      :page => page_field(words, start)
+      :night | :page => numbered_field(words, label, style.order)
       :heading_printing if section is not :heading or (start > 1 and words[1].starts_column) => none
       :time if is_in_name => none
-      :printing | :heading_printing | :time => labeled_time(words, label, section)
+      :printing | :heading_printing | :time => labeled_time(words, label, style, section)
     }
 
     if found is some((field, size)) { return (Field { ..field, label_size: start }, size) }
   }
 
   none
+}
+
+fn numbered_field(words: [Word], label: Phrase, order: DateOrder) -> (Field, Int)? {
+  match label.role {
+    :night => night_field(words, label.keys.size, order)
+    :page => page_field(words, label.keys.size)
+    :printing | :heading_printing | :time => none
+  }
 }
 
 fn night_field(words: [Word], start: Int, order: DateOrder) -> (Field, Int)? {
@@ -227,7 +242,7 @@ fn page_field(words: [Word], start: Int) -> (Field, Int)? {
   (Field { kind: :page(PageNumber { number, total }), value: joined(value[..size]) }, start + size)
 }
 
-fn labeled_time(words: [Word], label: Phrase, section: Section) -> (Field, Int)? {
+fn labeled_time(words: [Word], label: Phrase, style: Style, section: Section) -> (Field, Int)? {
   start = label.keys.size
   size = try match section {
     :heading => free_time_size(words[start..])
@@ -235,19 +250,19 @@ fn labeled_time(words: [Word], label: Phrase, section: Section) -> (Field, Int)?
     :body => body_time_size(words[start..])
   }
 
-  end = start + size
+  end = start + before_label(words[start..], size, style)
   is_printing = label.role is not :time
   field = Field {
     kind: if is_printing { :printing_time(joined(words[..start])) } else { :some_time },
     value: as_printed(words[start..end]),
-    extent: extent_of(words[..end]),
+    extent: extent_of(if label.is_described { words[start..end] } else { words[..end] }),
     label: if is_printing and not words[0].starts_column { :after_words } else { :apart },
   }
 
   (field, end)
 }
 
-fn unlabeled_time(words: [Word], section: Section) -> (Field, Int)? {
+fn unlabeled_time(words: [Word], style: Style, section: Section) -> (Field, Int)? {
   claim if section is :body and result is some((field, size)) {
     takes_no_figure(field, size, words)
   }
@@ -260,8 +275,8 @@ fn unlabeled_time(words: [Word], section: Section) -> (Field, Int)? {
     none
   }
 
-  time = words[..size]
-  (Field { kind: :some_time, value: as_printed(time), extent: extent_of(time) }, size)
+  time = words[..before_label(words, size, style)]
+  (Field { kind: :some_time, value: as_printed(time), extent: extent_of(time) }, time.size)
 }
 
 fn plain_field(edit words: [Word], style: Style, section: Section) -> (Field, Int) {
@@ -300,6 +315,26 @@ fn field_of(words: [Word]) -> Field {
   kind = plain_kind(words)
   start = if kind is :hotel | :title { 1 } else { 0 }
   Field { kind, value: joined(words[start..]) }
+}
+
+// Shortens a time of `size` words if it took in the next label, as it might take BDT for a zone.
+fn before_label(words: [Word], size: Int, style: Style) -> Int {
+  claim result <= size and (result >= 0 or result == size)
+
+  var has_digits = false
+  for at in 0..size {
+    rest = words[at..]
+    if has_digits
+        and style.labels.any(
+          label => label.begins(rest) and numbered_field(rest, label, style.order) is not none
+        ) {
+      return at
+    }
+
+    has_digits = has_digits or has_digit(rest[0].key)
+  }
+
+  size
 }
 
 // This may be asked at each gap in a long line, so it reads no more words than it has to.
@@ -442,7 +477,7 @@ fn is_year_of(so_far: [Word], word: Word) -> Bool {
   is_full_year(year) and not so_far[2..].any(seen => is_number(seen))
 }
 
-// Takes the words of a time, with its label.
+// Takes the words of a time, with its label if that's built in.
 fn extent_of(words: [Word]) -> Extent {
   is_named = has_month(words)
   has_date = is_named or words.any(word => word.key.contains("DATE") or is_date(word.key))
@@ -525,5 +560,3 @@ fn full_year(text: Str) -> Int? {
     else => none
   }
 }
-
-pub fn mentions(line: Str, word: Str) -> Bool { line.upper_ascii().contains(word) }

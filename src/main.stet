@@ -1,11 +1,12 @@
-// print-follower PRINT_FILE FOLDER [--once] [--day-first] [--form-lines N]
+// print-follower PRINT_FILE FOLDER [--once] [--day-first] [--form-lines N] [--headings FILE]
 import cli
 import io
 import sockets
-import ./fields { Style }
+import ./fields { Rule, Style }
 import ./filing { Layout }
 import ./follow
 import ./forms { FormLines }
+import ./headings_file { BadLine }
 import ./own_files
 import ./publish
 import ./records { Records }
@@ -29,18 +30,27 @@ data Options {
   once: Bool,              // file what's there now, and exit
   day_first: Bool,         // read 08/01/27 as 8 January
   form_lines: FormLines?,  // also break the page after every N lines
+  headings: cli.File?,     // read the system's own labels from FILE
 }
 
 Options is cli.Cli {
   print_file as "PRINT_FILE"
   folder as "FOLDER"
   form_lines as "--form-lines N"
+  headings as "--headings FILE"
 }
 
 fn run(options: Options) -> u8 {
   // Nothing is captured or filed until the print file is known not to be the follower's own.
   claim before follow.run(file, _, _, _) { own_files.has(file, _, _, _) returned false }
   claim before follow.run_once(file, _, _, _) { own_files.has(file, _, _, _) returned false }
+
+  var rules = List<Rule>()
+  if options.headings is some(file) {
+    rules = headings_file.parse(io.read(file.path())) catch BadLine(bad) {
+      return io.report(1, "print-follower: {file}: {bad}")
+    }
+  }
 
   top = io.Folder.open_or_create(options.folder.path())
   own = records.open(top)
@@ -56,7 +66,7 @@ fn run(options: Options) -> u8 {
   }
 
   layout = Layout {
-    style: Style.new(if options.day_first { :day_first } else { :month_first }),
+    style: Style.new(if options.day_first { :day_first } else { :month_first }, rules),
     form_lines: options.form_lines,
   }
 

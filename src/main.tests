@@ -918,3 +918,40 @@ test "what was captured is still filed if the print file's path leads nowhere" {
     expect index().contains("complete, 1 page")
   })
 }
+
+// Files what's there, with a headings file that has `rules`.
+fn file_with(rules: Str) {
+  write_file("rules", rules)
+  expect run_command("print out --once --headings rules").exit_code == 0
+}
+
+test "the longest label wins, and then the headings file's" {
+  (rules, top, number, date, hotel) = each(
+    ("night DATE", "SUNRISE INN    PRINT DATE 01/09/27", "PAGE", "DATE", "inn"),
+    ("night HOTEL DATE\npage PG", "SUNRISE HOTEL    DATE 01/09/27", "PG", "HOTEL DATE", "hotel"),
+  )
+  with_tool(() => {
+    print("{top}\nGUEST LEDGER   {number} 1 OF 1\n{date} 01/08/27\n\n{smith}\x0c")
+    file_with(rules)
+    expect visible().map(file => file.0)
+      == one_ledger.map(name => "sunrise-{hotel}/2027-01-08/{name}")
+  })
+}
+
+test "a headings file that's bad or missing is refused, and nothing changes" {
+  (rules, complaint) = each(
+    (some("page PG\ncolor RED\n"), "rules: line 2 has an unknown keyword"),
+    (some("page PG\n\nnight\n"), "rules: line 3 has no words after its keyword"),
+    (some("page PG\nprinted pg\n"), "rules: line 2 has the words that line 1 gave another keyword"),
+    (none, "\"rules\": no such file or folder"),
+  )
+  with_tool(() => {
+    if each(false, true) { file_two_hotels_and_a_letter() }
+    print("{head}{smith}\x0c")
+    if rules is some(text) { write_file("rules", text) }
+    before = all_files()
+    expect run_command("print out --headings rules{each(" --once", "")}")
+      == CommandResult { exit_code: 1, stderr: "print-follower: {complaint}\n" }
+    expect all_files() == before
+  })
+}

@@ -183,7 +183,7 @@ fn heading_content(line: [Field]) -> Text {
 fn body_content(line: Str, style: Style) -> Text {
   claim result == line or has_figures(result, line)
 
-  if not fields.mentions(line, "PRINT") and not fields.mentions(line, "RUN") { return line }
+  if not style.may_find_printing(line) { return line }
   found = fields.scan(line, style, :body)
   kept = found.filter(field => field.kind is not :printing_time(_))
   if kept.size == found.size { line } else { values(kept) }

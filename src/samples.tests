@@ -2,6 +2,7 @@
 import time
 import ./fields { Style }
 import ./forms { Form, FormLines }
+import ./headings_file
 import ./pages { Captured }
 import ./sheets { Cutter }
 
@@ -18,13 +19,18 @@ pub fn page(number: Str, body: Str, at: Str = "02:14", title: Str = "GUEST LEDGE
   printed(number, body, at, title) + "\x0c"
 }
 
-pub fn form_of(length: FormLines?) -> Form? {
-  length.map(lines => Form { lines, style: Style.new() })
+// The style that a headings file gives.
+pub fn described(rules: Str) -> Style {
+  Style.new(:month_first, headings_file.parse(rules) catch bad { panic("{bad}") })
 }
 
-pub fn capture(stream: [u8], form_lines: FormLines? = none) -> List<Captured> {
-  form = form_of(form_lines)
+pub fn form_of(length: FormLines?, rules: Str = "") -> Form? {
+  length.map(lines => Form { lines, style: described(rules) })
+}
+
+pub fn capture(stream: [u8], form_lines: FormLines? = none, rules: Str = "") -> List<Captured> {
+  form = form_of(form_lines, rules)
   var cutter = Cutter.new()
   finished = cutter.feed(stream, form)
-  pages.read_sheets(finished + cutter.in_progress(form), 1, today, Style.new())
+  pages.read_sheets(finished + cutter.in_progress(form), 1, today, described(rules))
 }

@@ -147,7 +147,7 @@ fn opening(line: Str) -> List<u8> {
 }
 
 fn has_page_number(line: Str, style: Style) -> Bool {
-  fields.mentions(line, "PAGE")
+  style.may_find_page(line)
     and fields.scan(line, style, :heading).any(field => field.kind is :page(_))
 }
 

@@ -1,0 +1,95 @@
+// What's known of how one system writes its headings.
+part of fields
+
+// How to read a date such as 01/08/27.
+pub type DateOrder = month_first | day_first
+
+const night_labels: List<Text> = ["BUSINESS DATE", "BUSINESS NIGHT", "BUS DATE", "AUDIT DATE"]
+
+const printing_labels: List<Text> = [
+  "PRINTED", "REPORT PRINTED", "PRINT DATE", "PRINT TIME", "RUN DATE", "RUN TIME",
+]
+
+// These are printing labels too, but only in a heading, and only within one column.
+const heading_labels: List<Text> = [
+  "DATE PRINTED", "TIME PRINTED", "DATE/TIME", "DATE/TIME PRINTED", "PRINT DATE/TIME",
+  "RUN DATE/TIME",
+]
+
+// These aren't labels in the middle of a name, as in ARRIVAL DATE 01/10/27.
+const time_labels: List<Text> = ["DATE", "TIME", "RUN"]
+
+type Role = night | page | printing | heading_printing | time
+
+// The words of a label. It's described if it's from a headings file.
+data Phrase { keys: List<Text>, role: Role, is_described: Bool = false }
+
+fn phrases(labels: [Text], role: Role) -> List<Phrase> {
+  labels.map(label => Phrase { keys: keys_in(label), role })
+}
+
+fn keys_in(text: Str) -> List<Text> { words_of(text).map(word => word.key) }
+
+const built_in: List<Phrase> = phrases(night_labels, :night)
+  + phrases(["PAGE"], :page)
+  + phrases(printing_labels, :printing)
+  + phrases(heading_labels, :heading_printing)
+  + phrases(time_labels, :time)
+
+pub type Keyword = night | page | printed
+
+// A line of a headings file. Its words are one space apart.
+pub data Rule { keyword: Keyword, words: Text } where not words.trim().is_empty()
+
+// Returns the words as they're matched.
+pub fn Rule.keys(self) -> List<Text> { keys_in(@words) }
+
+// `labels` are in the order to try them: the longest first, and then the described ones. Any line
+// that has a page's or a printing time's label has one of its `marks`, which are quicker to find.
+pub type Style {
+  pub readonly order: DateOrder,
+  labels: List<Phrase> = [],
+  page_marks: List<Text> = ["PAGE"],
+  printing_marks: List<Text> = ["PRINT", "RUN"],
+}
+
+pub fn Style.new(order: DateOrder = :month_first, rules: [Rule] = []) -> Style {
+  var style = Style { order }
+  for rule in rules { style.add(rule) }
+  style.labels.extend(built_in)
+  style.labels.sort_by(label => -label.keys.size)
+  style
+}
+
+fn Style.add(edit self, rule: Rule) {
+  keys = rule.keys()
+  match rule.keyword {
+    :night => @labels.push(Phrase { keys, role: :night, is_described: true })
+    :page => {
+      @page_marks.push(keys[0])
+      @labels.push(Phrase { keys, role: :page, is_described: true })
+    }
+    :printed => {
+      @printing_marks.push(keys[0])
+      @labels.push(Phrase { keys, role: :printing, is_described: true })
+    }
+  }
+}
+
+pub fn Style.may_find_page(self, line: Str) -> Bool { mentions(line, @page_marks) }
+
+pub fn Style.may_find_printing(self, line: Str) -> Bool { mentions(line, @printing_marks) }
+
+fn mentions(line: Str, marks: [Text]) -> Bool {
+  searched = capitals(line)
+  marks.any(mark => searched.contains(mark))
+}
+
+fn Phrase.begins(self, words: [Word]) -> Bool {
+  if words.size < @keys.size { return false }
+  for at, key in @keys {
+    if words[at].key != key { return false }
+  }
+
+  true
+}
