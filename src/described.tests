@@ -120,3 +120,41 @@ test "a figure in a label counts below the heading" {
 
   expect contents[0] == contents[1] and contents[0] != contents[2]
 }
+
+test "a described end mark is read just as END OF REPORT is" (
+  pieces: List<(Piece, Bool)>,
+  form_lines: FormLines?,
+) {
+  end = each("END OF REPORT\n", "** END OF REPORT - GL100 **")
+  stream = pieces.map(((piece, ends)) => "{piece.text}{if ends { end } else { "" }}").join("")
+  (usual, form) =
+    (worded(stream, "BUSINESS DATE", "PAGE", "PRINTED"), form_lines.map(size => size % 12 + 1))
+  own = capture(usual.replace("END OF REPORT", "That is  all"), form, "end that IS ALL")
+  expect own.map(
+    one => outline(one, "THAT IS  ALL", "PAGE", "PRINTED").replace("THAT IS ALL", "<N>")
+  ) == capture(usual, form).map(one => outline(one, "END OF REPORT", "PAGE", "PRINTED"))
+}
+
+test "an end mark is whole words at the start of a line, with any decoration that its rule has" {
+  style = samples.described("end Report complete\nend *** END ***\nend terminé")
+  expect style.is_end_mark(
+    each(
+      "REPORT COMPLETE",
+      "<< report  complete. 12 rooms",
+      "  **** End ***",
+      "TERMINÉ",
+      "END OF REPORT",
+    )
+  )
+  expect not style.is_end_mark(
+    each(
+      "REPORT COMPLETED",
+      "REPORT COMPLETE2",
+      "REPORTCOMPLETE",
+      "A REPORT COMPLETE",
+      "END OF SHIFT",
+      "TERMINÉÉ",
+      "",
+    )
+  )
+}

@@ -65,7 +65,9 @@ pub fn read(lines: [Text], style: Style) -> (Heading, List<List<Field>>) {
 
     // These are the last lines of another page, even if a heading comes right after them.
     starts_with_figure = index == 0 and found.first()?.kind == :figure
-    if starts_with_figure or found.any(field => is_amount(field)) or is_end_mark(line) { break }
+    if starts_with_figure or found.any(field => is_amount(field)) or style.is_end_mark(line) {
+      break
+    }
 
     parts.add(found)
     taken.push(found)
@@ -126,13 +128,6 @@ fn Parts.has_label_of(self, field: Field) -> Bool {
 pub fn is_aside(field: Field) -> Bool { field.kind is :printing_time(_) | :some_time | :other }
 
 fn is_amount(field: Field) -> Bool { field.kind is :figure and field.value.has('.') }
-
-const decoration = ascii_set(" *-=#<>[]~.")
-
-pub fn is_end_mark(line: Str) -> Bool {
-  rest = line.trim_chars(decoration).upper_ascii().strip_prefix("END OF REPORT") else return false
-  not (rest.get(0) is some(next) and next.is_letter())
-}
 
 fn Parts.is_numbered(self) -> Bool { @night is not none and @page is not none }
 

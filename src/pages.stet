@@ -133,7 +133,7 @@ fn read_page(lines: [Text], serial: Int, text: Str, was_fed: Bool, style: Style)
   }
 
   // The line that the printing stopped in can't be trusted, since PAGE 1 may have been PAGE 12.
-  is_finished = was_fed or lines.last() is some(line) and headings.is_end_mark(line)
+  is_finished = was_fed or lines.last() is some(line) and style.is_end_mark(line)
   sure = between_decorations(if is_finished { lines } else { lines[..lines.size - 1] }, was_fed)
   (found, taken) = headings.read(sure, style)
   last = last_lines.find(sure, taken, style)
@@ -143,7 +143,7 @@ fn read_page(lines: [Text], serial: Int, text: Str, was_fed: Bool, style: Style)
   var readings = last.readings(top, style)
   content = compared_text(readings[0], sure[last.end..], style)
   if readings.size == 1 { readings.clear() }
-  says_end = sure.any(line => headings.is_end_mark(line))
+  says_end = sure.any(line => style.is_end_mark(line))
   stops_mid_line = is_finished and lines.last() != ""
   :page(Page { serial, heading, text, content, was_fed, says_end, stops_mid_line, readings })
 }

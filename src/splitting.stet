@@ -114,7 +114,7 @@ fn start_above(lines: [Text], at: Int, page_break: Int?, own: Found?, style: Sty
   for start in reverse 0..at + 1 {
     if not fields.has_text(lines[start]) { continue }
     found = read(lines[start..], style) catch _ { continue }
-    if not found.is_footer(own, lines[start..]) {
+    if not found.is_footer(own, lines[start..], style) {
       if found.layout == own?.layout { return start }
       if found.is_at_foot(own, to_break(lines, start, page_break)) { continue }
       closest = closest else start
@@ -158,17 +158,17 @@ fn to_break(lines: [Text], at: Int, page_break: Int?) -> [Text] {
 
 fn starts_page(lines: [Text], foot: [Text], own: Found?, style: Style) -> Bool {
   found = read(lines, style) catch _ { return false }
-  not found.is_footer(own, lines) and not found.is_at_foot(own, foot)
+  not found.is_footer(own, lines, style) and not found.is_at_foot(own, foot)
 }
 
 // A footer has the page's own number, and nothing below it but perhaps END OF REPORT. So may a
 // report with no rows, but that's laid out as a heading. `lines` begin with this one.
-fn Found.is_footer(self, own: Found?, lines: [Text]) -> Bool {
+fn Found.is_footer(self, own: Found?, lines: [Text], style: Style) -> Bool {
   if own?.heading.number != @heading.number { return false }
   is_alike = own?.layout == @layout
   below = lines[@layout.size..].first_where(line => fields.has_text(line))
     else return @repeats(own) or not is_alike
-  @repeats(own) and not is_alike and headings.is_end_mark(below)
+  @repeats(own) and not is_alike and style.is_end_mark(below)
 }
 
 // It's also a footer if it has the page's own night and number close above the page break, whatever

@@ -36,7 +36,7 @@ const built_in: List<Phrase> = phrases(night_labels, :night)
   + phrases(heading_labels, :heading_printing)
   + phrases(time_labels, :time)
 
-pub type Keyword = night | page | printed
+pub type Keyword = night | page | printed | end
 
 // A line of a headings file. Its words are one space apart.
 pub data Rule { keyword: Keyword, words: Text } where not words.trim().is_empty()
@@ -51,6 +51,7 @@ pub type Style {
   labels: List<Phrase> = [],
   page_marks: List<Text> = ["PAGE"],
   printing_marks: List<Text> = ["PRINT", "RUN"],
+  end_marks: List<List<Text>> = [],
 }
 
 pub fn Style.new(order: DateOrder = :month_first, rules: [Rule] = []) -> Style {
@@ -73,6 +74,7 @@ fn Style.add(edit self, rule: Rule) {
       @printing_marks.push(keys[0])
       @labels.push(Phrase { keys, role: :printing, is_described: true })
     }
+    :end => @end_marks.push(capitals(rule.words).words().map(word => copy word))
   }
 }
 
@@ -83,6 +85,37 @@ pub fn Style.may_find_printing(self, line: Str) -> Bool { mentions(line, @printi
 fn mentions(line: Str, marks: [Text]) -> Bool {
   searched = capitals(line)
   marks.any(mark => searched.contains(mark))
+}
+
+const decoration = ascii_set(" *-=#<>[]~.")
+
+// Whether the line ends a report. It may have decoration, and other words may follow the mark.
+pub fn Style.is_end_mark(self, line: Str) -> Bool {
+  if line.trim_chars(decoration).upper_ascii().strip_prefix("END OF REPORT") is some(rest)
+      and not (rest.get(0) is some(next) and next.is_letter()) {
+    return true
+  }
+
+  if @end_marks.is_empty() { return false }
+
+  // A described mark may begin with decoration of its own.
+  text = capitals(line)
+  for start in 0..=text.skip(0, decoration) {
+    if @end_marks.any(mark => begins_with_words(text[start..], mark)) { return true }
+  }
+
+  false
+}
+
+fn begins_with_words(text: Str, words: [Text]) -> Bool {
+  var rest = text
+  for at, word in words {
+    if at > 0 and not rest.starts_with(" ") { return false }
+    rest = (if at > 0 { rest.trim_start() } else { rest }).strip_prefix(word) else return false
+  }
+
+  not (rest.bytes.decode_char(0) is some((next, _))
+    and (next.is_digit() or unicode.is_letter(next)))
 }
 
 fn Phrase.begins(self, words: [Word]) -> Bool {
