@@ -1,6 +1,6 @@
 // Picks out the fields of a line, such as its page number and its printing time. Two spaces or more
 // separate the line's columns.
-part halves, styles
+part columns, halves, styles
 
 import time
 import unicode
@@ -19,6 +19,7 @@ pub type Kind =
   | printing_time(label: Text)  // Its label says so, as in PRINTED 02:14.
   | some_time                   // It's the printing time if it's in a heading, as in TIME 02:14.
   | hotel
+  | known_hotel  // A headings file names it.
   | title
   | name    // Words with no label.
   | figure  // Digits with no label.
@@ -56,7 +57,15 @@ const ordinal_letters = ascii_set("STNDRH")
 
 // `key` is the word in capitals, without punctuation at its ends. `is_attached` is true if it was
 // cut from the word before it. A word after a colon may follow a gap, and yet not start a column.
-data Word { text: Text, key: Text, follows_gap: Bool, starts_column: Bool, is_attached: Bool }
+// `is_skipped` is true if a headings file says that its column is no name.
+data Word {
+  text: Text,
+  key: Text,
+  follows_gap: Bool,
+  starts_column: Bool,
+  is_attached: Bool,
+  is_skipped: Bool = false,
+}
 
 // Whether a word has a digit, and isn't shaped like a clock or a date. A whole number may be a day
 // or a year, but only on a line that names a month.
@@ -100,10 +109,20 @@ pub fn scan(line: Str, style: Style, section: Section) -> List<Field> {
     keeps_figures(result, words_of(line), has_month(words_of(line)))
   }
 
-  var words = words_of(line), fields = List<Field>(), at = 0
+  if section is :body or (style.hotels.is_empty() and style.skips.is_empty()) {
+    scan_words(words_of(line), style, section)
+  } else {
+    scan_columns(words_of(line), style, section)
+  }
+}
+
+fn scan_words(take line: List<Word>, style: Style, section: Section) -> List<Field> {
+  claim if section is :body { keeps_figures(result, old line, has_month(old line)) }
+
+  var words = line, fields = List<Field>(), at = 0
   while at < words.size {
     invariant if section is :body {
-      words == words_of(line)
+      words == old line
         and 0 <= at <= words.size
         and keeps_figures(fields, words[..at], has_month(words))
     }
@@ -312,7 +331,7 @@ fn whole_name(edit words: [Word], from: Int, style: Style, section: Section) -> 
 }
 
 fn field_of(words: [Word]) -> Field {
-  kind = plain_kind(words)
+  kind: Kind = if words[0].is_skipped { :other } else { plain_kind(words) }
   start = if kind is :hotel | :title { 1 } else { 0 }
   Field { kind, value: joined(words[start..]) }
 }

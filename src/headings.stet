@@ -34,6 +34,7 @@ const continued_marks: List<Text> = ["(CONTINUED)", "(CONT'D)", "(CONT.)", "(CON
 // The fields that have been found so far.
 data Parts {
   hotel: Text? = none,
+  is_hotel_known: Bool = false,
   title: Text? = none,
   names: List<Text> = [],
   night: time.Date? = none,
@@ -147,7 +148,11 @@ fn Parts.add(edit self, line: [Field]) {
         @times.push(field.value)
       }
       :some_time => @times.push(field.value)
-      :hotel => if fields.has_text(field.value) { @hotel = field.value }
+      :hotel => if fields.has_text(field.value) and not @is_hotel_known { @hotel = field.value }
+      :known_hotel => if fields.has_text(field.value) {
+        @hotel = field.value
+        @is_hotel_known = true
+      }
       :title => if fields.has_text(field.value) { @title = field.value }
 
       // A name may have a wide gap in it, as in SUNRISE INN  #12 or ARRIVALS  BY ROOM.

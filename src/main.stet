@@ -30,7 +30,7 @@ data Options {
   once: Bool,              // file what's there now, and exit
   day_first: Bool,         // read 08/01/27 as 8 January
   form_lines: FormLines?,  // also break the page after every N lines
-  headings: cli.File?,     // read the system's own labels from FILE
+  headings: cli.File?,     // read what the system's headings look like from FILE
 }
 
 Options is cli.Cli {

@@ -6,7 +6,7 @@ import server/scenarios {
   write_file,
 }
 import server/scenarios { main_host, read_file_bytes }
-import ./samples { page, printed }
+import ./samples { odd, odd_arrivals, odd_rules, page, printed }
 
 with scenarios
 
@@ -953,5 +953,39 @@ test "a headings file that's bad or missing is refused, and nothing changes" {
     expect run_command("print out --headings rules{each(" --once", "")}")
       == CommandResult { exit_code: 1, stderr: "print-follower: {complaint}\n" }
     expect all_files() == before
+  })
+}
+
+const three_odd_pages: Text =
+  [odd, odd_arrivals, reprint(odd)].map(top => "{top}{smith}\x0c").join("")
+
+test "a headings file makes reports of pages that would be leftovers" {
+  with_tool(() => {
+    print(three_odd_pages)
+    file_with(odd_rules)
+    expect names() == ["01-guest-ledger.rev1.txt", "02-arrivals.rev1.txt", "index.txt"]
+    expect index().contains("- duplicate: page 1, printed 01/09/27 03:14 (#3)")
+    expect ledger().contains(odd) and visible()[1].1.contains(odd_arrivals)
+
+    file_into("plain")
+    expect visible("plain").map(file => file.0) == leftover_files
+    expect visible("plain")[1].1 == three_odd_pages
+
+    print("{reprint(odd).replace("NA010", "NA011")}{smith}\x0c")
+    file_with(odd_rules)
+    expect names()[..2] == ["01-guest-ledger.rev1.txt", "01-guest-ledger.rev2.txt"]
+  })
+}
+
+test "the hotel may come after the title, and another line may end the report" {
+  (number, name, status) = each(
+    (1, "01-guest-ledger.rev1.txt", "complete, 1 page"),
+    (2, "01-guest-ledger.rev1.INCOMPLETE.txt", "INCOMPLETE, missing page 1"),
+  )
+  with_tool(() => {
+    print("GUEST LEDGER   PAGE {number}\nSunrise Inn    PRINTED 01/09/27 02:14\n{night_line}\n")
+    print("{smith}*** REPORT COMPLETE ***\n\x0c")
+    file_with("hotel SUNRISE INN\nend REPORT COMPLETE")
+    expect names() == [name, "index.txt"] and index().contains("revision 1: {status}\n")
   })
 }

@@ -34,3 +34,18 @@ pub fn capture(stream: [u8], form_lines: FormLines? = none, rules: Str = "") -> 
   finished = cutter.feed(stream, form)
   pages.read_sheets(finished + cutter.in_progress(form), 1, today, described(rules))
 }
+
+// A heading that can't be read without a headings file, and the blank line below it.
+pub const odd: Text = "NA010    SUNRISE INN    GENERATED 01/09/27 02:14\n12 MAIN ST, DAYTON OH\n"
+  + "GUEST LEDGER   PG 1 OF 1\nHOTEL DATE 01/08/27\n\n"
+
+pub const odd_arrivals: Text = odd.replace("NA010", "NA020").replace("GUEST LEDGER", "ARRIVALS")
+
+pub const odd_rules = """
+  # Our front desk
+  skip NA0*
+  skip 12 Main St, Dayton OH
+  night HOTEL DATE
+  page PG
+  printed GENERATED
+  """

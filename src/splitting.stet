@@ -19,7 +19,7 @@ fn read(lines: [Text], style: Style) -> Found {
 
 fn slot_of(field: Field) -> Slot? {
   match field.kind {
-    :name | :hotel | :title => :name
+    :name | :hotel | :known_hotel | :title => :name
     :page(_) => :page
     :night(_) => :night
     :printing_time(_) | :some_time => :time
@@ -127,7 +127,8 @@ fn start_above(lines: [Text], at: Int, page_break: Int?, own: Found?, style: Sty
 }
 
 fn first_name(line: Str, style: Style) -> Text? {
-  (try fields.scan(line, style, :heading).first_where(field => field.kind is :name | :hotel)).value
+  (try fields.scan(line, style, :heading)
+    .first_where(field => field.kind is :name | :hotel | :known_hotel)).value
 }
 
 // Returns where `line` would have to start for `name` to be in the same place as in `model`.

@@ -36,7 +36,7 @@ const built_in: List<Phrase> = phrases(night_labels, :night)
   + phrases(heading_labels, :heading_printing)
   + phrases(time_labels, :time)
 
-pub type Keyword = night | page | printed | end
+pub type Keyword = night | page | printed | end | hotel | skip
 
 // A line of a headings file. Its words are one space apart.
 pub data Rule { keyword: Keyword, words: Text } where not words.trim().is_empty()
@@ -52,6 +52,8 @@ pub type Style {
   page_marks: List<Text> = ["PAGE"],
   printing_marks: List<Text> = ["PRINT", "RUN"],
   end_marks: List<List<Text>> = [],
+  hotels: List<List<Pattern>> = [],
+  skips: List<List<Pattern>> = [],
 }
 
 pub fn Style.new(order: DateOrder = :month_first, rules: [Rule] = []) -> Style {
@@ -75,6 +77,8 @@ fn Style.add(edit self, rule: Rule) {
       @labels.push(Phrase { keys, role: :printing, is_described: true })
     }
     :end => @end_marks.push(capitals(rule.words).words().map(word => copy word))
+    :hotel => @hotels.push(patterns_in(rule.words, has_stars: false))
+    :skip => @skips.push(patterns_in(rule.words, has_stars: true))
   }
 }
 
