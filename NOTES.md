@@ -88,7 +88,7 @@ Headings files
   `NIGHT AUDIT    DATE 01/09/27` is still a title and a printing time.
 - A `hotel` or `skip` column may have decoration around its words. A `hotel` rule outranks `HOTEL:`.
 - A `skip` rule only takes words out of names. A night, a page number or a printing time is still read.
-- In a picture's data, a described page label has to be a whole word, with a space or punctuation after it.
+- In a picture's data, a described page label has to be whole words, with a number or the data's end next.
 
 Refiling
 - A refile and the filing of what's new in the same run count together or not at all.

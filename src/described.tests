@@ -158,3 +158,25 @@ test "an end mark is whole words at the start of a line, with any decoration tha
     )
   )
 }
+
+const logo = "\x1bK\x7f\x01"  // Its data is 383 bytes.
+
+test "an abandoned picture doesn't swallow a page that has a described label" (labels: Labels) {
+  text = worded(Piece.stacked.text, labels.night, labels.page, labels.printed) + "\nSMITH\n\x0c"
+  label_end = (text.find_bytes(" 1 OF 1") else panic("it has a number")) + 1
+
+  // The picture's data may run out anywhere after the label.
+  dots = "\x00".repeat(383 - label_end - each(0, 1, 2, 100))
+  expect capture("{logo}{dots}\n{text}", none, labels.rules) == capture(text, none, labels.rules)
+}
+
+test "nor one whose label is in bold, or in code page 437" {
+  number = each(concat(["\x1bEPág 1"]), concat(["P", [0xa0], "g:1"]))
+  text = concat(["SUN INN  SALES  BUS DATE 01/08/27  ", number, "\n\x0c"])
+  expect capture(concat([logo, text]), none, "page PÁG") is [:page(_)]
+}
+
+test "a whole picture leaves nothing, even with a described label's letters in it" {
+  data = (each("PG", " PG \x00", "JPG 1", "PGS 1", "PG1") + "\x00".repeat(383)).first_bytes(383)
+  expect capture("{logo}{data}\x0c", none, "page PG").is_empty()
+}

@@ -183,7 +183,7 @@ fn key_of(word: Str) -> Text {
   capitals(if bare.is_empty() { word } else { bare })
 }
 
-fn capitals(text: Str) -> Text {
+pub fn capitals(text: Str) -> Text {
   if text.is_ascii() { text.upper_ascii() } else { unicode.upper(text) }
 }
 

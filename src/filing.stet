@@ -185,7 +185,7 @@ fn Progress.read(edit self, chunk: Chunk, layout: Layout) -> List<Captured> {
 
   // Bytes may have been lost in the emptying, so what follows can't be joined to the same page.
   if chunk.addition.is_restart { done.append(@cutter.tear_off(form)) }
-  done.append(@cutter.feed(chunk.addition.bytes, form))
+  done.append(@cutter.feed(chunk.addition.bytes, form, layout.style))
   finished = pages.read_sheets(done, @next_serial, chunk.captured_on, layout.style)
   @next_serial += finished.size
   unfinished =

@@ -33,7 +33,7 @@ pub fn lines(strokes: [u8]) -> List<Text> {
   printed
 }
 
-fn decode(line: [u8]) -> Text {
+pub fn decode(line: [u8]) -> Text {
   if line.utf8() is some(text) { return text }
   var text = ""
   for byte in line {

@@ -31,7 +31,7 @@ pub fn form_of(length: FormLines?, rules: Str = "") -> Form? {
 pub fn capture(stream: [u8], form_lines: FormLines? = none, rules: Str = "") -> List<Captured> {
   form = form_of(form_lines, rules)
   var cutter = Cutter.new()
-  finished = cutter.feed(stream, form)
+  finished = cutter.feed(stream, form, described(rules))
   pages.read_sheets(finished + cutter.in_progress(form), 1, today, described(rules))
 }
 

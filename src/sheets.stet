@@ -1,7 +1,7 @@
 // Cuts the printer's bytes into sheets of paper, and takes out the printer's commands, which are
 // those of Epson's ESC/P. The bytes may arrive in pieces of any size.
 import bytes { Bytes }
-import ./fields { has_text }
+import ./fields { Style, capitals, has_text }
 import ./forms { Form }
 import ./overprint
 
@@ -68,11 +68,15 @@ pub fn Cutter.is_sound(self) -> Bool {
 }
 
 // Returns the sheets that `printed` finishes. With a `form`, its last line makes a page break too.
-pub fn Cutter.feed(edit self, printed: [u8], form: Form?) -> List<Sheet> {
+pub fn Cutter.feed(edit self, printed: [u8], form: Form?, style: Style) -> List<Sheet> {
+  page_labels = style.described_page_labels()
   var finished = List<Sheet>()
   for byte in printed {
     if @command is :in_picture(_) {
-      if @skip_picture(byte) is some(swallowed) { finished.append(@feed(swallowed, form)) }
+      if @skip_picture(byte, page_labels) is some(swallowed) {
+        finished.append(@feed(swallowed, form, style))
+      }
+
       continue
     }
 
@@ -131,17 +135,48 @@ pub fn Cutter.tear_off(edit self, form: Form?) -> List<Sheet> {
   torn
 }
 
-// A job may be abandoned in the middle of a picture, and no real one has the word PAGE in its data,
-// or a job's first line. If this one does, it returns what was taken for its data, from the next
-// job's reset on.
-fn Cutter.skip_picture(edit self, byte: u8) -> List<u8>? {
+// A job may be abandoned in the middle of a picture, and no real one has a page's label in its
+// data, or a job's first line. If this one does, it returns what was taken for its data, from the
+// next job's reset on.
+fn Cutter.skip_picture(edit self, byte: u8, page_labels: [List<Text>]) -> List<u8>? {
   @picture.push(byte)
+  next = after_byte(@command, byte)
   is_text = @picture.last_items(4).equals_no_case_ascii("PAGE")
+    or page_labels.any(label => ends_in_page_label(@picture, label, is_last: next is :outside))
     or (byte == '\n' and has_only_words_after_reset(@picture))
-  @command = if is_text { :outside } else { after_byte(@command, byte) }
+  @command = if is_text { :outside } else { next }
   if @command is not :outside { return none }
   var data = replace(edit @picture, [])
   if is_text { data.split_off(data.find_bytes("\x1b@") else 0) } else { none }
+}
+
+const between_words = ascii_set(" \t:.,#")
+
+// A label as short as PG may be chance. So it has to be whole words, and a number has to begin
+// after it, unless the picture has no room left for that.
+fn ends_in_page_label(data: [u8], label: [Text], is_last: Bool) -> Bool {
+  has_number = data[data.size - 1].is_digit()
+  if not has_number and not is_last { return false }
+  var end = data.size - (if has_number { 1 } else { 0 })
+  for at, word in reverse label {
+    next = end
+    while end > 0 and between_words.has(data[end - 1]) and not data[..end].ends_with(word) {
+      end -= 1
+    }
+
+    if end == next and (has_number or at < label.size - 1) { return false }
+
+    // The printer may send UTF-8, or one byte for each character.
+    size = [word.size, word.char_count()].first_where(
+      bytes => capitals(overprint.decode(data[..end].last_items(bytes))) == word
+    ) else return false
+    end = max(end - size, 0)
+  }
+
+  match data[..end] {
+    [] | [.., sheets.escape, _] => true
+    [.., before] => not before.is_letter() and not before.is_digit()
+  }
 }
 
 fn has_only_words_after_reset(data: [u8]) -> Bool {

@@ -4,7 +4,7 @@ import ./samples { form_of }
 // Shows each finished sheet, and then the one in progress, with bars between them.
 fn cut(stream: [u8], form_lines: FormLines? = none) -> Text {
   var cutter = Cutter.new()
-  finished = cutter.feed(stream, form_of(form_lines))
+  finished = cutter.feed(stream, form_of(form_lines), Style.new())
   (finished + cutter.in_progress(form_of(form_lines)))
     .map(sheet => sheet.strokes.utf8_lossy())
     .join("|")
@@ -45,15 +45,15 @@ test "a reset starts a new line and a new form, and a new sheet if it has text o
 
 test "a sheet that's torn off isn't fed, and takes half a command with it" {
   var cutter = Cutter.new()
-  _ = cutter.feed("a\x1b", none)
+  _ = cutter.feed("a\x1b", none, Style.new())
   expect cutter.tear_off(none) == [Sheet { strokes: "a".bytes, was_fed: false }]
-  expect cutter.feed("b\x0c", none) == [Sheet { strokes: "b".bytes, was_fed: true }]
+  expect cutter.feed("b\x0c", none, Style.new()) == [Sheet { strokes: "b".bytes, was_fed: true }]
 }
 
 test "a stream with no page breaks is cut up, and none of it is lost" {
   stream = each("0123456789\n", "0123456789a").repeat(200_000)
   var cutter = Cutter.new()
-  finished = cutter.feed(stream, none)
+  finished = cutter.feed(stream, none, Style.new())
   expect not finished.is_empty() and finished.all(sheet => not sheet.was_fed)
   expect finished.flat_map(sheet => sheet.strokes) + cutter.strokes == stream.bytes
 }
@@ -78,9 +78,10 @@ test "it makes no difference how the bytes arrive" (pieces: List<Piece>, form_li
   stream = pieces.map(piece => piece.bytes).join("")
   var at_once = Cutter.new(), one_by_one = Cutter.new(), finished = List<Sheet>()
   for byte in stream.bytes {
-    finished.append(one_by_one.feed([byte], form_of(form_lines)))
+    finished.append(one_by_one.feed([byte], form_of(form_lines), Style.new()))
   }
 
-  expect finished == at_once.feed(stream, form_of(form_lines)) and one_by_one == at_once
+  expect finished == at_once.feed(stream, form_of(form_lines), Style.new())
+    and one_by_one == at_once
   expect at_once.is_sound()
 }

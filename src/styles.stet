@@ -91,6 +91,11 @@ fn mentions(line: Str, marks: [Text]) -> Bool {
   marks.any(mark => searched.contains(mark))
 }
 
+// Returns the words of each page label that a headings file gave, in capitals.
+pub fn Style.described_page_labels(self) -> List<List<Text>> {
+  @labels.filter(label => label.is_described and label.role is :page).map(label => label.keys)
+}
+
 const decoration = ascii_set(" *-=#<>[]~.")
 
 // Whether the line ends a report. It may have decoration, and other words may follow the mark.
