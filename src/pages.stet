@@ -9,11 +9,20 @@ import ./proofs/texts
 import ./sheets { Sheet }
 import ./splitting
 
+pub type PageBreak = absent | form_feed
+
+// Whether a line end came after a page's text.
+pub type LastLine = finished | unfinished | unknown
+
+// What it takes to read a page again, besides its text.
+pub data Ending { page_break: PageBreak, last_line: LastLine }
+
 // `serial` counts all the pages that were ever captured, from 1. `content` is what has to be the
 // same in a reprint. `was_fed` is true if a page break ended the page. `stops_mid_line` is true if
 // the last line of its content may be unfinished, as it may in any page that an earlier version
 // saved. If the heading's last lines have its printing time, `readings` has the start of `content`
-// down to those lines, and then the other ways to read that.
+// down to those lines, and then the other ways to read that. An older version kept no `captured_on`
+// or `ending`.
 pub data Page {
   serial: Int,
   heading: Heading,
@@ -23,9 +32,17 @@ pub data Page {
   says_end: Bool,
   stops_mid_line: Bool = true,
   readings: List<Text> = [],
+  captured_on: time.Date? = none,
+  ending: Ending? = none,
 }
 
-pub data Leftover { serial: Int, captured_on: time.Date, fault: Fault, text: Text }
+pub data Leftover {
+  serial: Int,
+  captured_on: time.Date,
+  fault: Fault,
+  text: Text,
+  ending: Ending = Ending { page_break: :absent, last_line: :unknown },
+}
 
 pub type Captured = page(Page) | leftover(Leftover)
 
@@ -110,29 +127,70 @@ fn read_sheet(
 ) -> List<Captured> {
   claim are_numbered_from(result, first_serial)
 
+  lines = overprint.lines(sheet.strokes)
+  page_break: PageBreak = if sheet.was_fed { :form_feed } else { :absent }
+  ending = Ending { page_break, last_line: last_line_of(lines) }
+  Paper { lines, ending, captured_on }.read(first_serial, captured_on, style)
+}
+
+fn last_line_of(lines: [Text]) -> LastLine {
+  if lines[lines.size - 1].trim().is_empty() { :finished } else { :unfinished }
+}
+
+// A sheet, or a page that was filed. The last of its lines is the one that the head stopped on.
+pub data Paper { lines: List<Text>, ending: Ending, captured_on: time.Date? }
+
+// A leftover goes under `today` if its day of capture isn't known.
+pub fn Paper.read(self, first_serial: Int, today: time.Date, style: Style) -> List<Captured> {
+  claim are_numbered_from(result, first_serial)
+
   var captured = List<Captured>()
-  shown = overprint.lines(sheet.strokes)
-  page_break = if sheet.was_fed { some(shown.size) } else { none }
-  pieces = splitting.split_at_headings(shown, page_break, style)
+  page_break = if @ending.page_break is :absent { none } else { some(@lines.size) }
+  pieces = splitting.split_at_headings(@lines, page_break, style)
   for index, lines in pieces {
     first = lines.find_where(line => not line.is_empty()) else continue
     text = lines[first..].join("\n").trim_end()
     serial = first_serial + captured.size
-    was_fed = sheet.was_fed and index == pieces.size - 1
-    captured.push(read_page(lines, serial, text, was_fed, style) catch fault {
-      Captured.leftover(Leftover { serial, captured_on, fault, text })
+    ending = if index == pieces.size - 1 {
+      @ending
+    } else {
+      Ending { page_break: :absent, last_line: last_line_of(lines) }
+    }
+
+    captured.push(read_page(lines, serial, text, ending, @captured_on, style) catch fault {
+      Captured.leftover(Leftover {
+        serial,
+        captured_on: @captured_on else today,
+        fault,
+        text,
+        ending,
+      })
     })
   }
 
   captured
 }
 
-fn read_page(lines: [Text], serial: Int, text: Str, was_fed: Bool, style: Style) -> Captured {
+fn read_page(
+  lines: [Text],
+  serial: Int,
+  text: Str,
+  ending: Ending,
+  captured_on: time.Date?,
+  style: Style,
+) -> Captured {
   claim if succeeds {
     result is :page(page) and page.serial == serial and page.text == text
   }
 
+  // A line that may be unfinished is compared, so that no figure is lost. But no heading rests on
+  // it.
+  if ending.last_line is :unknown {
+    _ = headings.read(between_decorations(lines[..lines.size - 2], false), style)
+  }
+
   // The line that the printing stopped in can't be trusted, since PAGE 1 may have been PAGE 12.
+  was_fed = ending.page_break is not :absent
   is_finished = was_fed or lines.last() is some(line) and style.is_end_mark(line)
   sure = between_decorations(if is_finished { lines } else { lines[..lines.size - 1] }, was_fed)
   (found, taken) = headings.read(sure, style)
@@ -145,7 +203,18 @@ fn read_page(lines: [Text], serial: Int, text: Str, was_fed: Bool, style: Style)
   if readings.size == 1 { readings.clear() }
   says_end = sure.any(line => style.is_end_mark(line))
   stops_mid_line = is_finished and lines.last() != ""
-  :page(Page { serial, heading, text, content, was_fed, says_end, stops_mid_line, readings })
+  :page(Page {
+    serial,
+    heading,
+    text,
+    content,
+    was_fed,
+    says_end,
+    stops_mid_line,
+    readings,
+    captured_on,
+    ending,
+  })
 }
 
 // Returns what has to be the same in a reprint.

@@ -1,0 +1,54 @@
+// Reads pages that were filed once more, from the text that was kept of each.
+import time
+import ./fields { DateOrder, Style }
+import ./pages { Captured, Ending, LastLine, Page, Paper, are_numbered_from }
+
+// Returns the pages that are found now, numbered from `first_serial`.
+pub fn read_again(
+  filed: [Captured],
+  first_serial: Int,
+  today: time.Date,
+  style: Style,
+) -> List<Captured> {
+  claim are_numbered_from(result, first_serial)
+
+  var captured = List<Captured>()
+  for one in filed {
+    captured.append(paper_of(one, today).read(first_serial + captured.size, today, style))
+  }
+
+  captured
+}
+
+fn paper_of(one: Captured, today: time.Date) -> Paper {
+  match one {
+    :page(page) =>
+      paper_with(page.text, page.ending else older_ending(page, today), page.captured_on)
+    :leftover(leftover) => paper_with(leftover.text, leftover.ending, leftover.captured_on)
+  }
+}
+
+fn paper_with(text: Str, ending: Ending, captured_on: time.Date?) -> Paper {
+  var lines = text.split('\n').map(line => copy line)
+  if ending.last_line is not :unfinished { lines.push("") }
+  Paper { lines, ending, captured_on }
+}
+
+// Works out how a page ended that an older version filed.
+fn older_ending(page: Page, today: time.Date) -> Ending {
+  if page.was_fed {
+    last_line: LastLine = if page.stops_mid_line { :unfinished } else { :finished }
+    return Ending { page_break: :form_feed, last_line }
+  }
+
+  // With no page break, an unfinished line was left out of the content.
+  unfinished = Ending { page_break: :absent, last_line: :unfinished }
+  reads_the_same = DateOrder.all.any(order => {
+    paper_with(page.text, unfinished, none).read(page.serial, today, Style.new(order))
+        is [:page(again)]
+      and (again.heading, again.content) == (page.heading, page.content)
+      and (page.stops_mid_line or not again.stops_mid_line)
+  })
+
+  if reads_the_same { unfinished } else { Ending { ..unfinished, last_line: :finished } }
+}
