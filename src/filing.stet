@@ -42,6 +42,12 @@ fn Shelf.save(self, own: Records, path: Str) {
   own.save(records.name_for("pages", path), bytes.encode(self))
 }
 
+// The folders whose shelves the latest batch added to. It didn't count if `first_serial` is still
+// the progress's next.
+data Batch { first_serial: Int = 1, paths: List<Text> = [] }
+
+Batch is Bytes { is_saved = true }
+
 pub fn Progress.resume(own: Records) -> Progress {
   progress = own.load<Progress>("progress") else Progress {}
   if not progress.cutter.is_sound() { fail own.damaged("progress") }
@@ -122,6 +128,7 @@ fn Progress.file_batch(edit self, own: Records, newest: Int, layout: Layout) {
     _ = tasks.yield_now()  // Capturing mustn't have to wait for a backlog.
   }
 
+  @begin_batch(own, finished)
   @shelve(own, finished)
   next.save(own)
   self = next
@@ -145,6 +152,28 @@ spec fn has_all_read(finished: [Captured]) -> Bool {
 
 spec fn was_shelved(path: Str) -> Bool {
   any Shelf.save(_, _, saved) returned _ { saved == path }
+}
+
+// A batch that was cut short may have shelved its pages. With other options they may now go to
+// other folders, so they're taken back before their serials count.
+fn Progress.begin_batch(self, own: Records, finished: [Captured]) {
+  // A shelf keeps the pages that count.
+  claim before Shelf.save(shelf, _, path) {
+    last Progress.finished_pages(_, _, from) returned earlier
+      and from == path
+      and shelf.captured == earlier
+  }
+
+  if finished.is_empty() { return }
+  latest = own.load<Batch>("batch") else Batch {}
+  if latest.first_serial == @next_serial {
+    for path in latest.paths {
+      Shelf { captured: @finished_pages(own, path) }.save(own, path)
+    }
+  }
+
+  paths = Set.of(finished.map(one => folders.folder_of(one))).keys()
+  own.save("batch", bytes.encode(Batch { first_serial: @next_serial, paths }))
 }
 
 fn Progress.shelve(self, own: Records, finished: [Captured]) {

@@ -989,3 +989,15 @@ test "the hotel may come after the title, and another line may end the report" {
     expect names() == [name, "index.txt"] and index().contains("revision 1: {status}\n")
   })
 }
+
+test "whatever fails, a page is filed once, even if the next run reads it another way" {
+  with_tool(() => {
+    write_file("rules", odd_rules)
+    write_file("print", "{odd}{smith}\x0c")
+    simulate(() => { _ = run_command("print out --once --headings rules") })
+    file_into()
+    print("{odd_arrivals}LEE\n\x0c")
+    file_with(odd_rules)
+    expect visible().sum(file => file.1.count(smith)) == 1
+  })
+}
