@@ -1,9 +1,12 @@
 // Takes chunks from the inbox, adds their pages to each folder's record, and then rewrites those
 // folders from their records. Saving the progress is what makes a batch count, and everything
 // before that can safely be done again.
+part refiling
+
 import bytes { Bytes }
 import io
 import tasks
+import time
 import ./fields { Style }
 import ./folders
 import ./forms { Form, FormLines }
@@ -11,6 +14,7 @@ import ./inbox { Chunk }
 import ./pages { Captured, are_numbered_from }
 import ./publish
 import ./records { Records }
+import ./rereading
 import ./sheets { Cutter, Sheet }
 
 // A backlog is filed in batches of about this size, to keep it out of memory.
@@ -22,6 +26,7 @@ pub data Layout { style: Style, form_lines: FormLines? }
 //   page break may ever come, and are read again when there's more.
 // - `latest_folder` has the last finished page, so a report there may say that it's still printing.
 // - `stale` lists the folders that don't yet show what their records hold.
+// - `edition` counts the refiles. Each has its own shelves.
 pub type Progress {
   next_chunk: Int = 1,
   next_serial: Int = 1,
@@ -29,6 +34,7 @@ pub type Progress {
   unfinished: List<Captured> = [],
   latest_folder: Text? = none,
   stale: Set<Text> = Set(),
+  edition: Int = 0,
 }
 
 Progress is Bytes { is_saved = true }
@@ -38,8 +44,12 @@ data Shelf { captured: List<Captured> }
 
 Shelf is Bytes { is_saved = true }
 
-fn Shelf.save(self, own: Records, path: Str) {
-  own.save(records.name_for("pages", path), bytes.encode(self))
+fn shelves_of(edition: Int) -> Text {
+  if edition == 0 { "pages" } else { "pages/{edition}" }
+}
+
+fn Shelf.save(self, own: Records, edition: Int, path: Str) {
+  own.save(records.name_for(shelves_of(edition), path), bytes.encode(self))
 }
 
 // The folders whose shelves the latest batch added to. It didn't count if `first_serial` is still
@@ -58,6 +68,7 @@ fn Progress.save(self, own: Records) { own.save("progress", bytes.encode(self)) 
 
 // Files all that's in the inbox. A folder that can't be written doesn't hold up the others.
 pub fn Progress.catch_up(edit self, top: io.Folder, own: Records, layout: Layout) {
+  @remove_other_editions(own)
   while inbox.numbers(own).last() is some(newest) and newest >= @next_chunk {
     @file_batch(own, newest, layout)
   }
@@ -151,15 +162,16 @@ spec fn has_all_read(finished: [Captured]) -> Bool {
 }
 
 spec fn was_shelved(path: Str) -> Bool {
-  any Shelf.save(_, _, saved) returned _ { saved == path }
+  any Shelf.save(_, _, _, saved) returned _ { saved == path }
 }
 
 // A batch that was cut short may have shelved its pages. With other options they may now go to
 // other folders, so they're taken back before their serials count.
 fn Progress.begin_batch(self, own: Records, finished: [Captured]) {
   // A shelf keeps the pages that count.
-  claim before Shelf.save(shelf, _, path) {
-    last Progress.finished_pages(_, _, from) returned earlier
+  claim before Shelf.save(shelf, _, edition, path) {
+    edition == @edition
+      and last Progress.finished_pages(_, _, from) returned earlier
       and from == path
       and shelf.captured == earlier
   }
@@ -168,7 +180,7 @@ fn Progress.begin_batch(self, own: Records, finished: [Captured]) {
   latest = own.load<Batch>("batch") else Batch {}
   if latest.first_serial == @next_serial {
     for path in latest.paths {
-      Shelf { captured: @finished_pages(own, path) }.save(own, path)
+      Shelf { captured: @finished_pages(own, path) }.save(own, @edition, path)
     }
   }
 
@@ -178,8 +190,9 @@ fn Progress.begin_batch(self, own: Records, finished: [Captured]) {
 
 fn Progress.shelve(self, own: Records, finished: [Captured]) {
   // A shelf keeps what it had, and gains just the pages of its own folder, once each.
-  claim before Shelf.save(shelf, _, path) {
-    last Progress.finished_pages(_, _, from) returned earlier
+  claim before Shelf.save(shelf, _, edition, path) {
+    edition == @edition
+      and last Progress.finished_pages(_, _, from) returned earlier
       and from == path
       and shelf.captured == earlier + finished.filter(one => folders.folder_of(one) == path)
   }
@@ -191,7 +204,7 @@ fn Progress.shelve(self, own: Records, finished: [Captured]) {
 
   by_folder = finished.group_by(one => folders.folder_of(one))
   for path, added in by_folder {
-    Shelf { captured: @finished_pages(own, path) + added }.save(own, path)
+    Shelf { captured: @finished_pages(own, path) + added }.save(own, @edition, path)
   }
 }
 
@@ -237,7 +250,7 @@ fn mark_folders(edit stale: Set<Text>, changed: [Captured]) {
 
 // A record may also have pages from a batch that was cut short. Those will be read again.
 fn Progress.finished_pages(self, own: Records, path: Str) -> List<Captured> {
-  shelf = own.load<Shelf>(records.name_for("pages", path)) else return []
+  shelf = own.load<Shelf>(records.name_for(shelves_of(@edition), path)) else return []
   shelf.captured.filter(one => one.serial() < @next_serial)
 }
 

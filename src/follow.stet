@@ -3,7 +3,7 @@
 import io
 import tasks
 import unix { Watch, Watcher }
-import ./filing { Layout, Progress }
+import ./filing { Layout, Progress, Tally }
 import ./inbox { Capturer }
 import ./records { Records }
 
@@ -21,22 +21,38 @@ pub fn run(print_file: Path, top: io.Folder, own: Records, layout: Layout) {
     () => keep_filing(top, own, layout),
   )
 
-  tasks.uncanceled(last_round, () => finish(edit capturer, top, own, layout))
+  tasks.uncanceled(last_round, () => {
+    _ = finish(edit capturer, top, own, layout, refiles: false)
+  })
 }
 
-// Captures and files what's there now.
-pub fn run_once(print_file: Path, top: io.Folder, own: Records, layout: Layout) {
+// Captures and files what's there now. If it `refiles` the older pages too, it counts them all.
+pub fn run_once(
+  print_file: Path,
+  top: io.Folder,
+  own: Records,
+  layout: Layout,
+  refiles: Bool,
+) -> Tally? {
   var capturer = Capturer.resume(own, print_file)
-  finish(edit capturer, top, own, layout)
+  finish(edit capturer, top, own, layout, refiles)
 }
 
 // What was captured earlier is filed even if the print file can't be read now.
-fn finish(edit capturer: Capturer, top: io.Folder, own: Records, layout: Layout) {
+fn finish(
+  edit capturer: Capturer,
+  top: io.Folder,
+  own: Records,
+  layout: Layout,
+  refiles: Bool,
+) -> Tally? {
   var failure: io.Error? = none
   capturer.catch_up(own) catch e { failure = e }
   var progress = Progress.resume(own)
+  tally = if refiles { some(progress.refile(own, layout)) } else { none }
   progress.catch_up(top, own, layout)
   if failure is some(e) { fail e }
+  tally
 }
 
 fn keep_capturing(edit capturer: Capturer, print_file: Path, own: Records) {

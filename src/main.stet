@@ -1,4 +1,5 @@
-// print-follower PRINT_FILE FOLDER [--once] [--day-first] [--form-lines N] [--headings FILE]
+// print-follower PRINT_FILE FOLDER [--once] [--refile] [--day-first] [--form-lines N] [--headings
+// FILE]
 import cli
 import io
 import sockets
@@ -19,6 +20,8 @@ claim never uses files except [
   Records.lock,
   Records.save,
   Records.remove,
+  Records.remove_tree,
+  Records.make_part,
   Records.sync,
   publish.update,
 ]
@@ -28,6 +31,7 @@ data Options {
   print_file: cli.File,    // the file that the system prints to
   folder: cli.File,        // where to put the reports
   once: Bool,              // file what's there now, and exit
+  refile: Bool,            // as --once, and also read every older page again
   day_first: Bool,         // read 08/01/27 as 8 January
   form_lines: FormLines?,  // also break the page after every N lines
   headings: cli.File?,     // read what the system's headings look like from FILE
@@ -43,7 +47,7 @@ Options is cli.Cli {
 fn run(options: Options) -> u8 {
   // Nothing is captured or filed until the print file is known not to be the follower's own.
   claim before follow.run(file, _, _, _) { own_files.has(file, _, _, _) returned false }
-  claim before follow.run_once(file, _, _, _) { own_files.has(file, _, _, _) returned false }
+  claim before follow.run_once(file, _, _, _, _) { own_files.has(file, _, _, _) returned false }
 
   var rules = List<Rule>()
   if options.headings is some(file) {
@@ -70,8 +74,10 @@ fn run(options: Options) -> u8 {
     form_lines: options.form_lines,
   }
 
-  if options.once {
-    follow.run_once(print_file, top, own, layout)
+  if options.once or options.refile {
+    if follow.run_once(print_file, top, own, layout, options.refile) is some(tally) {
+      Console.print("refiled: {tally.in_reports} in reports, {tally.in_leftovers} in leftovers")
+    }
   } else {
     _ = sockets.until_signal([:int, :term, :hup], follow.last_round + 5s, () => {
       follow.run(print_file, top, own, layout)

@@ -830,7 +830,7 @@ fn all_files() -> List<(Text, List<u8>?)> {
 
 fn expect_refused(print_file: Str) {
   before = all_files()
-  expect run_command("{print_file} out{each(" --once", "")}") == CommandResult {
+  expect run_command("{print_file} out{each(" --once", " --refile", "")}") == CommandResult {
     exit_code: 1,
     stderr: "print-follower: {print_file} is one of the follower's own files\n",
   }
@@ -950,7 +950,7 @@ test "a headings file that's bad or missing is refused, and nothing changes" {
     print("{head}{smith}\x0c")
     if rules is some(text) { write_file("rules", text) }
     before = all_files()
-    expect run_command("print out --headings rules{each(" --once", "")}")
+    expect run_command("print out --headings rules{each(" --once", " --refile", "")}")
       == CommandResult { exit_code: 1, stderr: "print-follower: {complaint}\n" }
     expect all_files() == before
   })
@@ -1001,3 +1001,116 @@ test "whatever fails, a page is filed once, even if the next run reads it anothe
     expect visible().sum(file => file.1.count(smith)) == 1
   })
 }
+
+const described = " --headings rules"
+
+// Refiles with the given options, and checks the counts that it prints.
+fn refile(options: Str, in_reports: Int, in_leftovers: Int) {
+  write_file("rules", odd_rules)
+  run = run_command("print out --refile{options}")
+  expect (run.exit_code, run.stdout)
+    == (0, "refiled: {in_reports} in reports, {in_leftovers} in leftovers\n")
+}
+
+fn list_names(path: Path) -> List<Text> {
+  io.list_names(path) catch e { panic("{e}") }
+}
+
+fn top_folders() -> List<Text> { main_host().run_function(() => list_names("out")) }
+
+// What a run with ODD's headings file makes of all of `stream`.
+fn described_from_the_start(stream: Str) -> List<(Text, Text)> {
+  write_file("whole", stream)
+  write_file("rules", odd_rules)
+  expect run_command("whole described --once{described}") == CommandResult {}
+  visible("described")
+}
+
+test "a refile reads every page again, even after the print file was emptied" {
+  with_tool(() => {
+    print(three_odd_pages)
+    file_into()
+    empty_print_file()
+    for _ in 0..2 {
+      refile(described, 3, 0)
+      expect visible() == described_from_the_start(three_odd_pages)
+      expect top_folders() == [".follower", "sunrise-inn"]
+    }
+
+    refile("", 0, 3)
+    expect visible() == undisturbed(three_odd_pages)
+      and top_folders() == [".follower", "_leftovers"]
+  })
+}
+
+test "a refile mends a forgotten --day-first, and leaves a manager's file" {
+  with_tool(() => {
+    for date in ["08/01/27", "25/01/27"] {
+      print("SUNRISE INN\nGUEST LEDGER   PAGE 1 OF 1\nBUSINESS DATE {date}\n\n{smith}\x0c")
+    }
+
+    file_into()
+    expect names() == leftover_files + one_ledger.map(name => "sunrise-inn/2027-08-01/{name}")
+    write_file("out/sunrise-inn/2027-08-01/notes.txt", "mine")
+    refile(" --day-first", 2, 0)
+    expect names()
+      == one_ledger
+        + one_ledger.map(name => "sunrise-inn/2027-01-25/{name}")
+        + ["sunrise-inn/2027-08-01/notes.txt"]
+  })
+}
+
+test "a refile splits a page at another heading, and later pages' numbers move up" {
+  with_tool(() => {
+    print("{odd}{smith}{odd_arrivals}{smith}\x0cDEAR GUEST\n\x0c")
+    file_into()
+    expect names() == leftover_files and visible()[0].1.count("of pages.txt") == 2
+    refile(described, 2, 1)
+    expect names() == leftover_files + cut_ledger_and_arrivals and visible()[0].1.contains("(#3)")
+    expect index().contains("02:14 (#1)\n\n02-arrivals") and index().ends_with("(#2)\n")
+
+    print("{reprint(odd)}{smith}\x0c")
+    file_with(odd_rules)
+    expect names()
+      == leftover_files + ["01-guest-ledger.rev1.txt", "02-arrivals.rev1.txt", "index.txt"]
+    expect index().contains("03:14 (#4)")
+  })
+}
+
+test "filed pages stay where they are until a refile" {
+  with_tool(() => {
+    print("{odd.replace("1 OF 1", "1 OF 2")}{smith}\x0c")
+    file_into()
+    print("{odd.replace("1 OF 1", "2 OF 2")}TOTAL  59.00\n\x0c")
+    file_with(odd_rules)
+    expect names() == leftover_files + ["01-guest-ledger.rev1.INCOMPLETE.txt", "index.txt"]
+    expect index().contains("INCOMPLETE, missing page 1")
+    refile(described, 2, 0)
+    expect names() == one_ledger and index().contains("complete, 2 pages")
+  })
+}
+
+const odd_night: Text =
+  "{odd}{smith}{odd_arrivals}LEE\n\x0cDEAR GUEST\n\x0c{reprint(odd)}{smith}\x0c"
+    + "{odd.replace("SUNRISE", "HARBOR")}TOTAL  59.00\n"
+
+test "it makes no difference when the printing is refiled, even in the middle of a page" (
+  cuts: [u16; 2],
+) {
+  with_tool(() => {
+    (first, second) = (Int(cuts[0]) % odd_night.size, Int(cuts[1]) % odd_night.size)
+    (filed, refiled) = (min(first, second), max(first, second))
+    write_file("rules", odd_rules)
+    print(odd_night[..filed])
+    file_into()
+    print(odd_night[filed..refiled])
+    expect run_command("print out --refile{described}").exit_code == 0
+    print(odd_night[refiled..])
+    file_with(odd_rules)
+    expect visible() == described_from_the_start(odd_night)
+    refile(described, 4, 1)
+    expect visible() == visible("described")
+  })
+}
+
+test "a refile of nothing counts nothing" { with_tool(() => refile(" --once", 0, 0)) }

@@ -53,6 +53,13 @@ pub fn Captured.serial(self) -> Int {
   }
 }
 
+pub fn Captured.text(self) -> Str {
+  match self {
+    :page(page) => page.text
+    :leftover(leftover) => leftover.text
+  }
+}
+
 // A page count is believed over an END OF REPORT, which may only end one part of the report.
 pub fn Page.is_final(self) -> Bool {
   if @heading.total is some(total) { @heading.number == total } else { @says_end }

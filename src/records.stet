@@ -42,6 +42,11 @@ pub fn Records.save(self, name: Str, encoded: [u8]) { @folder.save(name, encoded
 // A power cut may bring the file back.
 pub fn Records.remove(self, name: Str) { @folder.remove(name, durable: false) }
 
+// A power cut may bring some of it back.
+pub fn Records.remove_tree(self, name: Str) { @folder.remove_tree(name, durable: false) }
+
+pub fn Records.make_part(self, part: Str) { @folder.make_folders(part) }
+
 pub fn Records.list_names(self, part: Str) -> List<Text> { @folder.list_names(part) }
 
 pub fn Records.sync(self, part: Str) { @folder.sync(part) }

@@ -9,13 +9,6 @@ fn again(filed: [Captured], rules: Str = "") -> List<Captured> {
   read_again(filed, 1, later, described(rules))
 }
 
-fn text_of(one: Captured) -> Text {
-  match one {
-    :page(found) => found.text
-    :leftover(leftover) => leftover.text
-  }
-}
-
 // How a job stops, wherever that is.
 table Stop | bytes: Str {
   fed      | "\x0c"
@@ -66,7 +59,7 @@ test "whatever the options, every character is on one page, in order, and none i
 }
 
 fn marks(captured: [Captured]) -> List<u8> {
-  captured.map(one => text_of(one)).join("").bytes.filter(byte => byte > ' ')
+  captured.map(one => one.text()).join("").bytes.filter(byte => byte > ' ')
 }
 
 // The pages as an older version kept them.

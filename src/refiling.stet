@@ -1,0 +1,67 @@
+// Files every page again. The result goes on a new edition of the shelves, beside the one in use,
+// so saving the progress is what makes all of it count at once.
+part of filing
+
+pub data Tally { in_reports: Int, in_leftovers: Int }
+
+// Also files all that's in the inbox, since that may have the rest of a page that's being refiled.
+// The folders are left stale.
+pub fn Progress.refile(edit self, own: Records, layout: Layout) -> Tally {
+  @remove_other_editions(own)
+  own.sync("inbox")
+  paths = @shelved_paths(own)
+  today = time.date(Clock.now())
+  var finished = rereading.read_again(@all_finished(own, paths), 1, today, layout.style)
+  var next = Progress {
+    ..self,
+    edition: @edition + 1,
+    next_serial: finished.size + 1,
+    unfinished: rereading.read_again(@unfinished, finished.size + 1, today, layout.style),
+    latest_folder: finished.last().map(last => folders.folder_of(last)),
+  }
+
+  next.stale.extend(paths)
+  mark_folders(edit next.stale, @unfinished)
+  mark_folders(edit next.stale, finished)
+  mark_folders(edit next.stale, next.unfinished)
+  newest = inbox.numbers(own).last() else 0
+  while next.next_chunk <= newest {
+    finished.append(next.read(inbox.load(own, next.next_chunk), layout))
+  }
+
+  own.make_part(shelves_of(next.edition))
+  next.shelve(own, finished)
+  next.save(own)
+  self = next
+  inbox.remove_before(own, @next_chunk - 1)
+
+  in_reports = finished.count(one => one is :page(_)) + @unfinished.count(one => one is :page(_))
+  Tally { in_reports, in_leftovers: finished.size + @unfinished.size - in_reports }
+}
+
+// A save that was cut short may have left a hidden file among the shelves.
+fn Progress.shelved_paths(self, own: Records) -> List<Text> {
+  names = own.list_names(shelves_of(@edition)).filter(name => not name.starts_with("."))
+  names.map(name => records.path_for(name))
+}
+
+// Returns the pages on those shelves, in the order they were captured.
+fn Progress.all_finished(self, own: Records, paths: [Text]) -> List<Captured> {
+  var filed = List<Captured>()
+  for path in paths { filed.append(@finished_pages(own, path)) }
+  filed.sort_by_int(one => one.serial())
+
+  // An older version that was cut short may have left a page on a second shelf.
+  filed.dedup_by(one => (one.serial(), one.text()))
+  filed
+}
+
+// Removes the shelves that a refile has replaced, or that it didn't finish.
+fn Progress.remove_other_editions(self, own: Records) {
+  others = own.list_names("pages").filter(name => (name.to_int() else 0) != @edition)
+  if others.is_empty() { return }
+
+  // The run that saved this progress may have stopped before that was durable.
+  @save(own)
+  for name in others { own.remove_tree("pages/{name}") }
+}
