@@ -28,8 +28,8 @@
 Pages
 - Blank paper isn't a page.
 - A page is cut short if it has no page break, unless it ends its report with `END OF REPORT`.
-- The page that's still in the printer is filed as it stands, and again when more is printed or the print
-  file is emptied. That goes by the options of the run that sees it.
+- The page that's still in the printer is filed as it stands, and again when more is printed on its sheet.
+  That goes by the options of the run that sees it.
 - A reset (`ESC @`) with letters or digits both before and after it on one page separates two jobs. The
   first is read as if the printing had stopped there, and the second starts a new page, with any rules
   or blank lines that follow the reset. Any other reset only starts a new line and a new form.

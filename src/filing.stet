@@ -60,8 +60,18 @@ Batch is Bytes { is_saved = true }
 
 pub fn Progress.resume(own: Records) -> Progress {
   progress = own.load<Progress>("progress") else Progress {}
-  if not progress.cutter.is_sound() { fail own.damaged("progress") }
+  if not progress.cutter.is_sound() or not progress.is_numbered() { fail own.damaged("progress") }
   progress
+}
+
+fn Progress.is_numbered(self) -> Bool {
+  claim result == are_numbered_from(@unfinished, @next_serial)
+
+  for at, one in @unfinished {
+    if one.serial().checked_sub(at) != @next_serial { return false }
+  }
+
+  true
 }
 
 fn Progress.save(self, own: Records) { own.save("progress", bytes.encode(self)) }
@@ -210,6 +220,7 @@ fn Progress.shelve(self, own: Records, finished: [Captured]) {
 
 // Returns the pages that the chunk finishes.
 fn Progress.read(edit self, chunk: Chunk, layout: Layout) -> List<Captured> {
+  require @is_numbered()
   claim @is_after(old self, result)
   claim are_numbered_from(@unfinished, @next_serial)
 
@@ -223,12 +234,20 @@ fn Progress.read(edit self, chunk: Chunk, layout: Layout) -> List<Captured> {
   claim every one in old @unfinished + @unfinished { @stale.has(folders.folder_of(one)) }
 
   form = layout.form_lines.map(lines => Form { lines, style: layout.style })
+  held = @cutter.in_progress(form)
   var done = List<Sheet>()
 
   // Bytes may have been lost in the emptying, so what follows can't be joined to the same page.
   if chunk.addition.is_restart { done.append(@cutter.tear_off(form)) }
   done.append(@cutter.feed(chunk.addition.bytes, form, layout.style))
-  finished = pages.read_sheets(done, @next_serial, chunk.captured_on, layout.style)
+
+  // Paper that came out with nothing added stays as it was filed, whatever this run's options are.
+  is_unchanged = done.first_items(held.size) == held
+  var finished: List<Captured> = if is_unchanged { copy @unfinished } else { [] }
+  unread = if is_unchanged { done[held.size..] } else { done[..] }
+  finished.append(
+    pages.read_sheets(unread, @next_serial + finished.size, chunk.captured_on, layout.style)
+  )
   @next_serial += finished.size
   unfinished =
     pages.read_sheets(@cutter.in_progress(form), @next_serial, chunk.captured_on, layout.style)

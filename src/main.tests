@@ -1114,3 +1114,16 @@ test "it makes no difference when the printing is refiled, even in the middle of
 }
 
 test "a refile of nothing counts nothing" { with_tool(() => refile(" --once", 0, 0)) }
+
+test "a page that's left in the printer stays as it was refiled, unless more of it arrives" {
+  with_tool(() => {
+    print("{odd}{smith}{odd_arrivals}{smith}")
+    file_into()
+    refile(described, 2, 0)
+    before = names()
+    if each(false, true) { empty_print_file() } else { print(reset) }
+    print("Hi\x0c")
+    file_into()
+    expect names() == leftover_files + before and leftovers() == "Hi\n\x0c"
+  })
+}
