@@ -4,6 +4,7 @@
 part refiling
 
 import bytes { Bytes }
+import file_trees
 import io
 import tasks
 import time

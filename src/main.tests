@@ -1127,3 +1127,102 @@ test "a page that's left in the printer stays as it was refiled, unless more of 
     expect names() == leftover_files + before and leftovers() == "Hi\n\x0c"
   })
 }
+
+// Its first page is split by a refile, and its last is still in the printer.
+const split_and_unfinished: Text = "{odd}{smith}{odd_arrivals}LEE\n\x0cHi\x0c{odd}JONES  61.00\n"
+
+fn editions() -> List<Text> {
+  main_host().run_function(() => list_names("out/.follower/pages"))
+}
+
+test "whatever fails during a refile, the next run leaves the old pages all as they were or all refiled" {
+  set_time_limit(120s)
+  with_tool(() => {
+    write_file("print", split_and_unfinished)
+    file_into()
+    (before, after) = (visible(), described_from_the_start(split_and_unfinished))
+    write_file("print", "")
+    code = simulate(() => run_command("print out --refile{described}").exit_code)
+    file_into()
+    power_loss()
+    expect visible() == after or (visible() == before and code != 0)
+
+    // The records still have every page, once.
+    refile(described, 3, 1)
+    expect visible() == after and editions().size == 1
+  })
+}
+
+test "so it does when the refile empties folders, and has new printing to file" {
+  set_time_limit(120s)
+  with_tool(() => {
+    write_file("print", "{odd}{smith}\x0c")
+    refile(described, 1, 0)
+    before = visible()
+    write_file("print", "{odd}{smith}\x0cHi\x0c")
+    simulate(() => { _ = run_command("print out --refile") })
+    file_into()
+    power_loss()
+    if top_folders() == [".follower", "_leftovers"] {
+      expect visible() == undisturbed("{odd}{smith}\x0cHi\x0c")
+    } else {
+      expect visible()[2..] == before and leftovers() == "Hi\n\x0c"
+    }
+
+    // The power cut may have brought back shelves that were replaced, until the next run.
+    file_into()
+    expect editions().count(name => name.to_int() is not none) == 1
+  })
+}
+
+test "whatever failed in the run before, a refile has each page once" {
+  with_tool(() => {
+    write_file("print", three_odd_pages)
+    simulate(() => { _ = run_command("print out --once") })
+    refile(described, 3, 0)
+    expect visible() == described_from_the_start(three_odd_pages)
+    expect top_folders() == [".follower", "sunrise-inn"]
+  })
+}
+
+test "a refile changes nothing if a record is damaged, or another follower is running" {
+  with_tool(() => {
+    print(three_odd_pages + "{head}{smith}\x0c")
+    file_into()
+    before = visible()
+    write_file("rules", odd_rules)
+    if each(false, true) {
+      write_file("out/.follower/pages/sunrise-inn_2027-01-08", "junk")
+    } else {
+      _ = start_command("print out")
+      wait(1s)
+    }
+
+    failed = run_command("print out --refile{described}")
+    expect failed.exit_code == 1 and failed.stdout.is_empty() and visible() == before
+  })
+}
+
+test "a refile waits for a manager's file to be moved, and goes on without the print file" {
+  with_tool(() => {
+    print(three_odd_pages)
+    file_into()
+    write_file("rules", odd_rules)
+    write_file("out/{night}/index.txt", "mine")
+    failed = run_command("{each("print", "nothing")} out --refile{described}")
+    expect failed.exit_code == 1 and failed.stdout.is_empty() and index() == "mine"
+    remove_file("out/{night}/index.txt")
+    file_into()
+    expect visible() == described_from_the_start(three_odd_pages)
+  })
+}
+
+test "a page that an older version left on two shelves is refiled once" {
+  shelf = "out/.follower/pages/_leftovers_2027-03-01"
+  with_tool(() => {
+    print("{odd}{smith}\x0c")
+    file_into()
+    write_file(shelf.replace("03-01", "02-28"), read_file_bytes(shelf) else panic("it was saved"))
+    refile(described, 1, 0)
+  })
+}

@@ -1,6 +1,7 @@
 // Brings one of the managers' folders up to date. They may keep their own files there, so the
 // follower lists the names that it has used, and touches no others.
 import bytes { Bytes }
+import file_trees
 import io
 import sha256
 import ./folders { Document }
@@ -141,11 +142,14 @@ fn rewrite(folder: io.Folder, document: Document) {
 fn Names.found_in(self, folder: io.Folder) -> Set<Text> {
   claim if succeeds {
     every name in result {
-      @written.has(name) or any file in @pending { file.name == name and was_read_as(file) }
+      @written.has(name)
+        or @is_draft(name)
+        or any file in @pending { file.name == name and was_read_as(file) }
     }
   }
 
-  var found = Set.of(@written.filter(name => is_file(folder, name)))
+  drafts = folder.list_names().filter(name => @is_draft(name))
+  var found = Set.of((@written + drafts).filter(name => is_file(folder, name)))
   for file in @pending {
     if is_file(folder, file.name) and sha256.sha256(folder.read(file.name)) == file.digest {
       found.add(file.name)
@@ -153,6 +157,13 @@ fn Names.found_in(self, folder: io.Folder) -> Set<Text> {
   }
 
   found
+}
+
+// Whether it's the hidden file that a save of a listed name left, when it was cut short. That would
+// keep a folder that's no longer needed from being removed.
+fn Names.is_draft(self, name: Str) -> Bool {
+  file_trees.is_unfinished(name)
+    and (@written + @pending.map(file => file.name)).any(listed => name.starts_with(".{listed}."))
 }
 
 fn is_file(folder: io.Folder, name: Str) -> Bool { folder.stat(name)?.kind == :file }

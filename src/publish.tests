@@ -63,3 +63,14 @@ test "a file that a manager has removed is made again" {
   show(["a"])
   expect io.read_text("out/inn/night/a") == "a"
 }
+
+test "what's left of the follower's own save goes too, but no other hidden file" {
+  show(["a"])
+  kept: List<Text> = [".a.swp", ".notes.2b86dd4836ce7eb9.saving~"]
+  for name in kept + [".a.2b86dd4836ce7eb9.saving~"] {
+    _ = io.create_new("out/inn/night/{name}", none)
+  }
+
+  show([])
+  expect io.list_names("out/inn/night") == kept
+}

@@ -39,9 +39,9 @@ pub fn Progress.refile(edit self, own: Records, layout: Layout) -> Tally {
   Tally { in_reports, in_leftovers: finished.size + @unfinished.size - in_reports }
 }
 
-// A save that was cut short may have left a hidden file among the shelves.
+// A save that was cut short may have left its draft among the shelves.
 fn Progress.shelved_paths(self, own: Records) -> List<Text> {
-  names = own.list_names(shelves_of(@edition)).filter(name => not name.starts_with("."))
+  names = own.list_names(shelves_of(@edition)).filter(name => not file_trees.is_unfinished(name))
   names.map(name => records.path_for(name))
 }
 
@@ -64,4 +64,5 @@ fn Progress.remove_other_editions(self, own: Records) {
   // The run that saved this progress may have stopped before that was durable.
   @save(own)
   for name in others { own.remove_tree("pages/{name}") }
+  own.sync("pages")
 }
