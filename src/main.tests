@@ -1226,3 +1226,13 @@ test "a page that an older version left on two shelves is refiled once" {
     refile(described, 1, 0)
   })
 }
+
+test "a refile cuts no page again, and labels none complete that a form's end cut in two" {
+  with_tool(() => {
+    print("{odd}{smith}{odd_arrivals}{smith.repeat(7)}")
+    expect run_command("print out --once --form-lines 12").exit_code == 0
+    refile(described + each("", " --form-lines 12", " --form-lines 3"), 2, 1)
+    expect names()[2..4]
+      == ["01-guest-ledger.rev1.INCOMPLETE.txt", "02-arrivals.rev1.INCOMPLETE.txt"]
+  })
+}

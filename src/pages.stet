@@ -9,7 +9,7 @@ import ./proofs/texts
 import ./sheets { Sheet }
 import ./splitting
 
-pub type PageBreak = absent | form_feed
+pub type PageBreak = absent | form_feed | form_end
 
 // Whether a line end came after a page's text.
 pub type LastLine = finished | unfinished | unknown
@@ -135,7 +135,14 @@ fn read_sheet(
   claim are_numbered_from(result, first_serial)
 
   lines = overprint.lines(sheet.strokes)
-  page_break: PageBreak = if sheet.was_fed { :form_feed } else { :absent }
+  page_break: PageBreak = if sheet.is_form_end {
+    :form_end
+  } else if sheet.was_fed {
+    :form_feed
+  } else {
+    :absent
+  }
+
   ending = Ending { page_break, last_line: last_line_of(lines) }
   Paper { lines, ending, captured_on }.read(first_serial, captured_on, style)
 }
@@ -147,13 +154,18 @@ fn last_line_of(lines: [Text]) -> LastLine {
 // A sheet, or a page that was filed. The last of its lines is the one that the head stopped on.
 pub data Paper { lines: List<Text>, ending: Ending, captured_on: time.Date? }
 
+// Returns the lines of each page that's on it.
+pub fn Paper.pieces(self, style: Style) -> List<List<Text>> {
+  page_break = if @ending.page_break is :absent { none } else { some(@lines.size) }
+  splitting.split_at_headings(@lines, page_break, style)
+}
+
 // A leftover goes under `today` if its day of capture isn't known.
 pub fn Paper.read(self, first_serial: Int, today: time.Date, style: Style) -> List<Captured> {
   claim are_numbered_from(result, first_serial)
 
   var captured = List<Captured>()
-  page_break = if @ending.page_break is :absent { none } else { some(@lines.size) }
-  pieces = splitting.split_at_headings(@lines, page_break, style)
+  pieces = @pieces(style)
   for index, lines in pieces {
     first = lines.find_where(line => not line.is_empty()) else continue
     text = lines[first..].join("\n").trim_end()

@@ -11,12 +11,15 @@ pub fn Progress.refile(edit self, own: Records, layout: Layout) -> Tally {
   own.sync("inbox")
   paths = @shelved_paths(own)
   today = time.date(Clock.now())
-  var finished = rereading.read_again(@all_finished(own, paths), 1, today, layout.style)
+  var filed = @all_finished(own, paths) + @unfinished
+  rereading.drop_false_breaks(edit filed, today, layout.style)
+  shelved = filed.size - @unfinished.size
+  var finished = rereading.read_again(filed[..shelved], 1, today, layout.style)
   var next = Progress {
     ..self,
     edition: @edition + 1,
     next_serial: finished.size + 1,
-    unfinished: rereading.read_again(@unfinished, finished.size + 1, today, layout.style),
+    unfinished: rereading.read_again(filed[shelved..], finished.size + 1, today, layout.style),
     latest_folder: finished.last().map(last => folders.folder_of(last)),
   }
 

@@ -2,6 +2,7 @@
 import time
 import ./fields { DateOrder, Style }
 import ./pages { Captured, Ending, LastLine, Page, Paper, are_numbered_from }
+import ./splitting
 
 // Returns the pages that are found now, numbered from `first_serial`.
 pub fn read_again(
@@ -18,6 +19,34 @@ pub fn read_again(
   }
 
   captured
+}
+
+// Forms are counted from their headings. If one shows in the middle of a form, the count was wrong
+// from there on, and a form's end may have cut a page in two. Its upper half mustn't pass for
+// whole.
+pub fn drop_false_breaks(edit filed: [Captured], today: time.Date, style: Style) {
+  var is_adrift = false
+  for at in 0..filed.size {
+    some(ending) = ending_of(filed[at]) else continue
+    is_adrift = ending.page_break is :form_end
+      and (is_adrift or paper_of(filed[at], today).pieces(style).size > 1)
+    if is_adrift
+        and filed.get(at + 1) is some(next)
+        and splitting.top_heading(paper_of(next, today).lines, 0, style) is none {
+      cut_short = Ending { ..ending, page_break: :absent }
+      match edit filed[at] {
+        :page(page) => page.ending = cut_short
+        :leftover(leftover) => leftover.ending = cut_short
+      }
+    }
+  }
+}
+
+fn ending_of(one: Captured) -> Ending? {
+  match one {
+    :page(page) => page.ending
+    :leftover(leftover) => leftover.ending
+  }
 }
 
 fn paper_of(one: Captured, today: time.Date) -> Paper {

@@ -6,7 +6,9 @@ import ./samples { capture, described, odd, odd_arrivals, odd_rules, page, print
 const later = time.Date { year: 2027, month: 6, day: 1 }
 
 fn again(filed: [Captured], rules: Str = "") -> List<Captured> {
-  read_again(filed, 1, later, described(rules))
+  var kept = copy filed
+  drop_false_breaks(edit kept, later, described(rules))
+  read_again(kept, 1, later, described(rules))
 }
 
 // How a job stops, wherever that is.
@@ -100,4 +102,26 @@ test "an older version's leftover has no page break, but its last row counts" {
 test "its last line isn't believed as part of a heading" {
   broken = "SUNRISE INN  SALES  PAGE 1\nBUSINESS DATE 01/08/20"
   expect again(again(older(capture(broken)))) is [:leftover(_)]
+}
+
+type Rows = Int where 1 <= it <= 15
+type Forms = List<Rows> where it.size <= 4
+
+test "after a job stopped in the middle of a form, a page is whole just when it has all its rows" (
+  abandoned: Rows,
+  forms: Forms,
+) {
+  var stream = odd + "104  LEE  59.00\n".repeat(abandoned % 10)
+  for rows in forms {
+    stream.add(odd_arrivals + "104  SMITH  59.00\n".repeat(rows) + "\n".repeat(15 - rows))
+  }
+
+  refiled = again(capture(stream, 20), odd_rules)
+  found = refiled.filter_map(one => if one is :page(page) { some(page) } else { none })
+  expect found.size == 1 + forms.size and not found[0].is_whole()
+  for at, rows in forms {
+    expect found[at + 1].is_whole() == (found[at + 1].text.count("SMITH") == rows)
+  }
+
+  expect again(refiled, odd_rules) == refiled
 }

@@ -7,7 +7,8 @@ import ./overprint
 
 // `strokes` has the printable bytes, and the controls that move the head: LF, CR, tab and
 // backspace. `was_fed` is true if a page break ended the sheet, so that nothing is missing from it.
-pub data Sheet { strokes: List<u8>, was_fed: Bool }
+// `is_form_end` is true if that break was only counted, and no form feed was sent.
+pub data Sheet { strokes: List<u8>, was_fed: Bool, is_form_end: Bool = false }
 
 const backspace: u8 = 0x08
 const form_feed: u8 = 0x0c
@@ -246,7 +247,7 @@ fn Cutter.realign(edit self, form: Form, edit finished: List<Sheet>) -> Bool {
 fn Cutter.cut_above_form(edit self, was_fed: Bool) -> Sheet {
   form_bytes = @strokes.split('\n').list().last_items(@lines + 1).sum(line => line.size) + @lines
   form = @strokes.split_off(@strokes.size - form_bytes)
-  Sheet { strokes: replace(edit @strokes, form), was_fed }
+  Sheet { strokes: replace(edit @strokes, form), was_fed, is_form_end: was_fed }
 }
 
 fn Cutter.eject(edit self, was_fed: Bool) -> Sheet {
