@@ -202,17 +202,18 @@ fn read_page(
     result is :page(page) and page.serial == serial and page.text == text
   }
 
+  // The line that the printing stopped in can't be trusted, since PAGE 1 may have been PAGE 12.
+  was_fed = ending.page_break is not :absent
+  is_finished = was_fed or lines.last() is some(line) and style.is_end_mark(line)
+  sure = between_decorations(if is_finished { lines } else { lines[..lines.size - 1] }, was_fed)
+  (found, taken) = headings.read(sure, style)
+
   // A line that may be unfinished is compared, so that no figure is lost. But no heading rests on
   // it.
   if ending.last_line is :unknown {
     _ = headings.read(between_decorations(lines[..lines.size - 2], false), style)
   }
 
-  // The line that the printing stopped in can't be trusted, since PAGE 1 may have been PAGE 12.
-  was_fed = ending.page_break is not :absent
-  is_finished = was_fed or lines.last() is some(line) and style.is_end_mark(line)
-  sure = between_decorations(if is_finished { lines } else { lines[..lines.size - 1] }, was_fed)
-  (found, taken) = headings.read(sure, style)
   last = last_lines.find(sure, taken, style)
   heading = Heading { ..found, printed_at: last.complete(found.printed_at) }
   top = taken.map(line => heading_content(line))

@@ -125,3 +125,8 @@ test "after a job stopped in the middle of a form, a page is whole just when it 
 
   expect again(refiled, odd_rules) == refiled
 }
+
+test "an older version's leftover keeps its reason" {
+  expect again(older(capture("SUNRISE INN  SALES\nPAGE 1\n\x0c"))) is [:leftover(leftover)]
+    and leftover.fault is :no_night
+}
