@@ -1,5 +1,6 @@
 #!/usr/bin/env python3
-"""Files a year of two hotels' printing at once, with jams, reprints and revisions in it."""
+"""Files a year of two hotels' printing at once, with jams, reprints and revisions in it, and
+then refiles it."""
 import datetime
 import os
 import pathlib
@@ -51,3 +52,32 @@ for night in NIGHTS:
 
 assert sorted(serials) == list(range(1, printed + 1)), "every page should be in one report"
 assert len(os.listdir("out/.follower/inbox")) == 1, "filed chunks should be removed"
+
+
+def files():
+    return {
+        path: (path.stat().st_mtime_ns, path.read_bytes())
+        for path in pathlib.Path("out").glob("[!.]*/*/*")
+    }
+
+
+def refile(rules, in_reports, in_leftovers):
+    pathlib.Path("rules").write_text(rules)
+    command = [os.environ["PROGRAM"], "print", "out", "--refile", "--headings", "rules"]
+    run = subprocess.run(command, check=True, stdout=subprocess.PIPE, text=True, timeout=60)
+    assert run.stdout == f"refiled: {in_reports} in reports, {in_leftovers} in leftovers\n"
+
+
+# Refiling needs no print file. These rules change nothing, the next lose every night, and then the
+# reports come back.
+pathlib.Path("print").write_text("")
+before = files()
+refile("skip NA0*\nhotel HARBOR LODGE\nend REPORT COMPLETE\npage PG\nprinted GENERATED", printed, 0)
+assert files() == before, "no file should be written again"
+refile("printed BUSINESS DATE", 0, printed)
+assert sorted(os.listdir("out")) == [".follower", "_leftovers"]
+refile("", printed, 0)
+assert {path: text for path, (_, text) in files().items()} == {
+    path: text for path, (_, text) in before.items()
+}
+assert sorted(os.listdir("out")) == [".follower", "harbor-lodge", "sunrise-inn"]
