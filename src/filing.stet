@@ -146,6 +146,8 @@ fn Progress.file_batch(edit self, own: Records, newest: Int, layout: Layout) {
 
     chunk = inbox.load(own, next.next_chunk)
     size += chunk.addition.bytes.size
+
+    // allow(slow-guard): it only loops over the pages that are still in the printer.
     finished.append(next.read(chunk, layout))
     _ = tasks.yield_now()  // Capturing mustn't have to wait for a backlog.
   }
@@ -222,7 +224,7 @@ fn Progress.shelve(self, own: Records, finished: [Captured]) {
 // Returns the pages that the chunk finishes.
 fn Progress.read(edit self, chunk: Chunk, layout: Layout) -> List<Captured> {
   require @is_numbered()
-  claim @is_after(old self, result)
+  claim @is_after(old self, result) and @edition == old @edition
   claim are_numbered_from(@unfinished, @next_serial)
 
   // No page that's read from a sheet is dropped.

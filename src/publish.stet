@@ -148,8 +148,11 @@ fn Names.found_in(self, folder: io.Folder) -> Set<Text> {
     }
   }
 
-  drafts = folder.list_names().filter(name => @is_draft(name))
-  var found = Set.of((@written + drafts).filter(name => is_file(folder, name)))
+  var found = Set.of(@written.filter(name => is_file(folder, name)))
+  for name in folder.list_names() {
+    if @is_draft(name) and is_file(folder, name) { found.add(name) }
+  }
+
   for file in @pending {
     if is_file(folder, file.name) and sha256.sha256(folder.read(file.name)) == file.digest {
       found.add(file.name)
@@ -162,8 +165,15 @@ fn Names.found_in(self, folder: io.Folder) -> Set<Text> {
 // Whether it's the hidden file that a save of a listed name left, when it was cut short. That would
 // keep a folder that's no longer needed from being removed.
 fn Names.is_draft(self, name: Str) -> Bool {
-  file_trees.is_unfinished(name)
-    and (@written + @pending.map(file => file.name)).any(listed => name.starts_with(".{listed}."))
+  if not file_trees.is_unfinished(name) { return false }
+  @written.any(listed => is_named_for(name, listed))
+    or @pending.any(file => is_named_for(name, file.name))
+}
+
+fn is_named_for(draft: Str, name: Str) -> Bool {
+  draft.strip_prefix(".") is some(rest)
+    and rest.strip_prefix(name) is some(end)
+    and end.starts_with(".")
 }
 
 fn is_file(folder: io.Folder, name: Str) -> Bool { folder.stat(name)?.kind == :file }

@@ -7,6 +7,25 @@ pub data Tally { in_reports: Int, in_leftovers: Int }
 // Also files all that's in the inbox, since that may have the rest of a page that's being refiled.
 // The folders are left stale.
 pub fn Progress.refile(edit self, own: Records, layout: Layout) -> Tally {
+  // The shelves that are in use aren't written to.
+  claim before Shelf.save(_, _, edition, _) { edition != old @edition }
+
+  // The new ones don't count until they have one page for each serial, in a folder that's due to be
+  // shown, and so are all the old folders.
+  claim before Progress.save(saved, _) {
+    saved == old self
+      or (last Progress.shelve(shelving, _, shelved) returned _
+        and shelving.edition == saved.edition
+        and saved.has_just(shelved)
+        and has_all_read(shelved)
+        and last Progress.shelved_paths(_, _) returned paths
+        and every path in paths { saved.stale.has(path) })
+  }
+
+  claim before inbox.remove_before(_, kept) {
+    last Progress.save(saved, _) returned _ and kept < saved.next_chunk
+  }
+
   @remove_other_editions(own)
   own.sync("inbox")
   paths = @shelved_paths(own)
@@ -29,6 +48,9 @@ pub fn Progress.refile(edit self, own: Records, layout: Layout) -> Tally {
   mark_folders(edit next.stale, next.unfinished)
   newest = inbox.numbers(own).last() else 0
   while next.next_chunk <= newest {
+    invariant next.has_just(finished) and has_all_read(finished) and next.edition == @edition + 1
+    invariant every path in paths { next.stale.has(path) }
+
     finished.append(next.read(inbox.load(own, next.next_chunk), layout))
   }
 
@@ -40,6 +62,12 @@ pub fn Progress.refile(edit self, own: Records, layout: Layout) -> Tally {
 
   in_reports = finished.count(one => one is :page(_)) + @unfinished.count(one => one is :page(_))
   Tally { in_reports, in_leftovers: finished.size + @unfinished.size - in_reports }
+}
+
+spec fn Progress.has_just(self, finished: [Captured]) -> Bool {
+  are_numbered_from(finished, 1)
+    and @next_serial == 1 + finished.size
+    and every one in finished { @stale.has(folders.folder_of(one)) }
 }
 
 // A save that was cut short may have left its draft among the shelves.
@@ -61,6 +89,10 @@ fn Progress.all_finished(self, own: Records, paths: [Text]) -> List<Captured> {
 
 // Removes the shelves that a refile has replaced, or that it didn't finish.
 fn Progress.remove_other_editions(self, own: Records) {
+  claim before Records.remove_tree(_, _) {
+    last Progress.save(saved, _) returned _ and saved == self
+  }
+
   others = own.list_names("pages").filter(name => (name.to_int() else 0) != @edition)
   if others.is_empty() { return }
 
