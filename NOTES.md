@@ -92,7 +92,6 @@ Headings files
 
 Refiling
 - A refile and the filing of what's new in the same run count together or not at all.
-- It writes every folder again, so a report that a manager has removed comes back.
 - An older version's leftover doesn't show whether its last line was finished. That line is compared, but
   isn't believed as part of a heading.
 - If a refile splits a page that `--form-lines` ended, the forms were out of step from there on. Each such
@@ -116,6 +115,7 @@ Files
 - The follower's files are rewritten or renamed as pages arrive, so notes belong in other files.
 - Whatever is saved over one of those files is still the follower's. After a crash or a failure, so is
   an exact copy of a file that it was making or removing, under the same name.
+- The hidden draft that an interrupted save of one of those files leaves is removed.
 - PRINT_FILE is refused if it's anything in `.follower`, a hard link to one of the follower's files, or the
   name of one that a manager has removed, since that may be written again.
 - If a manager's file has a name that the follower needs, that folder waits until the file is moved.

@@ -6,10 +6,12 @@ after a jam and from a revision, and marks what's abandoned or has pages missing
 
     stet release -o out/print-follower    # builds it
     out/print-follower PRINT_FILE FOLDER [--once] [--day-first] [--form-lines N]
+                       [--headings FILE] [--refile]
 
 It runs until SIGTERM, SIGINT or SIGHUP, and the next run carries on where it stopped. `--once` files
 what's there and exits, with 1 if anything failed. `--day-first` reads 08/01/27 as 8 January.
 `--form-lines 66` is for a system that fills each page with blank lines and sends no form feed.
+`--headings` and `--refile` have their own sections below.
 
 PRINT_FILE may be inside FOLDER. But if it's one of the follower's own files there, even through a link,
 the follower says so and exits with 1, changing no file. That's only checked at the start.
@@ -83,6 +85,54 @@ The labels are listed at the top of src/styles.stet. NOTES.md has the finer rule
 - A repeat may be chance, as in `ARRIVAL DATE 01/09/27`. If a copy that was printed at another time has
   the same date or clock there, it's compared like any other figure.
 
+## Describing a system's headings
+Suppose that a system prints this, which would be a leftover:
+
+    NA010    SUNRISE INN    GENERATED 01/09/27 02:14
+    12 MAIN ST, DAYTON OH
+    GUEST LEDGER   PG 1 OF 1
+    HOTEL DATE 01/08/27
+
+Save these rules as `desk.txt`, and give `--headings desk.txt` to every run, since it isn't remembered.
+
+    # Our front desk
+    skip NA0*
+    skip 12 Main St, Dayton OH
+    night HOTEL DATE
+    page PG
+    printed GENERATED
+
+| Rule | What it says |
+|-|-|
+| `night WORDS` | The words are a label that works as `BUSINESS DATE` does |
+| `page WORDS` | They work as `PAGE` does |
+| `printed WORDS` | They work as `PRINTED` does |
+| `end WORDS` | A line of them works as `END OF REPORT` does |
+| `hotel WORDS` | A heading's column that has just those words is the hotel, wherever it stands |
+| `skip WORDS` | Such a column is no part of any name, unless a `hotel` rule matches it. It stays in the page, and counts in comparing pages. A word may end in `*`, which matches the rest of a word |
+
+Any keyword may come many times. Keywords and words match in any case, and only as whole words. Blank
+lines and lines that begin with `#` are skipped. The built-in labels still work. Where labels overlap,
+the longest wins, and then the file's.
+
+If the file can't be read, or has an unknown keyword, a rule with no words, or the same words under two
+keywords, the follower says so, with the line's number. It exits with 1, and changes no file.
+
+## Filing old pages again
+Pages stay where they were filed until you stop the follower and run it with `--refile`. That works as
+`--once` does, and also reads every page that was ever captured under this run's `--headings` and
+`--day-first`. The print file needn't have them any more.
+
+    $ out/print-follower tmp/demo/print tmp/demo/reports --refile --headings desk.txt
+    refiled: 4 in reports, 0 in leftovers
+
+Reports, duplicates, continuations and revisions are worked out afresh, in the order of capture. A page
+in which another heading now shows is split there, and later pages' `#` numbers move up. The follower's
+files that are no longer needed go, and so do the folders that this leaves empty. After a kill or a power
+cut, the next run leaves the old pages all as they were or all refiled, even without `--refile`.
+
+A year of two hotels' printing, 20,000 pages, refiles in a few seconds and about 300 MB of memory.
+
 ## Limits
 - **Other forms of printing time aren't recognized.** A reprint then becomes a revision, or a report
   named after its time. The rule above is only for headings, so a footer needs a form such as
@@ -97,17 +147,36 @@ The labels are listed at the top of src/styles.stet. NOTES.md has the finer rule
 - **A title of one word can be taken for the start of a label.** `AUDIT    DATE: 01/09/27` is read as a
   business date, so its page is a leftover, or is filed under that night by another name in its
   heading. So can the last word of a title that's lost as above, such as `RUN 2 AUDIT`.
-- **Pages that are already filed aren't read again.** An existing folder still opens, and they stay
-  where they are, under their old titles and nights, or in the leftovers. If the version that filed one
-  missed its printing time, took a figure for it or cut its title short, its next reprint is filed as a
-  revision or a new report.
+- **Without `--refile`, pages that are already filed aren't read again.** An existing folder still opens,
+  and they stay where they are, under their old titles and nights, or in the leftovers. If the version or
+  the options that filed one read it differently, its next reprint may be filed as a revision or a new
+  report. Only a page with no page break yet is read again, if more is printed on its sheet.
+- **A described label is a label wherever `PAGE` or `PRINTED` would be,** even at the end of a name or in a
+  row. So with `night DATE`, a heading's `ARRIVAL DATE 01/10/27` is a business date. And with `end TOTAL`,
+  any row that begins with `TOTAL` ends a report that has no page count.
+- **A `hotel` or `skip` rule is for one whole column,** which ends at two spaces. An address with a wide gap
+  takes two rules. A `hotel` rule doesn't reach below a heading that already has two names, its night and
+  its page number, so skip the name that's in the way.
+- **A refile never joins pages again, or cuts them again by `--form-lines`.** Each is read by itself. So a
+  page that the old options split in the wrong place stays in pieces, and what they took for a picture's
+  data doesn't come back.
+- **A refile gives no page a page break,** so one that was cut short stays so, unless it now ends its report
+  by an `end` line. If the old options missed a heading in the middle of a form, a page that a later
+  form's end cut in two counts as cut short.
+- **An older version kept less.** Its leftovers are taken to have had no page break, so they make reports
+  that are cut short until they're reprinted. One whose text ends with its heading stays a leftover, since
+  that line may be unfinished. Its pages that become leftovers go under the day of refiling.
+- **A refile writes every folder,** so reports that a manager removed or moved away come back. If a
+  manager's file or link is in the way, the refile still counts, but it exits with 1, and so do later runs
+  until that's moved. It holds all the pages in memory, and needs room for a second copy of their records.
 - **Headings** are only looked for at the top of a page. A page number that's only at the foot isn't
   found, and the page is a leftover. Once a heading has its names, night and page number, it ends at a
   blank line, or at another name with no printing time beside it. A `TIME 02:14` below that is a figure.
 - **A footer that has a business date and a page number** can be taken for a heading if they're another
   page's. So can one with text below it, if that's more than two lines, if no page break has come yet, if
   it's laid out like the heading, or if it seems to name the hotel with another title. Its page is then
-  cut short, and the rows above the footer may be taken for a hotel and a title.
+  cut short, and the rows above the footer may be taken for a hotel and a title. So a job that stops
+  between `CONFIDENTIAL` and its page break is split at its footer.
 - **A short page in another layout** is taken for the footer of an abandoned page above it, if no reset
   comes between them, it has the same night and page number, and at most two lines follow those before
   the page break. That doesn't happen to another report of the same hotel that has a row.
@@ -127,7 +196,8 @@ The labels are listed at the top of src/styles.stet. NOTES.md has the finer rule
 - **Printer commands** are read as Epson's ESC/P. Another printer's may be left in the text, or take some
   of the text with them. A command that moves the head leaves no space. A command that's abandoned, such as
   a picture, can take the next job's reset and first bytes for its own. They're only recovered if what a
-  picture took has the word `PAGE`, or a reset and a line of plain words.
+  picture took has a page's label, or a reset and a line of plain words. So if a job stops just before a
+  command's argument or a picture's last few bytes, the next job's text can make its page look whole.
 - **Documents that share a title,** as guests' folios might, are all kept, but as revisions of one
   report.
 - **A resumed job** completes its report even if no page was printed both times, so nothing shows
@@ -179,15 +249,20 @@ Folders and files
   `INCOMPLETE` or `complete`, exactly as the report counts. A leftover's text is in `pages.txt`. The
   order of the pages, the notes on what's missing, the index and a hotel's folder name are only tested.
 - Outside `.follower`, a file is only replaced or removed if the follower has listed it as written, or
-  has noted its exact contents. A name is only listed as written once its file has been made or found,
+  has noted its exact contents, or if it's the hidden draft of such a file. A name is only listed as written once its file has been made or found,
   and is taken off the list before the file is removed.
+- A refile never writes to the folders' records that are in use, and they're only removed after the
+  progress has been saved. It doesn't save the progress that makes its new records count until they have
+  one page for each serial, and the old and new folders are marked for rewriting. That those pages have
+  all of the old pages' text, and read as they would have from the start, is only tested.
 - Captured printing is only removed from the follower's inbox after the progress has been saved.
 - Nothing is captured or filed until the check for the follower's own files has passed PRINT_FILE. The
   check itself is only tested.
 
 The proofs are about the calls that the follower makes, and not about what a disk keeps. So it's only
-tested that each page is filed once through emptyings, kills, power cuts and a failing disk, and that a
-manager's files outlast those, even one that's saved in the middle of a run. So are reading the records
+tested that each page is filed once through emptyings, kills, power cuts and a failing disk, that a refile
+is all or nothing through those, and that a manager's files outlast them, even one that's saved in the
+middle of a run. So are reading a headings file and following its rules, reading the records
 back, cutting the file into pages at breaks, resets and headings, telling whether a page is whole or ends
 its report, reading headings, taking the printing time out of a reprint, and choosing between a
 continuation and a revision.
