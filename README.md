@@ -249,12 +249,12 @@ Folders and files
   `INCOMPLETE` or `complete`, exactly as the report counts. A leftover's text is in `pages.txt`. The
   order of the pages, the notes on what's missing, the index and a hotel's folder name are only tested.
 - Outside `.follower`, a file is only replaced or removed if the follower has listed it as written, or
-  has noted its exact contents, or if it's the hidden draft of such a file. A name is only listed as written once its file has been made or found,
-  and is taken off the list before the file is removed.
-- A refile never writes to the folders' records that are in use, and they're only removed after the
-  progress has been saved. It doesn't save the progress that makes its new records count until they have
-  one page for each serial, and the old and new folders are marked for rewriting. That those pages have
-  all of the old pages' text, and read as they would have from the start, is only tested.
+  has noted its exact contents, or if it's named as the hidden draft of such a file. A name is only listed
+  as written once its file has been made or found, and is taken off the list before the file is removed.
+- A refile never saves over the folders' records that are in use. It doesn't save the progress that makes
+  its new records count until they have one page for each serial, and the folders of the old and the new
+  records are marked for rewriting. It's only tested that those pages have all of the old pages' text, that
+  they read as they would have from the start, and that just the records that were replaced are removed.
 - Captured printing is only removed from the follower's inbox after the progress has been saved.
 - Nothing is captured or filed until the check for the follower's own files has passed PRINT_FILE. The
   check itself is only tested.
@@ -262,10 +262,10 @@ Folders and files
 The proofs are about the calls that the follower makes, and not about what a disk keeps. So it's only
 tested that each page is filed once through emptyings, kills, power cuts and a failing disk, that a refile
 is all or nothing through those, and that a manager's files outlast them, even one that's saved in the
-middle of a run. So are reading a headings file and following its rules, reading the records
-back, cutting the file into pages at breaks, resets and headings, telling whether a page is whole or ends
-its report, reading headings, taking the printing time out of a reprint, and choosing between a
-continuation and a revision.
+middle of a run. So are reading a headings file and following its rules, reading the records back, cutting
+the file into pages at breaks, resets and headings, telling whether a page is whole or ends its report,
+reading headings, taking the printing time out of a reprint, and choosing between a continuation and a
+revision.
 
 At run time, the program is denied any write outside FOLDER.
 
