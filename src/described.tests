@@ -129,10 +129,9 @@ test "a described end mark is read just as END OF REPORT is" (
   stream = pieces.map(((piece, ends)) => "{piece.text}{if ends { end } else { "" }}").join("")
   (usual, form) =
     (worded(stream, "BUSINESS DATE", "PAGE", "PRINTED"), form_lines.map(size => size % 12 + 1))
-  own = capture(usual.replace("END OF REPORT", "That is  all"), form, "end that IS ALL")
-  expect own.map(
-    one => outline(one, "THAT IS  ALL", "PAGE", "PRINTED").replace("THAT IS ALL", "<N>")
-  ) == capture(usual, form).map(one => outline(one, "END OF REPORT", "PAGE", "PRINTED"))
+  own = capture(usual.replace("END OF REPORT", "That is all"), form, "end that IS ALL")
+  expect own.map(one => outline(one, "THAT IS ALL", "PAGE", "PRINTED"))
+    == capture(usual, form).map(one => outline(one, "END OF REPORT", "PAGE", "PRINTED"))
 }
 
 test "an end mark is whole words at the start of a line, with any decoration that its rule has" {
