@@ -1,9 +1,12 @@
 # Notes
 
 ## Open questions
-- **Does "a page that was cut short stays so" hold against an `end` rule?** It's taken to mean that a refile
-  gives no page a page break. So a last page with no break does become whole if a refile now finds its
-  `end` line, as it would have been from the start.
+- **Is a number in a clerk's column part of the name, or a figure?** Rule 5 outranks the `clerk` rule, so an
+  amount there still counts, as in `USER FEE 59.00`. Below the heading, so does any word with a digit but
+  a date, a clock or the name's first word. So `USER: 1042` is a clerk, but a footer's `USER: DESK 2` has a figure.
+- **Should a clerk's column be kept out of the title?** Rules 14 and 15 clash on `GUEST LEDGER   USER JB`,
+  where it has always been read as part of the title. Rule 15 wins, so each clerk gets a report of their own
+  until a `skip` rule is added.
 
 ## Rules that must always hold
 1. Every captured page belongs to exactly one report, or to the leftovers.
@@ -23,6 +26,9 @@
 12. A refile loses no captured text and files none twice. After a kill or a power cut, the next run leaves
     the old pages all as they were, or all refiled.
 13. Within README.md's limits, a refile gives the reports that its options would have given from the start.
+14. Within README.md's limits, a reprint that differs only in its clerk's name and its printing time adds no
+    revision, if a `clerk` rule gives the name's label.
+15. A `clerk` rule never changes a page's hotel, night or title.
 
 ## Other rules
 Pages
@@ -89,6 +95,17 @@ Headings files
 - A `hotel` or `skip` column may have decoration around its words. A `hotel` rule outranks `HOTEL:`.
 - A `skip` rule only takes words out of names. A night, a page number or a printing time is still read.
 - In a picture's data, a described page label has to be whole words, with a number or the data's end next.
+
+Clerks
+- A clerk's label may have decoration before it, but no gap of two spaces inside it. Its colon may stand one
+  space away. It isn't a clerk's if a night, a page number or a time is read there.
+- The label that ends a name may be a night's, a page number's, a time's or another clerk's, with its value.
+  It may also be any word with no digit that ends in a colon, as in `USER: JB SHIFT: A`. But with
+  `clerk USER`, the `ID:` of `USER ID: JB` is part of the name.
+- A label with a gap inside it takes no word from a clerk's name, so `PREPARED BY NIGHT AUDIT   DATE 01/09/27`
+  has the name `NIGHT AUDIT`.
+- An amount has a currency sign or `%`, begins with `-`, or has a digit right after a `.` or `,`.
+- The label still counts in comparing pages. None of its line's spacing does, even if the name is blank.
 
 Refiling
 - A refile and the filing of what's new in the same run count together or not at all.
