@@ -1,6 +1,6 @@
 // Picks out the fields of a line, such as its page number and its printing time. Two spaces or more
 // separate the line's columns.
-part columns, halves, styles
+part clerks, columns, halves, styles
 
 import time
 import unicode
@@ -109,10 +109,14 @@ pub fn scan(line: Str, style: Style, section: Section) -> List<Field> {
     keeps_figures(result, words_of(line), has_month(words_of(line)))
   }
 
+  fields_of(words_of(line), style, section)
+}
+
+fn fields_of(take words: List<Word>, style: Style, section: Section) -> List<Field> {
   if section is :body or (style.hotels.is_empty() and style.skips.is_empty()) {
-    scan_words(words_of(line), style, section)
+    scan_words(words, style, section)
   } else {
-    scan_columns(words_of(line), style, section)
+    scan_columns(words, style, section)
   }
 }
 

@@ -267,15 +267,24 @@ fn heading_content(line: [Field]) -> Text {
   values(line.filter(field => field.kind is not :printing_time(_) | :some_time))
 }
 
-// A wider time may move the rest of its line, so such a line loses its spacing too. Other lines
-// keep theirs, since a figure means something else in another column.
+// This one also leaves out a clerk's name. A wider time or name may move the rest of its line, so
+// such a line loses its spacing too. Other lines keep theirs, since a figure means something else
+// in another column.
 fn body_content(line: Str, style: Style) -> Text {
   claim result == line or has_figures(result, line)
 
+  if fields.without_clerks(line, style, :body) is some(rest) {
+    return without_time(rest.fields) else rest.text
+  }
+
   if not style.may_find_printing(line) { return line }
-  found = fields.scan(line, style, :body)
-  kept = found.filter(field => field.kind is not :printing_time(_))
-  if kept.size == found.size { line } else { values(kept) }
+  without_time(fields.scan(line, style, :body)) else line
+}
+
+// Returns none if the line has no printing time.
+fn without_time(line: [Field]) -> Text? {
+  kept = line.filter(field => field.kind is not :printing_time(_))
+  if kept.size == line.size { none } else { values(kept) }
 }
 
 fn values(line: [Field]) -> Text {

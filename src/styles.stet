@@ -36,7 +36,7 @@ const built_in: List<Phrase> = phrases(night_labels, :night)
   + phrases(heading_labels, :heading_printing)
   + phrases(time_labels, :time)
 
-pub type Keyword = night | page | printed | end | hotel | skip
+pub type Keyword = night | page | printed | end | hotel | skip | clerk
 
 // A line of a headings file. Its words are one space apart.
 pub data Rule { keyword: Keyword, words: Text } where not words.trim().is_empty()
@@ -45,7 +45,8 @@ pub data Rule { keyword: Keyword, words: Text } where not words.trim().is_empty(
 pub fn Rule.keys(self) -> List<Text> { keys_in(@words) }
 
 // `labels` are in the order to try them: the longest first, and then the described ones. Any line
-// that has a page's or a printing time's label has one of its `marks`, which are quicker to find.
+// that has a page's, a printing time's or a clerk's label has one of its `marks`, which are quicker
+// to find.
 pub type Style {
   pub readonly order: DateOrder,
   labels: List<Phrase> = [],
@@ -54,6 +55,8 @@ pub type Style {
   end_marks: List<List<Text>> = [],
   hotels: List<List<Pattern>> = [],
   skips: List<List<Pattern>> = [],
+  clerks: List<List<Text>> = [],
+  clerk_marks: List<Text> = [],
 }
 
 pub fn Style.new(order: DateOrder = :month_first, rules: [Rule] = []) -> Style {
@@ -79,12 +82,20 @@ fn Style.add(edit self, rule: Rule) {
     :end => @end_marks.push(capitals(rule.words).words().map(word => copy word))
     :hotel => @hotels.push(patterns_in(rule.words, has_stars: false))
     :skip => @skips.push(patterns_in(rule.words, has_stars: true))
+    :clerk => {
+      @clerk_marks.push(keys[0])
+      @clerks.push(keys)
+    }
   }
 }
 
 pub fn Style.may_find_page(self, line: Str) -> Bool { mentions(line, @page_marks) }
 
 pub fn Style.may_find_printing(self, line: Str) -> Bool { mentions(line, @printing_marks) }
+
+fn Style.may_find_clerk(self, line: Str) -> Bool {
+  not @clerks.is_empty() and mentions(line, @clerk_marks)
+}
 
 fn mentions(line: Str, marks: [Text]) -> Bool {
   searched = capitals(line)
@@ -127,9 +138,11 @@ fn begins_with_words(text: Str, words: [Text]) -> Bool {
     and (next.is_digit() or unicode.is_letter(next)))
 }
 
-fn Phrase.begins(self, words: [Word]) -> Bool {
-  if words.size < @keys.size { return false }
-  for at, key in @keys {
+fn Phrase.begins(self, words: [Word]) -> Bool { begins_with_keys(words, @keys) }
+
+fn begins_with_keys(words: [Word], keys: [Text]) -> Bool {
+  if words.size < keys.size { return false }
+  for at, key in keys {
     if words[at].key != key { return false }
   }
 

@@ -1,0 +1,77 @@
+// Prints a page twice, under a headings file that gives the labels of a clerk's name.
+import ./folders
+import ./samples { capture, page }
+
+const rules = "clerk USER\nclerk Prepared by\nclerk USER NO\nclerk Opérateur"
+
+fn revisions(stream: Str, rules_used: Str = rules) -> Int {
+  files = folders.documents(capture(stream, none, rules_used), 0)
+  expect files.all(file => file.name == "index.txt" or file.name.starts_with("01-guest-ledger.rev"))
+  files.size - 1
+}
+
+// Counts the revisions of a page that has one line below its heading, and then the other.
+fn with_rows(first: Str, again: Str, rules_used: Str = rules) -> Int {
+  revisions(page("1 OF 1", first) + page("1 OF 1", again, "03:14"), rules_used)
+}
+
+test "a clerk's name below the heading doesn't count, and nor does the spacing of its line" {
+  (first, again) = each(
+    ("USER JB", "USER MARY K"),
+    ("user:jb", "user:    mk"),
+    ("USER : JB", "USER :    MK"),
+    ("USER ID: JB", "USER ID:    MK"),
+    ("OPÉRATEUR Zoé", "OPÉRATEUR Léa"),
+    ("*** USER: JB ***", "*** USER: MARY K ***"),
+    ("      Prepared by JB", "Prepared by Mary King"),
+    ("NOTE:   USER: JB   12   A", "NOTE:  USER: MARY K  12 A"),
+    ("Prepared by      DRAFT", "Prepared by JB   DRAFT"),
+    ("USER: JB   Prepared by AL", "USER: MARY K Prepared by BO"),
+    ("USER: JB", "USER: {each("TEST USER", "USER ONE", "JIM PAGE", "MAY")}"),
+    ("Prepared by JB   DATE 01/09/27", "Prepared by Night Audit  DATE 01/09/27"),
+    ("USER: JB   PRINTED 02:14", "USER: MARY K PRINTED 03:14"),
+    ("Prepared by JB on 01/09/27 02:14", "Prepared by MK on 01/10/27 03:14"),
+  )
+  expect with_rows(first, again) == 1
+  expect with_rows(first, again, "") == 2
+}
+
+test "the name ends at a gap or a label, and the rest of its line counts" {
+  rest = each("  SHIFT A%", " SHIFT: %", " PAGE %", " TIME 06:3%", " BUS DATE 01/0%/27", " PG %")
+  (first, again) = ("USER: JB  {rest}".replace("%", "1"), "USER: MARY K{rest}")
+  expect with_rows(first, again.replace("%", "1"), rules + "\npage PG") == 1
+  expect with_rows(first, again.replace("%", "2"), rules + "\npage PG") == 2
+}
+
+test "so do the labels on its line, and words that don't follow a clerk's label" {
+  (first, again) = each(
+    ("USER: JB   DATE 01/09/27", "USER: JB   RUN 01/09/27"),
+    ("USER: JB", "Prepared by JB"),
+    ("USER   JB", "USER   MK"),
+    ("PREPARED   BY NOON", "PREPARED   BY DAWN"),
+    ("06:30 USER JB", "06:30 USER MK"),
+    ("USERS   12", "USERS        12"),
+  )
+  expect with_rows(first, again) == 2
+}
+
+test "another label that begins with the clerk's is still that label" {
+  expect with_rows("USER DATE 01/08/27", "USER DATE 01/07/27", "clerk USER\nnight USER DATE") == 2
+}
+
+test "a clerk may go by a code" {
+  label = each("USER ", "USER:   ", "USER NO. ", "Prepared by ")
+  expect with_rows("{label}JB", label + each("1042", "#7", "FD01", "j.brown2", "104 MARY")) == 1
+}
+
+test "but a figure in the clerk's column still counts" {
+  row = each(
+    "USER FEE 5?.00",
+    "USER COUNT 1?",
+    "USER TOTAL: 1?",
+    "USER: JB ROOM 10?B",
+    "USER: JB PRINTED 02:14 1?",
+    "USER:      {each("5?.00", ".5?", "1,20?", "$5?", "5?€", "-5?", "5?%")}",
+  )
+  expect with_rows(row.replace("?", "1"), row.replace("?", "2")) == 2
+}

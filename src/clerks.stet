@@ -1,0 +1,93 @@
+// Takes the name of whoever ran a report out of a line, so that a reprint by another clerk compares
+// the same. Nothing that reads a heading goes through here.
+part of fields
+
+// What's left of a line. `text` has its words one space apart.
+pub data Clerkless { text: Text, fields: List<Field> }
+
+// Returns none if no column begins with a clerk's label.
+pub fn without_clerks(line: Str, style: Style, section: Section) -> Clerkless? {
+  if not style.may_find_clerk(line) { return none }
+  kept = try without_names(words_of(line), style, section)
+  Clerkless { text: as_printed(kept), fields: fields_of(kept, style, section) }
+}
+
+fn without_names(words: [Word], style: Style, section: Section) -> List<Word>? {
+  var kept = List<Word>(), at = 0, name_end: Int? = none
+  while at < words.size {
+    // What follows a name is read by itself, even if the name has closed the gap.
+    starts_column = words[at].starts_column or name_end == at
+    kept.push(Word { ..words[at], starts_column })
+    if (starts_column or words[at].follows_gap)
+        and clerk_label_size(words[at..], style, section) is some(size) {
+      start = at + size
+      end = end_of_name(words, start, style, section)
+      kept.extend(words[at + 1..start])
+      kept.append(figures_in(words[start..end], section))
+      (at, name_end) = (end, end)
+    } else {
+      at += 1
+    }
+  }
+
+  if name_end is none { none } else { kept }
+}
+
+// Returns the number of words in the clerk's label that `words` begin with, counting a lone colon.
+fn clerk_label_size(words: [Word], style: Style, section: Section) -> Int? {
+  label = try style.clerks
+    .filter(keys => begins_with_keys(words, keys) and not has_gap(words[..keys.size]))
+    .max_by(keys => keys.size)
+  if labeled_field(words, style, section) is not none { return none }
+  has_lone_colon = words.get(label.size) is some(next) and next.text == ":" and not next.follows_gap
+  label.size + (if has_lone_colon { 1 } else { 0 })
+}
+
+fn has_gap(words: [Word]) -> Bool { words[1..].any(word => word.follows_gap) }
+
+// The name runs from `start` to the next column or label.
+fn end_of_name(words: [Word], start: Int, style: Style, section: Section) -> Int {
+  for at in start..words.size {
+    (word, rest) = (words[at], words[at..])
+    if word.starts_column { return at }
+    if labeled_field(rest, style, section) is some((field, _))
+        and not has_gap(rest[..field.label_size]) {
+      return at
+    }
+
+    // With the label USER, the colon in USER ID: JB is still the clerk's.
+    may_be_label = at > start or words[at - 1].text.ends_with(":")
+    if may_be_label and word.text.ends_with(":") and not has_digit(word.key) { return at }
+
+    // A name may have a clerk's label at either end, as CLERK 2 and NIGHT CLERK do.
+    if at > start
+        and clerk_label_size(rest, style, section) is some(size)
+        and rest.get(size)?.starts_column == false {
+      return at
+    }
+  }
+
+  words.size
+}
+
+// A row such as USER FEE 59.00 looks like a name, and a change in its figures mustn't be missed.
+// But a clerk may go by a code, such as FD01 or 1042, or in a heading by DESK 2.
+fn figures_in(name: [Word], section: Section) -> List<Word> {
+  var figures = List<Word>()
+  for at, word in name {
+    may_be_code = (at == 0 or section is not :body) and not is_amount(word.text)
+    if has_digit(word.key) and not is_date_or_clock(word.key) and not may_be_code {
+      figures.push(word)
+    }
+  }
+
+  figures
+}
+
+fn is_amount(text: Str) -> Bool {
+  for at in 1..text.size {
+    if text[at - 1] is '.' | ',' and text[at].is_digit() { return true }
+  }
+
+  text.starts_with("-") or text.chars.any(mark => mark is '$' | '€' | '£' | '¥' | '%')
+}
