@@ -28,6 +28,7 @@ test "a clerk's name below the heading doesn't count, and nor does the spacing o
     ("Prepared by      DRAFT", "Prepared by JB   DRAFT"),
     ("USER: JB   Prepared by AL", "USER: MARY K Prepared by BO"),
     ("USER: JB", "USER: {each("TEST USER", "USER ONE", "JIM PAGE", "MAY")}"),
+    ("Prepared by JB PAGE 1", "Prepared by Test User PAGE 1"),
     ("Prepared by JB   DATE 01/09/27", "Prepared by Night Audit  DATE 01/09/27"),
     ("USER: JB   PRINTED 02:14", "USER: MARY K PRINTED 03:14"),
     ("Prepared by JB on 01/09/27 02:14", "Prepared by MK on 01/10/27 03:14"),
@@ -74,4 +75,79 @@ test "but a figure in the clerk's column still counts" {
     "USER:      {each("5?.00", ".5?", "1,20?", "$5?", "5?€", "-5?", "5?%")}",
   )
   expect with_rows(row.replace("?", "1"), row.replace("?", "2")) == 2
+}
+
+// Where the clerk's column goes, at the @, in a page that's printed at <T>.
+table Place | text: Str {
+  top       | "SUNRISE INN   @   PRINTED <T>\nGUEST LEDGER   PAGE 1 OF 1\nBUS DATE 01/08/27\n"
+  one_line  | "SUNRISE INN  GUEST LEDGER  BUS DATE 01/08/27  PAGE 1 OF 1  @  <T>\n"
+  paged     | "SUNRISE INN   PRINTED <T>\nGUEST LEDGER   @ PAGE 1 OF 1\nBUS DATE 01/08/27\n"
+  dated     | "SUNRISE INN   PRINTED <T>\nGUEST LEDGER   PAGE 1 OF 1\n@ BUS DATE 01/08/27\n"
+  timed     | "SUNRISE INN   @ TIME: <T>\nGUEST LEDGER   PAGE 1 OF 1\nBUS DATE 01/08/27\n"
+  last      | "<HEAD>@\n"
+  repeat    | "<HEAD>@   <T>\n"
+  chance    | "<HEAD>@   ARRIVAL DATE 01/09/27   WAKE UP 02:14\n"
+  supplied  | "SUNRISE INN  GUEST LEDGER  BUS DATE 01/08/27  PAGE 1 OF 1\nTIME <T>  @\n"
+  row       | "<HEAD>\n104   @   59.00\n105   @   61.00\n"
+  footer    | "<HEAD>\nSMITH  59.00\n\n@ PRINTED <T>   CONFIDENTIAL\n"
+  both      | "<HEAD>@\n\nSMITH  59.00\n\nEND OF REPORT   @\n"
+}
+
+fn Place.printed(self, column: Str, at: Str) -> Text {
+  head = "SUNRISE INN   PRINTED <T>\nGUEST LEDGER   PAGE 1 OF 1\nBUS DATE 01/08/27\n"
+  @text.replace("<HEAD>", head).replace("<T>", at).replace("@", column) + "\x0c"
+}
+
+table Clerk | text: Str {
+  initials  | "JB"
+  full      | "Mary K. O'Neil-Smith"
+  accented  | "ZOÉ"
+  month     | "MAY"
+  weekday   | "SUN LI"
+  zone      | "EST"
+  label     | "PAGE TURNER"
+  own_label | "TEST USER"
+  code      | "FD01"
+  number    | "0214"
+}
+
+table Gap  | text: Str {
+  attached | ""
+  one      | " "
+  wide     | "     "
+}
+
+test "wherever the clerk is, only the name and the printing time are left out" (
+  first: (Gap, Clerk),
+  again: (Gap, Clerk),
+) {
+  place = each(Place.all)
+  original =
+    place.printed("USER:{first.0.text}{first.1.text}  SHIFT: A  DESK:{first.1.text}", "02:14")
+  reprint =
+    place.printed("USER:{again.0.text}{again.1.text}  SHIFT: A  DESK:{again.1.text}", "03:14")
+  expect revisions(original + reprint, rules + "\nclerk DESK") == 1
+  expect revisions(original + reprint.replace("SHIFT: A", "SHIFT: B"), rules + "\nclerk DESK") == 2
+}
+
+test "wherever the clerk is, an amount beside the name counts" (gap: Gap, clerk: Clerk) {
+  text = each(Place.all).printed("USER:{gap.text}{each("", "{clerk.text} ")}7?.00", "02:14")
+  expect revisions(text.replace("?", "1") + text.replace("?", "2")) == 2
+}
+
+test "in a heading, a clerk's code may be any word of the name" {
+  place = each(Place.top, Place.paged, Place.last)
+  expect revisions(place.printed("USER: DESK 2", "02:14") + place.printed("USER: JB", "03:14")) == 1
+}
+
+test "a row right below the heading keeps its figures, though it has a clerk" {
+  text = Place.last.printed(each("USER: JB   TIME 1?", "USER: JB   PRINTED 02:14 1?"), "02:14")
+  expect revisions(text.replace("?", "1") + text.replace("?", "2")) == 2
+}
+
+test "a skip rule keeps a clerk with no colon out of the title" {
+  stream = Place.paged.printed("USER JB ", "02:14") + Place.paged.printed("USER MARY K ", "03:14")
+  expect capture(stream, none, rules)[0] is :page(found)
+    and found.heading.title == "GUEST LEDGER USER JB"
+  expect revisions(stream, rules + "\nskip USER *\nskip USER * *") == 1
 }

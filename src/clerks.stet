@@ -48,26 +48,28 @@ fn has_gap(words: [Word]) -> Bool { words[1..].any(word => word.follows_gap) }
 // The name runs from `start` to the next column or label.
 fn end_of_name(words: [Word], start: Int, style: Style, section: Section) -> Int {
   for at in start..words.size {
-    (word, rest) = (words[at], words[at..])
-    if word.starts_column { return at }
-    if labeled_field(rest, style, section) is some((field, _))
-        and not has_gap(rest[..field.label_size]) {
-      return at
-    }
-
     // With the label USER, the colon in USER ID: JB is still the clerk's.
-    may_be_label = at > start or words[at - 1].text.ends_with(":")
-    if may_be_label and word.text.ends_with(":") and not has_digit(word.key) { return at }
+    is_own_colon = at == start and not words[at - 1].text.ends_with(":")
+    if is_past_name(words[at..], is_own_colon, style, section) { return at }
 
-    // A name may have a clerk's label at either end, as CLERK 2 and NIGHT CLERK do.
+    // Another clerk's label needs its own name, and isn't the first word of one such as CLERK 2.
     if at > start
-        and clerk_label_size(rest, style, section) is some(size)
-        and rest.get(size)?.starts_column == false {
+        and clerk_label_size(words[at..], style, section) is some(size)
+        and not is_past_name(words[at + size..], false, style, section) {
       return at
     }
   }
 
   words.size
+}
+
+// Whether `words` are at the line's end, a column's start, or a label that isn't a clerk's.
+fn is_past_name(words: [Word], is_own_colon: Bool, style: Style, section: Section) -> Bool {
+  word = words.first() else return true
+  word.starts_column
+    or (word.text.ends_with(":") and not is_own_colon and not has_digit(word.key))
+    or (labeled_field(words, style, section) is some((field, _))
+      and not has_gap(words[..field.label_size]))
 }
 
 // A row such as USER FEE 59.00 looks like a name, and a change in its figures mustn't be missed.

@@ -1,7 +1,7 @@
 // Reads the heading that a page begins with.
 import time
 import unicode
-import ./fields { Extent, Field, PageNumber, Style }
+import ./fields { Extent, Field, PageNumber, Section, Style }
 import ./last_lines
 
 // The most lines that a heading may take up, counting blank ones.
@@ -44,11 +44,12 @@ data Parts {
   time_labels: List<Text> = [],
 }
 
-// Returns the heading that `lines` begin with, and the fields of each line that it takes up.
-pub fn read(lines: [Text], style: Style) -> (Heading, List<List<Field>>) {
-  var parts = Parts {}, taken = List<List<Field>>()
+// Returns the heading that `lines` begin with, the fields of each line that it takes up, and the
+// way that each was read.
+pub fn read(lines: [Text], style: Style) -> (Heading, List<List<Field>>, List<Section>) {
+  var parts = Parts {}, taken = List<List<Field>>(), sections = List<Section>()
   for index, line in lines.first_items(max_lines) {
-    found = parts.scan_next(line, style)
+    (found, section) = parts.scan_next(line, style)
     if parts.is_numbered() {
       // What follows a blank line or a rule is the body, so it mustn't supply a missing title.
       if not fields.has_text(line) { break }
@@ -72,20 +73,22 @@ pub fn read(lines: [Text], style: Style) -> (Heading, List<List<Field>>) {
 
     parts.add(found)
     taken.push(found)
+    sections.push(section)
   }
 
-  (parts.heading(), taken)
+  (parts.heading(), taken, sections)
 }
 
 // A row such as TIME 12, or a title such as RUN 2 SUMMARY, could pass for a printing time. So once
 // the heading has one, a doubtful line's times are read as the body's would be.
-fn Parts.scan_next(self, line: Str, style: Style) -> List<Field> {
+fn Parts.scan_next(self, line: Str, style: Style) -> (List<Field>, Section) {
   found = fields.scan(line, style, :heading)
   extents = found.filter_map(field => field.extent)
-  if @times.is_empty() or extents.is_empty() { return found }
+  if @times.is_empty() or extents.is_empty() { return (found, :heading) }
 
   may_be_row = @is_numbered() and @has_names()
-  strict = fields.scan(line, style, if may_be_row { :body } else { :strict_heading })
+  section: Section = if may_be_row { :body } else { :strict_heading }
+  strict = fields.scan(line, style, section)
   is_lacking = extents.any(next => @extents.all(earlier => leaves_room(earlier, next)))
 
   // RUN 2 AUDIT  DATE 01/09/27 has two fields either way, but only one way has the name.
@@ -97,7 +100,7 @@ fn Parts.scan_next(self, line: Str, style: Style) -> List<Field> {
     splits_name and not is_lacking
   }
 
-  if is_doubtful { strict } else { found }
+  if is_doubtful { (strict, section) } else { (found, :heading) }
 }
 
 // Whether the two can be the halves of one printing time.

@@ -1,7 +1,7 @@
 // Turns a sheet into pages. A sheet is usually one page, but a job that's abandoned sends no page
 // break, so the next job's heading lands further down the same sheet.
 import time
-import ./fields { Field, Style, has_figures }
+import ./fields { Field, Section, Style, has_figures }
 import ./headings { Fault, Heading }
 import ./last_lines
 import ./overprint
@@ -206,7 +206,7 @@ fn read_page(
   was_fed = ending.page_break is not :absent
   is_finished = was_fed or lines.last() is some(line) and style.is_end_mark(line)
   sure = between_decorations(if is_finished { lines } else { lines[..lines.size - 1] }, was_fed)
-  (found, taken) = headings.read(sure, style)
+  (found, taken, sections) = headings.read(sure, style)
 
   // A line that may be unfinished is compared, so that no figure is lost. But no heading rests on
   // it.
@@ -216,7 +216,7 @@ fn read_page(
 
   last = last_lines.find(sure, taken, style)
   heading = Heading { ..found, printed_at: last.complete(found.printed_at) }
-  top = taken.map(line => heading_content(line))
+  top = List.filled_by(taken.size, at => heading_content(sure[at], taken[at], sections[at], style))
     + sure[taken.size..last.end].map(line => body_content(line, style))
   var readings = last.readings(top, style)
   content = compared_text(readings[0], sure[last.end..], style)
@@ -262,14 +262,16 @@ fn between_decorations(lines: [Text], was_fed: Bool) -> [Text] {
   if was_fed { lines[first..] } else { lines[first..last + 1] }
 }
 
-// This function and the next return a line without its printing time.
-fn heading_content(line: [Field]) -> Text {
-  values(line.filter(field => field.kind is not :printing_time(_) | :some_time))
+// This function and the next return a line without its printing time or a clerk's name. `found`
+// has the fields that the heading took from the line.
+fn heading_content(line: Str, found: [Field], section: Section, style: Style) -> Text {
+  rest = fields.without_clerks(line, style, section)
+  kept = if rest is some(clerkless) { clerkless.fields[..] } else { found }
+  values(kept.filter(field => field.kind is not :printing_time(_) | :some_time))
 }
 
-// This one also leaves out a clerk's name. A wider time or name may move the rest of its line, so
-// such a line loses its spacing too. Other lines keep theirs, since a figure means something else
-// in another column.
+// A wider time or name may move the rest of its line, so such a line loses its spacing too. Other
+// lines keep theirs, since a figure means something else in another column.
 fn body_content(line: Str, style: Style) -> Text {
   claim result == line or has_figures(result, line)
 
