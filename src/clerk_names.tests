@@ -1,5 +1,7 @@
 // Prints a page twice, under a headings file that gives the labels of a clerk's name.
 import ./folders
+import ./forms { FormLines }
+import ./pages { Captured, Page }
 import ./samples { capture, page }
 
 const rules = "clerk USER\nclerk Prepared by\nclerk USER NO\nclerk Opérateur"
@@ -150,4 +152,45 @@ test "a skip rule keeps a clerk with no colon out of the title" {
   expect capture(stream, none, rules)[0] is :page(found)
     and found.heading.title == "GUEST LEDGER USER JB"
   expect revisions(stream, rules + "\nskip USER *\nskip USER * *") == 1
+}
+
+table Piece | text: Str {
+  heading   | "SUNRISE INN   PRINTED 02:14\nSALES   PAGE 1 OF 1\nBUS DATE 01/08/27"
+  numbers   | "BUS DATE 01/08/27  PAGE 1  "
+  hotel     | "USER INN  "
+  title     | "USER NIGHT AUDIT  "
+  labeled   | "REPORT:  "
+  clerk     | "USER: JB "
+  bare      | "Prepared by Mary King "
+  blank     | "USER:  "
+  date      | "DATE 01/09/27 "
+  clock     | "TIME 0214 "
+  amount    | "59.00 "
+  gap       | " "
+  line      | "\n"
+  feed      | "\x0c"
+}
+
+fn without_words(one: Captured) -> Captured {
+  if one is :page(found) { :page(Page { ..found, content: "", readings: [] }) } else { one }
+}
+
+test "a clerk rule changes nothing of a page but the words that are compared" (
+  pieces: List<Piece>,
+  form_lines: FormLines?,
+) {
+  (stream, form) = (pieces.map(piece => piece.text).join(""), form_lines.map(size => size % 12 + 1))
+  more = each("", "clerk SUNRISE\nclerk SALES\nclerk BUS\nclerk PAGE\nclerk PRINTED\nclerk REPORT")
+  expect capture(stream, form, "{rules}\n{more}").map(one => without_words(one))
+    == capture(stream, form).map(one => without_words(one))
+}
+
+test "wherever a page jams, another clerk may print it again" {
+  body = "SMITH  59.00\n\nPrepared by J Brown      CONFIDENTIAL"
+  first = samples.printed("1 OF 2", body).replace("01/08/27", "01/08/27   USER: JB")
+  again = first.replace("02:14", "03:14").replace("JB", "MARY K").replace("J Brown   ", "Mary King")
+  size = each((first.find_bytes("SMITH") else panic("it has a row"))..first.size)
+  stream = "{first[..size]}{each("", "\n", "\x0c")}{again}\x0c{page("2 OF 2", "a", "03:14")}"
+  expect folders.documents(capture(stream, none, rules), 0).map(file => file.name)
+    == ["01-guest-ledger.rev1.txt", "index.txt"]
 }

@@ -130,3 +130,9 @@ test "an older version's leftover keeps its reason" {
   expect again(older(capture("SUNRISE INN  SALES\nPAGE 1\n\x0c"))) is [:leftover(leftover)]
     and leftover.fault is :no_night
 }
+
+test "a last page with no page break becomes whole if a refile finds its end line" {
+  filed = capture(printed("1", "SMITH  59.00\r\nREPORT COMPLETE"))
+  expect file_names(filed)[0] == "01-guest-ledger.rev1.INCOMPLETE.txt"
+  expect file_names(again(filed, "end REPORT COMPLETE"))[0] == "01-guest-ledger.rev1.txt"
+}

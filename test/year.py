@@ -73,6 +73,7 @@ def refile(rules, in_reports, in_leftovers):
 pathlib.Path("print").write_text("")
 before = files()
 refile("skip NA0*\nhotel HARBOR LODGE\nend REPORT COMPLETE\npage PG\nprinted GENERATED", printed, 0)
+refile("clerk GUEST\nclerk USER", printed, 0)
 assert files() == before, "no file should be written again"
 refile("printed BUSINESS DATE", 0, printed)
 assert sorted(os.listdir("out")) == [".follower", "_leftovers"]
