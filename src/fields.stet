@@ -76,11 +76,15 @@ spec fn is_figure(key: Str, names_month: Bool) -> Bool {
     and not (names_month and every byte in key.bytes { '0' <= byte <= '9' })
 }
 
-// Whether the text has each figure of the line.
-pub spec fn has_figures(text: Str, line: Str) -> Bool {
-  every word in words_of(line) {
-    if is_figure(word.key, has_month(words_of(line))) { text.contains(word.text) }
+// Whether the text has each figure of the line, but for one that may be a clerk's code.
+pub spec fn has_figures(text: Str, line: Str, style: Style) -> Bool {
+  every at, word in words_of(line) {
+    if has_to_count(words_of(line), at, style) { text.contains(word.text) }
   }
+}
+
+spec fn has_to_count(words: [Word], at: Int, style: Style) -> Bool {
+  is_figure(words[at].key, has_month(words)) and not is_code(words, at, style)
 }
 
 // Whether each figure among the words is in a field that isn't the printing time.
@@ -211,7 +215,19 @@ fn joined(words: [Word]) -> Text {
 
 // Leaves 2027-01-09T02:14 in one piece, though it was cut as if it had a label.
 fn as_printed(words: [Word]) -> Text {
-  words.map(word => if word.is_attached { word.text } else { " {word.text}" }).join("").trim_start()
+  claim every word in words { result.contains(word.text) }
+
+  var text = ""
+  for at, word in words {
+    invariant every earlier in words[..at] { text.contains(earlier.text) }
+
+    proof texts.added_to(text, " ", "")
+    if at > 0 and not word.is_attached { text.add(" ") }
+    proof texts.added_to(text, word.text, "")
+    text.add(word.text)
+  }
+
+  text
 }
 
 // This function and the next seven return the field that `words` begin with, and how many words it

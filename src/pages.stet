@@ -240,15 +240,15 @@ fn read_page(
 // Returns what has to be the same in a reprint.
 fn compared_text(heading: Str, body: [Text], style: Style) -> Text {
   // Each line below the heading counts as it is, or at least with all its figures.
-  claim every line in body { result.contains(line) or has_figures(result, line) }
+  claim every line in body { result.contains(line) or has_figures(result, line, style) }
 
   lines = [copy heading] + body.map(line => body_content(line, style))
   kept = lines.filter(line => not line.is_empty())
   prove every at, line in body {
-    kept.join("\n").contains(line) or has_figures(kept.join("\n"), line)
+    kept.join("\n").contains(line) or has_figures(kept.join("\n"), line, style)
   } by {
     part = lines[1 + at]
-    prove part == line or has_figures(part, line)
+    prove part == line or has_figures(part, line, style)
     texts.joined_has_all_of(kept, "\n", part)
   }
 
@@ -273,7 +273,7 @@ fn heading_content(line: Str, found: [Field], section: Section, style: Style) ->
 // A wider time or name may move the rest of its line, so such a line loses its spacing too. Other
 // lines keep theirs, since a figure means something else in another column.
 fn body_content(line: Str, style: Style) -> Text {
-  claim result == line or has_figures(result, line)
+  claim result == line or has_figures(result, line, style)
 
   if fields.without_clerks(line, style, :body) is some(rest) {
     return without_time(rest.fields) else rest.text
