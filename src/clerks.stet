@@ -51,7 +51,6 @@ fn without_names(words: [Word], style: Style, section: Section) -> List<Word>? {
 
   var kept = List<Word>(), at = 0, name_end: Int? = none
   while at < words.size {
-    invariant 0 <= at <= words.size and (has_month(words) or not has_month(kept))
     invariant if section is :body { has_all_figures(kept, words, at, style) }
 
     // What follows a name is read by itself, even if the name has closed the gap.

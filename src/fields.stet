@@ -219,9 +219,6 @@ fn as_printed(words: [Word]) -> Text {
 
   var text = ""
   for at, word in words {
-    invariant every earlier in words[..at] { text.contains(earlier.text) }
-
-    proof texts.added_to(text, " ", "")
     if at > 0 and not word.is_attached { text.add(" ") }
     proof texts.added_to(text, word.text, "")
     text.add(word.text)

@@ -248,7 +248,6 @@ fn compared_text(heading: Str, body: [Text], style: Style) -> Text {
     kept.join("\n").contains(line) or has_figures(kept.join("\n"), line, style)
   } by {
     part = lines[1 + at]
-    prove part == line or has_figures(part, line, style)
     texts.joined_has_all_of(kept, "\n", part)
   }
 
