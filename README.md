@@ -110,6 +110,7 @@ Save these rules as `desk.txt`, and give `--headings desk.txt` to every run, sin
 | `end WORDS` | A line of them works as `END OF REPORT` does |
 | `hotel WORDS` | A heading's column that has just those words is the hotel, wherever it stands |
 | `skip WORDS` | Such a column is no part of any name, unless a `hotel` rule matches it. It stays in the page, and counts in comparing pages. A word may end in `*`, which matches the rest of a word |
+| `clerk WORDS` | In a column that begins with the words, the rest is a clerk's name, and doesn't count in comparing pages |
 
 Any keyword may come many times. Keywords and words match in any case, and only as whole words. Blank
 lines and lines that begin with `#` are skipped. The built-in labels still work. Where labels overlap,
@@ -117,6 +118,22 @@ the longest wins, and then the file's.
 
 If the file can't be read, or has an unknown keyword, a rule with no words, or the same words under two
 keywords, the follower says so, with the line's number. It exits with 1, and changes no file.
+
+### A reprint by another clerk
+Many systems print who ran a report, so another clerk's reprint would be a revision. With `clerk USER`,
+these two lines count as the same:
+
+    BUSINESS DATE 01/08/27    USER: JB    SHIFT A
+    BUSINESS DATE 01/08/27    USER:   MARY K  SHIFT A
+
+The reprint is then a duplicate, and a job that another clerk resumes after a jam is a continuation.
+- The rule is for any line of a page, so `clerk PREPARED BY` covers a footer's `Prepared by J Brown`.
+- The name ends at two spaces or at the next label. After a colon, it may begin any distance away.
+- The line's spacing doesn't count, but its other words do. With `SHIFT B`, the reprint is a revision.
+- The name stays in the filed page. The hotel, title, night, page number and printing time are found as
+  they are without the rule.
+
+Run `--refile` when you add the rule, or a reprint of a page that's already filed will be a revision.
 
 ## Filing old pages again
 Pages stay where they were filed until you stop the follower and run it with `--refile`. That works as
@@ -157,6 +174,24 @@ A year of two hotels' printing, 20,000 pages, refiles in a few seconds and about
 - **A `hotel` or `skip` rule is for one whole column,** which ends at two spaces. An address with a wide gap
   takes two rules. A `hotel` rule doesn't reach below a heading that already has two names, its night and
   its page number, so skip the name that's in the way.
+- **A `clerk` rule is for any column that begins with its words,** even in a row. So with `clerk USER`, a reprint
+  whose only change is from `USER LOCKED` to `USER ACTIVE`, or from `USER 12` to `USER 13`, is a duplicate. So
+  is one where a date or clock changes in the name's column, or a figure only moves along its line. After
+  a colon with no name, the next column is taken for the name, unless it begins with a label. And the words
+  aren't found in the middle of a column, as in `PAGE 1 USER: JB`.
+- **A figure in a clerk's name still counts,** so that a change in `USER FEE 59.00` isn't missed. That's any
+  amount. Below the heading, it's also any other word with a digit, except a date, a clock or the name's
+  first word. So a footer may have `USER: 1042` or `USER: FD01`, but a change in its `USER: DESK 2` makes a
+  revision. That also goes for a line right under the heading's other fields, if it has a column such as
+  `SHIFT A` or `USER JB` with no colon after its first word.
+- **A clerk's column can be taken for a hotel or a title,** if its first word has no colon, and it comes
+  before the title or right after it on its line. `GUEST LEDGER   USER JB` is one title, so each clerk
+  gets a report of their own. Add `skip USER *`, and `skip USER * *` for names of two words.
+- **A name that comes within one space of the next column** takes in its words, up to a label. The reprint
+  is then a revision. It may also be one if that column is a `TIME` or `DATE` in the heading's last line.
+- **A page that breaks off in a clerk's line,** below the heading and before the end of the clerk's label,
+  keeps that line's spacing. If a line end or a page break follows, and the line is indented or has an
+  earlier column, the job's reprint is a revision. The same goes for a line with a printing time.
 - **A refile never joins pages again, or cuts them again by `--form-lines`.** Each is read by itself. So a
   page that the old options split in the wrong place stays in pieces, and what they took for a picture's
   data doesn't come back.
@@ -217,8 +252,8 @@ A year of two hotels' printing, 20,000 pages, refiles in a few seconds and about
   then never captured.
 
 ## What's proved
-A page's *words* are what's compared: its text, without the printing time. Deciding whether a date or
-clock in a heading's last line is the printing time is only tested.
+A page's *words* are what's compared: its text, without the printing time or a clerk's name. Deciding
+whether a date or clock in a heading's last line is the printing time is only tested.
 
 Reports
 - Each of a night's pages that has a heading is listed in exactly one report, once.
@@ -236,8 +271,9 @@ Reports
   printing broke off may be shorter than the report's. If that page is whole and its last line was
   finished, it can only lack whole lines.
 - Below a heading, no figure is left out of a page's words. That covers each word with a digit, except
-  one with a colon or two of `/-.` inside it, and a whole number on a line that names a month. Those are
-  only tested, and so are figures in a heading and its last line, finding where it ends, and cutting a line
+  one with a colon or two of `/-.` inside it, a whole number on a line that names a month, and a word with
+  no decimals right after the words of a `clerk` rule or their colon. Those are only tested, and so are
+  figures in a heading and its last line, finding where it ends, matching a rule's words, and cutting a line
   into words. A line that the printing stopped in is left out whole, as the limits say.
 
 Folders and files
@@ -264,8 +300,8 @@ tested that each page is filed once through emptyings, kills, power cuts and a f
 is all or nothing through those, and that a manager's files outlast them, even one that's saved in the
 middle of a run. So are reading a headings file and following its rules, reading the records back, cutting
 the file into pages at breaks, resets and headings, telling whether a page is whole or ends its report,
-reading headings, taking the printing time out of a reprint, and choosing between a continuation and a
-revision.
+reading headings, taking the printing time and a clerk's name out of a reprint, that a `clerk` rule changes
+no heading, and choosing between a continuation and a revision.
 
 At run time, the program is denied any write outside FOLDER.
 
