@@ -252,8 +252,9 @@ A year of two hotels' printing, 20,000 pages, refiles in a few seconds and about
   then never captured.
 
 ## What's proved
-A page's *words* are what's compared: its text, without the printing time or a clerk's name. Deciding
-whether a date or clock in a heading's last line is the printing time is only tested.
+A page's *words* are what's compared: its text, without the printing time or a clerk's name. The rules
+start from pages that have already been read. Reading them is only tested, so a misread page can still be
+filed under the wrong hotel or night, or be taken for a duplicate, a revision or a whole page.
 
 Reports
 - Each of a night's pages that has a heading is listed in exactly one report, once.
@@ -264,22 +265,25 @@ Reports
   be cut short, and no page gives another count.
 - No page follows the one that ends its report. This assumes that two pages with the same words agree on
   whether they end it.
-- Printing any of a report's pages again, beginning with page 1, adds no revision, whatever was printed
-  before. Nor does any printing whose pages are all in one report already. But a reprint that begins on
-  a later page may first be joined to the unfinished printing before it, and that choice is only tested.
+- A reprint of any of a report's pages adds no revision, if it has the same words and begins with page 1.
+  One that begins later may first be joined to an unfinished printing, and that choice is only tested.
+  The result adds no revision if one report already has all its pages.
 - A printing is only recorded as a duplicate of a report that has all its words. Only a page where the
   printing broke off may be shorter than the report's. If that page is whole and its last line was
   finished, it can only lack whole lines.
-- Below a heading, no figure is left out of a page's words. That covers each word with a digit, except
-  one with a colon or two of `/-.` inside it, a whole number on a line that names a month, and a word with
-  no decimals right after the words of a `clerk` rule or their colon. Those are only tested, and so are
-  figures in a heading and its last line, finding where it ends, matching a rule's words, and cutting a line
-  into words. A line that the printing stopped in is left out whole, as the limits say.
+- Each figure below a heading is somewhere in its page's words, unless the printing stopped in its line.
+  That a changed figure then makes a revision is only tested. A figure is a word with a digit, so a `CR`
+  or a `-` that stands apart isn't covered. These are only tested too:
+  - a word with a colon in it, such as `02:14`
+  - a word with two or more of `/`, `-` and `.` in it, such as a date or the negative amount `-59.00`
+  - a whole number on a line that names a month
+  - a word with no decimals right after a clerk's label
+  - figures in a heading and its last line
 
 Folders and files
-- Each page that's read from a finished sheet gets the next serial, and is added once to the record of
-  one folder, before the progress is saved. That folder is named for the page's business date, or is in
-  `_leftovers`. It stays marked for rewriting until its files have been written.
+- Each finished page gets the next serial, which is its `#` number. It's added once to the record of one
+  folder, before the follower saves its progress. That folder is named for the page's business date, or is
+  in `_leftovers`. It stays marked for rewriting until its files have been written.
 - A night's files are one for each report, and the index, all with different names. A report's file has
   the text of each page that the report keeps. Its name has `.INCOMPLETE`, and its first line says
   `INCOMPLETE` or `complete`, exactly as the report counts. A leftover's text is in `pages.txt`. The
@@ -287,21 +291,25 @@ Folders and files
 - Outside `.follower`, a file is only replaced or removed if the follower has listed it as written, or
   has noted its exact contents, or if it's named as the hidden draft of such a file. A name is only listed
   as written once its file has been made or found, and is taken off the list before the file is removed.
-- A refile never saves over the folders' records that are in use. It doesn't save the progress that makes
-  its new records count until they have one page for each serial, and the folders of the old and the new
-  records are marked for rewriting. It's only tested that those pages have all of the old pages' text, that
-  they read as they would have from the start, and that just the records that were replaced are removed.
+- A refile writes new records, and never saves over those in use. The new ones don't count until they
+  have one page for each serial, and every old and new folder is marked for rewriting. It's only tested
+  that they have all of the old pages' text, that they read as they would have from the start, and that
+  only the old records are removed.
 - Captured printing is only removed from the follower's inbox after the progress has been saved.
 - Nothing is captured or filed until the check for the follower's own files has passed PRINT_FILE. The
   check itself is only tested.
 
-The proofs are about the calls that the follower makes, and not about what a disk keeps. So it's only
-tested that each page is filed once through emptyings, kills, power cuts and a failing disk, that a refile
-is all or nothing through those, and that a manager's files outlast them, even one that's saved in the
-middle of a run. So are reading a headings file and following its rules, reading the records back, cutting
-the file into pages at breaks, resets and headings, telling whether a page is whole or ends its report,
-reading headings, taking the printing time and a clerk's name out of a reprint, that a `clerk` rule changes
-no heading, and choosing between a continuation and a revision.
+Only tested
+- What a disk keeps, since the proofs are about the calls that the follower makes. That includes filing
+  each page once through emptyings, kills, power cuts and a failing disk, a refile being all or nothing
+  through those, and a manager's files outlasting them, even one that's saved in the middle of a run.
+  Reading the records back is only tested too.
+- Turning the print file into pages: taking out printer commands, working out overprinted lines, and
+  cutting at breaks, resets and headings. The proofs don't cover text that's lost there.
+- Reading a page: its heading and where that ends, whether it's whole or ends its report, cutting its
+  lines into words, and taking out the printing time and a clerk's name.
+- Reading a headings file and following its rules, and that a `clerk` rule changes no heading.
+- Choosing between a continuation and a revision.
 
 At run time, the program is denied any write outside FOLDER.
 
