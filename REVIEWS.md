@@ -93,3 +93,82 @@ README.md or NOTES.md allows each of these, and each was seen.
 
 No limit mentions that a heading is a leftover if it begins with a number, as in `0412  SUNRISE INN`, or has an
 amount in a column of its own, as in `RATE  59.00`. `skip 0412` mends the first.
+
+## 2027-01-09, second review, of c374b34
+The code is as it was above, so those nine bugs stand, and aren't repeated. Tried on the built program:
+- an emptying at every byte of three headings, and a print file that's trimmed from the front
+- `--form-lines`, with footers, margins, stray blank lines and 880 emptyings, most of which lost lines
+- 2,000 drawn nights of revisions, jams with a reset and resumed jobs, against the known answer
+- jams at every byte of underlined, bold and accented rows and of a footer; odd titles and hotels; and a change
+  to each digit of five pages
+- an I/O error, a full disk or a kill at each call that opens, reads, lists, writes or syncs in a filing and in a
+  refile, 3,238 runs in all
+- folders left by three older versions, stopped at every byte, and then carried on or refiled
+- the print file's folder and FOLDER removed, replaced or relinked under a running follower, and printing during
+  a 20 MB backlog
+
+The drawn nights, the failing calls and the older folders all came out right, and nothing panicked. Real power
+cuts weren't tried. LEDGER, a reprint and the escapes are as above, and each run has `--once`, except in bug 5.
+
+### Bugs, worst first
+1. **With `--form-lines`, a few stray blank lines cut rows off every later report, and each is labeled complete.**
+   - Input: `--form-lines 66`. Ten line feeds, as when the print file begins in a page's bottom margin, and then
+     100 reports titled `LEDGER 0` and so on. Each has LEDGER's heading, the 56 rows `ROOM 100  59.00` to
+     `ROOM 155  59.00` and six blank lines, with no form feed or reset. The blank lines may also come between jobs.
+   - Right: 100 reports of 56 rows, as without the ten lines. At worst, README.md's limits let a job's last page
+     "count as cut short until the next job starts".
+   - Got: all 100 are labeled complete. The first has 52 rows and the rest have 55, with the others in the
+     leftovers. So a reprint whose last row says 61.00 is a duplicate (rule 5), and an unchanged reprint of the first
+     is revision 2 (rule 3). `--refile` doesn't mend it.
+2. **A print file that's trimmed from the front completes a new revision with an old page.**
+   - Input: LEDGER as `PAGE 1 OF 2`, then as `PAGE 2 OF 2` with the row `TOTAL  59.00`, and then a reprint of page 1
+     with `SMITH  61.00`. Run, take the first page out of the print file, and run again.
+   - Right: revision 2 still lacks page 2. "Pages that are read twice show as duplicates" (NOTES.md), and this one
+     was printed once, an hour before revision 2 began.
+   - Got: revision 2 is "complete, 2 pages, put together from 2 printings", with `SMITH  61.00` and `TOTAL  59.00`.
+     No such report was printed. If its real page 2 follows, that makes revision 3, and the false one stays.
+3. **A title that ends in `BUSINESS DATE` is filed under the day of printing.**
+   - Input: `SUNRISE INN   PAGE 1 OF 1\nREVENUE BY BUSINESS DATE    01/09/27 02:14\nBUSINESS DATE 01/08/27\n\nSMITH  59.00\n\f`.
+   - Right: `sunrise-inn/2027-01-08`, "whatever its title of two words or more ends with" (rule 8), as it is with
+     `DATE 01/09/27` beside the title.
+   - Got: `sunrise-inn/2027-01-09/01-revenue-by.rev1.txt`, labeled complete, with no warning. A reprint on 01/10/27
+     is a new report in 2027-01-10. The title `FOLIOS NOT PRINTED` likewise becomes `FOLIOS NOT`.
+4. **An emptying in a heading files the page under a hotel that doesn't exist.**
+   - Input: `SUN`, a run, an emptying, the rest of LEDGER, and a run.
+   - Right: a leftover, or a report in `sunrise-inn`. The halves are never joined (NOTES.md), but a half isn't a
+     complete report, and emptying without warning is SPEC.md's own case.
+   - Got: `rise-inn/2027-01-08/01-guest-ledger.rev1.txt`, labeled complete, and no folder for the hotel. Sixteen
+     places in LEDGER's first line do this, and one gives the hotel `rinted-01-09-27-02-14`. If `ROOM  NAME  BALANCE` is
+     right under the heading, an emptying after the hotel's line gives `guest-ledger/2027-01-08/01-room-name-balance.rev1.txt`.
+5. **If FOLDER is replaced, the follower keeps running and never captures again.**
+   - Input: with the follower running on `o`, restore it from a copy: `cp -a o bak; rm -r o; mv bak o`. Print a
+     report, wait five seconds, empty the print file, and restart the follower.
+   - Right: it files the report in `o`, since failures are "retried" (NOTES.md), or it exits, so that it's restarted.
+   - Got: the report is lost. The log says that capturing "will be tried again", but no try succeeds, though
+     `o/.follower` is there. After `mv o old; mkdir o`, it files into `old` and logs nothing of that.
+6. **A jam in a footer's time, an underline or an accented letter makes a false revision.**
+   - Input: LEDGER as `PAGE 1 OF 2`, with a blank line and the footer `PRINTED 01/09/27 02:14` below its row. It stops
+     after `PRINTED 01/0`, a form feed follows, and then a reprint of both pages. Or the row is `_____\rTOTAL  59.00`
+     and stops after the `\r`, or it's `MÜLLER  59.00` in UTF-8 and stops after `M\xc3`.
+   - Right: one complete report, as when a plain row stops anywhere, or a reset follows. A page that broke off "is
+     compared only as far as it got", and the limit on a time's line is only for one that's indented or has an
+     earlier column.
+   - Got: an incomplete revision 1, and revision 2.
+
+### Known gaps that could hurt, for the owner to decide
+README.md or NOTES.md allows each of these, and each was seen.
+- **`<- printed last` can point to outdated figures.** Page 2 is reprinted with a new total, and then the unchanged
+  page 1 that it lacks. That page is a duplicate of revision 1, which gets the mark, and revision 2 stays incomplete.
+- **The first date with a night's label wins.** With `LAST AUDIT DATE 01/07/27` between the title and
+  `BUSINESS DATE 01/08/27`, and the page number above them, the report is in 2027-01-07. With
+  `BUSINESS DATE 01/01/27 - 01/08/27`, each night's month-to-date report is a revision in 2027-01-01.
+- **Part of a hotel's name becomes every report's title,** so that different reports are revisions of one. That
+  happens with `SUNRISE INN  -  DAYTON`, `S U N R I S E   I N N` and `PROPERTY: 0412  SUNRISE INN`.
+- **A title with a colon isn't a name.** `ARRIVALS: BY ROOM` is a leftover, or is named for the columns below it.
+- **A report falls into two incomplete ones** if page 2's title ends `CONT'D` or `, CONTINUED`, or is
+  `***GUEST LEDGER (CONTINUED)***` after `***GUEST LEDGER***`.
+- **If the form feed comes before each page,** the last page before an emptying stays cut short, unless it has
+  `END OF REPORT`.
+- **A changed first row is a duplicate** if it's `06:30  ROOM: 104`, right under a heading that has no printing time.
+- **Filing can hold up capturing,** by 0.3 s in a 20 MB backlog, and by 1 s with 4,000 folios in one night. A page
+  that's printed and emptied in that time is lost, as 16 of 100 were that stayed for 50 ms during the backlog.
