@@ -1338,3 +1338,50 @@ test "a refile follows a clerk rule, and one without it brings the revision back
     expect names() == two_ledgers and visible()[1].1.contains(by_mary)
   })
 }
+
+fn move(from: Str, to: Str) {
+  main_host().run_function(() => move_here(from, to) catch e { panic("{e}") })
+}
+
+fn move_here(from: Str, to: Str) { io.Folder.open_to_edit(".").rename(from, to) }
+
+fn remove_tree(path: Str) {
+  main_host().run_function(() => remove_here(path) catch e { panic("{e}") })
+}
+
+fn remove_here(path: Str) { io.Folder.open_to_edit(".").remove_tree(path) }
+
+// Removes what's at `path`, which is out or is below it, and puts a copy in its place.
+fn restore(path: Str) {
+  backup = all_files().filter(file => file.0.starts_with("{path}/"))
+  remove_tree(path)
+  for (name, contents) in backup { write_file(name, contents else panic("it was listed")) }
+}
+
+const folder_lost =
+  "print-follower: out, or the follower's records in it, was removed, moved or replaced\n"
+
+const ledger_and_arrivals: List<Text> = [
+  "01-guest-ledger.rev1.txt", "02-arrivals.rev1.txt", "index.txt",
+]
+
+test "the follower exits if its folder is restored or moved away, and a restart loses nothing" {
+  is_moved = each(false, true)
+  with_tool(() => {
+    follower = start_command("print out")
+    print("{head}{smith}\x0c")
+    expect has_job("complete, 1 page")
+    if is_moved { move("out", "old") } else { restore("out") }
+    expect follower.wait_for_exit(2s) == 1 and follower.stderr().ends_with(folder_lost)
+
+    _ = start_command("print out")
+    print("{arrivals}{smith}\x0c")
+    wait(3s)
+    empty_print_file()
+    wait(3s)
+    expect names() == ledger_and_arrivals and not index().contains("duplicate")
+    if is_moved {
+      expect visible("old").map(file => file.0) == one_ledger.map(name => "{night}/{name}")
+    }
+  })
+}
