@@ -1385,3 +1385,41 @@ test "the follower exits if its folder is restored or moved away, and a restart 
     }
   })
 }
+
+type Upheaval = removed | moved | replaced_by_file | replaced_by_folder | restored | moved_and_back
+
+fn Upheaval.befall(self, path: Str) {
+  match self {
+    :removed => remove_tree(path)
+    :restored => restore(path)
+    :moved | :replaced_by_file | :replaced_by_folder | :moved_and_back => move(path, "old")
+  }
+
+  match self {
+    :replaced_by_file => write_file(path, "mine")
+    :replaced_by_folder => write_file("{path}/notes.txt", "mine")
+    :moved_and_back => move("old", path)
+    :removed | :moved | :restored => {}
+  }
+}
+
+test "whatever befalls its folder, a follower that's still running is filing there" (
+  upheaval: Upheaval,
+  delay: u8,
+) {
+  path = each("out", "out/.follower", "out/.follower/{each("inbox", "pages", "names")}")
+  with_tool(() => {
+    follower = start_command("print out")
+    print("{head}{smith}\x0c")
+    expect has_job("complete, 1 page")
+    print("Hi\x0c")
+    wait(5ms * Int(delay))
+    upheaval.befall(path)
+    if follower.wait_for_exit(2s) is some(code) {
+      expect code == 1 and follower.stderr().ends_with(folder_lost)
+    } else {
+      print("{arrivals}{smith}\x0c")
+      expect has_job("ARRIVALS, revision 1: complete")
+    }
+  })
+}
