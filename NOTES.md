@@ -29,6 +29,7 @@
 14. Within README.md's limits, a reprint that differs only in its clerk's name and its printing time adds no
     revision, if a `clerk` rule gives the name's label.
 15. A `clerk` rule never changes a page's hotel, night or title.
+16. A follower that's still running is filing into FOLDER, or retrying a failure that can pass.
 
 ## Other rules
 Pages
@@ -137,3 +138,5 @@ Files
   name of one that a manager has removed, since that may be written again.
 - If a manager's file has a name that the follower needs, that folder waits until the file is moved.
 - A failure to capture or file is logged once and retried. Only one follower may use a FOLDER.
+- The follower also exits if `.follower`, or one of the three folders in it, is removed, moved or replaced.
+  What it captured just before it noticed stays in the old folder's records.

@@ -13,6 +13,9 @@ what's there and exits, with 1 if anything failed. `--day-first` reads 08/01/27 
 `--form-lines 66` is for a system that fills each page with blank lines and sends no form feed.
 `--headings` and `--refile` have their own sections below.
 
+If FOLDER is removed, moved or replaced, as by a restore from a copy, the follower says so and exits with 1
+within two seconds. So run it under something that restarts it. Other failures are retried.
+
 PRINT_FILE may be inside FOLDER. But if it's one of the follower's own files there, even through a link,
 the follower says so and exits with 1, changing no file. That's only checked at the start.
 
@@ -247,6 +250,8 @@ A year of two hotels' printing, 20,000 pages, refiles in a few seconds and about
   that lacks its last rows, if it isn't the report's last.
 - **Parts of two revisions,** reprinted one after the other, can look like one resumed job. They then
   make a new revision, which says that it was put together.
+- **Older files that are copied into FOLDER** don't replace the folder itself, so a running follower doesn't
+  notice. Stop it before you restore that way.
 - **A print file that's emptied and refilled between two looks** goes unnoticed if it has the same first
   and last 4 KB as were read, as it may if headings have no printing time. A change between those is
   then never captured.
@@ -310,6 +315,7 @@ Only tested
   lines into words, and taking out the printing time and a clerk's name.
 - Reading a headings file and following its rules, and that a `clerk` rule changes no heading.
 - Choosing between a continuation and a revision.
+- Exiting when FOLDER is removed, moved or replaced.
 
 At run time, the program is denied any write outside FOLDER.
 

@@ -1,9 +1,10 @@
-// Keeps capturing and filing until it's canceled. The two are separate tasks that share only the
-// inbox, so that slow or failing filing never delays a capture.
+// Keeps capturing and filing until it's canceled or its folder is lost. The two are separate tasks
+// that share only the inbox, so that slow or failing filing never delays a capture.
 import io
 import tasks
 import unix { Watch, Watcher }
 import ./filing { Layout, Progress, Tally }
+import ./home
 import ./inbox { Capturer }
 import ./records { Records }
 
@@ -14,28 +15,40 @@ const filing_interval = 1s
 // How long the last capture and filing may take, after a signal.
 pub const last_round = 10s
 
-pub fn run(print_file: Path, top: io.Folder, own: Records, layout: Layout) {
+// `top` is `folder`, opened.
+pub fn run(print_file: Path, folder: Path, top: io.Folder, own: Records, layout: Layout) {
   var capturer = Capturer.resume(own, print_file)
-  _ = tasks.all(
-    () => keep_capturing(edit capturer, print_file, own),
-    () => keep_filing(top, own, layout),
+  _ = home.while_in_place(
+    folder,
+    top,
+    own,
+    () => tasks.all(
+      () => keep_capturing(edit capturer, print_file, own),
+      () => keep_filing(top, own, layout),
+    ),
   )
 
   tasks.uncanceled(last_round, () => {
-    _ = finish(edit capturer, top, own, layout, refiles: false)
+    _ = home.while_in_place(
+      folder,
+      top,
+      own,
+      () => finish(edit capturer, top, own, layout, refiles: false),
+    )
   })
 }
 
 // Captures and files what's there now. If it `refiles` the older pages too, it counts them all.
 pub fn run_once(
   print_file: Path,
+  folder: Path,
   top: io.Folder,
   own: Records,
   layout: Layout,
   refiles: Bool,
 ) -> Tally? {
   var capturer = Capturer.resume(own, print_file)
-  finish(edit capturer, top, own, layout, refiles)
+  home.while_in_place(folder, top, own, () => finish(edit capturer, top, own, layout, refiles))
 }
 
 // What was captured earlier is filed even if the print file can't be read now.

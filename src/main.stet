@@ -46,8 +46,8 @@ Options is cli.Cli {
 
 fn run(options: Options) -> u8 {
   // Nothing is captured or filed until the print file is known not to be the follower's own.
-  claim before follow.run(file, _, _, _) { own_files.has(file, _, _, _) returned false }
-  claim before follow.run_once(file, _, _, _, _) { own_files.has(file, _, _, _) returned false }
+  claim before follow.run(file, _, _, _, _) { own_files.has(file, _, _, _) returned false }
+  claim before follow.run_once(file, _, _, _, _, _) { own_files.has(file, _, _, _) returned false }
 
   var rules = List<Rule>()
   if options.headings is some(file) {
@@ -56,7 +56,8 @@ fn run(options: Options) -> u8 {
     }
   }
 
-  top = io.Folder.open_or_create(options.folder.path())
+  folder = options.folder.path()
+  top = io.Folder.open_or_create(folder)
   own = records.open(top)
 
   // The system releases the lock however this process ends.
@@ -65,7 +66,7 @@ fn run(options: Options) -> u8 {
   }
 
   print_file = options.print_file.path()
-  if own_files.has(print_file, options.folder.path(), top, own) {
+  if own_files.has(print_file, folder, top, own) {
     return io.report(1, "print-follower: {options.print_file} is one of the follower's own files")
   }
 
@@ -75,12 +76,12 @@ fn run(options: Options) -> u8 {
   }
 
   if options.once or options.refile {
-    if follow.run_once(print_file, top, own, layout, options.refile) is some(tally) {
+    if follow.run_once(print_file, folder, top, own, layout, options.refile) is some(tally) {
       Console.print("refiled: {tally.in_reports} in reports, {tally.in_leftovers} in leftovers")
     }
   } else {
     _ = sockets.until_signal([:int, :term, :hup], follow.last_round + 5s, () => {
-      follow.run(print_file, top, own, layout)
+      follow.run(print_file, folder, top, own, layout)
     })
   }
 

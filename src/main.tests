@@ -1359,7 +1359,7 @@ fn restore(path: Str) {
 }
 
 const folder_lost =
-  "print-follower: out, or the follower's records in it, was removed, moved or replaced\n"
+  "print-follower: \"out\", or the follower's records in it, was removed, moved or replaced\n"
 
 const ledger_and_arrivals: List<Text> = [
   "01-guest-ledger.rev1.txt", "02-arrivals.rev1.txt", "index.txt",

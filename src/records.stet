@@ -1,12 +1,16 @@
 // The follower's own files, which it keeps in .follower in the managers' folder. Each is replaced
 // whole, so a crash leaves the old one or the new.
 import bytes { Bytes }
+import file_details
 import io
 
 pub const folder_name = ".follower"
 
-// The folder is private, so what's done through this type can't reach a manager's files.
-pub type Records { folder: io.Folder }
+const part_names: List<Text> = ["inbox", "pages", "names"]
+
+// The folder is private, so what's done through this type can't reach a manager's files. Its
+// `parts` are only kept open so that no new folder can pass for one of them.
+pub type Records { folder: io.Folder, parts: List<io.Folder> }
 
 // Opens the folder, and makes it if this is the first run. Take its lock before you use it.
 pub fn open(top: io.Folder) -> Records {
@@ -14,8 +18,24 @@ pub fn open(top: io.Folder) -> Records {
 
   top.make_folders(folder_name, 0o700)
   folder = top.subfolder(folder_name)
-  for part in ["inbox", "pages", "names"] { folder.make_folders(part) }
-  Records { folder }
+  for part in part_names { folder.make_folders(part) }
+  parts = part_names.map(part => folder.subfolder(part))
+  Records { folder, parts }
+}
+
+// Whether `top` still has the folders that were opened.
+pub fn Records.is_in(self, top: io.Folder) -> Bool {
+  if not is_named(@folder, top, folder_name) { return false }
+  for at, part in @parts {
+    if not is_named(part, @folder, part_names[at]) { return false }
+  }
+
+  true
+}
+
+fn is_named(opened: io.Folder, parent: io.Folder, name: Str) -> Bool {
+  file_details.metadata_in(parent, name) is some(named)
+    and named.is_same_file(file_details.metadata_of(opened))
 }
 
 // Fails with :busy if another process has the lock.

@@ -72,6 +72,23 @@ grep -q 'LAST, revision 1: INCOMPLETE' "$index"
 if grep duplicate "$index"; then exit 1; fi
 test "$(ls out)" = sunrise-inn
 
+# It exits within two seconds if its folder is restored from a copy, moved, or linked elsewhere.
+round=0
+for upheaval in 'cp -a kept bak; rm -r kept; mv bak kept' 'mv kept old; mkdir kept' \
+    'rm -r kept; ln -s old kept' 'rm kept; ln -s spool kept'; do
+  timeout -s KILL 30 "$PROGRAM" spool/print kept 2> lost &
+  follower=$!
+  round=$((round + 1))
+  page "ROUND $round" 1 >> spool/print
+  (index=kept/${index#out/}; wait_for "ROUND $round")
+  eval "$upheaval"
+  since=$(date +%s%3N) code=0
+  wait "$follower" || code=$?
+  test "$code" = 1
+  test $(($(date +%s%3N) - since)) -lt 2000
+  grep -q 'removed, moved or replaced' lost
+done
+
 # Its own files are refused, even through a link.
 ln -s "$index" link
 if "$PROGRAM" link out --once 2> refused; then exit 1; fi
