@@ -31,3 +31,66 @@ test "so a reprint is a revision just when its last row has changed" {
     and files.first_items(3).map(file => file.name)
       == ["01-ledger-0.rev1.txt", "02-ledger-1.rev1.txt", "02-ledger-1.rev2.txt"]
 }
+
+const length = 30
+
+table Top | text: Str {
+  plain   | "SUNRISE INN   PRINTED 02:14\n<T>   PAGE 1 OF 1\nBUSINESS DATE 01/08/27\n\n"
+  ruled   | "=====\nSUNRISE INN   <T>   PAGE 1 OF 1\nBUSINESS DATE 01/08/27\n=====\n"
+  airy    | "SUNRISE INN\n\n<T>   BY ROOM\nBUSINESS DATE 01/08/27   PAGE 1 OF 1\n\n"
+}
+
+table Foot | text: Str {
+  row      | "TOTAL  59.00\n"
+  name     | "SMITH JOHN\n"
+  rule     | "-----\n"
+  spaced   | "\n\n\nTOTAL  59.00\n"
+  footer   | "\nSUNRISE INN  <T>  BUSINESS DATE 01/08/27  PAGE 1 OF 1\nCONFIDENTIAL\n"
+}
+
+// A job of one page, below some stray blank lines. `spare` is how much of its form it leaves blank.
+data Job { stray: u8, spare: u8, foot: Foot, is_abandoned: Bool }
+
+type Jobs = List<Job> where it.size <= 4
+type Margin = Int where 0 <= it <= 9
+
+fn Job.text(self, top: Top, margin: Int, title: Str) -> Text {
+  room = length - margin - (top.text + @foot.text).count("\n")
+  rows = "104  LEE  59.00\n".repeat(room - Int(@spare) % room)
+  (top.text + rows + if @is_abandoned { "" } else { @foot.text }).replace("<T>", title)
+}
+
+test "whatever blank lines come between jobs, a page has all its own lines, and no others" (
+  margin: Margin,
+  top: Top,
+  jobs: Jobs,
+) {
+  var stream = ""
+  for at, job in jobs {
+    form = "\n".repeat(margin) + job.text(top, margin, "R{at}")
+    stream.add("\n".repeat(Int(job.stray) % (2 * length)) + form)
+    if not job.is_abandoned { stream.add("\n".repeat(length - form.count("\n"))) }
+  }
+
+  captured = capture(stream + "\n".repeat(margin) + top.text, length)
+  expect captured.size == jobs.size + 1
+  for at, job in jobs {
+    expect captured[at] is :page(found)
+      and found.text == job.text(top, margin, "R{at}").trim_end()
+      and (found.is_whole() or job.is_abandoned)
+  }
+}
+
+test "they don't make a page whole that stopped above the last six lines of its form" {
+  (stray, size) = ("\n".repeat(each(0..66)), each(5, 20, 36, 56, 59))
+  stopped = ledger(0).lines()[..size].join("\n") + "\n"
+  expect capture(stray + stopped + each("", ledger(1)), 66) is [:page(found), ..]
+    and not found.is_whole()
+}
+
+test "a real top margin of any size still counts toward its form" {
+  margin = each(0..20)
+  form = "\n".repeat(margin) + ledger(0).lines()[..40].join("\n") + "\n".repeat(27 - margin)
+  captured = capture(form + each("", "\x1b@") + form, 66)
+  expect captured is [:page(first), :page(second)] and first.is_whole() and second.is_whole()
+}
