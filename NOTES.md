@@ -30,6 +30,7 @@
     revision, if a `clerk` rule gives the name's label.
 15. A `clerk` rule never changes a page's hotel, night or title.
 16. A follower that's still running is filing into FOLDER, or retrying a failure that can pass.
+17. Stray blank lines never take a row from a report.
 
 ## Other rules
 Pages

@@ -227,6 +227,14 @@ A year of two hotels' printing, 20,000 pages, refiles in a few seconds and about
 - **With `--form-lines`,** a job that's abandoned in a form's last few lines can't be told from one that
   filled it. After that, or if the print file begins in the middle of a page, each job's last page may
   count as cut short until the next job starts.
+- **Stray blank lines above a heading look like a top margin.** With `--form-lines`, they count as one unless
+  the form's end would then cut the page off. If it would, the form is counted from the heading, with the
+  last page's margin if that fits, so no row is lost. But:
+  - A job's last page may count as cut short until the next job starts, and stays so if a reset or an emptying
+    comes first. So may one that has a real margin of more than six lines, and prints on its form's last line.
+  - An abandoned page looks whole if blank lines make up the rest of its form, whether above or below it.
+  - The first lines of a page with no heading, or a ruled line on top of a heading, may join the page before,
+    if that has a wider margin. After a jam, such a ruled line may do so in any case.
 - **A report has to say where it ends,** by `PAGE 3 OF 3` or a line `END OF REPORT`. One that has
   neither is never labeled complete.
 - **Words may follow `END OF REPORT`,** as in `END OF REPORT GL100`. So a row such as

@@ -37,7 +37,7 @@ const length = 30
 table Top | text: Str {
   plain   | "SUNRISE INN   PRINTED 02:14\n<T>   PAGE 1 OF 1\nBUSINESS DATE 01/08/27\n\n"
   ruled   | "=====\nSUNRISE INN   <T>   PAGE 1 OF 1\nBUSINESS DATE 01/08/27\n=====\n"
-  airy    | "SUNRISE INN\n\n<T>   BY ROOM\nBUSINESS DATE 01/08/27   PAGE 1 OF 1\n\n"
+  airy    | "SUNRISE INN\n\n<T>\nALL ROOMS\nBUSINESS DATE 01/08/27   PAGE 1 OF 1\n\n"
 }
 
 table Foot | text: Str {
@@ -75,8 +75,11 @@ test "whatever blank lines come between jobs, a page has all its own lines, and 
   captured = capture(stream + "\n".repeat(margin) + top.text, length)
   expect captured.size == jobs.size + 1
   for at, job in jobs {
+    // After a jam, a ruled line above a heading may go with the page before, as README.md says.
+    has_jammed = jobs[..at + 1].any(one => one.is_abandoned)
+    ends = ascii_set(if has_jammed { "=\n" } else { "\n" })
     expect captured[at] is :page(found)
-      and found.text == job.text(top, margin, "R{at}").trim_end()
+      and found.text.trim_chars(ends) == job.text(top, margin, "R{at}").trim_chars(ends)
       and (found.is_whole() or job.is_abandoned)
   }
 }
@@ -93,4 +96,26 @@ test "a real top margin of any size still counts toward its form" {
   form = "\n".repeat(margin) + ledger(0).lines()[..40].join("\n") + "\n".repeat(27 - margin)
   captured = capture(form + each("", "\x1b@") + form, 66)
   expect captured is [:page(first), :page(second)] and first.is_whole() and second.is_whole()
+}
+
+test "a ruled line above a heading isn't stray" {
+  form = Job { stray: 0, spare: 0, foot: :row, is_abandoned: false }.text(:ruled, 0, "SALES")
+  expect capture("{form}DEAR GUEST\n", length) is [:page(found), :leftover(_)]
+    and found.text == form.trim_end()
+}
+
+test "nor does one that a jam left above stray lines cost a row" {
+  jammed = "\n".repeat(30) + ledger_heading + "-----\n"
+  expect capture(jammed + "\n".repeat(10) + ledger(1), 66) is [:page(_), :page(found)]
+    and found.text.count("ROOM") == 56
+}
+
+test "the next job may have a narrower margin, and another layout" (spare: u8) {
+  (upper, lower) = (each(Top.plain, Top.airy), each(Top.plain, Top.airy))
+  job = Job { stray: 0, spare, foot: each(Foot.all), is_abandoned: false }
+  (first, second) = (job.text(upper, 6, "SALES"), job.text(lower, 6, "ARRIVALS"))
+  stream =
+    "\n".repeat(6) + first + "\n".repeat(length - 6 - first.count("\n") + each(0..6)) + second
+  expect capture(stream + "\n".repeat(length), length).map(one => copy one.text())
+    == [first, second].map(text => copy text.trim_end())
 }

@@ -1,8 +1,8 @@
 // Cuts the printer's bytes into sheets of paper, and takes out the printer's commands, which are
 // those of Epson's ESC/P. The bytes may arrive in pieces of any size.
 import bytes { Bytes }
-import ./fields { Style, capitals, has_text }
-import ./forms { Form }
+import ./fields { Style, capitals }
+import ./forms { Form, shows_text }
 import ./overprint
 
 // `strokes` has the printable bytes, and the controls that move the head: LF, CR, tab and
@@ -207,15 +207,13 @@ fn Cutter.end_job(edit self, form: Form?) -> Sheet? {
   Sheet { strokes: replace(edit @strokes, next_job), was_fed: false }
 }
 
-fn shows_text(strokes: [u8]) -> Bool {
-  strokes.split('\n').any(line => overprint.lines(line).any(shown => has_text(shown)))
-}
-
 // Cuts off each form that has at least `ahead` more lines below it.
 fn Cutter.end_forms(edit self, form: Form?, ahead: Int = 0) -> List<Sheet> {
   paper = form else return []
   var finished = List<Sheet>()
   while @lines - ahead >= paper.lines {
+    // If the margin turns out to be stray lines, the form ends that much further down.
+    if ahead > 0 and @lines - ahead - @most_margin(paper) < paper.lines { break }
     if @realign(paper, edit finished) { continue }
     @lines -= paper.lines
     finished.push(@cut_above_form(true))
@@ -224,11 +222,20 @@ fn Cutter.end_forms(edit self, form: Form?, ahead: Int = 0) -> List<Sheet> {
   finished
 }
 
-// Moves the top of the form down to a heading that's out of its place. Returns false if none is.
+// Returns how far down the form its first text is. Its top line may be an abandoned job's last.
+fn Cutter.most_margin(self, form: Form) -> Int {
+  paper = @strokes.split('\n').list()
+  below_top = paper.last_items(@lines).first_items(form.lines - 1)
+  below_top.find_where(line => shows_text(line)).map(at => at + 1) else 0
+}
+
+// Moves the top of the form down to a heading that's out of its place, or past stray blank lines.
+// Returns false if there are neither.
 fn Cutter.realign(edit self, form: Form, edit finished: List<Sheet>) -> Bool {
   paper = @strokes.split('\n').list()
   top = paper.size - 1 - @lines
-  for start in form.starts(paper, top) {
+  (starts, last_margin) = (form.starts(paper, top), @margin)
+  for start in starts {
     blank_from = start.line - start.gap
     if blank_from <= top and not start.is_mid_line and not @is_adrift { @margin = start.line - top }
     @is_adrift = false
@@ -241,7 +248,15 @@ fn Cutter.realign(edit self, form: Form, edit finished: List<Sheet>) -> Bool {
     return true
   }
 
-  false
+  // After an emptying, blank lines stand in for the upper part of the form.
+  if @is_adrift { return false }
+  first = form.below_strays(paper, top, starts.last()) else return false
+
+  // The last heading's margin is tried first, and then none.
+  at_margin = (starts.last()?.line else first) - last_margin
+  @lines -= (if top < at_margin < first { at_margin } else { first }) - top
+  @margin = last_margin
+  true
 }
 
 fn Cutter.cut_above_form(edit self, was_fed: Bool) -> Sheet {
