@@ -51,3 +51,63 @@ test "but a code or a name may still change" {
   )
   expect place.revisions(first, again) == 1
 }
+
+table Gap | text: Str {
+  one     | " "
+  wide    | "    "
+}
+
+table Token | text: Str {
+  initials  | "JB"
+  word      | "OVER"
+  credit    | "CR"
+  minus     | "-"
+  count     | "12"
+  bracketed | "(120)"
+  code      | "FD01"
+  clock     | "06:30"
+  date      | "09.02.27"
+}
+
+type Tokens = List<(Gap, Token)> where it.size <= 3
+
+fn text_of(tokens: [(Gap, Token)]) -> Text {
+  tokens.map(((gap, token)) => "{gap.text}{token.text}").join("")
+}
+
+fn content(stream: Str, rules_used: Str) -> List<Text> {
+  capture(stream, none, rules_used).map(one => if one is :page(page) { page.content } else { "" })
+}
+
+test "a line with an amount is compared as it is with no clerk rule" (
+  place: Place,
+  before: Tokens,
+  gap: Gap,
+  after: Tokens,
+) {
+  amount = each("59.00", ".50", "1,200", "-59", "$59", "59€", "5%", "(59.00)", "$ 59", "5 %")
+  stream = place.printed("USER{each("", ":")}{text_of(before)}{gap.text}{amount}{text_of(after)}")
+  expect content(stream, rules) == content(stream, "")
+}
+
+test "a number counts wherever it is on a clerk's line, unless it's a code" (
+  place: Place,
+  before: Tokens,
+  gap: Gap,
+  after: Tokens,
+) {
+  (label, number) = (each("USER", "USER:"), each("1?", "(12?)", "#?", "FD0?", "06:3?", "01/1?/27"))
+  line = "{label}{text_of(before)}{gap.text}{number}{text_of(after)}"
+  (first, again) = (line.replace("?", "1"), line.replace("?", "2"))
+  is_in_name = before.is_empty() and (gap is :one or label == "USER:")
+  if is_in_name and (place is :beside or (gap is :one and label == "USER:")) {
+    expect place.revisions(first, again) == 1
+  } else {
+    expect place.revisions(first, again) == place.revisions(first, again, "")
+  }
+}
+
+test "so does its sign" {
+  signed = each("- 59", "59 -", "59-", "59 CR", "59 DR")
+  expect each(Place.all).revisions("USER: JB 59", "USER: JB {signed}") == 2
+}
