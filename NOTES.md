@@ -1,12 +1,9 @@
 # Notes
 
 ## Open questions
-- **Is a number in a clerk's column part of the name, or a figure?** Rule 5 outranks the `clerk` rule, so an
-  amount there still counts, as in `USER FEE 59.00`. Below the heading, so does any word with a digit but
-  a date, a clock or the name's first word. So `USER: 1042` is a clerk, but a footer's `USER: DESK 2` has a figure.
-- **Should a clerk's column be kept out of the title?** Rules 14 and 15 clash on `GUEST LEDGER   USER JB`,
-  where it has always been read as part of the title. Rule 15 wins, so each clerk gets a report of their own
-  until a `skip` rule is added.
+- **Is a date or a clock in a clerk's name a number?** A code is the only exception that was given, so it
+  counts. That shows a change in `CASHIER IN 06:30`, but makes a revision of each reprint whose footer is
+  `Prepared by JB on 01/09/27 02:14`.
 
 ## Rules that must always hold
 1. Every captured page belongs to exactly one report, or to the leftovers.
@@ -106,8 +103,10 @@ Clerks
   `clerk USER`, the `ID:` of `USER ID: JB` is part of the name.
 - A label with a gap inside it takes no word from a clerk's name, so `PREPARED BY NIGHT AUDIT   DATE 01/09/27`
   has the name `NIGHT AUDIT`.
-- An amount has a currency sign or `%`, begins with `-`, or has a digit right after a `.` or `,`.
-- The label still counts in comparing pages. None of its line's spacing does, even if the name is blank.
+- An amount has a currency sign or `%`, which may stand apart, begins with `-`, or has a digit right after a
+  `.` or `,`.
+- A number is any word with a digit. A `-`, `+`, `CR`, `DR`, `AM`, `PM` or month beside it counts with it.
+- The label still counts in comparing pages. On a line with no amount, no spacing does, even if the name is blank.
 
 Refiling
 - A refile and the filing of what's new in the same run count together or not at all.

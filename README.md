@@ -133,10 +133,13 @@ The reprint is then a duplicate, and a job that another clerk resumes after a ja
 - The rule is for any line of a page, so `clerk PREPARED BY` covers a footer's `Prepared by J Brown`.
 - The name ends at two spaces or at the next label. After a colon, it may begin any distance away.
 - The line's spacing doesn't count, but its other words do. With `SHIFT B`, the reprint is a revision.
+- A line that has an amount, outside its dates and times, is compared just as it is with no `clerk` rule.
+- A number in the name counts, even in brackets. The one exception is a code: the name's first word, if it's
+  in a heading or just one space after a colon, as in `USER: 1042`.
 - The name stays in the filed page. The hotel, title, night, page number and printing time are found as
   they are without the rule.
 
-Run `--refile` when you add the rule, or a reprint of a page that's already filed will be a revision.
+Run `--refile` when you add the rule or install a new version, or a reprint of a page that's already filed will be a revision.
 
 ## Filing old pages again
 Pages stay where they were filed until you stop the follower and run it with `--refile`. That works as
@@ -178,15 +181,16 @@ A year of two hotels' printing, 20,000 pages, refiles in a few seconds and about
   takes two rules. A `hotel` rule doesn't reach below a heading that already has two names, its night and
   its page number, so skip the name that's in the way.
 - **A `clerk` rule is for any column that begins with its words,** even in a row. So with `clerk USER`, a reprint
-  whose only change is from `USER LOCKED` to `USER ACTIVE`, or from `USER 12` to `USER 13`, is a duplicate. So
-  is one where a date or clock changes in the name's column, or a figure only moves along its line. After
+  whose only change is from `USER LOCKED` to `USER ACTIVE` is a duplicate. On a line with no amount, so is one
+  from `USER OVER  59` to `USER SHORT  59`, or where a whole number only moves along its line. After
   a colon with no name, the next column is taken for the name, unless it begins with a label. And the words
   aren't found in the middle of a column, as in `PAGE 1 USER: JB`.
-- **A figure in a clerk's name still counts,** so that a change in `USER FEE 59.00` isn't missed. That's any
-  amount. Below the heading, it's also any other word with a digit, except a date, a clock or the name's
-  first word. So a footer may have `USER: 1042` or `USER: FD01`, but a change in its `USER: DESK 2` makes a
-  revision. That also goes for a line right under the heading's other fields, if it has a column such as
-  `SHIFT A` or `USER JB` with no colon after its first word.
+- **A count can pass for a clerk's code,** as in the row `CASHIER: 150`, or in `CASHIER:   150` right under a
+  heading's other fields. A change in it is then a duplicate.
+- **Any other number in a clerk's name makes a revision when it changes,** as in `USER: DESK 2`, or a footer's
+  `USER 1042`, `USER:1042` or `Prepared by JB on 01/09/27 02:14`. A line right under the heading's other fields
+  is like a footer, if it has no printing time, and has a column such as `SHIFT A` or `USER JB` with no colon
+  after its first word. A page that breaks off in a clerk's line, before its amount, may make a revision too.
 - **A clerk's column can be taken for a hotel or a title,** if its first word has no colon, and it comes
   before the title or right after it on its line. `GUEST LEDGER   USER JB` is one title, so each clerk
   gets a report of their own. Add `skip USER *`, and `skip USER * *` for names of two words.
@@ -290,8 +294,11 @@ Reports
   - a word with a colon in it, such as `02:14`
   - a word with two or more of `/`, `-` and `.` in it, such as a date or the negative amount `-59.00`
   - a whole number on a line that names a month
-  - a word with no decimals right after a clerk's label
+  - a word with no decimals that's one space after the colon of a clerk's label
   - figures in a heading and its last line
+- A line down there that has such a figure with decimals, as `59.00` has, is in its page's words just as it
+  was printed, whatever the `clerk` rules are. That's only tested if the line has `PRINT`, `RUN` or the first word of a
+  `printed` rule in it, and for other amounts, such as `$59`.
 
 Folders and files
 - Each finished page gets the next serial, which is its `#` number. It's added once to the record of one

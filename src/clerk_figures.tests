@@ -66,7 +66,7 @@ table Token | text: Str {
   bracketed | "(120)"
   code      | "FD01"
   clock     | "06:30"
-  date      | "09.02.27"
+  date      | "01/02/27"
 }
 
 type Tokens = List<(Gap, Token)> where it.size <= 3
@@ -110,4 +110,32 @@ test "a number counts wherever it is on a clerk's line, unless it's a code" (
 test "so does its sign" {
   signed = each("- 59", "59 -", "59-", "59 CR", "59 DR")
   expect each(Place.all).revisions("USER: JB 59", "USER: JB {signed}") == 2
+}
+
+test "a date or a time with dots in it is no amount" {
+  (stamp, line) = each(
+    ("09.01.27 02.14", "BUSINESS DATE 01.08.27   USER: JB"),
+    ("09.01.27 02.14", "BUSINESS DATE 01/08/27\nUSER: JB   02.14"),
+    ("09.01.27", "BUSINESS DATE 01/08/27   USER: JB TIME 02.14"),
+    ("09.01.27 02.14", "BUSINESS DATE 01/08/27\n\nUSER: JB   PRINTED 09.01.27 02:14"),
+  )
+  first = "SUNRISE INN   PRINTED {stamp}\nGUEST LEDGER   PAGE 1 OF 1\n{line}\n\nSMITH\n\x0c"
+  again = first.replace("JB", "MARY K").replace("02", "03")
+  expect content(first, rules) == content(again, rules) and content(first, rules) != [""]
+}
+
+test "a heading's last line may have a code, and the printing time in its clerk's column" {
+  (first, again) = each(
+    ("USER 1042   02:14", "USER 1077   03:14"),
+    ("USER 1042   PRINTED 02:14", "USER 1077   PRINTED 03:14"),
+    ("USER: JB 2:14 AM", "USER: MARY K 3:14 AM"),
+    ("USER: JB JAN 9, 2027", "USER: MARY K JAN 9, 2027"),
+  )
+  expect Place.beside.revisions("\n{first}", "\n{again}") == 1
+}
+
+test "a first row that only happens to have the printing time is still a row" {
+  row = "\n{each("USER 12", "CASHIER:   12")}   02:14"
+  expect Place.beside.revisions(row, row) == 1
+  expect Place.beside.revisions(row, row.replace("12", "13")) == 2
 }

@@ -33,7 +33,7 @@ test "a clerk's name below the heading doesn't count, and nor does the spacing o
     ("Prepared by JB PAGE 1", "Prepared by Test User PAGE 1"),
     ("Prepared by JB   DATE 01/09/27", "Prepared by Night Audit  DATE 01/09/27"),
     ("USER: JB   PRINTED 02:14", "USER: MARY K PRINTED 03:14"),
-    ("Prepared by JB on 01/09/27 02:14", "Prepared by MK on 01/10/27 03:14"),
+    ("Prepared by JB on 01/09/27 02:14", "Prepared by MK on 01/09/27 02:14"),
   )
   expect with_rows(first, again) == 1
   expect with_rows(first, again, "") == 2
@@ -62,9 +62,15 @@ test "another label that begins with the clerk's is still that label" {
   expect with_rows("USER DATE 01/08/27", "USER DATE 01/07/27", "clerk USER\nnight USER DATE") == 2
 }
 
-test "a clerk may go by a code" {
-  label = each("USER ", "USER:   ", "USER NO. ", "Prepared by ")
-  expect with_rows("{label}JB", label + each("1042", "#7", "FD01", "j.brown2", "104 MARY")) == 1
+test "below the heading, a clerk may go by a code that's one space after a colon" {
+  code = each("1042", "#7", "FD01", "j.brown2", "104 MARY")
+  for label in ["USER: ", "USER : ", "USER NO: ", "Prepared by: "] {
+    expect with_rows("{label}JB", label + code) == 1
+  }
+
+  for label in ["USER ", "USER:", "USER:   ", "USER NO. ", "Prepared by "] {
+    expect with_rows("{label}JB", label + code) == 2
+  }
 }
 
 test "but a figure in the clerk's column still counts" {
@@ -90,7 +96,7 @@ table Place | text: Str {
   repeat    | "<HEAD>@   <T>\n"
   chance    | "<HEAD>@   ARRIVAL DATE 01/09/27   WAKE UP 02:14\n"
   supplied  | "SUNRISE INN  GUEST LEDGER  BUS DATE 01/08/27  PAGE 1 OF 1\nTIME <T>  @\n"
-  row       | "<HEAD>\n104   @   59.00\n105   @   61.00\n"
+  row       | "<HEAD>\n104   @   59\n105   @   61\n"
   footer    | "<HEAD>\nSMITH  59.00\n\n@ PRINTED <T>   CONFIDENTIAL\n"
   both      | "<HEAD>@\n\nSMITH  59.00\n\nEND OF REPORT   @\n"
 }
@@ -124,11 +130,24 @@ test "wherever the clerk is, only the name and the printing time are left out" (
   again: (Gap, Clerk),
 ) {
   place = each(Place.all)
-  original =
-    place.printed("USER:{first.0.text}{first.1.text}  SHIFT: A  DESK:{first.1.text}", "02:14")
-  reprint =
-    place.printed("USER:{again.0.text}{again.1.text}  SHIFT: A  DESK:{again.1.text}", "03:14")
-  expect revisions(original + reprint, rules + "\nclerk DESK") == 1
+  original = place.printed(
+    "USER:{first.0.text}{first.1.text}  SHIFT: A  DESK:{first.0.text}{first.1.text}",
+    "02:14",
+  )
+  reprint = place.printed(
+    "USER:{again.0.text}{again.1.text}  SHIFT: A  DESK:{again.0.text}{again.1.text}",
+    "03:14",
+  )
+
+  // Below the heading, a number is only a code one space after its colon.
+  numbers = [first, again].map(((gap, clerk)) => {
+    is_number =
+      clerk is :code | :number and gap is not :one and place is :chance | :row | :footer | :both
+    if is_number { clerk.text } else { "" }
+  })
+
+  expect revisions(original + reprint, rules + "\nclerk DESK")
+    == if numbers[0] == numbers[1] { 1 } else { 2 }
   expect revisions(original + reprint.replace("SHIFT: A", "SHIFT: B"), rules + "\nclerk DESK") == 2
 }
 
@@ -137,9 +156,11 @@ test "wherever the clerk is, an amount beside the name counts" (gap: Gap, clerk:
   expect revisions(text.replace("?", "1") + text.replace("?", "2")) == 2
 }
 
-test "in a heading, a clerk's code may be any word of the name" {
+test "in a heading, a clerk's code is the first word of the name" {
   place = each(Place.top, Place.paged, Place.last)
-  expect revisions(place.printed("USER: DESK 2", "02:14") + place.printed("USER: JB", "03:14")) == 1
+  again = place.printed("USER: JB", "03:14")
+  expect revisions(place.printed("USER:   2 DESK", "02:14") + again) == 1
+  expect revisions(place.printed("USER: DESK 2", "02:14") + again) == 2
 }
 
 test "a row right below the heading keeps its figures, though it has a clerk" {

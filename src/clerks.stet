@@ -5,24 +5,42 @@ part of fields
 // What's left of a line. `text` has its words one space apart.
 pub data Clerkless { text: Text, fields: List<Field> }
 
-// A code comes right after a clerk's label or its colon, and has no decimals.
+// Where a line is. A heading's last lines may repeat the time that it was `printed`.
+pub type PagePart = heading(printed: List<Half>) | below
+
+// Below a heading, a code is one space after the colon of a clerk's label, and has no decimals.
 spec fn is_code(words: [Word], at: Int, style: Style) -> Bool {
-  not has_decimals(words[at].text) and any start in 0..at {
-    any keys in style.clerks {
-      begins_with_keys(words[start..], keys)
-        and (at == start + keys.size or (at == start + keys.size + 1 and words[at - 1].text == ":"))
+  at > 0
+    and words[at - 1].text.ends_with(":")
+    and not words[at].follows_gap
+    and not words[at].is_attached
+    and not has_decimals(words[at].text)
+    and any start in 0..at {
+      any keys in style.clerks {
+        begins_with_keys(words[start..], keys)
+          and (at == start + keys.size
+            or (at == start + keys.size + 1 and words[at - 1].text == ":"))
+      }
     }
-  }
 }
 
 spec fn has_decimals(text: Str) -> Bool {
   any at in 1..text.size { text[at - 1] == '.' and '0' <= text[at] <= '9' }
 }
 
-// Returns none if no column begins with a clerk's label.
-pub fn without_clerks(line: Str, style: Style, section: Section) -> Clerkless? {
+spec fn is_decimal(word: Word) -> Bool { is_figure(word.key, false) and has_decimals(word.text) }
+
+// Whether the line has a figure such as 59.00.
+pub spec fn has_decimal_figure(line: Str) -> Bool {
+  any word in words_of(line) { is_decimal(word) }
+}
+
+// Returns none if no column begins with a clerk's label. So it does if the line has an amount,
+// since any of its words or spaces may say what that means.
+pub fn without_clerks(line: Str, style: Style, section: Section, part: PagePart) -> Clerkless? {
   claim if style.clerks.is_empty() { result is none }
-  claim if section is :body and result is some(rest) {
+  claim if part is :below and has_decimal_figure(line) { result is none }
+  claim if part is :below and section is :body and result is some(rest) {
     has_figures(rest.text, line, style) and every at, word in words_of(line) {
       if has_to_count(words_of(line), at, style) {
         any field in rest.fields { keeps(field, word) }
@@ -31,8 +49,11 @@ pub fn without_clerks(line: Str, style: Style, section: Section) -> Clerkless? {
   }
 
   if not style.may_find_clerk(line) { return none }
-  kept = try without_names(words_of(line), style, section)
-  Clerkless { text: as_printed(kept), fields: fields_of(kept, style, section) }
+  words = words_of(line)
+  kept = try without_names(words, style, section, part)
+  found = fields_of(kept, style, section)
+  if has_amount(words, found, part, style.order) { return none }
+  Clerkless { text: as_printed(kept), fields: found }
 }
 
 // Whether each figure before `end` is kept, unless it may be a code.
@@ -44,14 +65,14 @@ spec fn has_all_figures(kept: [Word], words: [Word], end: Int, style: Style) -> 
   }
 }
 
-fn without_names(words: [Word], style: Style, section: Section) -> List<Word>? {
-  claim if section is :body and result is some(kept) {
+fn without_names(words: [Word], style: Style, section: Section, part: PagePart) -> List<Word>? {
+  claim if part is :below and result is some(kept) {
     has_all_figures(kept, words, words.size, style) and (has_month(words) or not has_month(kept))
   }
 
   var kept = List<Word>(), at = 0, name_end: Int? = none
   while at < words.size {
-    invariant if section is :body { has_all_figures(kept, words, at, style) }
+    invariant if part is :below { has_all_figures(kept, words, at, style) }
 
     // What follows a name is read by itself, even if the name has closed the gap.
     starts_column = words[at].starts_column or name_end == at
@@ -61,7 +82,10 @@ fn without_names(words: [Word], style: Style, section: Section) -> List<Word>? {
       start = at + size
       end = end_of_name(words, start, style, section)
       kept.extend(words[at + 1..start])
-      kept.append(figures_in(words[start..end], section))
+      has_code = start < end and is_clerks_code(words, start, part)
+      var numbers = numbers_among(words[start + (if has_code { 1 } else { 0 })..end])
+      if not numbers.is_empty() { numbers[0].is_attached = false }  // Spacing doesn't count.
+      kept.append(numbers)
       (at, name_end) = (end, end)
     } else {
       at += 1
@@ -119,33 +143,75 @@ fn is_past_name(words: [Word], is_own_colon: Bool, style: Style, section: Sectio
       and not has_gap(words[..field.label_size]))
 }
 
-// A row such as USER FEE 59.00 looks like a name, and a change in its figures mustn't be missed.
-// But a clerk may go by a code, such as FD01 or 1042, or in a heading by DESK 2.
-fn figures_in(name: [Word], section: Section) -> List<Word> {
-  claim every word in result { name.has(word) }
-  claim if section is :body {
-    every at, word in name {
-      if is_figure(word.key, false) and (at > 0 or has_decimals(word.text)) { result.has(word) }
-    }
-  }
-
-  var figures = List<Word>()
-  for at, word in name {
-    may_be_code = (at == 0 or section is not :body) and not is_amount(word.text)
-    if has_digit(word.key) and not is_date_or_clock(word.key) and not may_be_code {
-      figures.push(word)
-    }
-  }
-
-  figures
+// Whether a name's first word, which is at `start`, is a code such as FD01 or 1042.
+fn is_clerks_code(words: [Word], start: Int, part: PagePart) -> Bool {
+  word = words[start]
+  has_digit(word.key)
+    and not has_amount_mark(word.text)
+    and (part is :heading(_)
+      or (words[start - 1].text.ends_with(":") and not word.follows_gap and not word.is_attached))
 }
 
-fn is_amount(text: Str) -> Bool {
+// Beside a number, these say what it is. So does a month's name.
+const number_words: List<Text> = ["-", "+", "CR", "DR", "AM", "PM", "A.M", "P.M"]
+
+// A row such as CASHIER VOIDS 12 looks like a name, and a change in its figures mustn't be missed.
+fn numbers_among(name: [Word]) -> List<Word> {
+  claim every word in result { name.has(word) }
+  claim every word in name {
+    if is_figure(word.key, false) { result.has(word) }
+  }
+
+  var numbers = List<Word>()
+  for at, word in name {
+    if has_digit(word.key)
+        or ((number_words.has(word.key) or is_month(word)) and is_near_number(name, at)) {
+      numbers.push(word)
+    }
+  }
+
+  numbers
+}
+
+// Whether that word has a digit, or one beside it does.
+fn is_near_number(words: [Word], at: Int) -> Bool {
+  claim if has_digit(words[at].key) { result }
+
+  has_digit(words[at].key)
+    or (at > 0 and has_digit(words[at - 1].key))
+    or (words.get(at + 1) is some(next) and has_digit(next.key))
+}
+
+// Whether there's an amount outside the line's dates and times. `found` has the line's fields.
+fn has_amount(words: [Word], found: [Field], part: PagePart, order: DateOrder) -> Bool {
+  claim if part is :below and any word in words { is_decimal(word) } { result }
+
+  for at, word in words {
+    is_amount = (word.text.starts_with("-") and has_digit(word.key)) or has_amount_mark(word.text)
+    if is_amount and is_near_number(words, at) and not is_time(words[at..], found, part, order) {
+      return true
+    }
+  }
+
+  false
+}
+
+fn has_amount_mark(text: Str) -> Bool {
   claim if has_decimals(text) { result }
 
   for at in 1..text.size {
     if text[at - 1] is '.' | ',' and text[at].is_digit() { return true }
   }
 
-  text.starts_with("-") or text.chars.any(mark => mark is '$' | '€' | '£' | '¥' | '%')
+  text.chars.any(mark => mark is '$' | '€' | '£' | '¥' | '%')
+}
+
+// Whether the first word is part of a date or a time. Only a heading may have one such as 02.14.
+fn is_time(words: [Word], found: [Field], part: PagePart, order: DateOrder) -> Bool {
+  if is_date_or_clock(words[0].key) { return true }
+  :heading(printed) = part else return false
+  found.any(
+    field => field.extent is not none
+      and words_of(field.value).any(word => word.text == words[0].text)
+  ) or (half_at(words, order) is some((half, _)) and printed.any(own => half.repeats(own)))
 }

@@ -52,8 +52,14 @@ pub fn is_same_time(field: Field, heading: [List<Field>], style: Style) -> Bool 
   not halves.is_empty() and halves.all(half => known.has_place_for(half))
 }
 
-// They're the page's lines from `first` to just before `end`.
-pub type LastLines { first: Int, pub readonly end: Int, known: Known = Known {} }
+// They're the page's lines from `first` to just before `end`. `repeating` has the last of them,
+// which only belong to the heading because they repeat its time.
+pub type LastLines {
+  first: Int,
+  pub readonly end: Int,
+  known: Known = Known {},
+  repeating: List<Text> = [],
+}
 
 // `heading` has the fields of each line that `headings.read` took. That stops at another name.
 pub fn find(lines: [Text], heading: [List<Field>], style: Style) -> LastLines {
@@ -66,11 +72,15 @@ pub fn find(lines: [Text], heading: [List<Field>], style: Style) -> LastLines {
   for line in lines.first_items(headings.max_lines + 1)[heading.size..] {
     found.known.learn_from(line, style)
     if fields.without_repeats(line, found.known.halves, style.order) == line { break }
+    found.repeating.push(line)
     found.end += 1
   }
 
   found
 }
+
+// Returns the dates and clocks that these lines may repeat.
+pub fn LastLines.halves(self) -> List<Half> { @known.halves }
 
 // Returns the heading's printing time, with what these lines supply.
 pub fn LastLines.complete(self, printed_at: Str) -> Text {
@@ -78,13 +88,20 @@ pub fn LastLines.complete(self, printed_at: Str) -> Text {
 }
 
 // Takes what's compared of each line up to `end`, and joins them without the printing time. A date
-// or a clock may only be the same by chance, so any further readings keep one or both.
-pub fn LastLines.readings(self, top: [Text], style: Style) -> List<Text> {
+// or a clock may only be the same by chance, so any further readings keep one or both. A line that
+// then repeats nothing is below the heading, and `as_rows` has what's compared of each `repeating`
+// one if so.
+pub fn LastLines.readings(self, top: [Text], as_rows: [Text], style: Style) -> List<Text> {
   var readings = List<Text>()
   for (cuts_date, cuts_clock) in [(true, true), (false, true), (true, false), (false, false)] {
     own = @known.halves.filter(half => if half.extent is :clock { cuts_clock } else { cuts_date })
-    lines =
+    var lines =
       top[..@first] + top[@first..].map(line => fields.without_repeats(line, own, style.order))
+    for index, line in @repeating {
+      at = top.size - @repeating.size + index
+      if fields.without_repeats(line, own, style.order) == line { lines[at] = as_rows[index] }
+    }
+
     readings.push_unique(lines.filter(line => not line.is_empty()).join("\n"))
   }
 

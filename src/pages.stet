@@ -1,7 +1,7 @@
 // Turns a sheet into pages. A sheet is usually one page, but a job that's abandoned sends no page
 // break, so the next job's heading lands further down the same sheet.
 import time
-import ./fields { Field, Section, Style, has_figures }
+import ./fields { Field, PagePart, Section, Style, has_decimal_figure, has_figures }
 import ./headings { Fault, Heading }
 import ./last_lines
 import ./overprint
@@ -216,9 +216,13 @@ fn read_page(
 
   last = last_lines.find(sure, taken, style)
   heading = Heading { ..found, printed_at: last.complete(found.printed_at) }
-  top = List.filled_by(taken.size, at => heading_content(sure[at], taken[at], sections[at], style))
-    + sure[taken.size..last.end].map(line => body_content(line, style))
-  var readings = last.readings(top, style)
+  part = PagePart.heading(last.halves())
+  top = List.filled_by(
+    taken.size,
+    at => heading_content(sure[at], taken[at], sections[at], part, style),
+  ) + sure[taken.size..last.end].map(line => body_content(line, part, style))
+  as_rows = sure[taken.size..last.end].map(line => body_content(line, :below, style))
+  var readings = last.readings(top, as_rows, style)
   content = compared_text(readings[0], sure[last.end..], style)
   if readings.size == 1 { readings.clear() }
   says_end = sure.any(line => style.is_end_mark(line))
@@ -242,10 +246,17 @@ fn compared_text(heading: Str, body: [Text], style: Style) -> Text {
   // Each line below the heading counts as it is, or at least with all its figures.
   claim every line in body { result.contains(line) or has_figures(result, line, style) }
 
-  lines = [copy heading] + body.map(line => body_content(line, style))
+  // One with an amount such as 59.00 counts just as it is, unless it may have a printing time.
+  claim every line in body {
+    if has_decimal_figure(line) and not style.may_find_printing(line) { result.contains(line) }
+  }
+
+  lines = [copy heading] + body.map(line => body_content(line, :below, style))
   kept = lines.filter(line => not line.is_empty())
   prove every at, line in body {
-    kept.join("\n").contains(line) or has_figures(kept.join("\n"), line, style)
+    kept.join("\n").contains(line)
+      or (has_figures(kept.join("\n"), line, style)
+        and (style.may_find_printing(line) or not has_decimal_figure(line)))
   } by {
     part = lines[1 + at]
     texts.joined_has_all_of(kept, "\n", part)
@@ -263,18 +274,27 @@ fn between_decorations(lines: [Text], was_fed: Bool) -> [Text] {
 
 // This function and the next return a line without its printing time or a clerk's name. `found`
 // has the fields that the heading took from the line.
-fn heading_content(line: Str, found: [Field], section: Section, style: Style) -> Text {
-  rest = fields.without_clerks(line, style, section)
+fn heading_content(
+  line: Str,
+  found: [Field],
+  section: Section,
+  part: PagePart,
+  style: Style,
+) -> Text {
+  rest = fields.without_clerks(line, style, section, part)
   kept = if rest is some(clerkless) { clerkless.fields[..] } else { found }
   values(kept.filter(field => field.kind is not :printing_time(_) | :some_time))
 }
 
 // A wider time or name may move the rest of its line, so such a line loses its spacing too. Other
 // lines keep theirs, since a figure means something else in another column.
-fn body_content(line: Str, style: Style) -> Text {
-  claim result == line or has_figures(result, line, style)
+fn body_content(line: Str, part: PagePart, style: Style) -> Text {
+  claim if part is :below { result == line or has_figures(result, line, style) }
+  claim if part is :below and has_decimal_figure(line) and not style.may_find_printing(line) {
+    result == line
+  }
 
-  if fields.without_clerks(line, style, :body) is some(rest) {
+  if fields.without_clerks(line, style, :body, part) is some(rest) {
     return without_time(rest.fields) else rest.text
   }
 
