@@ -1,5 +1,6 @@
 // Reads headings that could give two nights.
 import ./folders
+import ./pages { Page }
 import ./samples { capture }
 
 const top = "SUNRISE INN    PRINTED 01/09/27 02:14\n"
@@ -42,4 +43,56 @@ test "but a heading's only night may follow its title" {
   )
   expect filed("{top}ARRIVALS BUSINESS DATE 01/08/27   PAGE 1 OF 1\n{rows}{body}")
     == ["01-arrivals.rev1.txt"]
+}
+
+// A column in which a night's label follows other words. It has @ for the label's first word.
+table Rival | text: Str {
+  clerk     | "USER: NIGHT @    DATE: 01/09/27"
+  close     | "USER: NIGHT @ DATE: 01/09/27"
+  title     | "REVENUE BY @ DATE    01/09/27 02:14"
+  earlier   | "LAST @ DATE 01/07/27"
+  labeled   | "NOTE: NEXT @ DATE:  01/10/27"
+}
+
+fn page_with(heading: Str, rules: Str) -> Page? {
+  [:page(found)] = capture("{heading}\n{body}", none, rules) else return none
+  found
+}
+
+test "wherever such a label is, the page reads as if it were other words" (
+  rival: Rival,
+  places: [u8; 4],
+  breaks: [Bool; 4],
+) {
+  own = each("BUSINESS DATE 01/08/27", "** AUDIT  DATE:  01/08/27", "HOTEL DATE 01/08/27")
+  columns = ["GUEST LEDGER", "PAGE 1 OF 1", own, rival.text]
+  var heading = "SUNRISE INN"
+  for at in [0, 1, 2, 3].sorted_by(column => places[column]) {
+    heading.add("{if breaks[at] { "\n" } else { "   " }}{columns[at]}")
+  }
+
+  (word, rules) = (each("AUDIT", "BUS", "HOTEL"), "night HOTEL DATE{each("", "\nclerk USER")}")
+  found = page_with(heading.replace("@", word), rules) else panic("expected a page with a heading")
+  plain = page_with(heading.replace("@", "<X>"), rules) else panic("expected a page with a heading")
+  expect "{found.heading.night}" == "2027-01-08"
+    and found.heading.printed_at == plain.heading.printed_at
+  expect found.heading.title == plain.heading.title.replace("<X>", word)
+  expect found.content == plain.content.replace("<X>", word)
+}
+
+test "a blank line may come above the night, if the other date is in a column of its own" {
+  rival = each(Rival.clerk, Rival.title).text.replace("@", "AUDIT")
+  expect filed("SUNRISE INN\n{title_line}{rival}\n\n{night_line}{body}").size == 1
+}
+
+test "of two labels that are alike, the first wins" {
+  before = each("", "THIS ")
+  expect filed("{top}{title_line}{before}{night_line}{before}AUDIT DATE 01/07/27\n{body}").size == 1
+}
+
+test "the heading below an abandoned one isn't its night" {
+  first = "{top}ARRIVALS BUSINESS DATE 01/08/27   PAGE 1 OF 1\n"
+  expect capture("{first}{top}{title_line}AUDIT DATE 01/07/27\n{body}")
+      .map(one => folders.folder_of(one))
+    == ["sunrise-inn/2027-01-08", "sunrise-inn/2027-01-07"]
 }
