@@ -69,6 +69,9 @@ The labels are listed at the top of src/styles.stet. NOTES.md has the finer rule
 - Any other two words can make a label. They may be one space apart, as in
   `ARRIVALS BUSINESS DATE 01/08/27`, or the first may stand alone in its column, as in
   `BUSINESS  DATE 01/08/27`.
+- Where a heading could give two nights, a label that begins its column beats one that follows other words,
+  such as `LAST AUDIT DATE 01/07/27`, or `USER: NIGHT AUDIT    DATE: 01/09/27`. The loser is then no night's
+  label, so the title `REVENUE BY BUSINESS DATE` stays whole. Otherwise the first wins.
 
 ### The printing time
 - Its labels are `PRINTED`, `REPORT PRINTED`, `DATE`, `TIME`, `DATE/TIME` and `RUN`. `DATE`, `TIME` and
@@ -170,12 +173,16 @@ A year of two hotels' printing, 20,000 pages, refiles in a few seconds and about
 - **A title of one word can be taken for the start of a label.** `AUDIT    DATE: 01/09/27` is read as a
   business date, so its page is a leftover, or is filed under that night by another name in its
   heading. So can the last word of a title that's lost as above, such as `RUN 2 AUDIT`.
+- **A night's label that follows other words still wins** if the business date's follows other words too, or is
+  below the heading's end. So `LAST AUDIT DATE 01/07/27` gives the night if a blank line or a ruled one comes
+  after it and the page number, and before the business date. One that loses is a name like any other, so above
+  the title, it's taken for the title. Add `skip LAST AUDIT DATE *`.
 - **Without `--refile`, pages that are already filed aren't read again.** An existing folder still opens,
   and they stay where they are, under their old titles and nights, or in the leftovers. If the version or
   the options that filed one read it differently, its next reprint may be filed as a revision or a new
   report. Only a page with no page break yet is read again, if more is printed on its sheet.
 - **A described label is a label wherever `PAGE` or `PRINTED` would be,** even at the end of a name or in a
-  row. So with `night DATE`, a heading's `ARRIVAL DATE 01/10/27` is a business date. And with `end TOTAL`,
+  row. So with `night DATE`, a heading's `ARRIVAL DATE 01/10/27` can be its business date. And with `end TOTAL`,
   any row that begins with `TOTAL` ends a report that has no page count.
 - **A `hotel` or `skip` rule is for one whole column,** which ends at two spaces. An address with a wide gap
   takes two rules. A `hotel` rule doesn't reach below a heading that already has two names, its night and

@@ -28,10 +28,10 @@ pub type Kind =
 // How much of the date and the time of day a field gives. PRINTED 0214 could be either.
 pub type Extent = date | clock | either | both
 
-// Where a time's label is. It's after words in KEY PRINTED 06:30.
+// Where a label is. It's after words in KEY PRINTED 06:30.
 pub type Label = absent | apart | after_words
 
-// `value` is the field without its label. Only a time has an `extent` or a `label`.
+// `value` is the field without its label. Only a time has an `extent`, and it or a night a `label`.
 // `label_size` counts the words in the label of a night, a page number or a time.
 // `ends_like_label` marks a name whose last word would spell a label with the next column's first.
 pub data Field {
@@ -243,7 +243,7 @@ fn labeled_field(
     if not label.begins(words) { continue }
     start = label.keys.size
     found = match label.role {
-      :night | :page => numbered_field(words, label, style.order)
+      :night | :page => numbered_field(words, label, style)
       :heading_printing if section is not :heading or (start > 1 and words[1].starts_column) => none
       :time if is_in_name => none
       :printing | :heading_printing | :time => labeled_time(words, label, style, section)
@@ -255,9 +255,10 @@ fn labeled_field(
   none
 }
 
-fn numbered_field(words: [Word], label: Phrase, order: DateOrder) -> (Field, Int)? {
+fn numbered_field(words: [Word], label: Phrase, style: Style) -> (Field, Int)? {
   match label.role {
-    :night => night_field(words, label.keys.size, order)
+    :night if style.keeps_nights_apart and not words[0].starts_column => none
+    :night => night_field(words, label.keys.size, style.order)
     :page => page_field(words, label.keys.size)
     :printing | :heading_printing | :time => none
   }
@@ -265,7 +266,8 @@ fn numbered_field(words: [Word], label: Phrase, order: DateOrder) -> (Field, Int
 
 fn night_field(words: [Word], start: Int, order: DateOrder) -> (Field, Int)? {
   date = try parse_date((try words.get(start)).key, order)
-  (Field { kind: :night(date), value: words[start].text }, start + 1)
+  label: Label = if words[0].starts_column { :apart } else { :after_words }
+  (Field { kind: :night(date), value: words[start].text, label }, start + 1)
 }
 
 fn page_field(words: [Word], start: Int) -> (Field, Int)? {
@@ -362,7 +364,7 @@ fn before_label(words: [Word], size: Int, style: Style) -> Int {
     rest = words[at..]
     if has_digits
         and style.labels.any(
-          label => label.begins(rest) and numbered_field(rest, label, style.order) is not none
+          label => label.begins(rest) and numbered_field(rest, label, style) is not none
         ) {
       return at
     }

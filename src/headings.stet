@@ -44,12 +44,23 @@ data Parts {
   time_labels: List<Text> = [],
 }
 
-// Returns the heading that `lines` begin with, the fields of each line that it takes up, and the
-// way that each was read.
-pub fn read(lines: [Text], style: Style) -> (Heading, List<List<Field>>, List<Section>) {
+// Returns the heading that `lines` begin with, the fields of each line that it takes up, the
+// way that each was read, and the style that it took, if that's another.
+pub fn read(lines: [Text], style: Style) -> (Heading, List<List<Field>>, List<Section>, Style?) {
   var parts = Parts {}, taken = List<List<Field>>(), sections = List<Section>()
   for index, line in lines.first_items(max_lines) {
     (found, section) = parts.scan_next(line, style)
+
+    // A night's label that follows other words is no label, if another begins its column.
+    if found.any(field => field.kind is :night(_) and field.label is :after_words) {
+      strict = style.with_nights_apart()
+      is_time = count_dates(fields.scan(line, strict, section)) > count_dates(found)
+      if has_night(lines, index, is_time, strict) {
+        (heading, strictly_taken, strict_sections, _) = read(lines, strict)
+        return (heading, strictly_taken, strict_sections, strict)
+      }
+    }
+
     if parts.is_numbered() {
       // What follows a blank line or a rule is the body, so it mustn't supply a missing title.
       if not fields.has_text(line) { break }
@@ -67,16 +78,43 @@ pub fn read(lines: [Text], style: Style) -> (Heading, List<List<Field>>, List<Se
 
     // These are the last lines of another page, even if a heading comes right after them.
     starts_with_figure = index == 0 and found.first()?.kind == :figure
-    if starts_with_figure or found.any(field => is_amount(field)) or style.is_end_mark(line) {
-      break
-    }
+    if starts_with_figure or is_body(line, found, style) { break }
 
     parts.add(found)
     taken.push(found)
     sections.push(section)
   }
 
-  (parts.heading(), taken, sections)
+  (parts.heading(), taken, sections, none)
+}
+
+fn count_dates(line: [Field]) -> Int { line.count(field => field.extent is some(:date | :both)) }
+
+// Whether the heading has a night, besides the doubtful one on the line `rival`. That one would end
+// the heading at a blank line or a rule. But if it `is_time` otherwise, the next text may be the
+// night.
+fn has_night(lines: [Text], rival: Int, is_time: Bool, style: Style) -> Bool {
+  var has_page = false, has_ended = false
+  for index, line in lines.first_items(max_lines) {
+    if not fields.has_text(line) {
+      has_ended = has_page and index > rival
+      if has_ended and not is_time { return false }
+      continue
+    }
+
+    found = fields.scan(line, style, :heading)
+    is_numbered = found.any(field => field.kind is :page(_))
+    if (is_numbered and has_page) or is_body(line, found, style) { return false }
+    if found.any(field => field.kind is :night(_)) { return true }
+    if has_ended { return false }
+    has_page = has_page or is_numbered
+  }
+
+  false
+}
+
+fn is_body(line: Str, found: [Field], style: Style) -> Bool {
+  found.any(field => is_amount(field)) or style.is_end_mark(line)
 }
 
 // A row such as TIME 12, or a title such as RUN 2 SUMMARY, could pass for a printing time. So once

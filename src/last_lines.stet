@@ -36,7 +36,7 @@ fn Known.has_place_for(self, half: Half) -> Bool {
 
 fn Known.learn_from(edit self, line: Str, style: Style) {
   for field in fields.scan(line, style, :heading) {
-    if field.label is :absent { continue }
+    if field.extent is none or field.label is :absent { continue }
     for half in fields.halves_in(field.value, style.order) {
       // CHECK PRINTED 1201 is a row.
       if (half.is_vague and field.label is :after_words) or not @has_place_for(half) { continue }

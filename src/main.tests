@@ -1423,3 +1423,14 @@ test "whatever befalls its folder, a follower that's still running is filing the
     }
   })
 }
+
+test "a refile moves a page that was filed under a label that follows other words" {
+  with_tool(() => {
+    first_line = "USER: NIGHT AUDIT    DATE: 01/09/27"
+    print("{head.replace("PRINTED 01/09/27 02:14", first_line)}{smith}\x0c")
+    file_with("printed BUSINESS DATE")
+    expect names() == one_ledger.map(name => "sunrise-inn/2027-01-09/{name}")
+    refile("", 1, 0)
+    expect names() == one_ledger
+  })
+}

@@ -206,7 +206,8 @@ fn read_page(
   was_fed = ending.page_break is not :absent
   is_finished = was_fed or lines.last() is some(line) and style.is_end_mark(line)
   sure = between_decorations(if is_finished { lines } else { lines[..lines.size - 1] }, was_fed)
-  (found, taken, sections) = headings.read(sure, style)
+  (found, taken, sections, other_style) = headings.read(sure, style)
+  heading_style = other_style else style
 
   // A line that may be unfinished is compared, so that no figure is lost. But no heading rests on
   // it.
@@ -214,13 +215,13 @@ fn read_page(
     _ = headings.read(between_decorations(lines[..lines.size - 2], false), style)
   }
 
-  last = last_lines.find(sure, taken, style)
+  last = last_lines.find(sure, taken, heading_style)
   heading = Heading { ..found, printed_at: last.complete(found.printed_at) }
   part = PagePart.heading(last.halves())
   top = List.filled_by(
     taken.size,
-    at => heading_content(sure[at], taken[at], sections[at], part, style),
-  ) + sure[taken.size..last.end].map(line => body_content(line, part, style))
+    at => heading_content(sure[at], taken[at], sections[at], part, heading_style),
+  ) + sure[taken.size..last.end].map(line => body_content(line, part, heading_style))
   as_rows = sure[taken.size..last.end].map(line => body_content(line, :below, style))
   var readings = last.readings(top, as_rows, style)
   content = compared_text(readings[0], sure[last.end..], style)

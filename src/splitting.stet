@@ -13,7 +13,7 @@ pub type Slot = name | page | night | time
 data Found { heading: Heading, layout: List<List<Slot>> }
 
 fn read(lines: [Text], style: Style) -> Found {
-  (heading, taken, _) = headings.read(lines, style)
+  (heading, taken, _, _) = headings.read(lines, style)
   Found { heading, layout: taken.map(line => line.filter_map(field => slot_of(field))) }
 }
 

@@ -46,7 +46,7 @@ pub fn Rule.keys(self) -> List<Text> { keys_in(@words) }
 
 // `labels` are in the order to try them: the longest first, and then the described ones. Any line
 // that has a page's, a printing time's or a clerk's label has one of its `marks`, which are quicker
-// to find.
+// to find. With `keeps_nights_apart`, a night's label has to begin its column.
 pub type Style {
   pub readonly order: DateOrder,
   labels: List<Phrase> = [],
@@ -57,6 +57,7 @@ pub type Style {
   skips: List<List<Pattern>> = [],
   clerks: List<List<Text>> = [],
   clerk_marks: List<Text> = [],
+  keeps_nights_apart: Bool = false,
 }
 
 pub fn Style.new(order: DateOrder = :month_first, rules: [Rule] = []) -> Style {
@@ -88,6 +89,8 @@ fn Style.add(edit self, rule: Rule) {
     }
   }
 }
+
+pub fn Style.with_nights_apart(self) -> Style { Style { ..self, keeps_nights_apart: true } }
 
 pub fn Style.may_find_page(self, line: Str) -> Bool { mentions(line, @page_marks) }
 
