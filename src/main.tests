@@ -1434,3 +1434,26 @@ test "a refile moves a page that was filed under a label that follows other word
     expect names() == one_ledger
   })
 }
+
+test "an amount that's struck out by backspaces is filed, with the strokes under it" {
+  first = "{head}SMITH  59.00\x08\x08\x08\x08\x08XXXXX\n\x0c"
+  with_tool(() => {
+    print(first + reprint(first).replace("59.00", "61.00"))
+    file_into()
+    expect names() == two_ledgers
+    expect visible()[0].1.contains("\nSMITH  59.00\n       XXXXX\n")
+    expect visible()[1].1.contains("\nSMITH  61.00\n       XXXXX\n")
+  })
+}
+
+test "a reprint that strikes a figure out is a revision, but not one that's bold or slashes its zeros" {
+  (first, again, files) = each(
+    ("SMITH  59", "SMITH  59\x08\x08--", two_ledgers),
+    ("SMITH  59.00", "S\x08SMITH  59.0\x08/0\x08/", one_ledger),
+  )
+  with_tool(() => {
+    print("{head}{first}\n\x0c{reprint(head)}{again}\n\x0c")
+    file_into()
+    expect names() == files
+  })
+}
