@@ -36,3 +36,59 @@ test "a line that isn't UTF-8 is code page 437" {
 test "no bytes put a control character in a line" (strokes: List<u8>) {
   expect lines(strokes).all(line => line.char_list().all(mark => not mark.is_unsafe_to_print()))
 }
+
+table Stroke | text: Str {
+  five       | "5"
+  zero       | "0"
+  cross      | "X"
+  dash       | "-"
+  slash      | "/"
+  underline  | "_"
+  space      | " "
+  back       | "\x08"
+  far_back   | "\x08\x08\x08"
+  margin     | "\r"
+}
+
+test "however the head moves, each mark is shown in its column, and no other is" (
+  strokes: List<Stroke>,
+) {
+  line = strokes.map(stroke => stroke.text).join("").first_bytes(200)
+  var struck = Set<(Int, u8)>(), column = 0
+  for mark in line.bytes {
+    if mark is not '\x08' | '\r' | ' ' | '_' { struck.add((column, mark)) }
+    column = if mark == '\r' { 0 } else if mark == '\x08' { max(column - 1, 0) } else { column + 1 }
+  }
+
+  var shown = Set<(Int, u8)>()
+  for row in lines(line) {
+    for at, mark in row.bytes {
+      if mark is not ' ' | '_' { shown.add((at, mark)) }
+    }
+  }
+
+  expect struck.has_all(shown)
+  expect struck.difference(shown).all(((at, mark)) => mark == '/' and shown.has((at, '0')))
+}
+
+type Marks = List<Stroke> where it.size <= 8
+
+fn without_moves(marks: Marks) -> Text {
+  marks
+    .filter(mark => mark is not :back | :far_back | :margin | :slash)
+    .map(mark => mark.text)
+    .join("")
+}
+
+test "going back over a word is just like a carriage return" (under: Marks, over: Marks, back: u8) {
+  (first, second) = ("SMITH {without_moves(under)}", without_moves(over))
+  count = 2 + Int(back) % (first.size - 1)
+  expect lines(first + "\x08".repeat(count) + second)
+    == lines("{first}\r{" ".repeat(first.size - count)}{second}")
+}
+
+test "so is going back over each character in turn" (under: Marks) {
+  (figure, over) = (without_moves(under).replace("_", "").replace(" ", ""), each("=", "Z"))
+  expect lines(figure.bytes.map(mark => "{Char(mark)}\x08{over}").join(""))
+    == lines("{figure}\r{over.repeat(figure.size)}")
+}
