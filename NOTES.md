@@ -52,6 +52,10 @@ Pages
   printing after it, up to a line end, with at least eight letters.
 - The halves of a page are never joined across an emptying, since bytes may be missing between them.
 - Bold and underlining are dropped. Overprinting that would hide other text gets a line of its own.
+- Two backspaces or more begin a new pass, as a carriage return does, and the rest of the line goes with it.
+  After a single one, just the next mark gets the line below, and the rest stays where it was.
+- A slash only leaves a zero as it is after a backspace. Overprinting by backspace that starts beyond column 272
+  is shown from the left margin.
 - A line that isn't UTF-8 is read as code page 437. A two-digit year is from 1970 to 2069.
 - A page numbered 0, or above its own count, is a leftover. Leftovers go by the UTC day of capture.
 

@@ -207,8 +207,8 @@ A year of two hotels' printing, 20,000 pages, refiles in a few seconds and about
   keeps that line's spacing. If a line end or a page break follows, and the line is indented or has an
   earlier column, the job's reprint is a revision. The same goes for a line with a printing time.
 - **A refile never joins pages again, or cuts them again by `--form-lines`.** Each is read by itself. So a
-  page that the old options split in the wrong place stays in pieces, and what they took for a picture's
-  data doesn't come back.
+  page that the old options or an older version split in the wrong place stays in pieces. What they took for a
+  picture's data doesn't come back, and nor does what an older version lost under a backspace.
 - **A refile gives no page a page break,** so one that was cut short stays so, unless it now ends its report
   by an `end` line. If the old options missed a heading in the middle of a form, a page that a later
   form's end cut in two counts as cut short.
@@ -255,6 +255,9 @@ A year of two hotels' printing, 20,000 pages, refiles in a few seconds and about
   a picture, can take the next job's reset and first bytes for its own. They're only recovered if what a
   picture took has a page's label, or a reset and a line of plain words. So if a job stops just before a
   command's argument or a picture's last few bytes, the next job's text can make its page look whole.
+- **Overprinting that would hide other text gets a line of its own,** after a backspace as after a carriage return.
+  So an accent or a correction that's typed that way isn't applied, and one in a heading can spoil a name or
+  end the heading early.
 - **Documents that share a title,** as guests' folios might, are all kept, but as revisions of one
   report.
 - **A resumed job** completes its report even if no page was printed both times, so nothing shows

@@ -24,8 +24,18 @@ test "a pass that would hide another gets its own line" {
   expect lines("104  59.00\r-----VOID-\nb") == ["104  59.00", "-----VOID-", "b"]
 }
 
-test "after a backspace a letter corrects, and a symbol only decorates" {
-  expect lines("10\x08/ cat\x08r /\x080 +\x08-") == ["10 car 0 -"]
+test "so does a single mark after a backspace, and its line goes on" {
+  expect lines("10\x08/ cat\x08r /\x080 +\x08-") == ["10 cat 0 +", "     r   -"]
+  expect lines("_\x08AB\x08B 5\x086\x086\x087") == ["AB 5", "   6", "   7"]
+}
+
+test "a zero that's slashed after a backspace is a zero" {
+  expect lines(each("5.00\x08\x08//", "5.0\x080\x08/0\x080\x08/", "5.//\x08\x0800")) == ["5.00"]
+}
+
+test "overprinting all along a huge line makes no huge lines" {
+  strokes = each("ab\x08\x08cd", "a\x08b").repeat(20_000)
+  expect lines(strokes).sum(line => line.size) < strokes.size * max_columns
 }
 
 test "a line that isn't UTF-8 is code page 437" {
