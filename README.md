@@ -177,6 +177,10 @@ A year of two hotels' printing, 20,000 pages, refiles in a few seconds and about
   below the heading's end. So `LAST AUDIT DATE 01/07/27` gives the night if a blank line or a ruled one comes
   after it and the page number, and before the business date. One that loses is a name like any other, so above
   the title, it's taken for the title. Add `skip LAST AUDIT DATE *`.
+- **A title that ends in a time's label** loses that word if a date or clock comes next, so
+  `FOLIOS NOT PRINTED    01/09/27` has the title `FOLIOS NOT`.
+- **Hotels are told apart by their folders' names.** `U.S. INN` and `US INN` get two folders, as do `O'HARE INN`
+  and `O’HARE INN`. Names that differ only in vowel signs, as Hindi ones may, share one.
 - **Without `--refile`, pages that are already filed aren't read again.** An existing folder still opens,
   and they stay where they are, under their old titles and nights, or in the leftovers. If the version or
   the options that filed one read it differently, its next reprint may be filed as a revision or a new
@@ -209,6 +213,7 @@ A year of two hotels' printing, 20,000 pages, refiles in a few seconds and about
 - **A refile never joins pages again, or cuts them again by `--form-lines`.** Each is read by itself. So a
   page that the old options or an older version split in the wrong place stays in pieces. What they took for a
   picture's data doesn't come back, and nor does what an older version lost under a backspace.
+- **A refile can split a garbled page again,** even with the same options, and later `#` numbers then move up.
 - **A refile gives no page a page break,** so one that was cut short stays so, unless it now ends its report
   by an `end` line. If the old options missed a heading in the middle of a form, a page that a later
   form's end cut in two counts as cut short.
@@ -235,6 +240,15 @@ A year of two hotels' printing, 20,000 pages, refiles in a few seconds and about
 - **Where neither a page break nor a reset comes between two jobs,** only a heading shows where the second
   starts. A job that has none joins the page above it, and a few lines right above a heading can be taken
   for part of it. With another hotel's heading in another layout, the first line can be missed.
+- **A jam in a heading, with no reset after it,** can give the next report a hotel that doesn't exist, such as
+  `sunrisesunrise-inn`, and another title. It may still be labeled complete.
+- **So can an emptying in a heading.** The rest of `SUNRISE INN` may be filed under `rise-inn`.
+- **If headings begin with a ruled line,** that joins a row that a jam left unfinished, unless a reset comes
+  between. The resumed job or the reprint is then a revision.
+- **Some other jams make a false revision too,** if no reset follows: one in a heading's time line, as after the `TI`
+  of `TIME 02:14`, and one that's ejected in the middle of a footer's time, an underlined row or a UTF-8 letter.
+- **With no form feeds, resets or `--form-lines`,** the printing is cut after each megabyte. The page that's there is
+  cut short, and the rest of it is a leftover.
 - **With `--form-lines`,** a job that's abandoned in a form's last few lines can't be told from one that
   filled it. After that, or if the print file begins in the middle of a page, each job's last page may
   count as cut short until the next job starts.
@@ -255,6 +269,8 @@ A year of two hotels' printing, 20,000 pages, refiles in a few seconds and about
   a picture, can take the next job's reset and first bytes for its own. They're only recovered if what a
   picture took has a page's label, or a reset and a line of plain words. So if a job stops just before a
   command's argument or a picture's last few bytes, the next job's text can make its page look whole.
+- **Epson's `ESC EM`, `ESC ^` and `ESC &` aren't known,** so their data is read as printing. It can get into a
+  hotel's name, or end a page early that's then labeled complete.
 - **Overprinting that would hide other text gets a line of its own,** after a backspace as after a carriage return.
   So an accent or a correction that's typed that way isn't applied, and one in a heading can spoil a name or
   end the heading early.
@@ -272,6 +288,8 @@ A year of two hotels' printing, 20,000 pages, refiles in a few seconds and about
   that lacks its last rows, if it isn't the report's last.
 - **Parts of two revisions,** reprinted one after the other, can look like one resumed job. They then
   make a new revision, which says that it was put together.
+- **A print file that's trimmed from the front** is read again from its start. An old page can then complete a
+  newer revision that lacks it, which says that it was put together.
 - **Older files that are copied into FOLDER** don't replace the folder itself, so a running follower doesn't
   notice. Stop it before you restore that way.
 - **A print file that's emptied and refilled between two looks** goes unnoticed if it has the same first

@@ -1,4 +1,6 @@
 # Reviews
+Since mended: the first review's bugs 1 and 4, the second's 1, 3 (but for `FOLIOS NOT PRINTED`) and 5, the figures
+that a `clerk` rule hid, and `LAST AUDIT DATE`. The other findings stand, and README.md's limits give those bugs.
 
 ## 2027-01-09, of fb84d3f
 Tried on the built program: 11,000 reprints by another clerk, over layouts, labels, names and times; a jam at
