@@ -67,7 +67,8 @@ Names beside labels
 - The next column after a colon is read as if it were one space away, so `ARRIVALS LIST:  TIME 0214` is
   one name. But a name's last word is still kept from a label, so `NIGHT AUDIT:  DATE 01/09/27` is a
   name and a printing time.
-- A night's label that's the next column after a colon follows other words, and so does one right after a page number.
+- A night's label that's the next column after a colon follows other words, and so does one right after a
+  page number.
 - If a losing night's date would be a printing time, the label that beats it may come right after blank lines.
 - A heading with two times labeled `PRINTED` is taken for two headings that ran together, and its page
   is a leftover, unless the second is in its last line and repeats or completes the first. The time in

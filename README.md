@@ -71,7 +71,8 @@ The labels are listed at the top of src/styles.stet. NOTES.md has the finer rule
   `BUSINESS  DATE 01/08/27`.
 - Where a heading could give two nights, a label that begins its column beats one that follows other words,
   such as `LAST AUDIT DATE 01/07/27`, or `USER: NIGHT AUDIT    DATE: 01/09/27`. The loser is then no night's
-  label, so the title `REVENUE BY BUSINESS DATE` stays whole. Otherwise the first wins.
+  label, so the title `REVENUE BY BUSINESS DATE` stays whole. Otherwise the first wins, or the page is a
+  leftover if the second comes before the heading has its names and page number, or on the same line.
 
 ### The printing time
 - Its labels are `PRINTED`, `REPORT PRINTED`, `DATE`, `TIME`, `DATE/TIME` and `RUN`. `DATE`, `TIME` and
