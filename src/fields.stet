@@ -243,7 +243,8 @@ fn labeled_field(
     if not label.begins(words) { continue }
     start = label.keys.size
     found = match label.role {
-      :night | :page => numbered_field(words, label, style)
+      :night if style.keeps_nights_apart and not words[0].starts_column => none
+      :night | :page => numbered_field(words, label, style.order)
       :heading_printing if section is not :heading or (start > 1 and words[1].starts_column) => none
       :time if is_in_name => none
       :printing | :heading_printing | :time => labeled_time(words, label, style, section)
@@ -255,10 +256,9 @@ fn labeled_field(
   none
 }
 
-fn numbered_field(words: [Word], label: Phrase, style: Style) -> (Field, Int)? {
+fn numbered_field(words: [Word], label: Phrase, order: DateOrder) -> (Field, Int)? {
   match label.role {
-    :night if style.keeps_nights_apart and not words[0].starts_column => none
-    :night => night_field(words, label.keys.size, style.order)
+    :night => night_field(words, label.keys.size, order)
     :page => page_field(words, label.keys.size)
     :printing | :heading_printing | :time => none
   }
@@ -364,7 +364,7 @@ fn before_label(words: [Word], size: Int, style: Style) -> Int {
     rest = words[at..]
     if has_digits
         and style.labels.any(
-          label => label.begins(rest) and numbered_field(rest, label, style) is not none
+          label => label.begins(rest) and numbered_field(rest, label, style.order) is not none
         ) {
       return at
     }

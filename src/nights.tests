@@ -96,3 +96,8 @@ test "the heading below an abandoned one isn't its night" {
       .map(one => folders.folder_of(one))
     == ["sunrise-inn/2027-01-08", "sunrise-inn/2027-01-07"]
 }
+
+test "a label that loses isn't taken for a time zone" {
+  heading = "SUNRISE INN  NO SHOWS  PRINTED 0214 BDT: 01/07/27 PAGE 2\nBDT   01/08/27"
+  expect page_with(heading, "night BDT")?.heading.printed_at == "0214"
+}
