@@ -110,7 +110,10 @@ test "nor does one that a jam left above stray lines cost a row" {
     and found.text.count("ROOM") == 56
 }
 
-test "the next job may have a narrower margin, and another layout" (spare: u8) {
+// A page has room for fewer rows than this.
+type Spare = u8 where it < 24
+
+test "the next job may have a narrower margin, and another layout" (spare: Spare) {
   (upper, lower) = (each(Top.plain, Top.airy), each(Top.plain, Top.airy))
   job = Job { stray: 0, spare, foot: each(Foot.all), is_abandoned: false }
   (first, second) = (job.text(upper, 6, "SALES"), job.text(lower, 6, "ARRIVALS"))
