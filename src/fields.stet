@@ -289,6 +289,10 @@ fn labeled_time(words: [Word], label: Phrase, style: Style, section: Section) ->
   }
 
   end = start + before_label(words[start..], size, style)
+  if section is not :heading and not words[start..end].any(word => is_date_or_clock(word.key)) {
+    return none  // The only date was the next label's.
+  }
+
   is_printing = label.role is not :time
   field = Field {
     kind: if is_printing { :printing_time(joined(words[..start])) } else { :some_time },

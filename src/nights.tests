@@ -101,3 +101,8 @@ test "a label that loses isn't taken for a time zone" {
   heading = "SUNRISE INN  NO SHOWS  PRINTED 0214 BDT: 01/07/27 PAGE 2\nBDT   01/08/27"
   expect page_with(heading, "night BDT")?.heading.printed_at == "0214"
 }
+
+test "nor does its date make a doubtful time a sure one" {
+  heading = "PRINTED 02:14  SUNRISE INN\nBDT 01/08/27\nNO SHOWS  PRINTED 0214 BDT 01/07/27 PAGE 2"
+  expect page_with(heading, "night BDT")?.heading.printed_at == "02:14"
+}
