@@ -1,10 +1,5 @@
 # Notes
 
-## Open questions
-- **Is a date or a clock in a clerk's name a number?** A code is the only exception that was given, so it
-  counts. That shows a change in `CASHIER IN 06:30`, but makes a revision of each reprint whose footer is
-  `Prepared by JB on 01/09/27 02:14`.
-
 ## Rules that must always hold
 1. Every captured page belongs to exactly one report, or to the leftovers.
 2. A report with a gap in its page numbers, or a page known to be cut short, is never labeled complete.
@@ -112,7 +107,8 @@ Clerks
   has the name `NIGHT AUDIT`.
 - An amount has a currency sign or `%`, which may stand apart, begins with `-`, or has a digit right after a
   `.` or `,`.
-- A number is any word with a digit. A `-`, `+`, `CR`, `DR`, `AM`, `PM` or month beside it counts with it.
+- A number is any word with a digit, so a date or a clock in a clerk's name counts. A `-`, `+`, `CR`, `DR`, `AM`,
+  `PM` or month beside it counts with it.
 - The label still counts in comparing pages. On a line with no amount, no spacing does, even if the name is blank.
 
 Refiling
