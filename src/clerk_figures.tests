@@ -1,28 +1,22 @@
 // Changes a figure on a line that a clerk rule covers.
-import ./folders
-import ./samples { capture }
+import ./samples { capture, head, ledger, revisions, smith }
 
 const rules = "clerk USER\nclerk CASHIER"
-
-const ledger = "SUNRISE INN    PRINTED 01/09/27 02:14\nGUEST LEDGER   PAGE 1 OF 1\n"
-  + "BUSINESS DATE 01/08/27<beside>\n\nSMITH  59.00\n<below>\x0c"
 
 // `beside` is in the heading, four spaces after the business date.
 type Place = beside | row | footer
 
 fn Place.printed(self, text: Str) -> Text {
   match self {
-    :beside => ledger.replace("<beside>", "    {text}").replace("<below>", "")
-    :row => ledger.replace("<beside>", "").replace("<below>", "").replace("SMITH  59.00", text)
-    :footer => ledger.replace("<beside>", "").replace("<below>", "\n{text}\n")
+    :beside => ledger.replace("01/08/27", "01/08/27    {text}")
+    :row => "{head}{text}\n\x0c"
+    :footer => "{head}{smith}\n{text}\n\x0c"
   }
 }
 
 fn Place.revisions(self, first: Str, again: Str, rules_used: Str = rules) -> Int {
   stream = @printed(first) + @printed(again).replace("01/09/27 02:14", "01/09/27 03:14")
-  files = folders.documents(capture(stream, none, rules_used), 0)
-  expect files.all(file => file.name == "index.txt" or file.name.starts_with("01-guest-ledger.rev"))
-  files.size - 1
+  revisions(stream, rules_used)
 }
 
 test "a clerk rule hides no changed figure" {

@@ -1,16 +1,9 @@
 // Prints a page twice, under a headings file that gives the labels of a clerk's name.
-import ./folders
 import ./forms { FormLines }
 import ./pages { Captured, Page }
-import ./samples { capture, page }
+import ./samples { capture, file_names, page, revisions }
 
 const rules = "clerk USER\nclerk Prepared by\nclerk USER NO\nclerk Opérateur"
-
-fn revisions(stream: Str, rules_used: Str = rules) -> Int {
-  files = folders.documents(capture(stream, none, rules_used), 0)
-  expect files.all(file => file.name == "index.txt" or file.name.starts_with("01-guest-ledger.rev"))
-  files.size - 1
-}
 
 // Counts the revisions of a page that has one line below its heading, and then the other.
 fn with_rows(first: Str, again: Str, rules_used: Str = rules) -> Int {
@@ -153,19 +146,19 @@ test "wherever the clerk is, only the name and the printing time are left out" (
 
 test "wherever the clerk is, an amount beside the name counts" (gap: Gap, clerk: Clerk) {
   text = each(Place.all).printed("USER:{gap.text}{each("", "{clerk.text} ")}7?.00", "02:14")
-  expect revisions(text.replace("?", "1") + text.replace("?", "2")) == 2
+  expect revisions(text.replace("?", "1") + text.replace("?", "2"), rules) == 2
 }
 
 test "in a heading, a clerk's code is the first word of the name" {
   place = each(Place.top, Place.paged, Place.last)
   again = place.printed("USER: JB", "03:14")
-  expect revisions(place.printed("USER:   2 DESK", "02:14") + again) == 1
-  expect revisions(place.printed("USER: DESK 2", "02:14") + again) == 2
+  expect revisions(place.printed("USER:   2 DESK", "02:14") + again, rules) == 1
+  expect revisions(place.printed("USER: DESK 2", "02:14") + again, rules) == 2
 }
 
 test "a row right below the heading keeps its figures, though it has a clerk" {
   text = Place.last.printed(each("USER: JB   TIME 1?", "USER: JB   PRINTED 02:14 1?"), "02:14")
-  expect revisions(text.replace("?", "1") + text.replace("?", "2")) == 2
+  expect revisions(text.replace("?", "1") + text.replace("?", "2"), rules) == 2
 }
 
 test "a skip rule keeps a clerk with no colon out of the title" {
@@ -212,6 +205,5 @@ test "wherever a page jams, another clerk may print it again" {
   again = first.replace("02:14", "03:14").replace("JB", "MARY K").replace("J Brown   ", "Mary King")
   size = each((first.find_bytes("SMITH") else panic("it has a row"))..first.size)
   stream = "{first[..size]}{each("", "\n", "\x0c")}{again}\x0c{page("2 OF 2", "a", "03:14")}"
-  expect folders.documents(capture(stream, none, rules), 0).map(file => file.name)
-    == ["01-guest-ledger.rev1.txt", "index.txt"]
+  expect file_names(capture(stream, none, rules)) == ["01-guest-ledger.rev1.txt", "index.txt"]
 }

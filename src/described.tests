@@ -4,7 +4,7 @@ import unicode
 import ./forms { FormLines }
 import ./headings { Heading }
 import ./pages { Captured }
-import ./samples { capture }
+import ./samples { business_night, capture, only_page, page_under }
 
 // What's printed in place of BUSINESS DATE, PAGE and PRINTED, and the rules that say so.
 table Labels | night: Str         | page: Str  | printed: Str     | rules: Str {
@@ -69,11 +69,9 @@ test "described labels are read just as the built-in ones are" (
   expect capture(usual, form, labels.rules) == capture(usual, form)
 }
 
-const business_night = time.Date { year: 2027, month: 1, day: 8 }
-
 // Returns the hotel, the title and the night of a page with this heading.
 fn filed(heading: Str, rules: Str) -> (Text, Text, time.Date)? {
-  [:page(found)] = capture("{heading}\n\nSMITH  59.00\n\x0c", none, rules) else return none
+  found = try page_under(heading, rules)
   (found.heading.hotel, found.heading.title, found.heading.night)
 }
 
@@ -114,7 +112,7 @@ test "of two labels that overlap, the longer wins, and then the described one" {
 test "a figure in a label counts below the heading" {
   rules = "printed SHIFT 1\nprinted SHIFT 2"
   contents = ["SHIFT 1 02:14", "SHIFT 1 03:14", "SHIFT 2 02:14"].map(row => {
-    [:page(found)] = capture(samples.page("1", row), none, rules) else panic("expected a page")
+    found = only_page(samples.page("1", row), rules) else panic("expected a page")
     copy found.content
   })
 

@@ -1,15 +1,10 @@
 // Tries the rules that say which of a heading's columns is the hotel, and which are no name.
-import ./pages { Captured, Page }
-import ./samples { capture, odd, odd_arrivals, odd_rules }
-
-fn page_with(heading: Str, rules: Str) -> Page? {
-  [:page(found)] = capture("{heading}\n\nSMITH  59.00\n\x0c", none, rules) else return none
-  found
-}
+import ./pages { Page }
+import ./samples { capture, odd, odd_arrivals, odd_rules, only_page, page_under }
 
 // Returns the hotel and the title of a page whose heading has `line` above its other fields.
 fn names(line: Str, rules: Str) -> (Text, Text)? {
-  heading = (try page_with("{line}\nBUSINESS DATE 01/08/27   PAGE 1", rules)).heading
+  heading = (try page_under("{line}\nBUSINESS DATE 01/08/27   PAGE 1", rules)).heading
   (heading.hotel, heading.title)
 }
 
@@ -34,10 +29,10 @@ test "the columns may come in any order" (places: [u8; 9], breaks: [Bool; 9]) {
     heading.add("{column.text}{if at < 7 and breaks[at] { "\n" } else { "   " }}")
   }
 
-  found = page_with(heading, column_rules) else panic("expected one page with a heading")
+  found = page_under(heading, column_rules) else panic("expected one page with a heading")
   expect (found.heading.hotel, found.heading.title) == ("21 Palms Hôtel", "GUEST LEDGER")
-  expect found.content == page_with(heading.replace("02:14", "03:14"), column_rules)?.content
-  expect found.content != page_with(heading.replace("NA010", "NA011"), column_rules)?.content
+  expect found.content == page_under(heading.replace("02:14", "03:14"), column_rules)?.content
+  expect found.content != page_under(heading.replace("NA010", "NA011"), column_rules)?.content
 }
 
 test "a rule is for a column that has just its words" {
@@ -73,12 +68,12 @@ test "a skipped column isn't joined to a name, and gives no word to a label" {
 
 test "a skip rule hides no night or printing time" {
   heading = "SUN INN   SALES   02:14\nBUSINESS DATE   01/08/27   PAGE   01"
-  expect page_with(heading, "skip 0*") == page_with(heading, "")
+  expect page_under(heading, "skip 0*") == page_under(heading, "")
 }
 
 test "a row is compared as it is, whatever the rules say of its columns" {
   heading = "SUN INN   SALES   PAGE 1\nBUSINESS DATE 01/08/27\n\nHARBOR INN   NA010   PRINTED 02:14"
-  expect page_with(heading, "hotel HARBOR INN\nskip NA0*") == page_with(heading, "")
+  expect page_under(heading, "hotel HARBOR INN\nskip NA0*") == page_under(heading, "")
 }
 
 test "wherever such a job is abandoned, the next job's page is found" {
@@ -86,7 +81,7 @@ test "wherever such a job is abandoned, the next job's page is found" {
 
   // A shorter page may be taken for a footer, as README.md says.
   (next, all) = ("{odd_arrivals}a\nb\nc\n\x0c", odd_rules + each("", "\nhotel SUNRISE INN"))
-  [:page(alone)] = capture(next, none, all) else panic("expected one page with a heading")
+  alone = only_page(next, all) else panic("expected one page with a heading")
 
   // Without the hotel's name and a gap, the first letters can't be told from a longer name.
   captured = capture(abandoned[..each(22..abandoned.size + 1)] + next, none, all)

@@ -1,3 +1,5 @@
+import ./samples { business_night }
+
 fn kinds(line: Str, section: Section = :heading) -> List<Kind> {
   scan(line, Style.new(), section).map(field => field.kind)
 }
@@ -5,8 +7,6 @@ fn kinds(line: Str, section: Section = :heading) -> List<Kind> {
 fn values(line: Str, section: Section = :heading) -> List<Text> {
   scan(line, Style.new(), section).map(field => field.value)
 }
-
-const night = time.Date { year: 2027, month: 1, day: 8 }
 
 test "page numbers" {
   expect kinds(each("PAGE 2", "Page:2", "PAGE:    002", "PAGE #2"))
@@ -23,17 +23,18 @@ test "a page number that can't be read isn't guessed" {
 test "business dates" {
   label = each("BUSINESS DATE ", "Business Date:", "AUDIT DATE:   ", "BUS. DATE ")
   date = each("01/08/27", "1/8/2027", "2027-01-08", "08-Jan-27")
-  expect kinds(label + date) == [:night(night)]
+  expect kinds(label + date) == [:night(business_night)]
 }
 
 test "a two-digit year is from 1970 to 2069" {
   year = each(1970, 1999, 2000, 2069)
   expect kinds("BUSINESS DATE 01/08/{(year % 100).zero_pad(2)}")
-    == [:night(time.Date { ..night, year })]
+    == [:night(time.Date { ..business_night, year })]
 }
 
 test "the day may come first, and a date has to exist" {
-  expect scan("BUSINESS DATE 08.01.27", Style.new(:day_first), :heading)[0].kind == :night(night)
+  expect scan("BUSINESS DATE 08.01.27", Style.new(:day_first), :heading)[0].kind
+    == :night(business_night)
   line = "BUSINESS DATE " + each("02/29/27", "13/01/27", "01/08/202", "01/08", "99999-01-08")
   expect not kinds(line).any(kind => kind is :night(_))
 }

@@ -1,23 +1,20 @@
 // Prints on paper that has no form feeds, with stray blank lines among the jobs.
-import ./folders
-import ./samples { capture }
+import ./samples { capture, file_names, head, reprint }
 
-const ledger_heading =
-  "SUNRISE INN    PRINTED 01/09/27 02:14\n<T>   PAGE 1 OF 1\nBUSINESS DATE 01/08/27\n\n"
-
-fn ledger(number: Int) -> Text {
-  ledger_heading.replace("<T>", "LEDGER {number}")
+// A ledger that fills a form of 66 lines, down to its bottom margin.
+fn full_form(number: Int) -> Text {
+  head.replace("GUEST LEDGER", "LEDGER {number}")
     + List.filled_by(56, row => "ROOM {100 + row}  59.00\n").join("")
     + "\n".repeat(6)
 }
 
-fn ledgers(from: Int, to: Int) -> Text {
-  List.filled_by(to - from, at => ledger(from + at)).join("")
+fn full_forms(from: Int, to: Int) -> Text {
+  List.filled_by(to - from, at => full_form(from + at)).join("")
 }
 
 test "stray blank lines cost no report a row" {
   (stray, before) = ("\n".repeat(each(7, 10, 30, 65)), each(0, 50))
-  captured = capture(ledgers(0, before) + stray + ledgers(before, 100), 66)
+  captured = capture(full_forms(0, before) + stray + full_forms(before, 100), 66)
   expect captured.size == 100
   for one in captured {
     expect one is :page(found) and found.is_whole() and found.text.count("ROOM") == 56
@@ -25,10 +22,10 @@ test "stray blank lines cost no report a row" {
 }
 
 test "so a reprint is a revision just when its last row has changed" {
-  reprints = (ledger(0) + ledger(1).replace("155  59.00", "155  61.00")).replace("02:14", "03:14")
-  files = folders.documents(capture("\n".repeat(10) + ledgers(0, 100) + reprints, 66), 0)
+  reprints = reprint(full_form(0) + full_form(1).replace("155  59.00", "155  61.00"))
+  files = file_names(capture("\n".repeat(10) + full_forms(0, 100) + reprints, 66))
   expect files.size == 102
-    and files.first_items(3).map(file => file.name)
+    and files.first_items(3)
       == ["01-ledger-0.rev1.txt", "02-ledger-1.rev1.txt", "02-ledger-1.rev2.txt"]
 }
 
@@ -86,14 +83,14 @@ test "whatever blank lines come between jobs, a page has all its own lines, and 
 
 test "they don't make a page whole that stopped above the last six lines of its form" {
   (stray, size) = ("\n".repeat(each(0..66)), each(5, 20, 36, 56, 59))
-  stopped = ledger(0).lines()[..size].join("\n") + "\n"
-  expect capture(stray + stopped + each("", ledger(1)), 66) is [:page(found), ..]
+  stopped = full_form(0).lines()[..size].join("\n") + "\n"
+  expect capture(stray + stopped + each("", full_form(1)), 66) is [:page(found), ..]
     and not found.is_whole()
 }
 
 test "a real top margin of any size still counts toward its form" {
   margin = each(0..20)
-  form = "\n".repeat(margin) + ledger(0).lines()[..40].join("\n") + "\n".repeat(27 - margin)
+  form = "\n".repeat(margin) + full_form(0).lines()[..40].join("\n") + "\n".repeat(27 - margin)
   captured = capture(form + each("", "\x1b@") + form, 66)
   expect captured is [:page(first), :page(second)] and first.is_whole() and second.is_whole()
 }
@@ -105,8 +102,8 @@ test "a ruled line above a heading isn't stray" {
 }
 
 test "nor does one that a jam left above stray lines cost a row" {
-  jammed = "\n".repeat(30) + ledger_heading + "-----\n"
-  expect capture(jammed + "\n".repeat(10) + ledger(1), 66) is [:page(_), :page(found)]
+  jammed = "\n".repeat(30) + head + "-----\n"
+  expect capture(jammed + "\n".repeat(10) + full_form(1), 66) is [:page(_), :page(found)]
     and found.text.count("ROOM") == 56
 }
 

@@ -1,6 +1,5 @@
 // Draws the line right below a heading's other fields, and prints its page twice.
-import ./folders
-import ./samples { capture }
+import ./samples { capture, ledger, only_page, revisions }
 
 // A date, and a reprint's.
 table Day | first: Str       | again: Str {
@@ -40,20 +39,15 @@ table Rest | text: Str {
   due      | "@  DUE 02/0%/27"
 }
 
-fn page_with(above: Str, last: Str) -> Text {
-  "SUN INN   {above}\nSALES   PAGE 1 OF 1\nBUSINESS DATE 01/08/27\n{last}\n\nSMITH  59.00\n\x0c"
-}
-
-fn revisions(stream: Str) -> Int {
-  files = folders.documents(capture(stream), 0)
-  expect files.all(file => file.name == "index.txt" or file.name.starts_with("01-sales.rev"))
-  files.size - 1
+// The ledger, with `above` in place of its printing time, and one more line in its heading.
+fn ledger_with(above: Str, last: Str) -> Text {
+  ledger.replace("\n\n", "\n{last}\n\n").replace("INN    PRINTED 01/09/27 02:14", "INN    {above}")
 }
 
 // Takes the time above and the time in the last line, for each printing.
 fn expect_only_time_left_out(rest: Rest, first: (Text, Text), again: (Text, Text)) {
-  original = page_with(first.0, rest.text.replace("@", first.1)).replace("%", "1")
-  reprint = page_with(again.0, rest.text.replace("@", again.1))
+  original = ledger_with(first.0, rest.text.replace("@", first.1)).replace("%", "1")
+  reprint = ledger_with(again.0, rest.text.replace("@", again.1))
   expect revisions(original + reprint.replace("%", "1")) == 1
   expect revisions(original + reprint.replace("%", "2")) == 2
 }
@@ -113,8 +107,8 @@ test "a line that only happens to have the first printing's time makes no revisi
   hour: Hour,
 ) {
   last = each("ARRIVAL DATE {day.first}", "{hour.first}  WAKE UP", "{day.first} {hour.first}  LEE")
-  first = page_with("PRINTED {day.first} {hour.first}", last)
-  again = page_with("PRINTED {day.again} {hour.again}", last)
+  first = ledger_with("PRINTED {day.first} {hour.first}", last)
+  again = ledger_with("PRINTED {day.again} {hour.again}", last)
   expect revisions(each(first + again, again + first, first + first + again)) == 1
 }
 
@@ -122,7 +116,7 @@ test "nor does one that has the printing time too" (day: Day, hour: Hour) {
   last = "ARRIVAL DATE {day.first}  TIME <H>"
   first = written("PRINTED <D> <H>", last, day.first, hour.first)
   again = written("PRINTED <D> <H>", last, day.again, hour.again)
-  expect revisions(page_with(first.0, first.1) + page_with(again.0, again.1)) == 1
+  expect revisions(ledger_with(first.0, first.1) + ledger_with(again.0, again.1)) == 1
 }
 
 test "any other date, clock or figure counts" {
@@ -142,17 +136,17 @@ test "any other date, clock or figure counts" {
     ("", "RUN 1%  LEE"),
     ("", "CHECK PRINTED 120%"),
   )
-  page = page_with(above, last)
+  page = ledger_with(above, last)
   expect revisions(page.replace("%", "1") + page.replace("%", "2")) == 2
 }
 
 test "the halves may be on two such lines, and are recorded as the printing time" {
-  page = page_with("", "DATE 01/09/27  CLERK JB\nTIME 2:14 AM  SHIFT 1")
-  expect capture(page) is [:page(found)] and found.heading.printed_at == "01/09/27 2:14 AM"
+  page = ledger_with("", "DATE 01/09/27  CLERK JB\nTIME 2:14 AM  SHIFT 1")
+  expect only_page(page)?.heading.printed_at == "01/09/27 2:14 AM"
   expect revisions(page + page.replace("01/09", "01/10").replace("2:14 AM", "3:14 PM")) == 1
 }
 
 test "a label that comes again with another time still garbles the heading" {
-  expect capture(page_with("PRINTED 02:14", "PRINTED 03:14")) is [:leftover(leftover)]
+  expect capture(ledger_with("PRINTED 02:14", "PRINTED 03:14")) is [:leftover(leftover)]
     and leftover.fault is :garbled
 }

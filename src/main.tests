@@ -6,7 +6,10 @@ import server/scenarios {
   write_file,
 }
 import server/scenarios { main_host, read_file_bytes }
-import ./samples { odd, odd_arrivals, odd_rules, page, printed }
+import ./samples {
+  arrivals, head, ledger, night_line, odd, odd_arrivals, odd_rules, page, printed, reprint, reset,
+  smith,
+}
 
 with scenarios
 
@@ -352,11 +355,19 @@ test "a second follower is refused" {
   })
 }
 
-// What a run with no faults makes of all of `stream`.
-fn undisturbed(stream: Str) -> List<(Text, Text)> {
+// Returns what one run with no faults makes of all of `stream`, with a headings file if it has
+// rules.
+fn undisturbed(stream: Str, rules: Str = "") -> List<(Text, Text)> {
   write_file("whole", stream)
-  expect run_command("whole undisturbed --once") == CommandResult {}
-  visible("undisturbed")
+  write_file("whole-rules", rules)
+  (folder, options) = if rules.is_empty() {
+    ("undisturbed", "")
+  } else {
+    ("described", " --headings whole-rules")
+  }
+
+  expect run_command("whole {folder} --once{options}") == CommandResult {}
+  visible(folder)
 }
 
 // This stops in a heading, so a leftover is shown that has to be taken back.
@@ -515,7 +526,7 @@ test "and one that's saved in the middle of a run" {
 
 // A page whose printing time is written as `stamp`.
 fn stamped(stamp: Str, title: Str = "GUEST LEDGER", row: Str = "SMITH  59.00") -> Text {
-  "SUNRISE INN    {stamp}\n{title}   PAGE 1 OF 1\nBUSINESS DATE 01/08/27\n\n{row}\n\x0c"
+  head.replace("PRINTED 01/09/27 02:14", stamp).replace("GUEST LEDGER", title) + "{row}\n\x0c"
 }
 
 test "a reprint is a duplicate, in each way of writing its printing time" {
@@ -575,8 +586,6 @@ test "a time in a title is part of the title" {
       == ["01-checkouts-after-11-00.rev1.txt", "02-checkouts-after-14-00.rev1.txt", "index.txt"]
   })
 }
-
-const night_line = "BUSINESS DATE 01/08/27\n"
 
 // A page with `line` between its hotel and its night.
 fn titled(line: Str, number: Str = "1 OF 1") -> Text {
@@ -668,20 +677,13 @@ test "so does a first word that stands alone in its column" {
   })
 }
 
-// A heading, and the blank line below it.
-const head = "SUNRISE INN    PRINTED 01/09/27 02:14\nGUEST LEDGER   PAGE 1 OF 1\n{night_line}\n"
-const smith = "SMITH  59.00\n"
-const reset = "\x1b@"
-
 const one_ledger: List<Text> = ["01-guest-ledger.rev1.txt", "index.txt"]
 
 const leftover_files: List<Text> = [
   "_leftovers/2027-03-01/index.txt", "_leftovers/2027-03-01/pages.txt",
 ]
 
-fn reprint(text: Str) -> Text { text.replace("02:14", "03:14") }
-
-fn ledger() -> Text { read_file("out/{night}/01-guest-ledger.rev1.txt") else "" }
+fn ledger_file() -> Text { read_file("out/{night}/01-guest-ledger.rev1.txt") else "" }
 
 fn leftovers() -> Text? { read_file("out/_leftovers/2027-03-01/pages.txt") }
 
@@ -694,7 +696,7 @@ test "a letter that follows a reset isn't the rest of an abandoned page" {
     print("{reset}{reprint(head)}{smith}TOTAL  59.00\n\x0c")
     file_into()
     expect names() == leftover_files + one_ledger
-    expect ledger().ends_with("\n\n{reprint(head)}{smith}TOTAL  59.00\n\x0c")
+    expect ledger_file().ends_with("\n\n{reprint(head)}{smith}TOTAL  59.00\n\x0c")
   })
 }
 
@@ -733,8 +735,6 @@ test "a footer that's broken off at a reset makes no revision" {
   })
 }
 
-const arrivals: Text = head.replace("GUEST LEDGER", "ARRIVALS")
-
 const cut_ledger_and_arrivals: List<Text> = [
   "01-guest-ledger.rev1.INCOMPLETE.txt", "02-arrivals.rev1.txt", "index.txt",
 ]
@@ -765,7 +765,7 @@ test "a footer with a line below it doesn't split its page" {
   with_tool(() => {
     print("{text}\x0c")
     file_into()
-    expect names() == one_ledger and ledger().ends_with("{text}\x0c")
+    expect names() == one_ledger and ledger_file().ends_with("{text}\x0c")
   })
 }
 
@@ -840,7 +840,7 @@ fn expect_refused(print_file: Str) {
 
 test "the follower refuses to read its own output" {
   with_tool(() => {
-    write_file("out/spool/print", "{head}{smith}\x0c")
+    write_file("out/spool/print", ledger)
     expect run_command("out/spool/print out --once") == CommandResult {}
     expect names() == ["spool/print"] + one_ledger
     link("out/{night}/01-guest-ledger.rev1.txt", "link")
@@ -949,7 +949,7 @@ test "a headings file that's bad or missing is refused, and nothing changes" {
   )
   with_tool(() => {
     if each(false, true) { file_two_hotels_and_a_letter() }
-    print("{head}{smith}\x0c")
+    print(ledger)
     if rules is some(text) { write_file("rules", text) }
     before = all_files()
     expect run_command("print out --headings rules{each(" --once", " --refile", "")}")
@@ -967,7 +967,7 @@ test "a headings file makes reports of pages that would be leftovers" {
     file_with(odd_rules)
     expect names() == ["01-guest-ledger.rev1.txt", "02-arrivals.rev1.txt", "index.txt"]
     expect index().contains("- duplicate: page 1, printed 01/09/27 03:14 (#3)")
-    expect ledger().contains(odd) and visible()[1].1.contains(odd_arrivals)
+    expect ledger_file().contains(odd) and visible()[1].1.contains(odd_arrivals)
 
     file_into("plain")
     expect visible("plain").map(file => file.0) == leftover_files
@@ -1020,14 +1020,6 @@ fn list_names(path: Path) -> List<Text> {
 
 fn top_folders() -> List<Text> { main_host().run_function(() => list_names("out")) }
 
-// What a run with ODD's headings file makes of all of `stream`.
-fn described_from_the_start(stream: Str) -> List<(Text, Text)> {
-  write_file("whole", stream)
-  write_file("rules", odd_rules)
-  expect run_command("whole described --once{described}") == CommandResult {}
-  visible("described")
-}
-
 test "a refile reads every page again, even after the print file was emptied" {
   with_tool(() => {
     print(three_odd_pages)
@@ -1035,7 +1027,7 @@ test "a refile reads every page again, even after the print file was emptied" {
     empty_print_file()
     for _ in 0..2 {
       refile(described, 3, 0)
-      expect visible() == described_from_the_start(three_odd_pages)
+      expect visible() == undisturbed(three_odd_pages, odd_rules)
       expect top_folders() == [".follower", "sunrise-inn"]
     }
 
@@ -1109,9 +1101,9 @@ test "it makes no difference when the printing is refiled, even in the middle of
     expect run_command("print out --refile{described}").exit_code == 0
     print(odd_night[refiled..])
     file_with(odd_rules)
-    expect visible() == described_from_the_start(odd_night)
+    expect visible() == undisturbed(odd_night, odd_rules)
     refile(described, 4, 1)
-    expect visible() == visible("described")
+    expect visible() == undisturbed(odd_night, odd_rules)
   })
 }
 
@@ -1142,7 +1134,8 @@ test "whatever fails during a refile, the next run leaves the old pages all as t
   with_tool(() => {
     write_file("print", split_and_unfinished)
     file_into()
-    (before, after) = (visible(), described_from_the_start(split_and_unfinished))
+    write_file("rules", odd_rules)
+    (before, after) = (visible(), undisturbed(split_and_unfinished, odd_rules))
     write_file("print", "")
     code = simulate(() => run_command("print out --refile{described}").exit_code)
     file_into()
@@ -1182,14 +1175,14 @@ test "whatever failed in the run before, a refile has each page once" {
     write_file("print", three_odd_pages)
     simulate(() => { _ = run_command("print out --once") })
     refile(described, 3, 0)
-    expect visible() == described_from_the_start(three_odd_pages)
+    expect visible() == undisturbed(three_odd_pages, odd_rules)
     expect top_folders() == [".follower", "sunrise-inn"]
   })
 }
 
 test "a refile changes nothing if a record is damaged, or another follower is running" {
   with_tool(() => {
-    print(three_odd_pages + "{head}{smith}\x0c")
+    print(three_odd_pages + ledger)
     file_into()
     before = visible()
     write_file("rules", odd_rules)
@@ -1215,7 +1208,7 @@ test "a refile waits for a manager's file to be moved, and goes on without the p
     expect failed.exit_code == 1 and failed.stdout.is_empty() and index() == "mine"
     remove_file("out/{night}/index.txt")
     file_into()
-    expect visible() == described_from_the_start(three_odd_pages)
+    expect visible() == undisturbed(three_odd_pages, odd_rules)
   })
 }
 
@@ -1257,7 +1250,7 @@ test "a reprint by another clerk is a duplicate, and the first clerk's name stay
     print(by_jb + by_mary)
     file_with(user_rule)
     expect_duplicate()
-    expect ledger().contains(by_jb)
+    expect ledger_file().contains(by_jb)
 
     file_into("plain")
     expect visible("plain").map(file => file.0) == two_ledgers.map(name => "{night}/{name}")
@@ -1332,7 +1325,7 @@ test "a refile follows a clerk rule, and one without it brings the revision back
     write_file("clerks", user_rule)
     refile(" --headings clerks", 2, 0)
     expect_duplicate()
-    expect ledger().contains(by_jb)
+    expect ledger_file().contains(by_jb)
 
     refile("", 2, 0)
     expect names() == two_ledgers and visible()[1].1.contains(by_mary)
@@ -1369,7 +1362,7 @@ test "the follower exits if its folder is restored or moved away, and a restart 
   is_moved = each(false, true)
   with_tool(() => {
     follower = start_command("print out")
-    print("{head}{smith}\x0c")
+    print(ledger)
     expect has_job("complete, 1 page")
     if is_moved { move("out", "old") } else { restore("out") }
     expect follower.wait_for_exit(2s) == 1 and follower.stderr().ends_with(folder_lost)
@@ -1410,7 +1403,7 @@ test "whatever befalls its folder, a follower that's still running is filing the
   path = each("out", "out/.follower", "out/.follower/{each("inbox", "pages", "names")}")
   with_tool(() => {
     follower = start_command("print out")
-    print("{head}{smith}\x0c")
+    print(ledger)
     expect has_job("complete, 1 page")
     print("Hi\x0c")
     wait(5ms * Int(delay))

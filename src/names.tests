@@ -1,8 +1,7 @@
 // Draws names of two words or more, with each kind of label in the next column, and reads them in
 // each place that a heading has for a name.
 import time
-import ./pages { Page }
-import ./samples { capture }
+import ./samples { business_night, only_page, page_under }
 
 table Start | text: Str {
   plain     | "NIGHT"
@@ -52,19 +51,13 @@ table Place     | is_hotel: Bool | heading: Str {
   labeled_hotel | true           | "SALES   PAGE 1 OF 1\nHOTEL: %\nBUSINESS DATE 01/08/27"
 }
 
+fn Place.with_line(self, line: Str) -> Text { @heading.replace("%", line) }
+
 type Gap = Int where 2 <= it <= 6
-
-const night = time.Date { year: 2027, month: 1, day: 8 }
-
-fn page_with(place: Place, line: Str) -> Page? {
-  [:page(found)] =
-    capture("{place.heading.replace("%", line)}\n\nSMITH  59.00\n\x0c") else return none
-  found
-}
 
 // Returns the hotel, the title and the night that the page is filed under.
 fn filed(place: Place, line: Str) -> (Text, Text, time.Date)? {
-  heading = (try page_with(place, line)).heading
+  heading = (try page_under(place.with_line(line))).heading
   (heading.hotel, heading.title, heading.night)
 }
 
@@ -72,23 +65,24 @@ test "a page has its whole name and its own night" (place: Place, start: Start, 
   name = "{start.text} {each(Last.all).text}"
   (hotel, title) = if place.is_hotel { (name, "SALES") } else { ("SUN INN", name.upper_ascii()) }
   for column in Column.all {
-    expect filed(place, name + " ".repeat(gap) + column.first) == (hotel, title, night)
+    expect filed(place, name + " ".repeat(gap) + column.first) == (hotel, title, business_night)
   }
 }
 
 test "a business date in the next column is the page's" (start: Start, last: Last) {
   name = "{start.text} {last.text}"
   label = each("BUSINESS DATE", "BUSINESS  NIGHT", "BUS DATE", "AUDIT DATE:")
-  [:page(found)] = capture("SUN INN   PAGE 1\n{name}  {label} 01/08/27\n\x0c")
+  found = only_page("SUN INN   PAGE 1\n{name}  {label} 01/08/27\n\x0c")
     else panic("expected one page with a heading")
-  expect (found.heading.title, found.heading.night) == (name.upper_ascii(), night)
+  expect (found.heading.title, found.heading.night) == (name.upper_ascii(), business_night)
 }
 
 test "a reprint reads the same, whatever its name ends with" (place: Place, start: Start) {
   name = "{start.text} {each(Last.all).text}"
   for column in Column.all {
-    content = page_with(place, "{name}  {column.first}")?.content
-    expect content is not none and content == page_with(place, "{name}  {column.again}")?.content
+    content = page_under(place.with_line("{name}  {column.first}"))?.content
+    expect content is not none
+      and content == page_under(place.with_line("{name}  {column.again}"))?.content
   }
 }
 
@@ -96,6 +90,7 @@ test "a reprint reads the same, whatever its name ends with" (place: Place, star
 test "a later title that begins like a printing time is whole too" {
   title = "{each("RUN 2", "FOLIOS PRINTED 12", "SUNDAY 11:00")} {each(Last.all).text}"
   for column in [Column.date, :padded, :printed, :report, :wide_label] {
-    expect filed(:second_time, "{title}  {column.first}") == ("SUN INN", title.upper_ascii(), night)
+    expect filed(:second_time, "{title}  {column.first}")
+      == ("SUN INN", title.upper_ascii(), business_night)
   }
 }

@@ -1,18 +1,14 @@
 // Reads headings that could give two nights.
 import ./folders
-import ./pages { Page }
-import ./samples { capture }
+import ./samples { capture, file_names, hotel_line, night_line, page_under, smith, title_line }
 
-const top = "SUNRISE INN    PRINTED 01/09/27 02:14\n"
-const title_line = "GUEST LEDGER   PAGE 1 OF 1\n"
-const night_line = "BUSINESS DATE 01/08/27\n"
-const body = "\nSMITH  59.00\n\x0c"
+const body: Text = "\n{smith}\x0c"
 
 // Returns the names of the reports' files, which all have to be in the folder of 8 January.
 fn filed(stream: Str, rules: Str = "") -> List<Text> {
   captured = capture(stream, none, rules)
   expect captured.all(one => folders.folder_of(one) == "sunrise-inn/2027-01-08")
-  folders.documents(captured, 0).map(file => file.name).filter(name => name != "index.txt")
+  file_names(captured).filter(name => name != "index.txt")
 }
 
 test "a clerk called NIGHT AUDIT gives no night" {
@@ -30,7 +26,7 @@ test "nor does a title that ends in a night's label" {
 }
 
 test "nor does the last audit's date" {
-  expect filed("{top}{title_line}LAST AUDIT DATE 01/07/27\n{night_line}{body}")
+  expect filed("{hotel_line}{title_line}LAST AUDIT DATE 01/07/27\n{night_line}{body}")
     == ["01-guest-ledger.rev1.txt"]
 }
 
@@ -41,7 +37,7 @@ test "but a heading's only night may follow its title" {
     "=====\nAUDIT DATE 01/07/27\n",
     "LAST AUDIT DATE 01/07/27\n",
   )
-  expect filed("{top}ARRIVALS BUSINESS DATE 01/08/27   PAGE 1 OF 1\n{rows}{body}")
+  expect filed("{hotel_line}ARRIVALS BUSINESS DATE 01/08/27   PAGE 1 OF 1\n{rows}{body}")
     == ["01-arrivals.rev1.txt"]
 }
 
@@ -52,11 +48,6 @@ table Rival | text: Str {
   title     | "REVENUE BY @ DATE    01/09/27 02:14"
   earlier   | "LAST @ DATE 01/07/27"
   labeled   | "NOTE: NEXT @ DATE:  01/10/27"
-}
-
-fn page_with(heading: Str, rules: Str) -> Page? {
-  [:page(found)] = capture("{heading}\n{body}", none, rules) else return none
-  found
 }
 
 test "wherever such a label is, the page reads as if it were other words" (
@@ -72,8 +63,9 @@ test "wherever such a label is, the page reads as if it were other words" (
   }
 
   (word, rules) = (each("AUDIT", "BUS", "HOTEL"), "night HOTEL DATE{each("", "\nclerk USER")}")
-  found = page_with(heading.replace("@", word), rules) else panic("expected a page with a heading")
-  plain = page_with(heading.replace("@", "<X>"), rules) else panic("expected a page with a heading")
+  found = page_under(heading.replace("@", word), rules) else panic("expected a page with a heading")
+  plain =
+    page_under(heading.replace("@", "<X>"), rules) else panic("expected a page with a heading")
   expect "{found.heading.night}" == "2027-01-08"
     and found.heading.printed_at == plain.heading.printed_at
   expect found.heading.title == plain.heading.title.replace("<X>", word)
@@ -87,22 +79,24 @@ test "a blank line may come above the night, if the other date is in a column of
 
 test "of two labels that are alike, the first wins" {
   before = each("", "THIS ")
-  expect filed("{top}{title_line}{before}{night_line}{before}AUDIT DATE 01/07/27\n{body}").size == 1
+  expect filed(
+    "{hotel_line}{title_line}{before}{night_line}{before}AUDIT DATE 01/07/27\n{body}"
+  ).size == 1
 }
 
 test "the heading below an abandoned one isn't its night" {
-  first = "{top}ARRIVALS BUSINESS DATE 01/08/27   PAGE 1 OF 1\n"
-  expect capture("{first}{top}{title_line}AUDIT DATE 01/07/27\n{body}")
+  first = "{hotel_line}ARRIVALS BUSINESS DATE 01/08/27   PAGE 1 OF 1\n"
+  expect capture("{first}{hotel_line}{title_line}AUDIT DATE 01/07/27\n{body}")
       .map(one => folders.folder_of(one))
     == ["sunrise-inn/2027-01-08", "sunrise-inn/2027-01-07"]
 }
 
 test "a label that loses isn't taken for a time zone" {
   heading = "SUNRISE INN  NO SHOWS  PRINTED 0214 BDT: 01/07/27 PAGE 2\nBDT   01/08/27"
-  expect page_with(heading, "night BDT")?.heading.printed_at == "0214"
+  expect page_under(heading, "night BDT")?.heading.printed_at == "0214"
 }
 
 test "nor does its date make a doubtful time a sure one" {
   heading = "PRINTED 02:14  SUNRISE INN\nBDT 01/08/27\nNO SHOWS  PRINTED 0214 BDT 01/07/27 PAGE 2"
-  expect page_with(heading, "night BDT")?.heading.printed_at == "02:14"
+  expect page_under(heading, "night BDT")?.heading.printed_at == "02:14"
 }

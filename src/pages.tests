@@ -1,5 +1,5 @@
 import ./forms { FormLines }
-import ./samples { capture, page, printed }
+import ./samples { capture, only_page, page, printed }
 
 fn outline(stream: Str, form_lines: FormLines? = none) -> List<Text> {
   capture(stream, form_lines).map(captured => match captured {
@@ -10,7 +10,7 @@ fn outline(stream: Str, form_lines: FormLines? = none) -> List<Text> {
 }
 
 fn content_of(stream: Str) -> Text {
-  [:page(found)] = capture(stream) else panic("expected one page")
+  found = only_page(stream) else panic("expected one page")
   found.content
 }
 

@@ -1,7 +1,7 @@
 // Draws printing times by README.md's rule, and reads them in each place that a heading has for
 // one.
 import ./pages { Page }
-import ./samples { capture }
+import ./samples { only_page }
 
 table Label    | text: Str {
   printed      | "PRINTED"
@@ -105,27 +105,26 @@ table Place   | heading: Str {
   last_line   | "SUN INN\nMAY SALES   PAGE 1 OF 1\nBUSINESS DATE 01/08/27\n%"
 }
 
-fn page_with(place: Place, stamp: Str, below: Str = "\nSMITH  59.00") -> Page {
-  [:page(found)] = capture("{place.heading.replace("%", stamp)}\n{below}\n\x0c")
+fn Place.stamped(self, stamp: Str, below: Str = "\nSMITH  59.00") -> Page {
+  only_page("{@heading.replace("%", stamp)}\n{below}\n\x0c")
     else panic("expected one page with a heading")
-  found
 }
 
 test "a page reads the same with any printing time as with none" (place: Place, stamp: Stamp) {
-  found = page_with(place, stamp.text())
+  found = place.stamped(stamp.text())
   expect (found.heading.hotel, found.heading.title) == ("SUN INN", "MAY SALES")
-  expect found.content == page_with(place, "").content
+  expect found.content == place.stamped("").content
 }
 
 test "the printing time is recorded as it was printed" (place: Place, stamp: Stamp) {
-  recorded = page_with(place, stamp.text()).heading.printed_at
+  recorded = place.stamped(stamp.text()).heading.printed_at
   expect not recorded.is_empty() and stamp.text().words().list().join(" ").ends_with(recorded)
 }
 
 test "a figure after the printing time always counts" (place: Place, stamp: Stamp) {
   before = each(" SHIFT ", " - SHIFT ", " #", " $", " -", " PM   ")
-  expect page_with(place, "{stamp.text()}{before}12").content
-    != page_with(place, "{stamp.text()}{before}13").content
+  expect place.stamped("{stamp.text()}{before}12").content
+    != place.stamped("{stamp.text()}{before}13").content
 }
 
 test "so does a figure below the heading, whatever comes before it" (place: Place, stamp: Stamp) {
@@ -133,8 +132,8 @@ test "so does a figure below the heading, whatever comes before it" (place: Plac
 
   // A heading that has its date and time ends there, with or without a blank line.
   (gap, printed) = each(("\n", ""), ("\n", "DATE 01/09/27"), ("", "DATE 01/09/27 02:14"))
-  expect page_with(place, printed, "{gap}{row} 59.00").content
-    != page_with(place, printed, "{gap}{row} 61.00").content
+  expect place.stamped(printed, "{gap}{row} 59.00").content
+    != place.stamped(printed, "{gap}{row} 61.00").content
 }
 
 // What a row is made of. A % is the digit that changes.
@@ -163,10 +162,7 @@ table Cell | text: Str {
 
 // Returns none if the line is a whole heading and not a row. It then starts a page of its own,
 // where RUN TIME 02.14 is a printing time.
-fn content_with(row: Str) -> Text? {
-  [:page(found)] = capture(samples.page("1", row)) else return none
-  found.content
-}
+fn content_with(row: Str) -> Text? { (try only_page(samples.page("1", row))).content }
 
 test "each figure in a row counts, whatever labels and times are around it" (
   cells: List<(Cell, Bool)>,

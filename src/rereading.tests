@@ -1,7 +1,7 @@
 import ./folders
 import ./forms { FormLines }
 import ./pages { Leftover }
-import ./samples { capture, described, odd, odd_arrivals, odd_rules, page, printed }
+import ./samples { capture, described, file_names, odd, odd_arrivals, odd_rules, page, printed }
 
 const later = time.Date { year: 2027, month: 6, day: 1 }
 
@@ -84,10 +84,6 @@ test "an older version's page that becomes a leftover goes under the day of refi
   expect folders.folder_of(again(again(older(filed)), rules)[0]) == "_leftovers/2027-06-01"
   expect folders.folder_of(again(filed, rules)[0]) == "_leftovers/2027-01-09"
   expect folders.folder_of(again(older(capture("Hi")))[0]) == "_leftovers/2027-01-09"
-}
-
-fn file_names(captured: [Captured]) -> List<Text> {
-  folders.documents(captured, 0).map(file => file.name)
 }
 
 test "an older version's leftover has no page break, but its last row counts" {
