@@ -88,7 +88,7 @@ fn run(options: Options) -> u8 {
   0
 }
 
-fn main() -> u8 {
+pub fn main() -> u8 {
   options = cli.read<Options>("print-follower") catch e { return cli.report(e) }
   run(options) catch e { io.report(1, "print-follower: {e}") }
 }

@@ -1,49 +1,22 @@
-// These tests run the real main on a simulated machine.
+// These tests run the real main on a simulated machine, as do those in runs/.
 import file_details
+import io
 import sim
 import server/scenarios {
-  CommandResult, becomes_true, power_loss, read_file, remove_file, run_command, start_command, wait,
-  write_file,
+  CommandResult, main_host, power_loss, read_file, read_file_bytes, remove_file, run_command,
+  start_command, wait, write_file,
 }
-import server/scenarios { main_host, read_file_bytes }
+import ./runs/desk {
+  all_files, cut_ledger_and_arrivals, described, empty_print_file, file_into,
+  file_two_hotels_and_a_letter, file_with, has_job, index, ledger_file, leftover_files, leftovers,
+  names, night, one_ledger, print, refile, two_ledgers, undisturbed, visible, with_tool,
+}
 import ./samples {
   arrivals, head, ledger, night_line, odd, odd_arrivals, odd_rules, page, printed, reprint, reset,
   smith,
 }
 
 with scenarios
-
-const night = "sunrise-inn/2027-01-08"
-
-fn with_tool(scene: fn()) {
-  scenarios.run(main, autostart: false, files: [("print", "")], scene)
-}
-
-// These two change the file in place, as the front desk does.
-fn print(bytes: [u8]) {
-  main_host().run_function(() => add_to("print", bytes) catch e { panic("{e}") })
-}
-
-fn add_to(path: Path, bytes: [u8]) { io.open_to_write(path).add(bytes) }
-
-fn empty_print_file() {
-  main_host().run_function(() => io.open_to_write("print").resize(0) catch e { panic("{e}") })
-}
-
-fn file_into(folder: Str = "out") { expect run_command("print {folder} --once").exit_code == 0 }
-
-// Returns the path and the text of each file that the managers see.
-fn visible(folder: Str = "out") -> List<(Text, Text)> {
-  paths = main_host().edit_disk(disk => disk.files.keys()).sorted()
-  paths.filter_map(path => {
-    below = try path.strip_prefix("{folder}/")
-    if below.starts_with(".follower/") { none } else { some((copy below, try read_file(path))) }
-  })
-}
-
-fn names() -> List<Text> { visible().map(file => file.0.trim_prefix("{night}/")) }
-
-fn index() -> Text { read_file("out/{night}/index.txt") else "" }
 
 test "each hotel and night gets its own folder" {
   with_tool(() => {
@@ -277,8 +250,6 @@ test "a missing print file is reported" {
   })
 }
 
-fn has_job(description: Str) -> Bool { becomes_true(3s, () => index().contains(description)) }
-
 test "a page is captured at once, so an emptying just after it loses nothing" {
   with_tool(() => {
     follower = start_command("print out")
@@ -353,21 +324,6 @@ test "a second follower is refused" {
     second = run_command(each("print out", "print out --once"))
     expect second.exit_code == 1 and second.stderr.contains("another follower is using")
   })
-}
-
-// Returns what one run with no faults makes of all of `stream`, with a headings file if it has
-// rules.
-fn undisturbed(stream: Str, rules: Str = "") -> List<(Text, Text)> {
-  write_file("whole", stream)
-  write_file("whole-rules", rules)
-  (folder, options) = if rules.is_empty() {
-    ("undisturbed", "")
-  } else {
-    ("described", " --headings whole-rules")
-  }
-
-  expect run_command("whole {folder} --once{options}") == CommandResult {}
-  visible(folder)
 }
 
 // This stops in a heading, so a leftover is shown that has to be taken back.
@@ -677,16 +633,6 @@ test "so does a first word that stands alone in its column" {
   })
 }
 
-const one_ledger: List<Text> = ["01-guest-ledger.rev1.txt", "index.txt"]
-
-const leftover_files: List<Text> = [
-  "_leftovers/2027-03-01/index.txt", "_leftovers/2027-03-01/pages.txt",
-]
-
-fn ledger_file() -> Text { read_file("out/{night}/01-guest-ledger.rev1.txt") else "" }
-
-fn leftovers() -> Text? { read_file("out/_leftovers/2027-03-01/pages.txt") }
-
 test "a letter that follows a reset isn't the rest of an abandoned page" {
   with_tool(() => {
     print("{head}{smith}{reset}DEAR GUEST\nWELCOME\n\x0c")
@@ -734,10 +680,6 @@ test "a footer that's broken off at a reset makes no revision" {
     expect names() == one_ledger
   })
 }
-
-const cut_ledger_and_arrivals: List<Text> = [
-  "01-guest-ledger.rev1.INCOMPLETE.txt", "02-arrivals.rev1.txt", "index.txt",
-]
 
 test "forms are counted from their headings when the day comes first, too" {
   with_tool(() => {
@@ -822,12 +764,6 @@ fn make_link(target: Str, at: Str, is_hard: Bool) {
   }
 }
 
-// Returns each file in the folder, even the follower's records.
-fn all_files() -> List<(Text, List<u8>?)> {
-  paths = main_host().edit_disk(disk => disk.files.keys()).filter(path => path.starts_with("out/"))
-  paths.sorted().map(path => (path, read_file_bytes(path)))
-}
-
 fn expect_refused(print_file: Str) {
   before = all_files()
   expect run_command("{print_file} out{each(" --once", " --refile", "")}") == CommandResult {
@@ -866,11 +802,6 @@ fn reach(path: Str, route: Route) -> Text {
   }
 
   if route is :by_linked_folder { "link/{path.trim_prefix("out/")}" } else { "link" }
-}
-
-fn file_two_hotels_and_a_letter() {
-  print(page("1 OF 2", "a") + "Hi\x0c" + page("1 OF 1", "a").replace("SUNRISE", "HARBOR"))
-  file_into()
 }
 
 test "it refuses each file that it made, by any name" (pick: u8, route: Route) {
@@ -917,12 +848,6 @@ test "what was captured is still filed if the print file's path leads nowhere" {
     expect run_command("print/below out --once").exit_code == 1
     expect index().contains("complete, 1 page")
   })
-}
-
-// Files what's there, with a headings file that has `rules`.
-fn file_with(rules: Str) {
-  write_file("rules", rules)
-  expect run_command("print out --once --headings rules").exit_code == 0
 }
 
 test "the longest label wins, and then the headings file's" {
@@ -1002,16 +927,6 @@ test "whatever fails, a page is filed once, even if the next run reads it anothe
     file_with(odd_rules)
     expect visible().sum(file => file.1.count(smith)) == 1
   })
-}
-
-const described = " --headings rules"
-
-// Refiles with the given options, and checks the counts that it prints.
-fn refile(options: Str, in_reports: Int, in_leftovers: Int) {
-  write_file("rules", odd_rules)
-  run = run_command("print out --refile{options}")
-  expect (run.exit_code, run.stdout)
-    == (0, "refiled: {in_reports} in reports, {in_leftovers} in leftovers\n")
 }
 
 fn list_names(path: Path) -> List<Text> {
@@ -1235,10 +1150,6 @@ test "a refile cuts no page again, and labels none complete that a form's end cu
 const by_jb: Text = "{head.replace("01/08/27", "01/08/27    USER: JB")}{smith}\x0c"
 const by_mary: Text = reprint(by_jb).replace("USER: JB", "USER: MARY K")
 const user_rule = "clerk USER"
-
-const two_ledgers: List<Text> = [
-  "01-guest-ledger.rev1.txt", "01-guest-ledger.rev2.txt", "index.txt",
-]
 
 fn expect_duplicate() {
   expect names() == one_ledger
