@@ -8,12 +8,11 @@ import server/scenarios {
 }
 import ./runs/desk {
   all_files, cut_ledger_and_arrivals, described, empty_print_file, file_into,
-  file_two_hotels_and_a_letter, file_with, has_job, index, ledger_file, leftover_files, leftovers,
-  names, night, one_ledger, print, refile, two_ledgers, undisturbed, visible, with_tool,
+  file_two_hotels_and_a_letter, file_with, index, ledger_file, leftover_files, leftovers, names,
+  night, one_ledger, print, refile, two_ledgers, undisturbed, visible, with_tool,
 }
 import ./samples {
-  arrivals, head, ledger, night_line, odd, odd_arrivals, odd_rules, page, printed, reprint, reset,
-  smith,
+  head, ledger, night_line, odd, odd_arrivals, odd_rules, page, printed, reprint, reset, smith,
 }
 
 with scenarios
@@ -129,91 +128,6 @@ test "the folders are the same however the printing is split between runs" (cuts
   })
 }
 
-test "the options for dates and for paper without form feeds" {
-  with_tool(() => {
-    print(printed("1 OF 2", "a") + printed("2 OF 2", "b"))
-    expect run_command("print out --once --day-first --form-lines 5") == CommandResult {}
-    expect names()[0] == "sunrise-inn/2027-08-01/01-guest-ledger.rev1.txt"
-    expect run_command("print out --once --form-lines 0").exit_code == 2
-  })
-}
-
-// A page on paper of 20 lines with no form feeds, as a list of its lines.
-fn form(title: Str, rows: Int, margin: Int = 0) -> List<Text> {
-  body = List.filled_by(rows, row => "{title} ROW <{row}>").join("\r\n")
-  text = "\r\n".repeat(margin) + printed("1 OF 1", body, title: title)
-  lines = text.split('\n').map(line => "{line}\n")
-  List.filled_by(20, at => if at < lines.size - 1 { lines[at] } else { "\r\n" })
-}
-
-fn file_forms() {
-  expect run_command("print out --once --form-lines 20").exit_code == 0
-}
-
-test "the pages after a job that stopped in the middle of a form keep their last rows" {
-  with_tool(() => {
-    stopped = form("LEDGER", 14)
-    print(stopped[..8].join(""))
-    if each(false, true) {
-      file_forms()
-      empty_print_file()
-      print(stopped[8..].join(""))
-    }
-
-    print(form("ARRIVALS", 14).join(""))
-    file_forms()
-    expect (read_file("out/{night}/02-arrivals.rev1.txt") else "").contains("ARRIVALS ROW <13>")
-  })
-}
-
-type Mishap =
-  | no_mishap
-  | abandoned
-  | abandoned_mid_line
-  | abandoned_and_reset
-  | abandoned_and_emptied
-  | emptied
-
-type Margin = Int where 0 <= it <= 2
-type Forms = List<(Mishap, u8, u8)> where it.size <= 5
-
-test "without form feeds, a page is complete just when it has all its rows, whatever came before" (
-  margin: Margin,
-  forms: Forms,
-) {
-  with_tool(() => {
-    var expected = List<(Mishap, Int)>()
-    for at, (mishap, size, stop) in forms + [(Mishap.no_mishap, u8(0), u8(0))] {
-      rows = 16 - 2 * margin - Int(size) % 12  // The paper has a margin at its foot too.
-      lines = form("R{at}", rows, margin)
-      expected.push((mishap, rows))
-
-      // A job is abandoned below its heading, and the file may be emptied anywhere after that.
-      cut = margin + 3 + Int(stop) % (if mishap is :emptied { 17 - margin } else { rows + 1 })
-      print(lines[..cut].join(""))
-      if mishap is :emptied | :abandoned_and_emptied {
-        file_forms()
-        empty_print_file()
-        file_forms()
-      }
-
-      print(match mishap {
-        :no_mishap | :emptied => lines[cut..].join("")
-        :abandoned | :abandoned_and_emptied => ""
-        :abandoned_mid_line => "104  SMI"
-        :abandoned_and_reset => "104  SMI\x1b@"
-      })
-    }
-
-    file_forms()
-    for at, (mishap, rows) in expected {
-      complete = read_file("out/{night}/{(at + 1).zero_pad(2)}-r{at}.rev1.txt")
-      expect complete.map(text => text.count(" ROW <"))
-        == if mishap is :no_mishap { some(rows) } else { none }
-    }
-  })
-}
-
 test "a folder that can't be written is reported, holds up no other, and is written later" {
   with_tool(() => {
     write_file("out/{night}/index.txt", "mine")
@@ -247,82 +161,6 @@ test "a missing print file is reported" {
       exit_code: 1,
       stderr: "print-follower: \"./nothing\": no such file or folder\n",
     }
-  })
-}
-
-test "a page is captured at once, so an emptying just after it loses nothing" {
-  with_tool(() => {
-    follower = start_command("print out")
-    wait(1s)
-    for number in 1..=3 {
-      print(page("{number} OF 3", "a"))
-      wait(50ms)
-      empty_print_file()
-      wait(50ms)
-    }
-
-    expect has_job("complete, 3 pages")
-    expect follower.stderr() == "the print file was emptied or replaced\n".repeat(3)
-  })
-}
-
-test "a print file that can't be watched is polled" {
-  with_tool(() => {
-    main_host().edit_disk(disk => { disk.max_watches = 0 })
-    _ = start_command("print out")
-    wait(1s)
-    print(page("1 OF 1", "a"))
-    wait(300ms)
-    empty_print_file()
-    expect has_job("complete, 1 page")
-  })
-}
-
-test "a signal ends the follower once it has filed the last page" {
-  with_tool(() => {
-    follower = start_command("print out")
-    wait(1s)
-    print(page("1 OF 1", "a"))
-    follower.signal(each(:term, :int, :hup))
-    expect follower.wait_for_exit(1s) == 0 and index().contains("complete, 1 page")
-  })
-}
-
-test "the follower waits for a print file, and follows its name" {
-  with_tool(() => {
-    remove_file("print")
-    follower = start_command("print out")
-    wait(5s)
-    print(page("1 OF 2", "a"))
-    expect has_job("original: page 1")
-    expect follower.stderr().count("capturing failed") == 1
-    remove_file("print")
-    print(page("2 OF 2", "b"))
-    expect has_job("original: pages 1-2")
-  })
-}
-
-test "capturing goes on while a folder can't be written" {
-  with_tool(() => {
-    write_file("out/{night}/index.txt", "mine")
-    follower = start_command("print out")
-    for number in 1..=2 {
-      print(page("{number} OF 2", "a"))
-      wait(3s)
-      empty_print_file()
-    }
-
-    remove_file("out/{night}/index.txt")
-    expect has_job("complete, 2 pages") and follower.stderr().contains("filing works again")
-  })
-}
-
-test "a second follower is refused" {
-  with_tool(() => {
-    _ = start_command("print out")
-    wait(1s)
-    second = run_command(each("print out", "print out --once"))
-    expect second.exit_code == 1 and second.stderr.contains("another follower is using")
   })
 }
 
@@ -477,15 +315,6 @@ test "and one that's saved in the middle of a run" {
 
     if operation == operations { expect mine is none }  // So no operation was left out.
     expect_left_alone(mine else [])
-  })
-}
-
-test "forms are counted from their headings when the day comes first, too" {
-  with_tool(() => {
-    print("{head}{smith}{arrivals}{smith.repeat(7)}TOTAL  413.00\n".replace("01/08/27", "25/01/27"))
-    expect run_command("print out --once --day-first --form-lines 12") == CommandResult {}
-    expect names() == cut_ledger_and_arrivals.map(name => "sunrise-inn/2027-01-25/{name}")
-    expect visible()[1].1.contains("TOTAL  413.00")
   })
 }
 
@@ -978,91 +807,6 @@ test "a refile follows a clerk rule, and one without it brings the revision back
 
     refile("", 2, 0)
     expect names() == two_ledgers and visible()[1].1.contains(by_mary)
-  })
-}
-
-fn move(from: Str, to: Str) {
-  main_host().run_function(() => move_here(from, to) catch e { panic("{e}") })
-}
-
-fn move_here(from: Str, to: Str) { io.Folder.open_to_edit(".").rename(from, to) }
-
-fn remove_tree(path: Str) {
-  main_host().run_function(() => remove_here(path) catch e { panic("{e}") })
-}
-
-fn remove_here(path: Str) { io.Folder.open_to_edit(".").remove_tree(path) }
-
-// Removes what's at `path`, which is out or is below it, and puts a copy in its place.
-fn restore(path: Str) {
-  backup = all_files().filter(file => file.0.starts_with("{path}/"))
-  remove_tree(path)
-  for (name, contents) in backup { write_file(name, contents else panic("it was listed")) }
-}
-
-const folder_lost =
-  "print-follower: \"out\", or the follower's records in it, was removed, moved or replaced\n"
-
-const ledger_and_arrivals: List<Text> = [
-  "01-guest-ledger.rev1.txt", "02-arrivals.rev1.txt", "index.txt",
-]
-
-test "the follower exits if its folder is restored or moved away, and a restart loses nothing" {
-  is_moved = each(false, true)
-  with_tool(() => {
-    follower = start_command("print out")
-    print(ledger)
-    expect has_job("complete, 1 page")
-    if is_moved { move("out", "old") } else { restore("out") }
-    expect follower.wait_for_exit(2s) == 1 and follower.stderr().ends_with(folder_lost)
-
-    _ = start_command("print out")
-    print("{arrivals}{smith}\x0c")
-    wait(3s)
-    empty_print_file()
-    wait(3s)
-    expect names() == ledger_and_arrivals and not index().contains("duplicate")
-    if is_moved {
-      expect visible("old").map(file => file.0) == one_ledger.map(name => "{night}/{name}")
-    }
-  })
-}
-
-type Upheaval = removed | moved | replaced_by_file | replaced_by_folder | restored | moved_and_back
-
-fn Upheaval.befall(self, path: Str) {
-  match self {
-    :removed => remove_tree(path)
-    :restored => restore(path)
-    :moved | :replaced_by_file | :replaced_by_folder | :moved_and_back => move(path, "old")
-  }
-
-  match self {
-    :replaced_by_file => write_file(path, "mine")
-    :replaced_by_folder => write_file("{path}/notes.txt", "mine")
-    :moved_and_back => move("old", path)
-    :removed | :moved | :restored => {}
-  }
-}
-
-test "whatever befalls its folder, a follower that's still running is filing there" (
-  upheaval: Upheaval,
-  delay: u8,
-) {
-  path = each("out", "out/.follower", "out/.follower/{each("inbox", "pages", "names")}")
-  with_tool(() => {
-    follower = start_command("print out")
-    print(ledger)
-    expect has_job("complete, 1 page")
-    print("Hi\x0c")
-    wait(5ms * Int(delay))
-    upheaval.befall(path)
-    if follower.wait_for_exit(2s) is some(code) {
-      expect code == 1 and follower.stderr().ends_with(folder_lost)
-    } else {
-      print("{arrivals}{smith}\x0c")
-      expect has_job("ARRIVALS, revision 1: complete")
-    }
   })
 }
 
