@@ -1,7 +1,5 @@
 // These tests run the real main on a simulated machine, as do those in runs/.
-import file_details
 import io
-import sim
 import server/scenarios {
   CommandResult, main_host, power_loss, read_file, read_file_bytes, remove_file, run_command,
   start_command, wait, write_file,
@@ -128,295 +126,6 @@ test "the folders are the same however the printing is split between runs" (cuts
   })
 }
 
-test "a folder that can't be written is reported, holds up no other, and is written later" {
-  with_tool(() => {
-    write_file("out/{night}/index.txt", "mine")
-    print(page("1 OF 1", "a") + "Hi\x0c")
-    failed = run_command("print out --once")
-    expect failed.exit_code == 1 and failed.stderr.contains("{night}/index.txt")
-    expect index() == "mine" and names().size == 3
-    remove_file("out/{night}/index.txt")
-    file_into()
-    expect index().contains("complete, 1 page")
-  })
-}
-
-test "a damaged record is reported, and isn't taken for an empty one" {
-  record = each("progress", "pages/sunrise-inn_2027-01-08", "names/sunrise-inn_2027-01-08")
-  with_tool(() => {
-    print(page("1 OF 2", "a"))
-    file_into()
-    before = visible()
-    write_file("out/.follower/{record}", "junk")
-    print(page("2 OF 2", "b"))
-    failed = run_command("print out --once")
-    expect failed.exit_code == 1 and failed.stderr.contains("is damaged")
-    expect visible() == before and read_file("out/.follower/{record}") == "junk"
-  })
-}
-
-test "a missing print file is reported" {
-  with_tool(() => {
-    expect run_command("nothing out --once") == CommandResult {
-      exit_code: 1,
-      stderr: "print-follower: \"./nothing\": no such file or folder\n",
-    }
-  })
-}
-
-// This stops in a heading, so a leftover is shown that has to be taken back.
-const first_part: Text = page("1 OF 2", "a") + "SUNRISE INN"
-const both_parts: Text = page("1 OF 2", "a") + page("2 OF 2", "b") + "Hi\x0c"
-
-test "whatever fails during a run, the next one files each page once" {
-  with_tool(() => {
-    write_file("print", first_part)
-    file_into()
-    write_file("print", both_parts)
-    simulate(() => { _ = run_command("print out --once") })
-    file_into()
-    power_loss()
-    expect visible() == undisturbed(both_parts)
-  })
-}
-
-test "whatever fails during the very first run, the next one recovers" {
-  with_tool(() => {
-    write_file("print", page("1 OF 1", "a"))
-    simulate(() => { _ = run_command("print out --once") })
-    file_into()
-    power_loss()
-    expect visible() == undisturbed(page("1 OF 1", "a"))
-  })
-}
-
-test "whatever fails while capturing and filing run side by side, each page is filed once" {
-  with_tool(() => {
-    write_file("print", first_part)
-    follower = start_command("print out")
-    wait(900ms)
-    simulate(() => {
-      wait(110ms)  // The filing has just begun.
-      write_file("print", both_parts)
-      wait(2s)
-    })
-
-    follower.signal(:kill)
-    _ = follower.wait_for_exit(1m)
-    file_into()
-    expect visible() == undisturbed(both_parts)
-  })
-}
-
-test "a running follower gets over a failing disk without being started again" {
-  parts = List.filled_by(4, at => page("{at + 1} OF 4", "a"))
-  with_tool(() => {
-    _ = start_command("print out")
-    for part in parts {
-      wait(200ms)  // Each part is a chunk of its own, and they're all filed in one batch.
-      print(part)
-    }
-
-    wait(150ms)
-    simulate(only: [:error], () => wait(1s))
-    wait(5s)
-    expect index().contains("complete, 4 pages")
-  })
-}
-
-test "a captured page outlasts an emptying and a power cut, before it's filed" {
-  with_tool(() => {
-    _ = start_command("print out")
-    print(page("1 OF 1", "a"))
-    wait(500ms)
-    write_file("print", "")
-    power_loss()
-    expect names().is_empty()
-    file_into()
-    expect index().contains("complete, 1 page")
-  })
-}
-
-test "whatever fails, a manager's files stay, even in a folder that the follower gives up" {
-  notes: List<Text> = ["out/{night}/notes.txt", "out/_leftovers/2027-03-01/notes.txt"]
-  with_tool(() => {
-    write_file("print", first_part)
-    file_into()
-    for path in notes { write_file(path, "mine") }
-    write_file("print", two_pages)
-    simulate(() => { _ = run_command("print out --once") })
-    file_into()
-    power_loss()
-    expect notes.all(path => read_file(path) == "mine")
-    expect names()
-      == ["_leftovers/2027-03-01/notes.txt", "01-guest-ledger.rev1.txt", "index.txt", "notes.txt"]
-  })
-}
-
-// The second page makes the follower give up the first of these names, and take the second.
-const changing_names: List<Text> = [
-  "out/{night}/01-guest-ledger.rev1.INCOMPLETE.txt",
-  "out/{night}/01-guest-ledger.rev1.txt",
-]
-
-const two_pages: Text = page("1 OF 2", "a") + page("2 OF 2", "b")
-
-fn file_first_of_two_pages() {
-  write_file("print", page("1 OF 2", "a"))
-  file_into()
-  write_file("print", two_pages)
-}
-
-// Saves a manager's file under each of those names that no file has, and returns them.
-fn take_free_names() -> List<Text> {
-  free = changing_names.filter(path => read_file(path) is none)
-  for path in free { write_file(path, "mine") }
-  free
-}
-
-// The files outlast another run, and once they're moved, the folder is as it should be.
-fn expect_left_alone(mine: [Text]) {
-  expect run_command("print out --once").exit_code
-    == if mine.has(changing_names[1]) { 1 } else { 0 }
-  expect mine.all(path => read_file(path) == "mine")
-  for path in mine { remove_file(path) }
-  file_into()
-  expect visible() == undisturbed(two_pages)
-}
-
-test "whatever fails, a manager's file that has a name the follower needs stays" {
-  with_tool(() => {
-    file_first_of_two_pages()
-    mine = take_free_names()
-    simulate(() => { _ = run_command("print out --once") })
-    expect_left_alone(mine)
-  })
-}
-
-test "so does one that's saved afterward, under a name that the run was taking or giving up" {
-  with_tool(() => {
-    file_first_of_two_pages()
-    simulate(() => { _ = run_command("print out --once") })
-    expect_left_alone(take_free_names())
-  })
-}
-
-test "and one that's saved in the middle of a run" {
-  operations = 200
-  operation = each(1..=operations)
-  with_tool(() => {
-    file_first_of_two_pages()
-    (_, mine) = sim.pause_at_file_operation(
-      operation,
-      1m,
-      () => run_command("print out --once"),
-      _ => take_free_names(),
-    )
-
-    if operation == operations { expect mine is none }  // So no operation was left out.
-    expect_left_alone(mine else [])
-  })
-}
-
-fn link(target: Str, at: Str, is_hard: Bool = false) {
-  main_host().run_function(() => make_link(target, at, is_hard) catch e { panic("{e}") })
-}
-
-fn make_link(target: Str, at: Str, is_hard: Bool) {
-  here = io.Folder.open_to_edit(".")
-  if is_hard {
-    file_details.make_hard_link_in(here, target, at)
-  } else {
-    file_details.make_symlink_below(here, at, target)
-  }
-}
-
-fn expect_refused(print_file: Str) {
-  before = all_files()
-  expect run_command("{print_file} out{each(" --once", " --refile", "")}") == CommandResult {
-    exit_code: 1,
-    stderr: "print-follower: {print_file} is one of the follower's own files\n",
-  }
-
-  expect all_files() == before
-}
-
-test "the follower refuses to read its own output" {
-  with_tool(() => {
-    write_file("out/spool/print", ledger)
-    expect run_command("out/spool/print out --once") == CommandResult {}
-    expect names() == ["spool/print"] + one_ledger
-    link("out/{night}/01-guest-ledger.rev1.txt", "link")
-    expect_refused(
-      each(
-        "out/{night}/01-guest-ledger.rev1.txt",
-        "link",
-        "out/{night}/index.txt",
-        "out/.follower/progress",
-      )
-    )
-  })
-}
-
-type Route = by_name | by_link | by_hard_link | by_linked_folder
-
-// Returns another name for the file at `path`, which is below out/.
-fn reach(path: Str, route: Route) -> Text {
-  match route {
-    :by_name => return path
-    :by_link | :by_hard_link => link(path, "link", route is :by_hard_link)
-    :by_linked_folder => link("out", "link")
-  }
-
-  if route is :by_linked_folder { "link/{path.trim_prefix("out/")}" } else { "link" }
-}
-
-test "it refuses each file that it made, by any name" (pick: u8, route: Route) {
-  with_tool(() => {
-    file_two_hotels_and_a_letter()
-    made = all_files()
-    expect_refused(reach(made[Int(pick) % made.size].0, route))
-  })
-}
-
-test "and one that's gone for now, since it would be written over" {
-  with_tool(() => {
-    file_two_hotels_and_a_letter()
-    remove_file("out/{night}/index.txt")
-    expect_refused(each("out/{night}/index.txt", "out/.follower/inbox/2"))
-  })
-}
-
-test "it reads any other file in its folder, and doesn't change it" {
-  path = each(
-    "out/print",
-    "out/.follower-print",
-    "out/sunrise-inn/index.txt",
-    "out/{night}/print",
-    "out/{night}/02-sales.rev1.txt",
-    "out/{night}/old/index.txt",
-    "out/sunrise-inn/2027-01-07/index.txt",
-  )
-  with_tool(() => {
-    file_two_hotels_and_a_letter()
-    write_file(path, page("2 OF 2", "b"))
-    write_file("out/.follower/names/harbor-inn_2027-01-07", "junk")  // It isn't needed.
-    expect run_command("{reach(path, each(Route.all))} out --once").exit_code == 0
-    expect index().contains("complete, 2 pages") and read_file(path) == page("2 OF 2", "b")
-  })
-}
-
-test "what was captured is still filed if the print file's path leads nowhere" {
-  with_tool(() => {
-    write_file("out/{night}/index.txt", "mine")
-    print(page("1 OF 1", "a"))
-    expect run_command("print out --once").exit_code == 1
-    remove_file("out/{night}/index.txt")
-    expect run_command("print/below out --once").exit_code == 1
-    expect index().contains("complete, 1 page")
-  })
-}
-
 test "the longest label wins, and then the headings file's" {
   (rules, top, number, date, hotel) = each(
     ("night DATE", "SUNRISE INN    PRINT DATE 01/09/27", "PAGE", "DATE", "inn"),
@@ -481,18 +190,6 @@ test "the hotel may come after the title, and another line may end the report" {
     print("{smith}*** REPORT COMPLETE ***\n\x0c")
     file_with("hotel SUNRISE INN\nend REPORT COMPLETE")
     expect names() == [name, "index.txt"] and index().contains("revision 1: {status}\n")
-  })
-}
-
-test "whatever fails, a page is filed once, even if the next run reads it another way" {
-  with_tool(() => {
-    write_file("rules", odd_rules)
-    write_file("print", "{odd}{smith}\x0c")
-    simulate(() => { _ = run_command("print out --once --headings rules") })
-    file_into()
-    print("{odd_arrivals}LEE\n\x0c")
-    file_with(odd_rules)
-    expect visible().sum(file => file.1.count(smith)) == 1
   })
 }
 

@@ -23,6 +23,9 @@ pub const leftover_files: List<Text> = [
   "_leftovers/2027-03-01/index.txt", "_leftovers/2027-03-01/pages.txt",
 ]
 
+// This stops in a heading, so a leftover is shown that has to be taken back.
+pub const first_part: Text = page("1 OF 2", "a") + "SUNRISE INN"
+
 pub fn with_tool(scene: fn()) {
   scenarios.run(main.main, autostart: false, files: [("print", "")], scene)
 }
