@@ -5,12 +5,12 @@ import server/scenarios {
   start_command, wait, write_file,
 }
 import ./runs/desk {
-  all_files, cut_ledger_and_arrivals, described, empty_print_file, file_into,
-  file_two_hotels_and_a_letter, file_with, index, ledger_file, leftover_files, leftovers, names,
-  night, one_ledger, print, refile, two_ledgers, undisturbed, visible, with_tool,
+  cut_ledger_and_arrivals, described, empty_print_file, file_into, file_with, index, leftover_files,
+  leftovers, names, night, one_ledger, print, refile, three_odd_pages, undisturbed, visible,
+  with_tool,
 }
 import ./samples {
-  head, ledger, night_line, odd, odd_arrivals, odd_rules, page, printed, reprint, reset, smith,
+  head, ledger, odd, odd_arrivals, odd_rules, page, printed, reprint, reset, smith,
 }
 
 with scenarios
@@ -123,73 +123,6 @@ test "the folders are the same however the printing is split between runs" (cuts
 
     file_into("at-once")
     expect visible() == visible("at-once") and visible().size == 7
-  })
-}
-
-test "the longest label wins, and then the headings file's" {
-  (rules, top, number, date, hotel) = each(
-    ("night DATE", "SUNRISE INN    PRINT DATE 01/09/27", "PAGE", "DATE", "inn"),
-    ("night HOTEL DATE\npage PG", "SUNRISE HOTEL    DATE 01/09/27", "PG", "HOTEL DATE", "hotel"),
-  )
-  with_tool(() => {
-    print("{top}\nGUEST LEDGER   {number} 1 OF 1\n{date} 01/08/27\n\n{smith}\x0c")
-    file_with(rules)
-    expect visible().map(file => file.0)
-      == one_ledger.map(name => "sunrise-{hotel}/2027-01-08/{name}")
-  })
-}
-
-test "a headings file that's bad or missing is refused, and nothing changes" {
-  (rules, complaint) = each(
-    (some("page PG\ncolor RED\n"), "rules: line 2 has an unknown keyword"),
-    (some("page PG\n\nnight\n"), "rules: line 3 has no words after its keyword"),
-    (some("page PG\nprinted pg\n"), "rules: line 2 has the words that line 1 gave another keyword"),
-    (some("page PG\nclerk\n"), "rules: line 2 has no words after its keyword"),
-    (some("page PG\nclerk pg\n"), "rules: line 2 has the words that line 1 gave another keyword"),
-    (none, "\"rules\": no such file or folder"),
-  )
-  with_tool(() => {
-    if each(false, true) { file_two_hotels_and_a_letter() }
-    print(ledger)
-    if rules is some(text) { write_file("rules", text) }
-    before = all_files()
-    expect run_command("print out --headings rules{each(" --once", " --refile", "")}")
-      == CommandResult { exit_code: 1, stderr: "print-follower: {complaint}\n" }
-    expect all_files() == before
-  })
-}
-
-const three_odd_pages: Text =
-  [odd, odd_arrivals, reprint(odd)].map(top => "{top}{smith}\x0c").join("")
-
-test "a headings file makes reports of pages that would be leftovers" {
-  with_tool(() => {
-    print(three_odd_pages)
-    file_with(odd_rules)
-    expect names() == ["01-guest-ledger.rev1.txt", "02-arrivals.rev1.txt", "index.txt"]
-    expect index().contains("- duplicate: page 1, printed 01/09/27 03:14 (#3)")
-    expect ledger_file().contains(odd) and visible()[1].1.contains(odd_arrivals)
-
-    file_into("plain")
-    expect visible("plain").map(file => file.0) == leftover_files
-    expect visible("plain")[1].1 == three_odd_pages
-
-    print("{reprint(odd).replace("NA010", "NA011")}{smith}\x0c")
-    file_with(odd_rules)
-    expect names()[..2] == ["01-guest-ledger.rev1.txt", "01-guest-ledger.rev2.txt"]
-  })
-}
-
-test "the hotel may come after the title, and another line may end the report" {
-  (number, name, status) = each(
-    (1, "01-guest-ledger.rev1.txt", "complete, 1 page"),
-    (2, "01-guest-ledger.rev1.INCOMPLETE.txt", "INCOMPLETE, missing page 1"),
-  )
-  with_tool(() => {
-    print("GUEST LEDGER   PAGE {number}\nSunrise Inn    PRINTED 01/09/27 02:14\n{night_line}\n")
-    print("{smith}*** REPORT COMPLETE ***\n\x0c")
-    file_with("hotel SUNRISE INN\nend REPORT COMPLETE")
-    expect names() == [name, "index.txt"] and index().contains("revision 1: {status}\n")
   })
 }
 
@@ -408,102 +341,6 @@ test "a refile cuts no page again, and labels none complete that a form's end cu
     refile(described + each("", " --form-lines 12", " --form-lines 3"), 2, 1)
     expect names()[2..4]
       == ["01-guest-ledger.rev1.INCOMPLETE.txt", "02-arrivals.rev1.INCOMPLETE.txt"]
-  })
-}
-
-const by_jb: Text = "{head.replace("01/08/27", "01/08/27    USER: JB")}{smith}\x0c"
-const by_mary: Text = reprint(by_jb).replace("USER: JB", "USER: MARY K")
-const user_rule = "clerk USER"
-
-fn expect_duplicate() {
-  expect names() == one_ledger
-  expect index().contains("- duplicate: page 1, printed 01/09/27 03:14 (#2)")
-}
-
-test "a reprint by another clerk is a duplicate, and the first clerk's name stays in the page" {
-  with_tool(() => {
-    print(by_jb + by_mary)
-    file_with(user_rule)
-    expect_duplicate()
-    expect ledger_file().contains(by_jb)
-
-    file_into("plain")
-    expect visible("plain").map(file => file.0) == two_ledgers.map(name => "{night}/{name}")
-  })
-}
-
-test "another clerk may resume a job that jammed" {
-  with_tool(() => {
-    for (text, number) in [(by_jb, 1), (by_jb, 2), (by_mary, 2), (by_mary, 3)] {
-      print(text.replace("1 OF 1", "{number} OF 3"))
-    }
-
-    file_with(user_rule)
-    expect names() == one_ledger
-    expect index().contains("revision 1: complete, 3 pages, put together from 2 printings")
-  })
-}
-
-test "a longer name may move the rest of its line, which still counts" {
-  shift = each("A", "B")
-  with_tool(() => {
-    print(by_jb.replace("JB", "JB    SHIFT A"))
-    print(by_mary.replace("MARY K", "  MARY K  SHIFT {shift}"))
-    file_with(user_rule)
-    if shift == "A" { expect_duplicate() } else { expect names() == two_ledgers }
-  })
-}
-
-test "a clerk's name ends at the next label" {
-  with_tool(() => {
-    for (top, clerk) in [(head, "JB"), (reprint(head), "MARY K")] {
-      print("{top.replace("PAGE", "USER: {clerk} PAGE")}{smith}\x0c")
-    }
-
-    file_with(user_rule)
-    expect_duplicate()
-  })
-}
-
-test "the clerk may be in a footer" {
-  with_tool(() => {
-    print(by_jb.replace(smith, "{smith}\nPrepared by J Brown      CONFIDENTIAL\n"))
-    print(reprint(by_jb).replace(smith, "{smith}\nPrepared by Mary King  CONFIDENTIAL\n"))
-    file_with("clerk PREPARED BY")
-    expect_duplicate()
-  })
-}
-
-test "a clerk's label is whole words at the start of a column" {
-  row = each("USERS", "KEY USER")
-  with_tool(() => {
-    for clerk in ["JB", "MK"] { print(by_jb.replace(smith, "{row} {clerk}\n")) }
-    file_with(user_rule)
-    expect names() == two_ledgers
-  })
-}
-
-test "a title may begin with a clerk's label" {
-  with_tool(() => {
-    print(by_jb.replace("GUEST LEDGER", "USER LIST"))
-    print(by_mary.replace("GUEST LEDGER", "USER NOTES"))
-    file_with(user_rule)
-    expect names() == ["01-user-list.rev1.txt", "02-user-notes.rev1.txt", "index.txt"]
-  })
-}
-
-test "a refile follows a clerk rule, and one without it brings the revision back" {
-  with_tool(() => {
-    print(by_jb + by_mary)
-    file_into()
-    empty_print_file()
-    write_file("clerks", user_rule)
-    refile(" --headings clerks", 2, 0)
-    expect_duplicate()
-    expect ledger_file().contains(by_jb)
-
-    refile("", 2, 0)
-    expect names() == two_ledgers and visible()[1].1.contains(by_mary)
   })
 }
 

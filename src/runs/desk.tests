@@ -5,7 +5,7 @@ import server/scenarios {
   CommandResult, becomes_true, main_host, read_file, read_file_bytes, run_command, write_file,
 }
 import ../main
-import ../samples { odd_rules, page }
+import ../samples { odd, odd_arrivals, odd_rules, page, reprint, smith }
 
 pub const night = "sunrise-inn/2027-01-08"
 
@@ -25,6 +25,9 @@ pub const leftover_files: List<Text> = [
 
 // This stops in a heading, so a leftover is shown that has to be taken back.
 pub const first_part: Text = page("1 OF 2", "a") + "SUNRISE INN"
+
+pub const three_odd_pages: Text =
+  [odd, odd_arrivals, reprint(odd)].map(top => "{top}{smith}\x0c").join("")
 
 pub fn with_tool(scene: fn()) {
   scenarios.run(main.main, autostart: false, files: [("print", "")], scene)
