@@ -32,11 +32,11 @@ test "a clerk rule hides no changed figure" {
   expect Place.row.revisions(first, again) == 2
 }
 
-test "nor a count in a heading" {
+test "a clerk rule hides no changed count in a heading" {
   expect Place.beside.revisions("USER: JB 3 VOIDS", "USER: JB 4 VOIDS") == 2
 }
 
-test "but a code or a name may still change" {
+test "a clerk's code or name may change without making a revision" {
   (place, first, again) = each(
     (Place.beside, "USER 1042", "USER 1077"),
     (Place.beside, "USER: JB    SHIFT 1", "USER:   MARY K  SHIFT 1"),
@@ -101,7 +101,7 @@ test "a number counts wherever it is on a clerk's line, unless it's a code" (
   }
 }
 
-test "so does its sign" {
+test "a sign beside a number in a clerk's name counts" {
   signed = each("- 59", "59 -", "59-", "59 CR", "59 DR")
   expect each(Place.all).revisions("USER: JB 59", "USER: JB {signed}") == 2
 }

@@ -32,14 +32,14 @@ test "a clerk's name below the heading doesn't count, and nor does the spacing o
   expect with_rows(first, again, "") == 2
 }
 
-test "the name ends at a gap or a label, and the rest of its line counts" {
+test "a clerk's name ends at a gap or a label, and the rest of its line counts" {
   rest = each("  SHIFT A%", " SHIFT: %", " PAGE %", " TIME 06:3%", " BUS DATE 01/0%/27", " PG %")
   (first, again) = ("USER: JB  {rest}".replace("%", "1"), "USER: MARY K{rest}")
   expect with_rows(first, again.replace("%", "1"), rules + "\npage PG") == 1
   expect with_rows(first, again.replace("%", "2"), rules + "\npage PG") == 2
 }
 
-test "so do the labels on its line, and words that don't follow a clerk's label" {
+test "the labels on a clerk's line count, and so do words that don't follow a clerk's label" {
   (first, again) = each(
     ("USER: JB   DATE 01/09/27", "USER: JB   RUN 01/09/27"),
     ("USER: JB", "Prepared by JB"),
@@ -51,7 +51,7 @@ test "so do the labels on its line, and words that don't follow a clerk's label"
   expect with_rows(first, again) == 2
 }
 
-test "another label that begins with the clerk's is still that label" {
+test "a night's label that begins with a clerk's label still gives the night's date" {
   expect with_rows("USER DATE 01/08/27", "USER DATE 01/07/27", "clerk USER\nnight USER DATE") == 2
 }
 
@@ -66,7 +66,7 @@ test "below the heading, a clerk may go by a code that's one space after a colon
   }
 }
 
-test "but a figure in the clerk's column still counts" {
+test "a figure in the clerk's column counts" {
   row = each(
     "USER FEE 5?.00",
     "USER COUNT 1?",

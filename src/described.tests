@@ -91,7 +91,7 @@ test "no label takes a name's last words from across a gap, however long it is" 
     == ("SUN INN", title, business_night)
 }
 
-test "but its first word may stand alone" {
+test "a described label's first word may stand alone in its column" {
   expect filed("SUN INN  SALES  PAGE 1\nFOR   NIGHT OF 01/08/27", "night FOR NIGHT OF")
     == ("SUN INN", "SALES", business_night)
 }
@@ -167,7 +167,7 @@ test "an abandoned picture doesn't swallow a page that has a described label" (l
   expect capture("{logo}{dots}\n{text}", none, labels.rules) == capture(text, none, labels.rules)
 }
 
-test "nor one whose label is in bold, or in code page 437" {
+test "an abandoned picture doesn't swallow a page whose described label is in bold, or in code page 437" {
   number = each(concat(["\x1bEPág 1"]), concat(["P", [0xa0], "g:1"]))
   text = concat(["SUN INN  SALES  BUS DATE 01/08/27  ", number, "\n\x0c"])
   expect capture(concat([logo, text]), none, "page PÁG") is [:page(_)]

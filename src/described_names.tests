@@ -23,7 +23,7 @@ table Column | text: Str {
 const column_rules =
   "hotel 21 PALMS HÔTEL\nskip na0*\nskip 12 Main St Dayton OH\nskip 4.*\nskip your night audit"
 
-test "the columns may come in any order" (places: [u8; 9], breaks: [Bool; 9]) {
+test "a described heading's columns may come in any order" (places: [u8; 9], breaks: [Bool; 9]) {
   var heading = ""
   for at, column in Column.all.sorted_by(each => places[Int(each)]) {
     heading.add("{column.text}{if at < 7 and breaks[at] { "\n" } else { "   " }}")
@@ -35,12 +35,12 @@ test "the columns may come in any order" (places: [u8; 9], breaks: [Bool; 9]) {
   expect found.content != page_under(heading.replace("NA010", "NA011"), column_rules)?.content
 }
 
-test "a rule is for a column that has just its words" {
+test "a hotel or skip rule is for a column that has just its words" {
   column = each("SUN INN ANNEX", "OLD SUN INN", "SUN INNS", "SUN")
   expect names("SALES   {column}", "{each("hotel", "skip")} SUN INN") == ("SALES", column)
 }
 
-test "decoration, punctuation and a label in the column before make no difference" {
+test "a hotel or skip rule matches despite decoration, punctuation or a label in the column before" {
   column = each("*** SUN INN ***", "HOTEL:   SUN INN", "SITE:   SUN INN", "HOTEL: 42   SUN INN")
   expect names(each("SALES   {column}", "{column}   SALES"), "hotel Sun Inn.")
     == ("SUN INN", "SALES")
@@ -76,7 +76,7 @@ test "a row is compared as it is, whatever the rules say of its columns" {
   expect page_under(heading, "hotel HARBOR INN\nskip NA0*") == page_under(heading, "")
 }
 
-test "wherever such a job is abandoned, the next job's page is found" {
+test "wherever a job with a described heading is abandoned, the next job's page is found" {
   abandoned = "{odd}104  SMITH  59.00\n"
 
   // A shorter page may be taken for a footer, as README.md says.

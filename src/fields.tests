@@ -8,7 +8,7 @@ fn values(line: Str, section: Section = :heading) -> List<Text> {
   scan(line, Style.new(), section).map(field => field.value)
 }
 
-test "page numbers" {
+test "a page number is read in each of its forms" {
   expect kinds(each("PAGE 2", "Page:2", "PAGE:    002", "PAGE #2"))
     == [:page(PageNumber { number: 2, total: none })]
   expect kinds(each("PAGE 2 OF 13", "page 2/13", "PAGE   2 OF  13", "PAGE 2 / 13"))
@@ -20,7 +20,7 @@ test "a page number that can't be read isn't guessed" {
   expect not kinds(line).any(kind => kind is :page(_))
 }
 
-test "business dates" {
+test "a business date is read in each of its forms" {
   label = each("BUSINESS DATE ", "Business Date:", "AUDIT DATE:   ", "BUS. DATE ")
   date = each("01/08/27", "1/8/2027", "2027-01-08", "08-Jan-27")
   expect kinds(label + date) == [:night(business_night)]
@@ -60,7 +60,7 @@ test "other dates and times aren't taken for the printing time" {
     == [:some_time, :name, :some_time]
 }
 
-test "names, with or without a label" {
+test "a name is read with or without a label" {
   expect kinds("HOTEL ASTOR   REPORT:  ARRIVALS   USER:  JB") == [:name, :title, :other]
   expect values("Hotel: Café  Report: Guest Ledger PAGE 1") == ["Café", "Guest Ledger", "1"]
   expect kinds("*** ARRIVALS ***") == [:other, :name]

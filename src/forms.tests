@@ -21,7 +21,7 @@ test "stray blank lines cost no report a row" {
   }
 }
 
-test "so a reprint is a revision just when its last row has changed" {
+test "after stray blank lines, a reprint is a revision just when its last row has changed" {
   reprints = reprint(full_form(0) + full_form(1).replace("155  59.00", "155  61.00"))
   files = file_names(capture("\n".repeat(10) + full_forms(0, 100) + reprints, 66))
   expect files.size == 102
@@ -81,7 +81,7 @@ test "whatever blank lines come between jobs, a page has all its own lines, and 
   }
 }
 
-test "they don't make a page whole that stopped above the last six lines of its form" {
+test "stray blank lines don't make a page whole that stopped above the last six lines of its form" {
   (stray, size) = ("\n".repeat(each(0..66)), each(5, 20, 36, 56, 59))
   stopped = full_form(0).lines()[..size].join("\n") + "\n"
   expect capture(stray + stopped + each("", full_form(1)), 66) is [:page(found), ..]
@@ -101,7 +101,7 @@ test "a ruled line above a heading isn't stray" {
     and found.text == form.trim_end()
 }
 
-test "nor does one that a jam left above stray lines cost a row" {
+test "a ruled line that a jam left above stray blank lines costs the next page no row" {
   jammed = "\n".repeat(30) + head + "-----\n"
   expect capture(jammed + "\n".repeat(10) + full_form(1), 66) is [:page(_), :page(found)]
     and found.text.count("ROOM") == 56

@@ -110,7 +110,7 @@ test "a change on any page makes a revision, even a row more or less at the foot
   expect roles(jobs(["a b c", changed])) == ["original", "revision"]
 }
 
-test "so does a row more or less in a report that never says where it ends" {
+test "a row more or less makes a revision of a report that never says where it ends" {
   expect outline(page("1", "a\r\nb") + page("1", "a")) == ["a/b?", "a?"]
   expect outline(page("1", "a") + page("1", "a\r\nb")) == ["a?", "a/b?"]
 }

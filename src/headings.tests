@@ -12,7 +12,7 @@ const usual = """
   BUSINESS DATE 01/08/27
   """
 
-test "the fields may be laid out in many ways" {
+test "a heading's fields may be laid out in many ways" {
   layout = each(
     usual,
     usual.replace("GUEST LEDGER  ", "*** Guest Ledger (continued) ***  "),
@@ -42,14 +42,14 @@ test "a row that begins with a time isn't part of the heading" {
   expect size_of("{usual}\n06:30   104") == 3
 }
 
-test "nor is a row that looks like a printing time, once the heading has one" {
+test "a row that looks like a printing time isn't part of a heading that has one" {
   printed = each("01/09/27 02:14", "02:14", "09JAN27 0214", "09.01.27 02.14")
   row = each("PRINTED 12", "TIME 1.50", "RUN 12", "SAT 06:30", "JAN 9 120", "RUN 09JAN27 59.00")
   page = usual.replace("01/09/27 02:14", printed) + "\n{row}"
   expect size_of(page) == 3 and heading_of(page).printed_at == printed
 }
 
-test "but the other half of its printing time is" {
+test "a line with the other half of the printing time is part of the heading" {
   (first, second, both) = each(
     ("DATE 01/09/27", "TIME 0214", "01/09/27 0214"),
     ("DATE PRINTED: 01/09/27", "TIME PRINTED: 02:14", "01/09/27 02:14"),

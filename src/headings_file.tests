@@ -9,7 +9,7 @@ test "comments and blank lines are skipped, and any editor's line ends will do" 
   expect parse("").is_empty()
 }
 
-test "a bad line is refused, with its number" {
+test "a headings file's bad line is refused, with its number" {
   expect parse("page PG\n{each("color RED", "pages PG", "pag")}") fails BadLine {
     number: 2,
     problem: :unknown_keyword,
@@ -22,7 +22,7 @@ test "a bad line is refused, with its number" {
   }
 }
 
-test "so are the same words under two keywords, however they're written" {
+test "the same words under two keywords are refused, however they're written" {
   expect parse("page N° É\n#\nprinted {each("n° é", "N°   É:")}") fails BadLine {
     number: 3,
     problem: :other_keyword(1),
@@ -36,7 +36,7 @@ test "only ASCII's spaces separate words" {
   expect parse("page {words}") == [Rule { keyword: :page, words }]
 }
 
-test "any file is read or refused" (contents: List<u8>) {
+test "any headings file is read or refused" (contents: List<u8>) {
   _ = parse(contents) catch bad {
     expect 1 <= bad.number <= contents.count(byte => byte == '\n') + 1
     return

@@ -52,7 +52,7 @@ fn expect_only_time_left_out(rest: Rest, first: (Text, Text), again: (Text, Text
   expect revisions(original + reprint.replace("%", "2")) == 2
 }
 
-test "a labeled time there supplies what the heading lacks" (
+test "a labeled time in a heading's last line supplies what the heading lacks" (
   label: Label,
   day: Day,
   hour: Hour,
@@ -75,7 +75,7 @@ fn written(above: Str, last: Str, day: Str, hour: Str) -> (Text, Text) {
   (above.replace("<D>", day).replace("<H>", hour), last.replace("<D>", day).replace("<H>", hour))
 }
 
-test "so does one that has its date and its clock in one word" (rest: Rest) {
+test "a heading's last line may supply the date and the clock in one word" (rest: Rest) {
   expect_only_time_left_out(
     rest,
     ("", "RUN 2027-01-09T02:14:00Z"),
@@ -83,7 +83,7 @@ test "so does one that has its date and its clock in one word" (rest: Rest) {
   )
 }
 
-test "a time there that repeats the heading's is left out, however it's written" (
+test "a last line's repeat of the heading's time is left out, however it's written" (
   label: Label,
   own: (Day, Hour),
   day: Day,
@@ -112,14 +112,17 @@ test "a line that only happens to have the first printing's time makes no revisi
   expect revisions(each(first + again, again + first, first + first + again)) == 1
 }
 
-test "nor does one that has the printing time too" (day: Day, hour: Hour) {
+test "a last line with both a chance repeat and the printing time makes no revision" (
+  day: Day,
+  hour: Hour,
+) {
   last = "ARRIVAL DATE {day.first}  TIME <H>"
   first = written("PRINTED <D> <H>", last, day.first, hour.first)
   again = written("PRINTED <D> <H>", last, day.again, hour.again)
   expect revisions(ledger_with(first.0, first.1) + ledger_with(again.0, again.1)) == 1
 }
 
-test "any other date, clock or figure counts" {
+test "a date, clock or figure near the heading counts if it isn't the printing time" {
   (above, last) = each(
     ("PRINTED 01/09/27 0%:14", "\n0%:14  LEE"),
     ("PRINTED 01/09/27 0%:14", "ROOM  GUEST\n0%:14  LEE"),
@@ -140,7 +143,7 @@ test "any other date, clock or figure counts" {
   expect revisions(page.replace("%", "1") + page.replace("%", "2")) == 2
 }
 
-test "the halves may be on two such lines, and are recorded as the printing time" {
+test "the date and the clock may be on two last lines, and are recorded as the printing time" {
   page = ledger_with("", "DATE 01/09/27  CLERK JB\nTIME 2:14 AM  SHIFT 1")
   expect only_page(page)?.heading.printed_at == "01/09/27 2:14 AM"
   expect revisions(page + page.replace("01/09", "01/10").replace("2:14 AM", "3:14 PM")) == 1

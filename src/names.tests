@@ -87,7 +87,7 @@ test "a reprint reads the same, whatever its name ends with" (place: Place, star
 }
 
 // Such a line is only searched for the forms of time that a footer may have, as README.md says.
-test "a later title that begins like a printing time is whole too" {
+test "a title below the printing time is whole, though it begins like one" {
   title = "{each("RUN 2", "FOLIOS PRINTED 12", "SUNDAY 11:00")} {each(Last.all).text}"
   for column in [Column.date, :padded, :printed, :report, :wide_label] {
     expect filed(:second_time, "{title}  {column.first}")

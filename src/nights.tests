@@ -18,19 +18,19 @@ test "a clerk called NIGHT AUDIT gives no night" {
   expect filed(stream) == ["01-guest-ledger.rev1.txt", "01-guest-ledger.rev2.txt"]
 }
 
-test "nor does a title that ends in a night's label" {
+test "a title that ends in a night's label gives no night" {
   first =
     "SUNRISE INN   PAGE 1 OF 1\nREVENUE BY BUSINESS DATE    01/09/27 02:14\n{night_line}{body}"
   expect filed(first + first.replace("01/09/27 02:14", "01/10/27 09:00"))
     == ["01-revenue-by-business-date.rev1.txt"]
 }
 
-test "nor does the last audit's date" {
+test "the last audit's date gives no night" {
   expect filed("{hotel_line}{title_line}LAST AUDIT DATE 01/07/27\n{night_line}{body}")
     == ["01-guest-ledger.rev1.txt"]
 }
 
-test "but a heading's only night may follow its title" {
+test "a heading's only night may follow its title" {
   rows = each(
     "",
     "\nAUDIT DATE 01/07/27\n",
@@ -50,7 +50,7 @@ table Rival | text: Str {
   labeled   | "NOTE: NEXT @ DATE:  01/10/27"
 }
 
-test "wherever such a label is, the page reads as if it were other words" (
+test "wherever a night's label loses, the page reads as if it were other words" (
   rival: Rival,
   places: [u8; 4],
   breaks: [Bool; 4],
@@ -77,7 +77,7 @@ test "a blank line may come above the night, if the other date is in a column of
   expect filed("SUNRISE INN\n{title_line}{rival}\n\n{night_line}{body}").size == 1
 }
 
-test "of two labels that are alike, the first wins" {
+test "of two nights' labels that are placed alike, the first wins" {
   before = each("", "THIS ")
   expect filed(
     "{hotel_line}{title_line}{before}{night_line}{before}AUDIT DATE 01/07/27\n{body}"
@@ -91,12 +91,12 @@ test "the heading below an abandoned one isn't its night" {
     == ["sunrise-inn/2027-01-08", "sunrise-inn/2027-01-07"]
 }
 
-test "a label that loses isn't taken for a time zone" {
+test "a night's label that loses isn't taken for a time zone" {
   heading = "SUNRISE INN  NO SHOWS  PRINTED 0214 BDT: 01/07/27 PAGE 2\nBDT   01/08/27"
   expect page_under(heading, "night BDT")?.heading.printed_at == "0214"
 }
 
-test "nor does its date make a doubtful time a sure one" {
+test "a losing night's date doesn't make a doubtful time a sure one" {
   heading = "PRINTED 02:14  SUNRISE INN\nBDT 01/08/27\nNO SHOWS  PRINTED 0214 BDT 01/07/27 PAGE 2"
   expect page_under(heading, "night BDT")?.heading.printed_at == "02:14"
 }

@@ -24,7 +24,7 @@ test "a pass that would hide another gets its own line" {
   expect lines("104  59.00\r-----VOID-\nb") == ["104  59.00", "-----VOID-", "b"]
 }
 
-test "so does a single mark after a backspace, and its line goes on" {
+test "a single mark that would hide another after a backspace gets its own line, and the first line goes on" {
   expect lines("10\x08/ cat\x08r /\x080 +\x08-") == ["10 cat 0 +", "     r   -"]
   expect lines("_\x08AB\x08B 5\x086\x086\x087") == ["AB 5", "   6", "   7"]
 }
@@ -97,7 +97,7 @@ test "going back over a word is just like a carriage return" (under: Marks, over
     == lines("{first}\r{" ".repeat(first.size - count)}{second}")
 }
 
-test "so is going back over each character in turn" (under: Marks) {
+test "going back over each character in turn is just like a carriage return" (under: Marks) {
   (figure, over) = (without_moves(under).replace("_", "").replace(" ", ""), each("=", "Z"))
   expect lines(figure.bytes.map(mark => "{Char(mark)}\x08{over}").join(""))
     == lines("{figure}\r{over.repeat(figure.size)}")

@@ -48,7 +48,7 @@ test "wherever a job is abandoned, the next job's page is found" {
   expect captured.count(each => each is :page(one) and one.is_whole()) == 1
 }
 
-test "so is another hotel's" {
+test "another hotel's page is found below an abandoned job" {
   other = page("1", "a").replace("SUNRISE INN", "MOTEL 9")
   expect outline(printed("1", "SMITH  JOHN") + other) == ["{first} cut", "MOTEL 9, GUEST LEDGER 1"]
 }
@@ -60,7 +60,7 @@ test "a job that's abandoned in the middle of its logo doesn't take the next pag
     == ["{first} cut", "SUNRISE INN, ARRIVALS 1", "SUNRISE INN, ARRIVALS 2"]
 }
 
-test "nor does another printer's command that looks like a picture" {
+test "another printer's command that looks like a picture doesn't take the next page with it" {
   expect outline("\x1b(8U\r\n" + page("1", "a")) == [first]
 }
 
@@ -95,7 +95,7 @@ test "a footer or a row that looks like a heading doesn't start a page" {
   expect outline(page("1", body)) == [first]
 }
 
-test "nor does a footer that has END OF REPORT below it" {
+test "a footer that has END OF REPORT below it doesn't start a page" {
   footer = "SUNRISE INN  GUEST LEDGER  BUSINESS DATE 01/08/27   PAGE 1"
   expect outline(page("1", "a\r\n{footer}\r\nEND OF REPORT")) == [first]
 }
@@ -136,7 +136,7 @@ test "a heading that runs over the end of a form begins the next one" {
     == ["SUNRISE INN, ARRIVALS 1 cut", first, first, first, first]
 }
 
-test "even if the rest of it could be read as a heading with what follows" {
+test "a heading that runs over a form's end begins the next form, even if its rest could begin another heading" {
   upper = printed("1", "a\r\n".repeat(each(5, 6)) + "a", title: "ARRIVALS")
   middle = printed("1", each("", "ROOM   GUEST\r\n104    LEE"), title: "NO SHOWS")
   expect outline(
@@ -151,7 +151,7 @@ test "the printing time is no part of a page's content, and nor is bold type" {
   expect content_of(early) == content_of(late)
 }
 
-test "any other time is, and so is the column that a figure is in" {
+test "a row's time is part of a page's content, and so is the column that a figure is in" {
   (before, after) = each(
     ("104  WAKE UP  06:30", "104  WAKE UP  06:45"),
     ("AIRPORT RUN 06:30", "AIRPORT RUN 06:45"),
@@ -162,7 +162,7 @@ test "any other time is, and so is the column that a figure is in" {
   expect content_of(page("1", before)) != content_of(page("1", after))
 }
 
-test "and so is a figure right beside a printing time below the heading" {
+test "a figure right beside a printing time below the heading is part of the page's content" {
   row = each(
     "FOLIOS PRINTED 1%   02:14",
     "KEYS PRINTED   1%   01/09/27",

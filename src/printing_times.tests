@@ -127,7 +127,10 @@ test "a figure after the printing time always counts" (place: Place, stamp: Stam
     != place.stamped("{stamp.text()}{before}13").content
 }
 
-test "so does a figure below the heading, whatever comes before it" (place: Place, stamp: Stamp) {
+test "a figure below the heading counts, whatever time comes before it" (
+  place: Place,
+  stamp: Stamp,
+) {
   row = "{each("", "CHECK ")}{stamp.text()}"
 
   // A heading that has its date and time ends there, with or without a blank line.

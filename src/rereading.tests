@@ -95,7 +95,7 @@ test "an older version's leftover has no page break, but its last row counts" {
   expect file_names(again(again(older(capture(first + second))), odd_rules)).size == 3
 }
 
-test "its last line isn't believed as part of a heading" {
+test "the last line of an older version's leftover isn't believed as part of a heading" {
   broken = "SUNRISE INN  SALES  PAGE 1\nBUSINESS DATE 01/08/20"
   expect again(again(older(capture(broken)))) is [:leftover(_)]
 }

@@ -12,7 +12,7 @@ fn cut(stream: [u8], form_lines: FormLines? = none) -> Text {
 
 test "a form feed ends a sheet" { expect cut("a\r\nb\x0cc\x0cd") == "a\r\nb|c|d" }
 
-test "so does the last line of a form, if the length is known" {
+test "the last line of a form ends a sheet, if the length is known" {
   expect cut("a\nb\nc\nd\ne", 2) == "a\nb\n|c\nd\n|e"
   expect cut("a\nb\nc\n") == "a\nb\nc\n"
 }

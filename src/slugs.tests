@@ -1,4 +1,4 @@
 // An underscore could make two folders share their records.
-test "nor does any name give an underscore, a slash or a dot" (name: Text) {
+test "no name gives a slug with an underscore, a slash or a dot" (name: Text) {
   expect slug(name + each("", "_", "/", ".")).find_in(ascii_set("_/.")) is none
 }

@@ -111,7 +111,9 @@ test "a page is whole with up to two lines below its footer, however it's ended"
     and found.text == text.trim_end()
 }
 
-test "any other heading in another layout starts a page" (space: Space) {
+test "a heading in another layout starts a page, unless it has all the marks of a footer" (
+  space: Space,
+) {
   line = "SUNRISE INN  GUEST LEDGER  PAGE 1  BUSINESS DATE 01/08/27\n"
   other = line.replace("SUNRISE", "HARBOR")
   second = each(
@@ -126,7 +128,7 @@ test "any other heading in another layout starts a page" (space: Space) {
   expect as_read(first + second) == as_read(first) + as_read(second)
 }
 
-test "so does a short reprint, even below a heading that lacks its last line" {
+test "a short reprint starts a page, even below a heading that lacks its last line" {
   heading = "TIME 02:14\nSUNRISE INN\nGUEST LEDGER  PAGE 1\nBUSINESS DATE 01/08/27\n"
   (first, second) = (heading + each("", "USER: JB\n\nA\n"), "{heading}USER: JB\n\nA\n\x0c")
   expect as_read(first + second).map(found => found.2) == [false, true]

@@ -28,7 +28,7 @@ fn file_forms() {
   expect run_command("print out --once --form-lines 20").exit_code == 0
 }
 
-test "the options for dates and for paper without form feeds" {
+test "--day-first and --form-lines are followed, and a form of no lines is refused" {
   with_tool(() => {
     print(printed("1 OF 2", "a") + printed("2 OF 2", "b"))
     expect run_command("print out --once --day-first --form-lines 5") == CommandResult {}
@@ -90,7 +90,7 @@ test "without form feeds, a page is complete just when it has all its rows, what
   })
 }
 
-test "forms are counted from their headings when the day comes first, too" {
+test "forms are counted from their headings under --day-first" {
   with_tool(() => {
     print("{head}{smith}{arrivals}{smith.repeat(7)}TOTAL  413.00\n".replace("01/08/27", "25/01/27"))
     expect run_command("print out --once --day-first --form-lines 12") == CommandResult {}

@@ -91,7 +91,7 @@ test "a date beside the title isn't the business date" {
   })
 }
 
-test "so a heading with no other date makes a leftover" {
+test "a heading whose only date is beside its title makes a leftover" {
   with_tool(() => {
     print(without_night("NIGHT AUDIT    DATE: 01/09/27"))
     file_into()
@@ -109,7 +109,7 @@ test "a reprint is a duplicate when its printing time is beside its title" {
   })
 }
 
-test "a page that adds (CONTINUED) to such a title is in the same report" {
+test "a page that adds (CONTINUED) to a title that ends in REPORT is in the same report" {
   with_tool(() => {
     print(titled("SHIFT REPORT    PRINTED 02:14", "1 OF 2"))
     print(titled("SHIFT REPORT (CONTINUED)    PRINTED 02:14", "2 OF 2"))
@@ -155,7 +155,7 @@ test "words one space apart make a label beside a title" {
   })
 }
 
-test "so does a first word that stands alone in its column" {
+test "a word that stands alone in its column makes a label with the next column's first" {
   with_tool(() => {
     print(titled("GUEST LEDGER    RUN  DATE 01/09/27").replace("BUSINESS DATE", "BUSINESS  DATE"))
     file_into()

@@ -75,7 +75,7 @@ test "whatever fails, a manager's file that has a name the follower needs stays"
   })
 }
 
-test "so does one that's saved afterward, under a name that the run was taking or giving up" {
+test "a manager's file stays if it's saved after a failed run, under a name that the run was taking or giving up" {
   with_tool(() => {
     file_first_of_two_pages()
     simulate(() => { _ = run_command("print out --once") })
@@ -83,7 +83,7 @@ test "so does one that's saved afterward, under a name that the run was taking o
   })
 }
 
-test "and one that's saved in the middle of a run" {
+test "a manager's file stays if it's saved in the middle of a run" {
   operations = 200
   operation = each(1..=operations)
   with_tool(() => {

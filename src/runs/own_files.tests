@@ -64,7 +64,7 @@ test "the follower refuses to read its own output" {
   })
 }
 
-test "it refuses each file that it made, by any name" (pick: u8, route: Route) {
+test "the follower refuses to read each file that it made, by any name" (pick: u8, route: Route) {
   with_tool(() => {
     file_two_hotels_and_a_letter()
     made = all_files()
@@ -72,7 +72,7 @@ test "it refuses each file that it made, by any name" (pick: u8, route: Route) {
   })
 }
 
-test "and one that's gone for now, since it would be written over" {
+test "the follower refuses a file of its own that's gone for now, since it would be written over" {
   with_tool(() => {
     file_two_hotels_and_a_letter()
     remove_file("out/{night}/index.txt")
@@ -80,7 +80,7 @@ test "and one that's gone for now, since it would be written over" {
   })
 }
 
-test "it reads any other file in its folder, and doesn't change it" {
+test "the follower reads a file in its folder that isn't its own, and doesn't change it" {
   path = each(
     "out/print",
     "out/.follower-print",

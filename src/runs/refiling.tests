@@ -177,7 +177,7 @@ test "whatever fails during a refile, the next run leaves the old pages all as t
   })
 }
 
-test "so it does when the refile empties folders, and has new printing to file" {
+test "whatever fails, a refile is all or nothing when it empties folders and has new printing to file" {
   set_time_limit(120s)
   with_tool(() => {
     write_file("print", "{odd}{smith}\x0c")
