@@ -1,7 +1,9 @@
 // These tests run the real main on a simulated machine, as do those in runs/.
 import server/scenarios { CommandResult, read_file, run_command }
-import ./runs/desk { empty_print_file, file_into, index, names, print, visible, with_tool }
-import ./samples { page, printed }
+import ./runs/desk {
+  empty_print_file, file_into, index, names, print, two_ledgers, visible, with_tool,
+}
+import ./samples { ledger, page, printed, reprint }
 
 with scenarios
 
@@ -113,5 +115,16 @@ test "the folders are the same however the printing is split between runs" (cuts
 
     file_into("at-once")
     expect visible() == visible("at-once") and visible().size == 7
+  })
+}
+
+test "going back to earlier figures marks that revision as the one printed last" {
+  with_tool(() => {
+    print(ledger + reprint(ledger).replace("59.00", "61.00") + ledger.replace("02:14", "04:14"))
+    file_into()
+    expect names() == two_ledgers and index().count("<- printed last") == 1
+    entry = index().split_text("\n\n").list()[1]
+    expect entry.starts_with("01-guest-ledger.rev1.txt  <- printed last\n")
+    expect entry.ends_with("- duplicate: page 1, printed 01/09/27 04:14 (#3)")
   })
 }

@@ -103,3 +103,18 @@ test "a refile follows a clerk rule, and one without it brings the revision back
     expect names() == two_ledgers and visible()[1].1.contains(by_mary)
   })
 }
+
+test "a clerk's line counts if it has a currency sign, and so does what's beside a number in the name" {
+  (first, again) = each(
+    ("USER FEE £59", "USER TAX £59"),
+    ("USER FEE ¥59", "USER TAX ¥59"),
+    ("USER JB 59", "USER JB + 59"),
+    ("USER JB JAN 9", "USER JB FEB 9"),
+    ("Prepared by JB on 01/09/27 02:14", "Prepared by JB on 01/09/27 03:14"),
+  )
+  with_tool(() => {
+    print("{head}{first}\n\x0c{reprint(head)}{again}\n\x0c")
+    file_with("clerk USER\nclerk PREPARED BY")
+    expect names() == two_ledgers
+  })
+}

@@ -1,7 +1,9 @@
 // Files pages whose headings have their titles and printing times in all sorts of places.
 import server/scenarios
-import ./desk { file_into, index, names, one_ledger, print, visible, with_tool }
-import ../samples { head, night_line, reprint, smith }
+import ./desk {
+  file_into, file_with, index, leftover_files, names, one_ledger, print, visible, with_tool,
+}
+import ../samples { head, hotel_line, ledger, night_line, reprint, smith }
 
 with scenarios
 
@@ -21,6 +23,12 @@ fn with_fourth_line(line: Str) -> Text { head.replace("\n\n", "\n{line}\n\n") + 
 
 const clerks_page: Text =
   "SUNRISE INN   PAGE 1 OF 1\nGUEST LEDGER\n{night_line}TIME 02:14  CLERK JB\n\n{smith}\x0c"
+
+// Returns the reason that's given for each page, all of which have to be leftovers.
+fn reasons() -> List<Text> {
+  expect names() == leftover_files
+  visible()[0].1.lines().filter_map(line => line.cut_text("): ").1.map(reason => copy reason))
+}
 
 test "a reprint is a duplicate, in each way of writing its printing time" {
   (first, second) = each(
@@ -187,5 +195,66 @@ test "the rest of a heading's last line still counts, and so does another time t
     print(stream)
     file_into()
     expect names() == ["01-guest-ledger.rev1.txt", "01-guest-ledger.rev2.txt", "index.txt"]
+  })
+}
+
+test "a title's later pages may say that they're continued in several ways" {
+  title = "GUEST LEDGER {each("(CONT'D)", "(CONT.)", "(CONT)", "CONTINUED")}"
+  with_tool(() => {
+    print(ledger.replace("1 OF 1", "1 OF 2"))
+    print(ledger.replace("1 OF 1", "2 OF 2").replace("GUEST LEDGER", title))
+    file_into()
+    expect names() == one_ledger and index().contains("revision 1: complete, 2 pages")
+  })
+}
+
+test "the title and the hotel may be labeled TITLE: and PROPERTY:" {
+  with_tool(() => {
+    print("TITLE: Guest Ledger   PAGE 1 OF 1\nPROPERTY: SUNRISE INN\n")
+    print("BUSINESS NIGHT 2027-01-08\n\n{smith}\x0c")
+    file_into()
+    expect names() == one_ledger
+  })
+}
+
+test "the index of the leftovers says what's wrong with each heading" {
+  with_tool(() => {
+    print(ledger.replace("1 OF 1", "3 OF 2"))
+    print(ledger.replace("GUEST LEDGER", ""))
+    print(ledger.replace("PAGE 1 OF 1", ""))
+    print(ledger.replace(night_line, "PRINTED 03:14\n{night_line}"))
+    file_into()
+    expect reasons() == [
+      "its page number is impossible",
+      "its heading doesn't name a hotel and a report",
+      "its heading has no page number",
+      "its heading has run into another",
+    ]
+  })
+}
+
+test "a heading has to fit in eight lines, counting blank ones" {
+  blanks = each(5, 6)
+  with_tool(() => {
+    print(ledger.replace(hotel_line, hotel_line + "\n".repeat(blanks)))
+    file_into()
+    if blanks == 5 {
+      expect names() == one_ledger
+    } else {
+      expect reasons() == ["its heading has no business date"]
+    }
+  })
+}
+
+test "a heading that begins with a number makes a leftover, unless a rule skips the number" {
+  is_skipped = each(false, true)
+  with_tool(() => {
+    print("0412  {ledger}")
+    file_with(if is_skipped { "skip 0412" } else { "" })
+    if is_skipped {
+      expect names() == one_ledger
+    } else {
+      expect reasons() == ["it has no heading"]
+    }
   })
 }

@@ -2,9 +2,9 @@
 import server/scenarios
 import ./desk {
   cut_ledger_and_arrivals, file_into, ledger_file, leftover_files, leftovers, names, one_ledger,
-  print, two_ledgers, visible, with_tool,
+  print, two_ledgers, undisturbed, visible, with_tool,
 }
-import ../samples { arrivals, head, reprint, reset, smith }
+import ../samples { arrivals, head, ledger, reprint, reset, smith }
 
 with scenarios
 
@@ -105,5 +105,22 @@ test "a reprint that strikes a figure out is a revision, but not one that's bold
     print("{head}{first}\n\x0c{reprint(head)}{again}\n\x0c")
     file_into()
     expect names() == files
+  })
+}
+
+test "slashes over zeros get a line of their own after a carriage return" {
+  slashes = " ".repeat(10) + "//"
+  with_tool(() => {
+    print("{head}SMITH  59.00\r{slashes}\n\x0c")
+    file_into()
+    expect ledger_file().ends_with("\n{smith}{slashes}\n\x0c")
+  })
+}
+
+test "a command with three arguments leaves nothing, even if one is a form feed" {
+  with_tool(() => {
+    print("{head}SMITH  \x1bX\x01\x0c\x0059.00\n\x0c")
+    file_into()
+    expect visible() == undisturbed(ledger)
   })
 }
