@@ -21,7 +21,8 @@ import ./sheets { Cutter, Sheet }
 // A backlog is filed in batches of about this size, to keep it out of memory.
 const batch_bytes = 16 << 20
 
-pub data Layout { style: Style, form_lines: FormLines? }
+// What the command line says about how to read the printing.
+pub data ReadOptions { style: Style, form_lines: FormLines? }
 
 // - `unfinished` has the pages of the paper that's still in the printer. They're shown, since no
 //   page break may ever come, and are read again when there's more.
@@ -78,10 +79,10 @@ fn Progress.is_numbered(self) -> Bool {
 fn Progress.save(self, own: Records) { own.save("progress", bytes.encode(self)) }
 
 // Files all that's in the inbox. A folder that can't be written doesn't hold up the others.
-pub fn Progress.catch_up(edit self, top: io.Folder, own: Records, layout: Layout) {
+pub fn Progress.catch_up(edit self, top: io.Folder, own: Records, options: ReadOptions) {
   @remove_other_editions(own)
   while inbox.numbers(own).last() is some(newest) and newest >= @next_chunk {
-    @file_batch(own, newest, layout)
+    @file_batch(own, newest, options)
   }
 
   @show_stale(top, own)
@@ -119,7 +120,7 @@ spec fn was_shown(path: Str) -> Bool {
 }
 
 // Files some or all of the chunks up to `newest`.
-fn Progress.file_batch(edit self, own: Records, newest: Int, layout: Layout) {
+fn Progress.file_batch(edit self, own: Records, newest: Int, options: ReadOptions) {
   // No chunk is removed until the progress past it has been saved.
   claim before inbox.remove_before(_, kept) {
     last Progress.save(saved, _) returned _ and kept < saved.next_chunk
@@ -148,7 +149,7 @@ fn Progress.file_batch(edit self, own: Records, newest: Int, layout: Layout) {
     size += chunk.addition.bytes.size
 
     // allow(slow-guard): it only loops over the pages that are still in the printer.
-    finished.append(next.read(chunk, layout))
+    finished.append(next.read(chunk, options))
     _ = tasks.yield_now()  // Capturing mustn't have to wait for a backlog.
   }
 
@@ -222,7 +223,7 @@ fn Progress.shelve(self, own: Records, finished: [Captured]) {
 }
 
 // Returns the pages that the chunk finishes.
-fn Progress.read(edit self, chunk: Chunk, layout: Layout) -> List<Captured> {
+fn Progress.read(edit self, chunk: Chunk, options: ReadOptions) -> List<Captured> {
   require @is_numbered()
   claim @is_after(old self, result) and @edition == old @edition
   claim are_numbered_from(@unfinished, @next_serial)
@@ -236,24 +237,24 @@ fn Progress.read(edit self, chunk: Chunk, layout: Layout) -> List<Captured> {
   // elsewhere.
   claim every one in old @unfinished + @unfinished { @stale.has(folders.folder_of(one)) }
 
-  form = layout.form_lines.map(lines => Form { lines, style: layout.style })
+  form = options.form_lines.map(lines => Form { lines, style: options.style })
   held = @cutter.in_progress(form)
   var done = List<Sheet>()
 
   // Bytes may have been lost in the emptying, so what follows can't be joined to the same page.
   if chunk.addition.is_restart { done.append(@cutter.tear_off(form)) }
-  done.append(@cutter.feed(chunk.addition.bytes, form, layout.style))
+  done.append(@cutter.feed(chunk.addition.bytes, form, options.style))
 
   // Paper that came out with nothing added stays as it was filed, whatever this run's options are.
   is_unchanged = done.first_items(held.size) == held
   var finished: List<Captured> = if is_unchanged { copy @unfinished } else { [] }
   unread = if is_unchanged { done[held.size..] } else { done[..] }
   finished.append(
-    pages.read_sheets(unread, @next_serial + finished.size, chunk.captured_on, layout.style)
+    pages.read_sheets(unread, @next_serial + finished.size, chunk.captured_on, options.style)
   )
   @next_serial += finished.size
   unfinished =
-    pages.read_sheets(@cutter.in_progress(form), @next_serial, chunk.captured_on, layout.style)
+    pages.read_sheets(@cutter.in_progress(form), @next_serial, chunk.captured_on, options.style)
   mark_folders(edit @stale, @unfinished)
   mark_folders(edit @stale, finished)
   mark_folders(edit @stale, unfinished)

@@ -3,7 +3,7 @@
 import io
 import tasks
 import unix { Watch, Watcher }
-import ./filing { Layout, Progress, Tally }
+import ./filing { ReadOptions, Progress, Tally }
 import ./home
 import ./inbox { Capturer }
 import ./records { Records }
@@ -16,7 +16,7 @@ const filing_interval = 1s
 pub const last_round = 10s
 
 // `top` is `folder`, opened.
-pub fn run(print_file: Path, folder: Path, top: io.Folder, own: Records, layout: Layout) {
+pub fn run(print_file: Path, folder: Path, top: io.Folder, own: Records, options: ReadOptions) {
   var capturer = Capturer.resume(own, print_file)
   _ = home.while_in_place(
     folder,
@@ -24,7 +24,7 @@ pub fn run(print_file: Path, folder: Path, top: io.Folder, own: Records, layout:
     own,
     () => tasks.all(
       () => keep_capturing(edit capturer, print_file, own),
-      () => keep_filing(top, own, layout),
+      () => keep_filing(top, own, options),
     ),
   )
 
@@ -33,7 +33,7 @@ pub fn run(print_file: Path, folder: Path, top: io.Folder, own: Records, layout:
       folder,
       top,
       own,
-      () => finish(edit capturer, top, own, layout, refiles: false),
+      () => finish(edit capturer, top, own, options, refiles: false),
     )
   })
 }
@@ -44,11 +44,11 @@ pub fn run_once(
   folder: Path,
   top: io.Folder,
   own: Records,
-  layout: Layout,
+  options: ReadOptions,
   refiles: Bool,
 ) -> Tally? {
   var capturer = Capturer.resume(own, print_file)
-  home.while_in_place(folder, top, own, () => finish(edit capturer, top, own, layout, refiles))
+  home.while_in_place(folder, top, own, () => finish(edit capturer, top, own, options, refiles))
 }
 
 // What was captured earlier is filed even if the print file can't be read now.
@@ -56,14 +56,14 @@ fn finish(
   edit capturer: Capturer,
   top: io.Folder,
   own: Records,
-  layout: Layout,
+  options: ReadOptions,
   refiles: Bool,
 ) -> Tally? {
   var failure: io.Error? = none
   capturer.catch_up(own) catch e { failure = e }
   var progress = Progress.resume(own)
-  tally = if refiles { some(progress.refile(own, layout)) } else { none }
-  progress.catch_up(top, own, layout)
+  tally = if refiles { some(progress.refile(own, options)) } else { none }
+  progress.catch_up(top, own, options)
   if failure is some(e) { fail e }
   tally
 }
@@ -78,10 +78,10 @@ fn keep_capturing(edit capturer: Capturer, print_file: Path, own: Records) {
   }
 }
 
-fn keep_filing(top: io.Folder, own: Records, layout: Layout) {
+fn keep_filing(top: io.Folder, own: Records, options: ReadOptions) {
   var progress = Progress.resume(own), trouble = Trouble { job: "filing" }
   while tasks.sleep(filing_interval) is :woke {
-    trouble.attempt(() => progress.catch_up(top, own, layout))
+    trouble.attempt(() => progress.catch_up(top, own, options))
   }
 }
 

@@ -4,7 +4,7 @@ import cli
 import io
 import sockets
 import ./fields { Rule, Style }
-import ./filing { Layout }
+import ./filing { ReadOptions }
 import ./follow
 import ./forms { FormLines }
 import ./headings_file { BadLine }
@@ -70,18 +70,18 @@ fn run(options: Options) -> u8 {
     return io.report(1, "print-follower: {options.print_file} is one of the follower's own files")
   }
 
-  layout = Layout {
+  read_options = ReadOptions {
     style: Style.new(if options.day_first { :day_first } else { :month_first }, rules),
     form_lines: options.form_lines,
   }
 
   if options.once or options.refile {
-    if follow.run_once(print_file, folder, top, own, layout, options.refile) is some(tally) {
+    if follow.run_once(print_file, folder, top, own, read_options, options.refile) is some(tally) {
       Console.print("refiled: {tally.in_reports} in reports, {tally.in_leftovers} in leftovers")
     }
   } else {
     _ = sockets.until_signal([:int, :term, :hup], follow.last_round + 5s, () => {
-      follow.run(print_file, folder, top, own, layout)
+      follow.run(print_file, folder, top, own, read_options)
     })
   }
 

@@ -6,7 +6,7 @@ pub data Tally { in_reports: Int, in_leftovers: Int }
 
 // Also files all that's in the inbox, since that may have the rest of a page that's being refiled.
 // The folders are left stale.
-pub fn Progress.refile(edit self, own: Records, layout: Layout) -> Tally {
+pub fn Progress.refile(edit self, own: Records, options: ReadOptions) -> Tally {
   // The shelves that are in use aren't written to.
   claim before Shelf.save(_, _, edition, _) { edition != old @edition }
 
@@ -31,14 +31,14 @@ pub fn Progress.refile(edit self, own: Records, layout: Layout) -> Tally {
   paths = @shelved_paths(own)
   today = time.date(Clock.now())
   var filed = @all_finished(own, paths) + @unfinished
-  rereading.drop_false_breaks(edit filed, today, layout.style)
+  rereading.drop_false_breaks(edit filed, today, options.style)
   shelved = filed.size - @unfinished.size
-  var finished = rereading.read_again(filed[..shelved], 1, today, layout.style)
+  var finished = rereading.read_again(filed[..shelved], 1, today, options.style)
   var next = Progress {
     ..self,
     edition: @edition + 1,
     next_serial: finished.size + 1,
-    unfinished: rereading.read_again(filed[shelved..], finished.size + 1, today, layout.style),
+    unfinished: rereading.read_again(filed[shelved..], finished.size + 1, today, options.style),
     latest_folder: finished.last().map(last => folders.folder_of(last)),
   }
 
@@ -51,7 +51,7 @@ pub fn Progress.refile(edit self, own: Records, layout: Layout) -> Tally {
     invariant next.has_just(finished) and has_all_read(finished) and next.edition == @edition + 1
     invariant every path in paths { next.stale.has(path) }
 
-    finished.append(next.read(inbox.load(own, next.next_chunk), layout))
+    finished.append(next.read(inbox.load(own, next.next_chunk), options))
   }
 
   own.make_part(shelves_of(next.edition))

@@ -1,10 +1,5 @@
 // Lemmas about where a piece of text ends up.
 
-pub proof fn inside(before: [u8], text: [u8], after: [u8], part: [u8]) {
-  require text.contains(part)
-  claim (before + text + after).contains(part)
-}
-
 pub proof fn at_start(text: [u8], part: [u8]) {
   require text.starts_with(part)
   claim text.contains(part)
@@ -14,16 +9,6 @@ pub proof fn added_to(text: [u8], part: [u8], after: [u8]) {
   claim (text + part + after).contains(part)
   claim every earlier: Text {
     if text.contains(earlier) { (text + part + after).contains(earlier) }
-  }
-}
-
-pub proof fn joined_has(texts: [Text], separator: Str, part: [u8]) {
-  require any text in texts { text.contains(part) }
-  claim texts.join(separator).contains(part)
-
-  if texts.size > 1 {
-    (before, last) = (texts[..texts.size - 1], texts[texts.size - 1])
-    if not last.contains(part) { joined_has(before, separator, part) }
   }
 }
 
