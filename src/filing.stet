@@ -11,10 +11,11 @@ import time
 import ./fields { Style }
 import ./folders
 import ./forms { Form, FormLines }
+import ./home { Home }
 import ./inbox { Chunk }
 import ./pages { Captured, are_numbered_from }
 import ./publish
-import ./records { Records }
+import ./records { Records, name_for, path_for }
 import ./rereading
 import ./sheets { Cutter, Sheet }
 
@@ -50,8 +51,8 @@ fn shelves_of(edition: Int) -> Text {
   if edition == 0 { "pages" } else { "pages/{edition}" }
 }
 
-fn Shelf.save(self, own: Records, edition: Int, path: Str) {
-  own.save(records.name_for(shelves_of(edition), path), bytes.encode(self))
+fn Shelf.save(self, records: Records, edition: Int, path: Str) {
+  records.save(name_for(shelves_of(edition), path), bytes.encode(self))
 }
 
 // The folders whose shelves the latest batch added to. It didn't count if `first_serial` is still
@@ -60,9 +61,12 @@ data Batch { first_serial: Int = 1, paths: List<Text> = [] }
 
 Batch is Bytes { is_saved = true }
 
-pub fn Progress.resume(own: Records) -> Progress {
-  progress = own.load<Progress>("progress") else Progress {}
-  if not progress.cutter.is_sound() or not progress.is_numbered() { fail own.damaged("progress") }
+pub fn Progress.resume(records: Records) -> Progress {
+  progress = records.load<Progress>("progress") else Progress {}
+  if not progress.cutter.is_sound() or not progress.is_numbered() {
+    fail records.damaged("progress")
+  }
+
   progress
 }
 
@@ -76,19 +80,19 @@ fn Progress.is_numbered(self) -> Bool {
   true
 }
 
-fn Progress.save(self, own: Records) { own.save("progress", bytes.encode(self)) }
+fn Progress.save(self, records: Records) { records.save("progress", bytes.encode(self)) }
 
 // Files all that's in the inbox. A folder that can't be written doesn't hold up the others.
-pub fn Progress.catch_up(edit self, top: io.Folder, own: Records, options: ReadOptions) {
-  @remove_other_editions(own)
-  while inbox.numbers(own).last() is some(newest) and newest >= @next_chunk {
-    @file_batch(own, newest, options)
+pub fn Progress.catch_up(edit self, home: Home, options: ReadOptions) {
+  @remove_other_editions(home.records)
+  while inbox.numbers(home.records).last() is some(newest) and newest >= @next_chunk {
+    @file_batch(home.records, newest, options)
   }
 
-  @show_stale(top, own)
+  @show_stale(home)
 }
 
-fn Progress.show_stale(edit self, top: io.Folder, own: Records) {
+fn Progress.show_stale(edit self, home: Home) {
   // A folder stays stale until it has been shown.
   claim every path in old @stale { @stale.has(path) or was_shown(path) }
   claim before Progress.save(saved, _) {
@@ -100,7 +104,7 @@ fn Progress.show_stale(edit self, top: io.Folder, own: Records) {
   if @stale.is_empty() { return }
   var failures = List<io.Error>(), still_stale = Set<Text>()
   for path in @stale {
-    @show_folder(top, own, path) catch io.Error(failure) {
+    @show_folder(home, path) catch io.Error(failure) {
       failures.push(failure)
       still_stale.add(path)
     }
@@ -108,7 +112,7 @@ fn Progress.show_stale(edit self, top: io.Folder, own: Records) {
 
   if still_stale != @stale {
     next = Progress { ..self, stale: still_stale }
-    next.save(own)
+    next.save(home.records)
     self = next
   }
 
@@ -116,11 +120,11 @@ fn Progress.show_stale(edit self, top: io.Folder, own: Records) {
 }
 
 spec fn was_shown(path: Str) -> Bool {
-  any Progress.show_folder(_, _, _, shown) returned _ { shown == path }
+  any Progress.show_folder(_, _, shown) returned _ { shown == path }
 }
 
 // Files some or all of the chunks up to `newest`.
-fn Progress.file_batch(edit self, own: Records, newest: Int, options: ReadOptions) {
+fn Progress.file_batch(edit self, records: Records, newest: Int, options: ReadOptions) {
   // No chunk is removed until the progress past it has been saved.
   claim before inbox.remove_before(_, kept) {
     last Progress.save(saved, _) returned _ and kept < saved.next_chunk
@@ -138,14 +142,14 @@ fn Progress.file_batch(edit self, own: Records, newest: Int, options: ReadOption
   }
 
   // If a power cut took back a chunk that had been filed, its number would be used again.
-  own.sync("inbox")
+  records.sync("inbox")
 
   // This is a copy, so that a batch that fails leaves the progress as it was.
   var next = copy self, finished = List<Captured>(), size = 0
   while next.next_chunk <= newest and size < batch_bytes {
     invariant next.is_after(self, finished) and has_all_read(finished)
 
-    chunk = inbox.load(own, next.next_chunk)
+    chunk = inbox.load(records, next.next_chunk)
     size += chunk.addition.bytes.size
 
     // allow(slow-guard): it only loops over the pages that are still in the printer.
@@ -153,11 +157,11 @@ fn Progress.file_batch(edit self, own: Records, newest: Int, options: ReadOption
     _ = tasks.yield_now()  // Capturing mustn't have to wait for a backlog.
   }
 
-  @begin_batch(own, finished)
-  @shelve(own, finished)
-  next.save(own)
+  @begin_batch(records, finished)
+  @shelve(records, finished)
+  next.save(records)
   self = next
-  inbox.remove_before(own, @next_chunk - 1)
+  inbox.remove_before(records, @next_chunk - 1)
 }
 
 // Whether `finished` has one page for each serial that was used since `before`, and their folders
@@ -181,7 +185,7 @@ spec fn was_shelved(path: Str) -> Bool {
 
 // A batch that was cut short may have shelved its pages. With other options they may now go to
 // other folders, so they're taken back before their serials count.
-fn Progress.begin_batch(self, own: Records, finished: [Captured]) {
+fn Progress.begin_batch(self, records: Records, finished: [Captured]) {
   // A shelf keeps the pages that count.
   claim before Shelf.save(shelf, _, edition, path) {
     edition == @edition
@@ -191,18 +195,18 @@ fn Progress.begin_batch(self, own: Records, finished: [Captured]) {
   }
 
   if finished.is_empty() { return }
-  latest = own.load<Batch>("batch") else Batch {}
+  latest = records.load<Batch>("batch") else Batch {}
   if latest.first_serial == @next_serial {
     for path in latest.paths {
-      Shelf { captured: @finished_pages(own, path) }.save(own, @edition, path)
+      Shelf { captured: @finished_pages(records, path) }.save(records, @edition, path)
     }
   }
 
   paths = Set.of(finished.map(one => folders.folder_of(one))).keys()
-  own.save("batch", bytes.encode(Batch { first_serial: @next_serial, paths }))
+  records.save("batch", bytes.encode(Batch { first_serial: @next_serial, paths }))
 }
 
-fn Progress.shelve(self, own: Records, finished: [Captured]) {
+fn Progress.shelve(self, records: Records, finished: [Captured]) {
   // A shelf keeps what it had, and gains just the pages of its own folder, once each.
   claim before Shelf.save(shelf, _, edition, path) {
     edition == @edition
@@ -218,7 +222,7 @@ fn Progress.shelve(self, own: Records, finished: [Captured]) {
 
   by_folder = finished.group_by(one => folders.folder_of(one))
   for path, added in by_folder {
-    Shelf { captured: @finished_pages(own, path) + added }.save(own, @edition, path)
+    Shelf { captured: @finished_pages(records, path) + added }.save(records, @edition, path)
   }
 }
 
@@ -272,14 +276,14 @@ fn mark_folders(edit stale: Set<Text>, changed: [Captured]) {
 }
 
 // A record may also have pages from a batch that was cut short. Those will be read again.
-fn Progress.finished_pages(self, own: Records, path: Str) -> List<Captured> {
-  shelf = own.load<Shelf>(records.name_for(shelves_of(@edition), path)) else return []
+fn Progress.finished_pages(self, records: Records, path: Str) -> List<Captured> {
+  shelf = records.load<Shelf>(name_for(shelves_of(@edition), path)) else return []
   shelf.captured.filter(one => one.serial() < @next_serial)
 }
 
-fn Progress.show_folder(self, top: io.Folder, own: Records, path: Str) {
+fn Progress.show_folder(self, home: Home, path: Str) {
   claim if succeeds { publish.update returned _ }
-  claim before publish.update(_, _, to, files) {
+  claim before publish.update(_, to, files) {
     to == path
       and last Progress.finished_pages(_, _, from) returned shelved
       and from == path
@@ -289,7 +293,8 @@ fn Progress.show_folder(self, top: io.Folder, own: Records, path: Str) {
       }
   }
 
-  captured = @finished_pages(own, path) + @unfinished.filter(one => folders.folder_of(one) == path)
+  captured =
+    @finished_pages(home.records, path) + @unfinished.filter(one => folders.folder_of(one) == path)
   newest = @next_serial + @unfinished.size - 1
-  publish.update(top, own, path, folders.documents(captured, newest))
+  publish.update(home, path, folders.documents(captured, newest))
 }

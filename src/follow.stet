@@ -4,7 +4,7 @@ import io
 import tasks
 import unix { Watch, Watcher }
 import ./filing { ReadOptions, Progress, Tally }
-import ./home
+import ./home { Home }
 import ./inbox { Capturer }
 import ./records { Records }
 
@@ -15,73 +15,51 @@ const filing_interval = 1s
 // How long the last capture and filing may take, after a signal.
 pub const last_round = 10s
 
-// `top` is `folder`, opened.
-pub fn run(print_file: Path, folder: Path, top: io.Folder, own: Records, options: ReadOptions) {
-  var capturer = Capturer.resume(own, print_file)
+pub fn run(print_file: Path, home: Home, options: ReadOptions) {
+  var capturer = Capturer.resume(home.records, print_file)
   _ = home.while_in_place(
-    folder,
-    top,
-    own,
     () => tasks.all(
-      () => keep_capturing(edit capturer, print_file, own),
-      () => keep_filing(top, own, options),
-    ),
+      () => keep_capturing(edit capturer, print_file, home.records),
+      () => keep_filing(home, options),
+    )
   )
 
   tasks.uncanceled(last_round, () => {
-    _ = home.while_in_place(
-      folder,
-      top,
-      own,
-      () => finish(edit capturer, top, own, options, refiles: false),
-    )
+    _ = home.while_in_place(() => finish(edit capturer, home, options, refiles: false))
   })
 }
 
 // Captures and files what's there now. If it `refiles` the older pages too, it counts them all.
-pub fn run_once(
-  print_file: Path,
-  folder: Path,
-  top: io.Folder,
-  own: Records,
-  options: ReadOptions,
-  refiles: Bool,
-) -> Tally? {
-  var capturer = Capturer.resume(own, print_file)
-  home.while_in_place(folder, top, own, () => finish(edit capturer, top, own, options, refiles))
+pub fn run_once(print_file: Path, home: Home, options: ReadOptions, refiles: Bool) -> Tally? {
+  var capturer = Capturer.resume(home.records, print_file)
+  home.while_in_place(() => finish(edit capturer, home, options, refiles))
 }
 
 // What was captured earlier is filed even if the print file can't be read now.
-fn finish(
-  edit capturer: Capturer,
-  top: io.Folder,
-  own: Records,
-  options: ReadOptions,
-  refiles: Bool,
-) -> Tally? {
+fn finish(edit capturer: Capturer, home: Home, options: ReadOptions, refiles: Bool) -> Tally? {
   var failure: io.Error? = none
-  capturer.catch_up(own) catch e { failure = e }
-  var progress = Progress.resume(own)
-  tally = if refiles { some(progress.refile(own, options)) } else { none }
-  progress.catch_up(top, own, options)
+  capturer.catch_up(home.records) catch e { failure = e }
+  var progress = Progress.resume(home.records)
+  tally = if refiles { some(progress.refile(home.records, options)) } else { none }
+  progress.catch_up(home, options)
   if failure is some(e) { fail e }
   tally
 }
 
-fn keep_capturing(edit capturer: Capturer, print_file: Path, own: Records) {
+fn keep_capturing(edit capturer: Capturer, print_file: Path, records: Records) {
   var alarm = Alarm.new(), trouble = Trouble { job: "capturing" }
   while not tasks.is_canceled() {
     // The watch is set before the read, so that nothing can be printed unseen between the two.
     alarm.watch(print_file)
-    trouble.attempt(() => capturer.catch_up(own))
+    trouble.attempt(() => capturer.catch_up(records))
     alarm.wait()
   }
 }
 
-fn keep_filing(top: io.Folder, own: Records, options: ReadOptions) {
-  var progress = Progress.resume(own), trouble = Trouble { job: "filing" }
+fn keep_filing(home: Home, options: ReadOptions) {
+  var progress = Progress.resume(home.records), trouble = Trouble { job: "filing" }
   while tasks.sleep(filing_interval) is :woke {
-    trouble.attempt(() => progress.catch_up(top, own, options))
+    trouble.attempt(() => progress.catch_up(home, options))
   }
 }
 

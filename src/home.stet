@@ -1,11 +1,25 @@
-// Notices when FOLDER's name no longer leads to the folder that the follower has open. It then has
-// to stop, since making the folder again could get in the way of a restore that's under way.
+// FOLDER, while the follower has it open.
 import file_details
 import io
 import tasks
 import ./records { Records }
 
 const check_interval = 250ms
+
+// `path` is the name that the user gave. `folder` is what that led to at the start, where the
+// managers' files go, and `records` are the follower's own files inside it.
+pub type Home {
+  pub readonly path: Path,
+  pub readonly folder: io.Folder,
+  pub readonly records: Records,
+}
+
+// Makes the folder if this is the first run. Take the records' lock before you use it.
+pub fn Home.open(path: Path) -> Home {
+  folder = io.Folder.open_or_create(path)
+  opened = records.open(folder)
+  Home { path, folder, records: opened }
+}
 
 pub data Lost { folder: Text }
 
@@ -15,13 +29,9 @@ pub Lost is Shown {
   }
 }
 
-// Cancels the work and fails if the folder is lost before that ends. `top` is `folder`, opened.
-pub fn while_in_place<T: Owned, E>(
-  folder: Path,
-  top: io.Folder,
-  own: Records,
-  work: fn() -> T fails E | Lost,
-) -> T {
+// Cancels the work and fails if the path stops leading to the open folder before the work ends.
+// Making the folder again could get in the way of a restore that's under way.
+pub fn Home.while_in_place<T: Owned, E>(self, work: fn() -> T fails E | Lost) -> T {
   (done, _) = tasks.all(
     () => {
       found = work()
@@ -29,22 +39,22 @@ pub fn while_in_place<T: Owned, E>(
       found
     },
     () => {
-      while tasks.sleep(check_interval) is :woke { check(folder, top, own) }
+      while tasks.sleep(check_interval) is :woke { @check() }
     },
   )
 
-  check(folder, top, own)
+  @check()
   done
 }
 
-fn check(folder: Path, top: io.Folder, own: Records) {
+fn Home.check(self) {
   // Any other failure may pass, and shows nothing of where the folder is.
-  is_there = is_in_place(folder, top, own) catch e { e.reason is not :invalid }
-  if not is_there { fail Lost { folder: top.name } }
+  is_there = @is_in_place() catch e { e.reason is not :invalid }
+  if not is_there { fail Lost { folder: @folder.name } }
 }
 
-fn is_in_place(folder: Path, top: io.Folder, own: Records) -> Bool {
-  file_details.metadata(folder, true) is some(named)
-    and named.is_same_file(file_details.metadata_of(top))
-    and own.is_in(top)
+fn Home.is_in_place(self) -> Bool {
+  file_details.metadata(@path, true) is some(named)
+    and named.is_same_file(file_details.metadata_of(@folder))
+    and @records.is_in(@folder)
 }

@@ -8,6 +8,7 @@ import ./filing { ReadOptions }
 import ./follow
 import ./forms { FormLines }
 import ./headings_file { BadLine }
+import ./home { Home }
 import ./own_files
 import ./publish
 import ./records { Records }
@@ -46,8 +47,8 @@ Options is cli.Cli {
 
 fn run(options: Options) -> u8 {
   // Nothing is captured or filed until the print file is known not to be the follower's own.
-  claim before follow.run(file, _, _, _, _) { own_files.has(file, _, _, _) returned false }
-  claim before follow.run_once(file, _, _, _, _, _) { own_files.has(file, _, _, _) returned false }
+  claim before follow.run(file, _, _) { own_files.has(file, _) returned false }
+  claim before follow.run_once(file, _, _, _) { own_files.has(file, _) returned false }
 
   var rules = List<Rule>()
   if options.headings is some(file) {
@@ -56,17 +57,15 @@ fn run(options: Options) -> u8 {
     }
   }
 
-  folder = options.folder.path()
-  top = io.Folder.open_or_create(folder)
-  own = records.open(top)
+  home = Home.open(options.folder.path())
 
   // The system releases the lock however this process ends.
-  _lock = own.lock() catch io.Error { reason: :busy, .. } {
+  _lock = home.records.lock() catch io.Error { reason: :busy, .. } {
     return io.report(1, "print-follower: another follower is using {options.folder}")
   }
 
   print_file = options.print_file.path()
-  if own_files.has(print_file, folder, top, own) {
+  if own_files.has(print_file, home) {
     return io.report(1, "print-follower: {options.print_file} is one of the follower's own files")
   }
 
@@ -76,12 +75,12 @@ fn run(options: Options) -> u8 {
   }
 
   if options.once or options.refile {
-    if follow.run_once(print_file, folder, top, own, read_options, options.refile) is some(tally) {
+    if follow.run_once(print_file, home, read_options, options.refile) is some(tally) {
       Console.print("refiled: {tally.in_reports} in reports, {tally.in_leftovers} in leftovers")
     }
   } else {
     _ = sockets.until_signal([:int, :term, :hup], follow.last_round + 5s, () => {
-      follow.run(print_file, folder, top, own, read_options)
+      follow.run(print_file, home, read_options)
     })
   }
 

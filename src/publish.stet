@@ -5,6 +5,7 @@ import file_trees
 import io
 import sha256
 import ./folders { Document }
+import ./home { Home }
 import ./records { Records }
 
 // A file that's about to be made or removed. If the run is cut short, its name may be free, and a
@@ -15,7 +16,7 @@ data Names { written: List<Text> = [], pending: List<Pending> = [] }
 
 Names is Bytes { is_saved = true }
 
-fn Names.save(self, own: Records, list: Str) { own.save(list, bytes.encode(self)) }
+fn Names.save(self, records: Records, list: Str) { records.save(list, bytes.encode(self)) }
 
 spec fn was_found(folder: io.Folder, name: Str) -> Bool {
   any Names.found_in(_, searched) returned owned {
@@ -35,7 +36,7 @@ spec fn was_read_as(file: Pending) -> Bool {
 
 // Makes `documents` the follower's only files in the folder at `path`. If this fails or is cut
 // short, calling it again finishes the job.
-pub fn update(top: io.Folder, own: Records, path: Str, documents: [Document]) {
+pub fn update(home: Home, path: Str, documents: [Document]) {
   // Only a file that was found to be the follower's is replaced or removed. Any other is made by
   // `save_new`, which fails if its name is taken.
   claim before rewrite(within, document) { was_found(within, document.name) }
@@ -74,9 +75,9 @@ pub fn update(top: io.Folder, own: Records, path: Str, documents: [Document]) {
   }
 
   list = records.name_for("names", path)
-  listed = own.load<Names>(list) else Names {}
-  top.make_folders(path)
-  folder = top.subfolder(path)
+  listed = home.records.load<Names>(list) else Names {}
+  home.folder.make_folders(path)
+  folder = home.folder.subfolder(path)
 
   // What's found of the pending files is about to be recorded, so a power cut mustn't undo it.
   if not listed.pending.is_empty() { folder.sync() }
@@ -91,7 +92,7 @@ pub fn update(top: io.Folder, own: Records, path: Str, documents: [Document]) {
     pending.push(Pending { name: document.name, digest: sha256.sha256(document.text) })
   }
 
-  Names { written: owned.intersection(wanted).keys(), pending }.save(own, list)
+  Names { written: owned.intersection(wanted).keys(), pending }.save(home.records, list)
   for at, document in documents {
     invariant every done in documents[..at] { owned.has(done.name) or was_made(done.name) }
 
@@ -106,19 +107,19 @@ pub fn update(top: io.Folder, own: Records, path: Str, documents: [Document]) {
 
   // A run that was killed may have left the right files there without syncing their names.
   folder.sync()
-  if documents.is_empty() and top.remove_folder_if_empty(path) {
-    _ = top.remove_folder_if_empty(path.cut('/').0)
+  if documents.is_empty() and home.folder.remove_folder_if_empty(path) {
+    _ = home.folder.remove_folder_if_empty(path.cut('/').0)
   }
 
-  if not pending.is_empty() { Names { written: wanted.keys() }.save(own, list) }
+  if not pending.is_empty() { Names { written: wanted.keys() }.save(home.records, list) }
 }
 
 // Returns the names in the folder at `path` that `update` may write over: those of the follower's
 // files, and of any that are listed and have gone.
-pub fn names_in_use(top: io.Folder, own: Records, path: Str) -> List<Text> {
-  listed = own.load<Names>(records.name_for("names", path)) else return []
-  if not top.exists(path) { return listed.written }
-  folder = top.subfolder(path)
+pub fn names_in_use(home: Home, path: Str) -> List<Text> {
+  listed = home.records.load<Names>(records.name_for("names", path)) else return []
+  if not home.folder.exists(path) { return listed.written }
+  folder = home.folder.subfolder(path)
   listed.found_in(folder).keys() + listed.written.filter(name => not folder.exists(name))
 }
 

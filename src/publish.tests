@@ -5,8 +5,7 @@ with Fs, Disk, FileInfo, FileControl = FakeDisk.new()
 
 // Each file's text is its name.
 fn show(names: [Str]) {
-  top = io.Folder.open_or_create("out")
-  update(top, records.open(top), "inn/night", names.map(name => Document { name, text: name }))
+  update(Home.open("out"), "inn/night", names.map(name => Document { name, text: name }))
 }
 
 test "a file that's no longer wanted goes, and a manager's stays" {

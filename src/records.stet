@@ -13,19 +13,19 @@ const part_names: List<Text> = ["inbox", "pages", "names"]
 pub type Records { folder: io.Folder, parts: List<io.Folder> }
 
 // Opens the folder, and makes it if this is the first run. Take its lock before you use it.
-pub fn open(top: io.Folder) -> Records {
+pub fn open(outer: io.Folder) -> Records {
   claim never uses files except [files.read, io.Folder.make_folders]
 
-  top.make_folders(folder_name, 0o700)
-  folder = top.subfolder(folder_name)
+  outer.make_folders(folder_name, 0o700)
+  folder = outer.subfolder(folder_name)
   for part in part_names { folder.make_folders(part) }
   parts = part_names.map(part => folder.subfolder(part))
   Records { folder, parts }
 }
 
-// Whether `top` still has the folders that were opened.
-pub fn Records.is_in(self, top: io.Folder) -> Bool {
-  if not is_named(@folder, top, folder_name) { return false }
+// Whether `outer` still has the folders that were opened.
+pub fn Records.is_in(self, outer: io.Folder) -> Bool {
+  if not is_named(@folder, outer, folder_name) { return false }
   for at, part in @parts {
     if not is_named(part, @folder, part_names[at]) { return false }
   }

@@ -6,7 +6,7 @@ pub data Tally { in_reports: Int, in_leftovers: Int }
 
 // Also files all that's in the inbox, since that may have the rest of a page that's being refiled.
 // The folders are left stale.
-pub fn Progress.refile(edit self, own: Records, options: ReadOptions) -> Tally {
+pub fn Progress.refile(edit self, records: Records, options: ReadOptions) -> Tally {
   // The shelves that are in use aren't written to.
   claim before Shelf.save(_, _, edition, _) { edition != old @edition }
 
@@ -26,11 +26,11 @@ pub fn Progress.refile(edit self, own: Records, options: ReadOptions) -> Tally {
     last Progress.save(saved, _) returned _ and kept < saved.next_chunk
   }
 
-  @remove_other_editions(own)
-  own.sync("inbox")
-  paths = @shelved_paths(own)
+  @remove_other_editions(records)
+  records.sync("inbox")
+  paths = @shelved_paths(records)
   today = time.date(Clock.now())
-  var filed = @all_finished(own, paths) + @unfinished
+  var filed = @all_finished(records, paths) + @unfinished
   rereading.drop_false_breaks(edit filed, today, options.style)
   shelved = filed.size - @unfinished.size
   var finished = rereading.read_again(filed[..shelved], 1, today, options.style)
@@ -46,19 +46,19 @@ pub fn Progress.refile(edit self, own: Records, options: ReadOptions) -> Tally {
   mark_folders(edit next.stale, @unfinished)
   mark_folders(edit next.stale, finished)
   mark_folders(edit next.stale, next.unfinished)
-  newest = inbox.numbers(own).last() else 0
+  newest = inbox.numbers(records).last() else 0
   while next.next_chunk <= newest {
     invariant next.has_just(finished) and has_all_read(finished) and next.edition == @edition + 1
     invariant every path in paths { next.stale.has(path) }
 
-    finished.append(next.read(inbox.load(own, next.next_chunk), options))
+    finished.append(next.read(inbox.load(records, next.next_chunk), options))
   }
 
-  own.make_part(shelves_of(next.edition))
-  next.shelve(own, finished)
-  next.save(own)
+  records.make_part(shelves_of(next.edition))
+  next.shelve(records, finished)
+  next.save(records)
   self = next
-  inbox.remove_before(own, @next_chunk - 1)
+  inbox.remove_before(records, @next_chunk - 1)
 
   in_reports = finished.count(one => one is :page(_)) + @unfinished.count(one => one is :page(_))
   Tally { in_reports, in_leftovers: finished.size + @unfinished.size - in_reports }
@@ -71,15 +71,16 @@ spec fn Progress.has_just(self, finished: [Captured]) -> Bool {
 }
 
 // A save that was cut short may have left its draft among the shelves.
-fn Progress.shelved_paths(self, own: Records) -> List<Text> {
-  names = own.list_names(shelves_of(@edition)).filter(name => not file_trees.is_unfinished(name))
-  names.map(name => records.path_for(name))
+fn Progress.shelved_paths(self, records: Records) -> List<Text> {
+  names =
+    records.list_names(shelves_of(@edition)).filter(name => not file_trees.is_unfinished(name))
+  names.map(name => path_for(name))
 }
 
 // Returns the pages on those shelves, in the order they were captured.
-fn Progress.all_finished(self, own: Records, paths: [Text]) -> List<Captured> {
+fn Progress.all_finished(self, records: Records, paths: [Text]) -> List<Captured> {
   var filed = List<Captured>()
-  for path in paths { filed.append(@finished_pages(own, path)) }
+  for path in paths { filed.append(@finished_pages(records, path)) }
   filed.sort_by_int(one => one.serial())
 
   // An older version that was cut short may have left a page on a second shelf.
@@ -88,16 +89,16 @@ fn Progress.all_finished(self, own: Records, paths: [Text]) -> List<Captured> {
 }
 
 // Removes the shelves that a refile has replaced, or that it didn't finish.
-fn Progress.remove_other_editions(self, own: Records) {
+fn Progress.remove_other_editions(self, records: Records) {
   claim before Records.remove_tree(_, _) {
     last Progress.save(saved, _) returned _ and saved == self
   }
 
-  others = own.list_names("pages").filter(name => (name.to_int() else 0) != @edition)
+  others = records.list_names("pages").filter(name => (name.to_int() else 0) != @edition)
   if others.is_empty() { return }
 
   // The run that saved this progress may have stopped before that was durable.
-  @save(own)
-  for name in others { own.remove_tree("pages/{name}") }
-  own.sync("pages")
+  @save(records)
+  for name in others { records.remove_tree("pages/{name}") }
+  records.sync("pages")
 }
