@@ -1,10 +1,12 @@
-// Picks out the fields of a line, such as its page number and its printing time. Two spaces or more
-// separate the line's columns.
+// Picks out the fields of a line, such as its page number and its printing time.
 part clerks, columns, halves, styles
 
 import time
 import unicode
-import ./proofs/texts
+import ./words {
+  Word, as_printed, begins_with_digit, begins_with_keys, capitals, has_digit, has_letter, has_text,
+  is_number, joined, whole_number, words_of,
+}
 
 // A heading's printing time may be written in many ways. In the body those could be figures, so it
 // has to have a date or a clock that can be read. A `strict_heading` has a heading's names, but
@@ -50,22 +52,8 @@ const day_names: List<Text> = [
 ]
 
 const max_time_words = 9  // As in ON SAT JAN 9, 2027 AT 2:14 AM EST.
-const digits = ascii_set("0123456789")
 const date_separators = ascii_set("/-.")
-const punctuation = ascii_set(":.,#")
 const ordinal_letters = ascii_set("STNDRH")
-
-// `key` is the word in capitals, without punctuation at its ends. `is_attached` is true if it was
-// cut from the word before it. A word after a colon may follow a gap, and yet not start a column.
-// `is_skipped` is true if a headings file says that its column is no name.
-data Word {
-  text: Text,
-  key: Text,
-  follows_gap: Bool,
-  starts_column: Bool,
-  is_attached: Bool,
-  is_skipped: Bool = false,
-}
 
 // Whether a word has a digit, and isn't shaped like a clock or a date. A whole number may be a day
 // or a year, but only on a line that names a month.
@@ -151,80 +139,6 @@ fn scan_words(take line: List<Word>, style: Style, section: Section) -> List<Fie
   }
 
   fields
-}
-
-pub fn has_text(line: Str) -> Bool { has_letter(line) or has_digit(line) }
-
-fn has_digit(text: Str) -> Bool {
-  claim result == any byte in text.bytes { '0' <= byte <= '9' }
-
-  text.find_in(digits) is not none
-}
-
-fn has_letter(text: Str) -> Bool { text.char_list().any(mark => unicode.is_letter(mark)) }
-
-fn words_of(line: Str) -> List<Word> {
-  var words = List<Word>(), follows_gap = false, starts_column = true
-  for spaced in line.split(' ') {
-    if spaced.is_empty() { (follows_gap, starts_column) = (true, true) }
-    for index, text in apart_from_label(spaced) {
-      follows_label = words.last() is some(last) and last.text.ends_with(":")
-      words.push(Word {
-        text,
-        key: key_of(text),
-        follows_gap,
-        starts_column: starts_column and not follows_label,
-        is_attached: index > 0,
-      })
-
-      // Decoration, as in *** ARRIVALS ***, doesn't count as the start of its column.
-      starts_column = starts_column and not has_text(text)
-      follows_gap = false
-    }
-  }
-
-  words
-}
-
-fn key_of(word: Str) -> Text {
-  bare = word.trim_chars(punctuation)
-  capitals(if bare.is_empty() { word } else { bare })
-}
-
-pub fn capitals(text: Str) -> Text {
-  if text.is_ascii() { text.upper_ascii() } else { unicode.upper(text) }
-}
-
-// Makes two words of PAGE:1.
-fn apart_from_label(word: Str) -> List<Text> {
-  if word.is_empty() { return [] }
-  if word.cut(':') is (label, some(value)) and has_letter(label) and not value.is_empty() {
-    return ["{label}:", value]
-  }
-
-  [word]
-}
-
-fn joined(words: [Word]) -> Text {
-  claim every word in words { result.contains(word.text) } by {
-    texts.at_start(word.text, word.text)
-  }
-
-  words.map(word => word.text).join(" ")
-}
-
-// Leaves 2027-01-09T02:14 in one piece, though it was cut as if it had a label.
-fn as_printed(words: [Word]) -> Text {
-  claim every word in words { result.contains(word.text) }
-
-  var text = ""
-  for at, word in words {
-    if at > 0 and not word.is_attached { text.add(" ") }
-    proof texts.added_to(text, word.text, "")
-    text.add(word.text)
-  }
-
-  text
 }
 
 // This function and the next seven return the field that `words` begin with, and how many words it
@@ -543,10 +457,6 @@ fn continues_time(so_far: [Word], word: Word) -> Bool {
   time_words.has(key) or is_zone or is_day_or_year or is_month(word) or is_weekday(word)
 }
 
-fn begins_with_digit(word: Word) -> Bool { word.text[0].is_digit() }
-
-fn is_number(word: Word) -> Bool { whole_number(word.key) is not none }
-
 fn is_weekday(word: Word) -> Bool { day_names.any(day => is_short_for(word.key, day)) }
 
 fn is_month(word: Word) -> Bool { month_named(word.key) is not none }
@@ -572,10 +482,6 @@ fn is_clock(key: Str) -> Bool {
 
   parts = key.trim_suffix("M").trim_suffix("A").trim_suffix("P").split(':').list()
   2 <= parts.size <= 3 and parts.all(part => part.size <= 2 and whole_number(part) is not none)
-}
-
-fn whole_number(text: Str) -> Int? {
-  if text.bytes.all(byte => byte.is_digit()) { text.to_int() } else { none }
 }
 
 // Reads 2027-01-08, 08-JAN-27, and 01/08/27 or 01/08/2027 in the given order.

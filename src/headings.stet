@@ -3,6 +3,7 @@ import time
 import unicode
 import ./fields { Extent, Field, PageNumber, Section, Style }
 import ./last_lines
+import ./words { has_text }
 
 // The most lines that a heading may take up, counting blank ones.
 pub const max_lines = 8
@@ -63,7 +64,7 @@ pub fn read(lines: [Text], style: Style) -> (Heading, List<List<Field>>, List<Se
 
     if parts.is_numbered() {
       // What follows a blank line or a rule is the body, so it mustn't supply a missing title.
-      if not fields.has_text(line) { break }
+      if not has_text(line) { break }
       if parts.has_names() and not found.all(field => is_aside(field)) { break }
       if parts.has_names() and parts.is_timed_row(found) { break }
 
@@ -96,7 +97,7 @@ fn count_dates(line: [Field]) -> Int { line.count(field => field.extent is some(
 fn has_night(lines: [Text], rival: Int, is_time: Bool, style: Style) -> Bool {
   var has_page = false, has_ended = false
   for index, line in lines.first_items(max_lines) {
-    if not fields.has_text(line) {
+    if not has_text(line) {
       has_ended = has_page and index > rival
       if has_ended and not is_time { return false }
       continue
@@ -189,12 +190,12 @@ fn Parts.add(edit self, line: [Field]) {
         @times.push(field.value)
       }
       :some_time => @times.push(field.value)
-      :hotel => if fields.has_text(field.value) and not @is_hotel_known { @hotel = field.value }
-      :known_hotel => if fields.has_text(field.value) {
+      :hotel => if has_text(field.value) and not @is_hotel_known { @hotel = field.value }
+      :known_hotel => if has_text(field.value) {
         @hotel = field.value
         @is_hotel_known = true
       }
-      :title => if fields.has_text(field.value) { @title = field.value }
+      :title => if has_text(field.value) { @title = field.value }
 
       // A name may have a wide gap in it, as in SUNRISE INN  #12 or ARRIVALS  BY ROOM.
       :name | :figure if follows_name and (field.kind is :figure or @has_names()) => {
@@ -229,8 +230,8 @@ fn Parts.heading(self) -> Heading {
 
 fn undecorated(name: Str) -> Text {
   words = name.words().list()
-  first = words.find_where(word => fields.has_text(word)) else panic("a name has text")
-  last = words.find_last_where(word => fields.has_text(word)) else panic("a name has text")
+  first = words.find_where(word => has_text(word)) else panic("a name has text")
+  last = words.find_last_where(word => has_text(word)) else panic("a name has text")
   words[first..last + 1].join(" ")
 }
 

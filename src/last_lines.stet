@@ -2,6 +2,7 @@
 // other things beside it, as in TIME 02:14  CLERK JB.
 import ./fields { Extent, Field, Half, Style }
 import ./headings
+import ./words { has_text }
 
 // What's known of a heading's printing time. `extents` also covers the forms that can't be read as
 // halves. `supplied` has the halves that only the last lines give, as they were printed.
@@ -66,7 +67,7 @@ pub fn find(lines: [Text], heading: [List<Field>], style: Style) -> LastLines {
   last_needed = heading.find_last_where(line => not line.all(field => headings.is_aside(field)))
     else panic("a heading has names")
   var found = LastLines { first: last_needed + 1, end: heading.size }
-  if not (lines.get(found.first) is some(line) and fields.has_text(line)) { return found }
+  if not (lines.get(found.first) is some(line) and has_text(line)) { return found }
   found.known = Known.of(heading, style)
   for line in lines[found.first..heading.size] { found.known.learn_from(line, style) }
   for line in lines.first_items(headings.max_lines + 1)[heading.size..] {

@@ -8,6 +8,7 @@ import ./overprint
 import ./proofs/texts
 import ./sheets { Sheet }
 import ./splitting
+import ./words { has_text }
 
 pub type PageBreak = absent | form_feed | form_end
 
@@ -268,8 +269,8 @@ fn compared_text(heading: Str, body: [Text], style: Style) -> Text {
 
 // Leaves out the rules above a heading. Without a page break, the next heading's may be at the end.
 fn between_decorations(lines: [Text], was_fed: Bool) -> [Text] {
-  first = lines.find_where(line => fields.has_text(line)) else return lines[..0]
-  last = lines.find_last_where(line => fields.has_text(line)) else panic("the first has text")
+  first = lines.find_where(line => has_text(line)) else return lines[..0]
+  last = lines.find_last_where(line => has_text(line)) else panic("the first has text")
   if was_fed { lines[first..] } else { lines[first..last + 1] }
 }
 

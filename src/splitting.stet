@@ -2,6 +2,7 @@
 import ./fields { Field, Style }
 import ./headings { Heading }
 import ./slugs
+import ./words { has_text }
 
 // The most lines of text that may come between a footer and the page break.
 const max_lines_below_footer = 2
@@ -58,7 +59,7 @@ pub fn find_headings(lines: [Text], page_break: Int?, style: Style) -> List<Plac
     }
 
     at += piece.size - 1
-    is_mid_line = fields.has_text(piece[piece.size - 1])
+    is_mid_line = has_text(piece[piece.size - 1])
   }
 
   places
@@ -66,7 +67,7 @@ pub fn find_headings(lines: [Text], page_break: Int?, style: Style) -> List<Plac
 
 // Returns the heading that the text from line `from` begins with, if it has one.
 pub fn top_heading(lines: [Text], from: Int, style: Style) -> Place? {
-  line = from + (try lines[from..].find_where(each => fields.has_text(each)))
+  line = from + (try lines[from..].find_where(each => has_text(each)))
   found = read(lines[line..], style) catch _ { return none }
   below = found.layout.find_where(slots => slots.has(:page)) else panic("a heading has a number")
   Place { line, numbered: line + below, layout: found.layout }
@@ -74,7 +75,7 @@ pub fn top_heading(lines: [Text], from: Int, style: Style) -> Place? {
 
 // Returns the line and the column of the first heading that isn't at the top of `lines`.
 fn next_heading(lines: [Text], page_break: Int?, style: Style) -> (Int, Int)? {
-  top = try lines.find_where(line => fields.has_text(line))
+  top = try lines.find_where(line => has_text(line))
   var own: Found? = none, body = top + 1, has_hotel = true
   {
     found = read(lines[top..], style)
@@ -112,7 +113,7 @@ fn next_heading(lines: [Text], page_break: Int?, style: Style) -> (Int, Int)? {
 fn start_above(lines: [Text], at: Int, page_break: Int?, own: Found?, style: Style) -> Int? {
   var closest: Int? = none
   for start in reverse 0..at + 1 {
-    if not fields.has_text(lines[start]) { continue }
+    if not has_text(lines[start]) { continue }
     found = read(lines[start..], style) catch _ { continue }
     if not found.is_footer(own, lines[start..], style) {
       if found.layout == own?.layout { return start }
@@ -167,7 +168,7 @@ fn starts_page(lines: [Text], foot: [Text], own: Found?, style: Style) -> Bool {
 fn Found.is_footer(self, own: Found?, lines: [Text], style: Style) -> Bool {
   if own?.heading.number != @heading.number { return false }
   is_alike = own?.layout == @layout
-  below = lines[@layout.size..].first_where(line => fields.has_text(line))
+  below = lines[@layout.size..].first_where(line => has_text(line))
     else return @repeats(own) or not is_alike
   @repeats(own) and not is_alike and style.is_end_mark(below)
 }
@@ -194,7 +195,7 @@ fn Found.is_at_foot(self, own: Found?, foot: [Text]) -> Bool {
   if last >= foot.size { return false }
   var below = 0
   for line in foot[last + 1..] {
-    if fields.has_text(line) { below += 1 }
+    if has_text(line) { below += 1 }
     if below > max_lines_below_footer { return false }
   }
 

@@ -142,12 +142,3 @@ fn begins_with_words(text: Str, words: [Text]) -> Bool {
 }
 
 fn Phrase.begins(self, words: [Word]) -> Bool { begins_with_keys(words, @keys) }
-
-fn begins_with_keys(words: [Word], keys: [Text]) -> Bool {
-  if words.size < keys.size { return false }
-  for at, key in keys {
-    if words[at].key != key { return false }
-  }
-
-  true
-}
