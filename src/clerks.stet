@@ -152,8 +152,10 @@ fn is_clerks_code(words: [Word], start: Int, part: PagePart) -> Bool {
       or (words[start - 1].text.ends_with(":") and not word.follows_gap and not word.is_attached))
 }
 
-// Beside a number, these say what it is. So does a month's name.
-const number_words: List<Text> = ["-", "+", "CR", "DR", "AM", "PM", "A.M", "P.M"]
+// Whether the word says what a number beside it is.
+fn qualifies_number(word: Word) -> Bool {
+  word.key is "-" | "+" | "CR" | "DR" or is_am_or_pm(word) or is_month(word)
+}
 
 // A row such as CASHIER VOIDS 12 looks like a name, and a change in its figures mustn't be missed.
 fn numbers_among(name: [Word]) -> List<Word> {
@@ -164,8 +166,7 @@ fn numbers_among(name: [Word]) -> List<Word> {
 
   var numbers = List<Word>()
   for at, word in name {
-    if has_digit(word.key)
-        or ((number_words.has(word.key) or is_month(word)) and is_near_number(name, at)) {
+    if has_digit(word.key) or (qualifies_number(word) and is_near_number(name, at)) {
       numbers.push(word)
     }
   }

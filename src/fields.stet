@@ -3,6 +3,10 @@ part clerks, columns, halves, styles
 
 import time
 import unicode
+import ./dates {
+  DateOrder, clock_at, date_and_clock_at, date_at, has_month, is_am_or_pm, is_clock, is_date,
+  is_date_or_clock, is_day, is_full_year, is_month, is_weekday, is_year_of, parse_date,
+}
 import ./words {
   Word, as_printed, begins_with_digit, begins_with_keys, capitals, has_digit, has_letter, has_text,
   is_number, joined, whole_number, words_of,
@@ -45,15 +49,9 @@ pub data Field {
   ends_like_label: Bool = false,
 }
 
-const time_words: List<Text> = ["ON", "AT", "AM", "PM", "A.M", "P.M", "UTC", "GMT"]
-
-const day_names: List<Text> = [
-  "MONDAY", "TUESDAY", "WEDNESDAY", "THURSDAY", "FRIDAY", "SATURDAY", "SUNDAY",
-]
+const time_words: List<Text> = ["ON", "AT", "UTC", "GMT"]
 
 const max_time_words = 9  // As in ON SAT JAN 9, 2027 AT 2:14 AM EST.
-const date_separators = ascii_set("/-.")
-const ordinal_letters = ascii_set("STNDRH")
 
 // Whether a word has a digit, and isn't shaped like a clock or a date. A whole number may be a day
 // or a year, but only on a line that names a month.
@@ -361,8 +359,6 @@ fn is_beside_time(time: [Word], at: Int) -> Bool {
   }
 }
 
-fn is_full_year(text: Str) -> Bool { whole_number(text) is some(year) and 1970 <= year <= 2069 }
-
 // After a label in a heading, any word that begins with a digit will do, as in 09JAN27 - 0214.
 fn free_time_size(words: [Word]) -> Int? {
   var size = 0, has_digits = false
@@ -419,20 +415,6 @@ fn month_and_day_size(words: [Word]) -> Int? {
   size
 }
 
-fn is_day(word: Word) -> Bool {
-  begins_with_digit(word)
-    and whole_number(word.key.trim_chars(ordinal_letters)) is some(day)
-    and 1 <= day <= 31
-}
-
-// The year comes right after the month and the day, or in full after the clock.
-fn is_year_of(so_far: [Word], word: Word) -> Bool {
-  year = word.text.trim_suffix(",")
-  if whole_number(year) is none or word.starts_column { return false }
-  if so_far.size == 2 and word.key.size == 2 { return true }
-  is_full_year(year) and not so_far[2..].any(seen => is_number(seen))
-}
-
 // Takes the words of a time, with its label if that's built in.
 fn extent_of(words: [Word]) -> Extent {
   is_named = has_month(words)
@@ -454,57 +436,10 @@ fn continues_time(so_far: [Word], word: Word) -> Bool {
   is_day_or_year = is_number(word)
     and key.size <= 4
     and (has_month(so_far.last_items(2)) or not so_far.any(seen => is_date_or_clock(seen.key)))
-  time_words.has(key) or is_zone or is_day_or_year or is_month(word) or is_weekday(word)
-}
-
-fn is_weekday(word: Word) -> Bool { day_names.any(day => is_short_for(word.key, day)) }
-
-fn is_month(word: Word) -> Bool { month_named(word.key) is not none }
-
-fn has_month(words: [Word]) -> Bool { words.any(word => is_month(word)) }
-
-fn is_short_for(key: Str, name: Str) -> Bool { key.size >= 3 and name.starts_with(key) }
-
-fn month_named(key: Str) -> Int? {
-  (try time.month_names.find_where(name => is_short_for(key, name.upper_ascii()))) + 1
-}
-
-fn is_date_or_clock(key: Str) -> Bool { is_clock(key) or is_date(key) }
-
-fn is_date(key: Str) -> Bool {
-  claim if result { key.bytes.count(byte => byte is '/' | '-' | '.') >= 2 }
-
-  DateOrder.all.any(order => parse_date(key, order) is not none)
-}
-
-fn is_clock(key: Str) -> Bool {
-  claim if result { key.has(':') }
-
-  parts = key.trim_suffix("M").trim_suffix("A").trim_suffix("P").split(':').list()
-  2 <= parts.size <= 3 and parts.all(part => part.size <= 2 and whole_number(part) is not none)
-}
-
-// Reads 2027-01-08, 08-JAN-27, and 01/08/27 or 01/08/2027 in the given order.
-fn parse_date(key: Str, order: DateOrder) -> time.Date? {
-  [first, second, third] = key.split_in(date_separators).list() else return none
-  if first.size == 4 {
-    return time.Date.of(try whole_number(first), try whole_number(second), try whole_number(third))
-  }
-
-  year = try full_year(third)
-  if month_named(second) is some(month) {
-    return time.Date.of(year, month, try whole_number(first))
-  }
-
-  (a, b) = (try whole_number(first), try whole_number(second))
-  if order is :day_first { time.Date.of(year, b, a) } else { time.Date.of(year, a, b) }
-}
-
-fn full_year(text: Str) -> Int? {
-  written = try whole_number(text)
-  match text.size {
-    2 => written + (if written < 70 { 2000 } else { 1900 })
-    4 => written
-    else => none
-  }
+  time_words.has(key)
+    or is_am_or_pm(word)
+    or is_zone
+    or is_day_or_year
+    or is_month(word)
+    or is_weekday(word)
 }

@@ -1,6 +1,7 @@
 // Reads pages that were filed once more, from the text that was kept of each.
 import time
-import ./fields { DateOrder, Style }
+import ./dates { DateOrder }
+import ./fields { Style }
 import ./pages { Captured, Ending, LastLine, Page, Paper, are_numbered_from }
 import ./splitting
 

@@ -1,9 +1,6 @@
 // What's known of how one system writes its headings.
 part of fields
 
-// How to read a date such as 01/08/27.
-pub type DateOrder = month_first | day_first
-
 const night_labels: List<Text> = ["BUSINESS DATE", "BUSINESS NIGHT", "BUS DATE", "AUDIT DATE"]
 
 const printing_labels: List<Text> = [
