@@ -8,33 +8,6 @@ pub data Clerkless { text: Text, fields: List<Field> }
 // Where a line is. A heading's last lines may repeat the time that it was `printed`.
 pub type PagePart = heading(printed: List<Half>) | below
 
-// Below a heading, a code is one space after the colon of a clerk's label, and has no decimals.
-spec fn is_code(words: [Word], at: Int, style: Style) -> Bool {
-  at > 0
-    and words[at - 1].text.ends_with(":")
-    and not words[at].follows_gap
-    and not words[at].is_attached
-    and not has_decimals(words[at].text)
-    and any start in 0..at {
-      any keys in style.clerks {
-        begins_with_keys(words[start..], keys)
-          and (at == start + keys.size
-            or (at == start + keys.size + 1 and words[at - 1].text == ":"))
-      }
-    }
-}
-
-spec fn has_decimals(text: Str) -> Bool {
-  any at in 1..text.size { text[at - 1] == '.' and '0' <= text[at] <= '9' }
-}
-
-spec fn is_decimal(word: Word) -> Bool { is_figure(word.key, false) and has_decimals(word.text) }
-
-// Whether the line has a figure such as 59.00.
-pub spec fn has_decimal_figure(line: Str) -> Bool {
-  any word in words_of(line) { is_decimal(word) }
-}
-
 // Returns none if no column begins with a clerk's label. So it does if the line has an amount,
 // since any of its words or spaces may say what that means.
 pub fn without_clerks(line: Str, style: Style, section: Section, part: PagePart) -> Clerkless? {

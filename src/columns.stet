@@ -5,8 +5,8 @@ part of fields
 fn scan_columns(words: [Word], style: Style, section: Section) -> List<Field> {
   var fields = List<Field>(), others = List<Word>(), follows_match = false
   for column in columns_of(words) {
-    is_hotel = style.hotels.any(rule => has_just(column, rule))
-    is_skipped = style.skips.any(rule => has_just(column, rule))
+    is_hotel = style.is_hotel(column)
+    is_skipped = style.is_skipped(column)
     if is_hotel {
       fields.append(scan_words(replace(edit others, []), style, section))
 
@@ -40,41 +40,4 @@ fn columns_of(words: [Word]) -> List<[Word]> {
   }
 
   columns
-}
-
-// A word of a rule: a whole word's key, or the capitals that a word begins with.
-type Pattern = whole(Text) | start(Text)
-
-fn patterns_in(text: Str, has_stars: Bool) -> List<Pattern> {
-  words_of(text).map(word => {
-    if has_stars and word.text.strip_suffix("*") is some(start) {
-      Pattern.start(capitals(start))
-    } else {
-      Pattern.whole(word.key)
-    }
-  })
-}
-
-fn Pattern.matches(self, word: Word) -> Bool {
-  match self {
-    :whole(key) => word.key == key
-    :start(start) => word.key.starts_with(start) or capitals(word.text).starts_with(start)
-  }
-}
-
-// Whether the column has just the rule's words, with or without any decoration around them.
-fn has_just(column: [Word], rule: [Pattern]) -> Bool {
-  if all_match(column, rule) { return true }
-  first = column.find_where(word => has_text(word.text)) else return false
-  last = column.find_last_where(word => has_text(word.text)) else panic("the first has text")
-  all_match(column[first..last + 1], rule)
-}
-
-fn all_match(words: [Word], rule: [Pattern]) -> Bool {
-  if words.size != rule.size { return false }
-  for at, pattern in rule {
-    if not pattern.matches(words[at]) { return false }
-  }
-
-  true
 }

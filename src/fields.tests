@@ -1,4 +1,5 @@
 import ./samples { business_night }
+import ./styles { heading_labels, night_labels, printing_labels }
 
 fn kinds(line: Str, section: Section = :heading) -> List<Kind> {
   scan(line, Style.new(), section).map(field => field.kind)

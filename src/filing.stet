@@ -8,7 +8,6 @@ import file_trees
 import io
 import tasks
 import time
-import ./fields { Style }
 import ./folders
 import ./forms { Form, FormLines }
 import ./home { Home }
@@ -18,6 +17,7 @@ import ./publish
 import ./records { Records, name_for, path_for }
 import ./rereading
 import ./sheets { Cutter, Sheet }
+import ./styles { Style }
 
 // A backlog is filed in batches of about this size, to keep it out of memory.
 const batch_bytes = 16 << 20

@@ -1,9 +1,9 @@
 // Paper that has no form feeds is cut by counting its lines. A job that stops in the middle of a
 // form would put every later break in the wrong place, so the count follows the headings.
-import ./fields { Style }
 import ./headings
 import ./overprint
 import ./splitting { Place }
+import ./styles { Style }
 import ./words { has_text }
 
 pub type FormLines = Int where it >= 1

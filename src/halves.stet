@@ -1,5 +1,7 @@
 // Knows the two halves of a printing time, its date and its clock, when another line repeats them.
-part of fields
+import ./dates { DateOrder, clock_at, date_and_clock_at, date_at, is_clock, is_weekday }
+import ./times { Extent }
+import ./words { Word, as_printed, words_of }
 
 // `numbers` are the month, the day and the year, or the hour, the minute and the second. The third
 // may be left out. `is_vague` marks a clock such as 0214 or 02.14, which could also be a figure.
@@ -23,7 +25,7 @@ pub fn without_repeats(line: Str, own: [Half], order: DateOrder) -> Text {
 }
 
 // A vague clock has to be written the same way. One word may also be enough, as 2:14 is of 2:14 PM.
-fn Half.repeats(self, other: Half) -> Bool {
+pub fn Half.repeats(self, other: Half) -> Bool {
   (@agrees_with(other) and (not @is_vague or @written == other.written))
     or (@extent == other.extent and other.written.words().has(@written))
 }
@@ -50,7 +52,7 @@ fn cut_halves(line: Str, order: DateOrder, is_cut: fn(Half) -> Bool) -> Text {
 
 // Returns the half that `words` begin with, and how many words it takes up. It takes in a weekday
 // on either side.
-fn half_at(words: [Word], order: DateOrder) -> (Half, Int)? {
+pub fn half_at(words: [Word], order: DateOrder) -> (Half, Int)? {
   start = if words.size > 1 and is_weekday(words[0]) { 1 } else { 0 }
   (half, size) = try bare_half_at(words[start..], order)
   var end = start + size

@@ -1,8 +1,10 @@
 // Reads the heading that a page begins with.
 import time
 import unicode
-import ./fields { Extent, Field, PageNumber, Section, Style }
+import ./fields { Field, PageNumber }
 import ./last_lines
+import ./styles { Style }
+import ./times { Extent, Section }
 import ./words { has_text }
 
 // The most lines that a heading may take up, counting blank ones.
@@ -115,7 +117,7 @@ fn has_night(lines: [Text], rival: Int, is_time: Bool, style: Style) -> Bool {
 }
 
 fn is_body(line: Str, found: [Field], style: Style) -> Bool {
-  found.any(field => is_amount(field)) or style.is_end_mark(line)
+  found.any(field => is_decimal_column(field)) or style.is_end_mark(line)
 }
 
 // A row such as TIME 12, or a title such as RUN 2 SUMMARY, could pass for a printing time. So once
@@ -170,7 +172,8 @@ fn Parts.has_label_of(self, field: Field) -> Bool {
 // Whether a line of such fields, below the rest of a heading, is still part of it.
 pub fn is_aside(field: Field) -> Bool { field.kind is :printing_time(_) | :some_time | :other }
 
-fn is_amount(field: Field) -> Bool { field.kind is :figure and field.value.has('.') }
+// Whether it's a column with no letters and a point in it, such as 59.00, as only a row has.
+fn is_decimal_column(field: Field) -> Bool { field.kind is :figure and field.value.has('.') }
 
 fn Parts.is_numbered(self) -> Bool { @night is not none and @page is not none }
 

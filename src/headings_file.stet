@@ -1,5 +1,5 @@
 // Reads the file that describes a system's headings. Each line is a keyword, and then words.
-import ./fields { Keyword, Rule }
+import ./styles { Keyword, Rule }
 
 pub type Problem = not_utf8 | unknown_keyword | no_words | other_keyword(line: Int)
 

@@ -1,7 +1,10 @@
 // The lines right below a heading's names, night and page number may have its printing time, with
 // other things beside it, as in TIME 02:14  CLERK JB.
-import ./fields { Extent, Field, Half, Style }
+import ./fields { Field }
+import ./halves { Half, halves_in, without_repeats }
 import ./headings
+import ./styles { Style }
+import ./times { Extent }
 import ./words { has_text }
 
 // What's known of a heading's printing time. `extents` also covers the forms that can't be read as
@@ -14,7 +17,7 @@ fn Known.of(heading: [List<Field>], style: Style) -> Known {
     for field in line {
       extent = field.extent else continue
       known.extents.push(extent)
-      for half in fields.halves_in(field.value, style.order) { known.add(half) }
+      for half in halves_in(field.value, style.order) { known.add(half) }
     }
   }
 
@@ -38,7 +41,7 @@ fn Known.has_place_for(self, half: Half) -> Bool {
 fn Known.learn_from(edit self, line: Str, style: Style) {
   for field in fields.scan(line, style, :heading) {
     if field.extent is none or field.label is :absent { continue }
-    for half in fields.halves_in(field.value, style.order) {
+    for half in halves_in(field.value, style.order) {
       // CHECK PRINTED 1201 is a row.
       if (half.is_vague and field.label is :after_words) or not @has_place_for(half) { continue }
       if @lacks(half.extent) { @supplied.push(half.written) }
@@ -49,7 +52,7 @@ fn Known.learn_from(edit self, line: Str, style: Style) {
 
 // Whether the field only repeats or completes the printing time in the heading's lines so far.
 pub fn is_same_time(field: Field, heading: [List<Field>], style: Style) -> Bool {
-  (known, halves) = (Known.of(heading, style), fields.halves_in(field.value, style.order))
+  (known, halves) = (Known.of(heading, style), halves_in(field.value, style.order))
   not halves.is_empty() and halves.all(half => known.has_place_for(half))
 }
 
@@ -72,7 +75,7 @@ pub fn find(lines: [Text], heading: [List<Field>], style: Style) -> LastLines {
   for line in lines[found.first..heading.size] { found.known.learn_from(line, style) }
   for line in lines.first_items(headings.max_lines + 1)[heading.size..] {
     found.known.learn_from(line, style)
-    if fields.without_repeats(line, found.known.halves, style.order) == line { break }
+    if without_repeats(line, found.known.halves, style.order) == line { break }
     found.repeating.push(line)
     found.end += 1
   }
@@ -96,11 +99,10 @@ pub fn LastLines.readings(self, top: [Text], as_rows: [Text], style: Style) -> L
   var readings = List<Text>()
   for (cuts_date, cuts_clock) in [(true, true), (false, true), (true, false), (false, false)] {
     own = @known.halves.filter(half => if half.extent is :clock { cuts_clock } else { cuts_date })
-    var lines =
-      top[..@first] + top[@first..].map(line => fields.without_repeats(line, own, style.order))
+    var lines = top[..@first] + top[@first..].map(line => without_repeats(line, own, style.order))
     for index, line in @repeating {
       at = top.size - @repeating.size + index
-      if fields.without_repeats(line, own, style.order) == line { lines[at] = as_rows[index] }
+      if without_repeats(line, own, style.order) == line { lines[at] = as_rows[index] }
     }
 
     readings.push_unique(lines.filter(line => not line.is_empty()).join("\n"))

@@ -3,7 +3,6 @@
 import cli
 import io
 import sockets
-import ./fields { Rule, Style }
 import ./filing { ReadOptions }
 import ./follow
 import ./forms { FormLines }
@@ -12,6 +11,7 @@ import ./home { Home }
 import ./own_files
 import ./publish
 import ./records { Records }
+import ./styles { Rule, Style }
 
 // Outside its own records, the follower only changes files by `publish.update`.
 claim never uses files except [

@@ -1,13 +1,16 @@
 // Turns a sheet into pages. A sheet is usually one page, but a job that's abandoned sends no page
 // break, so the next job's heading lands further down the same sheet.
 import time
-import ./fields { Field, PagePart, Section, Style, has_decimal_figure, has_figures }
+import ./fields { Field, PagePart }
+import ./figures { has_decimal_figure, has_figures }
 import ./headings { Fault, Heading }
 import ./last_lines
 import ./overprint
 import ./proofs/texts
 import ./sheets { Sheet }
 import ./splitting
+import ./styles { Style }
+import ./times { Section }
 import ./words { has_text }
 
 pub type PageBreak = absent | form_feed | form_end

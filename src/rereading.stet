@@ -1,9 +1,9 @@
 // Reads pages that were filed once more, from the text that was kept of each.
 import time
 import ./dates { DateOrder }
-import ./fields { Style }
 import ./pages { Captured, Ending, LastLine, Page, Paper, are_numbered_from }
 import ./splitting
+import ./styles { Style }
 
 // Returns the pages that are found now, numbered from `first_serial`.
 pub fn read_again(

@@ -1,11 +1,11 @@
 // Made-up printing, and ways to read it, for the tests of every module.
 import time
-import ./fields { Style }
 import ./folders
 import ./forms { Form, FormLines }
 import ./headings_file
 import ./pages { Captured, Page }
 import ./sheets { Cutter }
+import ./styles { Style }
 
 pub const today = time.Date { year: 2027, month: 1, day: 9 }
 pub const business_night = time.Date { year: 2027, month: 1, day: 8 }

@@ -1,9 +1,9 @@
 // Cuts the printer's bytes into sheets of paper, and takes out the printer's commands, which are
 // those of Epson's ESC/P. The bytes may arrive in pieces of any size.
 import bytes { Bytes }
-import ./fields { Style }
 import ./forms { Form, shows_text }
 import ./overprint
+import ./styles { Style }
 import ./words { capitals }
 
 // `strokes` has the printable bytes, and the controls that move the head: LF, CR, tab and

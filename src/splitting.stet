@@ -1,7 +1,8 @@
 // Finds the headings that come further down a sheet, after a job that sent no page break.
-import ./fields { Field, Style }
+import ./fields { Field }
 import ./headings { Heading }
 import ./slugs
+import ./styles { Style }
 import ./words { has_text }
 
 // The most lines of text that may come between a footer and the page break.

@@ -1,14 +1,16 @@
 // What's known of how one system writes its headings.
-part of fields
+import unicode
+import ./dates { DateOrder }
+import ./words { Word, begins_with_keys, capitals, has_text, words_of }
 
-const night_labels: List<Text> = ["BUSINESS DATE", "BUSINESS NIGHT", "BUS DATE", "AUDIT DATE"]
+pub const night_labels: List<Text> = ["BUSINESS DATE", "BUSINESS NIGHT", "BUS DATE", "AUDIT DATE"]
 
-const printing_labels: List<Text> = [
+pub const printing_labels: List<Text> = [
   "PRINTED", "REPORT PRINTED", "PRINT DATE", "PRINT TIME", "RUN DATE", "RUN TIME",
 ]
 
 // These are printing labels too, but only in a heading, and only within one column.
-const heading_labels: List<Text> = [
+pub const heading_labels: List<Text> = [
   "DATE PRINTED", "TIME PRINTED", "DATE/TIME", "DATE/TIME PRINTED", "PRINT DATE/TIME",
   "RUN DATE/TIME",
 ]
@@ -16,10 +18,10 @@ const heading_labels: List<Text> = [
 // These aren't labels in the middle of a name, as in ARRIVAL DATE 01/10/27.
 const time_labels: List<Text> = ["DATE", "TIME", "RUN"]
 
-type Role = night | page | printing | heading_printing | time
+pub type Role = night | page | printing | heading_printing | time
 
 // The words of a label. It's described if it's from a headings file.
-data Phrase { keys: List<Text>, role: Role, is_described: Bool = false }
+pub data Phrase { keys: List<Text>, role: Role, is_described: Bool = false }
 
 fn phrases(labels: [Text], role: Role) -> List<Phrase> {
   labels.map(label => Phrase { keys: keys_in(label), role })
@@ -46,15 +48,15 @@ pub fn Rule.keys(self) -> List<Text> { keys_in(@words) }
 // to find. With `keeps_nights_apart`, a night's label has to begin its column.
 pub type Style {
   pub readonly order: DateOrder,
-  labels: List<Phrase> = [],
+  pub readonly labels: List<Phrase> = [],
   page_marks: List<Text> = ["PAGE"],
   printing_marks: List<Text> = ["PRINT", "RUN"],
   end_marks: List<List<Text>> = [],
   hotels: List<List<Pattern>> = [],
   skips: List<List<Pattern>> = [],
-  clerks: List<List<Text>> = [],
+  pub readonly clerks: List<List<Text>> = [],
   clerk_marks: List<Text> = [],
-  keeps_nights_apart: Bool = false,
+  pub readonly keeps_nights_apart: Bool = false,
 }
 
 pub fn Style.new(order: DateOrder = :month_first, rules: [Rule] = []) -> Style {
@@ -93,7 +95,7 @@ pub fn Style.may_find_page(self, line: Str) -> Bool { mentions(line, @page_marks
 
 pub fn Style.may_find_printing(self, line: Str) -> Bool { mentions(line, @printing_marks) }
 
-fn Style.may_find_clerk(self, line: Str) -> Bool {
+pub fn Style.may_find_clerk(self, line: Str) -> Bool {
   not @clerks.is_empty() and mentions(line, @clerk_marks)
 }
 
@@ -138,4 +140,47 @@ fn begins_with_words(text: Str, words: [Text]) -> Bool {
     and (next.is_digit() or unicode.is_letter(next)))
 }
 
-fn Phrase.begins(self, words: [Word]) -> Bool { begins_with_keys(words, @keys) }
+pub fn Phrase.begins(self, words: [Word]) -> Bool { begins_with_keys(words, @keys) }
+
+pub fn Style.has_column_rules(self) -> Bool { not @hotels.is_empty() or not @skips.is_empty() }
+
+pub fn Style.is_hotel(self, column: [Word]) -> Bool { @hotels.any(rule => has_just(column, rule)) }
+
+pub fn Style.is_skipped(self, column: [Word]) -> Bool { @skips.any(rule => has_just(column, rule)) }
+
+// A word of a rule: a whole word's key, or the capitals that a word begins with.
+type Pattern = whole(Text) | start(Text)
+
+fn patterns_in(text: Str, has_stars: Bool) -> List<Pattern> {
+  words_of(text).map(word => {
+    if has_stars and word.text.strip_suffix("*") is some(start) {
+      Pattern.start(capitals(start))
+    } else {
+      Pattern.whole(word.key)
+    }
+  })
+}
+
+fn Pattern.matches(self, word: Word) -> Bool {
+  match self {
+    :whole(key) => word.key == key
+    :start(start) => word.key.starts_with(start) or capitals(word.text).starts_with(start)
+  }
+}
+
+// Whether the column has just the rule's words, with or without any decoration around them.
+fn has_just(column: [Word], rule: [Pattern]) -> Bool {
+  if all_match(column, rule) { return true }
+  first = column.find_where(word => has_text(word.text)) else return false
+  last = column.find_last_where(word => has_text(word.text)) else panic("the first has text")
+  all_match(column[first..last + 1], rule)
+}
+
+fn all_match(words: [Word], rule: [Pattern]) -> Bool {
+  if words.size != rule.size { return false }
+  for at, pattern in rule {
+    if not pattern.matches(words[at]) { return false }
+  }
+
+  true
+}
