@@ -10,22 +10,22 @@ pub type PagePart = heading(printed: List<Half>) | below
 
 // Returns none if no column begins with a clerk's label. So it does if the line has an amount,
 // since any of its words or spaces may say what that means.
-pub fn without_clerks(line: Str, style: Style, section: Section, part: PagePart) -> Clerkless? {
-  claim if style.clerks.is_empty() { result is none }
+pub fn Scanner.without_clerks(self, line: Str, part: PagePart) -> Clerkless? {
+  claim if @style.clerks.is_empty() { result is none }
   claim if part is :below and has_decimal_figure(line) { result is none }
-  claim if part is :below and section is :body and result is some(rest) {
-    has_figures(rest.text, line, style) and every at, word in words_of(line) {
-      if has_to_count(words_of(line), at, style) {
+  claim if part is :below and @strictness is :as_row and result is some(rest) {
+    has_figures(rest.text, line, @style) and every at, word in words_of(line) {
+      if has_to_count(words_of(line), at, @style) {
         any field in rest.fields { keeps(field, word) }
       }
     }
   }
 
-  if not style.may_find_clerk(line) { return none }
+  if not @style.may_find_clerk(line) { return none }
   words = words_of(line)
-  kept = try without_names(words, style, section, part)
-  found = fields_of(kept, style, section)
-  if has_amount(words, found, part, style.order) { return none }
+  kept = try @without_names(words, part)
+  found = @fields_of(kept)
+  if has_amount(words, found, part, @style.order) { return none }
   Clerkless { text: as_printed(kept), fields: found }
 }
 
@@ -38,22 +38,21 @@ spec fn has_all_figures(kept: [Word], words: [Word], end: Int, style: Style) -> 
   }
 }
 
-fn without_names(words: [Word], style: Style, section: Section, part: PagePart) -> List<Word>? {
+fn Scanner.without_names(self, words: [Word], part: PagePart) -> List<Word>? {
   claim if part is :below and result is some(kept) {
-    has_all_figures(kept, words, words.size, style) and (has_month(words) or not has_month(kept))
+    has_all_figures(kept, words, words.size, @style) and (has_month(words) or not has_month(kept))
   }
 
   var kept = List<Word>(), at = 0, name_end: Int? = none
   while at < words.size {
-    invariant if part is :below { has_all_figures(kept, words, at, style) }
+    invariant if part is :below { has_all_figures(kept, words, at, @style) }
 
     // What follows a name is read by itself, even if the name has closed the gap.
     starts_column = words[at].starts_column or name_end == at
     kept.push(Word { ..words[at], starts_column })
-    if (starts_column or words[at].follows_gap)
-        and clerk_label_size(words[at..], style, section) is some(size) {
+    if (starts_column or words[at].follows_gap) and @clerk_label_size(words[at..]) is some(size) {
       start = at + size
-      end = end_of_name(words, start, style, section)
+      end = @end_of_name(words, start)
       kept.extend(words[at + 1..start])
       has_code = start < end and is_clerks_code(words, start, part)
       var numbers = numbers_among(words[start + (if has_code { 1 } else { 0 })..end])
@@ -69,18 +68,18 @@ fn without_names(words: [Word], style: Style, section: Section, part: PagePart) 
 }
 
 // Returns the number of words in the clerk's label that `words` begin with, counting a lone colon.
-fn clerk_label_size(words: [Word], style: Style, section: Section) -> Int? {
+fn Scanner.clerk_label_size(self, words: [Word]) -> Int? {
   claim if result is some(size) {
-    size <= words.size and any keys in style.clerks {
+    size <= words.size and any keys in @style.clerks {
       begins_with_keys(words, keys)
         and (size == keys.size or (size == keys.size + 1 and words[size - 1].text == ":"))
     }
   }
 
-  label = try style.clerks
+  label = try @style.clerks
     .filter(keys => begins_with_keys(words, keys) and not has_gap(words[..keys.size]))
     .max_by(keys => keys.size)
-  if labeled_field(words, style, section) is not none { return none }
+  if @labeled_field(words) is not none { return none }
   has_lone_colon = words.get(label.size) is some(next) and next.text == ":" and not next.follows_gap
   label.size + (if has_lone_colon { 1 } else { 0 })
 }
@@ -88,18 +87,18 @@ fn clerk_label_size(words: [Word], style: Style, section: Section) -> Int? {
 fn has_gap(words: [Word]) -> Bool { words[1..].any(word => word.follows_gap) }
 
 // The name runs from `start` to the next column or label.
-fn end_of_name(words: [Word], start: Int, style: Style, section: Section) -> Int {
+fn Scanner.end_of_name(self, words: [Word], start: Int) -> Int {
   claim min(start, words.size) <= result <= words.size
 
   for at in start..words.size {
     // With the label USER, the colon in USER ID: JB is still the clerk's.
     is_own_colon = at == start and not words[at - 1].text.ends_with(":")
-    if is_past_name(words[at..], is_own_colon, style, section) { return at }
+    if @is_past_name(words[at..], is_own_colon) { return at }
 
     // Another clerk's label needs its own name, and isn't the first word of one such as CLERK 2.
     if at > start
-        and clerk_label_size(words[at..], style, section) is some(size)
-        and not is_past_name(words[at + size..], false, style, section) {
+        and @clerk_label_size(words[at..]) is some(size)
+        and not @is_past_name(words[at + size..], false) {
       return at
     }
   }
@@ -108,12 +107,11 @@ fn end_of_name(words: [Word], start: Int, style: Style, section: Section) -> Int
 }
 
 // Whether `words` are at the line's end, a column's start, or a label that isn't a clerk's.
-fn is_past_name(words: [Word], is_own_colon: Bool, style: Style, section: Section) -> Bool {
+fn Scanner.is_past_name(self, words: [Word], is_own_colon: Bool) -> Bool {
   word = words.first() else return true
   word.starts_column
     or (word.text.ends_with(":") and not is_own_colon and not has_digit(word.key))
-    or (labeled_field(words, style, section) is some((field, _))
-      and not has_gap(words[..field.label_size]))
+    or (@labeled_field(words) is some((field, _)) and not has_gap(words[..field.label_size]))
 }
 
 // Whether a name's first word, which is at `start`, is a code such as FD01 or 1042.

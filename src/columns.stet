@@ -2,13 +2,13 @@
 part of fields
 
 // Returns the fields of a heading's line. No other field reaches into the hotel's column.
-fn scan_columns(words: [Word], style: Style, section: Section) -> List<Field> {
+fn Scanner.scan_columns(self, words: [Word]) -> List<Field> {
   var fields = List<Field>(), others = List<Word>(), follows_match = false
   for column in columns_of(words) {
-    is_hotel = style.is_hotel(column)
-    is_skipped = style.is_skipped(column)
+    is_hotel = @style.is_hotel(column)
+    is_skipped = @style.is_skipped(column)
     if is_hotel {
-      fields.append(scan_words(replace(edit others, []), style, section))
+      fields.append(@scan_words(replace(edit others, [])))
 
       // A HOTEL: in the column before is only this one's label.
       if fields.last() is some(last) and last.kind is :hotel and last.value.is_empty() {
@@ -27,7 +27,7 @@ fn scan_columns(words: [Word], style: Style, section: Section) -> List<Field> {
     follows_match = is_hotel or is_skipped
   }
 
-  fields + scan_words(others, style, section)
+  fields + @scan_words(others)
 }
 
 fn columns_of(words: [Word]) -> List<[Word]> {

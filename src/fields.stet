@@ -8,7 +8,7 @@ import ./figures {
 }
 import ./halves { Half, half_at }
 import ./styles { Phrase, Style }
-import ./times { Extent, Section, extent_of, size_after_label, size_without_label }
+import ./times { Extent, Strictness, extent_of, size_after_label, size_without_label }
 import ./words {
   Word, as_printed, begins_with_keys, has_digit, has_letter, has_text, joined, whole_number,
   words_of,
@@ -43,6 +43,17 @@ pub data Field {
   ends_like_label: Bool = false,
 }
 
+// Where a night's label counts. nights.stet says which a heading gets.
+pub type NightLabels = anywhere | at_column_start
+
+// A way to scan lines. It doesn't say where they are, since a heading's doubtful line may be
+// scanned as a row.
+pub data Scanner { style: read Style, strictness: Strictness, nights: NightLabels = :anywhere }
+
+pub fn Scanner.with_strictness(self, strictness: Strictness) -> Scanner {
+  Scanner { ..self, strictness }
+}
+
 // Whether each figure among the words is in a field that isn't the printing time.
 spec fn keeps_figures(fields: [Field], words: [Word], names_month: Bool) -> Bool {
   every word in words {
@@ -63,42 +74,43 @@ spec fn takes_no_figure(field: Field, size: Int, words: [Word]) -> Bool {
   }
 }
 
-pub fn scan(line: Str, style: Style, section: Section) -> List<Field> {
-  // Below the heading, no figure is taken for the printing time, or for a label.
-  claim if section is :body {
+pub fn Scanner.scan(self, line: Str) -> List<Field> {
+  // In a row, no figure is taken for the printing time, or for a label.
+  claim if @strictness is :as_row {
     keeps_figures(result, words_of(line), has_month(words_of(line)))
   }
 
-  fields_of(words_of(line), style, section)
+  @fields_of(words_of(line))
 }
 
-fn fields_of(take words: List<Word>, style: Style, section: Section) -> List<Field> {
-  if section is :body or not style.has_column_rules() {
-    scan_words(words, style, section)
+fn Scanner.fields_of(self, take words: List<Word>) -> List<Field> {
+  if @strictness is :as_row or not @style.has_column_rules() {
+    @scan_words(words)
   } else {
-    scan_columns(words, style, section)
+    @scan_columns(words)
   }
 }
 
-fn scan_words(take line: List<Word>, style: Style, section: Section) -> List<Field> {
-  claim if section is :body { keeps_figures(result, old line, has_month(old line)) }
+fn Scanner.scan_words(self, take line: List<Word>) -> List<Field> {
+  claim if @strictness is :as_row { keeps_figures(result, old line, has_month(old line)) }
 
   var words = line, fields = List<Field>(), at = 0
   while at < words.size {
-    invariant if section is :body {
+    invariant if @strictness is :as_row {
       words == old line
         and 0 <= at <= words.size
         and keeps_figures(fields, words[..at], has_month(words))
     }
 
-    (field, size) = whole_name(edit words[at..], 0, style, section)
-      else labeled_field(words[at..], style, section)
-      else unlabeled_time(words[at..], style, section)
-      else plain_field(edit words[at..], style, section)
+    // Each of these returns the field that the words begin with, and how many words it takes up.
+    (field, size) = @whole_name(edit words[at..], 0)
+      else @labeled_field(words[at..])
+      else @unlabeled_time(words[at..])
+      else @plain_field(edit words[at..])
 
     // The label is left out of its field, so one that has a figure is kept apart.
     label = words[at..at + field.label_size]
-    if section is :body and label.any(word => has_digit(word.key)) {
+    if @strictness is :as_row and label.any(word => has_digit(word.key)) {
       fields.push(Field { kind: :other, value: joined(label) })
     }
 
@@ -109,27 +121,22 @@ fn scan_words(take line: List<Word>, style: Style, section: Section) -> List<Fie
   fields
 }
 
-// This function and the next seven return the field that `words` begin with, and how many words it
-// takes up. A label only counts if its value follows.
-fn labeled_field(
-  words: [Word],
-  style: Style,
-  section: Section,
-  is_in_name: Bool = false,
-) -> (Field, Int)? {
-  claim if section is :body and result is some((field, size)) {
+// A label only counts if its value follows.
+fn Scanner.labeled_field(self, words: [Word], is_in_name: Bool = false) -> (Field, Int)? {
+  claim if @strictness is :as_row and result is some((field, size)) {
     takes_no_figure(field, size, words)
   }
 
-  for label in style.labels {
+  for label in @style.labels {
     if not label.begins(words) { continue }
     start = label.keys.size
     found = match label.role {
-      :night if style.keeps_nights_apart and not words[0].starts_column => none
-      :night | :page => numbered_field(words, label, style.order)
-      :heading_printing if section is not :heading or (start > 1 and words[1].starts_column) => none
+      :night if @nights is :at_column_start and not words[0].starts_column => none
+      :night | :page => numbered_field(words, label, @style.order)
+      :heading_printing if @strictness is not :loose or (start > 1 and words[1].starts_column) =>
+        none
       :time if is_in_name => none
-      :printing | :heading_printing | :time => labeled_time(words, label, style, section)
+      :printing | :heading_printing | :time => @labeled_time(words, label)
     }
 
     if found is some((field, size)) { return (Field { ..field, label_size: start }, size) }
@@ -162,11 +169,11 @@ fn page_field(words: [Word], start: Int) -> (Field, Int)? {
   (Field { kind: :page(PageNumber { number, total }), value: joined(value[..size]) }, start + size)
 }
 
-fn labeled_time(words: [Word], label: Phrase, style: Style, section: Section) -> (Field, Int)? {
+fn Scanner.labeled_time(self, words: [Word], label: Phrase) -> (Field, Int)? {
   start = label.keys.size
-  size = try size_after_label(words[start..], section)
-  end = start + before_label(words[start..], size, style)
-  if section is not :heading and not words[start..end].any(word => is_date_or_clock(word.key)) {
+  size = try size_after_label(words[start..], @strictness)
+  end = start + before_label(words[start..], size, @style)
+  if @strictness is not :loose and not words[start..end].any(word => is_date_or_clock(word.key)) {
     return none  // The only date was the next label's.
   }
 
@@ -181,25 +188,25 @@ fn labeled_time(words: [Word], label: Phrase, style: Style, section: Section) ->
   (field, end)
 }
 
-fn unlabeled_time(words: [Word], style: Style, section: Section) -> (Field, Int)? {
-  claim if section is :body and result is some((field, size)) {
+fn Scanner.unlabeled_time(self, words: [Word]) -> (Field, Int)? {
+  claim if @strictness is :as_row and result is some((field, size)) {
     takes_no_figure(field, size, words)
   }
 
-  size = try size_without_label(words, section)
-  time = words[..before_label(words, size, style)]
+  size = try size_without_label(words, @strictness)
+  time = words[..before_label(words, size, @style)]
   (Field { kind: :some_time, value: as_printed(time), extent: extent_of(time) }, time.size)
 }
 
-fn plain_field(edit words: [Word], style: Style, section: Section) -> (Field, Int) {
-  claim if section is :body {
+fn Scanner.plain_field(self, edit words: [Word]) -> (Field, Int) {
+  claim if @strictness is :as_row {
     words == old words and takes_no_figure(result.0, result.1, words)
   }
 
   var size = 1
   while size < words.size and not words[size].starts_column {
-    if whole_name(edit words, size, style, section) is some(found) { return found }
-    if labeled_field(words[size..], style, section, is_in_name: true) is not none { break }
+    if @whole_name(edit words, size) is some(found) { return found }
+    if @labeled_field(words[size..], is_in_name: true) is not none { break }
     size += 1
   }
 
@@ -208,9 +215,9 @@ fn plain_field(edit words: [Word], style: Style, section: Section) -> (Field, In
 
 // A name of two words or more keeps its last words, if they'd only spell a label with the next
 // column's first. That label would begin at `from`.
-fn whole_name(edit words: [Word], from: Int, style: Style, section: Section) -> (Field, Int)? {
-  if section is :body { return none }
-  for label in style.labels {
+fn Scanner.whole_name(self, edit words: [Word], from: Int) -> (Field, Int)? {
+  if @strictness is :as_row { return none }
+  for label in @style.labels {
     if not label.begins(words[from..]) { continue }
     gap = words[from + 1..from + label.keys.size].find_where(word => word.follows_gap) else continue
     size = from + 1 + gap

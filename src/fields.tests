@@ -1,12 +1,17 @@
 import ./samples { business_night }
 import ./styles { heading_labels, night_labels, printing_labels }
 
-fn kinds(line: Str, section: Section = :heading) -> List<Kind> {
-  scan(line, Style.new(), section).map(field => field.kind)
+fn scan(line: Str, order: DateOrder, strictness: Strictness) -> List<Field> {
+  style = Style.new(order)
+  Scanner { style, strictness }.scan(line)
 }
 
-fn values(line: Str, section: Section = :heading) -> List<Text> {
-  scan(line, Style.new(), section).map(field => field.value)
+fn kinds(line: Str, strictness: Strictness = :loose) -> List<Kind> {
+  scan(line, :month_first, strictness).map(field => field.kind)
+}
+
+fn values(line: Str, strictness: Strictness = :loose) -> List<Text> {
+  scan(line, :month_first, strictness).map(field => field.value)
 }
 
 test "a page number is read in each of its forms" {
@@ -34,8 +39,7 @@ test "a two-digit year is from 1970 to 2069" {
 }
 
 test "the day may come first, and a date has to exist" {
-  expect scan("BUSINESS DATE 08.01.27", Style.new(:day_first), :heading)[0].kind
-    == :night(business_night)
+  expect scan("BUSINESS DATE 08.01.27", :day_first, :loose)[0].kind == :night(business_night)
   line = "BUSINESS DATE " + each("02/29/27", "13/01/27", "01/08/202", "01/08", "99999-01-08")
   expect not kinds(line).any(kind => kind is :night(_))
 }
@@ -49,15 +53,15 @@ test "a printing time is taken whole, and no more than that" {
     "Sat Jan 9, 2027 2:14 a.m.",
     "9 JANUARY 2027 02:14",
   )
-  expect values("SUN INN PRINTED {printed}   104   59.00", each(Section.all))
+  expect values("SUN INN PRINTED {printed}   104   59.00", each(Strictness.all))
     == ["SUN INN", printed, "104", "59.00"]
-  expect kinds("PRINTED {printed} 104", :body) == [:printing_time("PRINTED"), :other]
+  expect kinds("PRINTED {printed} 104", :as_row) == [:printing_time("PRINTED"), :other]
 }
 
 test "other dates and times aren't taken for the printing time" {
-  expect kinds("ARRIVAL DATE 01/10/27   KEYS PRINTED   12", :body) == [:name, :name, :figure]
+  expect kinds("ARRIVAL DATE 01/10/27   KEYS PRINTED   12", :as_row) == [:name, :name, :figure]
   expect kinds("ARRIVAL DATE 01/10/27") == [:name]
-  expect kinds("01/09/27   SUN INN   TIME: 02:14", each(Section.all))
+  expect kinds("01/09/27   SUN INN   TIME: 02:14", each(Strictness.all))
     == [:some_time, :name, :some_time]
 }
 
@@ -67,8 +71,8 @@ test "a name is read with or without a label" {
   expect kinds("*** ARRIVALS ***") == [:other, :name]
 }
 
-test "any line can be scanned" (line: Text, order: DateOrder, section: Section) {
-  expect scan(line, Style.new(order), section).is_empty() == line.bytes.all(byte => byte == ' ')
+test "any line can be scanned" (line: Text, order: DateOrder, strictness: Strictness) {
+  expect scan(line, order, strictness).is_empty() == line.bytes.all(byte => byte == ' ')
 }
 
 test "in a heading, a labeled time ends at another word or a new column" {
@@ -120,7 +124,7 @@ test "a label after a name may have a gap before its value" {
 }
 
 test "below the heading, a printing label does reach across a gap" {
-  expect values(each("SHIFT REPORT   PRINTED 02:14", "SHIFT RUN  TIME 02:14"), :body)
+  expect values(each("SHIFT REPORT   PRINTED 02:14", "SHIFT RUN  TIME 02:14"), :as_row)
     == ["SHIFT", "02:14"]
 }
 

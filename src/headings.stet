@@ -1,10 +1,11 @@
 // Reads the heading that a page begins with.
 import time
 import unicode
-import ./fields { Field, PageNumber }
+import ./fields { Field, NightLabels, PageNumber, Scanner }
 import ./last_lines
+import ./nights { Rival }
 import ./styles { Style }
-import ./times { Extent, Section }
+import ./times { Extent, Strictness }
 import ./words { has_text }
 
 // The most lines that a heading may take up, counting blank ones.
@@ -34,102 +35,88 @@ pub table Fault     | reason: Str {
 
 const continued_marks: List<Text> = ["(CONTINUED)", "(CONT'D)", "(CONT.)", "(CONT)", "CONTINUED"]
 
-// The fields that have been found so far.
+// A line that a heading takes up, and how strictly it was scanned.
+pub data Line { fields: List<Field>, strictness: Strictness }
+
+// A heading, its lines, and where a night's label counts in them.
+pub data Parsed { heading: Heading, lines: List<Line>, nights: NightLabels }
+
+// The lines that have been taken so far, and the fields in them.
 data Parts {
+  lines: List<Line> = [],
   hotel: Text? = none,
   is_hotel_known: Bool = false,
   title: Text? = none,
   names: List<Text> = [],
   night: time.Date? = none,
+  rivals: List<Rival> = [],
   page: PageNumber? = none,
   times: List<Text> = [],
   extents: List<Extent> = [],
   time_labels: List<Text> = [],
+  is_garbled: Bool = false,
 }
 
-// Returns the heading that `lines` begin with, the fields of each line that it takes up, the
-// way that each was read, and the style that it took, if that's another.
-pub fn read(lines: [Text], style: Style) -> (Heading, List<List<Field>>, List<Section>, Style?) {
-  var parts = Parts {}, taken = List<List<Field>>(), sections = List<Section>()
-  for index, line in lines.first_items(max_lines) {
-    (found, section) = parts.scan_next(line, style)
-
-    // A night's label that follows other words is no label, if another begins its column.
-    if found.any(field => field.kind is :night(_) and field.label is :after_words) {
-      strict = style.with_nights_apart()
-      is_time = count_dates(fields.scan(line, strict, section)) > count_dates(found)
-      if has_night(lines, index, is_time, strict) {
-        (heading, strictly_taken, strict_sections, _) = read(lines, strict)
-        return (heading, strictly_taken, strict_sections, strict)
-      }
-    }
-
-    if parts.is_numbered() {
-      // What follows a blank line or a rule is the body, so it mustn't supply a missing title.
-      if not has_text(line) { break }
-      if parts.has_names() and not found.all(field => is_aside(field)) { break }
-      if parts.has_names() and parts.is_timed_row(found) { break }
-
-      // A label that comes again would garble the heading, but not with the heading's own time.
-      if parts.has_names()
-          and found.any(
-            field => parts.has_label_of(field) and last_lines.is_same_time(field, taken, style)
-          ) {
-        break
-      }
-    }
-
-    // These are the last lines of another page, even if a heading comes right after them.
-    starts_with_figure = index == 0 and found.first()?.kind == :figure
-    if starts_with_figure or is_body(line, found, style) { break }
-
-    parts.add(found)
-    taken.push(found)
-    sections.push(section)
+// Returns the heading that `lines` begin with. It fails with a Fault if they don't.
+pub fn read(lines: [Text], style: Style) -> Parsed {
+  var scanner = Scanner { style, strictness: :loose }
+  var parts = Parts.of(lines, scanner)
+  if parts.rivals.any(rival => rival.loses(lines, style)) {
+    scanner.nights = :at_column_start
+    parts = Parts.of(lines, scanner)
   }
 
-  (parts.heading(), taken, sections, none)
+  Parsed { heading: parts.heading(), lines: parts.lines, nights: scanner.nights }
 }
 
-fn count_dates(line: [Field]) -> Int { line.count(field => field.extent is some(:date | :both)) }
-
-// Whether the heading has a night, besides the doubtful one on the line `rival`. That one would end
-// the heading at a blank line or a rule. But if it `is_time` otherwise, the next text may be the
-// night.
-fn has_night(lines: [Text], rival: Int, is_time: Bool, style: Style) -> Bool {
-  var has_page = false, has_ended = false
-  for index, line in lines.first_items(max_lines) {
-    if not has_text(line) {
-      has_ended = has_page and index > rival
-      if has_ended and not is_time { return false }
-      continue
+// Takes lines until the heading ends, or runs into another.
+fn Parts.of(lines: [Text], scanner: Scanner) -> Parts {
+  var parts = Parts {}
+  for at, text in lines.first_items(max_lines) {
+    line = parts.scan_next(text, scanner)
+    if Rival.among(line.fields, text, at, scanner.with_strictness(line.strictness)) is some(rival) {
+      parts.rivals.push(rival)
     }
 
-    found = fields.scan(line, style, :heading)
-    is_numbered = found.any(field => field.kind is :page(_))
-    if (is_numbered and has_page) or is_body(line, found, style) { return false }
-    if found.any(field => field.kind is :night(_)) { return true }
-    if has_ended { return false }
-    has_page = has_page or is_numbered
+    if parts.ends_above(text, line.fields, scanner.style) { break }
+    parts.add(line)
+    if parts.is_garbled { break }
   }
 
-  false
+  parts
 }
 
-fn is_body(line: Str, found: [Field], style: Style) -> Bool {
+// Whether the heading ends above its next line, which has the fields that were `found`.
+fn Parts.ends_above(self, line: Str, found: [Field], style: Style) -> Bool {
+  // These are the last lines of another page, even if a heading comes right after them.
+  starts_with_figure = @lines.is_empty() and found.first()?.kind == :figure
+  if starts_with_figure or is_body(line, found, style) { return true }
+  if not @is_numbered() { return false }
+
+  // What follows a blank line or a rule is the body, so it mustn't supply a missing title.
+  if not has_text(line) { return true }
+  if not @has_names() { return false }
+  if not found.all(field => is_aside(field)) or @is_timed_row(found) { return true }
+
+  // A label that comes again would garble the heading, but not with the heading's own time.
+  found.any(field => @has_label_of(field) and last_lines.is_same_time(field, @lines, style))
+}
+
+// Whether no heading can have the line, whatever that still lacks.
+pub fn is_body(line: Str, found: [Field], style: Style) -> Bool {
   found.any(field => is_decimal_column(field)) or style.is_end_mark(line)
 }
 
 // A row such as TIME 12, or a title such as RUN 2 SUMMARY, could pass for a printing time. So once
-// the heading has one, a doubtful line's times are read as the body's would be.
-fn Parts.scan_next(self, line: Str, style: Style) -> (List<Field>, Section) {
-  found = fields.scan(line, style, :heading)
+// the heading has one, a doubtful line is scanned more strictly.
+fn Parts.scan_next(self, line: Str, scanner: Scanner) -> Line {
+  found = scanner.scan(line)
   extents = found.filter_map(field => field.extent)
-  if @times.is_empty() or extents.is_empty() { return (found, :heading) }
+  if @times.is_empty() or extents.is_empty() { return Line { fields: found, strictness: :loose } }
 
   may_be_row = @is_numbered() and @has_names()
-  section: Section = if may_be_row { :body } else { :strict_heading }
-  strict = fields.scan(line, style, section)
+  strictness: Strictness = if may_be_row { :as_row } else { :strict }
+  strict = scanner.with_strictness(strictness).scan(line)
   is_lacking = extents.any(next => @extents.all(earlier => leaves_room(earlier, next)))
 
   // RUN 2 AUDIT  DATE 01/09/27 has two fields either way, but only one way has the name.
@@ -141,7 +128,11 @@ fn Parts.scan_next(self, line: Str, style: Style) -> (List<Field>, Section) {
     splits_name and not is_lacking
   }
 
-  if is_doubtful { (strict, section) } else { (found, :heading) }
+  if is_doubtful {
+    Line { fields: strict, strictness }
+  } else {
+    Line { fields: found, strictness: :loose }
+  }
 }
 
 // Whether the two can be the halves of one printing time.
@@ -181,14 +172,14 @@ fn Parts.has_names(self) -> Bool {
   @names.size + [@hotel, @title].count(labeled => labeled is not none) >= 2
 }
 
-fn Parts.add(edit self, line: [Field]) {
+fn Parts.add(edit self, take line: Line) {
   var follows_name = false
-  for field in line {
+  for field in line.fields {
     match field.kind {
-      :page(page) => if replace(edit @page, page) is not none { fail Fault.garbled }
-      :night(night) => if replace(edit @night, night) is not none { fail Fault.garbled }
+      :page(page) => if replace(edit @page, page) is not none { @is_garbled = true }
+      :night(night) => if replace(edit @night, night) is not none { @is_garbled = true }
       :printing_time(label) => {
-        if @time_labels.has(label) { fail Fault.garbled }
+        if @time_labels.has(label) { @is_garbled = true }
         @time_labels.push(label)
         @times.push(field.value)
       }
@@ -211,10 +202,13 @@ fn Parts.add(edit self, line: [Field]) {
     if field.extent is some(extent) { @extents.push(extent) }
     follows_name = field.kind is :name
   }
+
+  @lines.push(line)
 }
 
 // Of the names that have no label, the hotel's comes before the report's.
 fn Parts.heading(self) -> Heading {
+  if @is_garbled { fail Fault.garbled }
   if @page is none and @night is none { fail Fault.no_heading }
   PageNumber { number, total } = @page else fail Fault.no_page_number
   night = @night else fail Fault.no_night

@@ -1,9 +1,11 @@
-fn heading_of(text: Str) -> Heading { read(text.split('\n').map(line => copy line), Style.new()).0 }
+fn heading_of(text: Str) -> Heading {
+  read(text.split('\n').map(line => copy line), Style.new()).heading
+}
 
 fn is_end_mark(line: Str) -> Bool { Style.new().is_end_mark(line) }
 
 fn size_of(text: Str) -> Int {
-  read(text.split('\n').map(line => copy line), Style.new()).1.size
+  read(text.split('\n').map(line => copy line), Style.new()).lines.size
 }
 
 const usual = """

@@ -42,16 +42,16 @@ test "a heading's only night may follow its title" {
 }
 
 // A column in which a night's label follows other words. It has @ for the label's first word.
-table Rival | text: Str {
-  clerk     | "USER: NIGHT @    DATE: 01/09/27"
-  close     | "USER: NIGHT @ DATE: 01/09/27"
-  title     | "REVENUE BY @ DATE    01/09/27 02:14"
-  earlier   | "LAST @ DATE 01/07/27"
-  labeled   | "NOTE: NEXT @ DATE:  01/10/27"
+table Column | text: Str {
+  clerk      | "USER: NIGHT @    DATE: 01/09/27"
+  close      | "USER: NIGHT @ DATE: 01/09/27"
+  title      | "REVENUE BY @ DATE    01/09/27 02:14"
+  earlier    | "LAST @ DATE 01/07/27"
+  labeled    | "NOTE: NEXT @ DATE:  01/10/27"
 }
 
 test "wherever a night's label loses, the page reads as if it were other words" (
-  rival: Rival,
+  rival: Column,
   places: [u8; 4],
   breaks: [Bool; 4],
 ) {
@@ -73,7 +73,7 @@ test "wherever a night's label loses, the page reads as if it were other words" 
 }
 
 test "a blank line may come above the night, if the other date is in a column of its own" {
-  rival = each(Rival.clerk, Rival.title).text.replace("@", "AUDIT")
+  rival = each(Column.clerk, Column.title).text.replace("@", "AUDIT")
   expect filed("SUNRISE INN\n{title_line}{rival}\n\n{night_line}{body}").size == 1
 }
 

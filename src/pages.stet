@@ -1,16 +1,15 @@
 // Turns a sheet into pages. A sheet is usually one page, but a job that's abandoned sends no page
 // break, so the next job's heading lands further down the same sheet.
 import time
-import ./fields { Field, PagePart }
+import ./fields { Field, NightLabels, PagePart, Scanner }
 import ./figures { has_decimal_figure, has_figures }
-import ./headings { Fault, Heading }
+import ./headings { Fault, Heading, Line }
 import ./last_lines
 import ./overprint
 import ./proofs/texts
 import ./sheets { Sheet }
 import ./splitting
 import ./styles { Style }
-import ./times { Section }
 import ./words { has_text }
 
 pub type PageBreak = absent | form_feed | form_end
@@ -210,8 +209,7 @@ fn read_page(
   was_fed = ending.page_break is not :absent
   is_finished = was_fed or lines.last() is some(line) and style.is_end_mark(line)
   sure = between_decorations(if is_finished { lines } else { lines[..lines.size - 1] }, was_fed)
-  (found, taken, sections, other_style) = headings.read(sure, style)
-  heading_style = other_style else style
+  parsed = headings.read(sure, style)
 
   // A line that may be unfinished is compared, so that no figure is lost. But no heading rests on
   // it.
@@ -219,14 +217,14 @@ fn read_page(
     _ = headings.read(between_decorations(lines[..lines.size - 2], false), style)
   }
 
-  last = last_lines.find(sure, taken, heading_style)
-  heading = Heading { ..found, printed_at: last.complete(found.printed_at) }
+  last = last_lines.find(sure, parsed, style)
+  heading = Heading { ..parsed.heading, printed_at: last.complete(parsed.heading.printed_at) }
   part = PagePart.heading(last.halves())
   top = List.filled_by(
-    taken.size,
-    at => heading_content(sure[at], taken[at], sections[at], part, heading_style),
-  ) + sure[taken.size..last.end].map(line => body_content(line, part, heading_style))
-  as_rows = sure[taken.size..last.end].map(line => body_content(line, :below, style))
+    parsed.lines.size,
+    at => heading_content(sure[at], parsed.lines[at], part, style, parsed.nights),
+  ) + sure[parsed.lines.size..last.end].map(line => body_content(line, part, style, parsed.nights))
+  as_rows = sure[parsed.lines.size..last.end].map(line => body_content(line, :below, style))
   var readings = last.readings(top, as_rows, style)
   content = compared_text(readings[0], sure[last.end..], style)
   if readings.size == 1 { readings.clear() }
@@ -281,30 +279,31 @@ fn between_decorations(lines: [Text], was_fed: Bool) -> [Text] {
 // has the fields that the heading took from the line.
 fn heading_content(
   line: Str,
-  found: [Field],
-  section: Section,
+  found: Line,
   part: PagePart,
   style: Style,
+  nights: NightLabels,
 ) -> Text {
-  rest = fields.without_clerks(line, style, section, part)
-  kept = if rest is some(clerkless) { clerkless.fields[..] } else { found }
+  rest = Scanner { style, strictness: found.strictness, nights }.without_clerks(line, part)
+  kept = if rest is some(clerkless) { clerkless.fields[..] } else { found.fields[..] }
   values(kept.filter(field => field.kind is not :printing_time(_) | :some_time))
 }
 
 // A wider time or name may move the rest of its line, so such a line loses its spacing too. Other
 // lines keep theirs, since a figure means something else in another column.
-fn body_content(line: Str, part: PagePart, style: Style) -> Text {
+fn body_content(line: Str, part: PagePart, style: Style, nights: NightLabels = :anywhere) -> Text {
   claim if part is :below { result == line or has_figures(result, line, style) }
   claim if part is :below and has_decimal_figure(line) and not style.may_find_printing(line) {
     result == line
   }
 
-  if fields.without_clerks(line, style, :body, part) is some(rest) {
+  scanner = Scanner { style, strictness: :as_row, nights }
+  if scanner.without_clerks(line, part) is some(rest) {
     return without_time(rest.fields) else rest.text
   }
 
   if not style.may_find_printing(line) { return line }
-  without_time(fields.scan(line, style, :body)) else line
+  without_time(scanner.scan(line)) else line
 }
 
 // Returns none if the line has no printing time.

@@ -1,5 +1,5 @@
 // Finds the headings that come further down a sheet, after a job that sent no page break.
-import ./fields { Field }
+import ./fields { Field, Scanner }
 import ./headings { Heading }
 import ./slugs
 import ./styles { Style }
@@ -15,8 +15,9 @@ pub type Slot = name | page | night | time
 data Found { heading: Heading, layout: List<List<Slot>> }
 
 fn read(lines: [Text], style: Style) -> Found {
-  (heading, taken, _, _) = headings.read(lines, style)
-  Found { heading, layout: taken.map(line => line.filter_map(field => slot_of(field))) }
+  parsed = headings.read(lines, style)
+  layout = parsed.lines.map(line => line.fields.filter_map(field => slot_of(field)))
+  Found { heading: parsed.heading, layout }
 }
 
 fn slot_of(field: Field) -> Slot? {
@@ -129,7 +130,7 @@ fn start_above(lines: [Text], at: Int, page_break: Int?, own: Found?, style: Sty
 }
 
 fn first_name(line: Str, style: Style) -> Text? {
-  (try fields.scan(line, style, :heading)
+  (try Scanner { style, strictness: :loose }.scan(line)
     .first_where(field => field.kind is :name | :hotel | :known_hotel)).value
 }
 
@@ -151,7 +152,7 @@ fn opening(line: Str) -> List<u8> {
 
 fn has_page_number(line: Str, style: Style) -> Bool {
   style.may_find_page(line)
-    and fields.scan(line, style, :heading).any(field => field.kind is :page(_))
+    and Scanner { style, strictness: :loose }.scan(line).any(field => field.kind is :page(_))
 }
 
 // Returns the lines from `at` to the page break, or no lines if there's no break below it.

@@ -45,7 +45,7 @@ pub fn Rule.keys(self) -> List<Text> { keys_in(@words) }
 
 // `labels` are in the order to try them: the longest first, and then the described ones. Any line
 // that has a page's, a printing time's or a clerk's label has one of its `marks`, which are quicker
-// to find. With `keeps_nights_apart`, a night's label has to begin its column.
+// to find.
 pub type Style {
   pub readonly order: DateOrder,
   pub readonly labels: List<Phrase> = [],
@@ -56,7 +56,6 @@ pub type Style {
   skips: List<List<Pattern>> = [],
   pub readonly clerks: List<List<Text>> = [],
   clerk_marks: List<Text> = [],
-  pub readonly keeps_nights_apart: Bool = false,
 }
 
 pub fn Style.new(order: DateOrder = :month_first, rules: [Rule] = []) -> Style {
@@ -88,8 +87,6 @@ fn Style.add(edit self, rule: Rule) {
     }
   }
 }
-
-pub fn Style.with_nights_apart(self) -> Style { Style { ..self, keeps_nights_apart: true } }
 
 pub fn Style.may_find_page(self, line: Str) -> Bool { mentions(line, @page_marks) }
 

@@ -6,10 +6,11 @@ import ./dates {
 import ./figures { is_figure }
 import ./words { Word, begins_with_digit, has_digit, has_letter, is_number }
 
-// A heading's printing time may be written in many ways. In the body those could be figures, so it
-// has to have a date or a clock that can be read. A `strict_heading` has a heading's names, but
-// its times need a date or a clock too.
-pub type Section = heading | strict_heading | body
+// How much it takes for words to be a time.
+pub type Strictness =
+  | loose   // A heading's printing time may be written in many ways.
+  | strict  // It needs a date or a clock that can be read.
+  | as_row  // It has at most one of each, since any other number may be a figure.
 
 // How much of the date and the time of day a field gives. PRINTED 0214 could be either.
 pub type Extent = date | clock | either | both
@@ -18,21 +19,21 @@ const time_words: List<Text> = ["ON", "AT", "UTC", "GMT"]
 const max_time_words = 9  // As in ON SAT JAN 9, 2027 AT 2:14 AM EST.
 
 // Returns the number of words in the time that `words` begin with, if they come after a label.
-pub fn size_after_label(words: [Word], section: Section) -> Int? {
-  match section {
-    :heading => free_time_size(words)
-    :strict_heading => strict_time_size(words)
-    :body => body_time_size(words)
+pub fn size_after_label(words: [Word], strictness: Strictness) -> Int? {
+  match strictness {
+    :loose => loose_time_size(words)
+    :strict => strict_time_size(words)
+    :as_row => row_time_size(words)
   }
 }
 
 // The same, if they have no label.
-pub fn size_without_label(words: [Word], section: Section) -> Int? {
+pub fn size_without_label(words: [Word], strictness: Strictness) -> Int? {
   if is_date_or_clock(words[0].key) {
-    return if section is :body { body_time_size(words) } else { strict_time_size(words) }
+    return if strictness is :as_row { row_time_size(words) } else { strict_time_size(words) }
   }
 
-  if section is :heading { named_time_size(words) } else { none }
+  if strictness is :loose { named_time_size(words) } else { none }
 }
 
 // Takes the words of a time, with its label if that's built in.
@@ -46,7 +47,7 @@ pub fn extent_of(words: [Word]) -> Extent {
 }
 
 // After a label in a heading, any word that begins with a digit will do, as in 09JAN27 - 0214.
-fn free_time_size(words: [Word]) -> Int? {
+fn loose_time_size(words: [Word]) -> Int? {
   var size = 0, has_digits = false
   for at, word in words {
     is_in_reach =
@@ -77,8 +78,8 @@ fn strict_time_size(words: [Word]) -> Int? {
   if words[..size].any(word => is_date_or_clock(word.key)) { size } else { none }
 }
 
-// In the body, a figure may stand right beside a time, so that has at most one date and one clock.
-fn body_time_size(words: [Word]) -> Int? {
+// In a row, a figure may stand right beside a time, so that has at most one date and one clock.
+fn row_time_size(words: [Word]) -> Int? {
   claim if result is some(size) {
     0 <= size <= words.size
       and every word in words[..size] { not is_figure(word.key, has_month(words)) }
