@@ -56,14 +56,9 @@ pub fn is_same_time(field: Field, heading: [Line], style: Style) -> Bool {
   not halves.is_empty() and halves.all(half => known.has_place_for(half))
 }
 
-// They're the page's lines from `first` to just before `end`. `repeating` has the last of them,
-// which only belong to the heading because they repeat its time.
-pub type LastLines {
-  first: Int,
-  pub readonly end: Int,
-  known: Known = Known {},
-  repeating: List<Text> = [],
-}
+// They're the page's lines from `first` to just before `end`. Any that come after the parsed
+// heading's only belong to it because they repeat its time.
+pub type LastLines { pub readonly first: Int, pub readonly end: Int, known: Known = Known {} }
 
 // `lines` begin with the heading that was parsed, which stops at another name.
 pub fn find(lines: [Text], parsed: Parsed, style: Style) -> LastLines {
@@ -79,7 +74,6 @@ pub fn find(lines: [Text], parsed: Parsed, style: Style) -> LastLines {
   for line in lines.first_items(headings.max_lines + 1)[heading.size..] {
     found.known.learn_from(line, scanner)
     if without_repeats(line, found.known.halves, style.order) == line { break }
-    found.repeating.push(line)
     found.end += 1
   }
 
@@ -92,24 +86,4 @@ pub fn LastLines.halves(self) -> List<Half> { @known.halves }
 // Returns the heading's printing time, with what these lines supply.
 pub fn LastLines.complete(self, printed_at: Str) -> Text {
   "{printed_at} {@known.supplied.join(" ")}".trim()
-}
-
-// Takes what's compared of each line up to `end`, and joins them without the printing time. A date
-// or a clock may only be the same by chance, so any further readings keep one or both. A line that
-// then repeats nothing is below the heading, and `as_rows` has what's compared of each `repeating`
-// one if so.
-pub fn LastLines.readings(self, top: [Text], as_rows: [Text], style: Style) -> List<Text> {
-  var readings = List<Text>()
-  for (cuts_date, cuts_clock) in [(true, true), (false, true), (true, false), (false, false)] {
-    own = @known.halves.filter(half => if half.extent is :clock { cuts_clock } else { cuts_date })
-    var lines = top[..@first] + top[@first..].map(line => without_repeats(line, own, style.order))
-    for index, line in @repeating {
-      at = top.size - @repeating.size + index
-      if without_repeats(line, own, style.order) == line { lines[at] = as_rows[index] }
-    }
-
-    readings.push_unique(lines.filter(line => not line.is_empty()).join("\n"))
-  }
-
-  readings
 }

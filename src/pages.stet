@@ -1,12 +1,10 @@
 // Turns a sheet into pages. A sheet is usually one page, but a job that's abandoned sends no page
 // break, so the next job's heading lands further down the same sheet.
 import time
-import ./fields { Field, NightLabels, PagePart, Scanner }
-import ./figures { has_decimal_figure, has_figures }
-import ./headings { Fault, Heading, Line }
+import ./contents
+import ./headings { Fault, Heading }
 import ./last_lines
 import ./overprint
-import ./proofs/texts
 import ./sheets { Sheet }
 import ./splitting
 import ./styles { Style }
@@ -219,53 +217,21 @@ fn read_page(
 
   last = last_lines.find(sure, parsed, style)
   heading = Heading { ..parsed.heading, printed_at: last.complete(parsed.heading.printed_at) }
-  part = PagePart.heading(last.halves())
-  top = List.filled_by(
-    parsed.lines.size,
-    at => heading_content(sure[at], parsed.lines[at], part, style, parsed.nights),
-  ) + sure[parsed.lines.size..last.end].map(line => body_content(line, part, style, parsed.nights))
-  as_rows = sure[parsed.lines.size..last.end].map(line => body_content(line, :below, style))
-  var readings = last.readings(top, as_rows, style)
-  content = compared_text(readings[0], sure[last.end..], style)
-  if readings.size == 1 { readings.clear() }
+  content = contents.of(sure, parsed, last, style)
   says_end = sure.any(line => style.is_end_mark(line))
   stops_mid_line = is_finished and lines.last() != ""
   :page(Page {
     serial,
     heading,
     text,
-    content,
+    content: content.text,
     was_fed,
     says_end,
     stops_mid_line,
-    readings,
+    readings: content.readings.map(all => [all.usual] + all.others) else [],
     captured_on,
     ending,
   })
-}
-
-// Returns what has to be the same in a reprint.
-fn compared_text(heading: Str, body: [Text], style: Style) -> Text {
-  // Each line below the heading counts as it is, or at least with all its figures.
-  claim every line in body { result.contains(line) or has_figures(result, line, style) }
-
-  // One with an amount such as 59.00 counts just as it is, unless it may have a printing time.
-  claim every line in body {
-    if has_decimal_figure(line) and not style.may_find_printing(line) { result.contains(line) }
-  }
-
-  lines = [copy heading] + body.map(line => body_content(line, :below, style))
-  kept = lines.filter(line => not line.is_empty())
-  prove every at, line in body {
-    kept.join("\n").contains(line)
-      or (has_figures(kept.join("\n"), line, style)
-        and (style.may_find_printing(line) or not has_decimal_figure(line)))
-  } by {
-    part = lines[1 + at]
-    texts.joined_has_all_of(kept, "\n", part)
-  }
-
-  kept.join("\n")
 }
 
 // Leaves out the rules above a heading. Without a page break, the next heading's may be at the end.
@@ -273,51 +239,4 @@ fn between_decorations(lines: [Text], was_fed: Bool) -> [Text] {
   first = lines.find_where(line => has_text(line)) else return lines[..0]
   last = lines.find_last_where(line => has_text(line)) else panic("the first has text")
   if was_fed { lines[first..] } else { lines[first..last + 1] }
-}
-
-// This function and the next return a line without its printing time or a clerk's name. `found`
-// has the fields that the heading took from the line.
-fn heading_content(
-  line: Str,
-  found: Line,
-  part: PagePart,
-  style: Style,
-  nights: NightLabels,
-) -> Text {
-  rest = Scanner { style, strictness: found.strictness, nights }.without_clerks(line, part)
-  kept = if rest is some(clerkless) { clerkless.fields[..] } else { found.fields[..] }
-  values(kept.filter(field => field.kind is not :printing_time(_) | :some_time))
-}
-
-// A wider time or name may move the rest of its line, so such a line loses its spacing too. Other
-// lines keep theirs, since a figure means something else in another column.
-fn body_content(line: Str, part: PagePart, style: Style, nights: NightLabels = :anywhere) -> Text {
-  claim if part is :below { result == line or has_figures(result, line, style) }
-  claim if part is :below and has_decimal_figure(line) and not style.may_find_printing(line) {
-    result == line
-  }
-
-  scanner = Scanner { style, strictness: :as_row, nights }
-  if scanner.without_clerks(line, part) is some(rest) {
-    return without_time(rest.fields) else rest.text
-  }
-
-  if not style.may_find_printing(line) { return line }
-  without_time(scanner.scan(line)) else line
-}
-
-// Returns none if the line has no printing time.
-fn without_time(line: [Field]) -> Text? {
-  kept = line.filter(field => field.kind is not :printing_time(_))
-  if kept.size == line.size { none } else { values(kept) }
-}
-
-fn values(line: [Field]) -> Text {
-  claim every field in line {
-    every part: Text {
-      if field.value.contains(part) { result.contains(part) }
-    }
-  }
-
-  line.map(field => field.value).join(" ")
 }
