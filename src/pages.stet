@@ -5,12 +5,10 @@ import ./contents
 import ./headings { Fault, Heading }
 import ./last_lines
 import ./overprint
-import ./sheets { Sheet }
+import ./sheets { PageBreak, Sheet }
 import ./splitting
 import ./styles { Style }
 import ./words { has_text }
-
-pub type PageBreak = absent | form_feed | form_end
 
 // Whether a line end came after a page's text.
 pub type LastLine = finished | unfinished | unknown
@@ -136,15 +134,7 @@ fn read_sheet(
   claim are_numbered_from(result, first_serial)
 
   lines = overprint.lines(sheet.strokes)
-  page_break: PageBreak = if sheet.is_form_end {
-    :form_end
-  } else if sheet.was_fed {
-    :form_feed
-  } else {
-    :absent
-  }
-
-  ending = Ending { page_break, last_line: last_line_of(lines) }
+  ending = Ending { page_break: sheet.page_break, last_line: last_line_of(lines) }
   Paper { lines, ending, captured_on }.read(first_serial, captured_on, style)
 }
 

@@ -6,10 +6,12 @@ import ./overprint
 import ./styles { Style }
 import ./words { capitals }
 
+// A `form_end` was only counted, and no form feed was sent.
+pub type PageBreak = absent | form_feed | form_end
+
 // `strokes` has the printable bytes, and the controls that move the head: LF, CR, tab and
-// backspace. `was_fed` is true if a page break ended the sheet, so that nothing is missing from it.
-// `is_form_end` is true if that break was only counted, and no form feed was sent.
-pub data Sheet { strokes: List<u8>, was_fed: Bool, is_form_end: Bool = false }
+// backspace. Nothing is missing from a sheet that has a page break.
+pub data Sheet { strokes: List<u8>, page_break: PageBreak }
 
 const backspace: u8 = 0x08
 const form_feed: u8 = 0x0c
@@ -111,7 +113,7 @@ pub fn Cutter.feed(edit self, printed: [u8], form: Form?, style: Style) -> List<
     longest = long_sheet_bytes * (if byte == '\n' { 1 } else { 2 })
     if byte == form_feed or @strokes.size >= longest {
       finished.append(@end_paper(form))
-      finished.push(@eject(byte == form_feed))
+      finished.push(@eject(if byte == form_feed { :form_feed } else { :absent }))
     }
   }
 
@@ -127,10 +129,10 @@ pub fn Cutter.in_progress(self, form: Form?) -> List<Sheet> {
 // Takes the paper out of the printer, for when what comes next may not be the rest of it.
 pub fn Cutter.tear_off(edit self, form: Form?) -> List<Sheet> {
   var torn = @end_paper(form)
-  paper = form else return torn + [@eject(false)]
+  paper = form else return torn + [@eject(:absent)]
   while @realign(paper, edit torn) {}
   lines = @lines
-  torn.push(@eject(false))
+  torn.push(@eject(:absent))
 
   // The printing may go on from the same place in the form.
   (@strokes, @lines, @is_adrift) = (List.filled(lines, u8('\n')), lines, lines > 0)
@@ -205,7 +207,7 @@ fn Cutter.end_job(edit self, form: Form?) -> Sheet? {
   @reset_at = none
   if not shows_text(@strokes[..at]) { return none }
   next_job = @strokes.split_off(at)
-  Sheet { strokes: replace(edit @strokes, next_job), was_fed: false }
+  Sheet { strokes: replace(edit @strokes, next_job), page_break: :absent }
 }
 
 // Cuts off each form that has at least `ahead` more lines below it.
@@ -217,7 +219,7 @@ fn Cutter.end_forms(edit self, form: Form?, ahead: Int = 0) -> List<Sheet> {
     if ahead > 0 and @lines - ahead - @most_margin(paper) < paper.lines { break }
     if @realign(paper, edit finished) { continue }
     @lines -= paper.lines
-    finished.push(@cut_above_form(true))
+    finished.push(@cut_above_form(:form_end))
   }
 
   finished
@@ -245,7 +247,7 @@ fn Cutter.realign(edit self, form: Form, edit finished: List<Sheet>) -> Bool {
     new_top = max(start.line - @margin, blank_from - 1)
     if new_top <= top { continue }
     @lines -= new_top - top
-    if new_top >= blank_from and not start.is_mid_line { finished.push(@cut_above_form(false)) }
+    if new_top >= blank_from and not start.is_mid_line { finished.push(@cut_above_form(:absent)) }
     return true
   }
 
@@ -260,14 +262,14 @@ fn Cutter.realign(edit self, form: Form, edit finished: List<Sheet>) -> Bool {
   true
 }
 
-fn Cutter.cut_above_form(edit self, was_fed: Bool) -> Sheet {
+fn Cutter.cut_above_form(edit self, page_break: PageBreak) -> Sheet {
   form_bytes = @strokes.split('\n').list().last_items(@lines + 1).sum(line => line.size) + @lines
   form = @strokes.split_off(@strokes.size - form_bytes)
-  Sheet { strokes: replace(edit @strokes, form), was_fed, is_form_end: was_fed }
+  Sheet { strokes: replace(edit @strokes, form), page_break }
 }
 
-fn Cutter.eject(edit self, was_fed: Bool) -> Sheet {
-  sheet = Sheet { strokes: replace(edit @strokes, []), was_fed }
+fn Cutter.eject(edit self, page_break: PageBreak) -> Sheet {
+  sheet = Sheet { strokes: replace(edit @strokes, []), page_break }
   self = Cutter { margin: @margin, reset_at: none }
   sheet
 }

@@ -46,15 +46,16 @@ test "a reset starts a new line and a new form, and a new sheet if it has text o
 test "a sheet that's torn off isn't fed, and takes half a command with it" {
   var cutter = Cutter.new()
   _ = cutter.feed("a\x1b", none, Style.new())
-  expect cutter.tear_off(none) == [Sheet { strokes: "a".bytes, was_fed: false }]
-  expect cutter.feed("b\x0c", none, Style.new()) == [Sheet { strokes: "b".bytes, was_fed: true }]
+  expect cutter.tear_off(none) == [Sheet { strokes: "a".bytes, page_break: :absent }]
+  expect cutter.feed("b\x0c", none, Style.new())
+    == [Sheet { strokes: "b".bytes, page_break: :form_feed }]
 }
 
 test "a stream with no page breaks is cut up, and none of it is lost" {
   stream = each("0123456789\n", "0123456789a").repeat(200_000)
   var cutter = Cutter.new()
   finished = cutter.feed(stream, none, Style.new())
-  expect not finished.is_empty() and finished.all(sheet => not sheet.was_fed)
+  expect not finished.is_empty() and finished.all(sheet => sheet.page_break is :absent)
   expect finished.flat_map(sheet => sheet.strokes) + cutter.strokes == stream.bytes
 }
 
