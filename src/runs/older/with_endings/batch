@@ -1,0 +1,1 @@
+‚aF!iaVsunrise-inn/2027-01-08
