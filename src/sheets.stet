@@ -1,10 +1,8 @@
-// Cuts the printer's bytes into sheets of paper, and takes out the printer's commands, which are
-// those of Epson's ESC/P. The bytes may arrive in pieces of any size.
+// Cuts the printer's bytes into sheets of paper. The bytes may arrive in pieces of any size.
 import bytes { Bytes }
+import ./commands { Command, Filter, form_feed, is_stroke }
 import ./forms { Form, shows_text }
-import ./overprint
 import ./styles { Style }
-import ./words { capitals }
 
 // A `form_end` was only counted, and no form feed was sent.
 pub type PageBreak = absent | form_feed | form_end
@@ -13,55 +11,24 @@ pub type PageBreak = absent | form_feed | form_end
 // backspace. Nothing is missing from a sheet that has a page break.
 pub data Sheet { strokes: List<u8>, page_break: PageBreak }
 
-const backspace: u8 = 0x08
-const form_feed: u8 = 0x0c
-const escape: u8 = 0x1b
-const delete: u8 = 0x7f
-
 // A stream with no page breaks is cut at the first line end after this many bytes, or at twice as
 // many, so that the sheet in progress stays small enough to save.
 const long_sheet_bytes = 1 << 20
 
-// The widest carriage is 13.6 inches, at 360 dots to the inch. A wider picture is line noise, and
-// skipping its supposed data would swallow real pages.
-const max_picture_columns = 4896
-const max_tab_stops = 32
-
-// Fewer letters than this in a picture's data may be chance.
-const min_letters = 8
-
-// How far the cutter is into a printer command.
-type Command =
-  | outside
-  | after_escape
-  | after_two_escapes
-  | skipping(left: Int)
-  | form_length
-  | tab_stops(seen: Int)
-  | picture_density
-  | extended
-  | width_low(column_bytes: Int)
-  | width_high(column_bytes: Int, low: Int)
-  | in_picture(left: Int)
-
 // - `lines` counts from the top of the form.
-// - `picture` has the data of the picture that's being skipped.
 // - `needs_new_line` is true from a reset in the middle of a line until the next stroke.
 // - `margin` is how far down its form the last heading was.
 // - `is_adrift` is true from an emptying in the middle of a form until the next heading.
 // - `reset_at` is how many strokes came before a reset, until text or a page break follows it.
 pub type Cutter {
   strokes: List<u8> = [],
+  filter: Filter = Filter {},
   lines: Int = 0,
-  command: Command = :outside,
-  picture: List<u8> = [],
   needs_new_line: Bool = false,
   margin: Int = 0,
   is_adrift: Bool = false,
   reset_at: Int? = none,
 }
-
-pub Cutter is Bytes
 
 pub fn Cutter.new() -> Cutter { Cutter {} }
 
@@ -76,48 +43,37 @@ pub fn Cutter.feed(edit self, printed: [u8], form: Form?, style: Style) -> List<
   page_labels = style.described_page_labels()
   var finished = List<Sheet>()
   for byte in printed {
-    if @command is :in_picture(_) {
-      if @skip_picture(byte, page_labels) is some(swallowed) {
-        finished.append(@feed(swallowed, form, style))
+    match @filter.next(byte, page_labels) {
+      :printing => @print(byte, form, edit finished)
+      :skipped => {}
+      :reset => {
+        finished.append(@end_paper(form))
+        @reset()
       }
-
-      continue
-    }
-
-    // A job may be abandoned right after an ESC, and the next one still begins with its reset.
-    if @command is :after_two_escapes {
-      @command = if byte == '@' { :after_escape } else { :outside }
-    }
-
-    if @command is :after_escape and byte == '@' {
-      finished.append(@end_paper(form))
-      @reset()
-    }
-
-    if @command is not :outside or byte == escape {
-      @command = after_byte(@command, byte)
-      continue
-    }
-
-    if byte == '\n' and @end_job(form) is some(sheet) { finished.push(sheet) }
-    if is_stroke(byte) {
-      if replace(edit @needs_new_line, false) { @strokes.push('\n') }
-      @strokes.push(byte)
-    }
-
-    if byte == '\n' {
-      @lines += 1
-      finished.append(@end_forms(form, forms.lines_ahead))
-    }
-
-    longest = long_sheet_bytes * (if byte == '\n' { 1 } else { 2 })
-    if byte == form_feed or @strokes.size >= longest {
-      finished.append(@end_paper(form))
-      finished.push(@eject(if byte == form_feed { :form_feed } else { :absent }))
+      :rescued(printing) => finished.append(@feed(printing, form, style))
     }
   }
 
   finished
+}
+
+fn Cutter.print(edit self, byte: u8, form: Form?, edit finished: List<Sheet>) {
+  if byte == '\n' and @end_job(form) is some(sheet) { finished.push(sheet) }
+  if is_stroke(byte) {
+    if replace(edit @needs_new_line, false) { @strokes.push('\n') }
+    @strokes.push(byte)
+  }
+
+  if byte == '\n' {
+    @lines += 1
+    finished.append(@end_forms(form, forms.lines_ahead))
+  }
+
+  longest = long_sheet_bytes * (if byte == '\n' { 1 } else { 2 })
+  if byte == form_feed or @strokes.size >= longest {
+    finished.append(@end_paper(form))
+    finished.push(@eject(if byte == form_feed { :form_feed } else { :absent }))
+  }
 }
 
 // Returns what has been printed so far on the paper that's still in the printer.
@@ -137,56 +93,6 @@ pub fn Cutter.tear_off(edit self, form: Form?) -> List<Sheet> {
   // The printing may go on from the same place in the form.
   (@strokes, @lines, @is_adrift) = (List.filled(lines, u8('\n')), lines, lines > 0)
   torn
-}
-
-// A job may be abandoned in the middle of a picture, and no real one has a page's label in its
-// data, or a job's first line. If this one does, it returns what was taken for its data, from the
-// next job's reset on.
-fn Cutter.skip_picture(edit self, byte: u8, page_labels: [List<Text>]) -> List<u8>? {
-  @picture.push(byte)
-  next = after_byte(@command, byte)
-  is_text = @picture.last_items(4).equals_no_case_ascii("PAGE")
-    or page_labels.any(label => ends_in_page_label(@picture, label, is_last: next is :outside))
-    or (byte == '\n' and has_only_words_after_reset(@picture))
-  @command = if is_text { :outside } else { next }
-  if @command is not :outside { return none }
-  var data = replace(edit @picture, [])
-  if is_text { data.split_off(data.find_bytes("\x1b@") else 0) } else { none }
-}
-
-const between_words = ascii_set(" \t:.,#")
-
-// A label as short as PG may be chance. So it has to be whole words, and a number has to begin
-// after it, unless the picture has no room left for that.
-fn ends_in_page_label(data: [u8], label: [Text], is_last: Bool) -> Bool {
-  has_number = data[data.size - 1].is_digit()
-  if not has_number and not is_last { return false }
-  var end = data.size - (if has_number { 1 } else { 0 })
-  for at, word in reverse label {
-    next = end
-    while end > 0 and between_words.has(data[end - 1]) and not data[..end].ends_with(word) {
-      end -= 1
-    }
-
-    if end == next and (has_number or at < label.size - 1) { return false }
-
-    // The printer may send UTF-8, or one byte for each character.
-    size = [word.size, word.char_count()].first_where(
-      bytes => capitals(overprint.decode(data[..end].last_items(bytes))) == word
-    ) else return false
-    end = max(end - size, 0)
-  }
-
-  match data[..end] {
-    [] | [.., sheets.escape, _] => true
-    [.., before] => not before.is_letter() and not before.is_digit()
-  }
-}
-
-fn has_only_words_after_reset(data: [u8]) -> Bool {
-  (_, some(after)) = data.cut_bytes("\x1b@") else return false
-  after.all(byte => byte < delete and (is_stroke(byte) or byte == form_feed or byte == escape))
-    and after.count(byte => byte.is_letter()) >= min_letters
 }
 
 // Cuts off all that's finished, when nothing more will be added to the line that the head is on.
@@ -282,51 +188,32 @@ fn Cutter.reset(edit self) {
   @reset_at = @reset_at else @strokes.size
 }
 
-fn is_stroke(byte: u8) -> Bool {
-  (byte >= ' ' and byte != delete) or byte is '\n' | '\r' | '\t' or byte == backspace
-}
-
-fn after_byte(command: Command, byte: u8) -> Command {
-  match command {
-    :outside | :after_two_escapes => :after_escape
-    :after_escape => command_named(byte)
-    :skipping(left) => skip(left - 1)
-    :in_picture(left) => if left > 1 { :in_picture(left - 1) } else { :outside }
-    :form_length => skip(if byte == 0 { 1 } else { 0 })  // A zero means that inches follow.
-    :tab_stops(seen) => if byte == 0 or seen >= max_tab_stops {
-      :outside
-    } else {
-      :tab_stops(seen + 1)
-    }
-    :picture_density => :width_low(if byte >= 32 { 3 } else { 1 })
-    :extended => :width_low(1)  // A letter, and then data with its length, as in a picture.
-    :width_low(column_bytes) => :width_high(column_bytes, Int(byte))
-    :width_high(column_bytes, low) => {
-      columns = low + 256 * Int(byte)
-      if 1 <= columns <= max_picture_columns {
-        :in_picture(columns * column_bytes)
-      } else {
-        :outside
-      }
+pub Cutter is Bytes {
+  is_saved = true
+  version = 2
+  fn upgrade(take old: CutterV1) -> Cutter {
+    Cutter {
+      strokes: old.strokes,
+      filter: Filter { command: old.command, picture: old.picture },
+      lines: old.lines,
+      needs_new_line: old.needs_new_line,
+      margin: old.margin,
+      is_adrift: old.is_adrift,
+      reset_at: old.reset_at,
     }
   }
 }
 
-fn skip(bytes: Int) -> Command {
-  if bytes > 0 { :skipping(bytes) } else { :outside }
+// This is only kept so that older records open.
+data CutterV1 {
+  strokes: List<u8> = [],
+  lines: Int = 0,
+  command: Command = :outside,
+  picture: List<u8> = [],
+  needs_new_line: Bool = false,
+  margin: Int = 0,
+  is_adrift: Bool = false,
+  reset_at: Int? = none,
 }
 
-fn command_named(letter: u8) -> Command {
-  match letter {
-    sheets.escape => :after_two_escapes
-    'C' => :form_length
-    'B' | 'D' => :tab_stops(0)
-    '*' => :picture_density
-    'K' | 'L' | 'Y' | 'Z' => :width_low(1)
-    '(' => :extended
-    else => {
-      if " !%+-/3AIJNQRSUWajklpqrstwx".has(letter) { return skip(1) }
-      if `$\?cef`.has(letter) { skip(2) } else if letter == 'X' { skip(3) } else { :outside }
-    }
-  }
-}
+pub CutterV1 is Bytes
