@@ -1,7 +1,9 @@
 // Paper that has no form feeds is cut by counting its lines. A job that stops in the middle of a
 // form would put every later break in the wrong place, so the count follows the headings.
 import ./headings
+import ./margins { Margin, Window }
 import ./overprint
+import ./sheets { PageBreak, Sheet }
 import ./splitting { Place }
 import ./styles { Style }
 import ./words { has_text }
@@ -14,8 +16,60 @@ pub data Form { lines: FormLines, style: Style }
 // A break may fall in a heading, so it isn't settled until this many more lines have been printed.
 pub const lines_ahead = 2 * headings.max_lines
 
-// Paper with a wider top margin than this has one at its foot too.
-const max_narrow_margin = 6
+// `lines` counts from the top of the form that the head is on.
+pub data Count { lines: Int = 0, margin: Margin = Margin {} }
+
+// Starts a new form at the head's line.
+pub fn Count.restart(edit self) { @resume_at(0) }
+
+// Carries on from that far down a form, whose upper part is gone.
+pub fn Count.resume_at(edit self, lines: Int) { (@lines, @margin.is_adrift) = (lines, lines > 0) }
+
+// Cuts each form off the strokes that has at least `ahead` more lines below it.
+pub fn Count.cut_forms(
+  edit self,
+  edit strokes: List<u8>,
+  form: Form,
+  ahead: Int = 0,
+) -> List<Sheet> {
+  var finished = List<Sheet>()
+  while @lines - ahead >= form.lines {
+    // If the margin turns out to be stray lines, the form ends that much further down.
+    if ahead > 0 and @lines - ahead - @window(strokes, form).most_strays() < form.lines { break }
+    if @realign(edit strokes, form, edit finished) { continue }
+    @lines -= form.lines
+    finished.push(@cut_above_form(edit strokes, :form_end))
+  }
+
+  finished
+}
+
+// Moves the top of the form down, if the margin shows that it's out of its place. Returns whether
+// it did.
+pub fn Count.realign(
+  edit self,
+  edit strokes: List<u8>,
+  form: Form,
+  edit finished: List<Sheet>,
+) -> Bool {
+  move = @margin.realign(@window(strokes, form)) else return false
+  @lines -= move.lines
+  if move.ends_page { finished.push(@cut_above_form(edit strokes, :absent)) }
+  true
+}
+
+fn Count.window(self, strokes: [u8], form: Form) -> Window {
+  from strokes, form
+
+  paper = strokes.split('\n').list()
+  Window { form, top: paper.size - 1 - @lines, paper }
+}
+
+fn Count.cut_above_form(self, edit strokes: List<u8>, page_break: PageBreak) -> Sheet {
+  form_bytes = strokes.split('\n').list().last_items(@lines + 1).sum(line => line.size) + @lines
+  form = strokes.split_off(strokes.size - form_bytes)
+  Sheet { strokes: replace(edit strokes, form), page_break }
+}
 
 // A heading that starts on `line`, below a `gap` of lines that have no text. Its page number is on
 // the line `numbered`.
@@ -47,54 +101,6 @@ pub fn Form.starts(self, paper: [[u8]], top: Int) -> List<Start> {
     numbered = sources[place.numbered]
     if top <= line < end { some(Start { line, numbered, gap, is_mid_line }) } else { none }
   })
-}
-
-// The blank lines above a page are its form's margin, unless the form's end would then cut the page
-// off. If it would, they're stray, and this returns the page's first line. `heading` is the last
-// one that starts on the form.
-pub fn Form.below_strays(self, paper: [[u8]], top: Int, heading: Start?) -> Int? {
-  // So the form moves down each time, and the cutter can't get stuck.
-  claim if result is some(line) { line > top }
-
-  if paper.size - top < @lines or heading?.line == top { return none }
-  end = top + @lines
-  from = heading.map(own => max(own.line - own.gap, top)) else top
-  first = from + (try paper[from..end].find_where(line => is_printed(line)))
-
-  // The printing may have stopped on that last line, or the break may fall in the heading.
-  if first - top > max_narrow_margin
-      and (is_printed(paper[end - 1]) or end - first < headings.max_lines) {
-    return first
-  }
-
-  // A page may have text for a whole form, counting from any ruled lines on top of its heading.
-  own = try heading
-  last_blank = paper[from..own.line].find_last_where(line => not is_printed(line))
-  start = last_blank.map(at => from + at + 1) else from
-  next_text = paper[end..].find_where(line => shows_text(line))
-  if next_text is some(at) and at < start - top {
-    if @starts_next_page(paper, end + at, own) { return none }
-    return if first > top { first } else { start }
-  }
-
-  // Its last line may be a ruled one, though the next heading keeps as many as this one has.
-  reach = next_text.map(at => min(first - top, at - (own.line - start))) else first - top
-  if paper[end..].first_items(max(reach, 0)).any(line => is_printed(line)) { first } else { none }
-}
-
-// Whether a heading with a narrower margin starts on `line`, which is less than a form below `own`.
-fn Form.starts_next_page(self, paper: [[u8]], line: Int, own: Start) -> Bool {
-  // The first test tells a heading from a footer, but may miss one that runs over that form's end.
-  @starts(paper, own.line).any(next => next.line == line and not next.is_mid_line)
-    or @starts(paper, line).any(
-      next => next.line == line and not next.is_mid_line and next.numbered - own.line >= @lines
-    )
-}
-
-fn is_printed(line: [u8]) -> Bool { overprint.lines(line).any(shown => not shown.is_empty()) }
-
-pub fn shows_text(strokes: [u8]) -> Bool {
-  strokes.split('\n').any(line => overprint.lines(line).any(shown => has_text(shown)))
 }
 
 // Whether the heading that seems to begin the next form really starts somewhere else. That takes

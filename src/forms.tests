@@ -49,7 +49,7 @@ table Foot | text: Str {
 data Job { stray: u8, spare: u8, foot: Foot, is_abandoned: Bool }
 
 type Jobs = List<Job> where it.size <= 4
-type Margin = Int where 0 <= it <= 9
+type TopMargin = Int where 0 <= it <= 9
 
 fn Job.text(self, top: Top, margin: Int, title: Str) -> Text {
   room = length - margin - (top.text + @foot.text).count("\n")
@@ -58,7 +58,7 @@ fn Job.text(self, top: Top, margin: Int, title: Str) -> Text {
 }
 
 test "whatever blank lines come between jobs, a page has all its own lines, and no others" (
-  margin: Margin,
+  margin: TopMargin,
   top: Top,
   jobs: Jobs,
 ) {

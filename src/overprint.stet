@@ -1,5 +1,6 @@
 // Works out what a sheet looks like once the print head has been over it. Old systems print a line
 // twice for bold, again for underlining, and sometimes a column at a time.
+import ./words { has_text }
 
 const backspace: Char = '\x08'
 const tab_width = 8
@@ -37,6 +38,11 @@ pub fn lines(strokes: [u8]) -> List<Text> {
   }
 
   printed
+}
+
+// Whether the strokes leave a letter or a digit on the paper.
+pub fn shows_text(strokes: [u8]) -> Bool {
+  strokes.split('\n').any(line => lines(line).any(shown => has_text(shown)))
 }
 
 pub fn decode(line: [u8]) -> Text {

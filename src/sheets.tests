@@ -60,8 +60,12 @@ test "a stream with no page breaks is cut up, and none of it is lost" {
 }
 
 test "a cutter that counts more lines than it has is damaged" {
-  expect not Cutter { strokes: "a\n".bytes, lines: each(-1, 2) }.is_sound()
-  expect not Cutter { strokes: "a\n".bytes, lines: 1, reset_at: each(-1, 2, 3) }.is_sound()
+  expect not Cutter { strokes: "a\n".bytes, count: Count { lines: each(-1, 2) } }.is_sound()
+  expect not Cutter {
+    strokes: "a\n".bytes,
+    count: Count { lines: 1 },
+    reset: Reset { at: each(-1, 2, 3) },
+  }.is_sound()
 }
 
 table Piece | bytes: Str {
