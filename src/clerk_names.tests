@@ -186,7 +186,7 @@ table Piece | text: Str {
 }
 
 fn without_words(one: Captured) -> Captured {
-  if one is :page(found) { :page(Page { ..found, content: "", readings: [] }) } else { one }
+  if one is :page(found) { :page(Page { ..found, content: "", readings: none }) } else { one }
 }
 
 test "a clerk rule changes nothing of a page but the words that are compared" (

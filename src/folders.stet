@@ -51,7 +51,7 @@ fn as_compared(night: [Page]) -> List<Page> {
   claim result.size == night.size
     and every at, page in night { pages.is_reading_of(result[at], page) }
 
-  if night.all(page => page.readings.is_empty()) { return night }
+  if night.all(page => page.readings is none) { return night }
   copies = night.group_by(page => (page.heading.title, page.heading.number))
   night.map(page => page.beside(copies[(page.heading.title, page.heading.number)]))
 }

@@ -220,7 +220,8 @@ test "each page is in one job, and a gap is never complete" (attempts: List<(Att
     .map(member => member.serial)
   expect serials.sorted() == capture(stream).map(captured => captured.serial())
   expect reports.all(report => {
-    report.is_complete() == (report.gaps().is_empty() and report.pages.all((_, one) => one.was_fed))
+    report.is_complete()
+      == (report.gaps().is_empty() and report.pages.all((_, one) => one.ending.has_break()))
   })
 }
 

@@ -1,38 +1,51 @@
 // Turns a sheet into pages. A sheet is usually one page, but a job that's abandoned sends no page
 // break, so the next job's heading lands further down the same sheet.
+import bytes { Bytes }
 import time
-import ./contents
+import ./contents { Readings }
 import ./headings { Fault, Heading }
 import ./last_lines
+import ./older_pages { PageV1 }
 import ./overprint
 import ./sheets { PageBreak, Sheet }
 import ./splitting
 import ./styles { Style }
 import ./words { has_text }
 
-// Whether a line end came after a page's text.
-pub type LastLine = finished | unfinished | unknown
+// Whether a line end came after a page's text. Only an older version's records have the last two.
+pub type LineState =
+  | finished
+  | unfinished
+  | unknown     // It was a leftover, and nothing shows which.
+  | unrecorded  // A refile works it out from the page's content.
 
-// What it takes to read a page again, besides its text.
-pub data Ending { page_break: PageBreak, last_line: LastLine }
+// How a page's paper ended. With its text, that's all that it takes to read the page again.
+pub data Ending { page_break: PageBreak, last_line: LineState }
 
-// `serial` counts all the pages that were ever captured, from 1. `content` is what has to be the
-// same in a reprint. `was_fed` is true if a page break ended the page. `stops_mid_line` is true if
-// the last line of its content may be unfinished, as it may in any page that an earlier version
-// saved. If the heading's last lines have its printing time, `readings` has the start of `content`
-// down to those lines, and then the other ways to read that. An older version kept no `captured_on`
-// or `ending`.
+pub fn Ending.has_break(self) -> Bool { @page_break is not :absent }
+
+// Whether a page has a line such as END OF REPORT. It's `unfinished` if the page has no page break,
+// and the printing may have stopped in that line.
+pub type EndMark = absent | present | unfinished
+
+// `serial` counts all the pages that were ever captured, from 1. An older version kept no
+// `captured_on`. The fields from `heading` on were read from the text, so a refile may change them.
+// `content` is what has to be the same in a reprint.
 pub data Page {
   serial: Int,
-  heading: Heading,
+  captured_on: time.Date?,
   text: Text,
+  ending: Ending,
+  heading: Heading,
   content: Text,
-  was_fed: Bool,
-  says_end: Bool,
-  stops_mid_line: Bool = true,
-  readings: List<Text> = [],
-  captured_on: time.Date? = none,
-  ending: Ending? = none,
+  readings: Readings?,
+  end_mark: EndMark,
+}
+
+pub Page is Bytes {
+  is_saved = true
+  version = 2
+  fn upgrade(take old: PageV1) -> Page { old.upgraded() }
 }
 
 pub data Leftover {
@@ -52,6 +65,13 @@ pub fn Captured.serial(self) -> Int {
   }
 }
 
+pub fn Captured.ending(self) -> Ending {
+  match self {
+    :page(page) => page.ending
+    :leftover(leftover) => leftover.ending
+  }
+}
+
 pub fn Captured.text(self) -> Str {
   match self {
     :page(page) => page.text
@@ -59,9 +79,11 @@ pub fn Captured.text(self) -> Str {
   }
 }
 
+pub fn Page.says_end(self) -> Bool { @end_mark is not :absent }
+
 // A page count is believed over an END OF REPORT, which may only end one part of the report.
 pub fn Page.is_final(self) -> Bool {
-  if @heading.total is some(total) { @heading.number == total } else { @says_end }
+  if @heading.total is some(total) { @heading.number == total } else { @says_end() }
 }
 
 // The number that the report should go up to, if the page says.
@@ -69,13 +91,19 @@ pub fn Page.report_end(self) -> Int? {
   if @is_final() { @heading.number } else { @heading.total }
 }
 
-pub fn Page.is_whole(self) -> Bool { @was_fed or (@says_end and @is_final()) }
+pub fn Page.is_whole(self) -> Bool { @ending.has_break() or (@says_end() and @is_final()) }
+
+// Whether the last line of its content may be unfinished. With no page break, the line that the
+// printing stopped in is only compared if it's an end mark.
+pub fn Page.stops_mid_line(self) -> Bool {
+  if @ending.has_break() { @ending.last_line is :unfinished } else { @end_mark is :unfinished }
+}
 
 // Whether this page's content could be the start of the other's. The next job's margin may have
 // ended the last line of a page that was cut short, so only a whole page's is known to be finished.
 pub fn Page.is_start_of(self, other: Page) -> Bool {
   other.content.starts_with(@content)
-    and (@stops_mid_line or not @is_whole() or other.content.get(@content.size) == '\n')
+    and (@stops_mid_line() or not @is_whole() or other.content.get(@content.size) == '\n')
 }
 
 // A line such as ARRIVAL DATE 01/09/27 may only happen to have the day that it was printed. That
@@ -83,18 +111,19 @@ pub fn Page.is_start_of(self, other: Page) -> Bool {
 pub fn Page.beside(self, copies: [Page]) -> Page {
   claim is_reading_of(result, self)
 
-  [usual, ..] = @readings else return self
-  reading = @readings[1..].first_where(lines => copies.any(other => other.begins_with(lines)))
-    else return self
+  Readings { usual, others } = @readings else return self
+  reading =
+    others.first_where(lines => copies.any(other => other.begins_with(lines))) else return self
   Page { ..self, content: reading + @content.trim_prefix(usual) }
 }
 
 // Whether it's the same page, at most with another of its own readings at the start of its content.
 pub spec fn is_reading_of(one: Page, page: Page) -> Bool {
   one == Page { ..page, content: one.content }
-    and (one.content == page.content or any reading in page.readings {
-      one.content == reading + page.content.trim_prefix(page.readings[0])
-    })
+    and (one.content == page.content
+      or (page.readings is some(readings) and any reading in readings.others {
+        one.content == reading + page.content.trim_prefix(readings.usual)
+      }))
 }
 
 fn Page.begins_with(self, lines: Str) -> Bool {
@@ -138,7 +167,7 @@ fn read_sheet(
   Paper { lines, ending, captured_on }.read(first_serial, captured_on, style)
 }
 
-fn last_line_of(lines: [Text]) -> LastLine {
+fn last_line_of(lines: [Text]) -> LineState {
   if lines[lines.size - 1].trim().is_empty() { :finished } else { :unfinished }
 }
 
@@ -147,7 +176,7 @@ pub data Paper { lines: List<Text>, ending: Ending, captured_on: time.Date? }
 
 // Returns the lines of each page that's on it.
 pub fn Paper.pieces(self, style: Style) -> List<List<Text>> {
-  page_break = if @ending.page_break is :absent { none } else { some(@lines.size) }
+  page_break = if @ending.has_break() { some(@lines.size) } else { none }
   splitting.split_at_headings(@lines, page_break, style)
 }
 
@@ -194,9 +223,10 @@ fn read_page(
   }
 
   // The line that the printing stopped in can't be trusted, since PAGE 1 may have been PAGE 12.
-  was_fed = ending.page_break is not :absent
-  is_finished = was_fed or lines.last() is some(line) and style.is_end_mark(line)
-  sure = between_decorations(if is_finished { lines } else { lines[..lines.size - 1] }, was_fed)
+  has_break = ending.has_break()
+  stops_in_end_mark = not has_break and lines.last() is some(line) and style.is_end_mark(line)
+  trusted = if has_break or stops_in_end_mark { lines } else { lines[..lines.size - 1] }
+  sure = between_decorations(trusted, has_break)
   parsed = headings.read(sure, style)
 
   // A line that may be unfinished is compared, so that no figure is lost. But no heading rests on
@@ -208,25 +238,29 @@ fn read_page(
   last = last_lines.find(sure, parsed, style)
   heading = Heading { ..parsed.heading, printed_at: last.complete(parsed.heading.printed_at) }
   content = contents.of(sure, parsed, last, style)
-  says_end = sure.any(line => style.is_end_mark(line))
-  stops_mid_line = is_finished and lines.last() != ""
+  end_mark: EndMark = if not sure.any(line => style.is_end_mark(line)) {
+    :absent
+  } else if stops_in_end_mark {
+    :unfinished
+  } else {
+    :present
+  }
+
   :page(Page {
     serial,
-    heading,
-    text,
-    content: content.text,
-    was_fed,
-    says_end,
-    stops_mid_line,
-    readings: content.readings.map(all => [all.usual] + all.others) else [],
     captured_on,
+    text,
     ending,
+    heading,
+    content: content.text,
+    readings: content.readings,
+    end_mark,
   })
 }
 
 // Leaves out the rules above a heading. Without a page break, the next heading's may be at the end.
-fn between_decorations(lines: [Text], was_fed: Bool) -> [Text] {
+fn between_decorations(lines: [Text], has_break: Bool) -> [Text] {
   first = lines.find_where(line => has_text(line)) else return lines[..0]
   last = lines.find_last_where(line => has_text(line)) else panic("the first has text")
-  if was_fed { lines[first..] } else { lines[first..last + 1] }
+  if has_break { lines[first..] } else { lines[first..last + 1] }
 }

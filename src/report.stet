@@ -81,7 +81,7 @@ pub spec fn breaks_off(jobs: [Job], page: Page) -> Bool {
   opaque
   any job in jobs {
     (any member in job.members { member.page == page })
-      and (not page.was_fed
+      and (not page.ending.has_break()
         or (not page.is_final()
           and every other in job.members { other.number <= page.heading.number }))
   }
@@ -124,7 +124,7 @@ pub fn Report.is_complete(self) -> Bool {
       every number in 1..=max(page.heading.number, page.heading.total else 0) {
         @pages.get(number) is some(found)
           and found.heading.number == number
-          and (found.was_fed or found.says_end)
+          and (found.ending.has_break() or found.says_end())
       }
     }
   }
@@ -175,8 +175,8 @@ pub spec fn Report.shows_all_of(self, other: Report) -> Bool {
     @pages.get(number) is some(mine)
       and (mine.content == page.content
         or (mine.content.starts_with(page.content)
-          and (not page.was_fed or (number == other.last and not page.is_final()))
-          and (page.stops_mid_line
+          and (not page.ending.has_break() or (number == other.last and not page.is_final()))
+          and (page.stops_mid_line()
             or not page.is_whole()
             or mine.content.get(page.content.size) == '\n')))
   }
@@ -218,7 +218,7 @@ fn Report.holds_page(self, other: Report, number: Int) -> Bool {
   // But in a report that never says where it ends, a shorter last page is just a shorter report.
   goes_on = other.ends_at is not none or @last > number or mine.is_final()
   has_jammed = number == other.last and not theirs.is_final() and goes_on
-  (has_jammed or not theirs.was_fed) and theirs.is_start_of(mine)
+  (has_jammed or not theirs.ending.has_break()) and theirs.is_start_of(mine)
 }
 
 // Records a later printing, which this report holds already.

@@ -1,7 +1,7 @@
 // Reads pages that were filed once more, from the text that was kept of each.
 import time
 import ./dates { DateOrder }
-import ./pages { Captured, Ending, LastLine, Page, Paper, are_numbered_from }
+import ./pages { Captured, Ending, Page, Paper, are_numbered_from }
 import ./splitting
 import ./styles { Style }
 
@@ -28,7 +28,7 @@ pub fn read_again(
 pub fn drop_false_breaks(edit filed: [Captured], today: time.Date, style: Style) {
   var is_adrift = false
   for at in 0..filed.size {
-    some(ending) = ending_of(filed[at]) else continue
+    ending = filed[at].ending()
     is_adrift = ending.page_break is :form_end
       and (is_adrift or paper_of(filed[at], today).pieces(style).size > 1)
     if is_adrift
@@ -43,17 +43,9 @@ pub fn drop_false_breaks(edit filed: [Captured], today: time.Date, style: Style)
   }
 }
 
-fn ending_of(one: Captured) -> Ending? {
-  match one {
-    :page(page) => page.ending
-    :leftover(leftover) => leftover.ending
-  }
-}
-
 fn paper_of(one: Captured, today: time.Date) -> Paper {
   match one {
-    :page(page) =>
-      paper_with(page.text, page.ending else older_ending(page, today), page.captured_on)
+    :page(page) => paper_with(page.text, full_ending(page, today), page.captured_on)
     :leftover(leftover) => paper_with(leftover.text, leftover.ending, leftover.captured_on)
   }
 }
@@ -64,12 +56,9 @@ fn paper_with(text: Str, ending: Ending, captured_on: time.Date?) -> Paper {
   Paper { lines, ending, captured_on }
 }
 
-// Works out how a page ended that an older version filed.
-fn older_ending(page: Page, today: time.Date) -> Ending {
-  if page.was_fed {
-    last_line: LastLine = if page.stops_mid_line { :unfinished } else { :finished }
-    return Ending { page_break: :form_feed, last_line }
-  }
+// Returns the page's ending, and works out its last line if an older version didn't record that.
+fn full_ending(page: Page, today: time.Date) -> Ending {
+  if page.ending.last_line is not :unrecorded { return page.ending }
 
   // With no page break, an unfinished line was left out of the content.
   unfinished = Ending { page_break: :absent, last_line: :unfinished }
@@ -77,7 +66,7 @@ fn older_ending(page: Page, today: time.Date) -> Ending {
     paper_with(page.text, unfinished, none).read(page.serial, today, Style.new(order))
         is [:page(again)]
       and (again.heading, again.content) == (page.heading, page.content)
-      and (page.stops_mid_line or not again.stops_mid_line)
+      and (page.stops_mid_line() or not again.stops_mid_line())
   })
 
   if reads_the_same { unfinished } else { Ending { ..unfinished, last_line: :finished } }

@@ -1,5 +1,6 @@
 import ./folders
 import ./forms { FormLines }
+import ./older_pages { PageV1 }
 import ./pages { Leftover }
 import ./samples { capture, described, file_names, odd, odd_arrivals, odd_rules, page, printed }
 
@@ -64,10 +65,23 @@ fn marks(captured: [Captured]) -> List<u8> {
   captured.map(one => one.text()).join("").bytes.filter(byte => byte > ' ')
 }
 
-// The pages as an older version kept them.
+fn as_saved_before(page: Page) -> PageV1 {
+  PageV1 {
+    serial: page.serial,
+    heading: page.heading,
+    text: page.text,
+    content: page.content,
+    was_fed: page.ending.has_break(),
+    says_end: page.says_end(),
+    stops_mid_line: page.stops_mid_line(),
+    readings: page.readings.map(all => [all.usual] + all.others) else [],
+  }
+}
+
+// The pages as they're loaded from an older version's records.
 fn older(filed: [Captured]) -> List<Captured> {
   filed.map(one => match one {
-    :page(found) => Captured.page(Page { ..found, captured_on: none, ending: none })
+    :page(found) => Captured.page(as_saved_before(found).upgraded())
     :leftover(Leftover { serial, captured_on, fault, text, .. }) =>
       Captured.leftover(Leftover { serial, captured_on, fault, text })
   })

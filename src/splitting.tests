@@ -36,7 +36,7 @@ fn Drawn.text(self, layout: Layout) -> Text {
 
 fn as_read(stream: Str) -> List<(headings.Heading, Text, Bool)> {
   capture(stream).map(captured => match captured {
-    :page(found) => (found.heading, found.content, found.was_fed)
+    :page(found) => (found.heading, found.content, found.ending.has_break())
     :leftover(_) => panic("every page should have a heading")
   })
 }
@@ -107,7 +107,7 @@ test "a page is whole with up to two lines below its footer, however it's ended"
     each(("\x0c", none), ("", some(text.count("\n"))), ("\n\n\n", some(text.count("\n") + 3)))
   next = each("", usual.text(layout), "104  LEE  59.00\n")
   expect capture(text + page_break + next, form_lines) is [:page(found), ..]
-    and found.was_fed
+    and found.ending.has_break()
     and found.text == text.trim_end()
 }
 

@@ -31,13 +31,13 @@ spec fn stands_for(kept: Page, report: Report, number: Int) -> Bool {
   if report.pages.get(number) is some(page) {
     kept.content == page.content
       or (kept.content.starts_with(page.content)
-        and (not page.was_fed or (number == report.last and not page.is_final())))
+        and (not page.ending.has_break() or (number == report.last and not page.is_final())))
   }
 }
 
 proof fn shorter_page_breaks_off(report: Report, number: Int, page: Page) {
   require report.pages.get(number) == page
-  require not page.was_fed or (number == report.last and not page.is_final())
+  require not page.ending.has_break() or (number == report.last and not page.is_final())
   claim breaks_off(report.jobs, page)
 
   prove every job in report.jobs {
