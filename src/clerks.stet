@@ -13,9 +13,9 @@ pub type PagePart = heading(printed: List<Half>) | below
 pub fn Scanner.without_clerks(self, line: Str, part: PagePart) -> Clerkless? {
   claim if @style.clerks.is_empty() { result is none }
   claim if part is :below and has_decimal_figure(line) { result is none }
-  claim if part is :below and @strictness is :as_row and result is some(rest) {
-    has_figures(rest.text, line, @style) and every at, word in words_of(line) {
-      if has_to_count(words_of(line), at, @style) {
+  claim if @strictness is :as_row and result is some(rest) {
+    has_figures(rest.text, line, @style, part) and every at, word in words_of(line) {
+      if has_to_count(words_of(line), at, @style, part) {
         any field in rest.fields { keeps(field, word) }
       }
     }
@@ -30,22 +30,29 @@ pub fn Scanner.without_clerks(self, line: Str, part: PagePart) -> Clerkless? {
 }
 
 // Whether each figure before `end` is kept, unless it may be a code.
-spec fn has_all_figures(kept: [Word], words: [Word], end: Int, style: Style) -> Bool {
+spec fn has_all_figures(
+  kept: [Word],
+  words: [Word],
+  end: Int,
+  style: Style,
+  part: PagePart,
+) -> Bool {
   every at in 0..end {
-    if has_to_count(words, at, style) {
+    if has_to_count(words, at, style, part) {
       any word in kept { word.text == words[at].text and word.key == words[at].key }
     }
   }
 }
 
 fn Scanner.without_names(self, words: [Word], part: PagePart) -> List<Word>? {
-  claim if part is :below and result is some(kept) {
-    has_all_figures(kept, words, words.size, @style) and (has_month(words) or not has_month(kept))
+  claim if result is some(kept) {
+    has_all_figures(kept, words, words.size, @style, part)
+      and (has_month(words) or not has_month(kept))
   }
 
   var kept = List<Word>(), at = 0, name_end: Int? = none
   while at < words.size {
-    invariant if part is :below { has_all_figures(kept, words, at, @style) }
+    invariant has_all_figures(kept, words, at, @style, part)
 
     // What follows a name is read by itself, even if the name has closed the gap.
     starts_column = words[at].starts_column or name_end == at

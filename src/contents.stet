@@ -81,7 +81,9 @@ fn reading(heading: [HeadingLine], repeated: [Half], order: DateOrder) -> Text {
 // Returns the heading's content, and then that of each line below it.
 fn compared_text(heading: Str, body: [Text], style: Style) -> Text {
   // Each line below the heading counts as it is, or at least with all its figures.
-  claim every line in body { result.contains(line) or has_figures(result, line, style) }
+  claim every line in body {
+    result.contains(line) or has_figures(result, line, style, :below)
+  }
 
   // One with an amount such as 59.00 counts just as it is, unless it may have a printing time.
   claim every line in body {
@@ -92,7 +94,7 @@ fn compared_text(heading: Str, body: [Text], style: Style) -> Text {
   kept = lines.filter(line => not line.is_empty())
   prove every at, line in body {
     kept.join("\n").contains(line)
-      or (has_figures(kept.join("\n"), line, style)
+      or (has_figures(kept.join("\n"), line, style, :below)
         and (style.may_find_printing(line) or not has_decimal_figure(line)))
   } by {
     part = lines[1 + at]
@@ -114,7 +116,8 @@ fn heading_content(line: Str, found: [Field], part: PagePart, scanner: Scanner) 
 // so such a line loses its spacing too. Other lines keep theirs, since a figure means something
 // else in another column.
 fn body_content(line: Str, part: PagePart, style: Style, nights: NightLabels = :anywhere) -> Text {
-  claim if part is :below { result == line or has_figures(result, line, style) }
+  // It keeps each figure but a clerk's code, even in a line that repeats the heading's time.
+  claim result == line or has_figures(result, line, style, part)
   claim if part is :below and has_decimal_figure(line) and not style.may_find_printing(line) {
     result == line
   }
