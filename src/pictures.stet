@@ -14,7 +14,7 @@ const between_words = ascii_set(" \t:.,#")
 pub fn is_printing(data: [u8], page_labels: [List<Text>], is_last: Bool) -> Bool {
   data.last_items(4).equals_no_case_ascii("PAGE")
     or page_labels.any(label => ends_in_page_label(data, label, is_last))
-    or (data.last() == '\n' and has_only_words_after_reset(data))
+    or (data[data.size - 1] == '\n' and has_only_words_after_reset(data))
 }
 
 // Returns the printing in such data, from the next job's reset on.
