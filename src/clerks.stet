@@ -52,6 +52,7 @@ fn Scanner.without_names(self, words: [Word], part: PagePart) -> List<Word>? {
 
   var kept = List<Word>(), at = 0, name_end: Int? = none
   while at < words.size {
+    // Only names are skipped, and their numbers are put back, so no figure so far is lost.
     invariant has_all_figures(kept, words, at, @style, part)
 
     // What follows a name is read by itself, even if the name has closed the gap.
