@@ -34,6 +34,19 @@ across() {
   wait_for "$1, revision 1: complete"
 }
 
+# The follower is still saving its records when the index appears. A draft that comes or goes under
+# cp or rm makes it fail, so the command is tried again, for a few seconds at most.
+retry() {
+  for _ in $(seq 300); do
+    if "$@"; then return; fi
+    sleep 0.01
+  done
+  exit 1
+}
+
+back_up() { rm -rf bak && cp -a kept bak; }
+remove() { rm -rf kept; }
+
 mkdir spool
 start
 trap 'kill -9 "$follower" 2> /dev/null || true' EXIT
@@ -74,8 +87,8 @@ test "$(ls out)" = sunrise-inn
 
 # It exits within two seconds if its folder is restored from a copy, moved, or linked elsewhere.
 round=0
-for upheaval in 'cp -a kept bak; rm -r kept; mv bak kept' 'mv kept old; mkdir kept' \
-    'rm -r kept; ln -s old kept' 'rm kept; ln -s spool kept'; do
+for upheaval in 'retry back_up; retry remove; mv bak kept' 'mv kept old; mkdir kept' \
+    'retry remove; ln -s old kept' 'rm kept; ln -s spool kept'; do
   timeout -s KILL 30 "$PROGRAM" spool/print kept 2> lost &
   follower=$!
   round=$((round + 1))
