@@ -49,7 +49,9 @@ remove() { rm -rf kept; }
 
 mkdir spool
 start
-trap 'kill -9 "$follower" 2> /dev/null || true' EXIT
+
+# Under timeout, $follower is timeout itself, and the follower is in its process group.
+trap 'kill -s KILL -- "$follower" "-$follower" 2> /dev/null || true' EXIT
 sleep 0.5  # The print file doesn't exist yet.
 
 across EMPTIED ': > spool/print'
